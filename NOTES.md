@@ -1,0 +1,53 @@
+# Notes
+
+## Open questions
+
+1. **Does replacing carry down a chain?** Say C replaces B, B replaces A, B has a red grade and C qualifies. We take C to replace A too, so A drops out. Otherwise one group's data would be counted twice.
+2. **What becomes of grades when a result's numbers are corrected?** Green and amber grades stop counting until their reviewers confirm them, and red ones still count. So a correction can't bring unreviewed numbers into the average, but mending a typo takes a result out for a while.
+3. **Should the uncertainty grow when the results disagree?** The recommended one doesn't. If χ² per degree of freedom is over 1, the page also shows it stretched by the square root of that. Results are taken to be uncorrelated.
+4. **Who can lift the red grade of a reviewer who has left?** Nobody, for now. Their grades stand.
+5. **Should reviewers be anonymous to authors?** They aren't. Every member sees who gave each grade.
+
+## Rules that always hold
+
+### Who may see and do what
+
+Each role may also do all that the ones above it may.
+
+| Who | May |
+|-|-|
+| A visitor | Sign in, or reset a password. They see none of the group's work, and can't join uninvited |
+| A member | See every quantity, result, grade and average, and their history. Be named as an author |
+| A reviewer | Grade results, and change or withdraw their own grades |
+| An editor | Add, correct and delete quantities, criteria and results. See email addresses, and invite members |
+| An admin | Give roles, disable accounts and withdraw invitations |
+
+### Grading
+
+- Nobody grades a result that they coauthored, whatever their role.
+- If someone is named as an author after grading, their grades don't count for as long as they're named.
+- Nobody takes their own name off a result. Another editor has to.
+- Nobody gives, changes or removes a grade in someone else's name.
+- A result or a criterion that has grades can't be deleted.
+
+### The average
+
+- A result's grade on a criterion is the worst that counts.
+- A result with a red or an ungraded criterion never enters the average. Any other *qualifies*, provided that its quantity has criteria.
+- A result that qualifies is in the average, unless a result that replaces it qualifies too.
+- A result is never averaged together with one that replaces it.
+- A smaller uncertainty has more weight: each result is weighted by 1/σ².
+
+### The record
+
+- Only editors change quantities, criteria and results.
+- Every author of a result is a member.
+- A result only replaces one of the same quantity that was published on an earlier day. So replacements never go in a circle.
+- Every change to a quantity, its criteria, its results or their grades is in its history, which nobody can rewrite.
+
+## Other rules that a user would notice
+
+- An amber or a red grade needs a reason.
+- A result may have no authors among the members.
+- A result replaces at most one other, but several may replace the same one.
+- A publication date can't be in the future.
