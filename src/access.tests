@@ -1,26 +1,19 @@
 import server/access_test { Customer }
 import server/scenarios { anonymous }
 import server/two_worlds
-import ./account { joined, signed_in }
+import ./account { signed_in }
 import ./main { play }
 import ./people { invited }
 
-// This fails if a user can see or change what's another's, or use what's only for staff. It finds
-// each export by itself, so keep it when you replace the example. If the app is meant to share
-// something, list that here.
-test "each route keeps users apart" with scenarios {
+// The whole group shares its work, so this tests roles. It finds each export by itself.
+test "each route refuses the roles that may not use it" with scenarios {
   set_time_limit(5m)
-  access_test.run(play, set_up_users, [
-    :shared("/_calls/account/join"),
-    :shared("/_calls/reset/*"),
-    :shared("/_calls/quantities/list"),
-  ])
+  access_test.run(play, set_up_users, [:shared("/*")])
 }
 
-// The test above lets a `:shared` route send anything. This one plays a scene twice, changing only
-// a secret, and fails if any route then sends an outsider something different. Copy it for each
-// thing that your app hides, such as a private title or a bid.
-test "only staff can tell what a member's email address is" with scenarios {
+// This plays a scene twice, changing only the address, and fails if any route then sends an
+// outsider something different.
+test "only editors can tell what a member's email address is" with scenarios {
   set_time_limit(5m)
   two_worlds.run(play, worlds => {
     (admin, (bo, _)) = (signed_in("admin"), invited("bo"))
@@ -33,24 +26,29 @@ test "only staff can tell what a member's email address is" with scenarios {
   })
 }
 
-// List what a lower role may use after `except`, so that a route that's added later is refused too.
-const only_for_admins = """
-  /_calls/people/* except /_calls/people/list /_calls/people/invite /_calls/people/withdraw
-  /_calls/people/set_disabled
-  """
+// Each role's list says what it may use, so a route that's added later is refused by default.
+const for_visitors = "/_calls/account/sign_in /_calls/reset/* /_calls/session /_calls/sign_out"
+const for_members = "{for_visitors} /_calls/account/* /_calls/quantities/list"
+const for_editors = "/_calls/people/list /_calls/people/invite"
 
-// This is called for each of two users, on one server. If the test can't make an export work, it
-// prints a line to add here, and a release waits for that.
 fn set_up_users(name: Str) -> Customer {
-  (user, signed_out, admin) = (joined(name), joined("old-{name}"), signed_in("admin"))
+  admin = signed_in("admin")
+  (member, _) = invited(name)
+  (reviewer, _) = invited("reviewer-{name}", :reviewer)
+  (editor, _) = invited("editor-{name}", :editor)
+  (leaver, leaver_id) = invited("left-{name}", :editor)
+  admin.send(Server.people.set_disabled(leaver_id, true))
+  (signed_out, _) = invited("old-{name}", :editor)
   expect signed_out.post("/_calls/sign_out", "").status() == 204
-  ((clerk, _), (leaver, leaver_id)) =
-    (invited("clerk-{name}", :staff), invited("left-{name}", :staff))
+
   Customer {
-    people: [user],
-    staff: [copy admin, copy clerk],  // They may see every user's data.
-    staff_only: ["/_calls/people/*"],
-    refused: [(signed_out, "/_calls/account/my_name"), (clerk, only_for_admins)],
-    leavers: [(leaver, admin.new_call(Server.people.set_disabled(leaver_id, true)))],
+    people: [admin, copy editor, copy reviewer, copy member],
+    refused: [
+      (signed_out, "/_calls/* except {for_visitors}"),
+      (leaver, "/_calls/* except {for_visitors}"),
+      (member, "/_calls/* except {for_members}"),
+      (reviewer, "/_calls/* except {for_members}"),
+      (editor, "/_calls/people/* except {for_editors}"),
+    ],
   }
 }

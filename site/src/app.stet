@@ -17,9 +17,19 @@ const config = site.Config {}
 view ErrorPage(error: CallError) at else in Layout {
   // If a session has just ended, the layout is already offering a sign-in.
   if error.kind is :signed_out and not Server.session_ended {
-    <SignInForm/>
+    <main class="welcome">
+      <hgroup>
+        <h1>"Results Fit to Average"</h1>
+        <p>
+          "The working group grades each published calculation. Those that pass every criterion make up its recommended average."
+        </p>
+      </hgroup>
+      <SignInForm/>
+    </main>
   } else {
-    <h1>{error.message}</h1>
-    <a href="/">"Go to the averages"</a>
+    <main class="flow narrow">
+      <h1>{error.message}</h1>
+      <a href="/">"Go to the averages"</a>
+    </main>
   }
 }

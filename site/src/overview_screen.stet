@@ -1,15 +1,14 @@
 // The first screen, which lists the quantities.
 import ../../src/quantities
-import ./layout { Layout }
+import ./layout { Shell }
 
-view OverviewScreen() at "/" in Layout {
+view OverviewScreen() at "/" in Shell {
   live listed = await Server.quantities.list()
 
-  <header>
+  <main class="flow">
     <h1>"Averages"</h1>
-    <button on.click={Server.sign_out("/")}>"Sign out"</button>
-  </header>
-  <ul class="list">
-    for quantity in @listed { <li><h2>{quantity.details.name}</h2></li> }
-  </ul>
+    <ul class="list">
+      for quantity in @listed { <li><h2>{quantity.details.name}</h2></li> }
+    </ul>
+  </main>
 }
