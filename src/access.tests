@@ -28,7 +28,7 @@ test "only editors can tell what a member's email address is" with scenarios {
 
 // Each role's list says what it may use, so a route that's added later is refused by default.
 const for_visitors = "/_calls/account/sign_in /_calls/reset/* /_calls/session /_calls/sign_out"
-const for_members = "{for_visitors} /_calls/account/* /_calls/quantities/list"
+const for_members = "{for_visitors} /_calls/account/* /_calls/quantities/list /_calls/quantities/get /_calls/criteria/list"
 const for_editors = "/_calls/people/list /_calls/people/invite"
 
 fn set_up_users(name: Str) -> Customer {

@@ -1,30 +1,66 @@
 // The physical quantities that the group reviews.
+import calls { Edit, Seen }
+import unicode
 import server/backend { Tx, User }
 import ./access
+import ./criteria
 import ./state { State }
 
-pub data Details { name: state.Name, unit: state.Unit, description: state.Remark }
+pub data Details { name: state.Name, unit: state.Unit = "", description: state.Remark = "" }
 pub data Quantity { key id: Text, details: Details }
 
 pub fn shown(id: Str, saved: state.Quantity) -> Quantity {
-  Quantity {
-    id,
-    details: Details { name: saved.name, unit: saved.unit, description: saved.description },
-  }
+  state.Quantity { name, unit, description } = saved
+  Quantity { id, details: Details { name, unit, description } }
 }
 
 export query list(_user: User, db: State) -> List<Quantity> {
   db.quantities.all().map(row => shown(row.key(), row.value()))
 }
 
-export mutation add(edit db: State, edit tx: Tx, details: Details) -> Text {
+export query get(_user: User, db: State, id: Text) -> Quantity {
+  shown(id, access.quantity(db, id))
+}
+
+export mutation add(
+  edit db: State,
+  edit tx: Tx,
+  details: Details,
+  has_usual_criteria: Bool,
+) -> Text {
   access.check_editor(tx.role)
   id = tx.new_id()
-  db.quantities.insert(id, state.Quantity {
-    name: details.name,
-    unit: details.unit,
-    description: details.description,
-  })
+  save(edit db, id, details)
+  if has_usual_criteria {
+    for wording in criteria.usual { criteria.save(edit db, tx.new_id(), id, wording) }
+  }
 
   id
+}
+
+export mutation update(edit db: State, edit tx: Tx, id: Text, change: Edit<Details>) -> Details {
+  access.check_editor(tx.role)
+  details = change.over(shown(id, access.quantity(db, id)).details)
+  save(edit db, id, details)
+  details
+}
+
+export mutation delete(edit db: State, edit tx: Tx, seen: Seen<Quantity>) {
+  access.check_editor(tx.role)
+  id = seen.value.id
+  seen.check_unchanged(shown(id, access.quantity(db, id)))
+  for key in db.criteria.all_with_key(it => it.quantity, id).keys() { db.criteria.remove(key) }
+  db.quantities.remove(id)
+}
+
+// Case counts in the name, since f_B and f_b are different quantities.
+fn save(edit db: State, id: Str, details: Details) {
+  Details { name, unit, description } = details
+  for row in db.quantities.all() {
+    if row.key() != id and unicode.trim(row.value().name) == unicode.trim(name) {
+      fail calls.invalid("There's already a quantity with that name.")
+    }
+  }
+
+  db.quantities.put(id, state.Quantity { name, unit, description })
 }

@@ -20,11 +20,21 @@ pub type Remark = Text where it.char_count() <= 1_000, "Keep this to 1,000 chara
 // A physical quantity, whose published calculations the group averages.
 pub data Quantity { name: Name, unit: Unit, description: Remark }
 
+// One respect in which a quantity's results are graded, with what earns each grade.
+pub data Criterion { quantity_id: Text, name: Name, green: Remark, amber: Remark, red: Remark }
+
+pub data CriterionIndexes { quantity: store.Index<Text> }
+
+pub CriterionIndexes is store.Indexes<Text, Criterion> {
+  fn add_keys(edit self, _id: Text, criterion: Criterion) { @quantity.add(criterion.quantity_id) }
+}
+
 // Every member may see all of these rows, so none of them is private.
 pub type State {
   // By user id. Show these to others, and not email addresses.
   pub names: store.Table<Text, UserName> = store.Table(),
-  pub quantities: store.Table<Text, Quantity> = store.Table(),  // by id
+  pub quantities: store.Table<Text, Quantity> = store.Table(),
+  pub criteria: store.Table<Text, Criterion, store.InMemory, CriterionIndexes> = store.Table(),
 }
 
 pub State is store.Tables
@@ -51,16 +61,29 @@ pub State is saved_state.Stored {
   // nothing is saved. To add a rule, copy one of these, and test it in state.tests.
   fn rules(before: State, after: State, edit tx: saved_state.Tx) {
     // A new table won't compile until it's listed here. Give it a rule, or write `name: _`.
-    State { names, quantities } = after
+    State { names, quantities, criteria } = after
+    is_editor = tx.role >= Role.editor.rank
 
     only_own_name = names.all_changes(before.names, (member_id, _, _) => member_id == tx.user_id)
-    tx.guard_rule(
-      "only editors can set someone else's name",
-      only_own_name or tx.role >= Role.editor.rank,
-    )
+    tx.guard_rule("only editors can set someone else's name", only_own_name or is_editor)
 
-    by_editor =
-      tx.role >= Role.editor.rank or quantities.all_changes(before.quantities, (_, _, _) => false)
-    tx.guard_rule("only editors change quantities", by_editor)
+    is_record_unchanged = quantities.all_changes(before.quantities, (_, _, _) => false)
+      and criteria.all_changes(before.criteria, (_, _, _) => false)
+    kept_editors = tx.keeps_rule("only editors change the record", is_editor or is_record_unchanged)
+    proved require kept_editors
+  }
+
+  // These hold of all the rows. A reference takes two rules, since it can be broken by saving one
+  // row or by removing the other.
+  fn invariants(before: State, after: State, edit checks: saved_state.Checks) {
+    State { quantities, criteria, .. } = after
+
+    has_quantity =
+      criteria.all_new_values(before.criteria, it => it.quantity_id, id => quantities.has(id))
+    leaves_nothing = quantities.all_changes(before.quantities, (id, _, _) => {
+      quantities.has(id) or criteria.count_by(it => it.quantity, id) == 0
+    })
+
+    checks.guard_rule("everything belongs to a quantity", has_quantity and leaves_nothing)
   }
 }

@@ -8,7 +8,7 @@ import widgets/toasts
 import ../../src/account
 import ../../src/people { Person }
 import ../../src/roles { Role }
-import ./layout { Field, Shell }
+import ./layout { DialogButtons, Field, Shell }
 
 view PeopleScreen() at "/people" in Shell {
   live everyone = await Server.people.list()
@@ -101,10 +101,7 @@ view InviteDialog(is_admin: Bool, on.close) {
       <div class="muted">
         for role in Role.all { <p><small><b>"{role.title}. "</b>{role.duties}</small></p> }
       </div>
-      <footer>
-        <button type="button" on.click={on.close()}>"Cancel"</button>
-        <button class="primary">"Invite"</button>
-      </footer>
+      <DialogButtons accept="Invite" on.cancel={on.close()}/>
     </form>
   </dialog.Dialog>
 }

@@ -1,0 +1,86 @@
+// The quality criteria of each quantity.
+import calls { Edit, Seen }
+import unicode
+import server/backend { Tx, User }
+import ./access
+import ./state { Name, Remark, State }
+
+pub data Wording { name: Name, green: Remark = "", amber: Remark = "", red: Remark = "" }
+pub data Criterion { key id: Text, wording: Wording }
+
+// A new quantity can start with these, which suit a lattice calculation.
+pub const usual: List<Wording> = [
+  Wording {
+    name: "Continuum limit",
+    green: "Three or more lattice spacings, with two below 0.1 fm.",
+    amber: "Two lattice spacings, with one below 0.1 fm.",
+    red: "One lattice spacing, or none below 0.1 fm.",
+  },
+  Wording {
+    name: "Chiral limit",
+    green: "The lightest pion is below 200 MeV.",
+    amber: "The lightest pion is from 200 to 400 MeV.",
+    red: "The lightest pion is above 400 MeV.",
+  },
+  Wording {
+    name: "Finite volume",
+    green: "MπL is above 4, or there are three volumes.",
+    amber: "MπL is above 3, or there are two volumes.",
+    red: "One volume, with MπL of 3 or less.",
+  },
+  Wording {
+    name: "Renormalization",
+    green: "Non-perturbative, or none is needed.",
+    amber: "Perturbative, with an estimate of the truncation error.",
+    red: "Perturbative, with no such estimate.",
+  },
+]
+
+fn shown(id: Str, saved: state.Criterion) -> Criterion {
+  state.Criterion { name, green, amber, red, .. } = saved
+  Criterion { id, wording: Wording { name, green, amber, red } }
+}
+
+// They come in the order that they were added.
+pub fn of_quantity(db: State, quantity_id: Str) -> List<Criterion> {
+  db.criteria.all_with_key(it => it.quantity, quantity_id).map(row => shown(row.key(), row.value()))
+}
+
+export query list(_user: User, db: State, quantity_id: Text) -> List<Criterion> {
+  of_quantity(db, quantity_id)
+}
+
+export mutation add(edit db: State, edit tx: Tx, quantity_id: Text, wording: Wording) -> Text {
+  access.check_editor(tx.role)
+  _ = access.quantity(db, quantity_id)
+  id = tx.new_id()
+  save(edit db, id, quantity_id, wording)
+  id
+}
+
+export mutation update(edit db: State, edit tx: Tx, id: Text, change: Edit<Wording>) -> Wording {
+  access.check_editor(tx.role)
+  saved = access.criterion(db, id)
+  wording = change.over(shown(id, saved).wording)
+  save(edit db, id, saved.quantity_id, wording)
+  wording
+}
+
+export mutation delete(edit db: State, edit tx: Tx, seen: Seen<Criterion>) {
+  access.check_editor(tx.role)
+  id = seen.value.id
+  saved = access.criterion(db, id)
+  seen.check_unchanged(shown(id, saved))
+  db.criteria.remove(id)
+}
+
+pub fn save(edit db: State, id: Str, quantity_id: Str, wording: Wording) {
+  Wording { name, green, amber, red } = wording
+  for other in of_quantity(db, quantity_id) {
+    if other.id != id and unicode.name_key(other.wording.name) == unicode.name_key(name) {
+      fail calls.invalid("This quantity already has a criterion with that name.")
+    }
+  }
+
+  db.criteria.put(id, state.Criterion { quantity_id, name, green, amber, red })
+}
