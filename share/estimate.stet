@@ -1,0 +1,38 @@
+// A number with its uncertainty, and how a physicist writes the two.
+
+pub data Estimate { value: F64, uncertainty: F64 }
+
+pub fn Estimate.low(self) -> F64 { @value - @uncertainty }
+pub fn Estimate.high(self) -> F64 { @value + @uncertainty }
+
+// Both numbers are to be multiplied by ten to the `power`.
+pub data Rounded { value: Text, uncertainty: Text, power: Int }
+
+// The uncertainty gets two significant digits, and the value as many decimals as that has.
+pub fn Estimate.rounded(self) -> Rounded {
+  size = magnitude(max(@value.abs(), @uncertainty))
+  power = if -4 <= size <= 5 { 0 } else { size }
+  (value, uncertainty) = (@value / ten_to(power), @uncertainty / ten_to(power))
+
+  // Rounding takes 0.0996 up to 0.10, which needs one decimal fewer.
+  places = (1 - magnitude(uncertainty / 0.995)).clamp(0, 100)
+  Rounded { value: fixed(value, places), uncertainty: fixed(uncertainty, places), power }
+}
+
+pub fn Estimate.written(self) -> Text {
+  Rounded { value, uncertainty, power } = @rounded()
+  if power == 0 { "{value} ± {uncertainty}" } else { "({value} ± {uncertainty})e{power}" }
+}
+
+// The power of ten of a positive number's first digit.
+pub fn magnitude(number: F64) -> Int { number.log10().floor().to_int_clamped(-300, 300) }
+
+pub fn ten_to(power: Int) -> F64 { F64.from_decimal(1, power) }
+
+// Unlike `to_fixed`, this never writes "-0.0".
+pub fn fixed(number: F64, places: Int) -> Text {
+  require 0 <= places <= 100
+
+  text = number.to_fixed(places)
+  if text.to_float() == 0.0 { text.replace("-", "") } else { text }
+}
