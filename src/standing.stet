@@ -1,0 +1,140 @@
+// Which of a quantity's results enter its average. These are pure functions on plain values.
+
+pub table Grade | severity: Int | title: Str {
+  green         | 0             | "Green"
+  amber         | 1             | "Amber"
+  red           | 2             | "Red"
+}
+
+// One reviewer's grade on one criterion. It's current if the result's numbers are still those that
+// the reviewer saw.
+pub data Mark { criterion_id: Text, reviewer_id: Text, grade: Grade, is_current: Bool }
+
+// A result, in a list that has the oldest first. `replaces` is an earlier position in that list.
+pub data Candidate { author_ids: List<Text>, marks: List<Mark>, replaces: Size? }
+
+// ## Grades
+
+pub type Bearing = counts | by_author | outdated
+
+// A red grade outlasts a correction, or an editor could clear it by changing a digit.
+pub fn Mark.bearing(self, author_ids: [Text]) -> Bearing {
+  claim (result is :counts)
+    == (not author_ids.has(@reviewer_id) and (@is_current or @grade is :red))
+
+  if author_ids.has(@reviewer_id) { return :by_author }
+  if @is_current or @grade is :red { :counts } else { :outdated }
+}
+
+fn Candidate.counts(self, mark: Mark, criterion_id: Str) -> Bool {
+  mark.criterion_id == criterion_id and mark.bearing(@author_ids) is :counts
+}
+
+pub fn Candidate.worst(self, criterion_id: Str) -> Grade? {
+  spec has_red = any mark in @marks { @counts(mark, criterion_id) and mark.grade is :red }
+  spec has_amber = any mark in @marks { @counts(mark, criterion_id) and mark.grade is :amber }
+  spec has_green = any mark in @marks { @counts(mark, criterion_id) and mark.grade is :green }
+  claim (result is some(:red)) == has_red
+  claim (result is some(:amber)) == (has_amber and not has_red)
+  claim (result is some(:green)) == (has_green and not has_amber and not has_red)
+
+  counted = @marks.filter(mark => @counts(mark, criterion_id))
+  counted.max_by(mark => mark.grade.severity)?.grade
+}
+
+pub fn Candidate.qualifies(self, criteria: [Text]) -> Bool {
+  claim result
+    == (criteria.size > 0
+      and every id in criteria { @worst(id) is not none and @worst(id) is not some(:red) })
+
+  not criteria.is_empty() and criteria.all(id => @worst(id) is some(:green) | some(:amber))
+}
+
+// ## Replacements
+
+// Whether `later` replaces `earlier`, either itself or through the results between them.
+spec fn is_successor(all: [Candidate], later: Size, earlier: Size) -> Bool {
+  decreases later
+
+  previous = all.get(later)?.replaces else return false
+  previous < later and (previous == earlier or is_successor(all, previous, earlier))
+}
+
+// Says for each result whether it replaces `earlier`. One pass is enough, since a result comes
+// after the one that it replaces.
+fn successors(all: [Candidate], earlier: Size) -> List<Bool> {
+  claim result.size == all.size
+  claim every i in 0..all.size { result[i] == is_successor(all, i, earlier) }
+
+  var found = List<Bool>()
+  for at, candidate in all {
+    invariant found.size == at and every i in 0..at { found[i] == is_successor(all, i, earlier) }
+
+    found.push(
+      candidate.replaces is some(previous)
+        and previous < at
+        and (previous == earlier or found[previous])
+    )
+  }
+
+  found
+}
+
+// ## The verdict
+
+pub type Standing = averaged | replaced(by: Size) | ungraded | red
+
+pub fn of(all: [Candidate], criteria: [Text], at: Size) -> Standing {
+  require at < all.size
+
+  spec is_superseded = any i in 0..all.size {
+    is_successor(all, i, at) and all[i].qualifies(criteria)
+  }
+
+  claim (result is :averaged) == (all[at].qualifies(criteria) and not is_superseded)
+
+  // The reason that's given for leaving a result out is true.
+  claim (result is :red) == any id in criteria { all[at].worst(id) is some(:red) }
+  claim if result is :ungraded {
+    criteria.is_empty() or any id in criteria { all[at].worst(id) is none }
+  }
+
+  claim if result is :replaced(by) {
+    by < all.size and is_successor(all, by, at) and all[by].qualifies(criteria)
+  }
+
+  // The harm, in words that share no code with the rules: a number is never averaged over an
+  // outsider's objection, or on the word of its own authors.
+  claim if result is :averaged {
+    every mark in all[at].marks {
+      if mark.grade is :red and criteria.has(mark.criterion_id) {
+        all[at].author_ids.has(mark.reviewer_id)
+      }
+    }
+  }
+
+  claim if result is :averaged {
+    every id in criteria {
+      any mark in all[at].marks {
+        mark.criterion_id == id and mark.is_current and not all[at].author_ids.has(mark.reviewer_id)
+      }
+    }
+  }
+
+  if criteria.any(id => all[at].worst(id) is some(:red)) { return :red }
+  if not all[at].qualifies(criteria) { return :ungraded }
+
+  // The newest is named, since that's the one which is averaged in its place.
+  replaces_it = successors(all, at)
+  for later in reverse 0..all.size {
+    if replaces_it[later] and all[later].qualifies(criteria) { return :replaced(later) }
+  }
+
+  :averaged
+}
+
+// The same calculation is never counted twice, however long its line of updates.
+pub proof fn never_counted_twice(all: [Candidate], criteria: [Text], later: Size, earlier: Size) {
+  require later < all.size and earlier < all.size and is_successor(all, later, earlier)
+  claim of(all, criteria, later) is not :averaged or of(all, criteria, earlier) is not :averaged
+}

@@ -1,0 +1,61 @@
+const both: List<Text> = ["volume", "spacing"]
+
+fn mark(criterion_id: Str, grade: Grade, by: Str = "rita", is_current: Bool = true) -> Mark {
+  Mark { criterion_id, reviewer_id: by, grade, is_current }
+}
+
+fn by_ann(marks: List<Mark>, replaces: Size? = none) -> Candidate {
+  Candidate { author_ids: ["ann"], marks, replaces }
+}
+
+fn graded(spacing: Grade?, replaces: Size? = none) -> Candidate {
+  var marks: List<Mark> = [mark("volume", :green)]
+  if spacing is some(grade) { marks.push(mark("spacing", grade)) }
+  by_ann(marks, replaces: replaces)
+}
+
+fn standings(all: [Candidate]) -> List<Standing> {
+  List.filled_by(all.size, at => of(all, both, at))
+}
+
+test "the worst grade wins, whoever gave it first" {
+  marks: List<Mark> = [
+    mark("volume", :green, by: "bo"),
+    mark("volume", :amber),
+    mark("spacing", :red),
+  ]
+  expect by_ann(each(copy marks, marks.reversed())).worst("volume") is some(:amber)
+}
+
+test "amber qualifies, but red and ungraded don't" {
+  expect standings([graded(:amber), graded(:red), graded(none)]) == [:averaged, :red, :ungraded]
+}
+
+test "nothing qualifies without criteria" { expect of([graded(:green)], [], 0) is :ungraded }
+
+test "an author's grade counts neither for a result nor against it" (grade: Grade) {
+  expect by_ann([mark("volume", grade, by: "ann")]).worst("volume") is none
+}
+
+test "only a red grade outlasts a change to the numbers" {
+  expect by_ann([mark("volume", each(:green, :amber), is_current: false)]).worst("volume") is none
+  expect by_ann([mark("volume", :red, is_current: false)]).worst("volume") is some(:red)
+}
+
+test "a result stays until its replacement qualifies" {
+  expect standings([graded(:green), graded(none, replaces: 0)]) == [:averaged, :ungraded]
+  expect standings([graded(:green), graded(:red, replaces: 0)]) == [:averaged, :red]
+  expect standings([graded(:green), graded(:amber, replaces: 0)]) == [:replaced(1), :averaged]
+}
+
+test "replacing carries down a chain, even through a result that fails" {
+  (first, last) = (graded(:green), graded(:green, replaces: 1))
+  expect standings([first, graded(:red, replaces: 0), last]) == [:replaced(2), :red, :averaged]
+  expect standings([first, graded(:green, replaces: 0), last])
+    == [:replaced(2), :replaced(2), :averaged]
+}
+
+test "two results that replace the same one are both averaged" {
+  update = graded(:green, replaces: 0)
+  expect standings([graded(:green), update, update]) == [:replaced(2), :averaged, :averaged]
+}
