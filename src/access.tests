@@ -2,6 +2,7 @@ import server/access_test { Customer }
 import server/scenarios { anonymous }
 import server/two_worlds
 import ./account { signed_in }
+import ./helpers { add_quantity, enter, paper }
 import ./main { play }
 import ./people { invited }
 
@@ -28,7 +29,10 @@ test "only editors can tell what a member's email address is" with scenarios {
 
 // Each role's list says what it may use, so a route that's added later is refused by default.
 const for_visitors = "/_calls/account/sign_in /_calls/reset/* /_calls/session /_calls/sign_out"
-const for_members = "{for_visitors} /_calls/account/* /_calls/quantities/list /_calls/quantities/get /_calls/criteria/list"
+const for_members = """
+  {for_visitors} /_calls/account/* /_calls/quantities/list /_calls/quantities/get
+  /_calls/criteria/list /_calls/results/list /_calls/results/get
+  """
 const for_editors = "/_calls/people/list /_calls/people/invite"
 
 fn set_up_users(name: Str) -> Customer {
@@ -40,6 +44,9 @@ fn set_up_users(name: Str) -> Customer {
   admin.send(Server.people.set_disabled(leaver_id, true))
   (signed_out, _) = invited("old-{name}", :editor)
   expect signed_out.post("/_calls/sign_out", "").status() == 204
+
+  // The test can't make up a valid result by itself.
+  _ = enter(admin, add_quantity(admin, "Mass of {name}"), paper("By {name}", 2020))
 
   Customer {
     people: [admin, copy editor, copy reviewer, copy member],

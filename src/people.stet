@@ -80,6 +80,12 @@ Invitation is backend.Change {
 // Removes someone who hasn't accepted, which ends their link and frees their address.
 export mutation withdraw(staff: Staff, edit db: State, edit tx: Tx, id: Text) {
   access.check_admin(staff.role)
+
+  // Inviting them again would make a new account, which could grade their own results.
+  if db.results.count_by(it => it.author, id) > 0 {
+    fail calls.invalid("They're named as an author, so their invitation can't be withdrawn.")
+  }
+
   members.withdraw_invitation(edit tx, id, members.as_staff(staff), database)
   db.names.remove(id)
 }

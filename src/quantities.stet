@@ -49,6 +49,10 @@ export mutation delete(edit db: State, edit tx: Tx, seen: Seen<Quantity>) {
   access.check_editor(tx.role)
   id = seen.value.id
   seen.check_unchanged(shown(id, access.quantity(db, id)))
+  if db.results.count_by(it => it.quantity, id) > 0 {
+    fail calls.invalid("This quantity has results, so it can't be deleted.")
+  }
+
   for key in db.criteria.all_with_key(it => it.quantity, id).keys() { db.criteria.remove(key) }
   db.quantities.remove(id)
 }

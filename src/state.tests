@@ -1,11 +1,46 @@
 // These tests break each rule in `State.rules` on purpose. The mutations never do, so nothing else
 // would notice if a rule were weakened or removed. The same works for a rule that you add.
 
-// Returns whether the rules let `user_id` make this edit, starting from a State that has
-// one quantity.
+import ./helpers { day }
+
+const editor = Role.editor.rank
+
+fn by_ann(year: Int, replaces: Text? = none) -> Result {
+  Result {
+    quantity_id: "mass",
+    label: "Ann's",
+    reference: "",
+    published: day(year),
+    measurement: Measurement { value: "10", uncertainty: "1" },
+    author_ids: ["ann"],
+    replaces,
+  }
+}
+
+// Ann has two results for the mass, and the new one replaces the old.
+fn starting_state() -> State {
+  var db = State {}
+  db.names.insert("ann", "Ann")
+  for id in ["mass", "width"] {
+    db.quantities.insert(id, Quantity { name: "Some quantity", unit: "", description: "" })
+  }
+
+  db.criteria.insert("volume", Criterion {
+    quantity_id: "mass",
+    name: "Volume",
+    green: "",
+    amber: "",
+    red: "",
+  })
+
+  db.results.insert("old", by_ann(2020))
+  db.results.insert("new", by_ann(2022, replaces: "old"))
+  db
+}
+
+// Returns whether the rules let `user_id` make this edit.
 fn is_allowed(user_id: Str, role: Int = 0, make_edit: fn(edit State)) -> Bool {
-  var before = State {}
-  before.quantities.insert("mass", Quantity { name: "Mass", unit: "MeV", description: "" })
+  before = starting_state()
   var after = copy before, tx = saved_state.fake_tx(user_id, Moment.epoch(), role)
   make_edit(edit after)
   saved_state.run_rules(before, after, edit tx)
@@ -13,12 +48,46 @@ fn is_allowed(user_id: Str, role: Int = 0, make_edit: fn(edit State)) -> Bool {
 }
 
 test "only editors can set someone else's name" {
-  expect is_allowed("ann", current => current.names.put("ann", "Ann"))
-  expect not is_allowed("bo", current => current.names.put("ann", "Ann"))
-  expect is_allowed("bo", Role.editor.rank, current => current.names.put("ann", "Ann"))
+  expect is_allowed("ann", current => current.names.put("ann", "Anne"))
+  expect not is_allowed("bo", current => current.names.put("ann", "Anne"))
+  expect is_allowed("bo", Role.editor.rank, current => current.names.put("ann", "Anne"))
 }
 
-test "only editors change quantities" {
-  expect is_allowed("ed", Role.editor.rank, db => db.quantities.remove("mass"))
-  expect not is_allowed("bo", db => db.quantities.remove("mass"))
+test "only editors change the record" {
+  role = each(Role.member, Role.reviewer, Role.editor)
+  expect is_allowed("ed", role.rank, db => db.quantities.remove("width")) == (role is :editor)
+  expect is_allowed("ed", role.rank, db => {
+    _ = db.criteria.update("volume", it => { it.red = "Small" })
+  }) == (role is :editor)
+
+  expect is_allowed("ed", role.rank, db => db.results.put("third", by_ann(2024)))
+    == (role is :editor)
+}
+
+test "nobody takes their own name off a result" {
+  anonymous = Result { ..by_ann(2020), author_ids: [] }
+  expect is_allowed("ed", editor, db => db.results.put("old", anonymous))
+  expect not is_allowed("ann", editor, db => db.results.put("old", anonymous))
+}
+
+test "everything belongs to a quantity" {
+  expect not is_allowed("ed", editor, db => db.quantities.remove("mass"))
+  stray = Result { ..by_ann(2020), quantity_id: "gone" }
+  expect not is_allowed("ed", editor, db => db.results.put("third", stray))
+}
+
+test "every author is a member" {
+  expect not is_allowed("ed", editor, db => db.names.remove("ann"))
+  ghostwritten = Result { ..by_ann(2020), author_ids: ["ghost"] }
+  expect not is_allowed("ed", editor, db => db.results.put("old", ghostwritten))
+}
+
+test "a result only replaces an earlier one of the same quantity" {
+  expect not is_allowed("ed", editor, db => db.results.remove("old"))
+  changed = each(by_ann(2022), by_ann(2020, replaces: "new"), Result {
+    ..by_ann(2020),
+    quantity_id: "width",
+  })
+
+  expect not is_allowed("ed", editor, db => db.results.put("old", changed))
 }

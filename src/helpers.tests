@@ -1,0 +1,60 @@
+// Shortcuts that set a scene up, by sending the calls that the page would.
+import calls { Edit }
+import time
+import server/scenarios { TestClient }
+import ../share/measurement { Measurement, Uncertainty, Value }
+import ./criteria { Wording }
+import ./quantities
+import ./results { Details, Entry }
+import ./state { Name }
+
+pub fn day(year: Int) -> time.Date { time.Date.parse("{year}-06-15") else panic("not a year") }
+
+fn named(name: Str) -> Name { Name.of(name) else panic("not a name") }
+
+pub fn measured(text: Str) -> Measurement {
+  (value, uncertainty) = text.cut_text(" ± ")
+  Measurement {
+    value: Value.of(value) else panic("not a value"),
+    uncertainty: Uncertainty.of(uncertainty else "") else panic("not an uncertainty"),
+  }
+}
+
+pub fn paper(
+  label: Str,
+  year: Int,
+  numbers: Str = "10 ± 1",
+  by: List<Text> = [],
+  replaces: Text? = none,
+) -> Details {
+  Details {
+    label: named(label),
+    published: day(year),
+    measurement: measured(numbers),
+    author_ids: by,
+    replaces,
+  }
+}
+
+// The quantity is in MeV, and its criteria are Spacing and Volume.
+pub fn add_quantity(editor: TestClient, name: Str = "Mass") -> Text {
+  id = editor.send(
+    Server.quantities.add(quantities.Details { name: named(name), unit: "MeV" }, false)
+  )
+  _ = editor.send(Server.criteria.add(id, Wording { name: "Spacing" }))
+  _ = editor.send(Server.criteria.add(id, Wording { name: "Volume" }))
+  id
+}
+
+pub fn enter(editor: TestClient, quantity_id: Str, details: Details) -> Text {
+  editor.send(Server.results.add(quantity_id, details))
+}
+
+pub fn entry(member: TestClient, id: Str) -> Entry { member.send(Server.results.get(id)).0 }
+
+pub fn correct(editor: TestClient, id: Str, change: fn(edit Details)) {
+  saved = entry(editor, id).details
+  var details = copy saved
+  change(edit details)
+  _ = editor.send(Server.results.update(id, Edit.of(saved, details)))
+}

@@ -1,0 +1,118 @@
+// Entering and correcting published results.
+import calls { Edit, Seen }
+import time
+import unicode
+import server/backend { Tx, User }
+import ../share/measurement { Measurement }
+import ./access
+import ./quantities { Quantity }
+import ./state { Result, State }
+
+pub data Details {
+  label: state.Name,
+  reference: state.Reference = "",
+  published: time.Date,
+  measurement: Measurement,
+  author_ids: List<Text>,
+  replaces: Text?,
+}
+
+pub data Entry { key id: Text, details: Details }
+
+// A quantity's results, with the oldest first.
+pub data Listing { quantity: Quantity, entries: List<Entry> }
+
+pub fn shown(id: Str, saved: Result) -> Entry {
+  Result { label, reference, published, measurement, author_ids, replaces, .. } = saved
+  Entry { id, details: Details { label, reference, published, measurement, author_ids, replaces } }
+}
+
+pub fn listing(db: State, quantity_id: Str) -> Listing {
+  quantity = quantities.shown(quantity_id, access.quantity(db, quantity_id))
+  rows = db.results.all_with_key(it => it.quantity, quantity_id)
+  entries = rows.map(row => shown(row.key(), row.value()))
+  Listing { quantity, entries: entries.sorted_by(it => it.details.published) }
+}
+
+export query list(_user: User, db: State, quantity_id: Text) -> Listing { listing(db, quantity_id) }
+
+export query get(_user: User, db: State, id: Text) -> (Entry, Listing) {
+  saved = access.result(db, id)
+  (shown(id, saved), listing(db, saved.quantity_id))
+}
+
+export mutation add(edit db: State, edit tx: Tx, quantity_id: Text, details: Details) -> Text {
+  access.check_editor(tx.role)
+  id = tx.new_id()
+  save(edit db, id, quantity_id, details, tx.now)
+  id
+}
+
+export mutation update(edit db: State, edit tx: Tx, id: Text, change: Edit<Details>) -> Details {
+  access.check_editor(tx.role)
+  saved = access.result(db, id)
+  details = change.over(shown(id, saved).details)
+  access.check_authors(tx.user_id, saved, details.author_ids)
+  save(edit db, id, saved.quantity_id, details, tx.now)
+  details
+}
+
+export mutation delete(edit db: State, edit tx: Tx, seen: Seen<Entry>) {
+  access.check_editor(tx.role)
+  id = seen.value.id
+  saved = access.result(db, id)
+  seen.check_unchanged(shown(id, saved))
+  if db.results.count_by(it => it.replaces, id) > 0 {
+    fail calls.invalid("A later result replaces this one, so it can't be deleted.")
+  }
+
+  db.results.remove(id)
+}
+
+// The day begins this much earlier in Kiribati than in UTC.
+const earliest_zone = 14h
+
+fn save(edit db: State, id: Str, quantity_id: Str, details: Details, now: Moment) {
+  Details { label, reference, published, measurement, author_ids, replaces } = details
+  others = listing(db, quantity_id).entries.filter(it => it.id != id)
+  if others.any(it => unicode.name_key(it.details.label) == unicode.name_key(label)) {
+    fail calls.invalid("This quantity already has a result with that label.")
+  }
+
+  if published > time.date(now + earliest_zone) {
+    fail calls.invalid("The publication date can't be in the future.")
+  }
+
+  if not author_ids.all(it => db.names.has(it)) {
+    fail calls.invalid("One of those authors isn't a member.")
+  }
+
+  if Set.of(author_ids).size < author_ids.size { fail calls.invalid("Name each author only once.") }
+  check_order(id, details, others)
+  db.results.put(id, Result {
+    quantity_id,
+    label,
+    reference,
+    published,
+    measurement,
+    author_ids,
+    replaces,
+  })
+}
+
+// A result has to come after the one that it replaces, and before any that replace it.
+fn check_order(id: Str, details: Details, others: [Entry]) {
+  if details.replaces is some(earlier_id) {
+    earlier = others.first_where(it => it.id == earlier_id)?.details
+      else fail calls.invalid("A result can only replace another of this quantity's results.")
+    if earlier.published >= details.published {
+      fail calls.invalid("This can't replace {earlier.label}, which wasn't published before it.")
+    }
+  }
+
+  for later in others {
+    if later.details.replaces == id and later.details.published <= details.published {
+      fail calls.invalid("This has to be dated before {later.details.label}, which replaces it.")
+    }
+  }
+}
