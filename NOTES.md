@@ -26,7 +26,7 @@ Each role may also do all that the ones above it may.
 
 - Nobody grades a result that they coauthored, whatever their role.
 - If someone is named as an author after grading, their grades don't count for as long as they're named.
-- Nobody takes their own name off a result. Another editor has to.
+- Nobody takes their own name off a result, or silences a reviewer of their own result by naming them as an author. Another editor has to make either change.
 - Nobody gives, changes or removes a grade in someone else's name.
 - A result or a criterion that has grades can't be deleted.
 
@@ -47,7 +47,8 @@ Each role may also do all that the ones above it may.
 
 ## Other rules that a user would notice
 
-- An amber or a red grade needs a reason.
+- A red grade needs a reason.
+- A reviewer may grade only some of the criteria, and one grade on each is enough.
 - A result may have no authors among the members.
 - A result replaces at most one other, but several may replace the same one.
 - A publication date can't be in the future.

@@ -15,9 +15,27 @@ pub fn check_admin(rank: Int) {
   if not is_admin(rank) { fail calls.forbidden("Only an admin can do that.") }
 }
 
-pub fn check_authors(editor_id: Str, saved: Result, author_ids: [Text]) {
-  if saved.author_ids.has(editor_id) and not author_ids.has(editor_id) {
+// Returns why someone may not grade a result, or none if they may. The page is sent this too, so it
+// offers only what the server would allow.
+pub fn grading_refusal(user_id: Str, rank: Int, author_ids: [Text]) -> Str? {
+  claim (result is none) == (rank >= Role.reviewer.rank and not author_ids.has(user_id))
+
+  if author_ids.has(user_id) { return "You coauthored this result, so you can't grade it." }
+  if is_reviewer(rank) { none } else { "Only a reviewer can grade a result." }
+}
+
+// An editor who coauthored a result can't change its authors in their own favor.
+pub fn check_authors(db: State, editor_id: Str, result_id: Str, new_ids: [Text]) {
+  old_ids = result(db, result_id).author_ids
+  if not old_ids.has(editor_id) { return }
+  if not new_ids.has(editor_id) {
     fail calls.forbidden("You can't take your own name off a result. Ask another editor.")
+  }
+
+  if new_ids.any(id => not old_ids.has(id) and db.has_graded(id, result_id)) {
+    fail calls.forbidden(
+      "That would set aside a reviewer's grades on your own result. Ask another editor."
+    )
   }
 }
 

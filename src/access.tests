@@ -2,7 +2,7 @@ import server/access_test { Customer }
 import server/scenarios { anonymous }
 import server/two_worlds
 import ./account { signed_in }
-import ./helpers { add_quantity, enter, paper }
+import ./helpers { add_quantity, enter, grade, paper }
 import ./main { play }
 import ./people { invited }
 
@@ -31,7 +31,7 @@ test "only editors can tell what a member's email address is" with scenarios {
 const for_visitors = "/_calls/account/sign_in /_calls/reset/* /_calls/session /_calls/sign_out"
 const for_members = """
   {for_visitors} /_calls/account/* /_calls/quantities/list /_calls/quantities/get
-  /_calls/criteria/list /_calls/results/list /_calls/results/get
+  /_calls/criteria/list /_calls/results/list /_calls/results/get /_calls/reviews/mine
   """
 const for_editors = "/_calls/people/list /_calls/people/invite"
 
@@ -45,8 +45,10 @@ fn set_up_users(name: Str) -> Customer {
   (signed_out, _) = invited("old-{name}", :editor)
   expect signed_out.post("/_calls/sign_out", "").status() == 204
 
-  // The test can't make up a valid result by itself.
-  _ = enter(admin, add_quantity(admin, "Mass of {name}"), paper("By {name}", 2020))
+  // The test can't make up a valid result or review by itself.
+  quantity_id = add_quantity(admin, "Mass of {name}")
+  _ = enter(admin, quantity_id, paper("First by {name}", 2020))
+  grade(admin, enter(admin, quantity_id, paper("Second by {name}", 2021)), [:green, none])
 
   Customer {
     people: [admin, copy editor, copy reviewer, copy member],
@@ -54,7 +56,7 @@ fn set_up_users(name: Str) -> Customer {
       (signed_out, "/_calls/* except {for_visitors}"),
       (leaver, "/_calls/* except {for_visitors}"),
       (member, "/_calls/* except {for_members}"),
-      (reviewer, "/_calls/* except {for_members}"),
+      (reviewer, "/_calls/* except {for_members} /_calls/reviews/save"),
       (editor, "/_calls/people/* except {for_editors}"),
     ],
   }

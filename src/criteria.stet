@@ -71,6 +71,12 @@ export mutation delete(edit db: State, edit tx: Tx, seen: Seen<Criterion>) {
   id = seen.value.id
   saved = access.criterion(db, id)
   seen.check_unchanged(shown(id, saved))
+
+  // Otherwise the results that are red on it would enter the average.
+  if db.gradings.count_by(it => it.criterion, id) > 0 {
+    fail calls.invalid("Results have been graded on this criterion, so it can't be deleted.")
+  }
+
   db.criteria.remove(id)
 }
 

@@ -1,11 +1,13 @@
 // Shortcuts that set a scene up, by sending the calls that the page would.
-import calls { Edit }
+import calls { Edit, Seen }
 import time
 import server/scenarios { TestClient }
 import ../share/measurement { Measurement, Uncertainty, Value }
 import ./criteria { Wording }
 import ./quantities
 import ./results { Details, Entry }
+import ./reviews { Sheet }
+import ./standing { Grade }
 import ./state { Name }
 
 pub fn day(year: Int) -> time.Date { time.Date.parse("{year}-06-15") else panic("not a year") }
@@ -57,4 +59,20 @@ pub fn correct(editor: TestClient, id: Str, change: fn(edit Details)) {
   var details = copy saved
   change(edit details)
   _ = editor.send(Server.results.update(id, Edit.of(saved, details)))
+}
+
+// Gives one grade for each criterion, in order.
+pub fn grade(reviewer: TestClient, id: Str, grades: [Grade?]) {
+  hand_in(reviewer, reviewer.send(Server.reviews.mine(id)), grades)
+}
+
+// The same, from a sheet that may have been open for a while.
+pub fn hand_in(reviewer: TestClient, sheet: Sheet, grades: [Grade?]) {
+  var review = copy sheet.review
+  for i, given in grades {
+    review.answers[i].grade = given
+    if given is some(:red) { review.answers[i].reason = "Too coarse." }
+  }
+
+  _ = reviewer.send(Server.reviews.save(Seen.of(sheet.subject), Edit.of(sheet.review, review)))
 }

@@ -52,7 +52,7 @@ export mutation update(edit db: State, edit tx: Tx, id: Text, change: Edit<Detai
   access.check_editor(tx.role)
   saved = access.result(db, id)
   details = change.over(shown(id, saved).details)
-  access.check_authors(tx.user_id, saved, details.author_ids)
+  access.check_authors(db, tx.user_id, id, details.author_ids)
   save(edit db, id, saved.quantity_id, details, tx.now)
   details
 }
@@ -64,6 +64,10 @@ export mutation delete(edit db: State, edit tx: Tx, seen: Seen<Entry>) {
   seen.check_unchanged(shown(id, saved))
   if db.results.count_by(it => it.replaces, id) > 0 {
     fail calls.invalid("A later result replaces this one, so it can't be deleted.")
+  }
+
+  if db.gradings.count_under(id) > 0 {
+    fail calls.invalid("This result has grades, so it can't be deleted.")
   }
 
   db.results.remove(id)

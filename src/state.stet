@@ -1,5 +1,7 @@
-// What the server saves, and the rules that it follows. Rows are held in memory, and each change is
-// synced to a log on disk before the reply is sent.
+// What the server saves. Rows are held in memory, and each change is synced to a log on disk before
+// the reply is sent. rules.stet has what every change has to follow.
+part rules
+
 import time
 import unicode
 import server/members
@@ -7,6 +9,7 @@ import server/saved_state
 import server/store
 import ../share/measurement { Measurement }
 import ./roles { Role }
+import ./standing { Grade }
 
 // A form shows the message that follows each `where`.
 pub type UserName = Text
@@ -57,6 +60,19 @@ pub ResultIndexes is store.Indexes<Text, Result> {
   }
 }
 
+// One reviewer's grade on one criterion. `measurement` has the numbers that it was given for.
+pub data Grading { grade: Grade, reason: Remark, measurement: Measurement }
+  where grade is not :red or not reason.is_blank()
+
+// The ids of the result, the reviewer and the criterion.
+pub type GradingKey = (Text, Text, Text)
+
+pub data GradingIndexes { criterion: store.Index<Text> }
+
+pub GradingIndexes is store.Indexes<GradingKey, Grading> {
+  fn add_keys(edit self, key: GradingKey, _row: Grading) { @criterion.add(key.2) }
+}
+
 // Every member may see all of these rows, so none of them is private.
 pub type State {
   // By user id. Show these to others, and not email addresses.
@@ -64,9 +80,14 @@ pub type State {
   pub quantities: store.Table<Text, Quantity> = store.Table(),
   pub criteria: store.Table<Text, Criterion, store.InMemory, CriterionIndexes> = store.Table(),
   pub results: store.Table<Text, Result, store.InMemory, ResultIndexes> = store.Table(),
+  pub gradings: store.Table<GradingKey, Grading, store.InMemory, GradingIndexes> = store.Table(),
 }
 
 pub State is store.Tables
+
+pub fn State.has_graded(self, reviewer_id: Str, result_id: Str) -> Bool {
+  @gradings.count_under((result_id, reviewer_id)) > 0
+}
 
 pub const database = saved_state.Database<State>.new()
 
@@ -79,77 +100,4 @@ pub const store_options: saved_state.Options = saved_state.Options {
     // the rest, so say that in your README.
     top_role: Role.admin.rank,
   },
-}
-
-pub State is saved_state.Stored {
-  keeps_members = true
-  keeps_jobs = true
-  staff_role = Role.editor.rank  // The lowest rank for an export that takes `Staff`.
-
-  // This runs after every change, whichever mutation, job or sign-up made it. If a rule is broken,
-  // nothing is saved. To add a rule, copy one of these, and test it in state.tests.
-  fn rules(before: State, after: State, edit tx: saved_state.Tx) {
-    // A new table won't compile until it's listed here. Give it a rule, or write `name: _`.
-    State { names, quantities, criteria, results } = after
-    is_editor = tx.role >= Role.editor.rank
-
-    only_own_name = names.all_changes(before.names, (member_id, _, _) => member_id == tx.user_id)
-    tx.guard_rule("only editors can set someone else's name", only_own_name or is_editor)
-
-    is_record_unchanged = quantities.all_changes(before.quantities, (_, _, _) => false)
-      and criteria.all_changes(before.criteria, (_, _, _) => false)
-      and results.all_changes(before.results, (_, _, _) => false)
-    kept_editors = tx.keeps_rule("only editors change the record", is_editor or is_record_unchanged)
-    proved require kept_editors
-
-    // Otherwise an editor could take their name off a result, and then grade it.
-    stays_named = results.all_changes(before.results, (_, old_row, new_row) => {
-      old_row?.author_ids.has(tx.user_id) != true or new_row?.author_ids.has(tx.user_id) != false
-    })
-
-    kept_named = tx.keeps_rule("nobody takes their own name off a result", stays_named)
-    proved require kept_named
-  }
-
-  // These hold of all the rows. A reference takes two rules, since it can be broken by saving one
-  // row or by removing the other.
-  fn invariants(before: State, after: State, edit checks: saved_state.Checks) {
-    checks.guard_rule("everything belongs to a quantity", has_quantities(before, after))
-    checks.guard_rule("every author is a member", has_authors(before, after))
-    checks.guard_rule("a result only replaces an earlier one", has_predecessors(before, after))
-  }
-}
-
-fn has_quantities(before: State, after: State) -> Bool {
-  State { quantities, criteria, results, .. } = after
-  criteria.all_new_values(before.criteria, it => it.quantity_id, id => quantities.has(id))
-    and results.all_new_values(before.results, it => it.quantity_id, id => quantities.has(id))
-    and quantities.all_changes(before.quantities, (id, _, _) => {
-      quantities.has(id)
-        or (criteria.count_by(it => it.quantity, id) == 0
-          and results.count_by(it => it.quantity, id) == 0)
-    })
-}
-
-fn has_authors(before: State, after: State) -> Bool {
-  State { names, results, .. } = after
-  results.all_new_values(before.results, it => it.author_ids, ids => ids.all(id => names.has(id)))
-    and names.all_changes(
-      before.names,
-      (id, _, _) => names.has(id) or results.count_by(it => it.author, id) == 0,
-    )
-}
-
-fn has_predecessors(before: State, after: State) -> Bool {
-  after.results.all_changes(before.results, (id, _, new_row) => {
-    if new_row is some(row) and not after.has_predecessor(row) { return false }
-    after.results.all_with_key(it => it.replaces, id).values().all(it => after.has_predecessor(it))
-  })
-}
-
-fn State.has_predecessor(self, later: Result) -> Bool {
-  id = later.replaces else return true
-  @results.get(id) is some(earlier)
-    and earlier.quantity_id == later.quantity_id
-    and earlier.published < later.published
 }

@@ -4,6 +4,8 @@
 import ./helpers { day }
 
 const editor = Role.editor.rank
+const ten = Measurement { value: "10", uncertainty: "1" }
+const red = Grading { grade: :red, reason: "Too small.", measurement: ten }
 
 fn by_ann(year: Int, replaces: Text? = none) -> Result {
   Result {
@@ -11,16 +13,17 @@ fn by_ann(year: Int, replaces: Text? = none) -> Result {
     label: "Ann's",
     reference: "",
     published: day(year),
-    measurement: Measurement { value: "10", uncertainty: "1" },
+    measurement: ten,
     author_ids: ["ann"],
     replaces,
   }
 }
 
-// Ann has two results for the mass, and the new one replaces the old.
+// Ann has two results for the mass, and the new one replaces the old. Rita has graded it red.
 fn starting_state() -> State {
   var db = State {}
   db.names.insert("ann", "Ann")
+  db.names.insert("rita", "Rita")
   for id in ["mass", "width"] {
     db.quantities.insert(id, Quantity { name: "Some quantity", unit: "", description: "" })
   }
@@ -35,6 +38,7 @@ fn starting_state() -> State {
 
   db.results.insert("old", by_ann(2020))
   db.results.insert("new", by_ann(2022, replaces: "old"))
+  db.gradings.insert(("new", "rita", "volume"), red)
   db
 }
 
@@ -90,4 +94,28 @@ test "a result only replaces an earlier one of the same quantity" {
   })
 
   expect not is_allowed("ed", editor, db => db.results.put("old", changed))
+}
+
+test "nobody grades a result that they coauthored" {
+  rank = each(Role.reviewer, Role.admin).rank
+  expect is_allowed("rita", rank, db => db.gradings.put(("old", "rita", "volume"), red))
+  expect not is_allowed("ann", rank, db => db.gradings.put(("old", "ann", "volume"), red))
+}
+
+test "only its reviewer gives or changes a grade" {
+  expect not is_allowed("rita", db => db.gradings.put(("old", "rita", "volume"), red))
+  expect not is_allowed("ed", editor, db => db.gradings.put(("old", "rita", "volume"), red))
+  expect not is_allowed("ed", editor, db => db.gradings.remove(("new", "rita", "volume")))
+}
+
+test "no author silences a reviewer" {
+  with_rita = Result { ..by_ann(2022), author_ids: ["ann", "rita"] }
+  expect is_allowed("ed", editor, db => db.results.put("new", with_rita))
+  expect not is_allowed("ann", editor, db => db.results.put("new", with_rita))
+}
+
+test "a grade's result and criterion exist" {
+  expect not is_allowed("ed", editor, db => db.results.remove("new"))
+  expect not is_allowed("ed", editor, db => db.criteria.remove("volume"))
+  expect not is_allowed("ed", editor, db => db.gradings.put(("old", "ed", "gone"), red))
 }

@@ -1,0 +1,85 @@
+import server/scenarios { TestClient }
+import ./account { signed_in }
+import ./helpers { add_quantity, correct, enter, entry, grade, hand_in, measured, paper }
+import ./main { play }
+import ./people { invited }
+import ./results
+
+fn grades_by(reviewer: TestClient, id: Str) -> List<Grade?> {
+  reviewer.send(Server.reviews.mine(id)).review.answers.map(it => it.grade)
+}
+
+test "a reviewer gives, changes and withdraws only their own grades" with scenarios {
+  play(() => {
+    (admin, (rita, _)) = (signed_in("admin"), invited("rita", :reviewer))
+    id = enter(admin, add_quantity(admin), paper("A", 2020))
+    grade(admin, id, [:green, :green])
+    grade(rita, id, [:amber, none])
+    expect grades_by(rita, id) == [:amber, none]
+    grade(rita, id, [none, :red])
+    expect grades_by(rita, id) == [none, :red] and grades_by(admin, id) == [:green, :green]
+  })
+}
+
+test "neither a coauthor of any rank nor a plain member can grade" with scenarios {
+  play(() => {
+    (admin, (mo, _)) = (signed_in("admin"), invited("mo"))
+    authors = [invited("ann", :reviewer), invited("bo", :editor), invited("cy", :admin)]
+    id = enter(admin, add_quantity(admin), paper("A", 2020, by: authors.map(it => it.1)))
+    for (author, _) in authors {
+      expect grade(author, id, [:green]) fails e
+        and e.message == "You coauthored this result, so you can't grade it."
+    }
+
+    expect grade(mo, id, [:green]) fails e and e.message == "Only a reviewer can grade a result."
+  })
+}
+
+test "a sheet that's out of date isn't saved" with scenarios {
+  play(() => {
+    (admin, (rita, rita_id)) = (signed_in("admin"), invited("rita", :reviewer))
+    id = enter(admin, add_quantity(admin), paper("A", 2020))
+
+    var sheet = rita.send(Server.reviews.mine(id))
+    correct(admin, id, it => { it.measurement = measured("10 ± 0.1") })
+    expect hand_in(rita, sheet, [:green]) fails e
+      and e.message.contains("numbers or criteria have changed")
+
+    sheet = rita.send(Server.reviews.mine(id))
+    grade(rita, id, [:red])
+    expect hand_in(rita, sheet, [:green]) fails e and e.message.contains("changed")
+
+    sheet = rita.send(Server.reviews.mine(id))
+    correct(admin, id, it => it.author_ids.push(rita_id))
+    expect hand_in(rita, sheet, [:green]) fails e and e.message.contains("You coauthored")
+    expect grades_by(rita, id) == [:red, none]
+  })
+}
+
+test "a result can't be graded on another quantity's criteria" with scenarios {
+  play(() => {
+    admin = signed_in("admin")
+    id = enter(admin, add_quantity(admin), paper("A", 2020))
+    other_id = enter(admin, add_quantity(admin, "Width"), paper("A", 2020))
+    (sheet, other) =
+      (admin.send(Server.reviews.mine(id)), admin.send(Server.reviews.mine(other_id)))
+    saving = Server.reviews.save(Seen.of(sheet.subject), Edit.of(sheet.review, other.review))
+    expect admin.send(saving) fails e and e.message == "Those aren't this result's criteria."
+  })
+}
+
+test "an editor has no way to get rid of a red grade on their own result" with scenarios {
+  play(() => {
+    ((ed, ed_id), (rita, rita_id)) = (invited("ed", :editor), invited("rita", :reviewer))
+    id = enter(ed, add_quantity(ed), paper("A", 2020, by: [ed_id]))
+    grade(rita, id, [:red])
+
+    spacing = copy ed.send(Server.reviews.mine(id)).subject.criteria[0]
+    expect ed.send(Server.criteria.delete(Seen.of(spacing))) fails e
+      and e.message.contains("have been graded")
+    expect ed.send(Server.results.delete(Seen.of(entry(ed, id)))) fails e
+      and e.message.contains("has grades")
+    expect correct(ed, id, it => it.author_ids.push(rita_id)) fails e
+      and e.message.contains("set aside")
+  })
+}

@@ -1,0 +1,120 @@
+// The rules that every change to the saved data has to follow, whichever mutation made it.
+part of state
+
+pub State is saved_state.Stored {
+  keeps_members = true
+  keeps_jobs = true
+  staff_role = Role.editor.rank  // The lowest rank for an export that takes `Staff`.
+
+  // This runs after every change, whichever mutation, job or sign-up made it. If a rule is broken,
+  // nothing is saved. To add a rule, copy one of these, and test it in state.tests.
+  fn rules(before: State, after: State, edit tx: saved_state.Tx) {
+    // A new table won't compile until it's listed here. Give it a rule, or write `name: _`.
+    State { names, quantities, criteria, results, gradings } = after
+    is_editor = tx.role >= Role.editor.rank
+
+    only_own_name = names.all_changes(before.names, (member_id, _, _) => member_id == tx.user_id)
+    tx.guard_rule("only editors can set someone else's name", only_own_name or is_editor)
+
+    is_record_unchanged = quantities.all_changes(before.quantities, (_, _, _) => false)
+      and criteria.all_changes(before.criteria, (_, _, _) => false)
+      and results.all_changes(before.results, (_, _, _) => false)
+    kept_editors = tx.keeps_rule("only editors change the record", is_editor or is_record_unchanged)
+    proved require kept_editors
+
+    // Otherwise an editor could take their name off a result, and then grade it.
+    stays_named = results.all_changes(before.results, (_, old_row, new_row) => {
+      old_row?.author_ids.has(tx.user_id) != true or new_row?.author_ids.has(tx.user_id) != false
+    })
+
+    kept_named = tx.keeps_rule("nobody takes their own name off a result", stays_named)
+    proved require kept_named
+
+    tx.guard_rule("no author silences a reviewer", silences_nobody(before, after, tx.user_id))
+
+    only_own_grades = gradings.all_changes(before.gradings, ((_, reviewer_id, _), _, _) => {
+      reviewer_id == tx.user_id and tx.role >= Role.reviewer.rank
+    })
+
+    kept_own_grades = tx.keeps_rule("only its reviewer gives or changes a grade", only_own_grades)
+    proved require kept_own_grades
+
+    is_outsider = gradings.all_changes(before.gradings, ((result_id, _, _), _, _) => {
+      before.results.get(result_id) is some(graded) and not graded.author_ids.has(tx.user_id)
+    })
+
+    kept_outsiders = tx.keeps_rule("nobody grades a result that they coauthored", is_outsider)
+    proved require kept_outsiders
+  }
+
+  // These hold of all the rows. A reference takes two rules, since it can be broken by saving one
+  // row or by removing the other.
+  fn invariants(before: State, after: State, edit checks: saved_state.Checks) {
+    checks.guard_rule("everything belongs to a quantity", has_quantities(before, after))
+    checks.guard_rule("every author is a member", has_authors(before, after))
+    checks.guard_rule("a result only replaces an earlier one", has_predecessors(before, after))
+    checks.guard_rule("a grade's result and criterion exist", has_graded_rows(before, after))
+  }
+}
+
+// An author's grades don't count, so naming a reviewer as one sets their grades aside.
+fn silences_nobody(before: State, after: State, user_id: Str) -> Bool {
+  after.results.all_changes(before.results, (id, old_row, new_row) => {
+    (some(was), some(now)) = (old_row, new_row) else return true
+    not was.author_ids.has(user_id)
+      or now.author_ids.all(it => was.author_ids.has(it) or not after.has_graded(it, id))
+  })
+}
+
+fn has_quantities(before: State, after: State) -> Bool {
+  State { quantities, criteria, results, .. } = after
+  criteria.all_new_values(before.criteria, it => it.quantity_id, id => quantities.has(id))
+    and results.all_new_values(before.results, it => it.quantity_id, id => quantities.has(id))
+    and quantities.all_changes(before.quantities, (id, _, _) => {
+      quantities.has(id)
+        or (criteria.count_by(it => it.quantity, id) == 0
+          and results.count_by(it => it.quantity, id) == 0)
+    })
+}
+
+fn has_authors(before: State, after: State) -> Bool {
+  State { names, results, .. } = after
+  results.all_new_values(before.results, it => it.author_ids, ids => ids.all(id => names.has(id)))
+    and names.all_changes(
+      before.names,
+      (id, _, _) => names.has(id) or results.count_by(it => it.author, id) == 0,
+    )
+}
+
+fn has_predecessors(before: State, after: State) -> Bool {
+  after.results.all_changes(before.results, (id, _, new_row) => {
+    if new_row is some(row) and not after.has_predecessor(row) { return false }
+    after.results.all_with_key(it => it.replaces, id).values().all(it => after.has_predecessor(it))
+  })
+}
+
+fn State.has_predecessor(self, later: Result) -> Bool {
+  id = later.replaces else return true
+  @results.get(id) is some(earlier)
+    and earlier.quantity_id == later.quantity_id
+    and earlier.published < later.published
+}
+
+fn has_graded_rows(before: State, after: State) -> Bool {
+  State { criteria, results, gradings, .. } = after
+  is_matched = gradings.all_changes(before.gradings, ((result_id, _, criterion_id), _, new_row) => {
+    new_row is none
+      or (results.get(result_id) is some(graded)
+        and criteria.get(criterion_id)?.quantity_id == graded.quantity_id)
+  })
+
+  is_matched
+    and results.all_changes(
+      before.results,
+      (id, _, _) => results.has(id) or gradings.count_under(id) == 0,
+    )
+    and criteria.all_changes(
+      before.criteria,
+      (id, _, _) => criteria.has(id) or gradings.count_by(it => it.criterion, id) == 0,
+    )
+}
