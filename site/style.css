@@ -17,3 +17,17 @@
 .sign-in-again[open] { display: grid; gap: 1rem }
 .sign-in-again > .row { order: -1 }
 .sign-in-again::backdrop { background: var(--background) }
+
+.grade { display: inline-flex; align-items: center; gap: .35rem; vertical-align: middle }
+.grade-icon { color: var(--input) }
+.grade-icon.green { color: var(--success-mark); fill: currentColor }
+.grade-icon.amber { color: var(--warning-mark); fill: currentColor; scale: .85 }
+.grade-icon.red { color: var(--destructive); fill: currentColor; scale: .9 }
+
+/* A result's status gives it one color wherever it's drawn. */
+.is-averaged { --status-color: var(--chart-1) }
+.is-ungraded { --status-color: var(--input) }
+.is-replaced { --status-color: color-mix(in oklab, var(--chart-1) 55%, var(--background)) }
+.is-red { --status-color: var(--destructive) }
+
+.figure { font-family: var(--font-heading); font-variant-numeric: lining-nums tabular-nums }

@@ -30,14 +30,14 @@ test "only editors can tell what a member's email address is" with scenarios {
 // Each role's list says what it may use, so a route that's added later is refused by default.
 const for_visitors = "/_calls/account/sign_in /_calls/reset/* /_calls/session /_calls/sign_out"
 const for_members = """
-  {for_visitors} /_calls/account/* /_calls/quantities/list /_calls/quantities/get
-  /_calls/criteria/list /_calls/results/list /_calls/results/get /_calls/reviews/mine
+  {for_visitors} /_calls/account/* /_calls/reports/* /_calls/results/list /_calls/results/get
+  /_calls/reviews/mine
   """
 const for_editors = "/_calls/people/list /_calls/people/invite"
 
 fn set_up_users(name: Str) -> Customer {
   admin = signed_in("admin")
-  (member, _) = invited(name)
+  (member, member_id) = invited(name)
   (reviewer, _) = invited("reviewer-{name}", :reviewer)
   (editor, _) = invited("editor-{name}", :editor)
   (leaver, leaver_id) = invited("left-{name}", :editor)
@@ -47,7 +47,9 @@ fn set_up_users(name: Str) -> Customer {
 
   // The test can't make up a valid result or review by itself.
   quantity_id = add_quantity(admin, "Mass of {name}")
-  _ = enter(admin, quantity_id, paper("First by {name}", 2020))
+  first = enter(admin, quantity_id, paper("First by {name}", 2020))
+  update = paper("Update by {name}", 2022, by: [member_id, leaver_id], replaces: first)
+  _ = enter(admin, quantity_id, update)
   grade(admin, enter(admin, quantity_id, paper("Second by {name}", 2021)), [:green, none])
 
   Customer {

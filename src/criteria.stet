@@ -1,7 +1,7 @@
 // The quality criteria of each quantity.
 import calls { Edit, Seen }
 import unicode
-import server/backend { Tx, User }
+import server/backend { Tx }
 import ./access
 import ./state { Name, Remark, State }
 
@@ -44,10 +44,6 @@ fn shown(id: Str, saved: state.Criterion) -> Criterion {
 // They come in the order that they were added.
 pub fn of_quantity(db: State, quantity_id: Str) -> List<Criterion> {
   db.criteria.all_with_key(it => it.quantity, quantity_id).map(row => shown(row.key(), row.value()))
-}
-
-export query list(_user: User, db: State, quantity_id: Text) -> List<Criterion> {
-  of_quantity(db, quantity_id)
 }
 
 export mutation add(edit db: State, edit tx: Tx, quantity_id: Text, wording: Wording) -> Text {

@@ -1,7 +1,7 @@
 // The physical quantities that the group reviews.
 import calls { Edit, Seen }
 import unicode
-import server/backend { Tx, User }
+import server/backend { Tx }
 import ./access
 import ./criteria
 import ./state { State }
@@ -12,14 +12,6 @@ pub data Quantity { key id: Text, details: Details }
 pub fn shown(id: Str, saved: state.Quantity) -> Quantity {
   state.Quantity { name, unit, description } = saved
   Quantity { id, details: Details { name, unit, description } }
-}
-
-export query list(_user: User, db: State) -> List<Quantity> {
-  db.quantities.all().map(row => shown(row.key(), row.value()))
-}
-
-export query get(_user: User, db: State, id: Text) -> Quantity {
-  shown(id, access.quantity(db, id))
 }
 
 export mutation add(

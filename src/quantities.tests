@@ -10,7 +10,7 @@ test "a member sees the quantities, but can't add one" with scenarios, test_tabs
     _ = signed_in("admin").send(adding)
     mo = invited("mo").0
     expect mo.send(adding) fails e and e.message == "Only an editor can do that."
-    expect mo.open_tab("/").texts(css("li h2")) == ["Charm mass"]
+    expect mo.open_tab("/").texts(css(".quantity h2")) == ["Charm mass"]
   })
 }
 
@@ -23,6 +23,7 @@ test "an editor adds a quantity, renames it and deletes it" with scenarios, test
     expect tab.is_visible("Enter a name of up to 80 characters.")
     tab.type("Name", "Charm mass")
     tab.click("Add")
+    tab.click("Criteria")
     expect tab.texts(css(".criterion h3"))
       == ["Continuum limit", "Chiral limit", "Finite volume", "Renormalization"]
 

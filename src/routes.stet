@@ -6,6 +6,7 @@ import ./account_mail
 import ./criteria
 import ./people
 import ./quantities
+import ./reports
 import ./reset
 import ./results
 import ./reviews
@@ -24,6 +25,7 @@ pub fn add(edit router: backend.Router) {
   criteria.add_routes(edit router)
   people.add_routes(edit router)
   quantities.add_routes(edit router)
+  reports.add_routes(edit router)
   reset.add_routes(edit router)
   results.add_routes(edit router)
   reviews.add_routes(edit router)

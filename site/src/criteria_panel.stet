@@ -4,7 +4,17 @@ import editing { Draft }
 import icons { Icon }
 import widgets/dialog
 import ../../src/criteria { Criterion, Wording }
+import ../../src/standing { Grade }
 import ./layout { DialogButtons, Field }
+import ./marks { GradeLabel }
+
+pub fn guidance(wording: Wording, grade: Grade) -> Str {
+  match grade {
+    :green => wording.green
+    :amber => wording.amber
+    :red => wording.red
+  }
+}
 
 pub view CriteriaPanel(quantity_id: Str, listed: [Criterion], may_edit: Bool) {
   var is_adding = false
@@ -53,9 +63,9 @@ view CriterionCard(criterion: Criterion, may_edit: Bool) {
       }
     </div>
     <dl class="columns">
-      <div><dt>"Green"</dt><dd>{criterion.wording.green}</dd></div>
-      <div><dt>"Amber"</dt><dd>{criterion.wording.amber}</dd></div>
-      <div><dt>"Red"</dt><dd>{criterion.wording.red}</dd></div>
+      for grade in Grade.all {
+        <div><dt><GradeLabel grade={grade}/></dt><dd>{guidance(criterion.wording, grade)}</dd></div>
+      }
     </dl>
   </article>
   if @is_editing {

@@ -1,12 +1,12 @@
-// The first screen, which lists the quantities.
+// The first screen, which has the average of each quantity.
 import icons { Icon }
 import ../../src/account
-import ../../src/quantities
+import ../../src/reports { Status, Summary }
 import ./layout { Shell }
 import ./quantity_forms { NewQuantityDialog }
 
 view OverviewScreen() at "/" in Shell {
-  live listed = await Server.quantities.list()
+  live listed = await Server.reports.overview()
   live me = await Server.account.me()
   var is_adding = false
 
@@ -27,11 +27,36 @@ view OverviewScreen() at "/" in Shell {
         "There are no quantities yet. An editor adds one and enters its published results, and then reviewers grade them."
       </p>
     }
-    <ul class="list">
-      for quantity in @listed {
-        <li><h2><a href="/quantities/{quantity.id}">{quantity.details.name}</a></h2></li>
-      }
-    </ul>
+    <div class="quantities">
+      for summary in @listed key summary.quantity.id { <QuantityCard summary={summary}/> }
+    </div>
   </main>
   if @is_adding { <NewQuantityDialog on.close={@is_adding = false}/> }
+}
+
+view QuantityCard(summary: Summary) {
+  live details = summary.quantity.details
+  live counts = Status.all
+    .map(status => (status, summary.statuses.count(it => it == status)))
+    .filter(it => it.1 > 0)
+
+  <article class="card stack quantity">
+    <h2><a href="/quantities/{summary.quantity.id}">{@details.name}</a></h2>
+    if summary.average is some(average) {
+      <p class="figure">"{average.estimate.written()} {@details.unit}"</p>
+    } else {
+      <p class="figure muted">"No average yet"</p>
+    }
+    <div class="tally" aria-hidden="true">
+      for (status, count) in @counts key status {
+        <span class="is-{status.name}" style.flex-grow={count}></span>
+      }
+    </div>
+    <ul class="counts">
+      for (status, count) in @counts key status {
+        <li class="is-{status.name}">"{count} {status.title.lower_ascii()}"</li>
+      }
+      if @counts.is_empty() { <li>"No results"</li> }
+    </ul>
+  </article>
 }

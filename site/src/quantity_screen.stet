@@ -1,29 +1,92 @@
 // One quantity, with its average and all that goes into it.
+import widgets/tabs
 import ../../src/account
-import ../../src/criteria
-import ../../src/quantities
+import ../../src/reports { Report }
 import ./criteria_panel { CriteriaPanel }
 import ./layout { Shell }
 import ./quantity_forms { DeleteQuantityButton, EditQuantityDialog }
+import ./results_table { ResultsTable }
 
-view QuantityScreen(id: Text) at "/quantities/{id}" in Shell {
-  live quantity = await Server.quantities.get(id)
-  live listed = await Server.criteria.list(id)
+table Tab  | title: Str {
+  grades   | "Grades"
+  criteria | "Criteria"
+}
+
+view QuantityScreen(id: Text, edit tab: Tab = :grades) at "/quantities/{id}" in Shell {
+  live report = await Server.reports.of_quantity(id)
   live me = await Server.account.me()
+
+  <title>{@report.quantity.details.name}</title>
+  <main class="flow">
+    <Heading report={@report} may_edit={@me.is_editor}/>
+    <AverageFigures report={@report}/>
+    <tabs.Tabs
+      id="views"
+      aria-label="Views"
+      items={Tab.all}
+      selected={@tab}
+      on.select={@tab = value}
+    >
+      view label(item) { {item.title} }
+    </tabs.Tabs>
+    <tabs.Panel id="views">
+      match @tab {
+        :grades => <ResultsTable report={@report}/>
+        :criteria => <CriteriaPanel
+          quantity_id={id}
+          listed={@report.criteria}
+          may_edit={@me.is_editor}
+        />
+      }
+    </tabs.Panel>
+  </main>
+}
+
+view Heading(report: Report, may_edit: Bool) {
+  live quantity = report.quantity
   var is_editing = false
 
-  <title>{@quantity.details.name}</title>
-  <main class="flow">
-    <header>
-      <hgroup><h1>{@quantity.details.name}</h1><p>{@quantity.details.description}</p></hgroup>
-      if @me.is_editor {
-        <DeleteQuantityButton quantity={@quantity}/>
-        <button class="ghost" on.click={@is_editing = true}>"Edit quantity"</button>
-      }
-    </header>
-    <CriteriaPanel quantity_id={id} listed={@listed} may_edit={@me.is_editor}/>
-  </main>
+  <header>
+    <hgroup><h1>{@quantity.details.name}</h1><p>{@quantity.details.description}</p></hgroup>
+    if may_edit {
+      if report.results.is_empty() { <DeleteQuantityButton quantity={@quantity}/> }
+      <button class="ghost" on.click={@is_editing = true}>"Edit quantity"</button>
+    }
+  </header>
   if @is_editing {
     <EditQuantityDialog quantity={@quantity} on.close={@is_editing = false}/>
   }
+}
+
+view AverageFigures(report: Report) {
+  live unit = report.quantity.details.unit
+
+  <dl class="stats average">
+    <div class="recommended">
+      <dt>"Recommended average"</dt>
+      if report.average is some(average) {
+        <dd class="figure">"{average.estimate.written()} {@unit}"</dd>
+        <dd>"Weighted by 1/σ²"</dd>
+      } else {
+        <dd class="figure muted">"None yet"</dd>
+        <dd>"No result qualifies"</dd>
+      }
+    </div>
+    <div>
+      <dt>"Results averaged"</dt>
+      <dd class="figure">"{report.average?.count else 0} of {report.results.size}"</dd>
+      <dd>"{report.results.count(it => it.status is :ungraded)} awaiting grades"</dd>
+    </div>
+    if report.average is some(average) and average.misfit is some(misfit) {
+      <div>
+        <dt>"χ² per degree of freedom"</dt>
+        <dd class="figure">{misfit.to_fixed(2)}</dd>
+        if average.stretched() is some(wider) {
+          <dd class="warning">"Allowing for the scatter: {wider.written()}"</dd>
+        } else {
+          <dd>"The results agree"</dd>
+        }
+      </div>
+    }
+  </dl>
 }

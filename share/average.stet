@@ -1,5 +1,5 @@
 // The weighted average of results that are taken to be independent.
-import ../share/estimate { Estimate }
+import ./estimate { Estimate }
 
 // `misfit` is χ² per degree of freedom, which a single result doesn't have.
 pub data Average { estimate: Estimate, count: Int, misfit: F64? }

@@ -1,4 +1,4 @@
-import ../share/measurement { Measurement, Uncertainty, Value }
+import ./measurement { Measurement, Uncertainty, Value }
 
 fn average_of(pairs: [(F64, F64)]) -> Average {
   of(pairs.map(((value, uncertainty)) => Estimate { value, uncertainty })) else panic("no results")

@@ -1,0 +1,103 @@
+import test_tabs { css }
+import server/scenarios { TestClient }
+import ./account { signed_in }
+import ./criteria { Wording }
+import ./helpers { add_quantity, correct, enter, grade, measured, paper }
+import ./main { play }
+import ./people { invited }
+
+// Returns a quantity with a result of every kind. Only Bern and Cairo are averaged. Their weights
+// are 1 and 1/4, which gives 12 ± 0.89, with a χ² of 20.
+pub fn reviewed_quantity() -> Text {
+  (ed, (rita, _), (_, ann_id)) =
+    (signed_in("admin"), invited("rita", :reviewer), invited("ann", :reviewer))
+  mass = add_quantity(ed)
+  aachen = enter(ed, mass, paper("Aachen", 2015, "5 ± 5"))
+  cairo = enter(ed, mass, paper("Cairo", 2020, "20 ± 2", replaces: aachen))
+  bern = enter(ed, mass, paper("Bern", 2018, "10.0 ± 1.0", by: [ann_id]))
+  delhi = enter(ed, mass, paper("Delhi", 2022, "30 ± 0.5", replaces: bern))
+  essen = enter(ed, mass, paper("Essen", 2024, "36 ± 4", replaces: cairo))
+  for id in [aachen, bern, cairo, delhi] { grade(ed, id, [:green, :green]) }
+  grade(rita, cairo, [:amber, :green])
+  grade(rita, delhi, [none, :red])
+  grade(rita, essen, [none, :green])
+  mass
+}
+
+fn verdicts(member: TestClient, quantity_id: Str) -> List<Text> {
+  member.send(Server.reports.of_quantity(quantity_id)).results.map(it => it.reason)
+}
+
+test "a quantity shows its average, and each result's worst grades" with scenarios, test_tabs {
+  play(() => {
+    mass = reviewed_quantity()
+    tab = invited("mo").0.open_tab("/quantities/{mass}?tab=grades")
+    expect tab.texts(css(".average dd")) == [
+      "12.00 ± 0.89 MeV",
+      "Weighted by 1/σ²",
+      "2 of 5",
+      "1 awaiting grades",
+      "20.00",
+      "Allowing for the scatter: 12.0 ± 4.0",
+    ]
+    expect tab.texts(css("td a")) == ["Essen", "Delhi", "Cairo", "Bern", "Aachen"]
+    expect tab.texts(css("td .badge"))
+      == ["Awaiting grades", "Graded red", "In the average", "In the average", "Replaced"]
+    expect not tab.is_visible("Edit quantity")
+
+    tab.click(css("th button", text: "Value"))
+    expect tab.texts(css("td:nth-child(3)"))
+      == ["5 ± 5", "10.0 ± 1.0", "20 ± 2", "30 ± 0.5", "36 ± 4"]
+    tab.type("Search", "Cairo")
+    expect tab.attribute(css("td:nth-child(4) .grade"), "aria-label") == "Spacing: Amber"
+    expect tab.attribute(css("td:nth-child(5) .grade"), "aria-label") == "Volume: Green"
+  })
+}
+
+test "the overview has each quantity's own average and counts" with scenarios, test_tabs {
+  play(() => {
+    _ = (reviewed_quantity(), add_quantity(signed_in("admin"), "Width"))
+    tab = signed_in("rita").open_tab("/")
+    expect tab.texts(css(".quantity .figure")) == ["12.00 ± 0.89 MeV", "No average yet"]
+    expect tab.texts(css(".counts li"))
+      == ["2 in the average", "1 awaiting grades", "1 replaced", "1 graded red", "No results"]
+  })
+}
+
+test "corrected numbers wait for their grades to be confirmed" with scenarios {
+  play(() => {
+    ed = signed_in("admin")
+    mass = add_quantity(ed)
+    id = enter(ed, mass, paper("A", 2020, "10 ± 1"))
+    grade(ed, id, [:green, :amber])
+    correct(ed, id, it => { it.measurement = measured("10.0 ± 1.0") })
+    expect verdicts(ed, mass) == ["100.0% of the weight"]
+    correct(ed, id, it => { it.measurement = measured("10.0 ± 0.1") })
+    expect verdicts(ed, mass) == ["Ungraded on every criterion"]
+    grade(ed, id, [:green, :amber])
+    expect verdicts(ed, mass) == ["100.0% of the weight"]
+  })
+}
+
+test "a reviewer's grades don't count while they're named as an author" with scenarios {
+  play(() => {
+    (ed, (rita, rita_id)) = (signed_in("admin"), invited("rita", :reviewer))
+    mass = add_quantity(ed)
+    id = enter(ed, mass, paper("A", 2020))
+    grade(rita, id, [:green, :green])
+    correct(ed, id, it => it.author_ids.push(rita_id))
+    expect verdicts(ed, mass) == ["Ungraded on every criterion"]
+    correct(ed, id, it => it.author_ids.clear())
+    expect verdicts(ed, mass) == ["100.0% of the weight"]
+  })
+}
+
+test "a new criterion empties the average until it's graded" with scenarios {
+  play(() => {
+    (mass, ed) = (reviewed_quantity(), signed_in("admin"))
+    _ = ed.send(Server.criteria.add(mass, Wording { name: "Pion mass" }))
+    expect ed.send(Server.reports.of_quantity(mass)).average is none
+    expect verdicts(ed, mass)[..3]
+      == ["Ungraded on Spacing, Pion mass", "Red on Volume", "Ungraded on Pion mass"]
+  })
+}
