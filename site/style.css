@@ -6,6 +6,7 @@
 :root { --font-heading: Charter, "Bitstream Charter", Cambria, Georgia, serif }
 
 .who { display: flex; align-items: center; gap: .5rem; color: inherit; text-decoration: none }
+.back { display: inline-flex; align-items: center; gap: .125rem; width: fit-content; text-decoration: none }
 
 .welcome { display: grid; place-content: center; gap: 2rem; min-height: 100dvh; padding: 1.5rem; background: var(--muted) }
 .welcome hgroup { max-width: 28rem; text-align: center }

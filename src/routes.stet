@@ -8,6 +8,7 @@ import ./people
 import ./quantities
 import ./reports
 import ./reset
+import ./result_reports
 import ./results
 import ./reviews
 import ./state { database }
@@ -27,6 +28,7 @@ pub fn add(edit router: backend.Router) {
   quantities.add_routes(edit router)
   reports.add_routes(edit router)
   reset.add_routes(edit router)
+  result_reports.add_routes(edit router)
   results.add_routes(edit router)
   reviews.add_routes(edit router)
   backend.add_sign_out(edit router, database)

@@ -70,3 +70,7 @@ pub view DialogButtons(accept: Str, on.cancel) {
     <button class="primary">{accept}</button>
   </footer>
 }
+
+pub view BackLink(label: Str, ...a) {
+  <a class="back" ...><Icon name={icons.chevron_left}/>{label}</a>
+}

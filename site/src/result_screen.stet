@@ -1,0 +1,123 @@
+// One result: where it stands, and how each reviewer has graded it.
+import locale
+import ../../src/reports { Rated }
+import ../../src/result_reports { Opinion, ResultReport }
+import ./layout { BackLink, Shell }
+import ./marks { GradeLabel, GradeMark, StatusBadge }
+import ./references
+
+view ResultScreen(id: Text) at "/results/{id}" in Shell {
+  live report = await Server.result_reports.get(id)
+  live rated = @report.rated
+
+  <title>"{@rated.details.label} · {@report.quantity.details.name}"</title>
+  <main class="flow">
+    <header>
+      <hgroup>
+        <BackLink href="/quantities/{@report.quantity.id}" label={@report.quantity.details.name}/>
+        <h1>{@rated.details.label}</h1>
+      </hgroup>
+    </header>
+    <dl class="stats standing">
+      <div>
+        <dt>"Published value"</dt>
+        <dd class="figure">
+          "{@rated.details.measurement.written()} {@report.quantity.details.unit}"
+        </dd>
+      </div>
+      <div>
+        <dt>"Status"</dt>
+        <dd
+          class="figure"
+          class.primary={@rated.status is :averaged}
+          class.danger={@rated.status is :red}
+        >
+          {@rated.status.title}
+        </dd>
+        <dd>{@rated.reason}</dd>
+      </div>
+    </dl>
+    <Facts report={@report}/>
+    <div class="columns">
+      <Grades report={@report}/>
+    </div>
+  </main>
+}
+
+view Facts(report: ResultReport) {
+  live details = report.rated.details
+
+  <dl class="facts">
+    <div><dt>"Published"</dt><dd>{locale.date(@details.published)}</dd></div>
+    if not @details.reference.is_blank() {
+      <div>
+        <dt>"Reference"</dt>
+        <dd>
+          if references.link_to(@details.reference) is some(link) {
+            <a href={link} target="_blank" rel="noreferrer">{@details.reference}</a>
+          } else {
+            "{@details.reference}"
+          }
+        </dd>
+      </div>
+    }
+    <div>
+      <dt>"Authors in the group"</dt>
+      <dd>
+        if report.rated.authors.is_empty() { "None" } else { "{report.rated.authors.join(", ")}" }
+      </dd>
+    </div>
+    if report.replaces is some(earlier) { <Relative title="Replaces" rated={earlier}/> }
+    for later in report.updates { <Relative title="Updated by" rated={later}/> }
+  </dl>
+}
+
+view Relative(title: Str, rated: Rated) {
+  <div>
+    <dt>{title}</dt>
+    <dd>
+      <a href="/results/{rated.id}">{rated.details.label}</a>" "<StatusBadge status={rated.status}/>
+    </dd>
+  </div>
+}
+
+view Grades(report: ResultReport) {
+  <section class="grades">
+    <hgroup><h2>"Grades"</h2><p>"On each criterion, the worst grade decides."</p></hgroup>
+    if report.criteria.is_empty() {
+      <p class="empty">"An editor has yet to add this quantity's criteria."</p>
+    }
+    for i, criterion in report.criteria {
+      <div class="verdict">
+        <div class="row">
+          <h3>{criterion.wording.name}</h3>
+          <span class="end worst"><GradeLabel grade={report.rated.grades[i]}/></span>
+        </div>
+        for opinion in report.opinions
+            if opinion.criterion_id == criterion.id
+            key opinion.reviewer_id {
+          <OpinionRow criterion={criterion.wording.name} opinion={opinion}/>
+        }
+      </div>
+    }
+  </section>
+}
+
+view OpinionRow(criterion: Str, opinion: Opinion) {
+  <div class="opinion" class.set-aside={opinion.bearing is not :counts}>
+    <GradeMark criterion={criterion} grade={opinion.grade}/>
+    <p>
+      {opinion.reviewer}
+      if not opinion.reason.is_blank() { <span class="muted">" · {opinion.reason}"</span> }
+      match opinion.bearing {
+        :counts => ""
+        :by_author => <small class="warning">
+          "Not counted, since they're now named as an author."
+        </small>
+        :outdated => <small class="warning">
+          "Given for {opinion.measurement.written()}, and not counted until it's confirmed."
+        </small>
+      }
+    </p>
+  </div>
+}

@@ -1,0 +1,22 @@
+import test_tabs { css }
+import server/scenarios
+import ./account { signed_in }
+import ./main { play }
+import ./reports { reviewed_quantity }
+
+test "a result shows who graded it and why, and its line of updates" with scenarios, test_tabs {
+  play(() => {
+    mass = reviewed_quantity()
+    tab = signed_in("ann").open_tab("/quantities/{mass}")
+    tab.click("Delhi")
+    expect tab.texts(css(".standing dd")) == ["30 ± 0.5 MeV", "Graded red", "Red on Volume"]
+    expect tab.texts(css(".worst")) == ["Green", "Red"]
+    expect tab.texts(css(".opinion p")) == ["Admin", "Admin", "rita · Too coarse."]
+
+    tab.click("Bern")
+    expect tab.texts(css(".standing dd"))
+      == ["10.0 ± 1.0 MeV", "In the average", "80.0% of the weight"]
+    expect tab.texts(css(".facts dt")) == ["Published", "Authors in the group", "Updated by"]
+    expect tab.texts(css(".facts dd")) == ["Jun 15, 2018", "ann", "Delhi Graded red"]
+  })
+}
