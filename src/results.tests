@@ -1,4 +1,5 @@
-import server/scenarios
+import test_tabs { BrowserTab, css }
+import server/scenarios { wait }
 import ./account { signed_in }
 import ./helpers { add_quantity, correct, day, enter, entry, paper }
 import ./main { play }
@@ -64,5 +65,77 @@ test "nothing that a result refers to can be removed" with scenarios {
       and e.message.contains("has results")
     expect admin.send(Server.people.withdraw(invitees[0])) fails e
       and e.message.contains("named as an author")
+  })
+}
+
+// ## Through the page
+
+fn fill_in(tab: BrowserTab, uncertainty: Str) {
+  tab.click("Enter a result")
+  tab.type("Label", "B")
+  tab.type("Published", "2024-02-29")
+  tab.type("Value (MeV)", "155.70")
+  tab.type("Total uncertainty (MeV)", uncertainty)
+}
+
+test "an editor enters a result, corrects it and deletes it" with scenarios, test_tabs {
+  play(() => {
+    ((ed, _), _) = (invited("ed", :editor), invited("ann"))
+    mass = add_quantity(ed)
+    _ = enter(ed, mass, paper("A", 2020))
+    tab = ed.open_tab("/quantities/{mass}")
+    fill_in(tab, "0")
+    tab.type("Reference", "2402.01234")
+    tab.type("Authors in the group", "ann")
+    tab.click(css("[role=option]"))
+    tab.type("Replaces", "A (2020-06-15)")
+    tab.click("Save result")
+    expect tab.is_visible("Enter an uncertainty above zero, such as 0.3.")
+    tab.type("Total uncertainty (MeV)", "1e-20")
+    tab.click("Save result")
+    expect tab.has_text(css("form"), "more than 14 digits")
+    tab.type("Total uncertainty (MeV)", "0.30")
+    tab.click("Save result")
+    expect tab.is_visible("155.70 ± 0.30 MeV")
+    expect tab.texts(css(".facts dd")) == ["Feb 29, 2024", "2402.01234", "ann", "A Awaiting grades"]
+    expect tab.attribute("2402.01234", "href") == "https://arxiv.org/abs/2402.01234"
+
+    tab.click("Correct result")
+    tab.type("Replaces", "No earlier result")
+    tab.click(css(".chip-remove"))
+    tab.click("Save result")
+    expect tab.texts(css(".facts dd")) == ["Feb 29, 2024", "2402.01234", "None"]
+
+    tab.click("Delete result")
+    tab.click(css("dialog .danger"))
+    expect tab.is_visible("0 of 1")
+  })
+}
+
+test "a result is entered once, even if the reply is lost" with scenarios, test_tabs {
+  play(() => {
+    ed = signed_in("admin")
+    mass = add_quantity(ed)
+    tab = ed.open_tab("/quantities/{mass}")
+    fill_in(tab, "0.30")
+    tab.set_network(:lost_reply(1))
+    tab.click("Save result")
+    wait(20s)
+    expect tab.is_visible("155.70 ± 0.30 MeV")
+    expect ed.send(Server.results.list(mass)).entries.size == 1
+  })
+}
+
+test "an open form doesn't drop an author whom another editor has named" with scenarios, test_tabs {
+  play(() => {
+    (admin, (ed, _), (_, ann_id)) = (signed_in("admin"), invited("ed", :editor), invited("ann"))
+    id = enter(ed, add_quantity(ed), paper("A", 2020))
+    tab = ed.open_tab("/results/{id}/edit")
+    tab.type("Label", "ALPHA")
+    correct(admin, id, it => it.author_ids.push(ann_id))
+    tab.click("Save result")
+    expect entry(ed, id).details.label == "A"
+    tab.click("Save result")
+    expect entry(ed, id).details == paper("ALPHA", 2020, by: [ann_id])
   })
 }

@@ -8,6 +8,7 @@ import ./overview_screen
 import ./people_screen
 import ./quantity_screen
 import ./reset_screens
+import ./result_forms
 import ./result_screen
 import ./sign_in { SignInForm }
 

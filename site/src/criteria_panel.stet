@@ -5,7 +5,7 @@ import icons { Icon }
 import widgets/dialog
 import ../../src/criteria { Criterion, Wording }
 import ../../src/standing { Grade }
-import ./layout { DialogButtons, Field }
+import ./layout { Field, FormButtons }
 import ./marks { GradeLabel }
 
 pub fn guidance(wording: Wording, grade: Grade) -> Str {
@@ -90,7 +90,7 @@ view NewCriterionDialog(quantity_id: Str, on.close) {
       <p class="alert warning">
         "Each result stays out of the average until it's graded on this too."
       </p>
-      <DialogButtons accept="Add" on.cancel={on.close()}/>
+      <FormButtons accept="Add" on.cancel={on.close()}/>
     </form>
   </dialog.Dialog>
 }
@@ -110,7 +110,7 @@ view EditCriterionDialog(criterion: Criterion, on.close) {
       <h2>"Edit the criterion"</h2>
       <WordingFields wording={edit @draft}/>
       <p class="muted">"Grades that have been given on it stay as they are."</p>
-      <DialogButtons accept="Save" on.cancel={on.close()}/>
+      <FormButtons accept="Save" on.cancel={on.close()}/>
     </form>
   </dialog.Dialog>
 }

@@ -8,7 +8,7 @@ import widgets/toasts
 import ../../src/account
 import ../../src/people { Person }
 import ../../src/roles { Role }
-import ./layout { DialogButtons, Field, Shell }
+import ./layout { Field, FormButtons, Shell }
 
 view PeopleScreen() at "/people" in Shell {
   live everyone = await Server.people.list()
@@ -101,7 +101,7 @@ view InviteDialog(is_admin: Bool, on.close) {
       <div class="muted">
         for role in Role.all { <p><small><b>"{role.title}. "</b>{role.duties}</small></p> }
       </div>
-      <DialogButtons accept="Invite" on.cancel={on.close()}/>
+      <FormButtons accept="Invite" on.cancel={on.close()}/>
     </form>
   </dialog.Dialog>
 }

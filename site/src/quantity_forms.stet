@@ -4,7 +4,7 @@ import editing { Draft }
 import router
 import widgets/dialog
 import ../../src/quantities { Details, Quantity }
-import ./layout { DialogButtons, Field }
+import ./layout { Field, FormButtons }
 
 pub view NewQuantityDialog(on.close) {
   var draft = Draft<Details>.blank()
@@ -24,7 +24,7 @@ pub view NewQuantityDialog(on.close) {
         <input type="checkbox" name="has_usual_criteria" checked/>
         "Start with the usual lattice criteria"
       </label>
-      <DialogButtons accept="Add" on.cancel={on.close()}/>
+      <FormButtons accept="Add" on.cancel={on.close()}/>
     </form>
   </dialog.Dialog>
 }
@@ -43,7 +43,7 @@ pub view EditQuantityDialog(quantity: Quantity, on.close) {
     >
       <h2>"Edit the quantity"</h2>
       <QuantityFields details={edit @draft}/>
-      <DialogButtons accept="Save" on.cancel={on.close()}/>
+      <FormButtons accept="Save" on.cancel={on.close()}/>
     </form>
   </dialog.Dialog>
 }

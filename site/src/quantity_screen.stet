@@ -1,4 +1,5 @@
 // One quantity, with its average and all that goes into it.
+import icons { Icon }
 import widgets/tabs
 import ../../src/account
 import ../../src/reports { Report }
@@ -51,6 +52,9 @@ view Heading(report: Report, may_edit: Bool) {
     if may_edit {
       if report.results.is_empty() { <DeleteQuantityButton quantity={@quantity}/> }
       <button class="ghost" on.click={@is_editing = true}>"Edit quantity"</button>
+      <a class="button primary" href="/quantities/{@quantity.id}/new-result">
+        <Icon name={icons.plus}/>"Enter a result"
+      </a>
     }
   </header>
   if @is_editing {

@@ -1,13 +1,17 @@
 // One result: where it stands, and how each reviewer has graded it.
 import locale
+import ../../src/account
 import ../../src/reports { Rated }
 import ../../src/result_reports { Opinion, ResultReport }
+import ../../src/results { Entry }
 import ./layout { BackLink, Shell }
 import ./marks { GradeLabel, GradeMark, StatusBadge }
 import ./references
+import ./result_forms { DeleteResultButton }
 
 view ResultScreen(id: Text) at "/results/{id}" in Shell {
   live report = await Server.result_reports.get(id)
+  live me = await Server.account.me()
   live rated = @report.rated
 
   <title>"{@rated.details.label} · {@report.quantity.details.name}"</title>
@@ -17,6 +21,15 @@ view ResultScreen(id: Text) at "/results/{id}" in Shell {
         <BackLink href="/quantities/{@report.quantity.id}" label={@report.quantity.details.name}/>
         <h1>{@rated.details.label}</h1>
       </hgroup>
+      if @me.is_editor {
+        if @report.opinions.is_empty() {
+          <DeleteResultButton
+            entry={Entry { id, details: @rated.details }}
+            quantity_id={@report.quantity.id}
+          />
+        }
+        <a class="button" href="/results/{id}/edit">"Correct result"</a>
+      }
     </header>
     <dl class="stats standing">
       <div>
