@@ -8,23 +8,24 @@ import ./criteria { Criterion }
 import ./standing { Grade }
 import ./state { Grading, Remark, Result, State }
 
-// All that a reviewer's grades depend on. They aren't saved if any of it has changed meanwhile.
-pub data Subject { key result_id: Text, measurement: Measurement, criteria: List<Criterion> }
+// The numbers that a reviewer is shown. Their grades aren't saved if those have changed meanwhile.
+pub data Subject { key result_id: Text, measurement: Measurement }
 
 // A review has an answer for each criterion, in order. One with no grade leaves that ungraded.
 pub data Answer { key criterion_id: Text, grade: Grade?, reason: Remark }
 pub data Review { answers: List<Answer> }
 
 // `refusal` is why this member may not grade the result, if they may not.
-pub data Sheet { subject: Subject, review: Review, refusal: Text? }
+pub data Sheet { subject: Subject, criteria: List<Criterion>, review: Review, refusal: Text? }
 
 export query mine(user: User, db: State, result_id: Text) -> Sheet {
   saved = access.result(db, result_id)
-  subject = subject_of(db, result_id, saved)
+  asked = criteria.of_quantity(db, saved.quantity_id)
   Sheet {
-    review: review_by(db, user.id, subject),
+    subject: Subject { result_id, measurement: saved.measurement },
+    criteria: asked,
+    review: review_by(db, user.id, result_id, asked),
     refusal: access.grading_refusal(user.id, user.role, saved.author_ids),
-    subject,
   }
 }
 
@@ -40,13 +41,13 @@ export mutation save(
     fail calls.forbidden(refusal)
   }
 
-  subject = subject_of(db, result_id, saved)
   seen.check_unchanged(
-    subject,
-    message: "This result's numbers or criteria have changed. Check your grades, and save again.",
+    Subject { result_id, measurement: saved.measurement },
+    message: "This result's numbers have changed. Check your grades, and save again.",
   )
-  review = change.over(review_by(db, tx.user_id, subject))
-  check_answers(review.answers, subject.criteria)
+  asked = criteria.of_quantity(db, saved.quantity_id)
+  review = change.over(review_by(db, tx.user_id, result_id, asked))
+  check_answers(review.answers, asked)
   for answer in review.answers {
     key = (result_id, tx.user_id, answer.criterion_id)
     if answer.grade is some(grade) {
@@ -56,20 +57,12 @@ export mutation save(
     }
   }
 
-  review_by(db, tx.user_id, subject)
+  review_by(db, tx.user_id, result_id, asked)
 }
 
-fn subject_of(db: State, result_id: Str, saved: Result) -> Subject {
-  Subject {
-    result_id,
-    measurement: saved.measurement,
-    criteria: criteria.of_quantity(db, saved.quantity_id),
-  }
-}
-
-fn review_by(db: State, reviewer_id: Str, subject: Subject) -> Review {
-  answers = subject.criteria.map(criterion => {
-    given = db.gradings.get((subject.result_id, reviewer_id, criterion.id))
+fn review_by(db: State, reviewer_id: Str, result_id: Str, asked: [Criterion]) -> Review {
+  answers = asked.map(criterion => {
+    given = db.gradings.get((result_id, reviewer_id, criterion.id))
     Answer { criterion_id: criterion.id, grade: given?.grade, reason: given?.reason else "" }
   })
 

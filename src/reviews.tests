@@ -1,5 +1,7 @@
-import server/scenarios { TestClient }
+import test_tabs { css }
+import server/scenarios { TestClient, wait }
 import ./account { signed_in }
+import ./criteria { Wording }
 import ./helpers { add_quantity, correct, enter, entry, grade, hand_in, measured, paper }
 import ./main { play }
 import ./people { invited }
@@ -42,8 +44,7 @@ test "a sheet that's out of date isn't saved" with scenarios {
 
     var sheet = rita.send(Server.reviews.mine(id))
     correct(admin, id, it => { it.measurement = measured("10 ± 0.1") })
-    expect hand_in(rita, sheet, [:green]) fails e
-      and e.message.contains("numbers or criteria have changed")
+    expect hand_in(rita, sheet, [:green]) fails e and e.message.contains("numbers have changed")
 
     sheet = rita.send(Server.reviews.mine(id))
     grade(rita, id, [:red])
@@ -74,12 +75,87 @@ test "an editor has no way to get rid of a red grade on their own result" with s
     id = enter(ed, add_quantity(ed), paper("A", 2020, by: [ed_id]))
     grade(rita, id, [:red])
 
-    spacing = copy ed.send(Server.reviews.mine(id)).subject.criteria[0]
+    spacing = copy ed.send(Server.reviews.mine(id)).criteria[0]
     expect ed.send(Server.criteria.delete(Seen.of(spacing))) fails e
       and e.message.contains("have been graded")
     expect ed.send(Server.results.delete(Seen.of(entry(ed, id)))) fails e
       and e.message.contains("has grades")
     expect correct(ed, id, it => it.author_ids.push(rita_id)) fails e
       and e.message.contains("set aside")
+  })
+}
+
+// ## Through the page
+
+test "a reviewer's grades move a result in and out of the average" with scenarios, test_tabs {
+  play(() => {
+    admin = signed_in("admin")
+    id = enter(admin, add_quantity(admin), paper("A", 2020))
+    tab = invited("rita", :reviewer).0.open_tab("/results/{id}")
+    tab.click("Green for Spacing")
+    tab.click("Amber for Volume")
+    tab.click("Save grades")
+    expect tab.is_visible("In the average") and tab.texts(css(".worst")) == ["Green", "Amber"]
+
+    tab.click("Red for Volume")
+    tab.click("Save grades")
+    expect tab.is_visible("Say why Volume is red.")
+    tab.type("Reason for Volume", "L is 1 fm.")
+    tab.click("Save grades")
+    expect tab.is_visible("Red on Volume")
+
+    tab.reload()
+    expect tab.is_checked("Red for Volume")
+    tab.click("Clear Volume")
+    tab.click("Save grades")
+    expect tab.is_visible("Ungraded on Volume")
+  })
+}
+
+test "a coauthor is told why they have no form, and a member has none" with scenarios, test_tabs {
+  play(() => {
+    (admin, (ann, ann_id)) = (signed_in("admin"), invited("ann", :reviewer))
+    id = enter(admin, add_quantity(admin), paper("A", 2020, by: [ann_id]))
+    (author, member) = (ann.open_tab("/results/{id}"), invited("mo").0.open_tab("/results/{id}"))
+    expect author.is_visible("You coauthored this result, so you can't grade it.")
+    for tab in [author, member] {
+      expect not tab.is_visible("Save grades") and not tab.is_visible("Correct result")
+    }
+  })
+}
+
+test "a reviewer is stopped once if the numbers change as they look" with scenarios, test_tabs {
+  play(() => {
+    (admin, (rita, _)) = (signed_in("admin"), invited("rita", :reviewer))
+    id = enter(admin, add_quantity(admin), paper("A", 2020))
+    grade(rita, id, [:green, :green])
+    tab = rita.open_tab("/results/{id}")
+    correct(admin, id, it => { it.measurement = measured("11 ± 1") })
+    wait(5s)
+    expect tab.count(css(".set-aside")) == 2 and tab.has_text(css("form"), "have been corrected")
+
+    tab.click("Save grades")
+    expect tab.has_text(css("body"), "has changed") and tab.is_visible("Awaiting grades")
+    tab.click("Save grades")
+    expect tab.is_visible("In the average") and tab.count(css(".set-aside")) == 0
+  })
+}
+
+test "a criterion that's added during a review doesn't lose the reviewer's choices"
+    with scenarios, test_tabs {
+  play(() => {
+    (admin, (rita, _)) = (signed_in("admin"), invited("rita", :reviewer))
+    mass = add_quantity(admin)
+    id = enter(admin, mass, paper("A", 2020))
+    tab = rita.open_tab("/results/{id}")
+    tab.click("Amber for Spacing")
+    _ = admin.send(Server.criteria.add(mass, Wording { name: "Pion mass" }))
+    wait(5s)
+    tab.click("Green for Pion mass")
+    tab.click("Save grades")
+    expect grades_by(rita, id) == [none, none, none]
+    tab.click("Keep mine")
+    tab.click("Save grades")
+    expect grades_by(rita, id) == [:amber, none, :green]
   })
 }

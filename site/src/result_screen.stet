@@ -4,15 +4,20 @@ import ../../src/account
 import ../../src/reports { Rated }
 import ../../src/result_reports { Opinion, ResultReport }
 import ../../src/results { Entry }
+import ../../src/reviews
 import ./layout { BackLink, Shell }
 import ./marks { GradeLabel, GradeMark, StatusBadge }
 import ./references
 import ./result_forms { DeleteResultButton }
+import ./review_form { ReviewForm }
 
 view ResultScreen(id: Text) at "/results/{id}" in Shell {
   live report = await Server.result_reports.get(id)
   live me = await Server.account.me()
+  live sheet = await Server.reviews.mine(id)
   live rated = @report.rated
+  live needs_confirming =
+    @report.opinions.any(it => it.reviewer_id == @me.id and it.bearing is :outdated)
 
   <title>"{@rated.details.label} · {@report.quantity.details.name}"</title>
   <main class="flow">
@@ -51,8 +56,12 @@ view ResultScreen(id: Text) at "/results/{id}" in Shell {
       </div>
     </dl>
     <Facts report={@report}/>
+    if @me.is_reviewer and @sheet.refusal is some(refusal) { <p class="alert">{refusal}</p> }
     <div class="columns">
       <Grades report={@report}/>
+      if @sheet.refusal is none and not @report.criteria.is_empty() {
+        <ReviewForm sheet={@sheet} needs_confirming={@needs_confirming}/>
+      }
     </div>
   </main>
 }

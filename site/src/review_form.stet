@@ -1,0 +1,83 @@
+// The form in which a reviewer grades a result.
+import calls
+import editing { Draft }
+import widgets/toasts
+import ../../src/criteria { Wording }
+import ../../src/reviews { Answer, Sheet }
+import ../../src/standing { Grade }
+import ./criteria_panel { guidance }
+import ./marks { GradeLabel }
+
+pub view ReviewForm(sheet: Sheet, needs_confirming: Bool) {
+  live decision = calls.deciding_on(sheet.subject)
+  var draft = Draft.of(sheet.review)
+
+  <form
+    class="card"
+    aria-label="Your grades"
+    edits={edit @draft}
+    key={sheet.subject.result_id}
+    on.submit={
+      await Server.reviews.save(@decision.seen, form)
+      toasts.show("Your grades have been saved.", kind: :success)
+    }
+  >
+    <h2>"Your grades"</h2>
+    if needs_confirming {
+      <p class="alert warning">
+        "The numbers have been corrected since you graded them. Save your grades again to confirm them."
+      </p>
+    }
+    for i, answer in @draft.answers {
+      criterion =
+        sheet.criteria.first_where(it => it.id == answer.criterion_id.value()) else continue
+      <AnswerFields wording={criterion.wording} answer={edit @draft.answers[i]}/>
+    }
+    <footer><button class="primary">"Save grades"</button></footer>
+  </form>
+}
+
+view AnswerFields(wording: Wording, edit answer: Draft<Answer>) {
+  live chosen = Grade.from_name(@answer.grade.text())
+
+  <div class="answer" role="group" aria-label={wording.name}>
+    <div class="row">
+      <h3>{wording.name}</h3>
+      if @chosen is not none {
+        <button
+          type="button"
+          class="link end"
+          aria-label="Clear {wording.name}"
+          on.click={
+            @answer.grade.set(none)
+            @answer.reason.set("")
+          }
+        >
+          "Clear"
+        </button>
+      }
+    </div>
+    <div class="choices">
+      for grade in Grade.all {
+        <label class="choice {grade.name}">
+          <input
+            type="radio"
+            class="sr-only"
+            aria-label="{grade.title} for {wording.name}"
+            value={grade.name}
+            checked={edit @answer.grade}
+          />
+          <GradeLabel grade={grade}/>
+          <small>{guidance(wording, grade)}</small>
+        </label>
+      }
+    </div>
+    if @chosen is some(grade) {
+      <input
+        aria-label="Reason for {wording.name}"
+        value={edit @answer.reason}
+        placeholder={if grade is :red { "Say why it's red" } else { "A reason, if you like" }}
+      />
+    }
+  </div>
+}
