@@ -10,8 +10,7 @@ pub data Rounded { value: Text, uncertainty: Text, power: Int }
 
 // The uncertainty gets two significant digits, and the value as many decimals as that has.
 pub fn Estimate.rounded(self) -> Rounded {
-  size = magnitude(max(@value.abs(), @uncertainty))
-  power = if -4 <= size <= 5 { 0 } else { size }
+  power = power_for(max(@value.abs(), @uncertainty))
   (value, uncertainty) = (@value / ten_to(power), @uncertainty / ten_to(power))
 
   // Rounding takes 0.0996 up to 0.10, which needs one decimal fewer.
@@ -22,6 +21,11 @@ pub fn Estimate.rounded(self) -> Rounded {
 pub fn Estimate.written(self) -> Text {
   Rounded { value, uncertainty, power } = @rounded()
   if power == 0 { "{value} ± {uncertainty}" } else { "({value} ± {uncertainty})e{power}" }
+}
+
+// The power of ten to take out of a positive number, which is 0 unless it's very large or small.
+pub fn power_for(number: F64) -> Int {
+  if -4 <= magnitude(number) <= 5 { 0 } else { magnitude(number) }
 }
 
 // The power of ten of a positive number's first digit.

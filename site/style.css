@@ -22,7 +22,7 @@
 .grade { display: inline-flex; align-items: center; gap: .35rem; vertical-align: middle }
 .grade-icon { color: var(--input) }
 .grade-icon.green { color: var(--success-mark); fill: currentColor }
-.grade-icon.amber { color: var(--warning-mark); fill: currentColor; scale: .85 }
+.grade-icon.amber { color: var(--warning-mark); fill: #f5b325; scale: .85 }
 .grade-icon.red { color: var(--destructive); fill: currentColor; scale: .9 }
 
 /* A result's status gives it one color wherever it's drawn. */

@@ -1,5 +1,5 @@
-import test_tabs { css }
-import server/scenarios { TestClient }
+import test_tabs { BrowserTab, css }
+import server/scenarios { TestClient, wait }
 import ./account { signed_in }
 import ./criteria { Wording }
 import ./helpers { add_quantity, correct, enter, grade, measured, paper }
@@ -51,6 +51,60 @@ test "a quantity shows its average, and each result's worst grades" with scenari
     tab.type("Search", "Cairo")
     expect tab.attribute(css("td:nth-child(4) .grade"), "aria-label") == "Spacing: Amber"
     expect tab.attribute(css("td:nth-child(5) .grade"), "aria-label") == "Volume: Green"
+  })
+}
+
+// The bars run from 0 to 40 and take up nine tenths of the axis, so x is at 5 + 2.25x percent.
+test "the chart draws each result in its place, and says why it's left out"
+    with scenarios, test_tabs {
+  play(() => {
+    mass = reviewed_quantity()
+    tab = signed_in("rita").open_tab("/quantities/{mass}")
+    expect tab.texts(css(".chart h2, .chart a"))
+      == ["In the average", "Cairo", "Bern", "Left out", "Essen", "Delhi", "Aachen"]
+    expect tab.texts(css(".reason")) == [
+      "20.0% of the weight",
+      "80.0% of the weight",
+      "Ungraded on Spacing",
+      "Red on Volume",
+      "Replaced by Cairo",
+    ]
+    expect tab.texts(css(".ticks text")) == ["0", "10", "20", "30", "40"]
+    expect place(tab, ".is-red circle", "cx") == 72.5
+    expect place(tab, ".is-replaced circle", "cx") == 16.25
+    expect place(tab, ".is-ungraded .bar", "x1") == 77.0
+    expect place(tab, ".is-ungraded .bar", "x2") == 95.0
+    expect place(tab, ".mean circle", "cx") == 32.0
+    expect place(tab, ".is-red .band", "x") == 29.99
+      and place(tab, ".is-red .band", "width") == 4.02
+
+    // The axis now runs from about 3 to 21, which leaves Delhi and Essen off its right end.
+    tab.click("Zoom in on the average")
+    expect place(tab, ".mean .band", "x") == 45.0 and place(tab, ".mean .band", "width") == 10.0
+    expect tab.count(css(".arrow")) == 2 and tab.count(css(".leftward")) == 0
+  })
+}
+
+fn place(tab: BrowserTab, selector: Str, attribute: Str) -> F64? {
+  (try tab.attribute(css(selector), attribute)).replace("%", "").to_float()
+}
+
+test "an open chart follows a replacement as it qualifies and then fails"
+    with scenarios, test_tabs {
+  play(() => {
+    (mass, rita) = (reviewed_quantity(), signed_in("rita"))
+    tab = signed_in("ann").open_tab("/quantities/{mass}")
+    essen = copy rita.send(Server.reports.of_quantity(mass)).results[0].id
+
+    // Essen takes Cairo's place, with a weight of 1/16. That gives 196/17 ± 4/√17.
+    grade(rita, essen, [:amber, :green])
+    wait(5s)
+    expect tab.texts(css(".mean .numbers")) == ["11.53 ± 0.97"]
+    expect tab.texts(css(".is-replaced .reason")) == ["Replaced by Essen", "Replaced by Essen"]
+
+    grade(rita, essen, [:red, :green])
+    wait(5s)
+    expect tab.texts(css(".mean .numbers")) == ["12.00 ± 0.89"]
   })
 }
 

@@ -100,7 +100,7 @@ test "an editor enters a result, corrects it and deletes it" with scenarios, tes
     expect tab.texts(css(".facts dd")) == ["Feb 29, 2024", "2402.01234", "ann", "A Awaiting grades"]
     expect tab.attribute("2402.01234", "href") == "https://arxiv.org/abs/2402.01234"
 
-    tab.click("Correct result")
+    tab.click("Edit result")
     tab.type("Replaces", "No earlier result")
     tab.click(css(".chip-remove"))
     tab.click("Save result")

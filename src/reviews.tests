@@ -119,7 +119,7 @@ test "a coauthor is told why they have no form, and a member has none" with scen
     (author, member) = (ann.open_tab("/results/{id}"), invited("mo").0.open_tab("/results/{id}"))
     expect author.is_visible("You coauthored this result, so you can't grade it.")
     for tab in [author, member] {
-      expect not tab.is_visible("Save grades") and not tab.is_visible("Correct result")
+      expect not tab.is_visible("Save grades") and not tab.is_visible("Edit result")
     }
   })
 }

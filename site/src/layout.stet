@@ -36,7 +36,7 @@ pub view Shell(children: view()) in Layout {
     <header>
       <a class="brand" href="/"><Icon name={icons.sigma}/>"Fit to Average"</a>
       <nav>
-        <a href="/" aria-current={if @area is "" | "quantities" { "page" }}>
+        <a href="/" aria-current={if @area is "" | "quantities" | "results" { "page" }}>
           <Icon name={icons.chart_no_axes_gantt}/>"Averages"
         </a>
         if @me.is_editor {

@@ -3,7 +3,7 @@
 .quantity:hover { border-color: var(--ring) }
 .quantity a { color: inherit; text-decoration: none }
 .quantity a::after { content: ""; position: absolute; inset: 0 }
-.figure { font-size: 1.75rem; line-height: 1.2; color: var(--primary-text) }
+.figure { margin: 0 0 .25rem; font-size: 1.75rem; line-height: 1.2; color: var(--primary-text) }
 .figure.muted { color: var(--muted-foreground) }
 
 .tally { display: flex; gap: 2px; height: .375rem; margin-top: auto }

@@ -3,17 +3,19 @@ import icons { Icon }
 import widgets/tabs
 import ../../src/account
 import ../../src/reports { Report }
+import ./chart { Chart }
 import ./criteria_panel { CriteriaPanel }
 import ./layout { Shell }
 import ./quantity_forms { DeleteQuantityButton, EditQuantityDialog }
 import ./results_table { ResultsTable }
 
 table Tab  | title: Str {
+  chart    | "Chart"
   grades   | "Grades"
   criteria | "Criteria"
 }
 
-view QuantityScreen(id: Text, edit tab: Tab = :grades) at "/quantities/{id}" in Shell {
+view QuantityScreen(id: Text, edit tab: Tab = :chart) at "/quantities/{id}" in Shell {
   live report = await Server.reports.of_quantity(id)
   live me = await Server.account.me()
 
@@ -32,6 +34,7 @@ view QuantityScreen(id: Text, edit tab: Tab = :grades) at "/quantities/{id}" in 
     </tabs.Tabs>
     <tabs.Panel id="views">
       match @tab {
+        :chart => <Chart report={@report}/>
         :grades => <ResultsTable report={@report}/>
         :criteria => <CriteriaPanel
           quantity_id={id}

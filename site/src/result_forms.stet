@@ -40,11 +40,11 @@ view EditResultScreen(id: Text) at "/results/{id}/edit" in Shell {
   live entry = @found.0
   var draft = Draft.of(@entry.details)
 
-  <title>"Correct {@entry.details.label}"</title>
+  <title>"Edit {@entry.details.label}"</title>
   <main class="flow narrow">
     <hgroup>
       <BackLink href="/results/{id}" label={@entry.details.label}/>
-      <h1>"Correct the result"</h1>
+      <h1>"Edit the result"</h1>
       <p>
         "If you change its value or uncertainty, reviewers have to confirm their green and amber grades before those count again."
       </p>

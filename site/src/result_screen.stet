@@ -33,7 +33,7 @@ view ResultScreen(id: Text) at "/results/{id}" in Shell {
             quantity_id={@report.quantity.id}
           />
         }
-        <a class="button" href="/results/{id}/edit">"Correct result"</a>
+        <a class="button" href="/results/{id}/edit">"Edit result"</a>
       }
     </header>
     <dl class="stats standing">
