@@ -6,6 +6,7 @@ import ./account_mail
 import ./criteria
 import ./people
 import ./quantities
+import ./queue
 import ./reports
 import ./reset
 import ./result_reports
@@ -26,6 +27,7 @@ pub fn add(edit router: backend.Router) {
   criteria.add_routes(edit router)
   people.add_routes(edit router)
   quantities.add_routes(edit router)
+  queue.add_routes(edit router)
   reports.add_routes(edit router)
   reset.add_routes(edit router)
   result_reports.add_routes(edit router)

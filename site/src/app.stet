@@ -7,6 +7,7 @@ import ./account_screen
 import ./overview_screen
 import ./people_screen
 import ./quantity_screen
+import ./queue_screen
 import ./reset_screens
 import ./result_forms
 import ./result_screen

@@ -6,6 +6,7 @@ import widgets/dialog
 import widgets/toasts
 import widgets/tooltips
 import ../../src/account
+import ../../src/queue
 import ./sign_in { SignInAgain }
 
 // Goes around every screen.
@@ -28,6 +29,7 @@ pub view Lobby(children: view()) in Layout {
 // Goes around the screens that need an account.
 pub view Shell(children: view()) in Layout {
   live me = await Server.account.me()
+  live waiting = await Server.queue.waiting_count()
   live area = router.segments().first() else ""
 
   task live { await Server.follow_changes() }
@@ -39,6 +41,12 @@ pub view Shell(children: view()) in Layout {
         <a href="/" aria-current={if @area is "" | "quantities" | "results" { "page" }}>
           <Icon name={icons.chart_no_axes_gantt}/>"Averages"
         </a>
+        if @me.is_reviewer {
+          <a href="/to-grade" aria-current={if @area == "to-grade" { "page" }}>
+            <Icon name={icons.list_checks}/>"To grade"
+            if @waiting > 0 { <span class="badge primary">"{@waiting}"</span> }
+          </a>
+        }
         if @me.is_editor {
           <a href="/people" aria-current={if @area == "people" { "page" }}>
             <Icon name={icons.users}/>"People"

@@ -1,0 +1,52 @@
+// The results that a reviewer may grade, and hasn't finished grading.
+import server/backend { User }
+import ./access
+import ./reports { Rated, Report }
+import ./state { State }
+
+pub data Task {
+  key result_id: Text,
+  quantity: Text,
+  rated: Rated,
+  criteria: Int,
+  done: Int,  // how many of this reviewer's grades count
+  needs_confirming: Bool,
+}
+
+// `waiting` has the results that can't enter an average until someone grades them.
+pub data Queue { waiting: List<Task>, others: List<Task> }
+
+export query mine(user: User, db: State) -> Queue { queue_for(db, user) }
+
+export query waiting_count(user: User, db: State) -> Int { queue_for(db, user).waiting.size }
+
+fn queue_for(db: State, user: User) -> Queue {
+  tasks = db.quantities.all().keys().flat_map(id => {
+    report = reports.report(db, id)
+    report.results.filter_map(rated => task_for(db, user, report, rated))
+  })
+
+  Queue {
+    waiting: tasks.filter(it => it.rated.status is :ungraded),
+    others: tasks.filter(it => it.rated.status is not :ungraded),
+  }
+}
+
+fn task_for(db: State, user: User, report: Report, rated: Rated) -> Task? {
+  author_ids = rated.details.author_ids
+  if access.grading_refusal(user.id, user.role, author_ids) is not none { return none }
+
+  own = db.gradings.all().under((rated.id, user.id))
+  bearings = own.map(row => reports.mark(row.key(), row.value(), rated.details).bearing(author_ids))
+  done = bearings.count(it => it is :counts)
+  if done == report.criteria.size { return none }
+
+  Task {
+    result_id: rated.id,
+    quantity: report.quantity.details.name,
+    rated,
+    criteria: report.criteria.size,
+    done,
+    needs_confirming: bearings.has(:outdated),
+  }
+}
