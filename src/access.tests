@@ -31,7 +31,7 @@ test "only editors can tell what a member's email address is" with scenarios {
 const for_visitors = "/_calls/account/sign_in /_calls/reset/* /_calls/session /_calls/sign_out"
 const for_members = """
   {for_visitors} /_calls/account/* /_calls/reports/* /_calls/results/list /_calls/results/get
-  /_calls/result_reports/get /_calls/reviews/mine /_calls/queue/*
+  /_calls/result_reports/get /_calls/reviews/mine /_calls/queue/* /_calls/history/list
   """
 const for_editors = "/_calls/people/list /_calls/people/invite"
 

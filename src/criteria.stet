@@ -3,6 +3,8 @@ import calls { Edit, Seen }
 import unicode
 import server/backend { Tx }
 import ./access
+import ./changes
+import ./history
 import ./state { Name, Remark, State }
 
 pub data Wording { name: Name, green: Remark = "", amber: Remark = "", red: Remark = "" }
@@ -51,14 +53,18 @@ export mutation add(edit db: State, edit tx: Tx, quantity_id: Text, wording: Wor
   _ = access.quantity(db, quantity_id)
   id = tx.new_id()
   save(edit db, id, quantity_id, wording)
+  history.record(edit db, edit tx, quantity_id, "added the criterion {wording.name}")
   id
 }
 
 export mutation update(edit db: State, edit tx: Tx, id: Text, change: Edit<Wording>) -> Wording {
   access.check_editor(tx.role)
   saved = access.criterion(db, id)
-  wording = change.over(shown(id, saved).wording)
+  previous = shown(id, saved).wording
+  wording = change.over(previous)
+  if wording == previous { return wording }
   save(edit db, id, saved.quantity_id, wording)
+  history.record(edit db, edit tx, saved.quantity_id, changes.to_criterion(previous, wording))
   wording
 }
 
@@ -74,6 +80,7 @@ export mutation delete(edit db: State, edit tx: Tx, seen: Seen<Criterion>) {
   }
 
   db.criteria.remove(id)
+  history.record(edit db, edit tx, saved.quantity_id, "deleted the criterion {saved.name}")
 }
 
 pub fn save(edit db: State, id: Str, quantity_id: Str, wording: Wording) {

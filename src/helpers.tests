@@ -71,7 +71,7 @@ pub fn hand_in(reviewer: TestClient, sheet: Sheet, grades: [Grade?]) {
   var review = copy sheet.review
   for i, given in grades {
     review.answers[i].grade = given
-    if given is some(:red) { review.answers[i].reason = "Too coarse." }
+    review.answers[i].reason = if given is some(:red) { "Too coarse." } else { "" }
   }
 
   _ = reviewer.send(Server.reviews.save(Seen.of(sheet.subject), Edit.of(sheet.review, review)))

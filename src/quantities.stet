@@ -3,7 +3,9 @@ import calls { Edit, Seen }
 import unicode
 import server/backend { Tx }
 import ./access
+import ./changes
 import ./criteria
+import ./history
 import ./state { State }
 
 pub data Details { name: state.Name, unit: state.Unit = "", description: state.Remark = "" }
@@ -27,13 +29,17 @@ export mutation add(
     for wording in criteria.usual { criteria.save(edit db, tx.new_id(), id, wording) }
   }
 
+  history.record(edit db, edit tx, id, "added the quantity {details.name}")
   id
 }
 
 export mutation update(edit db: State, edit tx: Tx, id: Text, change: Edit<Details>) -> Details {
   access.check_editor(tx.role)
-  details = change.over(shown(id, access.quantity(db, id)).details)
+  previous = shown(id, access.quantity(db, id)).details
+  details = change.over(previous)
+  if details == previous { return details }
   save(edit db, id, details)
+  history.record(edit db, edit tx, id, changes.to_quantity(previous, details))
   details
 }
 
@@ -45,6 +51,8 @@ export mutation delete(edit db: State, edit tx: Tx, seen: Seen<Quantity>) {
     fail calls.invalid("This quantity has results, so it can't be deleted.")
   }
 
+  // This comes first, while the quantity still has a name.
+  history.record(edit db, edit tx, id, "deleted the quantity {seen.value.details.name}")
   for key in db.criteria.all_with_key(it => it.quantity, id).keys() { db.criteria.remove(key) }
   db.quantities.remove(id)
 }

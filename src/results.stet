@@ -5,6 +5,8 @@ import unicode
 import server/backend { Tx, User }
 import ../share/measurement { Measurement }
 import ./access
+import ./changes
+import ./history
 import ./quantities { Quantity }
 import ./state { Result, State }
 
@@ -45,15 +47,21 @@ export mutation add(edit db: State, edit tx: Tx, quantity_id: Text, details: Det
   access.check_editor(tx.role)
   id = tx.new_id()
   save(edit db, id, quantity_id, details, tx.now)
+  what = changes.new_result(db, details)
+  history.record(edit db, edit tx, quantity_id, what)
   id
 }
 
 export mutation update(edit db: State, edit tx: Tx, id: Text, change: Edit<Details>) -> Details {
   access.check_editor(tx.role)
   saved = access.result(db, id)
-  details = change.over(shown(id, saved).details)
+  previous = shown(id, saved).details
+  details = change.over(previous)
+  if details == previous { return details }
   access.check_authors(db, tx.user_id, id, details.author_ids)
   save(edit db, id, saved.quantity_id, details, tx.now)
+  what = changes.to_result(db, previous, details)
+  history.record(edit db, edit tx, saved.quantity_id, what)
   details
 }
 
@@ -71,6 +79,7 @@ export mutation delete(edit db: State, edit tx: Tx, seen: Seen<Entry>) {
   }
 
   db.results.remove(id)
+  history.record(edit db, edit tx, saved.quantity_id, "deleted the result {saved.label}")
 }
 
 // The day begins this much earlier in Kiribati than in UTC.

@@ -4,7 +4,9 @@ import unicode
 import server/backend { Tx, User }
 import ../share/measurement { Measurement }
 import ./access
+import ./changes
 import ./criteria { Criterion }
+import ./history
 import ./standing { Grade }
 import ./state { Grading, Remark, Result, State }
 
@@ -48,16 +50,40 @@ export mutation save(
   asked = criteria.of_quantity(db, saved.quantity_id)
   review = change.over(review_by(db, tx.user_id, result_id, asked))
   check_answers(review.answers, asked)
-  for answer in review.answers {
-    key = (result_id, tx.user_id, answer.criterion_id)
-    if answer.grade is some(grade) {
-      db.gradings.put(key, Grading { grade, reason: answer.reason, measurement: saved.measurement })
+
+  is_saved_already = review.answers.all(answer => {
+    db.gradings.get((result_id, tx.user_id, answer.criterion_id))
+      == answer.grading(saved.measurement)
+  })
+
+  if not is_saved_already {
+    store_answers(edit db, result_id, tx.user_id, review.answers, saved.measurement)
+    what = changes.review(saved.label, review.answers, asked)
+    history.record(edit db, edit tx, saved.quantity_id, what)
+  }
+
+  review_by(db, tx.user_id, result_id, asked)
+}
+
+fn store_answers(
+  edit db: State,
+  result_id: Str,
+  reviewer_id: Str,
+  answers: [Answer],
+  measurement: Measurement,
+) {
+  for answer in answers {
+    key = (Text(result_id), Text(reviewer_id), answer.criterion_id)
+    if answer.grading(measurement) is some(given) {
+      db.gradings.put(key, given)
     } else {
       db.gradings.remove(key)
     }
   }
+}
 
-  review_by(db, tx.user_id, result_id, asked)
+fn Answer.grading(self, measurement: Measurement) -> Grading? {
+  Grading { grade: try @grade, reason: @reason, measurement }
 }
 
 fn review_by(db: State, reviewer_id: Str, result_id: Str, asked: [Criterion]) -> Review {

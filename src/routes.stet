@@ -4,6 +4,7 @@ import server/http
 import ./account
 import ./account_mail
 import ./criteria
+import ./history
 import ./people
 import ./quantities
 import ./queue
@@ -25,6 +26,7 @@ pub fn config() -> http.Config {
 pub fn add(edit router: backend.Router) {
   account.add_routes(edit router)
   criteria.add_routes(edit router)
+  history.add_routes(edit router)
   people.add_routes(edit router)
   quantities.add_routes(edit router)
   queue.add_routes(edit router)

@@ -10,7 +10,7 @@ pub State is saved_state.Stored {
   // nothing is saved. To add a rule, copy one of these, and test it in state.tests.
   fn rules(before: State, after: State, edit tx: saved_state.Tx) {
     // A new table won't compile until it's listed here. Give it a rule, or write `name: _`.
-    State { names, quantities, criteria, results, gradings } = after
+    State { names, quantities, criteria, results, gradings, events } = after
     is_editor = tx.role >= Role.editor.rank
 
     only_own_name = names.all_changes(before.names, (member_id, _, _) => member_id == tx.user_id)
@@ -45,6 +45,18 @@ pub State is saved_state.Stored {
 
     kept_outsiders = tx.keeps_rule("nobody grades a result that they coauthored", is_outsider)
     proved require kept_outsiders
+
+    is_unchanged = is_record_unchanged and gradings.all_changes(before.gradings, (_, _, _) => false)
+    is_recorded = is_unchanged or events.size() > before.events.size()
+    kept_recorded = tx.keeps_rule("every change is in the history", is_recorded)
+    proved require kept_recorded
+
+    is_only_added_to = events.all_changes(before.events, (_, old_row, new_row) => {
+      old_row is none and new_row?.member_id == tx.user_id
+    })
+
+    kept_history = tx.keeps_rule("nobody rewrites or forges the history", is_only_added_to)
+    proved require kept_history
   }
 
   // These hold of all the rows. A reference takes two rules, since it can be broken by saving one

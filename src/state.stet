@@ -73,6 +73,23 @@ pub GradingIndexes is store.Indexes<GradingKey, Grading> {
   fn add_keys(edit self, key: GradingKey, _row: Grading) { @criterion.add(key.2) }
 }
 
+// One change, in words. It has the quantity's name and average as the change left them.
+pub data Event {
+  at: Moment,
+  member_id: Text,
+  quantity_id: Text,
+  quantity: Text,
+  what: Text,
+  average: Text?,
+  has_moved: Bool,
+}
+
+pub data EventIndexes { quantity: store.Index<Text> }
+
+pub EventIndexes is store.Indexes<Text, Event> {
+  fn add_keys(edit self, _id: Text, event: Event) { @quantity.add(event.quantity_id) }
+}
+
 // Every member may see all of these rows, so none of them is private.
 pub type State {
   // By user id. Show these to others, and not email addresses.
@@ -81,6 +98,7 @@ pub type State {
   pub criteria: store.Table<Text, Criterion, store.InMemory, CriterionIndexes> = store.Table(),
   pub results: store.Table<Text, Result, store.InMemory, ResultIndexes> = store.Table(),
   pub gradings: store.Table<GradingKey, Grading, store.InMemory, GradingIndexes> = store.Table(),
+  pub events: store.Table<Text, Event, store.InMemory, EventIndexes> = store.Table(),
 }
 
 pub State is store.Tables

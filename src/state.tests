@@ -39,11 +39,31 @@ fn starting_state() -> State {
   db.results.insert("old", by_ann(2020))
   db.results.insert("new", by_ann(2022, replaces: "old"))
   db.gradings.insert(("new", "rita", "volume"), red)
+  db.events.insert("first", event_by("ann"))
   db
 }
 
-// Returns whether the rules let `user_id` make this edit.
+fn event_by(member_id: Str) -> Event {
+  Event {
+    at: Moment.epoch(),
+    member_id,
+    quantity_id: "mass",
+    quantity: "Mass",
+    what: "did something",
+    average: none,
+    has_moved: false,
+  }
+}
+
+// Returns whether the rules let `user_id` make this edit, if it's put in the history.
 fn is_allowed(user_id: Str, role: Int = 0, make_edit: fn(edit State)) -> Bool {
+  is_allowed_alone(user_id, role, db => {
+    make_edit(edit db)
+    db.events.insert("latest", event_by(user_id))
+  })
+}
+
+fn is_allowed_alone(user_id: Str, role: Int, make_edit: fn(edit State)) -> Bool {
   before = starting_state()
   var after = copy before, tx = saved_state.fake_tx(user_id, Moment.epoch(), role)
   make_edit(edit after)
@@ -118,4 +138,15 @@ test "a grade's result and criterion exist" {
   expect not is_allowed("ed", editor, db => db.results.remove("new"))
   expect not is_allowed("ed", editor, db => db.criteria.remove("volume"))
   expect not is_allowed("ed", editor, db => db.gradings.put(("old", "ed", "gone"), red))
+}
+
+test "every change is in the history" {
+  expect not is_allowed_alone("ed", editor, db => db.results.put("third", by_ann(2024)))
+  expect not is_allowed_alone("rita", editor, db => db.gradings.remove(("new", "rita", "volume")))
+}
+
+test "nobody rewrites or forges the history" {
+  expect not is_allowed("ed", editor, db => db.events.remove("first"))
+  expect not is_allowed("ed", editor, db => db.events.put("first", event_by("ed")))
+  expect not is_allowed("ed", editor, db => db.events.put("second", event_by("ann")))
 }

@@ -2,6 +2,7 @@
 import icons { Icon }
 import ../../src/account
 import ../../src/reports { Status, Summary }
+import ./history_list { HistoryList }
 import ./layout { Shell }
 import ./quantity_forms { NewQuantityDialog }
 
@@ -30,6 +31,9 @@ view OverviewScreen() at "/" in Shell {
     <div class="quantities">
       for summary in @listed key summary.quantity.id { <QuantityCard summary={summary}/> }
     </div>
+    if not @listed.is_empty() {
+      <section><h2>"Recent changes"</h2><HistoryList quantity_id={none}/></section>
+    }
   </main>
   if @is_adding { <NewQuantityDialog on.close={@is_adding = false}/> }
 }

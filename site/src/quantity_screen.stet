@@ -5,6 +5,7 @@ import ../../src/account
 import ../../src/reports { Report }
 import ./chart { Chart }
 import ./criteria_panel { CriteriaPanel }
+import ./history_list { HistoryList }
 import ./layout { Shell }
 import ./quantity_forms { DeleteQuantityButton, EditQuantityDialog }
 import ./results_table { ResultsTable }
@@ -13,6 +14,7 @@ table Tab  | title: Str {
   chart    | "Chart"
   grades   | "Grades"
   criteria | "Criteria"
+  history  | "History"
 }
 
 view QuantityScreen(id: Text, edit tab: Tab = :chart) at "/quantities/{id}" in Shell {
@@ -41,6 +43,7 @@ view QuantityScreen(id: Text, edit tab: Tab = :chart) at "/quantities/{id}" in S
           listed={@report.criteria}
           may_edit={@me.is_editor}
         />
+        :history => <HistoryList quantity_id={id}/>
       }
     </tabs.Panel>
   </main>

@@ -1,0 +1,87 @@
+// Puts a change into words, for the history.
+import ./account
+import ./criteria { Criterion, Wording }
+import ./quantities
+import ./results
+import ./reviews { Answer }
+import ./state { State }
+
+// The name of a field, and its value in words.
+type Part = (Text, Text)
+
+pub fn to_quantity(was: quantities.Details, now: quantities.Details) -> Text {
+  differences(was.name, quantity_parts(was), quantity_parts(now))
+}
+
+pub fn to_criterion(was: Wording, now: Wording) -> Text {
+  differences("the criterion {was.name}", criterion_parts(was), criterion_parts(now))
+}
+
+pub fn to_result(db: State, was: results.Details, now: results.Details) -> Text {
+  differences(was.label, result_parts(db, was), result_parts(db, now))
+}
+
+pub fn new_result(db: State, details: results.Details) -> Text {
+  var text = "entered {details.label} as {details.measurement.written()}"
+  if not details.author_ids.is_empty() { text.add(", by {authors(db, details)}") }
+  if details.replaces is not none { text.add(", to replace {replaced(db, details)}") }
+  text
+}
+
+pub fn review(label: Str, answers: [Answer], asked: [Criterion]) -> Text {
+  var given = List<Text>()
+  for i, answer in answers {
+    grade = answer.grade else continue
+    reason = if answer.reason.is_blank() { Text("") } else { " (“{answer.reason}”)" }
+    given.push("{grade.name} on {asked[i].wording.name}{reason}")
+  }
+
+  if given.is_empty() {
+    "withdrew their grades for {label}"
+  } else {
+    "graded {label} {given.join(", ")}"
+  }
+}
+
+fn quantity_parts(details: quantities.Details) -> List<Part> {
+  [("name", details.name), ("unit", details.unit), ("description", details.description)]
+}
+
+fn criterion_parts(wording: Wording) -> List<Part> {
+  [("name", wording.name), ("green", wording.green), ("amber", wording.amber), ("red", wording.red)]
+}
+
+fn result_parts(db: State, details: results.Details) -> List<Part> {
+  [
+    ("label", details.label),
+    ("reference", details.reference),
+    ("date", "{details.published}"),
+    ("numbers", details.measurement.written()),
+    ("authors", authors(db, details)),
+    ("what it replaces", replaced(db, details)),
+  ]
+}
+
+fn authors(db: State, details: results.Details) -> Text {
+  details.author_ids.map(id => account.name_of(db, id)).join(", ")
+}
+
+fn replaced(db: State, details: results.Details) -> Text {
+  id = details.replaces else return ""
+  db.results.get(id)?.label else panic("a replaced result can't be deleted")
+}
+
+fn differences(subject: Str, was: [Part], now: [Part]) -> Text {
+  var changed = List<Text>()
+  for i, (name, value) in now {
+    if value != was[i].1 {
+      changed.push("{name} from {quoted(was[i].1)} to {quoted(value)}")
+    }
+  }
+
+  if changed.is_empty() { "edited {subject}" } else { "edited {subject}: {changed.join("; ")}" }
+}
+
+fn quoted(value: Str) -> Text {
+  if value.is_empty() { "none" } else { "“{value}”" }
+}
