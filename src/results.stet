@@ -46,7 +46,8 @@ export query get(_user: User, db: State, id: Text) -> (Entry, Listing) {
 export mutation add(edit db: State, edit tx: Tx, quantity_id: Text, details: Details) -> Text {
   access.check_editor(tx.role)
   id = tx.new_id()
-  save(edit db, id, quantity_id, details, tx.now)
+  row = checked(db, id, quantity_id, details, tx.now)
+  db.results.insert(id, row)
   what = changes.new_result(db, details)
   history.record(edit db, edit tx, quantity_id, what)
   id
@@ -59,7 +60,8 @@ export mutation update(edit db: State, edit tx: Tx, id: Text, change: Edit<Detai
   details = change.over(previous)
   if details == previous { return details }
   access.check_authors(db, tx.user_id, id, details.author_ids)
-  save(edit db, id, saved.quantity_id, details, tx.now)
+  row = checked(db, id, saved.quantity_id, details, tx.now)
+  db.results.put(id, row)
   what = changes.to_result(db, previous, details)
   history.record(edit db, edit tx, saved.quantity_id, what)
   details
@@ -85,7 +87,7 @@ export mutation delete(edit db: State, edit tx: Tx, seen: Seen<Entry>) {
 // The day begins this much earlier in Kiribati than in UTC.
 const earliest_zone = 14h
 
-fn save(edit db: State, id: Str, quantity_id: Str, details: Details, now: Moment) {
+fn checked(db: State, id: Str, quantity_id: Str, details: Details, now: Moment) -> Result {
   Details { label, reference, published, measurement, author_ids, replaces } = details
   others = listing(db, quantity_id).entries.filter(it => it.id != id)
   if others.any(it => unicode.name_key(it.details.label) == unicode.name_key(label)) {
@@ -102,15 +104,7 @@ fn save(edit db: State, id: Str, quantity_id: Str, details: Details, now: Moment
 
   if Set.of(author_ids).size < author_ids.size { fail calls.invalid("Name each author only once.") }
   check_order(id, details, others)
-  db.results.put(id, Result {
-    quantity_id,
-    label,
-    reference,
-    published,
-    measurement,
-    author_ids,
-    replaces,
-  })
+  Result { quantity_id, label, reference, published, measurement, author_ids, replaces }
 }
 
 // A result has to come after the one that it replaces, and before any that replace it.
