@@ -52,3 +52,4 @@ Each role may also do all that the ones above it may.
 - A result may have no authors among the members.
 - A result replaces at most one other, but several may replace the same one.
 - A publication date can't be in the future.
+- The CSV and the LaTeX table have all of a quantity's results, however the table on the screen is filtered.

@@ -108,6 +108,35 @@ test "an open chart follows a replacement as it qualifies and then fails"
   })
 }
 
+test "the table is exported as CSV and as LaTeX" with scenarios, test_tabs {
+  play(() => {
+    mass = reviewed_quantity()
+    tab = signed_in("rita").open_tab("/quantities/{mass}?tab=grades")
+    tab.click("Download CSV")
+    sheet = tab.downloads()[0].text()
+    expect sheet.lines()[0].ends_with(
+      "Result,Value,Uncertainty,Unit,Published,Reference,Authors,Spacing,Volume,Status,Reason"
+    )
+    expect sheet.lines()[1..] == [
+      "Essen,36,4,MeV,2024-06-15,,,Ungraded,Green,Awaiting grades,Ungraded on Spacing",
+      "Delhi,30,0.5,MeV,2022-06-15,,,Green,Red,Graded red,Red on Volume",
+      "Cairo,20,2,MeV,2020-06-15,,,Amber,Green,In the average,20.0% of the weight",
+      "Bern,10.0,1.0,MeV,2018-06-15,,ann,Green,Green,In the average,80.0% of the weight",
+      "Aachen,5,5,MeV,2015-06-15,,,Green,Green,Replaced,Replaced by Cairo",
+    ]
+
+    tab.click("Copy as LaTeX")
+    latex = tab.copied() else ""
+    expect latex.lines()[1..5] == [
+      `\begin{tabular}{lccrl}`,
+      `Result & Spacing & Volume & Value (MeV) & Status \\`,
+      `\hline`,
+      `Essen & -- & \textcolor{green!60!black}{$\bigstar$} & $36 \pm 4$ & Awaiting grades \\`,
+    ]
+    expect latex.lines()[10] == `Average &  &  & $12.00 \pm 0.89$ &  \\`
+  })
+}
+
 test "the overview has each quantity's own average and counts" with scenarios, test_tabs {
   play(() => {
     _ = (reviewed_quantity(), add_quantity(signed_in("admin"), "Width"))

@@ -1,9 +1,13 @@
 // A quantity's results, with a column for each criterion.
+import browser
 import fields
+import icons { Icon }
 import locale
 import time
 import extra/data_table { Column }
+import widgets/toasts
 import ../../src/reports { Rated, Report }
+import ./exports
 import ./marks { GradeMark, StatusBadge }
 
 // What the table sorts, filters and searches by. `at` is the result's position in the report.
@@ -56,7 +60,29 @@ pub view ResultsTable(report: Report) {
         <Cell report={report} rated={rated} field={field}/>
       }
     }
+    view buttons() { <ExportButtons report={report}/> }
   </data_table.DataTable>
+}
+
+view ExportButtons(report: Report) {
+  <button
+    class="ghost"
+    on.click={Files.download(File([exports.as_csv(report)], "{report.quantity.details.name}.csv"))}
+  >
+    <Icon name={icons.download}/>"Download CSV"
+  </button>
+  <button
+    class="ghost"
+    on.click={
+      if await Clipboard.write(exports.as_latex(report)) {
+        toasts.show("The table has been copied.", kind: :success)
+      } else {
+        toasts.show("This browser wouldn't copy the table.", kind: :error)
+      }
+    }
+  >
+    <Icon name={icons.clipboard}/>"Copy as LaTeX"
+  </button>
 }
 
 view Cell(report: Report, rated: Rated, field: Str) {

@@ -1,0 +1,100 @@
+// A quantity's results, as a spreadsheet or as a table for a paper.
+import csv
+import ../../share/estimate { Rounded }
+import ../../share/measurement { Measurement, plain }
+import ../../src/reports { Report }
+import ../../src/standing { Grade }
+import ./marks { grade_title }
+
+pub fn as_csv(report: Report) -> Text {
+  unit = report.quantity.details.unit
+  var sheet = csv.Writer.for_people(',')
+  for title in ["Result", "Value", "Uncertainty", "Unit", "Published", "Reference", "Authors"] {
+    sheet.write_cell(title)
+  }
+
+  for criterion in report.criteria { sheet.write_cell(criterion.wording.name) }
+  for title in ["Status", "Reason"] { sheet.write_cell(title) }
+  sheet.end_row()
+
+  for rated in report.results {
+    details = rated.details
+    Measurement { value, uncertainty } = details.measurement
+    var cells: List<Text> = [details.label, plain(value), plain(uncertainty), unit]
+    cells += ["{details.published}", details.reference, rated.authors.join("; ")]
+    for grade in rated.grades { cells.push(grade_title(grade)) }
+    cells += [rated.status.title, rated.reason]
+    sheet.write_row(cells)
+  }
+
+  // Without this mark, Excel doesn't read the file as UTF-8.
+  "\u{feff}{sheet.take_text()}"
+}
+
+// ## LaTeX
+
+pub fn as_latex(report: Report) -> Text {
+  unit = report.quantity.details.unit
+  heading = if unit.is_blank() { Text("Value") } else { "Value ({escaped(unit)})" }
+  var lines: List<Text> = [
+    "% This table needs the packages amssymb and xcolor.",
+    "\\begin\{tabular}\{l{"c".repeat(report.criteria.size)}rl}",
+    row("Result", report.criteria.map(it => escaped(it.wording.name)), heading, "Status"),
+    `\hline`,
+  ]
+
+  for rated in report.results {
+    Measurement { value, uncertainty } = rated.details.measurement
+    numbers = "${math(plain(value))} \\pm {math(plain(uncertainty))}$"
+    symbols = rated.grades.map(grade => Text(symbol(grade)))
+    lines.push(row(escaped(rated.details.label), symbols, numbers, rated.status.title))
+  }
+
+  lines.push(`\hline`)
+  if report.average is some(average) {
+    blanks = report.criteria.map(_ => Text(""))
+    lines.push(row("Average", blanks, "${rounded_math(average.estimate.rounded())}$", ""))
+  }
+
+  lines.push(`\end{tabular}`)
+  lines.join("\n")
+}
+
+fn row(label: Str, grades: [Text], numbers: Str, status: Str) -> Text {
+  "{label}{grades.map(it => " & {it}").join("")} & {numbers} & {status} \\\\"
+}
+
+table symbol(grade: Grade?) -> Str {
+  some(:green) => `\textcolor{green!60!black}{$\bigstar$}`
+  some(:amber) => `\textcolor{orange}{$\bullet$}`
+  some(:red)   => `\textcolor{red}{$\blacksquare$}`
+  none         => "--"
+}
+
+fn math(number: Str) -> Text {
+  match number.lower_ascii().cut('e') {
+    (digits, some(power)) => "{digits} \\times 10^\{{power}}"
+    (digits, none) => digits
+  }
+}
+
+fn rounded_math(rounded: Rounded) -> Text {
+  both = "{rounded.value} \\pm {rounded.uncertainty}"
+  if rounded.power == 0 { both } else { "({both}) \\times 10^\{{rounded.power}}" }
+}
+
+fn escaped(text: Str) -> Text {
+  var safe = ""
+  for letter in text.chars {
+    match letter {
+      '\\' => safe.add(`\textbackslash{}`)
+      '~' | '^' => safe.add("\\{letter}\{}")
+      '&' | '%' | '$' | '#' | '_' | '{' | '}' => safe.add("\\{letter}")
+      // At the start of a row, the \\ before it would take one of these as an option.
+      '[' | '*' => safe.add("\{{letter}}")
+      else => safe.push_char(letter)
+    }
+  }
+
+  safe
+}
