@@ -2,7 +2,7 @@ import calls { Seen }
 import test_tabs { css }
 import server/scenarios
 import ./account { signed_in }
-import ./helpers { add_quantity, correct, enter, entry, grade, measured, paper }
+import ./helpers { add_quantity, correct, enter, entry, grade, paper }
 import ./main { play }
 import ./people { invited }
 import ./results
