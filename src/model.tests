@@ -111,7 +111,8 @@ test "a report matches a plain reading of the rules" (papers: List<Paper>) {
   report = reports.report(saved(papers), "mass")
   var weights = 0.0, moments = 0.0
   for at, status in expected_statuses(papers) {
-    expect report.results.first_where(it => it.id == "{at}")?.status == status
+    rated = report.results.first_where(it => it.id == "{at}") else panic("it isn't listed")
+    expect rated.status == status and rated.objections.is_empty() == (status is not :red)
     if status is not :averaged { continue }
     width = F64(papers[at].width) + 1.0
     weights += 1.0 / (width * width)

@@ -23,7 +23,8 @@ pub data Rated {
   authors: List<Text>,
   grades: List<Grade?>,  // the worst on each criterion, in order
   status: Status,
-  reason: Text,  // why it's left out, or how much it counts
+  reason: Text,            // why it's left out, or how much it counts
+  objections: List<Text>,  // what reviewers wrote with the red grades that count
 }
 
 // The newest result comes first.
@@ -69,7 +70,16 @@ pub fn report(db: State, quantity_id: Str) -> Report {
     }
 
     authors = entry.details.author_ids.map(id => account.name_of(db, id))
-    rated.push(Rated { id: entry.id, details: entry.details, authors, grades, status, reason })
+    objections = objections_to(db, entry)
+    rated.push(Rated {
+      id: entry.id,
+      details: entry.details,
+      authors,
+      grades,
+      status,
+      reason,
+      objections,
+    })
   }
 
   Report { quantity, criteria: asked, results: rated, average: mean }
@@ -89,6 +99,18 @@ pub fn mark(key: GradingKey, given: Grading, graded: Details) -> Mark {
   (_, reviewer_id, criterion_id) = key
   is_current = given.measurement.estimate() == graded.measurement.estimate()
   Mark { criterion_id, reviewer_id, grade: given.grade, is_current }
+}
+
+fn objections_to(db: State, entry: Entry) -> List<Text> {
+  var reasons = List<Text>()
+  for row in db.gradings.all().under(entry.id) {
+    given = row.value()
+    if given.grade is not :red { continue }
+    bearing = mark(row.key(), given, entry.details).bearing(entry.details.author_ids)
+    if bearing is :counts { reasons.push(given.reason) }
+  }
+
+  reasons
 }
 
 fn average_of(entries: [Entry], standings: [Standing]) -> Average? {

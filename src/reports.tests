@@ -69,6 +69,7 @@ test "the chart draws each result in its place, and says why it's left out"
       "Red on Volume",
       "Replaced by Cairo",
     ]
+    expect tab.texts(css(".objection")) == ["“Too coarse.”"]
     expect tab.texts(css(".ticks text")) == ["0", "10", "20", "30", "40"]
     expect place(tab, ".is-red circle", "cx") == 72.5
     expect place(tab, ".is-replaced circle", "cx") == 16.25

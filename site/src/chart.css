@@ -15,6 +15,7 @@ figcaption { margin-top: .75rem }
 .marks { display: flex; flex-wrap: wrap; gap: .125rem }
 .numbers { grid-area: numbers; display: grid; padding-block: .25rem; line-height: 1.125rem; font-variant-numeric: tabular-nums }
 .reason { color: var(--muted-foreground) }
+.objection { display: -webkit-box; -webkit-box-orient: vertical; -webkit-line-clamp: 2; overflow: hidden; color: var(--muted-foreground) }
 .is-red .reason { color: var(--destructive) }
 
 .plot { grid-area: plot; position: relative; align-self: stretch }

@@ -69,6 +69,9 @@ view ResultLine(rated: Rated, report: Report, scale: Axis) {
     <div class="numbers">
       <span>{rated.details.measurement.written()}</span>
       <small class="reason">{rated.reason}</small>
+      for i, objection in rated.objections key i {
+        <small class="objection">"“{objection}”"</small>
+      }
     </div>
   </div>
 }
