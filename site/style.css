@@ -6,9 +6,23 @@
 :root { --font-heading: Charter, "Bitstream Charter", Cambria, Georgia, serif }
 
 .who { display: flex; align-items: center; gap: .5rem; color: inherit; text-decoration: none }
-.back { display: inline-flex; align-items: center; gap: .125rem; width: fit-content; text-decoration: none }
+td .who { padding-block: .25rem }
+.back {
+  display: inline-flex;
+  align-items: center;
+  gap: .125rem;
+  width: fit-content;
+  text-decoration: none;
+}
 
-.welcome { display: grid; place-content: center; gap: 2rem; min-height: 100dvh; padding: 1.5rem; background: var(--muted) }
+.welcome {
+  display: grid;
+  place-content: center;
+  gap: 2rem;
+  min-height: 100dvh;
+  padding: 1.5rem;
+  background: var(--muted);
+}
 .welcome hgroup { max-width: 28rem; text-align: center }
 .welcome h1 { margin-bottom: .5rem; font-size: 2.25rem; line-height: 1.15 }
 
@@ -28,7 +42,7 @@
 /* A result's status gives it one color wherever it's drawn. */
 .is-averaged { --status-color: var(--chart-1) }
 .is-ungraded { --status-color: var(--input) }
-.is-replaced { --status-color: color-mix(in oklab, var(--chart-1) 55%, var(--background)) }
+.is-replaced { --status-color: color-mix(in oklab, var(--chart-1) 65%, var(--background)) }
 .is-red { --status-color: var(--destructive) }
 
 .figure { font-family: var(--font-heading); font-variant-numeric: lining-nums tabular-nums }

@@ -11,7 +11,7 @@ view AccountScreen() at "/account" in Shell {
   <main class="flow narrow">
     <hgroup>
       <h1>"Your account"</h1>
-      <p>"Your role is {@me.role.name}. An admin can change it."</p>
+      <p>"Your role is {@me.role.name}."</p>
     </hgroup>
     <NameForm me={@me}/>
     <PasswordForm/>

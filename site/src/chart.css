@@ -3,19 +3,50 @@ figcaption { margin-top: .75rem }
 .legend { display: grid; gap: .25rem; font-size: .8125rem }
 .legend p { margin: 0; --gap: .25rem .875rem }
 
-.line { display: grid; grid-template: "name plot numbers" / minmax(0, 3fr) minmax(0, 6.5fr) minmax(0, 3fr); align-items: center; column-gap: 1.25rem; overflow-wrap: anywhere; break-inside: avoid }
+.line {
+  display: grid;
+  grid-template: "name plot numbers" / minmax(0, 3fr) minmax(0, 6.5fr) minmax(0, 3fr);
+  align-items: center;
+  column-gap: 1.25rem;
+  overflow-wrap: anywhere;
+  break-inside: avoid;
+}
 .result, .mean { min-height: 2.75rem }
 .result:hover { background: var(--muted) }
 .mean { --status-color: var(--foreground) }
-.group h2 { padding-block: 1rem .25rem; font: 600 .75rem/1rem var(--font-sans); letter-spacing: .06em; text-transform: uppercase; color: var(--muted-foreground) }
+.group h2 {
+  padding-block: 1rem .25rem;
+  font: 600 .75rem/1rem var(--font-sans);
+  letter-spacing: .06em;
+  text-transform: uppercase;
+  color: var(--muted-foreground);
+}
 
-.name { display: flex; flex-wrap: wrap; align-items: center; justify-content: space-between; gap: .125rem .75rem }
+.name {
+  display: flex;
+  flex-wrap: wrap;
+  align-items: center;
+  justify-content: space-between;
+  gap: .125rem .75rem;
+}
 .name a { color: inherit; font-weight: 500; text-decoration: none }
 .name a:hover { text-decoration: underline }
 .marks { display: flex; flex-wrap: wrap; gap: .125rem }
-.numbers { grid-area: numbers; display: grid; padding-block: .25rem; line-height: 1.125rem; font-variant-numeric: tabular-nums }
+.numbers {
+  grid-area: numbers;
+  display: grid;
+  padding-block: .25rem;
+  line-height: 1.125rem;
+  font-variant-numeric: tabular-nums;
+}
 .reason { color: var(--muted-foreground) }
-.objection { display: -webkit-box; -webkit-box-orient: vertical; -webkit-line-clamp: 2; overflow: hidden; color: var(--muted-foreground) }
+.objection {
+  display: -webkit-box;
+  -webkit-box-orient: vertical;
+  -webkit-line-clamp: 2;
+  overflow: hidden;
+  color: var(--muted-foreground);
+}
 .is-red .reason { color: var(--destructive) }
 
 .plot { grid-area: plot; position: relative; align-self: stretch }

@@ -4,6 +4,7 @@ import editing { Draft }
 import icons { Icon }
 import widgets/dialog
 import ../../src/criteria { Criterion, Wording }
+import ../../src/reports { Report }
 import ../../src/standing { Grade }
 import ./layout { Field, FormButtons }
 import ./marks { GradeLabel }
@@ -16,15 +17,20 @@ pub fn guidance(wording: Wording, grade: Grade) -> Str {
   }
 }
 
-pub view CriteriaPanel(quantity_id: Str, listed: [Criterion], may_edit: Bool) {
+pub view CriteriaPanel(report: Report, may_edit: Bool) {
   var is_adding = false
 
   <div class="stack">
-    if listed.is_empty() {
+    if report.criteria.is_empty() {
       <p class="empty">"There are no criteria yet, and no result can qualify without any."</p>
     }
-    for criterion in listed {
-      <CriterionCard criterion={criterion} may_edit={may_edit}/>
+    for i, criterion in report.criteria {
+      is_graded = report.results.any(it => it.grades[i] is not none)
+      <CriterionCard
+        criterion={criterion}
+        may_edit={may_edit}
+        may_delete={may_edit and not is_graded}
+      />
     }
     if may_edit {
       <div>
@@ -33,11 +39,11 @@ pub view CriteriaPanel(quantity_id: Str, listed: [Criterion], may_edit: Bool) {
     }
   </div>
   if @is_adding {
-    <NewCriterionDialog quantity_id={quantity_id} on.close={@is_adding = false}/>
+    <NewCriterionDialog quantity_id={report.quantity.id} on.close={@is_adding = false}/>
   }
 }
 
-view CriterionCard(criterion: Criterion, may_edit: Bool) {
+view CriterionCard(criterion: Criterion, may_edit: Bool, may_delete: Bool) {
   live name = criterion.wording.name
   live decision = calls.deciding_on(criterion)
   var is_editing = false
@@ -49,6 +55,8 @@ view CriterionCard(criterion: Criterion, may_edit: Bool) {
         <button class="ghost small end" aria-label="Edit {@name}" on.click={@is_editing = true}>
           "Edit"
         </button>
+      }
+      if may_delete {
         <button
           class="ghost small"
           aria-label="Delete {@name}"

@@ -44,7 +44,7 @@ pub view Shell(children: view()) in Layout {
         if @me.is_reviewer {
           <a href="/to-grade" aria-current={if @area == "to-grade" { "page" }}>
             <Icon name={icons.list_checks}/>"To grade"
-            if @waiting > 0 { <span class="badge primary">"{@waiting}"</span> }
+            if @waiting > 0 { <span class="badge">"{@waiting}"</span> }
           </a>
         }
         if @me.is_editor {

@@ -38,11 +38,7 @@ view QuantityScreen(id: Text, edit tab: Tab = :chart) at "/quantities/{id}" in S
       match @tab {
         :chart => <Chart report={@report}/>
         :grades => <ResultsTable report={@report}/>
-        :criteria => <CriteriaPanel
-          quantity_id={id}
-          listed={@report.criteria}
-          may_edit={@me.is_editor}
-        />
+        :criteria => <CriteriaPanel report={@report} may_edit={@me.is_editor}/>
         :history => <HistoryList quantity_id={id}/>
       }
     </tabs.Panel>

@@ -1,13 +1,13 @@
 // What a reviewer has left to grade.
 import ../../src/queue { Task }
 import ./layout { Shell }
-import ./marks { StatusBadge }
+import ./marks { GradeIcon, StatusBadge }
 
 view QueueScreen() at "/to-grade" in Shell {
   live tasks = await Server.queue.mine()
 
   <title>"To grade"</title>
-  <main class="flow">
+  <main class="flow narrow">
     <hgroup>
       <h1>"To grade"</h1>
       <p>"The results that you haven't finished grading, apart from those that you coauthored."</p>
@@ -46,6 +46,9 @@ view TaskRow(item: Task) {
       <small>"{item.quantity} · you've graded {item.done} of {item.criteria}"</small>
     </div>
     if item.needs_confirming { <span class="badge warning">"Numbers corrected"</span> }
-    <StatusBadge status={item.rated.status}/>
+    if item.rated.status is not :ungraded { <StatusBadge status={item.rated.status}/> }
+    <span class="grade wide-only">
+      for i, grade in item.rated.grades key i { <GradeIcon grade={grade}/> }
+    </span>
   </li>
 }

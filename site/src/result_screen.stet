@@ -56,10 +56,15 @@ view ResultScreen(id: Text) at "/results/{id}" in Shell {
       </div>
     </dl>
     <Facts report={@report}/>
-    if @me.is_reviewer and @sheet.refusal is some(refusal) { <p class="alert">{refusal}</p> }
     <div class="columns">
       <Grades report={@report}/>
-      if @sheet.refusal is none and not @report.criteria.is_empty() {
+      if @sheet.refusal is some(refusal) {
+        <div class="card stack refusal">
+          <h2>"Your grades"</h2>
+          <p class="muted">{refusal}</p>
+          <a href="/quantities/{@report.quantity.id}?tab=criteria">"See what earns each grade"</a>
+        </div>
+      } else if not @report.criteria.is_empty() {
         <ReviewForm sheet={@sheet} needs_confirming={@needs_confirming}/>
       }
     </div>
@@ -69,7 +74,7 @@ view ResultScreen(id: Text) at "/results/{id}" in Shell {
 view Facts(report: ResultReport) {
   live details = report.rated.details
 
-  <dl class="facts">
+  <dl class="card facts">
     <div><dt>"Published"</dt><dd>{locale.date(@details.published)}</dd></div>
     if not @details.reference.is_blank() {
       <div>
@@ -104,7 +109,7 @@ view Relative(title: Str, rated: Rated) {
 }
 
 view Grades(report: ResultReport) {
-  <section class="grades">
+  <section>
     <hgroup><h2>"Grades"</h2><p>"On each criterion, the worst grade decides."</p></hgroup>
     if report.criteria.is_empty() {
       <p class="empty">"An editor has yet to add this quantity's criteria."</p>
