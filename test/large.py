@@ -1,0 +1,107 @@
+#!/usr/bin/env python3
+"""Fills the built server with more than a whole field's results, and checks it after a kill."""
+import http.client
+import json
+import math
+import os
+import subprocess
+import time
+import uuid
+from datetime import date, timedelta
+
+# One quantity has 300 results, and 30 more have 20 each.
+SIZES = [300] + [20] * 30
+LOGIN = {"email": "admin@example.com", "password": "a-long-password"}
+
+
+class Server:
+    def __enter__(self):
+        settings = dict(os.environ, ADMIN_EMAIL=LOGIN["email"], ADMIN_PASSWORD=LOGIN["password"])
+        with open("server.log", "a") as log:
+            program = [os.environ["PROGRAM"]]
+            self.process = subprocess.Popen(program, env=settings, stdout=log, stderr=log)
+        self.cookie = ""
+        return self
+
+    def __exit__(self, *_):
+        self.process.kill()
+        self.process.wait()
+
+    def sign_in(self):
+        for _ in range(600):
+            try:
+                return self.call("account/sign_in", **LOGIN)
+            except ConnectionError:
+                time.sleep(0.1)
+        raise TimeoutError("the server didn't start")
+
+    def call(self, export, **arguments):
+        connection = http.client.HTTPConnection("127.0.0.1", int(os.environ["PORT"]), timeout=60)
+        headers = {
+            "content-type": "application/json",
+            "origin": os.environ["URL"],
+            "cookie": self.cookie,
+            "idempotency-key": str(uuid.uuid4()),
+        }
+        connection.request("POST", f"/_calls/{export}", json.dumps(arguments), headers)
+        reply = connection.getresponse()
+        body = reply.read()
+        connection.close()
+        assert reply.status < 300, (export, reply.status, body)
+        if cookies := reply.headers.get_all("set-cookie"):
+            self.cookie = "; ".join(cookie.split(";")[0] for cookie in cookies)
+        return json.loads(body) if body else None
+
+
+def numbers(n):
+    return 100 + n % 11, 1 + n % 4
+
+
+def add_quantity(server, name, size):
+    """The results come in chains of ten updates, and the last of each chain is graded red."""
+    quantity = server.call("quantities/add", details={"name": name}, has_usual_criteria=True)
+    result = None
+    for n in range(size):
+        value, uncertainty = numbers(n)
+        details = {
+            "label": f"Paper {n}",
+            "published": str(date(2000, 1, 1) + timedelta(n)),
+            "measurement": {"value": str(value), "uncertainty": str(uncertainty)},
+            "author_ids": [],
+            "replaces": result if n % 10 else None,
+        }
+        result = server.call("results/add", quantity_id=quantity, details=details)
+        grade(server, result, "red" if n % 10 == 9 else "green")
+
+
+def grade(server, result, color):
+    sheet = server.call("reviews/mine", result_id=result)
+    answers = [dict(answer, grade=color, reason="x" * 1000) for answer in sheet["review"]["answers"]]
+    change = {"was": sheet["review"], "now": {"answers": answers}}
+    server.call("reviews/save", seen=sheet["subject"], change=change)
+
+
+def check_average(summary, size):
+    """Only the ninth result of each chain is averaged."""
+    averaged = [numbers(n) for n in range(8, size, 10)]
+    weight = sum(1 / width**2 for _, width in averaged)
+    mean = sum(value / width**2 for value, width in averaged) / weight
+    found = summary["average"]
+    assert found["count"] == len(averaged), found
+    assert math.isclose(found["estimate"]["value"], mean), found
+    assert math.isclose(found["estimate"]["uncertainty"], weight**-0.5), found
+
+
+with Server() as server:
+    server.sign_in()
+    for number, size in enumerate(SIZES):
+        add_quantity(server, f"Quantity {number}", size)
+
+with Server() as server:
+    server.sign_in()
+    started = time.monotonic()
+    summaries = server.call("reports/overview")
+    print(f"The overview of {sum(SIZES)} results took {time.monotonic() - started:.3f} s.")
+    assert len(summaries) == len(SIZES)
+    for summary, size in zip(summaries, SIZES):
+        check_average(summary, size)
