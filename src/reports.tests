@@ -71,6 +71,11 @@ test "the chart draws each result in its place, and says why it's left out"
     ]
     expect tab.texts(css(".objection")) == ["“Too coarse.”"]
     expect tab.texts(css(".ticks text")) == ["0", "10", "20", "30", "40"]
+    expect place(tab, ".ticks text:nth-of-type(2)", "x") == 27.5
+    expect tab.texts(css(".numbers span"))
+      == ["20 ± 2", "10.0 ± 1.0", "36 ± 4", "30 ± 0.5", "5 ± 5"]
+    expect tab.attribute(css(".is-red .grade:has(.red)"), "aria-label") == "Volume: Red"
+    expect tab.attribute(css(".is-red .grade:has(.green)"), "aria-label") == "Spacing: Green"
     expect place(tab, ".is-red circle", "cx") == 72.5
     expect place(tab, ".is-replaced circle", "cx") == 16.25
     expect place(tab, ".is-ungraded .bar", "x1") == 77.0

@@ -12,6 +12,7 @@ test "a result shows who graded it and why, and its line of updates" with scenar
     expect tab.texts(css(".standing dd")) == ["30 ± 0.5 MeV", "Graded red", "Red on Volume"]
     expect tab.texts(css(".worst")) == ["Green", "Red"]
     expect tab.texts(css(".opinion p")) == ["Admin", "Admin", "rita · Too coarse."]
+    expect tab.texts(css(".opinion:has(.red) p")) == ["rita · Too coarse."]
 
     tab.click("Bern")
     expect tab.texts(css(".standing dd"))

@@ -19,6 +19,32 @@ test "a result needs a new label, a date that has come, and members for authors"
   })
 }
 
+// A scene starts just after 09:00 UTC on March 1, and Kiribati's March 2 begins at 10:00.
+test "a date is accepted once it has begun somewhere" with scenarios {
+  play(() => {
+    ed = signed_in("admin")
+    mass = add_quantity(ed)
+    details = Details {
+      ..paper("A", 2020),
+      published: time.Date.parse("2027-03-02") else panic("that's a date"),
+    }
+
+    expect enter(ed, mass, details) fails e and e.message.contains("in the future")
+    wait(1h)
+    expect entry(ed, enter(ed, mass, details)).details == details
+  })
+}
+
+test "a result isn't deleted from a screen that's out of date" with scenarios {
+  play(() => {
+    ed = signed_in("admin")
+    id = enter(ed, add_quantity(ed), paper("A", 2020))
+    deleting = Server.results.delete(Seen.of(entry(ed, id)))
+    correct(ed, id, it => { it.label = "ALPHA" })
+    expect ed.send(deleting) fails e and e.message.contains("changed since you saw it")
+  })
+}
+
 test "a result only replaces an earlier one of its own quantity" with scenarios {
   play(() => {
     ed = signed_in("admin")
