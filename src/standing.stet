@@ -55,9 +55,15 @@ pub fn Candidate.qualifies(self, criteria: [Text]) -> Bool {
 // Whether `later` replaces `earlier`, either itself or through the results between them.
 spec fn is_successor(all: [Candidate], later: Size, earlier: Size) -> Bool {
   decreases later
+  claim if result { earlier < later }
 
   previous = all.get(later)?.replaces else return false
   previous < later and (previous == earlier or is_successor(all, previous, earlier))
+}
+
+proof fn successor_is_transitive(all: [Candidate], last: Size, middle: Size, first: Size) {
+  require is_successor(all, last, middle) and is_successor(all, middle, first)
+  claim is_successor(all, last, first)
 }
 
 // Says for each result whether it replaces `earlier`. One pass is enough, since a result comes
@@ -84,14 +90,16 @@ fn successors(all: [Candidate], earlier: Size) -> List<Bool> {
 
 pub type Standing = averaged | replaced(by: Size) | ungraded | red
 
+spec fn is_averaged(all: [Candidate], criteria: [Text], at: Size) -> Bool {
+  at < all.size
+    and all[at].qualifies(criteria)
+    and not any i in 0..all.size { is_successor(all, i, at) and all[i].qualifies(criteria) }
+}
+
 pub fn of(all: [Candidate], criteria: [Text], at: Size) -> Standing {
   require at < all.size
 
-  spec is_superseded = any i in 0..all.size {
-    is_successor(all, i, at) and all[i].qualifies(criteria)
-  }
-
-  claim (result is :averaged) == (all[at].qualifies(criteria) and not is_superseded)
+  claim (result is :averaged) == is_averaged(all, criteria, at)
 
   // The reason that's given for leaving a result out is true.
   claim (result is :red) == any id in criteria { all[at].worst(id) is some(:red) }
@@ -100,7 +108,7 @@ pub fn of(all: [Candidate], criteria: [Text], at: Size) -> Standing {
   }
 
   claim if result is :replaced(by) {
-    by < all.size and is_successor(all, by, at) and all[by].qualifies(criteria)
+    all[at].qualifies(criteria) and is_successor(all, by, at) and is_averaged(all, criteria, by)
   }
 
   // The harm, in words that share no code with the rules: a number is never averaged over an
@@ -127,7 +135,15 @@ pub fn of(all: [Candidate], criteria: [Text], at: Size) -> Standing {
   // The newest is named, since that's the one which is averaged in its place.
   replaces_it = successors(all, at)
   for later in reverse 0..all.size {
-    if replaces_it[later] and all[later].qualifies(criteria) { return :replaced(later) }
+    if replaces_it[later] and all[later].qualifies(criteria) {
+      prove every i in 0..all.size {
+        if is_successor(all, i, later) { is_successor(all, i, at) }
+      } by {
+        successor_is_transitive(all, i, later, at)
+      }
+
+      return :replaced(later)
+    }
   }
 
   :averaged

@@ -59,3 +59,13 @@ test "two results that replace the same one are both averaged" {
   update = graded(:green, replaces: 0)
   expect standings([graded(:green), update, update]) == [:replaced(2), :averaged, :averaged]
 }
+
+test "a replaced result names one that's averaged, and not its newest update" {
+  line = [
+    graded(:green),
+    graded(:green, replaces: 0),
+    graded(:amber, replaces: 1),
+    graded(each(some(:red), none), replaces: 2),
+  ]
+  expect standings(line)[..3] == [:replaced(2), :replaced(2), :averaged]
+}
