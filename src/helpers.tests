@@ -12,7 +12,7 @@ import ./state { Name }
 
 pub fn day(year: Int) -> time.Date { time.Date.parse("{year}-06-15") else panic("not a year") }
 
-fn named(name: Str) -> Name { Name.of(name) else panic("not a name") }
+pub fn named(name: Str) -> Name { Name.of(name) else panic("not a name") }
 
 pub fn measured(text: Str) -> Measurement {
   (value, uncertainty) = text.cut_text(" ± ")

@@ -1,127 +1,250 @@
-// Compares a report with a slow, plain reading of the rules, on generated rows. The proofs in
-// standing.stet don't cover reading those rows, or picking the numbers to average, and this does.
-import ./helpers { day, measured }
+// Compares all of a report with a slow, plain reading of the rules, on generated rows. The model
+// works from the generated papers and not from those rows, and shares no logic with the server.
+import ../share/average { Average }
+import ./helpers { day, measured, named }
 import ./reports { Status }
 import ./standing { Grade }
-import ./state { Criterion, Grading, Quantity, Result, State }
+import ./state { Criterion, Grading, Quantity, Remark, Result, State }
 
-type Reviewer = ann | bo
-type Aspect = spacing | volume
+// ## What's generated
 
-data Vote { by: Reviewer, on: Aspect, grade: Grade, saw_other_numbers: Bool }
+type Member = ann | bo | cy | di
+type Aspect = spacing | volume | pions
+type Topic = mass | width
 
-// Most results wouldn't qualify on votes alone, so a third reviewer grades some of them all green.
+// A topic's criteria are its first few aspects.
+type AspectCount = Int where 0 <= it <= 3
+
+data Vote { by: Member, on: Aspect, grade: Grade, saw: Saw }
+type Saw = these_numbers | these_respelled | another_value | another_uncertainty
+
+// Most results wouldn't qualify on votes alone, so an outsider grades most of them all green.
 data Paper {
+  topic: Topic,
   year: u8,
   value: i8,
   width: u8,
-  author: Reviewer?,
+  authors: [Member?; 3],
   replaces: u8,
-  is_vouched: Bool,
-  votes: [Vote?; 2],
+  vouching: u8,
+  votes: [Vote?; 4],
 }
 
-fn predecessor(papers: [Paper], at: Int) -> Int? {
-  other = Int(papers[at].replaces) % papers.size
-  if papers[other].year < papers[at].year { other } else { none }
+data World { papers: List<Paper>, aspects_left_out: [AspectCount; 2] }
+
+fn World.aspects(self, topic: Topic) -> List<Aspect> {
+  Aspect.all.filter(it => Int(it) < 3 - @aspects_left_out[Int(topic)])
 }
+
+fn World.predecessor(self, at: Int) -> Int? {
+  paper = @papers[at]
+  earlier = @newest_first(paper.topic).filter(it => @papers[it].year < paper.year)
+  earlier.get(Int(paper.replaces) % (earlier.size + 1))
+}
+
+// Of two from the same day, the one that was entered later is the newer.
+fn World.newest_first(self, topic: Topic) -> List<Int> {
+  places = List.filled_by(@papers.size, at => Int(at)).filter(at => @papers[at].topic == topic)
+  places.sorted_by(at => (-Int(@papers[at].year), -at))
+}
+
+fn Paper.is_vouched(self) -> Bool { @vouching % 4 != 1 }
+fn Paper.uncertainty(self) -> Int { Int(@width) + 1 }
+fn Paper.coauthors(self) -> List<Member> { Member.all.filter(it => @authors.has(some(it))) }
 
 // A reviewer's second vote on an aspect takes the place of their first.
-fn final_votes(paper: Paper) -> List<Vote> {
-  var votes = Map<Text, Vote>()
-  for slot in paper.votes {
-    if slot is some(vote) { votes["{vote.by.name} {vote.on.name}"] = vote }
+fn Paper.votes_on(self, aspect: Aspect) -> List<Vote> {
+  var votes = Map<Member, Vote>()
+  for slot in @votes {
+    if slot is some(vote) and vote.on == aspect { votes[vote.by] = vote }
   }
 
   votes.values()
 }
 
-fn own_status(paper: Paper) -> Status {
-  votes = final_votes(paper).filter(it => paper.author != it.by)
+fn Vote.remark(self) -> Text { "{@by.name} on {@on.name}" }
+
+// ## The model
+
+fn Paper.worst(self, aspect: Aspect) -> Grade? {
+  votes = @votes_on(aspect).filter(it => not @coauthors().has(it.by))
   if votes.any(it => it.grade is :red) { return :red }
-  is_covered =
-    Aspect.all.all(aspect => votes.any(it => it.on == aspect and not it.saw_other_numbers))
-  if paper.is_vouched or is_covered { :averaged } else { :ungraded }
+  current = votes.filter(it => it.saw is :these_numbers | :these_respelled)
+  if current.any(it => it.grade is :amber) { return :amber }
+  if @is_vouched() or not current.is_empty() { :green } else { none }
 }
 
-fn expected_statuses(papers: [Paper]) -> List<Status> {
-  var statuses = papers.map(own_status)
-  for at, paper in papers {
-    if own_status(paper) is not :averaged { continue }
-    var next = predecessor(papers, at)
+fn World.grades(self, at: Int) -> List<Grade?> {
+  @aspects(@papers[at].topic).map(aspect => @papers[at].worst(aspect))
+}
+
+fn World.qualifies(self, at: Int) -> Bool {
+  grades = @grades(at)
+  not grades.is_empty() and not grades.has(none) and not grades.has(some(:red))
+}
+
+// The newest paper that qualifies, and has this one among its predecessors.
+fn World.replacement(self, at: Int) -> Int? {
+  for later in @newest_first(@papers[at].topic) {
+    var next = @predecessor(later)
     while next is some(earlier) {
-      if statuses[earlier] is :averaged { statuses[earlier] = :replaced }
-      next = predecessor(papers, earlier)
+      if earlier == at and @qualifies(later) { return later }
+      next = @predecessor(earlier)
     }
   }
 
-  statuses
+  none
 }
 
-fn saved(papers: [Paper]) -> State {
-  var db = State {}
-  db.quantities.put("mass", Quantity { name: "Mass", unit: "", description: "" })
-  for aspect in Aspect.all {
-    db.criteria.put(aspect.name, Criterion {
-      quantity_id: "mass",
-      name: "Aspect",
-      green: "",
-      amber: "",
-      red: "",
-    })
+fn World.status(self, at: Int) -> Status {
+  if @grades(at).has(some(:red)) { return :red }
+  if not @qualifies(at) { return :ungraded }
+  if @replacement(at) is none { :averaged } else { :replaced }
+}
+
+fn World.why_left_out(self, at: Int) -> Text {
+  (paper, aspects) = (@papers[at], @aspects(@papers[at].topic))
+  if aspects.is_empty() { return "No criteria to grade it on" }
+  for (word, grade) in [("Red", some(Grade.red)), ("Ungraded", none)] {
+    names = aspects.filter(it => paper.worst(it) == grade).map(it => Text(it.name))
+    if names.size == aspects.size and names.size > 1 { return "{word} on every criterion" }
+    if not names.is_empty() { return "{word} on {names.join(", ")}" }
   }
 
-  for at, paper in papers {
-    id: Text = "{at}"
-    numbers = measured("{paper.value} ± {Int(paper.width) + 1}")
-    db.results.put(id, Result {
-      quantity_id: "mass",
-      label: "Paper",
+  "Replaced by Paper {@replacement(at) else panic("it isn't left out")}"
+}
+
+fn World.objections(self, at: Int) -> List<Text> {
+  paper = @papers[at]
+  votes = @aspects(paper.topic).flat_map(aspect => paper.votes_on(aspect))
+  votes.filter(it => it.grade is :red and not paper.coauthors().has(it.by)).map(it => it.remark())
+}
+
+fn weight(paper: Paper) -> F64 { 1.0 / F64(paper.uncertainty() * paper.uncertainty()) }
+
+// ## The same, as saved rows
+
+fn id_of(at: Int) -> Text { at.zero_pad(4) }
+
+fn World.saved(self) -> State {
+  var db = State {}
+  for member in Member.all { db.names.put("id of {member.name}", named(member.name)) }
+  for topic in Topic.all {
+    db.quantities.put(topic.name, Quantity { name: named(topic.name), unit: "", description: "" })
+    for aspect in @aspects(topic) {
+      db.criteria.put(criterion_id(topic, aspect), Criterion {
+        quantity_id: topic.name,
+        name: named(aspect.name),
+        green: "",
+        amber: "",
+        red: "",
+      })
+    }
+  }
+
+  for at, paper in @papers {
+    db.results.put(id_of(at), Result {
+      quantity_id: paper.topic.name,
+      label: named("Paper {at}"),
       reference: "",
       published: day(1700 + Int(paper.year)),
-      measurement: numbers,
-      author_ids: if paper.author is some(author) { [author.name] } else { [] },
-      replaces: predecessor(papers, at).map(it => "{it}"),
+      measurement: measured(paper.numbers(:these_numbers)),
+      author_ids: paper.coauthors().map(it => "id of {it.name}"),
+      replaces: @predecessor(at).map(id_of),
     })
 
-    for vote in final_votes(paper) {
-      measurement = if vote.saw_other_numbers { measured("999 ± 1") } else { numbers }
-      db.gradings.put((id, vote.by.name, vote.on.name), Grading {
-        grade: vote.grade,
-        reason: "Because.",
-        measurement,
-      })
-    }
-
-    if not paper.is_vouched { continue }
-    for aspect in Aspect.all {
-      db.gradings.put((id, "cy", aspect.name), Grading {
-        grade: :green,
-        reason: "",
-        measurement: numbers,
-      })
-    }
+    for aspect in @aspects(paper.topic) { save_grades(edit db, id_of(at), paper, aspect) }
   }
 
   db
 }
 
-test "a report matches a plain reading of the rules" (papers: List<Paper>) {
-  set_time_limit(120s)
-  report = reports.report(saved(papers), "mass")
-  var weights = 0.0, moments = 0.0
-  for at, status in expected_statuses(papers) {
-    rated = report.results.first_where(it => it.id == "{at}") else panic("it isn't listed")
-    expect rated.status == status and rated.objections.is_empty() == (status is not :red)
-    if status is not :averaged { continue }
-    width = F64(papers[at].width) + 1.0
-    weights += 1.0 / (width * width)
-    moments += F64(papers[at].value) / (width * width)
+fn criterion_id(topic: Topic, aspect: Aspect) -> Text { "{Int(aspect)} of {topic.name}" }
+
+fn Paper.numbers(self, saw: Saw) -> Text {
+  match saw {
+    :these_numbers => "{@value} ± {@uncertainty()}"
+    :these_respelled => "{@value}.0 ± {@uncertainty()}.00"
+    :another_value => "999 ± {@uncertainty()}"
+    :another_uncertainty => "{@value} ± 999"
+  }
+}
+
+fn save_grades(edit db: State, id: Str, paper: Paper, aspect: Aspect) {
+  on = criterion_id(paper.topic, aspect)
+  for vote in paper.votes_on(aspect) {
+    db.gradings.put((id, "id of {vote.by.name}", on), Grading {
+      grade: vote.grade,
+      reason: Remark.of(vote.remark()) else panic("it's short"),
+      measurement: measured(paper.numbers(vote.saw)),
+    })
   }
 
-  expect (report.average is none) == (weights == 0.0)
-  if report.average is some(average) {
-    expect (average.estimate.value - moments / weights).abs() < 1e-9
-    expect (average.estimate.uncertainty - 1.0 / weights.sqrt()).abs() < 1e-9
+  if not paper.is_vouched() { return }
+  measurement = measured(paper.numbers(:these_numbers))
+  db.gradings.put((id, "an outsider", on), Grading { grade: :green, reason: "", measurement })
+}
+
+// ## The comparison
+
+test "a report matches a plain reading of the rules" (world: World) {
+  set_time_limit(120s)
+  db = world.saved()
+  for topic in Topic.all {
+    (report, places) = (reports.report(db, topic.name), world.newest_first(topic))
+    expect report.quantity.details.name == topic.name
+    expect report.criteria.map(it => it.wording.name)
+      == world.aspects(topic).map(it => named(it.name))
+    expect report.results.map(it => it.id) == places.map(id_of)
+
+    averaged = places.filter(at => world.status(at) is :averaged).map(at => world.papers[at])
+    for i, at in places {
+      (rated, paper) = (report.results[i], world.papers[at])
+      expect rated.details.measurement.written() == paper.numbers(:these_numbers)
+      expect rated.authors == paper.coauthors().map(it => Text(it.name))
+      expect rated.grades == world.grades(at)
+      expect rated.status == world.status(at)
+      expect rated.objections.sorted() == world.objections(at).sorted()
+      if rated.status is :averaged {
+        expect_share(rated.reason, 100.0 * weight(paper) / averaged.sum(weight))
+      } else {
+        expect rated.reason == world.why_left_out(at)
+      }
+    }
+
+    expect (report.average is none) == averaged.is_empty()
+    if report.average is some(found) { expect_average(found, averaged) }
+  }
+}
+
+// A share that's on a boundary, such as 6.25%, may round either way.
+fn expect_share(reason: Str, percent: F64) {
+  expect [percent - 1e-9, percent + 1e-9].map(share_in_words).has(reason)
+}
+
+fn share_in_words(percent: F64) -> Text {
+  if percent < 0.1 { return "Under 0.1% of the weight" }
+  tenths = (percent * 10.0).round().to_int() else panic("a share is finite")
+  "{tenths / 10}.{tenths % 10}% of the weight"
+}
+
+fn expect_average(found: Average, papers: [Paper]) {
+  total = papers.sum(weight)
+  expect found.count == papers.size
+  expect (found.estimate.value - papers.sum(it => weight(it) * F64(it.value)) / total).abs() < 1e-9
+  expect (found.estimate.uncertainty - 1.0 / total.sqrt()).abs() < 1e-9
+
+  // This works χ² out from each pair's difference, where the server measures from the mean.
+  var chi_squared = 0.0
+  for i, one in papers {
+    for other in papers[..i] {
+      gap = F64(one.value) - F64(other.value)
+      chi_squared += weight(one) * weight(other) * gap * gap / total
+    }
+  }
+
+  expect (found.misfit is none) == (papers.size == 1)
+  if found.misfit is some(misfit) {
+    expect (misfit - chi_squared / F64(papers.size - 1)).abs() < 1e-9
   }
 }
