@@ -7,6 +7,7 @@
 3. **Should the uncertainty grow when the results disagree?** The recommended one doesn't. If χ² per degree of freedom is over 1, the page also shows it stretched by the square root of that. Results are taken to be uncorrelated.
 4. **Who can lift the red grade of a reviewer who has left?** Nobody, for now. Their grades stand.
 5. **Should reviewers be anonymous to authors?** They aren't. Every member sees who gave each grade.
+6. **Should an editor be able to grade a result that they entered?** They can, unless it names them as an author. So one could leave their name off, or delete their own ungraded result and enter it again without their name, and grade it into the average. The history shows that, and nothing stops it. Refusing such grades would, but a small group would lose a reviewer.
 
 ## Rules that always hold
 
@@ -26,7 +27,7 @@ Each role may also do all that the ones above it may.
 
 - Nobody grades a result that they coauthored, whatever their role.
 - If someone is named as an author after grading, their grades don't count for as long as they're named.
-- Nobody takes their own name off a result, or silences a reviewer of their own result by naming them as an author. Another editor has to make either change.
+- Nobody edits their own name off a result, or silences a reviewer of their own result by naming them as an author. Another editor has to make either change.
 - Nobody gives, changes or removes a grade in someone else's name.
 - A result or a criterion that has grades can't be deleted.
 
@@ -44,12 +45,14 @@ Each role may also do all that the ones above it may.
 - Every author of a result is a member.
 - A result only replaces one of the same quantity that was published on an earlier day. So replacements never go in a circle.
 - Every change to a quantity, its criteria, its results or their grades is in its history, which nobody can rewrite.
+- The history has the numbers and authors of each result that's entered or deleted, and says when an editor deletes their own.
 
 ## Other rules that a user would notice
 
 - A red grade needs a reason.
 - A reviewer may grade only some of the criteria, and one grade on each is enough.
 - A result may have no authors among the members.
+- Two members may have the same name. The history says so if an author is swapped for a namesake.
 - A result replaces at most one other, but several may replace the same one.
 - A publication date can't be in the future.
 - The CSV and the LaTeX table have all of a quantity's results, however the table on the screen is filtered.

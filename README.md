@@ -16,7 +16,7 @@ Open http://127.0.0.1:8081, sign in as that admin, and invite the group from Peo
     stet test --thorough --scripts    # one script needs Python 3
 
 **Proved for every change that the server can make** (src/rules.stet):
-- Nobody gives or changes a grade on a result that names them as an author, or takes their own name off one.
+- Nobody gives or changes a grade on a result that names them as an author, or edits their own name off one. Deleting it is another matter: see what's taken on trust.
 - Only a reviewer, an editor or an admin grades, and nobody changes or removes another's grade.
 - Only editors and admins change quantities, criteria and results.
 - Each change to those or to a grade adds a line to the history under its maker's account, and no line is ever altered. What the line says is only tested.
@@ -32,7 +32,7 @@ Reading the saved rows into that list, and picking out the marked numbers, is on
 
 **Only tested:** the arithmetic and its rounding, the chart and all else on the page, the exports, that visitors see nothing and only editors and admins see email addresses, and what happens with stale screens, simultaneous calls, lost replies and restarts. The LaTeX is compared as text, and hasn't been typeset.
 
-**Taken on trust:** that editors name a result's authors and what it replaces truthfully, and that admins give each person one account.
+**Taken on trust:** that editors name a result's authors and what it replaces truthfully, and that admins give each person one account. An editor can leave their name off a new result, or delete their own ungraded one and enter it again without their name, and then grade it into the average. Nothing stops that. The history shows each step, and says that the deleted result was their own, which is tested.
 
 ## Finding your way
 

@@ -18,12 +18,36 @@ pub fn to_criterion(was: Wording, now: Wording) -> Text {
 }
 
 pub fn to_result(db: State, was: results.Details, now: results.Details) -> Text {
-  differences(was.label, result_parts(db, was), result_parts(db, now))
+  old_authors = authors(db, was)
+  var new_authors = authors(db, now)
+
+  // Two members may share a name, and swapping them lets the first one grade the result.
+  if new_authors == old_authors and not was.author_ids.all(id => now.author_ids.has(id)) {
+    new_authors.add(" (a namesake)")
+  }
+
+  differences(was.label, result_parts(db, was, old_authors), result_parts(db, now, new_authors))
 }
 
 pub fn new_result(db: State, details: results.Details) -> Text {
-  var text = "entered {details.label} as {details.measurement.written()}"
-  if not details.author_ids.is_empty() { text.add(", by {authors(db, details)}") }
+  "entered {details.label} as {described(db, details)}"
+}
+
+// An editor could enter their own result again without their name, and then grade it. This says
+// enough for a reader to recognize it, whatever it's called the second time.
+pub fn deleted_result(db: State, editor_id: Str, details: results.Details) -> Text {
+  whose = if details.author_ids.has(editor_id) { "their own" } else { "the" }
+  "deleted {whose} result {details.label} ({described(db, details)})"
+}
+
+fn described(db: State, details: results.Details) -> Text {
+  var text = details.measurement.written()
+  if details.author_ids.is_empty() {
+    text.add(", with no authors in the group")
+  } else {
+    text.add(", by {authors(db, details)}")
+  }
+
   if details.replaces is not none { text.add(", to replace {replaced(db, details)}") }
   text
 }
@@ -51,13 +75,13 @@ fn criterion_parts(wording: Wording) -> List<Part> {
   [("name", wording.name), ("green", wording.green), ("amber", wording.amber), ("red", wording.red)]
 }
 
-fn result_parts(db: State, details: results.Details) -> List<Part> {
+fn result_parts(db: State, details: results.Details, author_names: Str) -> List<Part> {
   [
     ("label", details.label),
     ("reference", details.reference),
     ("date", "{details.published}"),
     ("numbers", details.measurement.written()),
-    ("authors", authors(db, details)),
+    ("authors", author_names),
     ("what it replaces", replaced(db, details)),
   ]
 }

@@ -1,6 +1,6 @@
-import calls { Seen }
+import calls { Edit, Seen }
 import test_tabs { css }
-import server/scenarios
+import server/scenarios { TestClient }
 import ./account { signed_in }
 import ./helpers { add_quantity, correct, enter, entry, grade, paper }
 import ./main { play }
@@ -27,14 +27,70 @@ test "a quantity's history says who changed what, and how the average moved"
       "ed added the quantity Mass",
       "ed added the criterion Spacing",
       "ed added the criterion Volume",
-      "ed entered A as 10 ± 1",
+      "ed entered A as 10 ± 1, with no authors in the group",
       "rita graded A green on Spacing, amber on Volume",
       "ed edited A: numbers from “10 ± 1” to “11 ± 1”; authors from none to “ed”",
       "rita graded A red on Spacing (“Too coarse.”)",
       "rita withdrew their grades for A",
-      "ed deleted the result A",
+      "ed deleted their own result A (11 ± 1, by ed)",
     ]
     expect tab.texts(css(".history .badge")) == ["No average left", "Average became 10.0 ± 1.0 MeV"]
+  })
+}
+
+// The last few lines that a member reads in a quantity's history, with the oldest first.
+fn last_lines(member: TestClient, quantity_id: Str, count: Size) -> List<Text> {
+  tab = member.open_tab("/quantities/{quantity_id}?tab=history")
+  tab.texts(css(".what"))[..count].reversed()
+}
+
+// Nothing stops this, since the app can't know who wrote a paper. So the history has to show it.
+test "the history shows an editor entering their result again without their name, to grade it"
+    with scenarios, test_tabs {
+  play(() => {
+    ((ed, ed_id), (ann, ann_id)) = (invited("ed", :editor), invited("ann"))
+    mass = add_quantity(ed)
+    signed = enter(ed, mass, paper("A", 2020, by: [ann_id, ed_id]))
+    ed.send(Server.results.delete(Seen.of(entry(ed, signed))))
+    grade(ed, enter(ed, mass, paper("B", 2020)), [:green, :green])
+
+    expect last_lines(ann, mass, 4) == [
+      "ed entered A as 10 ± 1, by ann, ed",
+      "ed deleted their own result A (10 ± 1, by ann, ed)",
+      "ed entered B as 10 ± 1, with no authors in the group",
+      "ed graded B green on Spacing, green on Volume",
+    ]
+    graded = copy ann.send(Server.history.list(mass, "")).lines[0]
+    expect graded.has_moved and graded.average == "10.0 ± 1.0 MeV"
+  })
+}
+
+test "whether a deleted result was the editor's own goes by their account, and not their name"
+    with scenarios, test_tabs {
+  play(() => {
+    ((ed, ed_id), (ann, ann_id)) = (invited("ed", :editor), invited("ann"))
+    mass = add_quantity(ed)
+    first = enter(ed, mass, paper("A", 2020, by: [ann_id]))
+    second = enter(ed, mass, paper("B", 2022, by: [ed_id], replaces: first))
+    _ = ed.send(Server.account.rename(Edit.of("ed", "ann")))
+    for id in [second, first] { ed.send(Server.results.delete(Seen.of(entry(ed, id)))) }
+    _ = ed.send(Server.account.rename(Edit.of("ann", "ed")))
+
+    expect last_lines(ann, mass, 2) == [
+      "ed deleted their own result B (10 ± 1, by ann, to replace A)",
+      "ed deleted the result A (10 ± 1, by ann)",
+    ]
+  })
+}
+
+test "the history shows an author being swapped for a namesake" with scenarios, test_tabs {
+  play(() => {
+    (admin, (_, li_id), (other, other_id)) = (signed_in("admin"), invited("li"), invited("mo"))
+    _ = other.send(Server.account.rename(Edit.of("mo", "li")))
+    mass = add_quantity(admin)
+    id = enter(admin, mass, paper("A", 2020, by: [li_id]))
+    correct(admin, id, it => { it.author_ids = [other_id] })
+    expect last_lines(other, mass, 1) == ["Admin edited A: authors from “li” to “li (a namesake)”"]
   })
 }
 

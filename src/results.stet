@@ -81,7 +81,8 @@ export mutation delete(edit db: State, edit tx: Tx, seen: Seen<Entry>) {
   }
 
   db.results.remove(id)
-  history.record(edit db, edit tx, saved.quantity_id, "deleted the result {saved.label}")
+  what = changes.deleted_result(db, tx.user_id, shown(id, saved).details)
+  history.record(edit db, edit tx, saved.quantity_id, what)
 }
 
 // The day begins this much earlier in Kiribati than in UTC.

@@ -22,12 +22,13 @@ pub State is saved_state.Stored {
     kept_editors = tx.keeps_rule("only editors change the record", is_editor or is_record_unchanged)
     proved require kept_editors
 
-    // Otherwise an editor could take their name off a result, and then grade it.
+    // Otherwise an editor could take their name off a result, and then grade it. They may still
+    // delete one that has no grades, and enter it again. Only the history shows that.
     stays_named = results.all_changes(before.results, (_, old_row, new_row) => {
       old_row?.author_ids.has(tx.user_id) != true or new_row?.author_ids.has(tx.user_id) != false
     })
 
-    kept_named = tx.keeps_rule("nobody takes their own name off a result", stays_named)
+    kept_named = tx.keeps_rule("nobody edits their own name off a result", stays_named)
     proved require kept_named
 
     tx.guard_rule("no author silences a reviewer", silences_nobody(before, after, tx.user_id))

@@ -88,7 +88,7 @@ test "only editors change the record" {
     == (role is :editor)
 }
 
-test "nobody takes their own name off a result" {
+test "nobody edits their own name off a result" {
   anonymous = Result { ..by_ann(2020), author_ids: [] }
   expect is_allowed("ed", editor, db => db.results.put("old", anonymous))
   expect not is_allowed("ann", editor, db => db.results.put("old", anonymous))
