@@ -43,9 +43,22 @@ fn shown(id: Str, saved: state.Criterion) -> Criterion {
   Criterion { id, wording: Wording { name, green, amber, red } }
 }
 
+// These are the ids of all the quantity's saved criteria, and of no others.
+pub spec fn are_all_of(db: State, quantity_id: Str, ids: [Text]) -> Bool {
+  are_saved = every id in ids { db.criteria.row(id)?.quantity_id == quantity_id }
+  none_is_missing = every id: Text {
+    if db.criteria.row(id)?.quantity_id == quantity_id { ids.has(id) }
+  }
+
+  are_saved and none_is_missing
+}
+
 // They come in the order that they were added.
 pub fn of_quantity(db: State, quantity_id: Str) -> List<Criterion> {
-  db.criteria.all_with_key(it => it.quantity, quantity_id).map(row => shown(row.key(), row.value()))
+  claim are_all_of(db, quantity_id, result.map(it => it.id))
+
+  rows = db.criteria.all_with_key(it => it.quantity, quantity_id).to_list()
+  rows.map(((id, saved)) => shown(id, saved))
 }
 
 export mutation add(edit db: State, edit tx: Tx, quantity_id: Text, wording: Wording) -> Text {

@@ -29,11 +29,47 @@ pub fn shown(id: Str, saved: Result) -> Entry {
   Entry { id, details: Details { label, reference, published, measurement, author_ids, replaces } }
 }
 
+// The entries are all of the quantity's saved results, each once and as it was saved.
+pub spec fn are_all_of(db: State, quantity_id: Str, entries: [Entry]) -> Bool {
+  are_saved = every entry in entries {
+    db.results.row(entry.id) is some(saved)
+      and saved.quantity_id == quantity_id
+      and identical(entry, shown(entry.id, saved))
+  }
+
+  none_is_missing = every id: Text {
+    if db.results.row(id)?.quantity_id == quantity_id {
+      any entry in entries { entry.id == id }
+    }
+  }
+
+  none_is_repeated = every i, one in entries {
+    every j, other in entries { i == j or one.id != other.id }
+  }
+
+  are_saved and none_is_missing and none_is_repeated
+}
+
 pub fn listing(db: State, quantity_id: Str) -> Listing {
+  claim succeeds == (db.quantities.row(quantity_id) is not none)
+  claim if succeeds { are_all_of(db, quantity_id, result.entries) }
+  claim if succeeds {
+    every i, later in result.entries {
+      every j in 0..i {
+        result.entries[j].details.published <= later.details.published
+      }
+    }
+  }
+
   quantity = quantities.shown(quantity_id, access.quantity(db, quantity_id))
-  rows = db.results.all_with_key(it => it.quantity, quantity_id)
-  entries = rows.map(row => shown(row.key(), row.value()))
-  Listing { quantity, entries: entries.sorted_by(it => it.details.published) }
+  Listing { quantity, entries: entries_of(db, quantity_id).sorted_by(it => it.details.published) }
+}
+
+fn entries_of(db: State, quantity_id: Str) -> List<Entry> {
+  claim are_all_of(db, quantity_id, result)
+
+  rows = db.results.all_with_key(it => it.quantity, quantity_id).to_list()
+  rows.map(((id, saved)) => shown(id, saved))
 }
 
 export query list(_user: User, db: State, quantity_id: Text) -> Listing { listing(db, quantity_id) }

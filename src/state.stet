@@ -54,6 +54,18 @@ pub data ResultIndexes {
 
 pub ResultIndexes is store.Indexes<Text, Result> {
   fn add_keys(edit self, _id: Text, row: Result) {
+    claim every id: Text {
+      @quantity.has(id) == ((old @quantity).has(id) or id == row.quantity_id)
+    }
+
+    claim every id: Text {
+      @author.has(id) == ((old @author).has(id) or row.author_ids.has(id))
+    }
+
+    claim every id: Text {
+      @replaces.has(id) == ((old @replaces).has(id) or row.replaces == id)
+    }
+
     @quantity.add(row.quantity_id)
     for id in row.author_ids { @author.add(id) }
     if row.replaces is some(id) { @replaces.add(id) }
