@@ -13,6 +13,9 @@ pub data Measurement { value: Value, uncertainty: Uncertainty }
     "That's more than 14 digits of precision, which is too many to average."
 
 pub fn Measurement.estimate(self) -> Estimate {
+  claim never panics
+  claim -1e60 <= result.value <= 1e60 and 1e-60 <= result.uncertainty <= 1e60
+
   Estimate {
     value: number(@value) else panic("a Value is a number"),
     uncertainty: number(@uncertainty) else panic("an Uncertainty is a number"),

@@ -1,6 +1,7 @@
 // The results that a reviewer may grade, and hasn't finished grading.
 import server/backend { User }
 import ./access
+import ./candidates
 import ./reports { Rated, Report }
 import ./state { State }
 
@@ -37,7 +38,8 @@ fn task_for(db: State, user: User, report: Report, rated: Rated) -> Task? {
   if access.grading_refusal(user.id, user.role, author_ids) is not none { return none }
 
   own = db.gradings.all().under((rated.id, user.id))
-  bearings = own.map(row => reports.mark(row.key(), row.value(), rated.details).bearing(author_ids))
+  bearings =
+    own.map(row => candidates.mark(row.key(), row.value(), rated.details).bearing(author_ids))
   done = bearings.count(it => it is :counts)
   if done == report.criteria.size { return none }
 

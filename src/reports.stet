@@ -4,11 +4,12 @@ import server/backend { User }
 import ../share/average { Average }
 import ../share/estimate { Estimate }
 import ./account
+import ./candidates
 import ./criteria { Criterion }
 import ./quantities { Quantity }
 import ./results { Details, Entry }
-import ./standing { Candidate, Grade, Mark, Standing }
-import ./state { Grading, GradingKey, State }
+import ./standing { Grade, Standing }
+import ./state { State }
 
 pub table Status | title: Str {
   averaged       | "In the average"
@@ -54,13 +55,13 @@ pub fn report(db: State, quantity_id: Str) -> Report {
   results.Listing { quantity, entries } = results.listing(db, quantity_id)
   asked = criteria.of_quantity(db, quantity_id)
   criterion_ids = asked.map(it => it.id)
-  candidates = entries.map(entry => candidate(db, entry, entries))
-  standings = List.filled_by(entries.size, at => standing.of(candidates, criterion_ids, at))
+  judged = candidates.of(db, entries)
+  standings = List.filled_by(entries.size, at => standing.of(judged, criterion_ids, at))
   mean = average_of(entries, standings)
 
   var rated = List<Rated>()
   for at, entry in reverse entries {
-    grades = criterion_ids.map(id => candidates[at].worst(id))
+    grades = criterion_ids.map(id => judged[at].worst(id))
     (status, reason) = match standings[at] {
       :averaged => (Status.averaged, weight_in(mean, entry))
       :replaced(by) => (Status.replaced, "Replaced by {entries[by].details.label}")
@@ -85,28 +86,12 @@ pub fn report(db: State, quantity_id: Str) -> Report {
   Report { quantity, criteria: asked, results: rated, average: mean }
 }
 
-fn candidate(db: State, entry: Entry, entries: [Entry]) -> Candidate {
-  Candidate {
-    author_ids: entry.details.author_ids,
-    marks: db.gradings.all()
-      .under(entry.id)
-      .map(row => mark(row.key(), row.value(), entry.details)),
-    replaces: entries.find_where(it => it.id == entry.details.replaces),
-  }
-}
-
-pub fn mark(key: GradingKey, given: Grading, graded: Details) -> Mark {
-  (_, reviewer_id, criterion_id) = key
-  is_current = given.measurement.estimate() == graded.measurement.estimate()
-  Mark { criterion_id, reviewer_id, grade: given.grade, is_current }
-}
-
 fn objections_to(db: State, entry: Entry) -> List<Text> {
   var reasons = List<Text>()
   for row in db.gradings.all().under(entry.id) {
     given = row.value()
     if given.grade is not :red { continue }
-    bearing = mark(row.key(), given, entry.details).bearing(entry.details.author_ids)
+    bearing = candidates.mark(row.key(), given, entry.details).bearing(entry.details.author_ids)
     if bearing is :counts { reasons.push(given.reason) }
   }
 

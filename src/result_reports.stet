@@ -3,6 +3,7 @@ import server/backend { User }
 import ../share/measurement { Measurement }
 import ./access
 import ./account
+import ./candidates
 import ./criteria { Criterion }
 import ./quantities { Quantity }
 import ./reports { Rated }
@@ -45,7 +46,7 @@ export query get(_user: User, db: State, id: Text) -> ResultReport {
 fn opinions_of(db: State, rated: Rated) -> List<Opinion> {
   db.gradings.all().under(rated.id).map(row => {
     given = row.value()
-    mark = reports.mark(row.key(), given, rated.details)
+    mark = candidates.mark(row.key(), given, rated.details)
     Opinion {
       criterion_id: mark.criterion_id,
       reviewer_id: mark.reviewer_id,

@@ -52,6 +52,13 @@ pub fn Candidate.qualifies(self, criteria: [Text]) -> Bool {
 
 // ## Replacements
 
+// Each replacement points to an earlier place. Any other would be missed, so callers prove this.
+pub spec fn is_in_order(all: [Candidate]) -> Bool {
+  every at, candidate in all {
+    if candidate.replaces is some(previous) { previous < at }
+  }
+}
+
 // Whether `later` replaces `earlier`, either itself or through the results between them.
 spec fn is_successor(all: [Candidate], later: Size, earlier: Size) -> Bool {
   decreases later
@@ -69,6 +76,8 @@ proof fn successor_is_transitive(all: [Candidate], last: Size, middle: Size, fir
 // Says for each result whether it replaces `earlier`. One pass is enough, since a result comes
 // after the one that it replaces.
 fn successors(all: [Candidate], earlier: Size) -> List<Bool> {
+  proved require is_in_order(all)
+
   claim result.size == all.size
   claim every i in 0..all.size { result[i] == is_successor(all, i, earlier) }
 
@@ -76,11 +85,7 @@ fn successors(all: [Candidate], earlier: Size) -> List<Bool> {
   for at, candidate in all {
     invariant found.size == at and every i in 0..at { found[i] == is_successor(all, i, earlier) }
 
-    found.push(
-      candidate.replaces is some(previous)
-        and previous < at
-        and (previous == earlier or found[previous])
-    )
+    found.push(candidate.replaces is some(previous) and (previous == earlier or found[previous]))
   }
 
   found
@@ -98,6 +103,7 @@ spec fn is_averaged(all: [Candidate], criteria: [Text], at: Size) -> Bool {
 
 pub fn of(all: [Candidate], criteria: [Text], at: Size) -> Standing {
   require at < all.size
+  proved require is_in_order(all)
 
   claim (result is :averaged) == is_averaged(all, criteria, at)
 
@@ -151,6 +157,7 @@ pub fn of(all: [Candidate], criteria: [Text], at: Size) -> Standing {
 
 // The same calculation is never counted twice, however long its line of updates.
 pub proof fn never_counted_twice(all: [Candidate], criteria: [Text], later: Size, earlier: Size) {
+  require is_in_order(all)
   require later < all.size and earlier < all.size and is_successor(all, later, earlier)
   claim of(all, criteria, later) is not :averaged or of(all, criteria, earlier) is not :averaged
 }
