@@ -39,6 +39,15 @@ pub data Report {
 pub data Summary { quantity: Quantity, average: Average?, statuses: List<Status> }
 
 export query overview(_user: User, db: State) -> List<Summary> {
+  claim if succeeds {
+    every summary in result {
+      db.quantities.row(summary.quantity.id) is not none
+        and if report(db, summary.quantity.id) returns found {
+          identical(summary.average, found.average)
+        }
+    }
+  }
+
   db.quantities.all().keys().map(id => {
     found = report(db, id)
     Summary {
@@ -49,41 +58,66 @@ export query overview(_user: User, db: State) -> List<Summary> {
   })
 }
 
-export query of_quantity(_user: User, db: State, id: Text) -> Report { report(db, id) }
+export query of_quantity(_user: User, db: State, id: Text) -> Report {
+  claim succeeds == (db.quantities.row(id) is not none)
+  claim if succeeds { identical(result, report(db, id)) }
+
+  report(db, id)
+}
+
+// The numbers of the results that are shown as in the average, each once.
+spec fn marked_numbers(shown: [Rated]) -> [Estimate] {
+  shown.filter(it => it.status is :averaged).map(it => it.details.measurement.estimate())
+}
 
 pub fn report(db: State, quantity_id: Str) -> Report {
+  claim succeeds == (db.quantities.row(quantity_id) is not none)
+  claim if succeeds { result.quantity.id == quantity_id }
+
+  // The average is of just those numbers. They're added up with the oldest first.
+  claim if succeeds {
+    identical(result.average, average.of(marked_numbers(result.results.reversed())))
+  }
+
   results.Listing { quantity, entries } = results.listing(db, quantity_id)
   asked = criteria.of_quantity(db, quantity_id)
   criterion_ids = asked.map(it => it.id)
   judged = candidates.of(db, entries)
   standings = List.filled_by(entries.size, at => standing.of(judged, criterion_ids, at))
-  mean = average_of(entries, standings)
+  mean = average.of(numbers_to_average(entries, standings))
 
-  var rated = List<Rated>()
-  for at, entry in reverse entries {
+  rated = List.filled_by(entries.size, at => {
+    entry = entries[at]
     grades = criterion_ids.map(id => judged[at].worst(id))
-    (status, reason) = match standings[at] {
-      :averaged => (Status.averaged, weight_in(mean, entry))
-      :replaced(by) => (Status.replaced, "Replaced by {entries[by].details.label}")
-      :red => (Status.red, "Red on {names_graded(:red, grades, asked)}")
-      :ungraded if asked.is_empty() => (Status.ungraded, Text("No criteria to grade it on"))
-      :ungraded => (Status.ungraded, "Ungraded on {names_graded(none, grades, asked)}")
+    reason: Text = match standings[at] {
+      :averaged => weight_in(mean, entry)
+      :replaced(by) => "Replaced by {entries[by].details.label}"
+      :red => "Red on {names_graded(:red, grades, asked)}"
+      :ungraded if asked.is_empty() => "No criteria to grade it on"
+      :ungraded => "Ungraded on {names_graded(none, grades, asked)}"
     }
 
-    authors = entry.details.author_ids.map(id => account.name_of(db, id))
-    objections = objections_to(db, entry)
-    rated.push(Rated {
+    Rated {
       id: entry.id,
       details: entry.details,
-      authors,
+      authors: entry.details.author_ids.map(id => account.name_of(db, id)),
       grades,
-      status,
+      status: status_of(standings[at]),
       reason,
-      objections,
-    })
-  }
+      objections: objections_to(db, entry),
+    }
+  })
 
-  Report { quantity, criteria: asked, results: rated, average: mean }
+  prove are_marked_by(entries, standings, rated)
+  proof reversed_twice(rated)
+  Report { quantity, criteria: asked, results: rated.reversed(), average: mean }
+}
+
+table status_of(found: Standing) -> Status {
+  :averaged    => :averaged
+  :replaced(_) => :replaced
+  :red         => :red
+  :ungraded    => :ungraded
 }
 
 fn objections_to(db: State, entry: Entry) -> List<Text> {
@@ -98,13 +132,31 @@ fn objections_to(db: State, entry: Entry) -> List<Text> {
   reasons
 }
 
-fn average_of(entries: [Entry], standings: [Standing]) -> Average? {
+fn numbers_to_average(entries: [Entry], standings: [Standing]) -> List<Estimate> {
+  require standings.size == entries.size
+
+  claim every rated: List<Rated> {
+    if are_marked_by(entries, standings, rated) { identical(result[..], marked_numbers(rated)) }
+  }
+
   var included = List<Estimate>()
   for at, entry in entries {
+    invariant every rated: List<Rated> {
+      if are_marked_by(entries, standings, rated) {
+        identical(included[..], marked_numbers(rated[..at]))
+      }
+    }
+
     if standings[at] is :averaged { included.push(entry.details.measurement.estimate()) }
   }
 
-  average.of(included)
+  included
+}
+
+spec fn are_marked_by(entries: [Entry], standings: [Standing], rated: [Rated]) -> Bool {
+  entries.size == rated.size and standings.size == rated.size and every at, shown in rated {
+    identical(shown.details, entries[at].details) and shown.status == status_of(standings[at])
+  }
 }
 
 fn weight_in(mean: Average?, entry: Entry) -> Text {

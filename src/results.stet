@@ -52,6 +52,7 @@ pub spec fn are_all_of(db: State, quantity_id: Str, entries: [Entry]) -> Bool {
 
 pub fn listing(db: State, quantity_id: Str) -> Listing {
   claim succeeds == (db.quantities.row(quantity_id) is not none)
+  claim if succeeds { result.quantity.id == quantity_id }
   claim if succeeds { are_all_of(db, quantity_id, result.entries) }
   claim if succeeds {
     every i, later in result.entries {
