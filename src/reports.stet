@@ -6,6 +6,8 @@ import ../share/estimate { Estimate }
 import ./account
 import ./candidates
 import ./criteria { Criterion }
+import ./promises
+import ./proofs/judging
 import ./quantities { Quantity }
 import ./results { Details, Entry }
 import ./standing { Grade, Standing }
@@ -65,16 +67,14 @@ export query of_quantity(_user: User, db: State, id: Text) -> Report {
   report(db, id)
 }
 
-// The numbers of the results that are shown as in the average, each once.
-spec fn marked_numbers(shown: [Rated]) -> [Estimate] {
-  shown.filter(it => it.status is :averaged).map(it => it.details.measurement.estimate())
-}
-
 pub fn report(db: State, quantity_id: Str) -> Report {
   claim succeeds == (db.quantities.row(quantity_id) is not none)
-  claim if succeeds { result.quantity.id == quantity_id }
+  claim if succeeds { result.lists_just(db, quantity_id) }
+  claim if succeeds { result.has_promised_grades(db) }
+  claim if succeeds { result.has_promised_statuses(db) }
+  claim if succeeds { names_averaged_updates(db, result.results) }
 
-  // The average is of just those numbers. They're added up with the oldest first.
+  // The numbers are added up with the oldest first.
   claim if succeeds {
     identical(result.average, average.of(marked_numbers(result.results.reversed())))
   }
@@ -84,8 +84,13 @@ pub fn report(db: State, quantity_id: Str) -> Report {
   criterion_ids = asked.map(it => it.id)
   judged = candidates.of(db, entries)
   standings = List.filled_by(entries.size, at => standing.of(judged, criterion_ids, at))
-  mean = average.of(numbers_to_average(entries, standings))
+  prove every at in 0..entries.size {
+    judging.is_as_promised(db, criterion_ids, entries, judged, at, standings[at])
+  } by {
+    judging.keeps_promises(db, quantity_id, criterion_ids, entries, judged, at)
+  }
 
+  mean = average.of(numbers_to_average(entries, standings))
   rated = List.filled_by(entries.size, at => {
     entry = entries[at]
     grades = criterion_ids.map(id => judged[at].worst(id))
@@ -109,6 +114,12 @@ pub fn report(db: State, quantity_id: Str) -> Report {
   })
 
   prove are_marked_by(entries, standings, rated)
+  prove every shown in rated { shown.status == promised_status(db, shown.id) }
+  prove every at, found in standings {
+    if found is :replaced(by) { names_update(db, rated[at], rated[by]) }
+  }
+
+  prove names_averaged_updates(db, rated)
   proof reversed_twice(rated)
   Report { quantity, criteria: asked, results: rated.reversed(), average: mean }
 }
@@ -153,12 +164,6 @@ fn numbers_to_average(entries: [Entry], standings: [Standing]) -> List<Estimate>
   included
 }
 
-spec fn are_marked_by(entries: [Entry], standings: [Standing], rated: [Rated]) -> Bool {
-  entries.size == rated.size and standings.size == rated.size and every at, shown in rated {
-    identical(shown.details, entries[at].details) and shown.status == status_of(standings[at])
-  }
-}
-
 fn weight_in(mean: Average?, entry: Entry) -> Text {
   whole = mean else panic("there's an average if any result is in it")
   percent = 100.0 * whole.share_of(entry.details.measurement.estimate())
@@ -172,4 +177,57 @@ fn names_graded(wanted: Grade?, grades: [Grade?], asked: [Criterion]) -> Text {
   }
 
   if names.size > 1 and names.size == asked.size { "every criterion" } else { names.join(", ") }
+}
+
+// ## What the claims mean
+
+// It has each of the quantity's saved results once, and all of its criteria, and no others.
+spec fn Report.lists_just(self, db: State, quantity_id: Str) -> Bool {
+  entries = @results.map(it => Entry { id: it.id, details: it.details })
+  @quantity.id == quantity_id
+    and results.are_all_of(db, quantity_id, entries)
+    and criteria.are_all_of(db, quantity_id, @criteria.map(it => it.id))
+}
+
+spec fn Report.has_promised_grades(self, db: State) -> Bool {
+  every shown in @results {
+    shown.grades.size == @criteria.size and every i, criterion in @criteria {
+      shown.grades[i] == promises.worst(db, shown.id, criterion.id)
+    }
+  }
+}
+
+spec fn Report.has_promised_statuses(self, db: State) -> Bool {
+  every shown in @results { shown.status == promised_status(db, shown.id) }
+}
+
+spec fn promised_status(db: State, id: Text) -> Status {
+  if promises.is_red(db, id) { return :red }
+  if not promises.qualifies(db, id) { return :ungraded }
+  if promises.is_superseded(db, id) { :replaced } else { :averaged }
+}
+
+spec fn names_averaged_updates(db: State, rated: [Rated]) -> Bool {
+  every shown in rated {
+    if shown.status is :replaced {
+      any update in rated { names_update(db, shown, update) }
+    }
+  }
+}
+
+spec fn names_update(db: State, shown: Rated, update: Rated) -> Bool {
+  shown.reason == "Replaced by {update.details.label}"
+    and update.status is :averaged
+    and promises.replaces(db, update.id, shown.id)
+}
+
+// The numbers of the results that are shown as in the average, each once.
+spec fn marked_numbers(rated: [Rated]) -> [Estimate] {
+  rated.filter(it => it.status is :averaged).map(it => it.details.measurement.estimate())
+}
+
+spec fn are_marked_by(entries: [Entry], standings: [Standing], rated: [Rated]) -> Bool {
+  entries.size == rated.size and standings.size == rated.size and every at, shown in rated {
+    identical(shown.details, entries[at].details) and shown.status == status_of(standings[at])
+  }
 }

@@ -26,7 +26,7 @@ pub fn Mark.bearing(self, author_ids: [Text]) -> Bearing {
   if @is_current or @grade is :red { :counts } else { :outdated }
 }
 
-fn Candidate.counts(self, mark: Mark, criterion_id: Str) -> Bool {
+pub fn Candidate.counts(self, mark: Mark, criterion_id: Str) -> Bool {
   mark.criterion_id == criterion_id and mark.bearing(@author_ids) is :counts
 }
 
@@ -60,7 +60,7 @@ pub spec fn is_in_order(all: [Candidate]) -> Bool {
 }
 
 // Whether `later` replaces `earlier`, either itself or through the results between them.
-spec fn is_successor(all: [Candidate], later: Size, earlier: Size) -> Bool {
+pub spec fn is_successor(all: [Candidate], later: Size, earlier: Size) -> Bool {
   decreases later
   claim if result { earlier < later }
 
@@ -95,7 +95,7 @@ fn successors(all: [Candidate], earlier: Size) -> List<Bool> {
 
 pub type Standing = averaged | replaced(by: Size) | ungraded | red
 
-spec fn is_averaged(all: [Candidate], criteria: [Text], at: Size) -> Bool {
+pub spec fn is_averaged(all: [Candidate], criteria: [Text], at: Size) -> Bool {
   at < all.size
     and all[at].qualifies(criteria)
     and not any i in 0..all.size { is_successor(all, i, at) and all[i].qualifies(criteria) }
