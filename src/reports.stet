@@ -1,5 +1,7 @@
 // Each quantity's average, and where each of its results stands. None of this is saved, so it can't
 // fall behind the grades.
+part harms
+
 import server/backend { User }
 import ../share/average { Average }
 import ../share/estimate { Estimate }
