@@ -65,7 +65,7 @@ export mutation add(edit db: State, edit tx: Tx, quantity_id: Text, wording: Wor
   access.check_editor(tx.role)
   _ = access.quantity(db, quantity_id)
   id = tx.new_id()
-  save(edit db, id, quantity_id, wording)
+  insert(edit db, id, quantity_id, wording)
   history.record(edit db, edit tx, quantity_id, "added the criterion {wording.name}")
   id
 }
@@ -76,7 +76,8 @@ export mutation update(edit db: State, edit tx: Tx, id: Text, change: Edit<Wordi
   previous = shown(id, saved).wording
   wording = change.over(previous)
   if wording == previous { return wording }
-  save(edit db, id, saved.quantity_id, wording)
+  row = checked(db, id, saved.quantity_id, wording)
+  db.criteria.put(id, row)
   history.record(edit db, edit tx, saved.quantity_id, changes.to_criterion(previous, wording))
   wording
 }
@@ -86,17 +87,25 @@ export mutation delete(edit db: State, edit tx: Tx, seen: Seen<Criterion>) {
   id = seen.value.id
   saved = access.criterion(db, id)
   seen.check_unchanged(shown(id, saved))
+  remove(edit db, id)
+  history.record(edit db, edit tx, saved.quantity_id, "deleted the criterion {saved.name}")
+}
 
+pub fn insert(edit db: State, id: Str, quantity_id: Str, wording: Wording) {
+  row = checked(db, id, quantity_id, wording)
+  db.criteria.insert(id, row)
+}
+
+pub fn remove(edit db: State, id: Str) {
   // Otherwise the results that are red on it would enter the average.
   if db.gradings.count_by(it => it.criterion, id) > 0 {
     fail calls.invalid("Results have been graded on this criterion, so it can't be deleted.")
   }
 
   db.criteria.remove(id)
-  history.record(edit db, edit tx, saved.quantity_id, "deleted the criterion {saved.name}")
 }
 
-pub fn save(edit db: State, id: Str, quantity_id: Str, wording: Wording) {
+fn checked(db: State, id: Str, quantity_id: Str, wording: Wording) -> state.Criterion {
   Wording { name, green, amber, red } = wording
   for other in of_quantity(db, quantity_id) {
     if other.id != id and unicode.name_key(other.wording.name) == unicode.name_key(name) {
@@ -104,5 +113,5 @@ pub fn save(edit db: State, id: Str, quantity_id: Str, wording: Wording) {
     }
   }
 
-  db.criteria.put(id, state.Criterion { quantity_id, name, green, amber, red })
+  state.Criterion { quantity_id, name, green, amber, red }
 }

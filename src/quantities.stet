@@ -26,7 +26,7 @@ export mutation add(
   id = tx.new_id()
   save(edit db, id, details)
   if has_usual_criteria {
-    for wording in criteria.usual { criteria.save(edit db, tx.new_id(), id, wording) }
+    for wording in criteria.usual { criteria.insert(edit db, tx.new_id(), id, wording) }
   }
 
   history.record(edit db, edit tx, id, "added the quantity {details.name}")
@@ -53,7 +53,16 @@ export mutation delete(edit db: State, edit tx: Tx, seen: Seen<Quantity>) {
 
   // This comes first, while the quantity still has a name.
   history.record(edit db, edit tx, id, "deleted the quantity {seen.value.details.name}")
-  for key in db.criteria.all_with_key(it => it.quantity, id).keys() { db.criteria.remove(key) }
+  for key in db.criteria.all_with_key(it => it.quantity, id).keys() {
+    invariant identical(db.gradings, old db.gradings)
+    invariant every other: Text {
+      identical(db.criteria.row(other), (old db).criteria.row(other))
+        or (db.criteria.row(other) is none and db.gradings.count_by(it => it.criterion, other) == 0)
+    }
+
+    criteria.remove(edit db, key)
+  }
+
   db.quantities.remove(id)
 }
 

@@ -31,7 +31,16 @@ pub State is saved_state.Stored {
     kept_named = tx.keeps_rule("nobody edits their own name off a result", stays_named)
     proved require kept_named
 
-    tx.guard_rule("no author silences a reviewer", silences_nobody(before, after, tx.user_id))
+    kept_reviews =
+      tx.keeps_rule("no author silences a reviewer", silences_nobody(before, after, tx.user_id))
+    proved require kept_reviews
+
+    kept_graded =
+      tx.keeps_rule("nothing that has grades is deleted", deletes_nothing_graded(before, after))
+    proved require kept_graded
+
+    kept_in_place = tx.keeps_rule("nothing moves to another quantity", moves_nothing(before, after))
+    proved require kept_in_place
 
     only_own_grades = gradings.all_changes(before.gradings, ((_, reviewer_id, _), _, _) => {
       reviewer_id == tx.user_id and tx.role >= Role.reviewer.rank
@@ -46,6 +55,14 @@ pub State is saved_state.Stored {
 
     kept_outsiders = tx.keeps_rule("nobody grades a result that they coauthored", is_outsider)
     proved require kept_outsiders
+
+    // Those numbers are how a later correction is noticed.
+    has_numbers = gradings.all_changes(before.gradings, ((result_id, _, _), _, new_row) => {
+      new_row is none or new_row?.measurement == before.results.get(result_id)?.measurement
+    })
+
+    kept_numbers = tx.keeps_rule("a grade is saved with its result's numbers", has_numbers)
+    proved require kept_numbers
 
     is_unchanged = is_record_unchanged and gradings.all_changes(before.gradings, (_, _, _) => false)
     is_recorded = is_unchanged or events.size() > before.events.size()
@@ -76,6 +93,27 @@ fn silences_nobody(before: State, after: State, user_id: Str) -> Bool {
     (some(was), some(now)) = (old_row, new_row) else return true
     not was.author_ids.has(user_id)
       or now.author_ids.all(it => was.author_ids.has(it) or not after.has_graded(it, id))
+  })
+}
+
+fn deletes_nothing_graded(before: State, after: State) -> Bool {
+  keeps_results = after.results.all_changes(before.results, (id, _, new_row) => {
+    new_row is not none or before.gradings.count_under(id) == 0
+  })
+
+  keeps_results and after.criteria.all_changes(before.criteria, (id, _, new_row) => {
+    new_row is not none or before.gradings.count_by(it => it.criterion, id) == 0
+  })
+}
+
+// Parting a result from a criterion would leave a red grade saved, but no longer counted.
+fn moves_nothing(before: State, after: State) -> Bool {
+  results_stay = after.results.all_changes(before.results, (_, was, now) => {
+    was is none or now is none or was?.quantity_id == now?.quantity_id
+  })
+
+  results_stay and after.criteria.all_changes(before.criteria, (_, was, now) => {
+    was is none or now is none or was?.quantity_id == now?.quantity_id
   })
 }
 

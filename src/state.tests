@@ -140,6 +140,27 @@ test "a grade's result and criterion exist" {
   expect not is_allowed("ed", editor, db => db.gradings.put(("old", "ed", "gone"), red))
 }
 
+test "a red grade isn't shaken off by moving its result or its criterion" {
+  moved = Result { ..by_ann(2022), quantity_id: "width" }
+  expect not is_allowed("ed", editor, db => db.results.put("new", moved))
+  expect not is_allowed("ed", editor, db => {
+    _ = db.criteria.update("volume", it => { it.quantity_id = "width" })
+  })
+}
+
+test "a grade is saved with the numbers that its result has" {
+  other = Grading { ..red, measurement: Measurement { value: "11", uncertainty: "1" } }
+  expect not is_allowed("ed", editor, db => db.gradings.put(("old", "ed", "volume"), other))
+}
+
+test "nothing that has grades is deleted, even along with them" {
+  removes_result = each(true, false)
+  expect not is_allowed("rita", editor, db => {
+    db.gradings.remove(("new", "rita", "volume"))
+    if removes_result { db.results.remove("new") } else { db.criteria.remove("volume") }
+  })
+}
+
 test "every change is in the history" {
   expect not is_allowed_alone("ed", editor, db => db.results.put("third", by_ann(2024)))
   expect not is_allowed_alone("rita", editor, db => db.gradings.remove(("new", "rita", "volume")))
