@@ -57,7 +57,9 @@ export mutation delete(edit db: State, edit tx: Tx, seen: Seen<Quantity>) {
     invariant identical(db.gradings, old db.gradings)
     invariant every other: Text {
       identical(db.criteria.row(other), (old db).criteria.row(other))
-        or (db.criteria.row(other) is none and db.gradings.count_by(it => it.criterion, other) == 0)
+        or (db.criteria.row(other) is none
+          and (old db).criteria.row(other)?.quantity_id == id
+          and db.gradings.count_by(it => it.criterion, other) == 0)
     }
 
     criteria.remove(edit db, key)

@@ -72,6 +72,13 @@ fn store_answers(
   answers: [Answer],
   measurement: Measurement,
 ) {
+  claim identical(db, State { ..old db, gradings: db.gradings })
+  claim every other: state.GradingKey {
+    if other.0 != result_id {
+      identical(db.gradings.row(other), (old db).gradings.row(other))
+    }
+  }
+
   for answer in answers {
     key = (Text(result_id), Text(reviewer_id), answer.criterion_id)
     if answer.grading(measurement) is some(given) {

@@ -64,9 +64,8 @@ pub State is saved_state.Stored {
     kept_numbers = tx.keeps_rule("a grade is saved with its result's numbers", has_numbers)
     proved require kept_numbers
 
-    is_unchanged = is_record_unchanged and gradings.all_changes(before.gradings, (_, _, _) => false)
-    is_recorded = is_unchanged or events.size() > before.events.size()
-    kept_recorded = tx.keeps_rule("every change is in the history", is_recorded)
+    kept_recorded =
+      tx.keeps_rule("every change is in its quantity's history", is_recorded(before, after))
     proved require kept_recorded
 
     is_only_added_to = events.all_changes(before.events, (_, old_row, new_row) => {
@@ -114,6 +113,26 @@ fn moves_nothing(before: State, after: State) -> Bool {
 
   results_stay and after.criteria.all_changes(before.criteria, (_, was, now) => {
     was is none or now is none or was?.quantity_id == now?.quantity_id
+  })
+}
+
+fn is_recorded(before: State, after: State) -> Bool {
+  State { quantities, criteria, results, gradings, .. } = after
+  quantities.all_changes(before.quantities, (id, _, _) => has_new_line(before, after, id))
+    and criteria.all_changes(before.criteria, (_, was, now) => {
+      has_new_line(before, after, if now is none { was?.quantity_id } else { now?.quantity_id })
+    })
+    and results.all_changes(before.results, (_, was, now) => {
+      has_new_line(before, after, if now is none { was?.quantity_id } else { now?.quantity_id })
+    })
+    and gradings.all_changes(before.gradings, ((result_id, _, _), _, _) => {
+      has_new_line(before, after, before.results.get(result_id)?.quantity_id)
+    })
+}
+
+fn has_new_line(before: State, after: State, quantity_id: Text?) -> Bool {
+  not after.events.all_changes(before.events, (_, was, now) => {
+    not (was is none and now is some(line) and quantity_id == line.quantity_id)
   })
 }
 

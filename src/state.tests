@@ -43,11 +43,11 @@ fn starting_state() -> State {
   db
 }
 
-fn event_by(member_id: Str) -> Event {
+fn event_by(member_id: Str, quantity_id: Str = "mass") -> Event {
   Event {
     at: Moment.epoch(),
     member_id,
-    quantity_id: "mass",
+    quantity_id,
     quantity: "Mass",
     what: "did something",
     average: none,
@@ -55,11 +55,11 @@ fn event_by(member_id: Str) -> Event {
   }
 }
 
-// Returns whether the rules let `user_id` make this edit, if it's put in the history.
+// Returns whether the rules let `user_id` make this edit, if it's put in every history.
 fn is_allowed(user_id: Str, role: Int = 0, make_edit: fn(edit State)) -> Bool {
   is_allowed_alone(user_id, role, db => {
     make_edit(edit db)
-    db.events.insert("latest", event_by(user_id))
+    for id in ["mass", "width"] { db.events.insert(id, event_by(user_id, quantity_id: id)) }
   })
 }
 
@@ -164,6 +164,22 @@ test "nothing that has grades is deleted, even along with them" {
 test "every change is in the history" {
   expect not is_allowed_alone("ed", editor, db => db.results.put("third", by_ann(2024)))
   expect not is_allowed_alone("rita", editor, db => db.gradings.remove(("new", "rita", "volume")))
+}
+
+test "a line in another quantity's history doesn't record a change" {
+  (quantity_id, changed) = (each("mass", "width"), each(0..4))
+  is_recorded_there = is_allowed_alone("rita", editor, db => {
+    match changed {
+      0 => _ = db.quantities.update("mass", it => { it.unit = "GeV" })
+      1 => _ = db.criteria.update("volume", it => { it.red = "Small" })
+      2 => db.results.put("third", by_ann(2024))
+      else => db.gradings.remove(("new", "rita", "volume"))
+    }
+
+    db.events.insert("latest", event_by("rita", quantity_id: quantity_id))
+  })
+
+  expect is_recorded_there == (quantity_id == "mass")
 }
 
 test "nobody rewrites or forges the history" {
