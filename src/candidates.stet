@@ -30,6 +30,15 @@ fn place_of(id: Str, earlier: [Entry]) -> Size {
   earlier.find_where(it => it.id == id) else panic("a result only replaces an earlier one")
 }
 
+// That panic can't happen with the rows that the store's rules allow.
+pub proof fn place_is_found(db: State, quantity_id: Text, entries: [Entry], at: Size) {
+  require db.replaces_in_order() and at < entries.size
+  require results.are_all_of(db, quantity_id, entries) and results.are_oldest_first(entries)
+  claim if entries[at].details.replaces is some(id) {
+    any earlier in entries[..at] { earlier.id == id }
+  }
+}
+
 // ## Grades
 
 pub spec fn are_marks_of(db: State, entry: Entry, marks: [Mark]) -> Bool {

@@ -50,17 +50,17 @@ pub spec fn are_all_of(db: State, quantity_id: Str, entries: [Entry]) -> Bool {
   are_saved and none_is_missing and none_is_repeated
 }
 
+pub spec fn are_oldest_first(entries: [Entry]) -> Bool {
+  every i, later in entries {
+    every j in 0..i { entries[j].details.published <= later.details.published }
+  }
+}
+
 pub fn listing(db: State, quantity_id: Str) -> Listing {
   claim succeeds == (db.quantities.row(quantity_id) is not none)
   claim if succeeds { result.quantity.id == quantity_id }
   claim if succeeds { are_all_of(db, quantity_id, result.entries) }
-  claim if succeeds {
-    every i, later in result.entries {
-      every j in 0..i {
-        result.entries[j].details.published <= later.details.published
-      }
-    }
-  }
+  claim if succeeds { are_oldest_first(result.entries) }
 
   quantity = quantities.shown(quantity_id, access.quantity(db, quantity_id))
   Listing { quantity, entries: entries_of(db, quantity_id).sorted_by(it => it.details.published) }
@@ -126,6 +126,28 @@ export mutation delete(edit db: State, edit tx: Tx, seen: Seen<Entry>) {
 const earliest_zone = 14h
 
 fn checked(db: State, id: Str, quantity_id: Str, details: Details, now: Moment) -> Result {
+  claim if succeeds {
+    result.quantity_id == quantity_id and identical(shown(id, result).details, details)
+  }
+
+  claim if succeeds and details.replaces is some(earlier_id) {
+    earlier_id != id
+      and db.results.row(earlier_id) is some(earlier)
+      and earlier.quantity_id == quantity_id
+      and earlier.published < details.published
+  }
+
+  claim if succeeds {
+    every later_id: Text {
+      if later_id != id
+          and db.results.row(later_id) is some(later)
+          and later.quantity_id == quantity_id
+          and later.replaces == id {
+        details.published < later.published
+      }
+    }
+  }
+
   Details { label, reference, published, measurement, author_ids, replaces } = details
   others = listing(db, quantity_id).entries.filter(it => it.id != id)
   if others.any(it => unicode.name_key(it.details.label) == unicode.name_key(label)) {

@@ -83,8 +83,25 @@ pub State is saved_state.Stored {
     checks.guard_rule("every author is a member", has_authors(before, after))
     checks.guard_rule("a result only replaces an earlier one", has_predecessors(before, after))
     checks.guard_rule("a grade's result and criterion exist", has_graded_rows(before, after))
+
+    // The guard only looks at the rows that changed, and this shows that those are enough.
+    proved require if before.replaces_in_order() and checks.have_passed() {
+      after.replaces_in_order()
+    }
   }
 }
+
+pub spec fn State.replaces_in_order(self) -> Bool {
+  every id: Text {
+    if @results.row(id) is some(later) and later.replaces is some(earlier_id) {
+      @results.row(earlier_id) is some(earlier)
+        and earlier.quantity_id == later.quantity_id
+        and earlier.published < later.published
+    }
+  }
+}
+
+pub proof fn starts_in_order() { claim State {}.replaces_in_order() }
 
 // An author's grades don't count, so naming a reviewer as one sets their grades aside.
 fn silences_nobody(before: State, after: State, user_id: Str) -> Bool {
@@ -157,10 +174,25 @@ fn has_authors(before: State, after: State) -> Bool {
 }
 
 fn has_predecessors(before: State, after: State) -> Bool {
-  after.results.all_changes(before.results, (id, _, new_row) => {
-    if new_row is some(row) and not after.has_predecessor(row) { return false }
-    after.results.all_with_key(it => it.replaces, id).values().all(it => after.has_predecessor(it))
+  each_follows = after.results.all_changes(before.results, (_, _, new_row) => {
+    if new_row is some(row) { after.has_predecessor(row) } else { true }
   })
+
+  each_follows
+    and after.results.all_changes(before.results, (id, _, _) => after.precedes_its_updates(id))
+}
+
+fn State.precedes_its_updates(self, id: Str) -> Bool {
+  claim if result {
+    every update_id: Text {
+      if @results.row(update_id) is some(update) and update.replaces == id {
+        @has_predecessor(update)
+      }
+    }
+  }
+
+  updates = @results.all_with_key(it => it.replaces, id).to_list()
+  updates.all(((_, update)) => @has_predecessor(update))
 }
 
 fn State.has_predecessor(self, later: Result) -> Bool {
