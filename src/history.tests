@@ -2,9 +2,11 @@ import calls { Edit, Seen }
 import test_tabs { css }
 import server/scenarios { TestClient }
 import ./account { signed_in }
+import ./criteria { Wording }
 import ./helpers { add_quantity, correct, enter, entry, grade, paper }
 import ./main { play }
 import ./people { invited }
+import ./quantities
 import ./results
 
 test "a quantity's history says who changed what, and how the average moved"
@@ -91,6 +93,64 @@ test "the history shows an author being swapped for a namesake" with scenarios, 
     id = enter(admin, mass, paper("A", 2020, by: [li_id]))
     correct(admin, id, it => { it.author_ids = [other_id] })
     expect last_lines(other, mass, 1) == ["Admin edited A: authors from “li” to “li (a namesake)”"]
+  })
+}
+
+test "the history spells out each field that's edited, and outlasts what's deleted" with scenarios {
+  play(() => {
+    ed = signed_in("admin")
+    (mass, width) = (add_quantity(ed), add_quantity(ed, "Width"))
+    (first, second) = (enter(ed, mass, paper("A", 2020)), enter(ed, mass, paper("B", 2021)))
+    correct(ed, second, it => {
+      it = results.Details { ..paper("C", 2022, replaces: first), reference: "2206.1" }
+    })
+
+    var report = ed.send(Server.reports.of_quantity(width))
+    reworded = Wording { name: "Cutoff", green: "Fine", amber: "Fair", red: "Coarse" }
+    renamed = quantities.Details { name: "Rate", unit: "GeV", description: "Total" }
+    _ = ed.send(
+      Server.criteria.update(report.criteria[0].id, Edit.of(report.criteria[0].wording, reworded))
+    )
+    _ = ed.send(Server.quantities.update(width, Edit.of(report.quantity.details, renamed)))
+
+    report = ed.send(Server.reports.of_quantity(width))
+    ed.send(Server.criteria.delete(Seen.of(report.criteria[0])))
+    ed.send(Server.quantities.delete(Seen.of(report.quantity)))
+
+    lines = ed.send(Server.history.list(none, "")).lines[..5].reversed()
+    expect lines.map(it => "{it.quantity}: {it.what}").join("\n").replace("; ", ";\n  ") == """
+      Mass: edited B: label from “B” to “C”;
+        reference from none to “2206.1”;
+        date from “2021-06-15” to “2022-06-15”;
+        what it replaces from none to “A”
+      Width: edited the criterion Spacing: name from “Spacing” to “Cutoff”;
+        green from none to “Fine”;
+        amber from none to “Fair”;
+        red from none to “Coarse”
+      Rate: edited Width: name from “Width” to “Rate”;
+        unit from “MeV” to “GeV”;
+        description from none to “Total”
+      Rate: deleted the criterion Cutoff
+      Rate: deleted the quantity Rate
+      """
+  })
+}
+
+test "a line is marked just when it moves its own quantity's average" with scenarios {
+  play(() => {
+    ed = signed_in("admin")
+    (mass, width) = (add_quantity(ed), add_quantity(ed, "Width"))
+    for (id, label, numbers) in [
+      (copy mass, "A", "10 ± 1"),
+      (width, "W", "3 ± 1"),
+      (mass, "B", "20 ± 2"),
+    ] {
+      grade(ed, enter(ed, id, paper(label, 2020, numbers)), [:green, :green])
+    }
+
+    moves = ed.send(Server.history.list(none, "")).lines.filter(it => it.has_moved).reversed()
+    expect moves.map(it => "{it.quantity}: {it.average else "none"}")
+      == ["Mass: 10.0 ± 1.0 MeV", "Width: 3.0 ± 1.0 MeV", "Mass: 12.00 ± 0.89 MeV"]
   })
 }
 
