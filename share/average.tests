@@ -24,6 +24,12 @@ test "results that agree aren't stretched" {
   expect average_of([(10.0, 1.0), (11.0, 1.0)]).stretched() is none
 }
 
+// The gaps give a χ² of 0.98 and of 1.125.
+test "stretching begins once χ² per degree of freedom is over 1" {
+  expect average_of([(10.0, 1.0), (11.4, 1.0)]).stretched() is none
+  expect average_of([(10.0, 1.0), (11.5, 1.0)]).stretched()?.written() == "10.75 ± 0.75"
+}
+
 test "an average lies among its results, and is as precise as the best" (
   first: (i16, u8),
   rest: List<(i16, u8)>,

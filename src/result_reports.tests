@@ -1,7 +1,9 @@
 import test_tabs { css }
 import server/scenarios
 import ./account { signed_in }
+import ./helpers { add_quantity, correct, enter, grade, paper }
 import ./main { play }
+import ./people { invited }
 import ./reports { reviewed_quantity }
 
 test "a result shows who graded it and why, and its line of updates" with scenarios, test_tabs {
@@ -19,5 +21,20 @@ test "a result shows who graded it and why, and its line of updates" with scenar
       == ["10.0 ± 1.0 MeV", "In the average", "80.0% of the weight"]
     expect tab.texts(css(".facts dt")) == ["Published", "Authors in the group", "Updated by"]
     expect tab.texts(css(".facts dd")) == ["Jun 15, 2018", "ann", "Delhi Graded red"]
+  })
+}
+
+test "a result says which grades don't count, and why" with scenarios, test_tabs {
+  play(() => {
+    (admin, (rita, rita_id)) = (signed_in("admin"), invited("rita", :reviewer))
+    id = enter(admin, add_quantity(admin), paper("A", 2020))
+    grade(admin, id, [:amber, :red])
+    grade(rita, id, [none, :green])
+    correct(admin, id, it => { it = paper("A", 2020, "11 ± 1", by: [rita_id]) })
+    expect rita.open_tab("/results/{id}").texts(css(".opinion p")) == [
+      "Admin Given for 10 ± 1, and not counted until it's confirmed.",
+      "Admin · Too coarse.",
+      "rita Not counted, since they're now named as an author.",
+    ]
   })
 }

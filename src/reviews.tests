@@ -85,6 +85,37 @@ test "an editor has no way to get rid of a red grade on their own result" with s
   })
 }
 
+test "an editor can correct their own graded result, and name a coauthor who hasn't graded it"
+    with scenarios {
+  play(() => {
+    ((ed, ed_id), (_, ann_id)) = (invited("ed", :editor), invited("ann", :reviewer))
+    id = enter(ed, add_quantity(ed), paper("A", 2020, by: [ed_id]))
+    grade(signed_in("admin"), id, [:red])
+    corrected = paper("A", 2020, "11 ± 1", by: [ed_id, ann_id])
+    correct(ed, id, it => { it = corrected })
+    expect entry(ed, id).details == corrected
+  })
+}
+
+test "a red grade needs a reason that can be seen, and a reason needs a grade" with scenarios {
+  play(() => {
+    admin = signed_in("admin")
+    sheet = admin.send(Server.reviews.mine(enter(admin, add_quantity(admin), paper("A", 2020))))
+    cases: List<(Grade?, Remark, Text)> = [
+      (:red, "\u{a0}", "Say why Spacing is red."),
+      (none, "Too coarse.", "Choose a grade for Spacing, or clear its reason."),
+    ]
+
+    for (given, reason, refusal) in cases {
+      var review = copy sheet.review
+      review.answers[0].grade = given
+      review.answers[0].reason = reason
+      saving = Server.reviews.save(Seen.of(sheet.subject), Edit.of(sheet.review, review))
+      expect admin.send(saving) fails e and e.message == refusal
+    }
+  })
+}
+
 // ## Through the page
 
 test "a reviewer's grades move a result in and out of the average" with scenarios, test_tabs {

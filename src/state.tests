@@ -96,8 +96,20 @@ test "nobody edits their own name off a result" {
 
 test "everything belongs to a quantity" {
   expect not is_allowed("ed", editor, db => db.quantities.remove("mass"))
-  stray = Result { ..by_ann(2020), quantity_id: "gone" }
-  expect not is_allowed("ed", editor, db => db.results.put("third", stray))
+
+  // The history's line goes under the same id, or else its own rule would refuse the change.
+  (quantity_id, adds_result) = (each("width", "gone"), each(true, false))
+  is_added = is_allowed_alone("ed", editor, db => {
+    if adds_result {
+      db.results.put("third", Result { ..by_ann(2020), quantity_id })
+    } else {
+      db.criteria.put("cut", Criterion { quantity_id, name: "Cut", green: "", amber: "", red: "" })
+    }
+
+    db.events.insert("latest", event_by("ed", quantity_id: quantity_id))
+  })
+
+  expect is_added == (quantity_id == "width")
 }
 
 test "every author is a member" {
@@ -114,6 +126,12 @@ test "a result only replaces an earlier one of the same quantity" {
   })
 
   expect not is_allowed("ed", editor, db => db.results.put("old", changed))
+}
+
+test "a new result can't replace another quantity's" {
+  update = Result { ..by_ann(2024, replaces: "old"), quantity_id: each("mass", "width") }
+  expect is_allowed("ed", editor, db => db.results.put("third", update))
+    == (update.quantity_id == "mass")
 }
 
 test "nobody grades a result that they coauthored" {
@@ -138,6 +156,14 @@ test "a grade's result and criterion exist" {
   expect not is_allowed("ed", editor, db => db.results.remove("new"))
   expect not is_allowed("ed", editor, db => db.criteria.remove("volume"))
   expect not is_allowed("ed", editor, db => db.gradings.put(("old", "ed", "gone"), red))
+}
+
+test "a grade's criterion is one of its result's quantity" {
+  quantity_id = each("mass", "width")
+  expect is_allowed("ed", editor, db => {
+    db.criteria.put("cut", Criterion { quantity_id, name: "Cut", green: "", amber: "", red: "" })
+    db.gradings.put(("old", "ed", "cut"), red)
+  }) == (quantity_id == "mass")
 }
 
 test "a red grade isn't shaken off by moving its result or its criterion" {
