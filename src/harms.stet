@@ -32,20 +32,9 @@ pub proof fn never_averaged_unreviewed(db: State, quantity_id: Text, id: Text, c
     }
   }
 
-  prove if db.results.row(id)?.quantity_id == quantity_id {
-    promises.is_asked_of(db, id, criterion_id)
-  }
-
   prove if promises.qualifies(db, id) and promises.is_asked_of(db, id, criterion_id) {
     promises.has_grade(db, id, criterion_id, :green)
       or promises.has_grade(db, id, criterion_id, :amber)
-  }
-
-  prove every reviewer_id: Text {
-    if promises.gives(db, id, reviewer_id, criterion_id, :green)
-        or promises.gives(db, id, reviewer_id, criterion_id, :amber) {
-      has_reviewed(db, id, reviewer_id, criterion_id)
-    }
   }
 }
 

@@ -26,7 +26,7 @@ pub fn Mark.bearing(self, author_ids: [Text]) -> Bearing {
   if @is_current or @grade is :red { :counts } else { :outdated }
 }
 
-pub fn Candidate.counts(self, mark: Mark, criterion_id: Str) -> Bool {
+fn Candidate.counts(self, mark: Mark, criterion_id: Str) -> Bool {
   mark.criterion_id == criterion_id and mark.bearing(@author_ids) is :counts
 }
 
@@ -83,6 +83,7 @@ fn successors(all: [Candidate], earlier: Size) -> List<Bool> {
 
   var found = List<Bool>()
   for at, candidate in all {
+    // The answer for the result that this one replaces is already known.
     invariant found.size == at and every i in 0..at { found[i] == is_successor(all, i, earlier) }
 
     found.push(candidate.replaces is some(previous) and (previous == earlier or found[previous]))

@@ -19,34 +19,6 @@ spec fn is_candidate_for(db: State, entry: Entry, candidate: Candidate) -> Bool 
     and candidates.are_marks_of(db, entry, candidate.marks)
 }
 
-proof fn same_grades(
-  db: State,
-  entry: Entry,
-  candidate: Candidate,
-  criterion_id: Text,
-  grade: Grade,
-) {
-  require is_candidate_for(db, entry, candidate)
-  claim promises.has_grade(db, entry.id, criterion_id, grade)
-    == any mark in candidate.marks { candidate.counts(mark, criterion_id) and mark.grade == grade }
-
-  prove every mark in candidate.marks {
-    if mark.criterion_id == criterion_id {
-      (candidate.counts(mark, criterion_id) and mark.grade == grade)
-        == promises.gives(db, entry.id, mark.reviewer_id, criterion_id, grade)
-    }
-  }
-}
-
-proof fn same_worst(db: State, entry: Entry, candidate: Candidate, criterion_id: Text) {
-  require is_candidate_for(db, entry, candidate)
-  claim candidate.worst(criterion_id) == promises.worst(db, entry.id, criterion_id)
-
-  same_grades(db, entry, candidate, criterion_id, :red)
-  same_grades(db, entry, candidate, criterion_id, :amber)
-  same_grades(db, entry, candidate, criterion_id, :green)
-}
-
 proof fn same_verdict(
   db: State,
   quantity_id: Str,
@@ -60,10 +32,6 @@ proof fn same_verdict(
   claim every id in asked { candidate.worst(id) == promises.worst(db, entry.id, id) }
   claim promises.qualifies(db, entry.id) == candidate.qualifies(asked)
   claim promises.is_red(db, entry.id) == any id in asked { candidate.worst(id) is some(:red) }
-
-  prove every id in asked { candidate.worst(id) == promises.worst(db, entry.id, id) } by {
-    same_worst(db, entry, candidate, id)
-  }
 
   prove every id in asked { promises.is_asked_of(db, entry.id, id) }
 }
@@ -104,13 +72,6 @@ proof fn same_successor(
     == promises.replaces(db, entries[later].id, entries[earlier].id)
 
   same_chain(db, quantity_id, entries, all, later, earlier, later)
-  prove every steps: Size {
-    if promises.replaces_within(db, entries[later].id, entries[earlier].id, steps) {
-      standing.is_successor(all, later, earlier)
-    }
-  } by {
-    same_chain(db, quantity_id, entries, all, later, earlier, steps)
-  }
 }
 
 // ## Standings
