@@ -1,6 +1,5 @@
 // A reviewer's own grades for a result.
 import calls { Edit, Seen }
-import unicode
 import server/backend { Tx, User }
 import ../share/measurement { Measurement }
 import ./access
@@ -103,13 +102,20 @@ fn review_by(db: State, reviewer_id: Str, result_id: Str, asked: [Criterion]) ->
 }
 
 fn check_answers(answers: [Answer], asked: [Criterion]) {
+  // A Grading requires this, so an answer that slipped through would panic.
+  claim if succeeds {
+    every answer in answers {
+      answer.grade is not some(:red) or not answer.reason.is_blank()
+    }
+  }
+
   if answers.map(it => it.criterion_id) != asked.map(it => it.id) {
     fail calls.invalid("Those aren't this result's criteria.")
   }
 
   for i, answer in answers {
     name = asked[i].wording.name
-    has_reason = not unicode.trim(answer.reason).is_empty()
+    has_reason = not answer.reason.is_blank()
     if answer.grade is some(:red) and not has_reason {
       fail calls.invalid("Say why {name} is red.")
     }

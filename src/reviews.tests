@@ -103,6 +103,7 @@ test "a red grade needs a reason that can be seen, and a reason needs a grade" w
     sheet = admin.send(Server.reviews.mine(enter(admin, add_quantity(admin), paper("A", 2020))))
     cases: List<(Grade?, Remark, Text)> = [
       (:red, "\u{a0}", "Say why Spacing is red."),
+      (:red, "\u{200b}\u{200c}\u{200d}\u{2060}\u{feff}", "Say why Spacing is red."),
       (none, "Too coarse.", "Choose a grade for Spacing, or clear its reason."),
     ]
 
