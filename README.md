@@ -15,28 +15,38 @@ Open http://127.0.0.1:8081, sign in as that admin, and invite the group from Peo
     stet prove --thorough
     stet test --thorough --scripts    # one script needs Python 3
 
+**Proved of the report that members are sent,** from the saved rows to the reply (src/reports.stet, with its rules in src/promises.stet and src/harms.stet):
+- It has each of the quantity's saved results once, with all of its criteria and nothing of another quantity's.
+- The grade that's shown on a criterion is the worst saved one that counts. An author's never counts, and nor does a green or an amber that was given for other numbers.
+- A result is marked as in the average exactly when it qualifies and nothing that replaces it does, directly or down a chain. One that's marked as red, ungraded or replaced really is.
+- The numbers that are averaged are exactly those of the marked results, each once. So a result with a red or an ungraded criterion never enters the average, and none is averaged with its own update.
+- "Replaced by X" names a result that replaces this one and is in the average. There's an average whenever any result qualifies.
+- Each average in the overview is the one in that quantity's report.
+
+Those proofs stop at which numbers are handed to `average.of`, and don't cover its arithmetic. They share the code that reads a typed number, of which they only prove that it gives one within the limits. They say nothing of a call that panics, or of how the page draws a reply.
+
 **Proved for every change that the server can make** (src/rules.stet):
-- Nobody gives or changes a grade on a result that names them as an author, or edits their own name off one. Deleting it is another matter: see what's taken on trust.
-- Only a reviewer, an editor or an admin grades, and nobody changes or removes another's grade.
+- Nobody gives or changes a grade on a result that names them as an author.
+- Only a reviewer, an editor or an admin grades, and nobody changes or removes another's grade. A grade is saved with the numbers that its result has at the time.
 - Only editors and admins change quantities, criteria and results.
-- Each change to those or to a grade adds a line to the history under its maker's account, and no line is ever altered. What the line says is only tested.
+- Nobody edits their own name off a result, or names a reviewer who has graded their own result as its author. That doesn't cover deleting a result and entering it again (see the last paragraph here).
+- A result or a criterion that has grades is never deleted, and none moves to another quantity.
+- Each change to any of those or to a grade adds a line to that quantity's history under its maker's account, and no line is ever altered. What the line says is only tested.
 
-**Proved of the functions that judge a list of results** (src/standing.stet):
-- A criterion's grade is the worst that counts, and an author's never counts.
-- A result is marked for the average exactly when it qualifies and nothing that replaces it does, directly or down a chain. So one with a red or an ungraded criterion never is.
-- A result that's marked as red, ungraded or replaced really is.
+**Checked on every change, and tested:** a result only replaces an earlier one of its quantity, every author is a member, every row that another refers to exists, and only editors and admins set someone else's name. The first of those checks is proved to be enough for a report to place every replacement. A report that couldn't would fail, and not ignore it.
 
-Reading the saved rows into that list, and picking out the marked numbers, is only tested, against a plain model on generated data (src/model.tests).
+**Only tested:**
+- The arithmetic, the shares of the weight, χ², the wording of the other reasons, the quoted objections, the authors' names and the order of the results. src/model.tests compares whole reports with a plain model, on two generated quantities with up to three criteria each and up to three authors to a result.
+- That valid changes are accepted, and saved as they were sent.
+- Reading and rounding numbers, a result's own screen, the reviewers' lists, the chart and all else on the page, and the exports. The LaTeX is compared as text, and hasn't been typeset.
+- That visitors see nothing, only editors and admins see email addresses, and only admins give roles and disable accounts.
+- What happens with stale screens, simultaneous calls, lost replies and restarts.
 
-**Checked on every change, and tested:** an editor can't set aside a review of their own result, a result only replaces an earlier one of its quantity, and nothing is deleted while a grade or a result refers to it.
-
-**Only tested:** the arithmetic and its rounding, the chart and all else on the page, the exports, that visitors see nothing and only editors and admins see email addresses, and what happens with stale screens, simultaneous calls, lost replies and restarts. The LaTeX is compared as text, and hasn't been typeset.
-
-**Taken on trust:** that editors name a result's authors and what it replaces truthfully, and that admins give each person one account. An editor can leave their name off a new result, or delete their own ungraded one and enter it again without their name, and then grade it into the average. Nothing stops that. The history shows each step, and says that the deleted result was their own, which is tested.
+**Taken on trust:** that Stet's store gives back the rows that were saved, that admins give each person one account, and that editors name a result's authors and what it replaces truthfully. An editor can leave their name off a new result, or delete their own ungraded one and enter it again without their name, and then grade it into the average. Nothing stops that. The history shows each step, and says that the deleted result was their own, which src/history.tests checks.
 
 ## Finding your way
 
-- src/ is the server. Start with state.stet, rules.stet and access.stet, and then standing.stet and reports.stet.
+- src/ is the server. Start with state.stet, rules.stet and access.stet, and then promises.stet, standing.stet and reports.stet. src/proofs/ only has lemmas.
 - share/ has the numbers and their average, and site/ is the page.
 - Every member may read every saved row, so no table is `Private`.
 - The page uses Stet's look, data table, combobox, dialogs, menus, tabs, toasts, tooltips and icons. Stet has no chart part, so the chart is drawn here. It doesn't use extra/zoomable, which would enlarge the labels too, where only the axis should change. extra/sortable and shortcuts are left out, since nothing is ordered by hand and there are few commands.
