@@ -85,6 +85,25 @@ test "an editor has no way to get rid of a red grade on their own result" with s
   })
 }
 
+test "an editor can't free a coauthor to grade their result" with scenarios {
+  play(() => {
+    ((ed, ed_id), (_, ann_id)) = (invited("ed", :editor), invited("ann", :reviewer))
+    id = enter(ed, add_quantity(ed), paper("A", 2020, by: [ed_id, ann_id]))
+    expect correct(ed, id, it => { it.author_ids = [ed_id] }) fails e
+      and e.message.contains("Ask another editor")
+  })
+}
+
+test "an editor can't set aside a red grade as they put their name on a result" with scenarios {
+  play(() => {
+    ((ed, ed_id), (rita, rita_id)) = (invited("ed", :editor), invited("rita", :reviewer))
+    id = enter(ed, add_quantity(ed), paper("A", 2020))
+    grade(rita, id, [:red])
+    expect correct(ed, id, it => { it.author_ids = [ed_id, rita_id] }) fails e
+      and e.message.contains("set aside")
+  })
+}
+
 test "an editor can correct their own graded result, and name a coauthor who hasn't graded it"
     with scenarios {
   play(() => {
