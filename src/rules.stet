@@ -22,18 +22,11 @@ pub State is saved_state.Stored {
     kept_editors = tx.keeps_rule("only editors change the record", is_editor or is_record_unchanged)
     proved require kept_editors
 
-    // Otherwise an editor could take their name off a result, and then grade it. They may still
-    // delete one that has no grades, and enter it again. Only the history shows that.
-    stays_named = results.all_changes(before.results, (_, old_row, new_row) => {
-      old_row?.author_ids.has(tx.user_id) != true or new_row?.author_ids.has(tx.user_id) != false
-    })
-
-    kept_named = tx.keeps_rule("nobody edits their own name off a result", stays_named)
-    proved require kept_named
-
-    kept_reviews =
-      tx.keeps_rule("no author silences a reviewer", silences_nobody(before, after, tx.user_id))
-    proved require kept_reviews
+    // They may still delete a result that has no grades, and enter it again. Only the history shows
+    // that.
+    kept_judges =
+      tx.keeps_rule("no author chooses who judges them", keeps_judges(before, after, tx.user_id))
+    proved require kept_judges
 
     kept_graded =
       tx.keeps_rule("nothing that has grades is deleted", deletes_nothing_graded(before, after))
@@ -103,12 +96,17 @@ pub spec fn State.replaces_in_order(self) -> Bool {
 
 pub proof fn starts_in_order() { claim State {}.replaces_in_order() }
 
-// An author's grades don't count, so naming a reviewer as one sets their grades aside.
-fn silences_nobody(before: State, after: State, user_id: Str) -> Bool {
+// Taking a name off a result lets that person grade it, and putting one on sets their grades aside.
+// So someone who edits their own result frees nobody, and sets aside no grades but their own.
+fn keeps_judges(before: State, after: State, user_id: Str) -> Bool {
   after.results.all_changes(before.results, (id, old_row, new_row) => {
     (some(was), some(now)) = (old_row, new_row) else return true
-    not was.author_ids.has(user_id)
-      or now.author_ids.all(it => was.author_ids.has(it) or not after.has_graded(it, id))
+    is_own = was.author_ids.has(user_id) or now.author_ids.has(user_id)
+    frees_nobody = was.author_ids.all(it => now.author_ids.has(it))
+    silences_nobody = now.author_ids.all(
+      it => it == user_id or was.author_ids.has(it) or not after.has_graded(it, id)
+    )
+    not is_own or (frees_nobody and silences_nobody)
   })
 }
 

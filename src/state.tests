@@ -94,6 +94,12 @@ test "nobody edits their own name off a result" {
   expect not is_allowed("ann", editor, db => db.results.put("old", anonymous))
 }
 
+test "no author edits a coauthor's name off a result" {
+  taken_over = Result { ..by_ann(2020), author_ids: ["rita"] }
+  expect is_allowed("ed", editor, db => db.results.put("old", taken_over))
+  expect not is_allowed("rita", editor, db => db.results.put("old", taken_over))
+}
+
 test "everything belongs to a quantity" {
   expect not is_allowed("ed", editor, db => db.quantities.remove("mass"))
 
@@ -150,6 +156,13 @@ test "no author silences a reviewer" {
   with_rita = Result { ..by_ann(2022), author_ids: ["ann", "rita"] }
   expect is_allowed("ed", editor, db => db.results.put("new", with_rita))
   expect not is_allowed("ann", editor, db => db.results.put("new", with_rita))
+  expect is_allowed("rita", editor, db => db.results.put("new", with_rita))
+
+  with_both = Result { ..by_ann(2022), author_ids: ["ann", "rita", "ed"] }
+  expect not is_allowed("ed", editor, db => {
+    db.names.put("ed", "Ed")
+    db.results.put("new", with_both)
+  })
 }
 
 test "a grade's result and criterion exist" {
