@@ -27,7 +27,7 @@ Each role may also do all that the ones above it may.
 
 - Nobody grades a result that they coauthored, whatever their role.
 - If someone is named as an author after grading, their grades don't count for as long as they're named.
-- Nobody edits their own name off a result, or silences a reviewer of their own result by naming them as an author. Another editor has to make either change.
+- An editor whom a result names, before or after their edit, can't take anyone's name off it, or add someone else who has graded it. An editor who isn't an author has to make either change.
 - Nobody gives, changes or removes a grade in someone else's name.
 - A grade is saved with the numbers that its result has at the time.
 - A result or a criterion that has grades can't be deleted, and none ever moves to another quantity.

@@ -29,7 +29,7 @@ Those proofs stop at which numbers are handed to `average.of`, and don't cover i
 - Nobody gives or changes a grade on a result that names them as an author.
 - Only a reviewer, an editor or an admin grades, and nobody changes or removes another's grade. A grade is saved with the numbers that its result has at the time.
 - Only editors and admins change quantities, criteria and results.
-- Someone whom a result already names as an author can't edit their name off it, or add an author who has graded it. That doesn't cover deleting it and entering it again (see what's taken on trust).
+- An editor whom a result names, before or after their edit, can't take anyone's name off it, or add someone else who has graded it. That doesn't cover deleting it and entering it again (see what's taken on trust).
 - A result or a criterion that has grades is never deleted, and none moves to another quantity.
 - Each change to any of those or to a grade adds a line to that quantity's history under its maker's account, and no line is ever altered. What the line says is only tested.
 

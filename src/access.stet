@@ -24,15 +24,16 @@ pub fn grading_refusal(user_id: Str, rank: Int, author_ids: [Text]) -> Str? {
   if is_reviewer(rank) { none } else { "Only a reviewer can grade a result." }
 }
 
-// An editor who coauthored a result can't change its authors in their own favor.
+// An editor who coauthored a result can't change its authors in its favor, even in the edit that
+// first names them.
 pub fn check_authors(db: State, editor_id: Str, result_id: Str, new_ids: [Text]) {
   old_ids = result(db, result_id).author_ids
-  if not old_ids.has(editor_id) { return }
-  if not new_ids.has(editor_id) {
-    fail calls.forbidden("You can't take your own name off a result. Ask another editor.")
+  if not old_ids.has(editor_id) and not new_ids.has(editor_id) { return }
+  if not old_ids.all(id => new_ids.has(id)) {
+    fail calls.forbidden("You can't take a name off your own result. Ask another editor.")
   }
 
-  if new_ids.any(id => not old_ids.has(id) and db.has_graded(id, result_id)) {
+  if new_ids.any(id => id != editor_id and not old_ids.has(id) and db.has_graded(id, result_id)) {
     fail calls.forbidden(
       "That would set aside a reviewer's grades on your own result. Ask another editor."
     )

@@ -6,6 +6,7 @@ import ./helpers { add_quantity, correct, enter, entry, grade, hand_in, measured
 import ./main { play }
 import ./people { invited }
 import ./results
+import ./reports
 
 fn grades_by(reviewer: TestClient, id: Str) -> List<Grade?> {
   reviewer.send(Server.reviews.mine(id)).review.answers.map(it => it.grade)
@@ -113,6 +114,17 @@ test "an editor can correct their own graded result, and name a coauthor who has
     corrected = paper("A", 2020, "11 ± 1", by: [ed_id, ann_id])
     correct(ed, id, it => { it = corrected })
     expect entry(ed, id).details == corrected
+  })
+}
+
+test "an editor who has graded a result can still own up to it" with scenarios {
+  play(() => {
+    (ed, ed_id) = invited("ed", :editor)
+    mass = add_quantity(ed)
+    id = enter(ed, mass, paper("A", 2020))
+    grade(ed, id, [:green, :green])
+    correct(ed, id, it => it.author_ids.push(ed_id))
+    expect ed.send(Server.reports.of_quantity(mass)).average is none
   })
 }
 
