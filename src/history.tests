@@ -85,6 +85,17 @@ test "whether a deleted result was the editor's own goes by their account, and n
   })
 }
 
+test "a member can't pin their changes on another by taking that one's name"
+    with scenarios, test_tabs {
+  play(() => {
+    ((ed, _), (ann, ann_id)) = (invited("ed", :editor), invited("ann"))
+    mass = add_quantity(ed)
+    _ = enter(ed, mass, paper("A", 2020, by: [ann_id]))
+    _ = ed.send(Server.account.rename(Edit.of("ed", "ann")))
+    expect last_lines(ann, mass, 1) == ["ed (now ann) entered A as 10 ± 1, by ann"]
+  })
+}
+
 test "the history shows an author being swapped for a namesake" with scenarios, test_tabs {
   play(() => {
     (admin, (_, li_id), (other, other_id)) = (signed_in("admin"), invited("li"), invited("mo"))
