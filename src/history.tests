@@ -3,7 +3,7 @@ import test_tabs { css }
 import server/scenarios { TestClient }
 import ./account { signed_in }
 import ./criteria { Wording }
-import ./helpers { add_quantity, correct, enter, entry, grade, paper }
+import ./helpers { add_quantity, correct, enter, entry, grade, named, paper }
 import ./main { play }
 import ./people { invited }
 import ./quantities
@@ -145,6 +145,52 @@ test "the history spells out each field that's edited, and outlasts what's delet
       Rate: deleted the quantity Rate
       """
   })
+}
+
+// A change to one of the things that a line speaks of.
+type Afterthought = member | author | quantity | criterion | result | grades
+
+// A line is put together when it's read, so the store's rule against altering one isn't enough.
+test "nothing that happens later changes what a line says" (later: [Afterthought; 3])
+    with scenarios {
+  set_time_limit(120s)
+  play(() => {
+    ((ed, _), (ann, ann_id)) = (invited("ed", :editor), invited("ann"))
+    mass = add_quantity(ed)
+    id = enter(ed, mass, paper("A", 2020, by: [ann_id]))
+    grade(ed, id, [:green, :amber])
+
+    for number, changed in later {
+      (said, name) = (all_that_is_said(ann), named("Name {number}"))
+      report = ed.send(Server.reports.of_quantity(mass))
+      match changed {
+        :member => rename(ed, name)
+        :author => rename(ann, name)
+        :quantity => {
+          change = Edit.of(report.quantity.details, quantities.Details { name, unit: "GeV" })
+          _ = ed.send(Server.quantities.update(mass, change))
+        }
+        :criterion => {
+          change = Edit.of(report.criteria[0].wording, Wording { name })
+          _ = ed.send(Server.criteria.update(report.criteria[0].id, change))
+        }
+        :result => correct(ed, id, it => { it = paper(name, 2021, "{number} ± 2") })
+        :grades => grade(ed, id, [:red, none])
+      }
+
+      expect all_that_is_said(ann)[..said.size] == said
+    }
+  })
+}
+
+fn all_that_is_said(member: TestClient) -> List<(Text, Text, Text, Text?)> {
+  lines = member.send(Server.history.list(none, "")).lines.reversed()
+  lines.map(it => (it.member, it.what, it.quantity, it.average))
+}
+
+fn rename(member: TestClient, name: Str) {
+  new_name = state.UserName.of(name) else panic("not a name")
+  _ = member.send(Server.account.rename(Edit.of(member.send(Server.account.me()).name, new_name)))
 }
 
 test "a line is marked just when it moves its own quantity's average" with scenarios {
