@@ -31,7 +31,7 @@ Those proofs stop at which numbers are handed to `average.of`, and don't cover i
 - Only editors and admins change quantities, criteria and results.
 - An editor whom a result names, before or after their edit, can't take anyone's name off it, or add someone else who has graded it. That doesn't cover deleting it and entering it again (see what's taken on trust).
 - A result or a criterion that has grades is never deleted, and none moves to another quantity.
-- Each change to any of those or to a grade adds a line to that quantity's history under its maker's account, and no line is ever altered. What the line says is only tested.
+- Each change to any of those or to a grade adds a line to that quantity's history under its maker's account and their name at the time. No saved line is ever altered. What the line says, and how it's shown, are only tested.
 
 **Checked on every change, and tested:** a result only replaces an earlier one of its quantity, every author is a member, every row that another refers to exists, and only editors and admins set someone else's name. The first of those checks is proved to be enough for a report to place every replacement. A report that couldn't would fail, and not ignore it.
 

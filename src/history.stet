@@ -11,6 +11,7 @@ pub fn record(edit db: State, edit tx: Tx, quantity_id: Str, what: Str) {
   event = Event {
     at: tx.now,
     member_id: tx.user_id,
+    member: db.names.get(tx.user_id),
     quantity_id,
     quantity,
     what,
@@ -34,7 +35,8 @@ fn latest(db: State, quantity_id: Str) -> Event? {
 pub data Line {
   key id: Text,
   at: Moment,
-  member: Text,
+  member: Text,       // what they were called at the time
+  renamed_to: Text?,  // what they're called now, if that's different
   quantity: Text,
   what: Text,
   average: Text?,
@@ -60,5 +62,8 @@ export query list(_user: User, db: State, quantity_id: Text?, cursor: Text) -> P
 
 fn shown(db: State, id: Str, event: Event) -> Line {
   Event { at, member_id, quantity, what, average, has_moved, .. } = event
-  Line { id, at, member: account.name_of(db, member_id), quantity, what, average, has_moved }
+  name_now = account.name_of(db, member_id)
+  member: Text = event.member else name_now
+  renamed_to = if name_now == member { none } else { some(name_now) }
+  Line { id, at, member, renamed_to, quantity, what, average, has_moved }
 }

@@ -79,8 +79,8 @@ test "whether a deleted result was the editor's own goes by their account, and n
     _ = ed.send(Server.account.rename(Edit.of("ann", "ed")))
 
     expect last_lines(ann, mass, 2) == [
-      "ed deleted their own result B (10 ± 1, by ann, to replace A)",
-      "ed deleted the result A (10 ± 1, by ann)",
+      "ann (now ed) deleted their own result B (10 ± 1, by ann, to replace A)",
+      "ann (now ed) deleted the result A (10 ± 1, by ann)",
     ]
   })
 }

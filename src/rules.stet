@@ -62,7 +62,10 @@ pub State is saved_state.Stored {
     proved require kept_recorded
 
     is_only_added_to = events.all_changes(before.events, (_, old_row, new_row) => {
-      old_row is none and new_row?.member_id == tx.user_id
+      old_row is none
+        and new_row is some(line)
+        and line.member_id == tx.user_id
+        and line.member == names.get(tx.user_id)
     })
 
     kept_history = tx.keeps_rule("nobody rewrites or forges the history", is_only_added_to)

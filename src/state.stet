@@ -85,7 +85,7 @@ pub GradingIndexes is store.Indexes<GradingKey, Grading> {
   fn add_keys(edit self, key: GradingKey, _row: Grading) { @criterion.add(key.2) }
 }
 
-// One change, in words. It has the quantity's name and average as the change left them.
+// One change, in words. It has the names and the average as the change left them.
 pub data Event {
   at: Moment,
   member_id: Text,
@@ -94,6 +94,7 @@ pub data Event {
   what: Text,
   average: Text?,
   has_moved: Bool,
+  member: UserName? = none,  // Lines that an earlier release saved don't have this.
 }
 
 pub data EventIndexes { quantity: store.Index<Text> }

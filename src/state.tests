@@ -39,27 +39,30 @@ fn starting_state() -> State {
   db.results.insert("old", by_ann(2020))
   db.results.insert("new", by_ann(2022, replaces: "old"))
   db.gradings.insert(("new", "rita", "volume"), red)
-  db.events.insert("first", event_by("ann"))
+  add_line(edit db, "first", "ann")
   db
 }
 
-fn event_by(member_id: Str, quantity_id: Str = "mass") -> Event {
-  Event {
+fn add_line(edit db: State, id: Str, member_id: Str, quantity_id: Str = "mass") {
+  line = Event {
     at: Moment.epoch(),
     member_id,
+    member: db.names.get(member_id),
     quantity_id,
     quantity: "Mass",
     what: "did something",
     average: none,
     has_moved: false,
   }
+
+  db.events.put(id, line)
 }
 
 // Returns whether the rules let `user_id` make this edit, if it's put in every history.
 fn is_allowed(user_id: Str, role: Int = 0, make_edit: fn(edit State)) -> Bool {
   is_allowed_alone(user_id, role, db => {
     make_edit(edit db)
-    for id in ["mass", "width"] { db.events.insert(id, event_by(user_id, quantity_id: id)) }
+    for id in ["mass", "width"] { add_line(edit db, id, user_id, quantity_id: id) }
   })
 }
 
@@ -112,7 +115,7 @@ test "everything belongs to a quantity" {
       db.criteria.put("cut", Criterion { quantity_id, name: "Cut", green: "", amber: "", red: "" })
     }
 
-    db.events.insert("latest", event_by("ed", quantity_id: quantity_id))
+    add_line(edit db, "latest", "ed", quantity_id: quantity_id)
   })
 
   expect is_added == (quantity_id == "width")
@@ -215,7 +218,7 @@ test "a line in another quantity's history doesn't record a change" {
       else => db.gradings.remove(("new", "rita", "volume"))
     }
 
-    db.events.insert("latest", event_by("rita", quantity_id: quantity_id))
+    add_line(edit db, "latest", "rita", quantity_id: quantity_id)
   })
 
   expect is_recorded_there == (quantity_id == "mass")
@@ -223,6 +226,10 @@ test "a line in another quantity's history doesn't record a change" {
 
 test "nobody rewrites or forges the history" {
   expect not is_allowed("ed", editor, db => db.events.remove("first"))
-  expect not is_allowed("ed", editor, db => db.events.put("first", event_by("ed")))
-  expect not is_allowed("ed", editor, db => db.events.put("second", event_by("ann")))
+  expect not is_allowed("ed", editor, db => add_line(edit db, "first", "ed"))
+  expect not is_allowed("ed", editor, db => add_line(edit db, "second", "ann"))
+  expect not is_allowed("rita", editor, db => {
+    add_line(edit db, "second", "rita")
+    _ = db.events.update("second", it => { it.member = "Ann" })
+  })
 }

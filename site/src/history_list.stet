@@ -33,7 +33,11 @@ view HistoryLine(line: Line, names_quantity: Bool) {
   <li>
     <Avatar name={line.member} class="wide-only"/>
     <div>
-      <span class="what"><b>{line.member}</b>" {line.what}"</span>
+      <span class="what">
+        <b>{line.member}</b>
+        if line.renamed_to is some(name) { " (now {name})" }
+        " {line.what}"
+      </span>
       <small>
         if names_quantity { "{line.quantity} · " }
         <RelativeTime at={line.at} is_past={true}/>
