@@ -19,6 +19,16 @@ test "a result needs a new label, a date that has come, and members for authors"
   })
 }
 
+test "a label has to be seen, and can't just look like another's" with scenarios {
+  play(() => {
+    ed = signed_in("admin")
+    mass = add_quantity(ed)
+    _ = enter(ed, mass, paper("ETM 21", 2021))
+    expect enter(ed, mass, paper("ETM\u{a0}21", 2021)) fails e and e.message.contains("that label")
+    expect enter(ed, mass, paper("\u{200b}", 2021)) fails e and e.message.contains("can be seen")
+  })
+}
+
 // A scene starts just after 09:00 UTC on March 1, and Kiribati's March 2 begins at 10:00.
 test "a date is accepted once it has begun somewhere" with scenarios {
   play(() => {
