@@ -1,0 +1,71 @@
+// Names are compared as a reader sees them, wherever one is entered.
+import calls { Edit }
+import server/scenarios { TestClient }
+import ./account { signed_in }
+import ./criteria { Wording }
+import ./helpers { add_quantity, enter, named, paper }
+import ./main { play }
+import ./quantities { Details }
+import ./people
+
+// Text that's copied from a paper or a web page may have any of these.
+table Unseen       | text: Str {
+  nothing          | ""
+  zero_width_space | "\u{200b}"
+  soft_hyphen      | "\u{ad}"
+  direction_mark   | "\u{200e}"
+  word_joiner      | "\u{2060}"
+}
+
+table Gap  | text: Str {
+  space    | " "
+  double   | "  "
+  no_break | "\u{a0}"
+  thin     | "\u{2009}"
+}
+
+type Thing = quantity | criterion | result
+
+fn add_one(editor: TestClient, quantity_id: Str, thing: Thing, name: Str) {
+  _ = match thing {
+    :quantity => editor.send(Server.quantities.add(Details { name: named(name) }, false))
+    :criterion => editor.send(Server.criteria.add(quantity_id, Wording { name: named(name) }))
+    :result => enter(editor, quantity_id, paper(name, 2020))
+  }
+}
+
+test "two names that read alike are the same name" (
+  unseen: [Unseen; 3],
+  gap: Gap,
+  is_composed: Bool,
+) with scenarios {
+  accented = if is_composed { "é" } else { "e\u{301}" }
+  lookalike = "{unseen[0].text}Orl{unseen[1].text}{accented}ans{gap.text}{unseen[2].text}21"
+  play(() => {
+    ed = signed_in("admin")
+    mass = add_quantity(ed)
+    for thing in Thing.all {
+      add_one(ed, mass, thing, lookalike)
+      expect add_one(ed, mass, thing, "Orléans 21") fails e and e.message.contains("already")
+      add_one(ed, mass, thing, "Orleans 21")
+    }
+  })
+}
+
+// The form refuses some of these itself, so the soft hyphens are there to get past it.
+test "nothing and nobody gets a name that can't be seen" (unseen: Unseen, gap: Gap) with scenarios {
+  name = "\u{ad}{unseen.text}{gap.text}\u{ad}"
+  play(() => {
+    admin = signed_in("admin")
+    mass = add_quantity(admin)
+    for thing in Thing.all {
+      expect add_one(admin, mass, thing, name) fails e and e.message.contains("can be seen")
+    }
+
+    user_name = account.UserName.of(name) else panic("not a name")
+    expect admin.send(Server.account.rename(Edit.of("Admin", user_name))) fails e
+      and e.message.contains("can be seen")
+    expect admin.send(Server.people.invite(user_name, "ann@example.com", :member)) fails e
+      and e.message.contains("can be seen")
+  })
+}
