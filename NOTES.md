@@ -58,7 +58,8 @@ Each role may also do all that the ones above it may.
 - A result replaces at most one other, but several may replace the same one.
 - A publication date can't be in the future.
 - The CSV and the LaTeX table have all of a quantity's results, however the table on the screen is filtered.
-- Two results of a quantity can't share a label, nor two of its criteria a name, whatever their case. Two quantities can't have exactly the same name.
+- Two results of a quantity can't share a label, nor two of its criteria a name, whatever their case. Two quantities can't share a name either, but there case counts.
+- Names and labels are compared as they read, so invisible characters and kinds of space make no difference. One that can't be seen at all is refused.
 - A result's numbers are shown as they were typed. An average's uncertainty is shown to two significant digits, or as a whole number if it has more, and its value to match.
 - A value is within ±1e60. An uncertainty is from 1e-60 to 1e60, and at least 1e-14 of its value.
 - Rewording a criterion, or changing a quantity's unit, leaves its grades and numbers as they are.

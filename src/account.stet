@@ -3,6 +3,7 @@ import calls { Edit }
 import server/backend { Password, Session, Tx, User }
 import ./access
 import ./roles { Role }
+import ./spelling
 import ./state { database, State }
 
 pub type UserName = state.UserName
@@ -32,6 +33,7 @@ export query me(user: User, db: State) -> Me {
 export mutation rename(edit db: State, edit tx: Tx, change: Edit<UserName>) -> UserName {
   saved = db.names.get(tx.user_id) else panic("every account is saved with a name")
   name = change.over(saved)
+  spelling.check_visible(name)
   db.names.put(tx.user_id, name)
   name
 }

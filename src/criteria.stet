@@ -1,10 +1,10 @@
 // The quality criteria of each quantity.
 import calls { Edit, Seen }
-import unicode
 import server/backend { Tx }
 import ./access
 import ./changes
 import ./history
+import ./spelling
 import ./state { Name, Remark, State }
 
 pub data Wording { name: Name, green: Remark = "", amber: Remark = "", red: Remark = "" }
@@ -107,8 +107,9 @@ pub fn remove(edit db: State, id: Str) {
 
 fn checked(db: State, id: Str, quantity_id: Str, wording: Wording) -> state.Criterion {
   Wording { name, green, amber, red } = wording
+  spelling.check_visible(name)
   for other in of_quantity(db, quantity_id) {
-    if other.id != id and unicode.name_key(other.wording.name) == unicode.name_key(name) {
+    if other.id != id and spelling.key(other.wording.name) == spelling.key(name) {
       fail calls.invalid("This quantity already has a criterion with that name.")
     }
   }

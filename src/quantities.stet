@@ -1,11 +1,11 @@
 // The physical quantities that the group reviews.
 import calls { Edit, Seen }
-import unicode
 import server/backend { Tx }
 import ./access
 import ./changes
 import ./criteria
 import ./history
+import ./spelling
 import ./state { State }
 
 pub data Details { name: state.Name, unit: state.Unit = "", description: state.Remark = "" }
@@ -71,8 +71,9 @@ export mutation delete(edit db: State, edit tx: Tx, seen: Seen<Quantity>) {
 // Case counts in the name, since f_B and f_b are different quantities.
 fn save(edit db: State, id: Str, details: Details) {
   Details { name, unit, description } = details
+  spelling.check_visible(name)
   for row in db.quantities.all() {
-    if row.key() != id and unicode.trim(row.value().name) == unicode.trim(name) {
+    if row.key() != id and spelling.as_read(row.value().name) == spelling.as_read(name) {
       fail calls.invalid("There's already a quantity with that name.")
     }
   }

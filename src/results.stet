@@ -1,13 +1,13 @@
 // Entering and correcting published results.
 import calls { Edit, Seen }
 import time
-import unicode
 import server/backend { Tx, User }
 import ../share/measurement { Measurement }
 import ./access
 import ./changes
 import ./history
 import ./quantities { Quantity }
+import ./spelling
 import ./state { Result, State }
 
 pub data Details {
@@ -150,7 +150,8 @@ fn checked(db: State, id: Str, quantity_id: Str, details: Details, now: Moment) 
 
   Details { label, reference, published, measurement, author_ids, replaces } = details
   others = listing(db, quantity_id).entries.filter(it => it.id != id)
-  if others.any(it => unicode.name_key(it.details.label) == unicode.name_key(label)) {
+  spelling.check_visible(label)
+  if others.any(it => spelling.key(it.details.label) == spelling.key(label)) {
     fail calls.invalid("This quantity already has a result with that label.")
   }
 

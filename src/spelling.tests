@@ -1,4 +1,4 @@
-// Names are compared as a reader sees them, wherever one is entered.
+// These try each place where a name is entered.
 import calls { Edit }
 import server/scenarios { TestClient }
 import ./account { signed_in }
