@@ -107,6 +107,30 @@ test "the history shows an author being swapped for a namesake" with scenarios, 
   })
 }
 
+test "naming one more author doesn't hide a swap for a namesake" with scenarios, test_tabs {
+  play(() => {
+    ((ed, _), (_, bo_id)) = (invited("ed", :editor), invited("bo"))
+    ((_, li_id), (other, other_id)) = (invited("li"), invited("mo"))
+    rename(other, "li")
+    mass = add_quantity(ed)
+    id = enter(ed, mass, paper("A", 2020, by: [li_id]))
+    correct(ed, id, it => { it.author_ids = [other_id, bo_id] })
+    expect last_lines(ed, mass, 1) == ["ed edited A: authors from “li” to “li (a namesake), bo”"]
+  })
+}
+
+test "the history says when a reviewer withdraws just one grade" with scenarios, test_tabs {
+  play(() => {
+    (ed, _) = invited("ed", :editor)
+    mass = add_quantity(ed)
+    id = enter(ed, mass, paper("A", 2020))
+    grade(ed, id, [:green, :red])
+    grade(ed, id, [:green, none])
+    expect last_lines(ed, mass, 1)
+      == ["ed graded A green on Spacing, and withdrew their red on Volume"]
+  })
+}
+
 test "the history spells out each field that's edited, and outlasts what's deleted" with scenarios {
   play(() => {
     ed = signed_in("admin")
