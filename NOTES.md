@@ -47,7 +47,7 @@ Each role may also do all that the ones above it may.
 - A result only replaces one of the same quantity that was published on an earlier day. So replacements never go in a circle.
 - Every change to a quantity, its criteria, its results or their grades is in its history, which nobody can rewrite.
 - A line keeps the name that its maker had at the time, and also shows their name today if that's different. The oldest lines, which were saved without a name, only show today's.
-- The history has the numbers and authors of each result that's entered or deleted, and says when an editor deletes their own.
+- The history has the numbers and authors of each result that's entered or deleted, and says when an editor deletes their own or a reviewer withdraws a grade.
 
 ## Other rules that a user would notice
 

@@ -4,6 +4,7 @@ import ./criteria { Criterion, Wording }
 import ./quantities
 import ./results
 import ./reviews { Answer }
+import ./spelling
 import ./state { State }
 
 // The name of a field, and its value in words.
@@ -18,15 +19,24 @@ pub fn to_criterion(was: Wording, now: Wording) -> Text {
 }
 
 pub fn to_result(db: State, was: results.Details, now: results.Details) -> Text {
-  old_authors = authors(db, was)
-  var new_authors = authors(db, now)
-
-  // Two members may share a name, and swapping them lets the first one grade the result.
-  if new_authors == old_authors and not was.author_ids.all(id => now.author_ids.has(id)) {
-    new_authors.add(" (a namesake)")
-  }
-
+  (old_authors, new_authors) = (authors(db, was), authors_after(db, was.author_ids, now.author_ids))
   differences(was.label, result_parts(db, was, old_authors), result_parts(db, now, new_authors))
+}
+
+// Two members may share a name, and swapping them lets the first one grade the result.
+fn authors_after(db: State, old_ids: [Text], new_ids: [Text]) -> Text {
+  taken_off =
+    old_ids.filter(id => not new_ids.has(id)).map(id => spelling.key(account.name_of(db, id)))
+  names = new_ids.map(id => {
+    name = account.name_of(db, id)
+    if not old_ids.has(id) and taken_off.has(spelling.key(name)) {
+      "{name} (a namesake)"
+    } else {
+      name
+    }
+  })
+
+  names.join(", ")
 }
 
 pub fn new_result(db: State, details: results.Details) -> Text {
@@ -52,19 +62,22 @@ fn described(db: State, details: results.Details) -> Text {
   text
 }
 
-pub fn review(label: Str, answers: [Answer], asked: [Criterion]) -> Text {
-  var given = List<Text>()
-  for i, answer in answers {
-    grade = answer.grade else continue
-    reason = if answer.reason.is_blank() { Text("") } else { " (“{answer.reason}”)" }
-    given.push("{grade.name} on {asked[i].wording.name}{reason}")
+pub fn review(label: Str, was: [Answer], now: [Answer], asked: [Criterion]) -> Text {
+  var given = List<Text>(), withdrawn = List<Text>()
+  for i, answer in now {
+    name = asked[i].wording.name
+    if answer.grade is some(grade) {
+      reason = if answer.reason.is_blank() { Text("") } else { " (“{answer.reason}”)" }
+      given.push("{grade.name} on {name}{reason}")
+    } else if was[i].grade is some(grade) {
+      withdrawn.push("{grade.name} on {name}")
+    }
   }
 
-  if given.is_empty() {
-    "withdrew their grades for {label}"
-  } else {
-    "graded {label} {given.join(", ")}"
-  }
+  if given.is_empty() { return "withdrew their grades for {label}" }
+  var text = "graded {label} {given.join(", ")}"
+  if not withdrawn.is_empty() { text.add(", and withdrew their {withdrawn.join(", ")}") }
+  text
 }
 
 fn quantity_parts(details: quantities.Details) -> List<Part> {

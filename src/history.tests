@@ -32,7 +32,7 @@ test "a quantity's history says who changed what, and how the average moved"
       "ed entered A as 10 ± 1, with no authors in the group",
       "rita graded A green on Spacing, amber on Volume",
       "ed edited A: numbers from “10 ± 1” to “11 ± 1”; authors from none to “ed”",
-      "rita graded A red on Spacing (“Too coarse.”)",
+      "rita graded A red on Spacing (“Too coarse.”), and withdrew their amber on Volume",
       "rita withdrew their grades for A",
       "ed deleted their own result A (11 ± 1, by ed)",
     ]

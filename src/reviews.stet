@@ -47,7 +47,8 @@ export mutation save(
     message: "This result's numbers have changed. Check your grades, and save again.",
   )
   asked = criteria.of_quantity(db, saved.quantity_id)
-  review = change.over(review_by(db, tx.user_id, result_id, asked))
+  previous = review_by(db, tx.user_id, result_id, asked)
+  review = change.over(previous)
   check_answers(review.answers, asked)
 
   is_saved_already = review.answers.all(answer => {
@@ -57,7 +58,7 @@ export mutation save(
 
   if not is_saved_already {
     store_answers(edit db, result_id, tx.user_id, review.answers, saved.measurement)
-    what = changes.review(saved.label, review.answers, asked)
+    what = changes.review(saved.label, previous.answers, review.answers, asked)
     history.record(edit db, edit tx, saved.quantity_id, what)
   }
 
