@@ -1,4 +1,4 @@
-import test_tabs { css }
+import test_tabs { BrowserTab, css }
 import server/scenarios { TestClient, wait }
 import ./account { signed_in }
 import ./criteria { Wording }
@@ -221,4 +221,25 @@ test "a criterion that's added during a review doesn't lose the reviewer's choic
     tab.click("Save grades")
     expect grades_by(rita, id) == [:amber, none, :green]
   })
+}
+
+test "a review can be saved after a criterion that it grades is deleted" with scenarios, test_tabs {
+  play(() => {
+    (admin, (rita, _)) = (signed_in("admin"), invited("rita", :reviewer))
+    id = enter(admin, add_quantity(admin), paper("A", 2020))
+    tab = rita.open_tab("/results/{id}")
+    tab.click("Green for Spacing")
+    tab.click("Amber for Volume")
+    admin.send(Server.criteria.delete(Seen.of(admin.send(Server.reviews.mine(id)).criteria[1])))
+    wait(5s)
+    save_insisting(tab)
+    expect grades_by(rita, id) == [:green]
+  })
+}
+
+// The first press is stopped by someone else's change, and the form may then ask whose to keep.
+fn save_insisting(tab: BrowserTab) {
+  tab.click("Save grades")
+  if tab.is_visible("Keep mine") { tab.click("Keep mine") }
+  tab.click("Save grades")
 }
