@@ -237,6 +237,38 @@ test "a review can be saved after a criterion that it grades is deleted" with sc
   })
 }
 
+test "however the criteria change under a form, the choices that still apply are saved"
+    with scenarios, test_tabs {
+  set_time_limit(120s)
+  (deleted, adds_one, is_noticed) =
+    (each(none, some(0), some(1)), each(false, true), each(false, true))
+  play(() => {
+    (admin, (rita, _)) = (signed_in("admin"), invited("rita", :reviewer))
+    mass = add_quantity(admin)
+    id = enter(admin, mass, paper("A", 2020))
+    tab = rita.open_tab("/results/{id}")
+    tab.click("Green for Spacing")
+    tab.click("Amber for Volume")
+    if not is_noticed { tab.set_network(:offline) }
+
+    var chosen: List<Grade?> = [:green, :amber]
+    if deleted is some(at) {
+      admin.send(Server.criteria.delete(Seen.of(admin.send(Server.reviews.mine(id)).criteria[at])))
+      _ = chosen.remove(at)
+    }
+
+    if adds_one {
+      _ = admin.send(Server.criteria.add(mass, Wording { name: "Pion mass" }))
+      chosen.push(none)
+    }
+
+    wait(5s)
+    tab.set_network(:ok)
+    save_insisting(tab)
+    expect grades_by(rita, id) == chosen
+  })
+}
+
 // The first press is stopped by someone else's change, and the form may then ask whose to keep.
 fn save_insisting(tab: BrowserTab) {
   tab.click("Save grades")
