@@ -2,7 +2,7 @@
 import calls
 import editing { Draft }
 import widgets/toasts
-import ../../src/criteria { Wording }
+import ../../src/criteria { Criterion, Wording }
 import ../../src/reviews { Answer, Sheet }
 import ../../src/standing { Grade }
 import ./criteria_panel { guidance }
@@ -11,6 +11,13 @@ import ./marks { GradeLabel }
 pub view ReviewForm(sheet: Sheet, needs_confirming: Bool) {
   live decision = calls.deciding_on(sheet.subject)
   var draft = Draft.of(sheet.review)
+
+  // A draft keeps an edited answer whose criterion has been deleted, and the server would refuse it.
+  task drop_stale_answers {
+    run while @draft.answers.any(it => criterion_of(sheet, it) is none)
+
+    @draft.answers.retain(it => criterion_of(sheet, it) is not none)
+  }
 
   <form
     class="card"
@@ -29,12 +36,15 @@ pub view ReviewForm(sheet: Sheet, needs_confirming: Bool) {
       </p>
     }
     for i, answer in @draft.answers {
-      criterion =
-        sheet.criteria.first_where(it => it.id == answer.criterion_id.value()) else continue
+      criterion = criterion_of(sheet, answer) else continue
       <AnswerFields wording={criterion.wording} answer={edit @draft.answers[i]}/>
     }
     <footer><button class="primary">"Save grades"</button></footer>
   </form>
+}
+
+fn criterion_of(sheet: Sheet, answer: Draft<Answer>) -> Criterion? {
+  sheet.criteria.first_where(it => it.id == answer.criterion_id.value())
 }
 
 view AnswerFields(wording: Wording, edit answer: Draft<Answer>) {
