@@ -1,7 +1,9 @@
 // Links to papers. A reference only becomes a link if it's an arXiv id or a DOI.
 
 pub fn link_to(reference: Str) -> Href? {
-  text = reference.trim().lower_ascii()
+  // A pasted address has its escapes already, and the link would escape them again.
+  typed = reference.trim()
+  text = (typed.percent_decode() else typed).lower_ascii()
   doi = without_prefix(text, ["https://doi.org/", "doi:"])
   if doi.starts_with("10.") and doi.has('/') and not doi.has(' ') { return "https://doi.org/{doi}" }
 
