@@ -22,8 +22,8 @@ pub State is saved_state.Stored {
     kept_editors = tx.keeps_rule("only editors change the record", is_editor or is_record_unchanged)
     proved require kept_editors
 
-    // They may still delete a result that has no grades, and enter it again. Only the history shows
-    // that.
+    // An author may still delete their result if it has no grades, and enter it again with other
+    // names. Only the history shows that.
     kept_judges =
       tx.keeps_rule("no author chooses who judges them", keeps_judges(before, after, tx.user_id))
     proved require kept_judges
@@ -107,7 +107,7 @@ fn keeps_judges(before: State, after: State, user_id: Str) -> Bool {
     is_own = was.author_ids.has(user_id) or now.author_ids.has(user_id)
     frees_nobody = was.author_ids.all(it => now.author_ids.has(it))
     silences_nobody = now.author_ids.all(
-      it => it == user_id or was.author_ids.has(it) or not after.has_graded(it, id)
+      it => it == user_id or was.author_ids.has(it) or after.gradings.count_under((id, it)) == 0
     )
     not is_own or (frees_nobody and silences_nobody)
   })
