@@ -5,9 +5,14 @@
 1. **Does replacing carry down a chain?** Say C replaces B, B replaces A, B has a red grade and C qualifies. We take C to replace A too, so A drops out. Otherwise one group's data would be counted twice.
 2. **What becomes of grades when a result's numbers are corrected?** Green and amber grades stop counting until their reviewers confirm them, and red ones still count. So a correction can't bring unreviewed numbers into the average, but mending a typo takes a result out for a while.
 3. **Should the uncertainty grow when the results disagree?** The recommended one doesn't. If χ² per degree of freedom is over 1, the page also shows it stretched by the square root of that. Results are taken to be uncorrelated.
-4. **Who can lift the red grade of a reviewer who has left?** Nobody, for now. Their grades stand.
+4. **Should an editor be able to lift a red grade?** Only its reviewer can withdraw it, so it stands if they leave. But any editor whom the result doesn't name can set it aside, by naming that reviewer as an author, and could add their own name afterward. The history and the result's screen show that. The alternative is that a red goes on counting once its reviewer is named.
 5. **Should reviewers be anonymous to authors?** They aren't. Every member sees who gave each grade.
 6. **Should an editor be able to grade a result that they entered?** They can, unless it names them as an author. So one could leave their name off, or delete their own ungraded result and enter it again without their name, and grade it into the average. The history shows that, and nothing stops it. Refusing such grades would, but a small group would lose a reviewer.
+7. **Should grades outlast a change of unit, or of a criterion's meaning?** They do. Changing MeV to GeV turns an average of 10 MeV into 10 GeV, still green. Renaming a criterion carries its grades over, even from a form that was already open. The alternative is to have reviewers confirm, as in question 2, even after a typo.
+8. **Should an editor be able to delete the criterion that a result is waiting on?** They can while nobody has graded anything on it, even if that brings their own result into the average. The history shows it.
+9. **Can updates split or merge?** If B and C both replace A, they're averaged together, though they may share A's data. And a result can only replace one other, so a paper that combines two is averaged with the second. Allowing a list would mend that.
+10. **Should two members be allowed the same name?** They are, and anyone can change theirs. So a member can take a colleague's name, and grade under it. Accounts are never confused, but a reader can't tell the two apart for as long as both keep the name.
+11. **Should the LaTeX table work with plain pdfLaTeX?** Letters such as the χ in χQCD, and <, > and |, are written as they are. That needs a Unicode engine and font, or mending by hand.
 
 ## Rules that always hold
 
@@ -54,13 +59,11 @@ Each role may also do all that the ones above it may.
 - A red grade needs a reason.
 - A reviewer may grade only some of the criteria, and one grade on each is enough.
 - A result may have no authors among the members.
-- Two members may have the same name. The history says so if an author is swapped for a namesake.
-- A result replaces at most one other, but several may replace the same one.
+- The history says so if an author is swapped for a namesake.
 - A publication date can't be in the future.
 - The CSV and the LaTeX table have all of a quantity's results, however the table on the screen is filtered.
 - Two results of a quantity can't share a label, nor two of its criteria a name, whatever their case. Two quantities can't share a name either, but there case counts.
 - Names and labels are compared as they read, so invisible characters and kinds of space make no difference. One that can't be seen at all is refused.
 - A result's numbers are shown as they were typed. An average's uncertainty is shown to two significant digits, or as a whole number if it has more, and its value to match.
 - A value is within ±1e60. An uncertainty is from 1e-60 to 1e60, and at least 1e-14 of its value.
-- Rewording a criterion, or changing a quantity's unit, leaves its grades and numbers as they are.
 - An invitation can't be withdrawn while its person is named as an author. Only an admin can send one again.

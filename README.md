@@ -19,7 +19,7 @@ Open http://127.0.0.1:8081, sign in as that admin, and invite the group from Peo
 - It has each of the quantity's saved results once, with all of its criteria and nothing of another quantity's.
 - The grade that's shown on a criterion is the worst saved one that counts. An author's never counts, and nor does a green or an amber that was given for other numbers.
 - A result is marked as in the average exactly when it qualifies and nothing that replaces it does, directly or down a chain. One that's marked as red, ungraded or replaced really is.
-- The numbers that are averaged are exactly those of the marked results, each once. So a result with a red or an ungraded criterion never enters the average, and none is averaged with its own update.
+- The numbers that are averaged are exactly those of the marked results, each once. So a result that's shown with a red or an ungraded criterion never enters the average, and none is averaged with its own update.
 - "Replaced by X" names a result that replaces this one and is in the average. There's an average whenever any result qualifies.
 - Each average in the overview is the one in that quantity's report.
 
@@ -36,13 +36,16 @@ Those proofs stop at which numbers are handed to `average.of`, and don't cover i
 **Checked on every change, and tested:** a result only replaces an earlier one of its quantity, every author is a member, every row that another refers to exists, and only editors and admins set someone else's name. The first of those checks is proved to be enough for a report to place every replacement. A report that couldn't would fail, and not ignore it.
 
 **Only tested:**
-- The arithmetic, the shares of the weight, χ², the wording of the other reasons, the quoted objections, the authors' names and the order of the results. src/model.tests compares whole reports with a plain model, on two generated quantities with up to three criteria each and up to three authors to a result.
-- That valid changes are accepted, and saved as they were sent.
+- The arithmetic, the shares of the weight, χ², the wording of the other reasons, the quoted objections, the names of the authors and criteria, the unit, and the order of the results. src/model.tests compares whole reports with a plain model, on two generated quantities with up to three criteria each and up to three authors to a result.
+- That valid changes are accepted, and saved as they were sent, and that a repeated or invisible name is refused.
 - Reading and rounding numbers, a result's own screen, the reviewers' lists, the chart and all else on the page, and the exports. The LaTeX is compared as text, and hasn't been typeset.
 - That visitors see nothing, only editors and admins see email addresses, and only admins give roles and disable accounts.
 - What happens with stale screens, simultaneous calls, lost replies and restarts.
 
-**Taken on trust:** that Stet's store gives back the rows that were saved, that admins give each person one account, and that editors name a result's authors and what it replaces truthfully. An editor can leave their name off a new result, or delete their own ungraded one and enter it again without their name, and then grade it into the average. Nothing stops that. The history shows each step, and says that the deleted result was their own, which src/history.tests checks.
+**Taken on trust:** that Stet's store gives back the rows that were saved, that admins give each person one account, and that editors are honest. The proofs go by the authors, replacements and criteria that editors have entered. So the history shows each of these, but nothing stops an editor from:
+- Leaving their name off a new result, or deleting their own ungraded one and entering it again without their name, and then grading it into the average.
+- Setting aside a red grade on a result that doesn't name them, by naming its reviewer as an author.
+- Changing a unit or what a criterion means while the grades stay, or deleting a criterion that nobody has graded on yet.
 
 ## Finding your way
 
