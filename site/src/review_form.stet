@@ -12,7 +12,7 @@ pub view ReviewForm(sheet: Sheet, needs_confirming: Bool) {
   live decision = calls.deciding_on(sheet.subject)
   var draft = Draft.of(sheet.review)
 
-  // A draft keeps an edited answer whose criterion has been deleted, and the server would refuse it.
+  // A draft keeps an edited answer after its criterion is deleted, which the server would refuse.
   task drop_stale_answers {
     run while @draft.answers.any(it => criterion_of(sheet, it) is none)
 
