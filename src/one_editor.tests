@@ -1,0 +1,61 @@
+// The ways in which one editor might try to move an average alone.
+import test_tabs { css }
+import server/scenarios { TestClient }
+import ./account { signed_in }
+import ./criteria { Wording }
+import ./helpers { correct, enter, grade, paper }
+import ./main { play }
+import ./people { invited }
+import ./quantities
+import ./reports
+
+data Group {
+  admin: TestClient,
+  ed: TestClient,
+  rita: TestClient,
+  sam: TestClient,
+  sam_id: Text,
+  mass: Text,
+  a: Text,
+}
+
+// The mass is in MeV, with one criterion. The admin has entered A as 10 ± 1, and Rita has graded it
+// green. Ed is an editor, and Sam is another reviewer.
+fn new_group() -> Group {
+  (admin, (ed, _)) = (signed_in("admin"), invited("ed", :editor))
+  ((rita, _), (sam, sam_id)) = (invited("rita", :reviewer), invited("sam", :reviewer))
+  mass = admin.send(Server.quantities.add(quantities.Details { name: "Mass", unit: "MeV" }, false))
+  _ = admin.send(Server.criteria.add(mass, Wording { name: "Spacing" }))
+  a = enter(admin, mass, paper("A", 2020, "10 ± 1"))
+  grade(rita, a, [:green])
+  Group { admin, ed, rita, sam, sam_id, mass, a }
+}
+
+fn average(member: TestClient, quantity_id: Str) -> Text? {
+  report = member.send(Server.reports.of_quantity(quantity_id))
+  "{(try report.average).estimate.written()} {report.quantity.details.unit}"
+}
+
+// ## Naming a reviewer as an author
+
+test "a red goes on counting when its reviewer is named as an author" with scenarios, test_tabs {
+  play(() => {
+    Group { admin, ed, rita, sam, sam_id, mass, .. } = new_group()
+    b = enter(admin, mass, paper("B", 2021, "20 ± 1"))
+    grade(rita, b, [:green])
+    grade(sam, b, [:red])
+    correct(ed, b, it => it.author_ids.push(sam_id))
+    expect average(ed, mass) == "10.0 ± 1.0 MeV"
+
+    tab = ed.open_tab("/quantities/{mass}")
+    expect tab.texts(css(".is-red .reason, .objection")) == ["Red on Spacing", "“Too coarse.”"]
+    tab.click("B")
+    expect tab.texts(css(".opinion p")) == ["rita", "sam · Too coarse."]
+    expect tab.count(css(".set-aside")) == 0
+
+    expect grade(sam, b, [none]) fails e and e.message.contains("You coauthored")
+    correct(ed, b, it => it.author_ids.clear())
+    grade(sam, b, [none])
+    expect average(ed, mass) == "15.00 ± 0.71 MeV"
+  })
+}
