@@ -2,7 +2,7 @@
 // promises.stet, so they'd still fail if a rule were wrong both there and in the code.
 part of reports
 
-// A number is never averaged over an outsider's objection, however old that is.
+// A number is never averaged over a saved objection, however old that is and whoever made it.
 pub proof fn never_averaged_over_a_red(
   db: State,
   quantity_id: Text,
@@ -12,13 +12,12 @@ pub proof fn never_averaged_over_a_red(
 ) {
   require db.gradings.row((id, reviewer_id, criterion_id))?.grade is some(:red)
   require db.criteria.row(criterion_id)?.quantity_id == quantity_id
-  require db.results.row(id) is some(saved) and not saved.author_ids.has(reviewer_id)
 
   claim if report(db, quantity_id) returns found { not found.averages(id) }
 
-  prove promises.gives(db, id, reviewer_id, criterion_id, :red)
   prove if db.results.row(id)?.quantity_id == quantity_id {
-    promises.is_asked_of(db, id, criterion_id)
+    promises.gives(db, id, reviewer_id, criterion_id, :red)
+      and promises.is_asked_of(db, id, criterion_id)
   }
 }
 

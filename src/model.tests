@@ -67,8 +67,8 @@ fn Vote.remark(self) -> Text { "{@by.name} on {@on.name}" }
 // ## The model
 
 fn Paper.worst(self, aspect: Aspect) -> Grade? {
+  if @votes_on(aspect).any(it => it.grade is :red) { return :red }
   votes = @votes_on(aspect).filter(it => not @coauthors().has(it.by))
-  if votes.any(it => it.grade is :red) { return :red }
   current = votes.filter(it => it.saw is :these_numbers | :these_respelled)
   if current.any(it => it.grade is :amber) { return :amber }
   if @is_vouched() or not current.is_empty() { :green } else { none }
@@ -117,7 +117,7 @@ fn World.why_left_out(self, at: Int) -> Text {
 fn World.objections(self, at: Int) -> List<Text> {
   paper = @papers[at]
   votes = @aspects(paper.topic).flat_map(aspect => paper.votes_on(aspect))
-  votes.filter(it => it.grade is :red and not paper.coauthors().has(it.by)).map(it => it.remark())
+  votes.filter(it => it.grade is :red).map(it => it.remark())
 }
 
 fn weight(paper: Paper) -> F64 { 1.0 / F64(paper.uncertainty() * paper.uncertainty()) }

@@ -119,13 +119,9 @@ pub fn of(all: [Candidate], criteria: [Text], at: Size) -> Standing {
   }
 
   // The harm, in words that share no code with the rules: a number is never averaged over an
-  // outsider's objection, or on the word of its own authors.
+  // objection, or on the word of its own authors.
   claim if result is :averaged {
-    every mark in all[at].marks {
-      if mark.grade is :red and criteria.has(mark.criterion_id) {
-        all[at].author_ids.has(mark.reviewer_id)
-      }
-    }
+    every mark in all[at].marks { mark.grade is not :red or not criteria.has(mark.criterion_id) }
   }
 
   claim if result is :averaged {
