@@ -5,7 +5,6 @@
 1. **Does replacing carry down a chain?** Say C replaces B, B replaces A, B has a red grade and C qualifies. We take C to replace A too, so A drops out. Otherwise one group's data would be counted twice.
 2. **What becomes of grades when a result's numbers are corrected?** Green and amber grades stop counting until their reviewers confirm them, and red ones still count. So a correction can't bring unreviewed numbers into the average, but mending a typo takes a result out for a while.
 3. **Should the uncertainty grow when the results disagree?** The recommended one doesn't. If χ² per degree of freedom is over 1, the page also shows it stretched by the square root of that. Results are taken to be uncorrelated.
-4. **Should an editor be able to lift a red grade?** Only its reviewer can withdraw it, so it stands if they leave. But any editor whom the result doesn't name can set it aside, by naming that reviewer as an author, and could add their own name afterward. The history and the result's screen show that. The alternative is that a red goes on counting once its reviewer is named.
 5. **Should reviewers be anonymous to authors?** They aren't. Every member sees who gave each grade.
 6. **Should an editor be able to grade a result that they entered?** They can, unless it names them as an author. So one could leave their name off, or delete their own ungraded result and enter it again without their name, and grade it into the average. The history shows that, and nothing stops it. Refusing such grades would, but a small group would lose a reviewer.
 7. **Should grades outlast a change of unit, or of a criterion's meaning?** They do. Changing MeV to GeV turns an average of 10 MeV into 10 GeV, still green. Renaming a criterion carries its grades over, even from a form that was already open. The alternative is to have reviewers confirm, as in question 2, even after a typo.
@@ -31,7 +30,8 @@ Each role may also do all that the ones above it may.
 ### Grading
 
 - Nobody grades a result that they coauthored, whatever their role.
-- If someone is named as an author after grading, their grades don't count for as long as they're named.
+- If someone is named as an author after grading, then for as long as they're named, their greens and ambers don't count, and they can't change or withdraw any grade.
+- A red keeps its result out of the average until its own reviewer changes or withdraws it, even if they're named as an author or have left.
 - An editor whom a result names, before or after their edit, can't take anyone's name off it, or add someone else who has graded it. An editor who isn't an author has to make either change.
 - Nobody gives, changes or removes a grade in someone else's name.
 - A grade is saved with the numbers that its result has at the time.

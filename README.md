@@ -17,7 +17,7 @@ Open http://127.0.0.1:8081, sign in as that admin, and invite the group from Peo
 
 **Proved of the report that members are sent,** from the saved rows to the reply (src/reports.stet, with its rules in src/promises.stet and src/harms.stet):
 - It has each of the quantity's saved results once, with all of its criteria and nothing of another quantity's.
-- The grade that's shown on a criterion is the worst saved one that counts. An author's never counts, and nor does a green or an amber that was given for other numbers.
+- The grade that's shown on a criterion is the worst saved one that counts. A red always counts. A green or an amber doesn't if it's an author's, or was given for other numbers.
 - A result is marked as in the average exactly when it qualifies and nothing that replaces it does, directly or down a chain. One that's marked as red, ungraded or replaced really is.
 - The numbers that are averaged are exactly those of the marked results, each once. So a result that's shown with a red or an ungraded criterion never enters the average, and none is averaged with its own update.
 - "Replaced by X" names a result that replaces this one and is in the average. There's an average whenever any result qualifies.
@@ -44,7 +44,7 @@ Those proofs stop at which numbers are handed to `average.of`, and don't cover i
 
 **Taken on trust:** that Stet's store gives back the rows that were saved, that admins give each person one account, and that editors are honest. The proofs go by the authors, replacements and criteria that editors have entered. So the history shows each of these, but nothing stops an editor from:
 - Leaving their name off a new result, or deleting their own ungraded one and entering it again without their name, and then grading it into the average.
-- Setting aside a red grade on a result that doesn't name them, by naming its reviewer as an author.
+- Setting aside a green or an amber on a result that doesn't name them, by naming its reviewer as an author.
 - Changing a unit or what a criterion means while the grades stay, or deleting a criterion that nobody has graded on yet.
 
 ## Finding your way

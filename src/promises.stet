@@ -14,8 +14,9 @@ pub spec fn gives(
   db.results.row(id) is some(saved)
     and db.gradings.row((id, reviewer_id, criterion_id)) is some(given)
     and given.grade == grade
-    and not saved.author_ids.has(reviewer_id)
-    and (grade is :red or given.measurement.estimate() == saved.measurement.estimate())
+    and (grade is :red
+      or (not saved.author_ids.has(reviewer_id)
+        and given.measurement.estimate() == saved.measurement.estimate()))
 }
 
 pub spec fn has_grade(db: State, id: Text, criterion_id: Text, grade: Grade) -> Bool {

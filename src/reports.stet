@@ -29,7 +29,7 @@ pub data Rated {
   grades: List<Grade?>,  // the worst on each criterion, in order
   status: Status,
   reason: Text,            // why it's left out, or how much it counts
-  objections: List<Text>,  // what reviewers wrote with the red grades that count
+  objections: List<Text>,  // what reviewers wrote with their red grades
 }
 
 // The newest result comes first.
@@ -137,9 +137,7 @@ fn objections_to(db: State, entry: Entry) -> List<Text> {
   var reasons = List<Text>()
   for row in db.gradings.all().under(entry.id) {
     given = row.value()
-    if given.grade is not :red { continue }
-    bearing = candidates.mark(row.key(), given, entry.details).bearing(entry.details.author_ids)
-    if bearing is :counts { reasons.push(given.reason) }
+    if given.grade is :red { reasons.push(given.reason) }
   }
 
   reasons

@@ -168,7 +168,7 @@ test "corrected numbers wait for their grades to be confirmed" with scenarios {
   })
 }
 
-test "a reviewer's grades don't count while they're named as an author" with scenarios {
+test "a reviewer's greens don't count while they're named as an author" with scenarios {
   play(() => {
     (ed, (rita, rita_id)) = (signed_in("admin"), invited("rita", :reviewer))
     mass = add_quantity(ed)

@@ -99,8 +99,9 @@ pub spec fn State.replaces_in_order(self) -> Bool {
 
 pub proof fn starts_in_order() { claim State {}.replaces_in_order() }
 
-// Taking a name off a result lets that person grade it, and putting one on sets their grades aside.
-// So someone who edits their own result frees nobody, and sets aside no grades but their own.
+// Taking a name off a result lets that person grade it. Putting one on sets their greens and ambers
+// aside, and stops them changing a red. So someone who edits their own result frees nobody, and
+// names no reviewer of it but themselves.
 fn keeps_judges(before: State, after: State, user_id: Str) -> Bool {
   after.results.all_changes(before.results, (id, old_row, new_row) => {
     (some(was), some(now)) = (old_row, new_row) else return true

@@ -17,13 +17,14 @@ pub data Candidate { author_ids: List<Text>, marks: List<Mark>, replaces: Size? 
 
 pub type Bearing = counts | by_author | outdated
 
-// A red grade outlasts a correction, or an editor could clear it by changing a digit.
+// A red always counts, or an editor could clear it by changing a digit or by naming its reviewer.
 pub fn Mark.bearing(self, author_ids: [Text]) -> Bearing {
   claim (result is :counts)
-    == (not author_ids.has(@reviewer_id) and (@is_current or @grade is :red))
+    == (@grade is :red or (@is_current and not author_ids.has(@reviewer_id)))
 
+  if @grade is :red { return :counts }
   if author_ids.has(@reviewer_id) { return :by_author }
-  if @is_current or @grade is :red { :counts } else { :outdated }
+  if @is_current { :counts } else { :outdated }
 }
 
 fn Candidate.counts(self, mark: Mark, criterion_id: Str) -> Bool {
@@ -121,7 +122,9 @@ pub fn of(all: [Candidate], criteria: [Text], at: Size) -> Standing {
   // The harm, in words that share no code with the rules: a number is never averaged over an
   // objection, or on the word of its own authors.
   claim if result is :averaged {
-    every mark in all[at].marks { mark.grade is not :red or not criteria.has(mark.criterion_id) }
+    every mark in all[at].marks {
+      mark.grade is not :red or not criteria.has(mark.criterion_id)
+    }
   }
 
   claim if result is :averaged {

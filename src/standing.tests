@@ -33,8 +33,9 @@ test "amber qualifies, but red and ungraded don't" {
 
 test "nothing qualifies without criteria" { expect of([graded(:green)], [], 0) is :ungraded }
 
-test "an author's grade counts neither for a result nor against it" (grade: Grade) {
-  expect by_ann([mark("volume", grade, by: "ann")]).worst("volume") is none
+test "of an author's grades, only a red counts" {
+  expect by_ann([mark("volume", each(:green, :amber), by: "ann")]).worst("volume") is none
+  expect by_ann([mark("volume", :red, by: "ann")]).worst("volume") is some(:red)
 }
 
 test "only a red grade outlasts a change to the numbers" {
