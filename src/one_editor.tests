@@ -31,7 +31,7 @@ fn new_group() -> Group {
   Group { admin, ed, rita, sam, sam_id, mass, a }
 }
 
-fn average(member: TestClient, quantity_id: Str) -> Text? {
+pub fn average(member: TestClient, quantity_id: Str) -> Text? {
   report = member.send(Server.reports.of_quantity(quantity_id))
   "{(try report.average).estimate.written()} {report.quantity.details.unit}"
 }

@@ -1,0 +1,2 @@
+
+2470499187 20435 25 5 7660

@@ -1,0 +1,45 @@
+// golden/ is the data folder of a built server from before saved/0003. It has the admin, an editor
+// called ed, and the reviewers rita and sam, who are both named Wei Wang. The mass is in MeV, with
+// one criterion and three results:
+// - A is 10 ± 1. The admin entered it, and rita graded it green.
+// - B is 20 ± 1. Ed entered it, and graded it green.
+// - C is 30 ± 1. Rita graded it green and sam red, and then ed named sam as an author.
+import server/scenarios { TestClient, anonymous, checkpoint }
+import ./account { mailed_code, signed_in }
+import ./main { play_on }
+import ./one_editor { average }
+import ./reports
+import ./reset
+
+const journal: [u8] = embed "golden/state.0"
+const spare: [u8] = embed "golden/state.1"
+const journal_end: [u8] = embed "golden/state.end"
+
+fn play(scene: fn()) {
+  play_on(
+    [("data/state.0", journal), ("data/state.1", spare), ("data/state.end", journal_end)],
+    scene,
+  )
+}
+
+// A test hashes passwords in its own way, so the saved ones don't match.
+fn returning(name: Str) -> TestClient {
+  since = checkpoint()
+  anonymous().send(Server.reset.send_link("{name}@example.com"))
+  anonymous().send(Server.reset.set_password(mailed_code(name, since), "a-password"))
+  signed_in(name)
+}
+
+fn mass_id(member: TestClient) -> Text {
+  copy member.send(Server.reports.overview())[0].quantity.id
+}
+
+test "a saved red counts, though its reviewer had been named as an author" with scenarios {
+  play(() => {
+    ed = returning("ed")
+    mass = mass_id(ed)
+    c = copy ed.send(Server.reports.of_quantity(mass)).results[0]
+    expect c.details.label == "C" and c.status is :red and c.objections == ["Too coarse."]
+    expect average(ed, mass) == "15.00 ± 0.71 MeV"
+  })
+}
