@@ -51,7 +51,7 @@ fn set_up_users(name: Str) -> Customer {
   first = enter(admin, quantity_id, paper("First by {name}", 2020))
   update = paper("Update by {name}", 2022, by: [member_id, leaver_id], replaces: first)
   _ = enter(admin, quantity_id, update)
-  grade(admin, enter(admin, quantity_id, paper("Second by {name}", 2021)), [:green, none])
+  grade(admin, enter(editor, quantity_id, paper("Second by {name}", 2021)), [:green, none])
 
   Customer {
     people: [admin, copy editor, copy reviewer, copy member],

@@ -1,7 +1,7 @@
 // A line lists what's there afterward, so it could easily leave out what a change took away.
 import server/scenarios
 import ./account { signed_in }
-import ./helpers { add_quantity, enter, grade, paper }
+import ./helpers { add_quantity, enter, grade, new_clerk, paper }
 import ./main { play }
 import ./standing { Grade }
 import ./history
@@ -14,7 +14,7 @@ test "a review's line speaks of each criterion whose grade has changed" with sce
   play(() => {
     admin = signed_in("admin")
     mass = add_quantity(admin)
-    id = enter(admin, mass, paper("A", 2020))
+    id = enter(new_clerk(), mass, paper("A", 2020))
     for was in sheets {
       for now in sheets {
         grade(admin, id, was)

@@ -4,6 +4,7 @@ import time
 import server/scenarios { TestClient }
 import ../share/measurement { Measurement, Uncertainty, Value }
 import ./criteria { Wording }
+import ./people { invited }
 import ./quantities
 import ./results { Details, Entry }
 import ./reviews { Sheet }
@@ -51,6 +52,9 @@ pub fn add_quantity(editor: TestClient, name: Str = "Mass") -> Text {
 pub fn enter(editor: TestClient, quantity_id: Str, details: Details) -> Text {
   editor.send(Server.results.add(quantity_id, details))
 }
+
+// Invites an editor to enter a scene's results, which leaves everyone else free to grade them.
+pub fn new_clerk() -> TestClient { invited("clerk", :editor).0 }
 
 pub fn entry(member: TestClient, id: Str) -> Entry { member.send(Server.results.get(id)).0 }
 

@@ -3,7 +3,7 @@ import test_tabs { css }
 import server/scenarios { TestClient }
 import ./account { signed_in }
 import ./criteria { Wording }
-import ./helpers { add_quantity, correct, enter, entry, grade, named, paper }
+import ./helpers { add_quantity, correct, enter, entry, grade, named, new_clerk, paper }
 import ./main { play }
 import ./people { invited }
 import ./quantities
@@ -123,7 +123,7 @@ test "the history says when a reviewer withdraws just one grade" with scenarios,
   play(() => {
     (ed, _) = invited("ed", :editor)
     mass = add_quantity(ed)
-    id = enter(ed, mass, paper("A", 2020))
+    id = enter(new_clerk(), mass, paper("A", 2020))
     grade(ed, id, [:green, :red])
     grade(ed, id, [:green, none])
     expect last_lines(ed, mass, 1)
@@ -180,8 +180,8 @@ test "nothing that happens later changes what a line says" (later: [Afterthought
   set_time_limit(120s)
   play(() => {
     ((ed, _), (ann, ann_id)) = (invited("ed", :editor), invited("ann"))
-    mass = add_quantity(ed)
-    id = enter(ed, mass, paper("A", 2020, by: [ann_id]))
+    (clerk, mass) = (new_clerk(), add_quantity(ed))
+    id = enter(clerk, mass, paper("A", 2020, by: [ann_id]))
     grade(ed, id, [:green, :amber])
 
     for number, changed in later {
@@ -198,7 +198,7 @@ test "nothing that happens later changes what a line says" (later: [Afterthought
           change = Edit.of(report.criteria[0].wording, Wording { name })
           _ = ed.send(Server.criteria.update(report.criteria[0].id, change))
         }
-        :result => correct(ed, id, it => { it = paper(name, 2021, "{number} ± 2") })
+        :result => correct(clerk, id, it => { it = paper(name, 2021, "{number} ± 2") })
         :grades => grade(ed, id, [:red, none])
       }
 
@@ -219,14 +219,14 @@ fn rename(member: TestClient, name: Str) {
 
 test "a line is marked just when it moves its own quantity's average" with scenarios {
   play(() => {
-    ed = signed_in("admin")
+    (ed, clerk) = (signed_in("admin"), new_clerk())
     (mass, width) = (add_quantity(ed), add_quantity(ed, "Width"))
     for (id, label, numbers) in [
       (copy mass, "A", "10 ± 1"),
       (width, "W", "3 ± 1"),
       (mass, "B", "20 ± 2"),
     ] {
-      grade(ed, enter(ed, id, paper(label, 2020, numbers)), [:green, :green])
+      grade(ed, enter(clerk, id, paper(label, 2020, numbers)), [:green, :green])
     }
 
     moves = ed.send(Server.history.list(none, "")).lines.filter(it => it.has_moved).reversed()

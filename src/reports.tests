@@ -2,22 +2,22 @@ import test_tabs { BrowserTab, css }
 import server/scenarios { TestClient, wait }
 import ./account { signed_in }
 import ./criteria { Wording }
-import ./helpers { add_quantity, correct, enter, grade, measured, paper }
+import ./helpers { add_quantity, correct, enter, grade, measured, new_clerk, paper }
 import ./main { play }
 import ./people { invited }
 
 // Returns a quantity with a result of every kind. Only Bern and Cairo are averaged. Their weights
 // are 1 and 1/4, which gives 12 ± 0.89, with a χ² of 20.
 pub fn reviewed_quantity() -> Text {
-  (ed, (rita, _), (_, ann_id)) =
-    (signed_in("admin"), invited("rita", :reviewer), invited("ann", :reviewer))
+  (admin, ed) = (signed_in("admin"), new_clerk())
+  ((rita, _), (_, ann_id)) = (invited("rita", :reviewer), invited("ann", :reviewer))
   mass = add_quantity(ed)
   aachen = enter(ed, mass, paper("Aachen", 2015, "5 ± 5"))
   cairo = enter(ed, mass, paper("Cairo", 2020, "20 ± 2", replaces: aachen))
   bern = enter(ed, mass, paper("Bern", 2018, "10.0 ± 1.0", by: [ann_id]))
   delhi = enter(ed, mass, paper("Delhi", 2022, "30 ± 0.5", replaces: bern))
   essen = enter(ed, mass, paper("Essen", 2024, "36 ± 4", replaces: cairo))
-  for id in [aachen, bern, cairo, delhi] { grade(ed, id, [:green, :green]) }
+  for id in [aachen, bern, cairo, delhi] { grade(admin, id, [:green, :green]) }
   grade(rita, cairo, [:amber, :green])
   grade(rita, delhi, [none, :red])
   grade(rita, essen, [none, :green])
@@ -155,15 +155,15 @@ test "the overview has each quantity's own average and counts" with scenarios, t
 
 test "corrected numbers wait for their grades to be confirmed" with scenarios {
   play(() => {
-    ed = signed_in("admin")
+    (ed, (rita, _)) = (signed_in("admin"), invited("rita", :reviewer))
     mass = add_quantity(ed)
     id = enter(ed, mass, paper("A", 2020, "10 ± 1"))
-    grade(ed, id, [:green, :amber])
+    grade(rita, id, [:green, :amber])
     correct(ed, id, it => { it.measurement = measured("10.0 ± 1.0") })
     expect verdicts(ed, mass) == ["100.0% of the weight"]
     correct(ed, id, it => { it.measurement = measured("10.0 ± 0.1") })
     expect verdicts(ed, mass) == ["Ungraded on every criterion"]
-    grade(ed, id, [:green, :amber])
+    grade(rita, id, [:green, :amber])
     expect verdicts(ed, mass) == ["100.0% of the weight"]
   })
 }

@@ -1,7 +1,7 @@
 import test_tabs { css }
 import server/scenarios
 import ./account { signed_in }
-import ./helpers { add_quantity, correct, enter, grade, paper }
+import ./helpers { add_quantity, correct, enter, grade, new_clerk, paper }
 import ./main { play }
 import ./people { invited }
 import ./reports { reviewed_quantity }
@@ -27,7 +27,7 @@ test "a result shows who graded it and why, and its line of updates" with scenar
 test "a result says which grades don't count, and why" with scenarios, test_tabs {
   play(() => {
     (admin, (rita, rita_id)) = (signed_in("admin"), invited("rita", :reviewer))
-    id = enter(admin, add_quantity(admin), paper("A", 2020))
+    id = enter(new_clerk(), add_quantity(admin), paper("A", 2020))
     grade(admin, id, [:amber, :red])
     grade(rita, id, [none, :green])
     correct(admin, id, it => { it = paper("A", 2020, "11 ± 1", by: [rita_id]) })

@@ -2,7 +2,7 @@ import test_tabs { BrowserTab, css }
 import server/scenarios { TestClient, wait }
 import ./account { signed_in }
 import ./criteria { Wording }
-import ./helpers { add_quantity, correct, enter, entry, grade, hand_in, measured, paper }
+import ./helpers { add_quantity, correct, enter, entry, grade, hand_in, measured, new_clerk, paper }
 import ./main { play }
 import ./people { invited }
 import ./results
@@ -15,7 +15,7 @@ fn grades_by(reviewer: TestClient, id: Str) -> List<Grade?> {
 test "a reviewer gives, changes and withdraws only their own grades" with scenarios {
   play(() => {
     (admin, (rita, _)) = (signed_in("admin"), invited("rita", :reviewer))
-    id = enter(admin, add_quantity(admin), paper("A", 2020))
+    id = enter(new_clerk(), add_quantity(admin), paper("A", 2020))
     grade(admin, id, [:green, :green])
     grade(rita, id, [:amber, none])
     expect grades_by(rita, id) == [:amber, none]
@@ -61,7 +61,7 @@ test "a sheet that's out of date isn't saved" with scenarios {
 test "a result can't be graded on another quantity's criteria" with scenarios {
   play(() => {
     admin = signed_in("admin")
-    id = enter(admin, add_quantity(admin), paper("A", 2020))
+    id = enter(new_clerk(), add_quantity(admin), paper("A", 2020))
     other_id = enter(admin, add_quantity(admin, "Width"), paper("A", 2020))
     (sheet, other) =
       (admin.send(Server.reviews.mine(id)), admin.send(Server.reviews.mine(other_id)))
@@ -121,7 +121,7 @@ test "an editor who has graded a result can still own up to it" with scenarios {
   play(() => {
     (ed, ed_id) = invited("ed", :editor)
     mass = add_quantity(ed)
-    id = enter(ed, mass, paper("A", 2020))
+    id = enter(new_clerk(), mass, paper("A", 2020))
     grade(ed, id, [:green, :green])
     correct(ed, id, it => it.author_ids.push(ed_id))
     expect ed.send(Server.reports.of_quantity(mass)).average is none
@@ -131,7 +131,8 @@ test "an editor who has graded a result can still own up to it" with scenarios {
 test "a red grade needs a reason that can be seen, and a reason needs a grade" with scenarios {
   play(() => {
     admin = signed_in("admin")
-    sheet = admin.send(Server.reviews.mine(enter(admin, add_quantity(admin), paper("A", 2020))))
+    id = enter(new_clerk(), add_quantity(admin), paper("A", 2020))
+    sheet = admin.send(Server.reviews.mine(id))
     cases: List<(Grade?, Remark, Text)> = [
       (:red, "\u{a0}", "Say why Spacing is red."),
       (:red, "\u{200b}\u{200c}\u{200d}\u{2060}\u{feff}", "Say why Spacing is red."),

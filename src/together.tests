@@ -4,7 +4,7 @@ import tasks
 import test_tabs { open_tab }
 import server/scenarios { anonymous, kill, power_loss, start }
 import ./account { signed_in }
-import ./helpers { add_quantity, correct, enter, grade, hand_in, paper }
+import ./helpers { add_quantity, correct, enter, grade, hand_in, new_clerk, paper }
 import ./history
 import ./main { play }
 import ./people { invited }
@@ -17,7 +17,7 @@ test "a red grade wins when two reviewers grade at once" with scenarios {
   play(() => {
     (admin, (rita, _)) = (signed_in("admin"), invited("rita", :reviewer))
     mass = add_quantity(admin)
-    id = enter(admin, mass, paper("A", 2020))
+    id = enter(new_clerk(), mass, paper("A", 2020))
     _ = simulate(
       only: [],
       () => tasks.all(

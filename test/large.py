@@ -11,12 +11,17 @@ from datetime import date, timedelta
 
 # One quantity has 300 results, and 30 more have 20 each.
 SIZES = [300] + [20] * 30
-LOGIN = {"email": "admin@example.com", "password": "a-long-password"}
+PASSWORD = "a-long-password"
 
 
 class Server:
+    """Each new address adds an admin, which gets a second account without any mail."""
+
+    def __init__(self, email):
+        self.email = email
+
     def __enter__(self):
-        settings = dict(os.environ, ADMIN_EMAIL=LOGIN["email"], ADMIN_PASSWORD=LOGIN["password"])
+        settings = dict(os.environ, ADMIN_EMAIL=self.email, ADMIN_PASSWORD=PASSWORD)
         with open("server.log", "a") as log:
             program = [os.environ["PROGRAM"]]
             self.process = subprocess.Popen(program, env=settings, stdout=log, stderr=log)
@@ -30,7 +35,7 @@ class Server:
     def sign_in(self):
         for _ in range(600):
             try:
-                return self.call("account/sign_in", **LOGIN)
+                return self.call("account/sign_in", email=self.email, password=PASSWORD)
             except ConnectionError:
                 time.sleep(0.1)
         raise TimeoutError("the server didn't start")
@@ -58,9 +63,9 @@ def numbers(n):
 
 
 def add_quantity(server, name, size):
-    """The results come in chains of ten updates, and the last of each chain is graded red."""
+    """The results come in chains of ten updates. Returns their ids."""
     quantity = server.call("quantities/add", details={"name": name}, has_usual_criteria=True)
-    result = None
+    results = []
     for n in range(size):
         value, uncertainty = numbers(n)
         details = {
@@ -68,10 +73,10 @@ def add_quantity(server, name, size):
             "published": str(date(2000, 1, 1) + timedelta(n)),
             "measurement": {"value": str(value), "uncertainty": str(uncertainty)},
             "author_ids": [],
-            "replaces": result if n % 10 else None,
+            "replaces": results[-1] if n % 10 else None,
         }
-        result = server.call("results/add", quantity_id=quantity, details=details)
-        grade(server, result, "red" if n % 10 == 9 else "green")
+        results.append(server.call("results/add", quantity_id=quantity, details=details))
+    return results
 
 
 def grade(server, result, color):
@@ -92,12 +97,18 @@ def check_average(summary, size):
     assert math.isclose(found["estimate"]["uncertainty"], weight**-0.5), found
 
 
-with Server() as server:
+with Server("editor@example.com") as server:
     server.sign_in()
-    for number, size in enumerate(SIZES):
-        add_quantity(server, f"Quantity {number}", size)
+    entered = [add_quantity(server, f"Quantity {n}", size) for n, size in enumerate(SIZES)]
 
-with Server() as server:
+# The last result of each chain is graded red.
+with Server("reviewer@example.com") as server:
+    server.sign_in()
+    for results in entered:
+        for n, result in enumerate(results):
+            grade(server, result, "red" if n % 10 == 9 else "green")
+
+with Server("editor@example.com") as server:
     server.sign_in()
     started = time.monotonic()
     summaries = server.call("reports/overview")
