@@ -1,13 +1,15 @@
 // The ways in which one editor might try to move an average alone.
 import test_tabs { css }
-import server/scenarios { TestClient }
+import server/scenarios { TestClient, kill, start }
 import ./account { signed_in }
 import ./criteria { Wording }
-import ./helpers { correct, enter, grade, paper }
+import ./helpers { correct, enter, grade, measured, paper }
 import ./main { play }
 import ./people { invited }
 import ./quantities
+import ./queue
 import ./reports
+import ./standing { Grade }
 
 data Group {
   admin: TestClient,
@@ -57,5 +59,55 @@ test "a red goes on counting when its reviewer is named as an author" with scena
     correct(ed, b, it => it.author_ids.clear())
     grade(sam, b, [none])
     expect average(ed, mass) == "15.00 ± 0.71 MeV"
+  })
+}
+
+// ## Grading one's own numbers
+
+const own_numbers = "You entered this result or changed its numbers, so you can't grade it."
+
+fn work_of(member: TestClient) -> List<Text> {
+  tasks = member.send(Server.queue.mine())
+  (tasks.waiting + tasks.others).map(it => Text(it.rated.details.label))
+}
+
+test "nobody grades a result that they entered" with scenarios, test_tabs {
+  play(() => {
+    Group { admin, ed, rita, mass, a, .. } = new_group()
+    b = enter(ed, mass, paper("B", 2021, "20 ± 1"))
+    expect grade(ed, b, [:green]) fails e and e.message == own_numbers
+    tab = ed.open_tab("/results/{b}")
+    expect tab.is_visible(own_numbers) and not tab.is_visible("Save grades")
+
+    kill()
+    start([])
+    expect work_of(ed) == ["A"]
+    for given in Grade.all {
+      expect grade(ed, b, [given]) fails e and e.message == own_numbers
+    }
+
+    expect grade(admin, a, [:green]) fails e and e.message == own_numbers
+    grade(rita, b, [:green])
+    expect average(ed, mass) == "15.00 ± 0.71 MeV"
+  })
+}
+
+test "nobody grades a result whose numbers they have ever changed" with scenarios {
+  play(() => {
+    Group { admin, ed, rita, mass, a, .. } = new_group()
+    correct(ed, a, it => { it = paper("ALPHA", 2020, "10.0 ± 1") })
+    grade(ed, a, [:green])
+
+    for (editor, numbers) in [(copy ed, "20 ± 1"), (admin, "21 ± 1")] {
+      correct(editor, a, it => { it.measurement = measured(numbers) })
+      for given in Grade.all {
+        expect grade(ed, a, [given]) fails e and e.message == own_numbers
+      }
+
+      expect work_of(ed).is_empty() and average(ed, mass) is none
+    }
+
+    grade(rita, a, [:green])
+    expect average(ed, mass) == "21.0 ± 1.0 MeV"
   })
 }
