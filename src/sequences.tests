@@ -1,0 +1,178 @@
+// Three editors correct and grade one result in a drawn order, and a plain model says what each
+// step should do. These call the mutations with no server, so that many orders can be tried.
+import calls { Edit, Seen }
+import server/backend { Tx }
+import server/saved_state
+import ./criteria { Wording }
+import ./helpers { measured, named, paper }
+import ./quantities
+import ./reports
+import ./results { Details }
+import ./reviews { Answer, Review, Subject }
+import ./roles { Role }
+import ./standing { Grade }
+import ./state { State }
+
+// ## What's drawn
+
+type Editor = ann | bo | cy
+
+table Numbers | text: Str    | meaning: Int {
+  ten         | "10 ± 1"     | 0
+  respelled   | "10.0 ± 1.0" | 0
+  twenty      | "20 ± 1"     | 1
+  wider       | "10 ± 2"     | 2
+}
+
+// `toggle_author` has someone else put that editor's name on the result, or take it off.
+type Step =
+  | correct(Editor, Numbers)
+  | relabel(Editor)
+  | toggle_author(Editor)
+  | review(Editor, [Grade?; 2])
+  | withdraw(Editor, Place)
+
+// The position of one of the two criteria.
+type Place = Int where 0 <= it <= 1
+
+// ## The model
+
+data Vote { by: Editor, on: Int, grade: Grade, numbers: Numbers }
+
+data Model {
+  numbers: Numbers = :ten,
+  barred: List<Editor>,
+  authors: List<Editor> = [],
+  votes: List<Vote> = [],
+}
+
+fn Model.grades_by(self, editor: Editor) -> [Grade?; 2] {
+  var grades: [Grade?; 2] = [none, none]
+  for vote in @votes {
+    if vote.by == editor { grades[vote.on] = vote.grade }
+  }
+
+  grades
+}
+
+// Returns whether the review is accepted.
+fn Model.review(edit self, by: Editor, grades: [Grade?; 2]) -> Bool {
+  if @authors.has(by) { return false }
+  if @barred.has(by) {
+    earlier = @grades_by(by)
+    if grades == earlier or [0, 1].any(on => grades[on] is not none and grades[on] != earlier[on]) {
+      return false
+    }
+
+    @votes.retain(it => it.by != by or grades[it.on] is not none)
+    return true
+  }
+
+  @votes.retain(it => it.by != by)
+  for on, given in grades {
+    if given is some(grade) { @votes.push(Vote { by, on, grade, numbers: @numbers }) }
+  }
+
+  true
+}
+
+fn Model.worst(self, on: Int) -> Grade? {
+  votes = @votes.filter(it => it.on == on)
+  if votes.any(it => it.grade is :red) { return :red }
+  counted = votes.filter(it => not @authors.has(it.by) and it.numbers.meaning == @numbers.meaning)
+  if counted.any(it => it.grade is :amber) { :amber } else { counted.first()?.grade }
+}
+
+// ## The real thing
+
+data App { db: State = State {}, mass: Text = "", id: Text = "", changes: Int = 0 }
+
+// As on the server, a change that's refused saves nothing, and any other has to pass the rules.
+fn App.change<E>(edit self, by: Str, make: fn(edit State, edit Tx) fails E) -> Bool {
+  @changes += 1
+  var after = copy @db
+  var tx = saved_state.fake_tx(by, Moment.epoch() + 500_000h + 1s * @changes, Role.editor.rank)
+  make(edit after, edit tx) catch _ { return false }
+  saved_state.run_rules(@db, after, edit tx)
+  expect tx.broken_rule is none
+  @db = after
+  true
+}
+
+fn entered_by(editor: Editor) -> App {
+  var app = App {}, mass = "", id = ""
+  for it in Editor.all { app.db.names.put(it.name, named(it.name)) }
+  expect app.change(editor.name, (db, tx) => {
+    mass = quantities.add(edit db, edit tx, quantities.Details { name: "Mass", unit: "MeV" }, false)
+    for name in ["Spacing", "Volume"] {
+      _ = criteria.add(edit db, edit tx, mass, Wording { name: named(name) })
+    }
+
+    id = results.add(edit db, edit tx, mass, paper("A", 2020, Numbers.ten.text))
+  })
+
+  App { ..app, mass, id }
+}
+
+fn App.correct(edit self, by: Str, make_edit: fn(edit Details)) {
+  (id, was) = (copy @id, copy @report().results[0].details)
+  var now = copy was
+  make_edit(edit now)
+  expect @change(by, (db, tx) => { _ = results.update(edit db, edit tx, id, Edit.of(was, now)) })
+}
+
+fn App.review(edit self, by: Editor, was: [Grade?], now: [Grade?]) -> Bool {
+  report = @report()
+  seen = Seen.of(Subject { result_id: @id, measurement: report.results[0].details.measurement })
+  change = Edit.of(review_of(report, was), review_of(report, now))
+  @change(by.name, (db, tx) => { _ = reviews.save(edit db, edit tx, seen, change) })
+}
+
+fn review_of(report: reports.Report, grades: [Grade?]) -> Review {
+  answers = List.filled_by(grades.size, on => Answer {
+    criterion_id: report.criteria[on].id,
+    grade: grades[on],
+    reason: if grades[on] is some(:red) { "Too coarse." } else { "" },
+  })
+
+  Review { answers }
+}
+
+fn App.report(self) -> reports.Report { reports.report(@db, @mass) }
+
+// ## The comparison
+
+test "whatever editors do to a result, just the right grades are accepted and count" (
+  first: Editor,
+  steps: [Step; 24],
+) {
+  set_time_limit(120s)
+  var app = entered_by(first), model = Model { barred: [first] }
+  for number, step in steps {
+    match step {
+      :correct(by, numbers) => {
+        app.correct(by.name, it => { it.measurement = measured(numbers.text) })
+        if numbers.meaning != model.numbers.meaning { model.barred.push(by) }
+        model.numbers = numbers
+      }
+      :relabel(by) => app.correct(by.name, it => { it.label = named("A{number}") })
+      :toggle_author(editor) => {
+        model.authors = Editor.all.filter(it => model.authors.has(it) != (it == editor))
+        app.correct("outsider", it => { it.author_ids = model.authors.map(a => Text(a.name)) })
+      }
+      :review(by, grades) => review_in_both(edit app, edit model, by, grades)
+      :withdraw(by, on) => {
+        var grades = model.grades_by(by)
+        grades[on] = none
+        review_in_both(edit app, edit model, by, grades)
+      }
+    }
+
+    expect app.report().results[0].grades == [model.worst(0), model.worst(1)]
+  }
+}
+
+fn review_in_both(edit app: App, edit model: Model, by: Editor, grades: [Grade?; 2]) {
+  is_accepted = app.review(by, model.grades_by(by), grades)
+  expect is_accepted == model.review(by, grades)
+}
