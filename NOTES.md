@@ -6,7 +6,6 @@
 2. **What becomes of grades when a result's numbers are corrected?** Green and amber grades stop counting until their reviewers confirm them, and red ones still count. So a correction can't bring unreviewed numbers into the average, but mending a typo takes a result out for a while.
 3. **Should the uncertainty grow when the results disagree?** The recommended one doesn't. If χ² per degree of freedom is over 1, the page also shows it stretched by the square root of that. Results are taken to be uncorrelated.
 5. **Should reviewers be anonymous to authors?** They aren't. Every member sees who gave each grade.
-6. **Should an editor be able to grade a result that they entered?** They can, unless it names them as an author. So one could leave their name off, or delete their own ungraded result and enter it again without their name, and grade it into the average. The history shows that, and nothing stops it. Refusing such grades would, but a small group would lose a reviewer.
 7. **Should grades outlast a change of unit, or of a criterion's meaning?** They do. Changing MeV to GeV turns an average of 10 MeV into 10 GeV, still green. Renaming a criterion carries its grades over, even from a form that was already open. The alternative is to have reviewers confirm, as in question 2, even after a typo.
 8. **Should an editor be able to delete the criterion that a result is waiting on?** They can while nobody has graded anything on it, even if that brings their own result into the average. The history shows it.
 9. **Can updates split or merge?** If B and C both replace A, they're averaged together, though they may share A's data. And a result can only replace one other, so a paper that combines two is averaged with the second. Allowing a list would mend that.
@@ -29,7 +28,9 @@ Each role may also do all that the ones above it may.
 
 ### Grading
 
-- Nobody grades a result that they coauthored, whatever their role.
+- Nobody gives or confirms a grade on a result that they coauthored, entered or have ever changed the value or uncertainty of, whatever their role.
+- Someone who has changed a result's numbers may still withdraw a grade that they gave earlier, which doesn't confirm their others.
+- Other corrections bar nobody, and nor does retyping 10 as 10.0. Entries and corrections from before this rule bar nobody either, and their grades stand.
 - If someone is named as an author after grading, then for as long as they're named, their greens and ambers don't count, and they can't change or withdraw any grade.
 - A red keeps its result out of the average until its own reviewer changes or withdraws it, even if they're named as an author or have left.
 - An editor whom a result names, before or after their edit, can't take anyone's name off it, or add someone else who has graded it. An editor who isn't an author has to make either change.

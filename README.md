@@ -27,6 +27,7 @@ Those proofs stop at which numbers are handed to `average.of`, and don't cover i
 
 **Proved for every change that the server can make** (src/rules.stet):
 - Nobody gives or changes a grade on a result that names them as an author.
+- A result lists whoever entered it or changed its value or uncertainty, and nobody on that list gives or confirms a grade on it. The list only has what was done since it was introduced.
 - Only a reviewer, an editor or an admin grades, and nobody changes or removes another's grade. A grade is saved with the numbers that its result has at the time.
 - Only editors and admins change quantities, criteria and results.
 - An editor whom a result names, before or after their edit, can't take anyone's name off it, or add someone else who has graded it. That doesn't cover deleting it and entering it again (see what's taken on trust).
@@ -43,7 +44,7 @@ Those proofs stop at which numbers are handed to `average.of`, and don't cover i
 - What happens with stale screens, simultaneous calls, lost replies and restarts.
 
 **Taken on trust:** that Stet's store gives back the rows that were saved, that admins give each person one account, and that editors are honest. The proofs go by the authors, replacements and criteria that editors have entered. So the history shows each of these, but nothing stops an editor from:
-- Leaving their name off a new result, or deleting their own ungraded one and entering it again without their name, and then grading it into the average.
+- Leaving a coauthor's name off a new result, or deleting an ungraded one and entering it again without that name, so that the coauthor can grade it.
 - Setting aside a green or an amber on a result that doesn't name them, by naming its reviewer as an author.
 - Changing a unit or what a criterion means while the grades stay, or deleting a criterion that nobody has graded on yet.
 

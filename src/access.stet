@@ -17,11 +17,23 @@ pub fn check_admin(rank: Int) {
 
 // Returns why someone may not grade a result, or none if they may. The page is sent this too, so it
 // offers only what the server would allow.
-pub fn grading_refusal(user_id: Str, rank: Int, author_ids: [Text]) -> Str? {
-  claim (result is none) == (rank >= Role.reviewer.rank and not author_ids.has(user_id))
+pub fn grading_refusal(user_id: Str, rank: Int, graded: Result) -> Str? {
+  claim (result is none)
+    == (rank >= Role.reviewer.rank
+      and not graded.author_ids.has(user_id)
+      and not graded.typist_ids.has(user_id))
 
-  if author_ids.has(user_id) { return "You coauthored this result, so you can't grade it." }
+  if graded.author_ids.has(user_id) { return "You coauthored this result, so you can't grade it." }
+  if graded.typist_ids.has(user_id) {
+    return "You entered this result or changed its numbers, so you can't grade it."
+  }
+
   if is_reviewer(rank) { none } else { "Only a reviewer can grade a result." }
+}
+
+// Someone who has changed a result's numbers may still take back the grades that they gave it.
+pub fn may_withdraw(user_id: Str, rank: Int, graded: Result) -> Bool {
+  is_reviewer(rank) and not graded.author_ids.has(user_id)
 }
 
 // An editor who coauthored a result can't change its authors in its favor, even in the edit that

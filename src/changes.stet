@@ -43,8 +43,8 @@ pub fn new_result(db: State, details: results.Details) -> Text {
   "entered {details.label} as {described(db, details)}"
 }
 
-// An editor could enter their own result again without their name, and then grade it. This says
-// enough for a reader to recognize it, whatever it's called the second time.
+// An editor could enter their own result again without a coauthor's name, who could then grade it.
+// This says enough for a reader to recognize it, whatever it's called the second time.
 pub fn deleted_result(db: State, editor_id: Str, details: results.Details) -> Text {
   whose = if details.author_ids.has(editor_id) { "their own" } else { "the" }
   "deleted {whose} result {details.label} ({described(db, details)})"
@@ -63,21 +63,36 @@ fn described(db: State, details: results.Details) -> Text {
 }
 
 pub fn review(label: Str, was: [Answer], now: [Answer], asked: [Criterion]) -> Text {
-  var given = List<Text>(), withdrawn = List<Text>()
+  var given = List<Text>()
   for i, answer in now {
     name = asked[i].wording.name
     if answer.grade is some(grade) {
       reason = if answer.reason.is_blank() { Text("") } else { " (“{answer.reason}”)" }
       given.push("{grade.name} on {name}{reason}")
-    } else if was[i].grade is some(grade) {
-      withdrawn.push("{grade.name} on {name}")
     }
   }
 
   if given.is_empty() { return "withdrew their grades for {label}" }
   var text = "graded {label} {given.join(", ")}"
+  withdrawn = taken_back(was, now, asked)
   if not withdrawn.is_empty() { text.add(", and withdrew their {withdrawn.join(", ")}") }
   text
+}
+
+// For a review that leaves its other grades as they were, and doesn't confirm them.
+pub fn withdrawal(label: Str, was: [Answer], now: [Answer], asked: [Criterion]) -> Text {
+  "withdrew their {taken_back(was, now, asked).join(", ")} for {label}"
+}
+
+fn taken_back(was: [Answer], now: [Answer], asked: [Criterion]) -> List<Text> {
+  var withdrawn = List<Text>()
+  for i, answer in now {
+    if answer.grade is none and was[i].grade is some(grade) {
+      withdrawn.push("{grade.name} on {asked[i].wording.name}")
+    }
+  }
+
+  withdrawn
 }
 
 fn quantity_parts(details: quantities.Details) -> List<Part> {

@@ -47,20 +47,20 @@ fn last_lines(member: TestClient, quantity_id: Str, count: Size) -> List<Text> {
 }
 
 // Nothing stops this, since the app can't know who wrote a paper. So the history has to show it.
-test "the history shows an editor entering their result again without their name, to grade it"
+test "the history shows an editor entering their result again without a coauthor, who then grades it"
     with scenarios, test_tabs {
   play(() => {
-    ((ed, ed_id), (ann, ann_id)) = (invited("ed", :editor), invited("ann"))
+    ((ed, ed_id), (ann, ann_id)) = (invited("ed", :editor), invited("ann", :reviewer))
     mass = add_quantity(ed)
     signed = enter(ed, mass, paper("A", 2020, by: [ann_id, ed_id]))
     ed.send(Server.results.delete(Seen.of(entry(ed, signed))))
-    grade(ed, enter(ed, mass, paper("B", 2020)), [:green, :green])
+    grade(ann, enter(ed, mass, paper("B", 2020)), [:green, :green])
 
     expect last_lines(ann, mass, 4) == [
       "ed entered A as 10 ± 1, by ann, ed",
       "ed deleted their own result A (10 ± 1, by ann, ed)",
       "ed entered B as 10 ± 1, with no authors in the group",
-      "ed graded B green on Spacing, green on Volume",
+      "ann graded B green on Spacing, green on Volume",
     ]
     graded = copy ann.send(Server.history.list(mass, "")).lines[0]
     expect graded.has_moved and graded.average == "10.0 ± 1.0 MeV"

@@ -6,6 +6,7 @@
 // - C is 30 ± 1. Rita graded it green and sam red, and then ed named sam as an author.
 import server/scenarios { TestClient, anonymous, checkpoint }
 import ./account { mailed_code, signed_in }
+import ./helpers { grade }
 import ./main { play_on }
 import ./one_editor { average }
 import ./reports
@@ -40,6 +41,17 @@ test "a saved red counts, though its reviewer had been named as an author" with 
     mass = mass_id(ed)
     c = copy ed.send(Server.reports.of_quantity(mass)).results[0]
     expect c.details.label == "C" and c.status is :red and c.objections == ["Too coarse."]
+    expect average(ed, mass) == "15.00 ± 0.71 MeV"
+  })
+}
+
+test "an editor can still change the grade that they gave their own saved entry" with scenarios {
+  play(() => {
+    ed = returning("ed")
+    mass = mass_id(ed)
+    grade(ed, ed.send(Server.reports.of_quantity(mass)).results[1].id, [:amber])
+    b = copy ed.send(Server.reports.of_quantity(mass)).results[1]
+    expect b.details.label == "B" and b.grades == [:amber]
     expect average(ed, mass) == "15.00 ± 0.71 MeV"
   })
 }

@@ -3,7 +3,8 @@ import test_tabs { css }
 import server/scenarios { TestClient, kill, start }
 import ./account { signed_in }
 import ./criteria { Wording }
-import ./helpers { correct, enter, grade, measured, paper }
+import ./helpers { add_quantity, correct, enter, grade, measured, paper }
+import ./history
 import ./main { play }
 import ./people { invited }
 import ./quantities
@@ -109,5 +110,25 @@ test "nobody grades a result whose numbers they have ever changed" with scenario
 
     grade(rita, a, [:green])
     expect average(ed, mass) == "21.0 ± 1.0 MeV"
+  })
+}
+
+test "withdrawing one grade from numbers that one has changed doesn't confirm another"
+    with scenarios {
+  play(() => {
+    (admin, (ed, _)) = (signed_in("admin"), invited("ed", :editor))
+    mass = add_quantity(admin)
+    a = enter(admin, mass, paper("A", 2020, "10 ± 1"))
+    grade(ed, a, [:green, :red])
+    correct(ed, a, it => { it.measurement = measured("20 ± 1") })
+    expect grade(ed, a, [:green, :red]) fails e and e.message == own_numbers
+    expect grade(ed, a, [:amber, none]) fails e and e.message == own_numbers
+    grade(ed, a, [:green, none])
+    expect grade(ed, a, [:green, none]) fails e and e.message == own_numbers
+
+    report = ed.send(Server.reports.of_quantity(mass))
+    expect report.results[0].grades == [none, none] and report.average is none
+    expect ed.send(Server.history.list(mass, "")).lines[0].what
+      == "withdrew their red on Volume for A"
   })
 }

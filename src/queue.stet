@@ -34,12 +34,12 @@ fn queue_for(db: State, user: User) -> Queue {
 }
 
 fn task_for(db: State, user: User, report: Report, rated: Rated) -> Task? {
-  author_ids = rated.details.author_ids
-  if access.grading_refusal(user.id, user.role, author_ids) is not none { return none }
+  saved = access.result(db, rated.id)
+  if access.grading_refusal(user.id, user.role, saved) is not none { return none }
 
   own = db.gradings.all().under((rated.id, user.id))
   bearings =
-    own.map(row => candidates.mark(row.key(), row.value(), rated.details).bearing(author_ids))
+    own.map(row => candidates.mark(row.key(), row.value(), rated.details).bearing(saved.author_ids))
   done = bearings.count(it => it is :counts)
   if done == report.criteria.size { return none }
 

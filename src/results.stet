@@ -84,7 +84,7 @@ export mutation add(edit db: State, edit tx: Tx, quantity_id: Text, details: Det
   access.check_editor(tx.role)
   id = tx.new_id()
   row = checked(db, id, quantity_id, details, tx.now)
-  db.results.insert(id, row)
+  db.results.insert(id, Result { ..row, typist_ids: [tx.user_id] })
   what = changes.new_result(db, details)
   history.record(edit db, edit tx, quantity_id, what)
   id
@@ -98,10 +98,18 @@ export mutation update(edit db: State, edit tx: Tx, id: Text, change: Edit<Detai
   if details == previous { return details }
   access.check_authors(db, tx.user_id, id, details.author_ids)
   row = checked(db, id, saved.quantity_id, details, tx.now)
-  db.results.put(id, row)
+  db.results.put(id, Result { ..row, typist_ids: typists_after(saved, tx.user_id, details) })
   what = changes.to_result(db, previous, details)
   history.record(edit db, edit tx, saved.quantity_id, what)
   details
+}
+
+// Retyping 10 as 10.0 doesn't change the numbers.
+fn typists_after(saved: Result, editor_id: Str, details: Details) -> List<Text> {
+  var ids = copy saved.typist_ids
+  has_new_numbers = details.measurement.estimate() != saved.measurement.estimate()
+  if has_new_numbers and not ids.has(editor_id) { ids.push(editor_id) }
+  ids
 }
 
 export mutation delete(edit db: State, edit tx: Tx, seen: Seen<Entry>) {

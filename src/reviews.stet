@@ -26,7 +26,7 @@ export query mine(user: User, db: State, result_id: Text) -> Sheet {
     subject: Subject { result_id, measurement: saved.measurement },
     criteria: asked,
     review: review_by(db, user.id, result_id, asked),
-    refusal: access.grading_refusal(user.id, user.role, saved.author_ids),
+    refusal: access.grading_refusal(user.id, user.role, saved),
   }
 }
 
@@ -38,8 +38,9 @@ export mutation save(
 ) -> Review {
   result_id = seen.value.result_id
   saved = access.result(db, result_id)
-  if access.grading_refusal(tx.user_id, tx.role, saved.author_ids) is some(refusal) {
-    fail calls.forbidden(refusal)
+  refusal = access.grading_refusal(tx.user_id, tx.role, saved)
+  if refusal is some(why) and not access.may_withdraw(tx.user_id, tx.role, saved) {
+    fail calls.forbidden(why)
   }
 
   seen.check_unchanged(
@@ -49,6 +50,7 @@ export mutation save(
   asked = criteria.of_quantity(db, saved.quantity_id)
   previous = review_by(db, tx.user_id, result_id, asked)
   review = change.over(previous)
+  if refusal is some(why) and not review.only_withdraws_from(previous) { fail calls.forbidden(why) }
   check_answers(review.answers, asked)
 
   is_saved_already = review.answers.all(answer => {
@@ -56,13 +58,30 @@ export mutation save(
       == answer.grading(saved.measurement)
   })
 
-  if not is_saved_already {
+  if refusal is not none {
+    // The grades that stay aren't saved again, since that would confirm them.
+    remove_cleared(edit db, result_id, tx.user_id, review.answers)
+    what = changes.withdrawal(saved.label, previous.answers, review.answers, asked)
+    history.record(edit db, edit tx, saved.quantity_id, what)
+  } else if not is_saved_already {
     store_answers(edit db, result_id, tx.user_id, review.answers, saved.measurement)
     what = changes.review(saved.label, previous.answers, review.answers, asked)
     history.record(edit db, edit tx, saved.quantity_id, what)
   }
 
   review_by(db, tx.user_id, result_id, asked)
+}
+
+fn Review.only_withdraws_from(self, previous: Review) -> Bool {
+  self != previous and @answers.all(it => it.grade is none or previous.answers.has(it))
+}
+
+fn remove_cleared(edit db: State, result_id: Str, reviewer_id: Str, answers: [Answer]) {
+  for answer in answers {
+    if answer.grade is none {
+      db.gradings.remove((result_id, reviewer_id, answer.criterion_id))
+    }
+  }
 }
 
 fn store_answers(

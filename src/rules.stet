@@ -49,7 +49,22 @@ pub State is saved_state.Stored {
     kept_outsiders = tx.keeps_rule("nobody grades a result that they coauthored", is_outsider)
     proved require kept_outsiders
 
-    // Those numbers are how a later correction is noticed.
+    kept_typists = tx.keeps_rule(
+      "a result lists whoever gave it its numbers",
+      lists_typists(before, after, tx.user_id),
+    )
+    proved require kept_typists
+
+    // They may still withdraw a grade, which removes its row.
+    is_not_typist = gradings.all_changes(before.gradings, ((result_id, _, _), _, new_row) => {
+      new_row is none
+        or (results.get(result_id) is some(graded) and not graded.typist_ids.has(tx.user_id))
+    })
+
+    kept_typists_out = tx.keeps_rule("nobody grades numbers that they typed", is_not_typist)
+    proved require kept_typists_out
+
+    // A grade's numbers are how a later correction is noticed.
     has_numbers = gradings.all_changes(before.gradings, ((result_id, _, _), _, new_row) => {
       new_row is none or new_row?.measurement == before.results.get(result_id)?.measurement
     })
@@ -111,6 +126,19 @@ fn keeps_judges(before: State, after: State, user_id: Str) -> Bool {
       it => it == user_id or was.author_ids.has(it) or after.gradings.count_under((id, it)) == 0
     )
     not is_own or (frees_nobody and silences_nobody)
+  })
+}
+
+// Entering a result or changing its numbers puts that person on its list. Nothing else changes it.
+fn lists_typists(before: State, after: State, user_id: Str) -> Bool {
+  after.results.all_changes(before.results, (_, old_row, new_row) => {
+    now = new_row else return true
+    was = old_row else return now.typist_ids == [user_id]
+    if was.measurement.estimate() == now.measurement.estimate() or was.typist_ids.has(user_id) {
+      now.typist_ids == was.typist_ids
+    } else {
+      now.typist_ids == was.typist_ids + [Text(user_id)]
+    }
   })
 }
 

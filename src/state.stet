@@ -44,6 +44,10 @@ pub data Result {
   measurement: Measurement,
   author_ids: List<Text>,
   replaces: Text?,
+
+  // Whoever entered it, or has ever changed its value or uncertainty. What was done under an
+  // earlier release isn't known.
+  typist_ids: List<Text> = [],
 }
 
 pub data ResultIndexes {

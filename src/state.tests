@@ -1,7 +1,7 @@
 // These tests break each rule in `State.rules` on purpose. The mutations never do, so nothing else
 // would notice if a rule were weakened or removed. The same works for a rule that you add.
 
-import ./helpers { day }
+import ./helpers { day, measured }
 
 const editor = Role.editor.rank
 const ten = Measurement { value: "10", uncertainty: "1" }
@@ -16,10 +16,14 @@ fn by_ann(year: Int, replaces: Text? = none) -> Result {
     measurement: ten,
     author_ids: ["ann"],
     replaces,
+    typist_ids: ["tim"],
   }
 }
 
-// Ann has two results for the mass, and the new one replaces the old. Rita has graded it red.
+fn entered_by(editor_id: Str) -> Result { Result { ..by_ann(2024), typist_ids: [editor_id] } }
+
+// Tim has entered two of Ann's results for the mass, and the new one replaces the old. Rita has
+// graded it red.
 fn starting_state() -> State {
   var db = State {}
   db.names.insert("ann", "Ann")
@@ -87,7 +91,7 @@ test "only editors change the record" {
     _ = db.criteria.update("volume", it => { it.red = "Small" })
   }) == (role is :editor)
 
-  expect is_allowed("ed", role.rank, db => db.results.put("third", by_ann(2024)))
+  expect is_allowed("ed", role.rank, db => db.results.put("third", entered_by("ed")))
     == (role is :editor)
 }
 
@@ -110,7 +114,7 @@ test "everything belongs to a quantity" {
   (quantity_id, adds_result) = (each("width", "gone"), each(true, false))
   is_added = is_allowed_alone("ed", editor, db => {
     if adds_result {
-      db.results.put("third", Result { ..by_ann(2020), quantity_id })
+      db.results.put("third", Result { ..entered_by("ed"), quantity_id })
     } else {
       db.criteria.put("cut", Criterion { quantity_id, name: "Cut", green: "", amber: "", red: "" })
     }
@@ -138,7 +142,7 @@ test "a result only replaces an earlier one of the same quantity" {
 }
 
 test "a new result can't replace another quantity's" {
-  update = Result { ..by_ann(2024, replaces: "old"), quantity_id: each("mass", "width") }
+  update = Result { ..entered_by("ed"), replaces: "old", quantity_id: each("mass", "width") }
   expect is_allowed("ed", editor, db => db.results.put("third", update))
     == (update.quantity_id == "mass")
 }
@@ -147,6 +151,36 @@ test "nobody grades a result that they coauthored" {
   rank = each(Role.reviewer, Role.admin).rank
   expect is_allowed("rita", rank, db => db.gradings.put(("old", "rita", "volume"), red))
   expect not is_allowed("ann", rank, db => db.gradings.put(("old", "ann", "volume"), red))
+}
+
+test "a result lists whoever gave it its numbers, and nobody else" {
+  typist_ids: List<Text> = each([], ["ed"], ["tim"], ["tim", "ed"], ["tim", "ed", "rita"])
+  retyped = Result { ..by_ann(2020), typist_ids, measurement: measured("10.0 ± 1") }
+  corrected = Result { ..retyped, measurement: measured(each("11 ± 1", "10 ± 2")) }
+  expect is_allowed("ed", editor, db => db.results.put("third", retyped)) == (typist_ids == ["ed"])
+  expect is_allowed("ed", editor, db => db.results.put("old", retyped)) == (typist_ids == ["tim"])
+  expect is_allowed("ed", editor, db => db.results.put("old", corrected))
+    == (typist_ids == ["tim", "ed"])
+}
+
+test "nobody grades numbers that they typed, but they may withdraw a grade" {
+  expect not is_allowed("tim", editor, db => db.gradings.put(("old", "tim", "volume"), red))
+  corrected = Result {
+    ..by_ann(2022, replaces: "old"),
+    measurement: measured("11 ± 1"),
+    typist_ids: ["tim", "rita"],
+  }
+
+  withdraws = each(true, false)
+  expect is_allowed("rita", editor, db => {
+    db.results.put("new", corrected)
+    key = ("new", "rita", "volume")
+    if withdraws {
+      db.gradings.remove(key)
+    } else {
+      db.gradings.put(key, Grading { ..red, grade: :green })
+    }
+  }) == withdraws
 }
 
 test "only its reviewer gives or changes a grade" {
@@ -204,7 +238,7 @@ test "nothing that has grades is deleted, even along with them" {
 }
 
 test "every change is in the history" {
-  expect not is_allowed_alone("ed", editor, db => db.results.put("third", by_ann(2024)))
+  expect not is_allowed_alone("ed", editor, db => db.results.put("third", entered_by("ed")))
   expect not is_allowed_alone("rita", editor, db => db.gradings.remove(("new", "rita", "volume")))
 }
 
@@ -214,7 +248,7 @@ test "a line in another quantity's history doesn't record a change" {
     match changed {
       0 => _ = db.quantities.update("mass", it => { it.unit = "GeV" })
       1 => _ = db.criteria.update("volume", it => { it.red = "Small" })
-      2 => db.results.put("third", by_ann(2024))
+      2 => db.results.put("third", entered_by("rita"))
       else => db.gradings.remove(("new", "rita", "volume"))
     }
 

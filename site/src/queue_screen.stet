@@ -10,7 +10,9 @@ view QueueScreen() at "/to-grade" in Shell {
   <main class="flow narrow">
     <hgroup>
       <h1>"To grade"</h1>
-      <p>"The results that you haven't finished grading, apart from those that you coauthored."</p>
+      <p>
+        "The results that you haven't finished grading, apart from those that you coauthored, entered or changed the numbers of."
+      </p>
     </hgroup>
     <section class="waiting">
       <hgroup>

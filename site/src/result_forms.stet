@@ -19,6 +19,7 @@ view NewResultScreen(id: Text) at "/quantities/{id}/new-result" in Shell {
     <hgroup>
       <BackLink href="/quantities/{id}" label={@listing.quantity.details.name}/>
       <h1>"Enter a result"</h1>
+      <p>"You won't be able to grade a result that you enter."</p>
     </hgroup>
     <form
       edits={edit @draft}
@@ -46,7 +47,7 @@ view EditResultScreen(id: Text) at "/results/{id}/edit" in Shell {
       <BackLink href="/results/{id}" label={@entry.details.label}/>
       <h1>"Edit the result"</h1>
       <p>
-        "If you change its value or uncertainty, reviewers have to confirm their green and amber grades before those count again."
+        "If you change its value or uncertainty, reviewers have to confirm their green and amber grades before those count again, and you won't be able to grade it yourself."
       </p>
     </hgroup>
     <form
