@@ -132,3 +132,29 @@ test "withdrawing one grade from numbers that one has changed doesn't confirm an
       == "withdrew their red on Volume for A"
   })
 }
+
+test "an editor who has changed the numbers withdraws their grades one at a time"
+    with scenarios, test_tabs {
+  play(() => {
+    (admin, (ed, ed_id)) = (signed_in("admin"), invited("ed", :editor))
+    a = enter(admin, add_quantity(admin), paper("A", 2020, "10 ± 1"))
+    grade(ed, a, [:green, :red])
+    correct(ed, a, it => { it.measurement = measured("20 ± 1") })
+
+    tab = ed.open_tab("/results/{a}")
+    expect tab.is_visible(own_numbers) and not tab.is_visible("Save grades")
+    tab.click("Withdraw Volume")
+    tab.click(css("dialog .danger"))
+    expect tab.texts(css(".worst")) == ["Ungraded", "Ungraded"]
+    expect tab.texts(css(".refusal h3")) == ["Spacing"]
+
+    correct(admin, a, it => it.author_ids.push(ed_id))
+    tab.reload()
+    expect not tab.is_visible("Withdraw Spacing")
+    correct(admin, a, it => it.author_ids.clear())
+    tab.reload()
+    tab.click("Withdraw Spacing")
+    tab.click(css("dialog .danger"))
+    expect tab.count(css(".opinion")) == 0 and tab.count(css(".refusal button")) == 0
+  })
+}

@@ -17,7 +17,13 @@ pub data Answer { key criterion_id: Text, grade: Grade?, reason: Remark }
 pub data Review { answers: List<Answer> }
 
 // `refusal` is why this member may not grade the result, if they may not.
-pub data Sheet { subject: Subject, criteria: List<Criterion>, review: Review, refusal: Text? }
+pub data Sheet {
+  subject: Subject,
+  criteria: List<Criterion>,
+  review: Review,
+  refusal: Text?,
+  may_withdraw: Bool,
+}
 
 export query mine(user: User, db: State, result_id: Text) -> Sheet {
   saved = access.result(db, result_id)
@@ -27,6 +33,7 @@ export query mine(user: User, db: State, result_id: Text) -> Sheet {
     criteria: asked,
     review: review_by(db, user.id, result_id, asked),
     refusal: access.grading_refusal(user.id, user.role, saved),
+    may_withdraw: access.may_withdraw(user.id, user.role, saved),
   }
 }
 

@@ -9,7 +9,7 @@ import ./layout { BackLink, Shell }
 import ./marks { GradeLabel, GradeMark, StatusBadge }
 import ./references
 import ./result_forms { DeleteResultButton }
-import ./review_form { ReviewForm }
+import ./review_form { ReviewForm, Withdrawals }
 
 view ResultScreen(id: Text) at "/results/{id}" in Shell {
   live report = await Server.result_reports.get(id)
@@ -62,6 +62,7 @@ view ResultScreen(id: Text) at "/results/{id}" in Shell {
         <div class="card stack refusal">
           <h2>"Your grades"</h2>
           <p class="muted">{refusal}</p>
+          if @sheet.may_withdraw { <Withdrawals sheet={@sheet}/> }
           <a href="/quantities/{@report.quantity.id}?tab=criteria">"See what earns each grade"</a>
         </div>
       } else if not @report.criteria.is_empty() {

@@ -1,6 +1,7 @@
 // The form in which a reviewer grades a result.
-import calls
+import calls { Edit, Seen }
 import editing { Draft }
+import widgets/dialog
 import widgets/toasts
 import ../../src/criteria { Criterion, Wording }
 import ../../src/reviews { Answer, Sheet }
@@ -90,4 +91,35 @@ view AnswerFields(wording: Wording, edit answer: Draft<Answer>) {
       />
     }
   </div>
+}
+
+// The grades that someone gave before they changed the numbers, which they can now only withdraw.
+pub view Withdrawals(sheet: Sheet) {
+  for i, answer in sheet.review.answers {
+    grade = answer.grade else continue
+    name = sheet.criteria[i].wording.name
+    <div class="row">
+      <h3>{name}</h3>
+      <GradeLabel grade={grade}/>
+      <button
+        class="link end"
+        aria-label="Withdraw {name}"
+        on.click={
+          var review = copy sheet.review
+          review.answers[i] = Answer { ..answer, grade: none, reason: "" }
+          (seen, change) = (Seen.of(sheet.subject), Edit.of(sheet.review, review))
+          if await dialog.confirm(
+            "Withdraw your {grade.name} on {name}?",
+            detail: "You won't be able to grade this result again.",
+            accept: "Withdraw",
+            is_destructive: true,
+          ) {
+            _ = await Server.reviews.save(seen, change)
+          }
+        }
+      >
+        "Withdraw"
+      </button>
+    </div>
+  }
 }
