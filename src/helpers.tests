@@ -9,7 +9,7 @@ import ./quantities
 import ./results { Details, Entry }
 import ./reviews { Sheet }
 import ./standing { Grade }
-import ./state { Name }
+import ./state { Name, Unit }
 
 pub fn day(year: Int) -> time.Date { time.Date.parse("{year}-06-15") else panic("not a year") }
 
@@ -47,6 +47,12 @@ pub fn add_quantity(editor: TestClient, name: Str = "Mass") -> Text {
   _ = editor.send(Server.criteria.add(id, Wording { name: "Spacing" }))
   _ = editor.send(Server.criteria.add(id, Wording { name: "Volume" }))
   id
+}
+
+pub fn set_unit(editor: TestClient, quantity_id: Str, unit: Unit) {
+  saved = editor.send(Server.results.list(quantity_id)).quantity.details
+  change = Edit.of(saved, quantities.Details { ..saved, unit })
+  _ = editor.send(Server.quantities.update(quantity_id, change))
 }
 
 pub fn enter(editor: TestClient, quantity_id: Str, details: Details) -> Text {

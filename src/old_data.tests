@@ -4,13 +4,14 @@
 // - A is 10 ± 1. The admin entered it, and rita graded it green.
 // - B is 20 ± 1. Ed entered it, and graded it green.
 // - C is 30 ± 1. Rita graded it green and sam red, and then ed named sam as an author.
-import server/scenarios { TestClient, anonymous, checkpoint }
+import server/scenarios { TestClient, anonymous, checkpoint, kill, start }
 import ./account { mailed_code, signed_in }
-import ./helpers { grade }
+import ./helpers { grade, set_unit }
 import ./main { play_on }
 import ./one_editor { average }
 import ./reports
 import ./reset
+import ./state { Unit }
 
 const journal: [u8] = embed "golden/state.0"
 const spare: [u8] = embed "golden/state.1"
@@ -52,6 +53,24 @@ test "an editor can still change the grade that they gave their own saved entry"
     grade(ed, ed.send(Server.reports.of_quantity(mass)).results[1].id, [:amber])
     b = copy ed.send(Server.reports.of_quantity(mass)).results[1]
     expect b.details.label == "B" and b.grades == [:amber]
+    expect average(ed, mass) == "15.00 ± 0.71 MeV"
+  })
+}
+
+test "saved grades were given for the unit that their quantity had" with scenarios {
+  play(() => {
+    ed = returning("ed")
+    mass = mass_id(ed)
+    units: List<Unit> = ["GeV", "keV"]
+    for unit in units {
+      set_unit(ed, mass, unit)
+      expect average(ed, mass) is none
+      kill()
+      start([])
+      expect average(ed, mass) is none
+    }
+
+    set_unit(ed, mass, "MeV")
     expect average(ed, mass) == "15.00 ± 0.71 MeV"
   })
 }

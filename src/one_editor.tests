@@ -3,13 +3,14 @@ import test_tabs { css }
 import server/scenarios { TestClient, kill, start }
 import ./account { signed_in }
 import ./criteria { Wording }
-import ./helpers { add_quantity, correct, enter, grade, measured, paper }
+import ./helpers { add_quantity, correct, enter, grade, hand_in, measured, paper, set_unit }
 import ./history
 import ./main { play }
 import ./people { invited }
 import ./quantities
 import ./queue
 import ./reports
+import ./reviews
 import ./standing { Grade }
 
 data Group {
@@ -156,5 +157,30 @@ test "an editor who has changed the numbers withdraws their grades one at a time
     tab.click("Withdraw Spacing")
     tab.click(css("dialog .danger"))
     expect tab.count(css(".opinion")) == 0 and tab.count(css(".refusal button")) == 0
+  })
+}
+
+// ## Changing the unit
+
+test "a change of unit suspends a green until it's confirmed or the unit is changed back"
+    with scenarios {
+  play(() => {
+    Group { admin, ed, rita, sam, mass, a, .. } = new_group()
+    grade(sam, enter(admin, mass, paper("B", 2021, "20 ± 1")), [:red])
+    sheet = rita.send(Server.reviews.mine(a))
+    set_unit(ed, mass, "GeV")
+    expect average(ed, mass) is none
+    expect rita.send(Server.queue.mine()).waiting.map(it => it.result_id) == [a]
+    expect ed.send(Server.reports.of_quantity(mass)).results[0].status is :red
+    expect hand_in(rita, sheet, [:green]) fails e
+      and e.message
+        == "The unit has changed from “MeV” to “GeV”. Check your grades, and save again."
+
+    set_unit(ed, mass, "MeV")
+    expect average(ed, mass) == "10.0 ± 1.0 MeV"
+    set_unit(ed, mass, "GeV")
+    grade(rita, a, [:green])
+    expect average(ed, mass) == "10.0 ± 1.0 GeV"
+    grade(ed, a, [:amber])
   })
 }
