@@ -24,10 +24,17 @@ table Numbers | text: Str    | meaning: Int {
   wider       | "10 ± 2"     | 2
 }
 
+table Unit | text: state.Unit {
+  mega     | "MeV"
+  milli    | "meV"
+  pure     | ""
+}
+
 // `toggle_author` has someone else put that editor's name on the result, or take it off.
 type Step =
   | correct(Editor, Numbers)
   | relabel(Editor)
+  | set_unit(Editor, Unit)
   | toggle_author(Editor)
   | review(Editor, [Grade?; 2])
   | withdraw(Editor, Place)
@@ -37,10 +44,11 @@ type Place = Int where 0 <= it <= 1
 
 // ## The model
 
-data Vote { by: Editor, on: Int, grade: Grade, numbers: Numbers }
+data Vote { by: Editor, on: Int, grade: Grade, numbers: Numbers, unit: Unit }
 
 data Model {
   numbers: Numbers = :ten,
+  unit: Unit = :mega,
   barred: List<Editor>,
   authors: List<Editor> = [],
   votes: List<Vote> = [],
@@ -70,7 +78,9 @@ fn Model.review(edit self, by: Editor, grades: [Grade?; 2]) -> Bool {
 
   @votes.retain(it => it.by != by)
   for on, given in grades {
-    if given is some(grade) { @votes.push(Vote { by, on, grade, numbers: @numbers }) }
+    if given is some(grade) {
+      @votes.push(Vote { by, on, grade, numbers: @numbers, unit: @unit })
+    }
   }
 
   true
@@ -79,7 +89,8 @@ fn Model.review(edit self, by: Editor, grades: [Grade?; 2]) -> Bool {
 fn Model.worst(self, on: Int) -> Grade? {
   votes = @votes.filter(it => it.on == on)
   if votes.any(it => it.grade is :red) { return :red }
-  counted = votes.filter(it => not @authors.has(it.by) and it.numbers.meaning == @numbers.meaning)
+  current = votes.filter(it => it.numbers.meaning == @numbers.meaning and it.unit == @unit)
+  counted = current.filter(it => not @authors.has(it.by))
   if counted.any(it => it.grade is :amber) { :amber } else { counted.first()?.grade }
 }
 
@@ -121,6 +132,12 @@ fn App.correct(edit self, by: Str, make_edit: fn(edit Details)) {
   expect @change(by, (db, tx) => { _ = results.update(edit db, edit tx, id, Edit.of(was, now)) })
 }
 
+fn App.set_unit(edit self, by: Editor, unit: Unit) {
+  (mass, was) = (copy @mass, @report().quantity.details)
+  change = Edit.of(was, quantities.Details { ..was, unit: unit.text })
+  expect @change(by.name, (db, tx) => { _ = quantities.update(edit db, edit tx, mass, change) })
+}
+
 fn App.review(edit self, by: Editor, was: [Grade?], now: [Grade?]) -> Bool {
   report = @report()
   seen = Seen.of(Subject { result_id: @id, measurement: report.results[0].details.measurement })
@@ -156,6 +173,10 @@ test "whatever editors do to a result, just the right grades are accepted and co
         model.numbers = numbers
       }
       :relabel(by) => app.correct(by.name, it => { it.label = named("A{number}") })
+      :set_unit(by, unit) => {
+        app.set_unit(by, unit)
+        model.unit = unit
+      }
       :toggle_author(editor) => {
         model.authors = Editor.all.filter(it => model.authors.has(it) != (it == editor))
         app.correct("outsider", it => { it.author_ids = model.authors.map(a => Text(a.name)) })
