@@ -6,7 +6,7 @@
 2. **What becomes of grades when a result's numbers are corrected?** Green and amber grades stop counting until their reviewers confirm them, and red ones still count. So a correction can't bring unreviewed numbers into the average, but mending a typo takes a result out for a while.
 3. **Should the uncertainty grow when the results disagree?** The recommended one doesn't. If χ² per degree of freedom is over 1, the page also shows it stretched by the square root of that. Results are taken to be uncorrelated.
 5. **Should reviewers be anonymous to authors?** They aren't. Every member sees who gave each grade.
-7. **Should grades outlast a change of unit, or of a criterion's meaning?** They do. Changing MeV to GeV turns an average of 10 MeV into 10 GeV, still green. Renaming a criterion carries its grades over, even from a form that was already open. The alternative is to have reviewers confirm, as in question 2, even after a typo.
+7. **Should grades outlast a change of a criterion's meaning?** They do. Renaming a criterion carries its grades over, even from a form that was already open. The alternative is to have reviewers confirm, as in question 2, even after a typo.
 8. **Should an editor be able to delete the criterion that a result is waiting on?** They can while nobody has graded anything on it, even if that brings their own result into the average. The history shows it.
 9. **Can updates split or merge?** If B and C both replace A, they're averaged together, though they may share A's data. And a result can only replace one other, so a paper that combines two is averaged with the second. Allowing a list would mend that.
 10. **Should two members be allowed the same name?** They are, and anyone can change theirs. So a member can take a colleague's name, and grade under it. Accounts are never confused, but a reader can't tell the two apart for as long as both keep the name.
@@ -35,7 +35,8 @@ Each role may also do all that the ones above it may.
 - A red keeps its result out of the average until its own reviewer changes or withdraws it, even if they're named as an author or have left.
 - An editor whom a result names, before or after their edit, can't take anyone's name off it, or add someone else who has graded it. An editor who isn't an author has to make either change.
 - Nobody gives, changes or removes a grade in someone else's name.
-- A grade is saved with the numbers that its result has at the time.
+- A grade is saved with the numbers and the unit that its result has at the time. One that was saved before units were recorded is for the unit that its quantity had when they began to be.
+- A green or an amber counts only for the value, uncertainty and unit that it was given for. A change to any of those suspends it until its reviewer confirms it, or the change is undone. Changing a unit bars nobody from grading.
 - A result or a criterion that has grades can't be deleted, and none ever moves to another quantity.
 
 ### The average
@@ -58,6 +59,7 @@ Each role may also do all that the ones above it may.
 ## Other rules that a user would notice
 
 - A red grade needs a reason.
+- Any change to a unit's text is a change of unit, even of its case or its spaces. No number is converted.
 - A reviewer may grade only some of the criteria, and one grade on each is enough.
 - A result may have no authors among the members.
 - The history says so if an author is swapped for a namesake.

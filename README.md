@@ -17,7 +17,7 @@ Open http://127.0.0.1:8081, sign in as that admin, and invite the group from Peo
 
 **Proved of the report that members are sent,** from the saved rows to the reply (src/reports.stet, with its rules in src/promises.stet and src/harms.stet):
 - It has each of the quantity's saved results once, with all of its criteria and nothing of another quantity's.
-- The grade that's shown on a criterion is the worst saved one that counts. A red always counts. A green or an amber doesn't if it's an author's, or was given for other numbers.
+- The grade that's shown on a criterion is the worst saved one that counts. A red always counts. A green or an amber doesn't if it's an author's, or was given for other numbers or another unit.
 - A result is marked as in the average exactly when it qualifies and nothing that replaces it does, directly or down a chain. One that's marked as red, ungraded or replaced really is.
 - The numbers that are averaged are exactly those of the marked results, each once. So a result that's shown with a red or an ungraded criterion never enters the average, and none is averaged with its own update.
 - "Replaced by X" names a result that replaces this one and is in the average. There's an average whenever any result qualifies.
@@ -28,7 +28,7 @@ Those proofs stop at which numbers are handed to `average.of`, and don't cover i
 **Proved for every change that the server can make** (src/rules.stet):
 - Nobody gives or changes a grade on a result that names them as an author.
 - A result lists whoever entered it or changed its value or uncertainty, and nobody on that list gives or confirms a grade on it. The list only has what was done since it was introduced.
-- Only a reviewer, an editor or an admin grades, and nobody changes or removes another's grade. A grade is saved with the numbers that its result has at the time.
+- Only a reviewer, an editor or an admin grades, and nobody changes or removes another's grade. A grade is saved with the numbers and the unit that its result has at the time, and no edit changes which unit an older one is for.
 - Only editors and admins change quantities, criteria and results.
 - An editor whom a result names, before or after their edit, can't take anyone's name off it, or add someone else who has graded it. That doesn't cover deleting it and entering it again (see what's taken on trust).
 - A result or a criterion that has grades is never deleted, and none moves to another quantity.
@@ -46,7 +46,7 @@ Those proofs stop at which numbers are handed to `average.of`, and don't cover i
 **Taken on trust:** that Stet's store gives back the rows that were saved, that admins give each person one account, and that editors are honest. The proofs go by the authors, replacements and criteria that editors have entered. So the history shows each of these, but nothing stops an editor from:
 - Leaving a coauthor's name off a new result, or deleting an ungraded one and entering it again without that name, so that the coauthor can grade it.
 - Setting aside a green or an amber on a result that doesn't name them, by naming its reviewer as an author.
-- Changing a unit or what a criterion means while the grades stay, or deleting a criterion that nobody has graded on yet.
+- Changing what a criterion means while the grades stay, or deleting a criterion that nobody has graded on yet.
 
 ## Finding your way
 

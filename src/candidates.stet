@@ -1,13 +1,19 @@
 // Reads a quantity's saved results and grades into the list that standing.stet judges.
+import ./promises
 import ./results { Details, Entry }
 import ./standing { Candidate, Mark }
-import ./state { Grading, GradingKey, State }
+import ./state { Grading, GradingKey, Quantity, State }
 
 // Each candidate has just the authors, the grades and the replacement of the entry in its place.
-pub spec fn are_read_from(db: State, entries: [Entry], all: [Candidate]) -> Bool {
+pub spec fn are_read_from(
+  db: State,
+  quantity: Quantity,
+  entries: [Entry],
+  all: [Candidate],
+) -> Bool {
   all.size == entries.size and standing.is_in_order(all) and every at, entry in entries {
     all[at].author_ids == entry.details.author_ids
-      and are_marks_of(db, entry, all[at].marks)
+      and are_marks_of(db, quantity, entry, all[at].marks)
       and match all[at].replaces {
         some(earlier) => earlier < at and entry.details.replaces == entries[earlier].id
         none => entry.details.replaces is none
@@ -15,12 +21,12 @@ pub spec fn are_read_from(db: State, entries: [Entry], all: [Candidate]) -> Bool
   }
 }
 
-pub fn of(db: State, entries: [Entry]) -> List<Candidate> {
-  claim are_read_from(db, entries, result)
+pub fn of(db: State, quantity: Quantity, entries: [Entry]) -> List<Candidate> {
+  claim are_read_from(db, quantity, entries, result)
 
   List.filled_by(entries.size, at => Candidate {
     author_ids: entries[at].details.author_ids,
-    marks: marks_of(db, entries[at]),
+    marks: marks_of(db, quantity, entries[at]),
     replaces: entries[at].details.replaces.map(id => place_of(id, entries[..at])),
   })
 }
@@ -41,11 +47,13 @@ pub proof fn place_is_found(db: State, quantity_id: Text, entries: [Entry], at: 
 
 // ## Grades
 
-pub spec fn are_marks_of(db: State, entry: Entry, marks: [Mark]) -> Bool {
+pub spec fn are_marks_of(db: State, quantity: Quantity, entry: Entry, marks: [Mark]) -> Bool {
   are_saved = every found in marks {
     db.gradings.row((entry.id, found.reviewer_id, found.criterion_id)) is some(given)
       and found.grade == given.grade
-      and found.is_current == (given.measurement.estimate() == entry.details.measurement.estimate())
+      and found.has_same_numbers
+        == (given.measurement.estimate() == entry.details.measurement.estimate())
+      and found.has_same_unit == promises.is_in_present_unit(given, quantity)
   }
 
   none_is_missing = every key: GradingKey {
@@ -57,11 +65,11 @@ pub spec fn are_marks_of(db: State, entry: Entry, marks: [Mark]) -> Bool {
   are_saved and none_is_missing
 }
 
-fn marks_of(db: State, entry: Entry) -> List<Mark> {
-  claim are_marks_of(db, entry, result)
+fn marks_of(db: State, quantity: Quantity, entry: Entry) -> List<Mark> {
+  claim are_marks_of(db, quantity, entry, result)
 
   rows = db.gradings.all().under(entry.id).to_list()
-  marks = rows.map(((key, given)) => mark(key, given, entry.details))
+  marks = rows.map(((key, given)) => mark(key, given, quantity, entry.details))
   prove every i, (key, given) in rows {
     key.0 == entry.id
       and marks[i].reviewer_id == key.1
@@ -70,7 +78,9 @@ fn marks_of(db: State, entry: Entry) -> List<Mark> {
   }
 
   prove every i, (_, given) in rows {
-    marks[i].is_current == (given.measurement.estimate() == entry.details.measurement.estimate())
+    marks[i].has_same_numbers
+        == (given.measurement.estimate() == entry.details.measurement.estimate())
+      and marks[i].has_same_unit == promises.is_in_present_unit(given, quantity)
   }
 
   prove every i, found in marks {
@@ -80,8 +90,13 @@ fn marks_of(db: State, entry: Entry) -> List<Mark> {
   marks
 }
 
-pub fn mark(key: GradingKey, given: Grading, graded: Details) -> Mark {
+pub fn mark(key: GradingKey, given: Grading, quantity: Quantity, graded: Details) -> Mark {
   (_, reviewer_id, criterion_id) = key
-  is_current = given.measurement.estimate() == graded.measurement.estimate()
-  Mark { criterion_id, reviewer_id, grade: given.grade, is_current }
+  Mark {
+    criterion_id,
+    reviewer_id,
+    grade: given.grade,
+    has_same_numbers: given.measurement.estimate() == graded.measurement.estimate(),
+    has_same_unit: quantity.unit_of(given) == quantity.unit,
+  }
 }

@@ -21,7 +21,8 @@ pub proof fn never_averaged_over_a_red(
   }
 }
 
-// Nor on the word of its own authors, or of someone who saw other numbers, or of nobody at all.
+// Nor on the word of its own authors, or of someone who saw other numbers or another unit, or of
+// nobody at all.
 pub proof fn never_averaged_unreviewed(db: State, quantity_id: Text, id: Text, criterion_id: Text) {
   require db.criteria.row(criterion_id)?.quantity_id == quantity_id
 
@@ -42,6 +43,8 @@ spec fn has_reviewed(db: State, id: Text, reviewer_id: Text, criterion_id: Text)
     and not saved.author_ids.has(reviewer_id)
     and db.gradings.row((id, reviewer_id, criterion_id)) is some(given)
     and given.measurement.estimate() == saved.measurement.estimate()
+    and db.quantities.row(saved.quantity_id) is some(quantity)
+    and (given.unit else quantity.first_unit else quantity.unit) == quantity.unit
 }
 
 // A calculation isn't counted twice, once as itself and once as its update.

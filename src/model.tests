@@ -4,7 +4,7 @@ import ../share/average { Average }
 import ./helpers { day, measured, named }
 import ./reports { Status }
 import ./standing { Grade }
-import ./state { Criterion, Grading, Quantity, Remark, Result, State }
+import ./state { Criterion, Grading, Quantity, Remark, Result, State, Unit }
 
 // ## What's generated
 
@@ -16,7 +16,15 @@ type Topic = mass | width
 type AspectCount = Int where 0 <= it <= 3
 
 data Vote { by: Member, on: Aspect, grade: Grade, saw: Saw }
-type Saw = these_numbers | these_respelled | another_value | another_uncertainty
+
+// `before_units` saw these numbers, but was saved by a release that didn't record the unit.
+type Saw =
+  | these_numbers
+  | these_respelled
+  | another_value
+  | another_uncertainty
+  | another_unit
+  | before_units
 
 // Most results wouldn't qualify on votes alone, so an outsider grades most of them all green.
 data Paper {
@@ -48,6 +56,15 @@ fn World.newest_first(self, topic: Topic) -> List<Int> {
   places.sorted_by(at => (-Int(@papers[at].year), -at))
 }
 
+// Both are in GeV, but the width was in MeV when that release saved its grades.
+fn Topic.first_unit(self) -> Unit? {
+  if self is :width { "MeV" } else { none }
+}
+
+fn Paper.is_in_another_unit(self, vote: Vote) -> Bool {
+  vote.saw is :another_unit or (vote.saw is :before_units and @topic is :width)
+}
+
 fn Paper.is_vouched(self) -> Bool { @vouching % 4 != 1 }
 fn Paper.uncertainty(self) -> Int { Int(@width) + 1 }
 fn Paper.coauthors(self) -> List<Member> { Member.all.filter(it => @authors.has(some(it))) }
@@ -69,7 +86,9 @@ fn Vote.remark(self) -> Text { "{@by.name} on {@on.name}" }
 fn Paper.worst(self, aspect: Aspect) -> Grade? {
   if @votes_on(aspect).any(it => it.grade is :red) { return :red }
   votes = @votes_on(aspect).filter(it => not @coauthors().has(it.by))
-  current = votes.filter(it => it.saw is :these_numbers | :these_respelled)
+  current = votes.filter(
+    it => it.saw is not :another_value | :another_uncertainty and not @is_in_another_unit(it)
+  )
   if current.any(it => it.grade is :amber) { return :amber }
   if @is_vouched() or not current.is_empty() { :green } else { none }
 }
@@ -130,7 +149,13 @@ fn World.saved(self) -> State {
   var db = State {}
   for member in Member.all { db.names.put("id of {member.name}", named(member.name)) }
   for topic in Topic.all {
-    db.quantities.put(topic.name, Quantity { name: named(topic.name), unit: "", description: "" })
+    db.quantities.put(topic.name, Quantity {
+      name: named(topic.name),
+      unit: "GeV",
+      description: "",
+      first_unit: topic.first_unit(),
+    })
+
     for aspect in @aspects(topic) {
       db.criteria.put(criterion_id(topic, aspect), Criterion {
         quantity_id: topic.name,
@@ -163,7 +188,7 @@ fn criterion_id(topic: Topic, aspect: Aspect) -> Text { "{Int(aspect)} of {topic
 
 fn Paper.numbers(self, saw: Saw) -> Text {
   match saw {
-    :these_numbers => "{@value} ± {@uncertainty()}"
+    :these_numbers | :another_unit | :before_units => "{@value} ± {@uncertainty()}"
     :these_respelled => "{@value}.0 ± {@uncertainty()}.00"
     :another_value => "999 ± {@uncertainty()}"
     :another_uncertainty => "{@value} ± 999"
@@ -177,12 +202,22 @@ fn save_grades(edit db: State, id: Str, paper: Paper, aspect: Aspect) {
       grade: vote.grade,
       reason: Remark.of(vote.remark()) else panic("it's short"),
       measurement: measured(paper.numbers(vote.saw)),
+      unit: match vote.saw {
+        :another_unit => "MeV"
+        :before_units => none
+        else => "GeV"
+      },
     })
   }
 
   if not paper.is_vouched() { return }
   measurement = measured(paper.numbers(:these_numbers))
-  db.gradings.put((id, "an outsider", on), Grading { grade: :green, reason: "", measurement })
+  db.gradings.put((id, "an outsider", on), Grading {
+    grade: :green,
+    reason: "",
+    measurement,
+    unit: "GeV",
+  })
 }
 
 // ## The comparison

@@ -1,7 +1,7 @@
 // The rules of the average, said of the saved rows themselves. reports.stet is proved to keep them.
 // They're written apart from the code that judges results, so that a slip there can't change them.
 import ./standing { Grade }
-import ./state { State }
+import ./state { Grading, Quantity, State }
 
 // Whether this reviewer has given that grade, and it counts.
 pub spec fn gives(
@@ -16,7 +16,15 @@ pub spec fn gives(
     and given.grade == grade
     and (grade is :red
       or (not saved.author_ids.has(reviewer_id)
-        and given.measurement.estimate() == saved.measurement.estimate()))
+        and given.measurement.estimate() == saved.measurement.estimate()
+        and db.quantities.row(saved.quantity_id) is some(quantity)
+        and is_in_present_unit(given, quantity)))
+}
+
+// A grade that was saved with no unit was given for the one that its quantity first had.
+pub spec fn is_in_present_unit(given: Grading, quantity: Quantity) -> Bool {
+  if given.unit is some(unit) { return unit == quantity.unit }
+  quantity.first_unit is none or quantity.first_unit == quantity.unit
 }
 
 pub spec fn has_grade(db: State, id: Text, criterion_id: Text, grade: Grade) -> Bool {

@@ -12,7 +12,7 @@ pub data Details { name: state.Name, unit: state.Unit = "", description: state.R
 pub data Quantity { key id: Text, details: Details }
 
 pub fn shown(id: Str, saved: state.Quantity) -> Quantity {
-  state.Quantity { name, unit, description } = saved
+  state.Quantity { name, unit, description, .. } = saved
   Quantity { id, details: Details { name, unit, description } }
 }
 
@@ -78,5 +78,6 @@ fn save(edit db: State, id: Str, details: Details) {
     }
   }
 
-  db.quantities.put(id, state.Quantity { name, unit, description })
+  first_unit = db.quantities.get(id).map(was => was.first_unit else was.unit)
+  db.quantities.put(id, state.Quantity { name, unit, description, first_unit })
 }

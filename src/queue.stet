@@ -38,8 +38,11 @@ fn task_for(db: State, user: User, report: Report, rated: Rated) -> Task? {
   if access.grading_refusal(user.id, user.role, saved) is not none { return none }
 
   own = db.gradings.all().under((rated.id, user.id))
-  bearings =
-    own.map(row => candidates.mark(row.key(), row.value(), rated.details).bearing(saved.author_ids))
+  quantity = access.quantity(db, saved.quantity_id)
+  bearings = own.map(
+    row => candidates.mark(row.key(), row.value(), quantity, rated.details)
+      .bearing(saved.author_ids)
+  )
   done = bearings.count(it => it is :counts)
   if done == report.criteria.size { return none }
 

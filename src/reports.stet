@@ -5,6 +5,7 @@ part harms
 import server/backend { User }
 import ../share/average { Average }
 import ../share/estimate { Estimate }
+import ./access
 import ./account
 import ./candidates
 import ./criteria { Criterion }
@@ -84,7 +85,7 @@ pub fn report(db: State, quantity_id: Str) -> Report {
   results.Listing { quantity, entries } = results.listing(db, quantity_id)
   asked = criteria.of_quantity(db, quantity_id)
   criterion_ids = asked.map(it => it.id)
-  judged = candidates.of(db, entries)
+  judged = candidates.of(db, access.quantity(db, quantity_id), entries)
   standings = List.filled_by(entries.size, at => standing.of(judged, criterion_ids, at))
   prove every at in 0..entries.size {
     judging.is_as_promised(db, criterion_ids, entries, judged, at, standings[at])

@@ -37,16 +37,16 @@ export query get(_user: User, db: State, id: Text) -> ResultReport {
     quantity: report.quantity,
     criteria: report.criteria,
     rated,
-    opinions: opinions_of(db, rated),
+    opinions: opinions_of(db, access.quantity(db, report.quantity.id), rated),
     replaces: report.results.first_where(it => it.id == rated.details.replaces),
     updates: report.results.filter(it => it.details.replaces == id),
   }
 }
 
-fn opinions_of(db: State, rated: Rated) -> List<Opinion> {
+fn opinions_of(db: State, quantity: state.Quantity, rated: Rated) -> List<Opinion> {
   db.gradings.all().under(rated.id).map(row => {
     given = row.value()
-    mark = candidates.mark(row.key(), given, rated.details)
+    mark = candidates.mark(row.key(), given, quantity, rated.details)
     Opinion {
       criterion_id: mark.criterion_id,
       reviewer_id: mark.reviewer_id,

@@ -2,15 +2,16 @@
 import calls { Edit, Seen }
 import server/backend { Tx, User }
 import ../share/measurement { Measurement }
+import ../share/units
 import ./access
 import ./changes
 import ./criteria { Criterion }
 import ./history
 import ./standing { Grade }
-import ./state { Grading, Remark, Result, State }
+import ./state { Grading, Remark, Result, State, Unit }
 
-// The numbers that a reviewer is shown. Their grades aren't saved if those have changed meanwhile.
-pub data Subject { key result_id: Text, measurement: Measurement }
+// What a reviewer is shown. Their grades aren't saved if that has changed meanwhile.
+pub data Subject { key result_id: Text, measurement: Measurement, unit: Unit }
 
 // A review has an answer for each criterion, in order. One with no grade leaves that ungraded.
 pub data Answer { key criterion_id: Text, grade: Grade?, reason: Remark }
@@ -27,9 +28,10 @@ pub data Sheet {
 
 export query mine(user: User, db: State, result_id: Text) -> Sheet {
   saved = access.result(db, result_id)
+  unit = access.quantity(db, saved.quantity_id).unit
   asked = criteria.of_quantity(db, saved.quantity_id)
   Sheet {
-    subject: Subject { result_id, measurement: saved.measurement },
+    subject: Subject { result_id, measurement: saved.measurement, unit },
     criteria: asked,
     review: review_by(db, user.id, result_id, asked),
     refusal: access.grading_refusal(user.id, user.role, saved),
@@ -50,10 +52,9 @@ export mutation save(
     fail calls.forbidden(why)
   }
 
-  seen.check_unchanged(
-    Subject { result_id, measurement: saved.measurement },
-    message: "This result's numbers have changed. Check your grades, and save again.",
-  )
+  quantity = access.quantity(db, saved.quantity_id)
+  subject = Subject { result_id, measurement: saved.measurement, unit: quantity.unit }
+  seen.check_unchanged(subject, message: change_notice(seen.value, subject))
   asked = criteria.of_quantity(db, saved.quantity_id)
   previous = review_by(db, tx.user_id, result_id, asked)
   review = change.over(previous)
@@ -61,8 +62,8 @@ export mutation save(
   check_answers(review.answers, asked)
 
   is_saved_already = review.answers.all(answer => {
-    db.gradings.get((result_id, tx.user_id, answer.criterion_id))
-      == answer.grading(saved.measurement)
+    given = db.gradings.get((result_id, tx.user_id, answer.criterion_id))
+    given.map(it => Grading { ..it, unit: quantity.unit_of(it) }) == answer.grading(subject)
   })
 
   if refusal is not none {
@@ -71,12 +72,20 @@ export mutation save(
     what = changes.withdrawal(saved.label, previous.answers, review.answers, asked)
     history.record(edit db, edit tx, saved.quantity_id, what)
   } else if not is_saved_already {
-    store_answers(edit db, result_id, tx.user_id, review.answers, saved.measurement)
+    store_answers(edit db, subject, tx.user_id, review.answers)
     what = changes.review(saved.label, previous.answers, review.answers, asked)
     history.record(edit db, edit tx, saved.quantity_id, what)
   }
 
   review_by(db, tx.user_id, result_id, asked)
+}
+
+fn change_notice(was: Subject, now: Subject) -> Text {
+  if was.unit == now.unit {
+    return "This result's numbers have changed. Check your grades, and save again."
+  }
+
+  units.change_notice(was.unit, now.unit, was.measurement != now.measurement)
 }
 
 fn Review.only_withdraws_from(self, previous: Review) -> Bool {
@@ -91,23 +100,17 @@ fn remove_cleared(edit db: State, result_id: Str, reviewer_id: Str, answers: [An
   }
 }
 
-fn store_answers(
-  edit db: State,
-  result_id: Str,
-  reviewer_id: Str,
-  answers: [Answer],
-  measurement: Measurement,
-) {
+fn store_answers(edit db: State, subject: Subject, reviewer_id: Str, answers: [Answer]) {
   claim identical(db, State { ..old db, gradings: db.gradings })
   claim every other: state.GradingKey {
-    if other.0 != result_id {
+    if other.0 != subject.result_id {
       identical(db.gradings.row(other), (old db).gradings.row(other))
     }
   }
 
   for answer in answers {
-    key = (Text(result_id), Text(reviewer_id), answer.criterion_id)
-    if answer.grading(measurement) is some(given) {
+    key = (subject.result_id, Text(reviewer_id), answer.criterion_id)
+    if answer.grading(subject) is some(given) {
       db.gradings.put(key, given)
     } else {
       db.gradings.remove(key)
@@ -115,8 +118,13 @@ fn store_answers(
   }
 }
 
-fn Answer.grading(self, measurement: Measurement) -> Grading? {
-  Grading { grade: try @grade, reason: @reason, measurement }
+fn Answer.grading(self, subject: Subject) -> Grading? {
+  Grading {
+    grade: try @grade,
+    reason: @reason,
+    measurement: subject.measurement,
+    unit: subject.unit,
+  }
 }
 
 fn review_by(db: State, reviewer_id: Str, result_id: Str, asked: [Criterion]) -> Review {

@@ -72,6 +72,10 @@ pub State is saved_state.Stored {
     kept_numbers = tx.keeps_rule("a grade is saved with its result's numbers", has_numbers)
     proved require kept_numbers
 
+    kept_units =
+      tx.keeps_rule("a grade keeps the unit that it's given for", has_units(before, after))
+    proved require kept_units
+
     kept_recorded =
       tx.keeps_rule("every change is in its quantity's history", is_recorded(before, after))
     proved require kept_recorded
@@ -139,6 +143,21 @@ fn lists_typists(before: State, after: State, user_id: Str) -> Bool {
     } else {
       now.typist_ids == was.typist_ids + [Text(user_id)]
     }
+  })
+}
+
+// A new grade has its quantity's unit, and an edit doesn't change what an older one without is in.
+fn has_units(before: State, after: State) -> Bool {
+  are_saved = after.gradings.all_changes(before.gradings, ((result_id, _, _), _, new_row) => {
+    given = new_row else return true
+    before.results.get(result_id) is some(graded)
+      and before.quantities.get(graded.quantity_id) is some(quantity)
+      and given.unit == quantity.unit
+  })
+
+  are_saved and after.quantities.all_changes(before.quantities, (_, old_row, new_row) => {
+    (some(was), some(now)) = (old_row, new_row) else return true
+    (now.first_unit else now.unit) == (was.first_unit else was.unit)
   })
 }
 

@@ -140,7 +140,8 @@ fn App.set_unit(edit self, by: Editor, unit: Unit) {
 
 fn App.review(edit self, by: Editor, was: [Grade?], now: [Grade?]) -> Bool {
   report = @report()
-  seen = Seen.of(Subject { result_id: @id, measurement: report.results[0].details.measurement })
+  measurement = report.results[0].details.measurement
+  seen = Seen.of(Subject { result_id: @id, measurement, unit: report.quantity.details.unit })
   change = Edit.of(review_of(report, was), review_of(report, now))
   @change(by.name, (db, tx) => { _ = reviews.save(edit db, edit tx, seen, change) })
 }

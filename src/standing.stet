@@ -6,9 +6,15 @@ pub table Grade | severity: Int | title: Str {
   red           | 2             | "Red"
 }
 
-// One reviewer's grade on one criterion. It's current if the result's numbers are still those that
-// the reviewer saw.
-pub data Mark { criterion_id: Text, reviewer_id: Text, grade: Grade, is_current: Bool }
+// One reviewer's grade on one criterion. It says whether the result's numbers and its unit are
+// still those that the reviewer saw.
+pub data Mark {
+  criterion_id: Text,
+  reviewer_id: Text,
+  grade: Grade,
+  has_same_numbers: Bool,
+  has_same_unit: Bool,
+}
 
 // A result, in a list that has the oldest first. `replaces` is an earlier position in that list.
 pub data Candidate { author_ids: List<Text>, marks: List<Mark>, replaces: Size? }
@@ -20,11 +26,12 @@ pub type Bearing = counts | by_author | outdated
 // A red always counts, or an editor could clear it by changing a digit or by naming its reviewer.
 pub fn Mark.bearing(self, author_ids: [Text]) -> Bearing {
   claim (result is :counts)
-    == (@grade is :red or (@is_current and not author_ids.has(@reviewer_id)))
+    == (@grade is :red
+      or (@has_same_numbers and @has_same_unit and not author_ids.has(@reviewer_id)))
 
   if @grade is :red { return :counts }
   if author_ids.has(@reviewer_id) { return :by_author }
-  if @is_current { :counts } else { :outdated }
+  if @has_same_numbers and @has_same_unit { :counts } else { :outdated }
 }
 
 fn Candidate.counts(self, mark: Mark, criterion_id: Str) -> Bool {
@@ -130,7 +137,10 @@ pub fn of(all: [Candidate], criteria: [Text], at: Size) -> Standing {
   claim if result is :averaged {
     every id in criteria {
       any mark in all[at].marks {
-        mark.criterion_id == id and mark.is_current and not all[at].author_ids.has(mark.reviewer_id)
+        mark.criterion_id == id
+          and mark.has_same_numbers
+          and mark.has_same_unit
+          and not all[at].author_ids.has(mark.reviewer_id)
       }
     }
   }

@@ -1,7 +1,7 @@
 const both: List<Text> = ["volume", "spacing"]
 
-fn mark(criterion_id: Str, grade: Grade, by: Str = "rita", is_current: Bool = true) -> Mark {
-  Mark { criterion_id, reviewer_id: by, grade, is_current }
+fn mark(criterion_id: Str, grade: Grade, by: Str = "rita") -> Mark {
+  Mark { criterion_id, reviewer_id: by, grade, has_same_numbers: true, has_same_unit: true }
 }
 
 fn by_ann(marks: List<Mark>, replaces: Size? = none) -> Candidate {
@@ -38,9 +38,11 @@ test "of an author's grades, only a red counts" {
   expect by_ann([mark("volume", :red, by: "ann")]).worst("volume") is some(:red)
 }
 
-test "only a red grade outlasts a change to the numbers" {
-  expect by_ann([mark("volume", each(:green, :amber), is_current: false)]).worst("volume") is none
-  expect by_ann([mark("volume", :red, is_current: false)]).worst("volume") is some(:red)
+test "only a red grade outlasts a change to the numbers or the unit" {
+  (has_same_numbers, has_same_unit) = each((false, true), (true, false), (false, false))
+  given = Mark { ..mark("volume", each(:green, :amber)), has_same_numbers, has_same_unit }
+  expect by_ann([given]).worst("volume") is none
+  expect by_ann([Mark { ..given, grade: :red }]).worst("volume") is some(:red)
 }
 
 test "a result stays until its replacement qualifies" {

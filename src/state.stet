@@ -24,7 +24,16 @@ pub type Reference = Text where it.char_count() <= 200, "Keep the reference to 2
 pub type Remark = Text where it.char_count() <= 1_000, "Keep this to 1,000 characters."
 
 // A physical quantity, whose published calculations the group averages.
-pub data Quantity { name: Name, unit: Unit, description: Remark }
+pub data Quantity {
+  name: Name,
+  unit: Unit,
+  description: Remark,
+  // Once it's edited, the unit of the grades that were saved without one.
+  first_unit: Unit? = none,
+}
+
+// The unit that one of this quantity's grades was given for.
+pub fn Quantity.unit_of(self, given: Grading) -> Unit { given.unit else @first_unit else @unit }
 
 // One respect in which a quantity's results are graded, with what earns each grade.
 pub data Criterion { quantity_id: Text, name: Name, green: Remark, amber: Remark, red: Remark }
@@ -76,8 +85,9 @@ pub ResultIndexes is store.Indexes<Text, Result> {
   }
 }
 
-// One reviewer's grade on one criterion. `measurement` has the numbers that it was given for.
-pub data Grading { grade: Grade, reason: Remark, measurement: Measurement }
+// One reviewer's grade on one criterion. `measurement` and `unit` are what it was given for. An
+// earlier release saved no unit, so read that with `Quantity.unit_of`.
+pub data Grading { grade: Grade, reason: Remark, measurement: Measurement, unit: Unit? = none }
   where grade is not :red or not reason.is_blank()
 
 // The ids of the result, the reviewer and the criterion.

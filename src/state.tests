@@ -5,7 +5,7 @@ import ./helpers { day, measured }
 
 const editor = Role.editor.rank
 const ten = Measurement { value: "10", uncertainty: "1" }
-const red = Grading { grade: :red, reason: "Too small.", measurement: ten }
+const red = Grading { grade: :red, reason: "Too small.", measurement: ten, unit: "MeV" }
 
 fn by_ann(year: Int, replaces: Text? = none) -> Result {
   Result {
@@ -29,7 +29,7 @@ fn starting_state() -> State {
   db.names.insert("ann", "Ann")
   db.names.insert("rita", "Rita")
   for id in ["mass", "width"] {
-    db.quantities.insert(id, Quantity { name: "Some quantity", unit: "", description: "" })
+    db.quantities.insert(id, Quantity { name: "Some quantity", unit: "MeV", description: "" })
   }
 
   db.criteria.insert("volume", Criterion {
@@ -229,6 +229,20 @@ test "a grade is saved with the numbers that its result has" {
   expect not is_allowed("ed", editor, db => db.gradings.put(("old", "ed", "volume"), other))
 }
 
+test "a grade is saved with its quantity's unit" {
+  unit: Unit? = each(some("MeV"), some("GeV"), none)
+  expect is_allowed("ed", editor, db => db.gradings.put(("old", "ed", "volume"), Grading {
+    ..red,
+    unit,
+  })) == (unit == "MeV")
+}
+
+test "a change of unit doesn't carry along the grades that were saved without one" {
+  first_unit: Unit? = each(some("MeV"), some("GeV"), none)
+  changed = Quantity { name: "Mass", unit: "GeV", description: "", first_unit }
+  expect is_allowed("ed", editor, db => db.quantities.put("mass", changed)) == (first_unit == "MeV")
+}
+
 test "nothing that has grades is deleted, even along with them" {
   removes_result = each(true, false)
   expect not is_allowed("rita", editor, db => {
@@ -246,7 +260,7 @@ test "a line in another quantity's history doesn't record a change" {
   (quantity_id, changed) = (each("mass", "width"), each(0..4))
   is_recorded_there = is_allowed_alone("rita", editor, db => {
     match changed {
-      0 => _ = db.quantities.update("mass", it => { it.unit = "GeV" })
+      0 => _ = db.quantities.update("mass", it => { it.description = "Bare" })
       1 => _ = db.criteria.update("volume", it => { it.red = "Small" })
       2 => db.results.put("third", entered_by("rita"))
       else => db.gradings.remove(("new", "rita", "volume"))

@@ -7,7 +7,9 @@ import ../standing { Candidate, Grade, Standing }
 import ../state { State }
 
 pub spec fn is_read(db: State, quantity_id: Str, entries: [Entry], all: [Candidate]) -> Bool {
-  results.are_all_of(db, quantity_id, entries) and candidates.are_read_from(db, entries, all)
+  results.are_all_of(db, quantity_id, entries)
+    and db.quantities.row(quantity_id) is some(quantity)
+    and candidates.are_read_from(db, quantity, entries, all)
 }
 
 // ## Grades
@@ -16,7 +18,8 @@ spec fn is_candidate_for(db: State, entry: Entry, candidate: Candidate) -> Bool 
   db.results.row(entry.id) is some(saved)
     and identical(saved.measurement, entry.details.measurement)
     and saved.author_ids == candidate.author_ids
-    and candidates.are_marks_of(db, entry, candidate.marks)
+    and db.quantities.row(saved.quantity_id) is some(quantity)
+    and candidates.are_marks_of(db, quantity, entry, candidate.marks)
 }
 
 proof fn same_verdict(
