@@ -93,6 +93,11 @@ fn Paper.worst(self, aspect: Aspect) -> Grade? {
   if @is_vouched() or not current.is_empty() { :green } else { none }
 }
 
+fn Paper.lacks_grade_for_unit(self, aspect: Aspect) -> Bool {
+  @worst(aspect) is none
+    and @votes_on(aspect).any(it => @is_in_another_unit(it) and not @coauthors().has(it.by))
+}
+
 fn World.grades(self, at: Int) -> List<Grade?> {
   @aspects(@papers[at].topic).map(aspect => @papers[at].worst(aspect))
 }
@@ -126,8 +131,10 @@ fn World.why_left_out(self, at: Int) -> Text {
   if aspects.is_empty() { return "No criteria to grade it on" }
   for (word, grade) in [("Red", some(Grade.red)), ("Ungraded", none)] {
     names = aspects.filter(it => paper.worst(it) == grade).map(it => Text(it.name))
-    if names.size == aspects.size and names.size > 1 { return "{word} on every criterion" }
-    if not names.is_empty() { return "{word} on {names.join(", ")}" }
+    is_for_unit = grade is none and aspects.any(it => paper.lacks_grade_for_unit(it))
+    why = if is_for_unit { " (the unit changed after grading)" } else { "" }
+    if names.size == aspects.size and names.size > 1 { return "{word} on every criterion{why}" }
+    if not names.is_empty() { return "{word} on {names.join(", ")}{why}" }
   }
 
   "Replaced by Paper {@replacement(at) else panic("it isn't left out")}"

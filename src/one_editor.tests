@@ -1,6 +1,6 @@
 // The ways in which one editor might try to move an average alone.
 import test_tabs { css }
-import server/scenarios { TestClient, kill, start }
+import server/scenarios { TestClient, kill, start, wait }
 import ./account { signed_in }
 import ./criteria { Wording }
 import ./helpers { add_quantity, correct, enter, grade, hand_in, measured, paper, set_unit }
@@ -182,5 +182,55 @@ test "a change of unit suspends a green until it's confirmed or the unit is chan
     grade(rita, a, [:green])
     expect average(ed, mass) == "10.0 ± 1.0 GeV"
     grade(ed, a, [:amber])
+  })
+}
+
+test "each reason says that the unit changed" with scenarios, test_tabs {
+  play(() => {
+    Group { ed, rita, mass, a, .. } = new_group()
+    set_unit(ed, mass, "GeV")
+    tab = rita.open_tab("/quantities/{mass}")
+    expect tab.texts(css(".reason")) == ["Ungraded on Spacing (the unit changed after grading)"]
+    tab.visit("/to-grade")
+    expect tab.texts(css(".waiting a, .waiting .warning")) == ["A", "Unit changed"]
+
+    correct(ed, a, it => { it.measurement = measured("0.010 ± 0.001") })
+    wait(5s)
+    expect tab.texts(css(".waiting .warning")) == ["Numbers corrected", "Unit changed"]
+    tab.click("A")
+    expect tab.texts(css(".opinion small, form .alert")) == [
+      "Given for 10 ± 1 MeV before the unit changed, and not counted until it's confirmed.",
+      "The unit has changed since you graded this as 10 ± 1 MeV. Save your grades again to confirm them.",
+    ]
+    tab.click("Save grades")
+    expect average(ed, mass) == "0.0100 ± 0.0010 GeV" and tab.count(css("form .alert")) == 0
+  })
+}
+
+test "a form that was open as the unit changed is stopped once, and says what changed"
+    with scenarios, test_tabs {
+  set_time_limit(120s)
+  (is_noticed, has_new_numbers, has_graded) =
+    (each(true, false), each(true, false), each(true, false))
+  play(() => {
+    Group { ed, rita, sam, mass, a, .. } = new_group()
+    tab = (if has_graded { rita } else { sam }).open_tab("/results/{a}")
+    if not has_graded { tab.click("Amber for Spacing") }
+    if not is_noticed { tab.set_network(:offline) }
+    set_unit(ed, mass, "GeV")
+    if has_new_numbers {
+      correct(ed, a, it => { it.measurement = measured("11 ± 1") })
+    }
+
+    wait(5s)
+    tab.set_network(:ok)
+
+    tab.click("Save grades")
+    also = if has_new_numbers { ", and this result's numbers have changed too" } else { "" }
+    expect tab.texts(css(".form-error"))
+      == ["The unit has changed from “MeV” to “GeV”{also}. Check your grades, and save again."]
+    expect average(ed, mass) is none
+    tab.click("Save grades")
+    expect average(ed, mass) == if has_new_numbers { "11.0 ± 1.0 GeV" } else { "10.0 ± 1.0 GeV" }
   })
 }

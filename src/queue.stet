@@ -11,7 +11,10 @@ pub data Task {
   rated: Rated,
   criteria: Int,
   done: Int,  // how many of this reviewer's grades count
-  needs_confirming: Bool,
+
+  // Why any others need confirming.
+  has_new_numbers: Bool,
+  has_new_unit: Bool,
 }
 
 // `waiting` has the results that can't enter an average until someone grades them.
@@ -39,11 +42,9 @@ fn task_for(db: State, user: User, report: Report, rated: Rated) -> Task? {
 
   own = db.gradings.all().under((rated.id, user.id))
   quantity = access.quantity(db, saved.quantity_id)
-  bearings = own.map(
-    row => candidates.mark(row.key(), row.value(), quantity, rated.details)
-      .bearing(saved.author_ids)
-  )
-  done = bearings.count(it => it is :counts)
+  marks = own.map(row => candidates.mark(row.key(), row.value(), quantity, rated.details))
+  suspended = marks.filter(it => it.bearing(saved.author_ids) is :outdated)
+  done = marks.count(it => it.bearing(saved.author_ids) is :counts)
   if done == report.criteria.size { return none }
 
   Task {
@@ -52,6 +53,7 @@ fn task_for(db: State, user: User, report: Report, rated: Rated) -> Task? {
     rated,
     criteria: report.criteria.size,
     done,
-    needs_confirming: bearings.has(:outdated),
+    has_new_numbers: suspended.any(it => not it.has_same_numbers),
+    has_new_unit: suspended.any(it => not it.has_same_unit),
   }
 }

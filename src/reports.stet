@@ -13,7 +13,7 @@ import ./promises
 import ./proofs/judging
 import ./quantities { Quantity }
 import ./results { Details, Entry }
-import ./standing { Grade, Standing }
+import ./standing { Candidate, Grade, Standing }
 import ./state { State }
 
 pub table Status | title: Str {
@@ -102,6 +102,8 @@ pub fn report(db: State, quantity_id: Str) -> Report {
       :replaced(by) => "Replaced by {entries[by].details.label}"
       :red => "Red on {names_graded(:red, grades, asked)}"
       :ungraded if asked.is_empty() => "No criteria to grade it on"
+      :ungraded if is_held_up_by_unit(judged[at]) =>
+        "Ungraded on {names_graded(none, grades, asked)} (the unit changed after grading)"
       :ungraded => "Ungraded on {names_graded(none, grades, asked)}"
     }
 
@@ -132,6 +134,14 @@ table status_of(found: Standing) -> Status {
   :replaced(_) => :replaced
   :red         => :red
   :ungraded    => :ungraded
+}
+
+fn is_held_up_by_unit(judged: Candidate) -> Bool {
+  judged.marks.any(mark => {
+    not mark.has_same_unit
+      and mark.bearing(judged.author_ids) is :outdated
+      and judged.worst(mark.criterion_id) is none
+  })
 }
 
 fn objections_to(db: State, entry: Entry) -> List<Text> {

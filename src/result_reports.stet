@@ -10,7 +10,7 @@ import ./reports { Rated }
 import ./standing { Bearing, Grade }
 import ./state { State }
 
-// One reviewer's grade on one criterion. `measurement` has the numbers that it was given for.
+// One reviewer's grade on one criterion. `measurement` and `unit` are what it was given for.
 pub data Opinion {
   criterion_id: Text,
   reviewer_id: Text,
@@ -18,6 +18,8 @@ pub data Opinion {
   grade: Grade,
   reason: Text,
   measurement: Measurement,
+  unit: Text,
+  has_same_unit: Bool,
   bearing: Bearing,
 }
 
@@ -54,6 +56,8 @@ fn opinions_of(db: State, quantity: state.Quantity, rated: Rated) -> List<Opinio
       grade: given.grade,
       reason: given.reason,
       measurement: given.measurement,
+      unit: quantity.unit_of(given),
+      has_same_unit: mark.has_same_unit,
       bearing: mark.bearing(rated.details.author_ids),
     }
   })

@@ -47,7 +47,8 @@ view TaskRow(item: Task) {
       <a href="/results/{item.result_id}">{item.rated.details.label}</a>
       <small>"{item.quantity} · you've graded {item.done} of {item.criteria}"</small>
     </div>
-    if item.needs_confirming { <span class="badge warning">"Numbers corrected"</span> }
+    if item.has_new_numbers { <span class="badge warning">"Numbers corrected"</span> }
+    if item.has_new_unit { <span class="badge warning">"Unit changed"</span> }
     if item.rated.status is not :ungraded { <StatusBadge status={item.rated.status}/> }
     <span class="grade wide-only">
       for i, grade in item.rated.grades key i { <GradeIcon grade={grade}/> }

@@ -16,8 +16,8 @@ view ResultScreen(id: Text) at "/results/{id}" in Shell {
   live me = await Server.account.me()
   live sheet = await Server.reviews.mine(id)
   live rated = @report.rated
-  live needs_confirming =
-    @report.opinions.any(it => it.reviewer_id == @me.id and it.bearing is :outdated)
+  live to_confirm =
+    @report.opinions.first_where(it => it.reviewer_id == @me.id and it.bearing is :outdated)
 
   <title>"{@rated.details.label} · {@report.quantity.details.name}"</title>
   <main class="flow">
@@ -66,7 +66,7 @@ view ResultScreen(id: Text) at "/results/{id}" in Shell {
           <a href="/quantities/{@report.quantity.id}?tab=criteria">"See what earns each grade"</a>
         </div>
       } else if not @report.criteria.is_empty() {
-        <ReviewForm sheet={@sheet} needs_confirming={@needs_confirming}/>
+        <ReviewForm sheet={@sheet} to_confirm={@to_confirm}/>
       }
     </div>
   </main>
@@ -141,6 +141,9 @@ view OpinionRow(criterion: Str, opinion: Opinion) {
         :counts => ""
         :by_author => <small class="warning">
           "Not counted, since they're now named as an author."
+        </small>
+        :outdated if not opinion.has_same_unit => <small class="warning">
+          "Given for {opinion.measurement.written()} {opinion.unit} before the unit changed, and not counted until it's confirmed."
         </small>
         :outdated => <small class="warning">
           "Given for {opinion.measurement.written()}, and not counted until it's confirmed."

@@ -3,15 +3,19 @@ import calls { Edit, Seen }
 import editing { Draft }
 import widgets/dialog
 import widgets/toasts
+import ../../share/units
 import ../../src/criteria { Criterion, Wording }
+import ../../src/result_reports { Opinion }
 import ../../src/reviews { Answer, Sheet }
 import ../../src/standing { Grade }
 import ./criteria_panel { guidance }
 import ./marks { GradeLabel }
 
-pub view ReviewForm(sheet: Sheet, needs_confirming: Bool) {
+// `to_confirm` is one of this reviewer's grades that a change has suspended, if there are any.
+pub view ReviewForm(sheet: Sheet, to_confirm: Opinion?) {
   live decision = calls.deciding_on(sheet.subject)
   var draft = Draft.of(sheet.review)
+  var known = sheet.subject  // as it was when the form opened, or at the last press
 
   // A draft keeps an edited answer after its criterion is deleted, which the server would refuse.
   task drop_stale_answers {
@@ -26,14 +30,26 @@ pub view ReviewForm(sheet: Sheet, needs_confirming: Bool) {
     edits={edit @draft}
     key={sheet.subject.result_id}
     on.submit={
-      await Server.reviews.save(@decision.seen, form)
+      (was, now) = (replace(edit @known, sheet.subject), sheet.subject)
+      await Server.reviews.save(@decision.seen, form) catch e {
+        // The page stops a press after a change that it has drawn, but doesn't say what that was.
+        if e.code != "changed_elsewhere" or was.unit == now.unit { fail e }
+        fail calls.invalid(
+          units.change_notice(was.unit, now.unit, was.measurement != now.measurement)
+        )
+      }
       toasts.show("Your grades have been saved.", kind: :success)
     }
   >
     <h2>"Your grades"</h2>
-    if needs_confirming {
+    if to_confirm is some(given) {
       <p class="alert warning">
-        "The numbers have been corrected since you graded them. Save your grades again to confirm them."
+        if given.has_same_unit {
+          "The numbers have been corrected since you graded them."
+        } else {
+          "The unit has changed since you graded this as {given.measurement.written()} {given.unit}."
+        }
+        " Save your grades again to confirm them."
       </p>
     }
     for i, answer in @draft.answers {
