@@ -83,14 +83,19 @@ fn Vote.remark(self) -> Text { "{@by.name} on {@on.name}" }
 
 // ## The model
 
-fn Paper.worst(self, aspect: Aspect) -> Grade? {
-  if @votes_on(aspect).any(it => it.grade is :red) { return :red }
-  votes = @votes_on(aspect).filter(it => not @coauthors().has(it.by))
+fn Paper.approvals(self, aspect: Aspect) -> List<Grade> {
+  votes = @votes_on(aspect).filter(it => it.grade is not :red and not @coauthors().has(it.by))
   current = votes.filter(
     it => it.saw is not :another_value | :another_uncertainty and not @is_in_another_unit(it)
   )
-  if current.any(it => it.grade is :amber) { return :amber }
-  if @is_vouched() or not current.is_empty() { :green } else { none }
+  var grades = current.map(it => it.grade)
+  if @is_vouched() { grades.push(:green) }
+  grades
+}
+
+fn Paper.worst(self, aspect: Aspect) -> Grade? {
+  if @votes_on(aspect).any(it => it.grade is :red) { return :red }
+  if @approvals(aspect).has(:amber) { :amber } else { @approvals(aspect).first() }
 }
 
 fn Paper.lacks_grade_for_unit(self, aspect: Aspect) -> Bool {
@@ -238,6 +243,8 @@ test "a report matches a plain reading of the rules" (world: World) {
     expect report.criteria.map(it => it.wording.name)
       == world.aspects(topic).map(it => named(it.name))
     expect report.results.map(it => it.id) == places.map(id_of)
+    expect report.grades_at_stake
+      == places.sum(at => world.aspects(topic).sum(it => world.papers[at].approvals(it).size))
 
     averaged = places.filter(at => world.status(at) is :averaged).map(at => world.papers[at])
     for i, at in places {

@@ -234,3 +234,27 @@ test "a form that was open as the unit changed is stopped once, and says what ch
     expect average(ed, mass) == if has_new_numbers { "11.0 ± 1.0 GeV" } else { "10.0 ± 1.0 GeV" }
   })
 }
+
+test "an editor is warned just when a change of unit would suspend grades"
+    with scenarios, test_tabs {
+  play(() => {
+    Group { admin, ed, rita, sam, mass, .. } = new_group()
+    b = enter(admin, mass, paper("B", 2021, "20 ± 1"))
+    grade(rita, b, [:amber])
+    grade(sam, b, [:red])
+    (tab, warning) = (ed.open_tab("/quantities/{mass}"), css("dialog .alert"))
+    tab.click("Edit quantity")
+    tab.type("Name", "Charm mass")
+    expect not tab.is_visible(warning)
+    tab.type("Unit", "GeV")
+    expect tab.has_text(warning, "Changing the unit suspends 2 green or amber grades.")
+    tab.click("Save")
+    expect average(ed, mass) is none
+
+    tab.click("Edit quantity")
+    tab.type("Unit", "MeV")
+    expect not tab.is_visible(warning)
+    tab.click("Save")
+    expect average(ed, mass) == "10.0 ± 1.0 MeV"
+  })
+}

@@ -39,6 +39,7 @@ pub data Report {
   criteria: List<Criterion>,
   results: List<Rated>,
   average: Average?,
+  grades_at_stake: Int,  // the greens and ambers that count, which a change of unit would suspend
 }
 
 pub data Summary { quantity: Quantity, average: Average?, statuses: List<Status> }
@@ -126,7 +127,8 @@ pub fn report(db: State, quantity_id: Str) -> Report {
 
   prove names_averaged_updates(db, rated)
   proof reversed_twice(rated)
-  Report { quantity, criteria: asked, results: rated.reversed(), average: mean }
+  grades_at_stake = judged.sum(counted_greens_and_ambers)
+  Report { quantity, criteria: asked, results: rated.reversed(), average: mean, grades_at_stake }
 }
 
 table status_of(found: Standing) -> Status {
@@ -142,6 +144,10 @@ fn is_held_up_by_unit(judged: Candidate) -> Bool {
       and mark.bearing(judged.author_ids) is :outdated
       and judged.worst(mark.criterion_id) is none
   })
+}
+
+fn counted_greens_and_ambers(judged: Candidate) -> Int {
+  judged.marks.count(it => it.grade is not :red and it.bearing(judged.author_ids) is :counts)
 }
 
 fn objections_to(db: State, entry: Entry) -> List<Text> {

@@ -29,7 +29,7 @@ pub view NewQuantityDialog(on.close) {
   </dialog.Dialog>
 }
 
-pub view EditQuantityDialog(quantity: Quantity, on.close) {
+pub view EditQuantityDialog(quantity: Quantity, grades_at_stake: Int, on.close) {
   var draft = Draft.of(quantity.details)
 
   <dialog.Dialog aria-label="Quantity" on.close={on.close()}>
@@ -43,6 +43,11 @@ pub view EditQuantityDialog(quantity: Quantity, on.close) {
     >
       <h2>"Edit the quantity"</h2>
       <QuantityFields details={edit @draft}/>
+      if grades_at_stake > 0 and @draft.unit.text() != quantity.details.unit {
+        <p class="alert warning" role="alert">
+          "Changing the unit suspends {grades_at_stake.with_noun("green or amber grade", "green or amber grades")}. A suspended grade doesn't count until its reviewer confirms it, or the unit is changed back. The numbers aren't converted."
+        </p>
+      }
       <FormButtons accept="Save" on.cancel={on.close()}/>
     </form>
   </dialog.Dialog>

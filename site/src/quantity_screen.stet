@@ -60,7 +60,11 @@ view Heading(report: Report, may_edit: Bool) {
     }
   </header>
   if @is_editing {
-    <EditQuantityDialog quantity={@quantity} on.close={@is_editing = false}/>
+    <EditQuantityDialog
+      quantity={@quantity}
+      grades_at_stake={report.grades_at_stake}
+      on.close={@is_editing = false}
+    />
   }
 }
 
