@@ -3,6 +3,7 @@ import calls { Edit, Seen }
 import time
 import server/scenarios { TestClient }
 import ../share/measurement { Measurement, Uncertainty, Value }
+import ./account { UserName }
 import ./criteria { Wording }
 import ./people { invited }
 import ./quantities
@@ -61,6 +62,11 @@ pub fn enter(editor: TestClient, quantity_id: Str, details: Details) -> Text {
 
 // Invites an editor to enter a scene's results, which leaves everyone else free to grade them.
 pub fn new_clerk() -> TestClient { invited("clerk", :editor).0 }
+
+pub fn rename(member: TestClient, name: Str) {
+  new_name = UserName.of(name) else panic("not a name")
+  _ = member.send(Server.account.rename(Edit.of(member.send(Server.account.me()).name, new_name)))
+}
 
 pub fn entry(member: TestClient, id: Str) -> Entry { member.send(Server.results.get(id)).0 }
 

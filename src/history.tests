@@ -3,7 +3,7 @@ import test_tabs { css }
 import server/scenarios { TestClient }
 import ./account { signed_in }
 import ./criteria { Wording }
-import ./helpers { add_quantity, correct, enter, entry, grade, named, new_clerk, paper }
+import ./helpers { add_quantity, correct, enter, entry, grade, named, new_clerk, paper, rename }
 import ./main { play }
 import ./people { invited }
 import ./quantities
@@ -210,11 +210,6 @@ test "nothing that happens later changes what a line says" (later: [Afterthought
 fn all_that_is_said(member: TestClient) -> List<(Text, Text, Text, Text?)> {
   lines = member.send(Server.history.list(none, "")).lines.reversed()
   lines.map(it => (it.member, it.what, it.quantity, it.average))
-}
-
-fn rename(member: TestClient, name: Str) {
-  new_name = state.UserName.of(name) else panic("not a name")
-  _ = member.send(Server.account.rename(Edit.of(member.send(Server.account.me()).name, new_name)))
 }
 
 test "a line is marked just when it moves its own quantity's average" with scenarios {

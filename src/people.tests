@@ -1,6 +1,7 @@
-import test_tabs { open_tab }
-import server/scenarios { TestClient, anonymous, checkpoint }
+import test_tabs { css, open_tab }
+import server/scenarios { TestClient, anonymous, checkpoint, wait }
 import ./account { mailed_code, signed_in }
+import ./helpers { rename }
 import ./main { play }
 import ./people
 import ./reset
@@ -73,5 +74,54 @@ test "an admin can disable another, even the first, but not themselves" with sce
     ann.send(Server.people.set_disabled(id_of(ann, "admin"), true))
     expect first.send(Server.people.list()) fails e and e.kind is :signed_out
     expect ann.send(Server.people.set_disabled(ann_id, true)) fails e and e.kind is :forbidden
+  })
+}
+
+// ## Names
+
+pub const name_is_taken =
+  "Another account has that name. Add an initial or an institute, to tell the two apart."
+
+test "nobody is given the name of another account, even a disabled one" with scenarios, test_tabs {
+  play(() => {
+    (admin, (ed, _), (rita, rita_id)) =
+      (signed_in("admin"), invited("ed", :editor), invited("rita", :reviewer))
+    rename(rita, "Wei Wang")
+    for is_disabled in [false, true] {
+      if is_disabled { admin.send(Server.people.set_disabled(rita_id, true)) }
+      expect rename(ed, "wei  wang") fails e and e.message == name_is_taken
+      since = checkpoint()
+      expect ed.send(Server.people.invite("Wei Wang", "wei@example.com", :member)) fails e
+        and e.message == name_is_taken
+      wait(1m)
+      expect since.outgoing_calls("MAIL").is_empty() and ed.send(Server.people.list()).size == 3
+    }
+
+    tab = ed.open_tab("/account")
+    tab.type("Your name", "wei  wang")
+    tab.click("Save name")
+    expect tab.is_visible(name_is_taken) and tab.texts(css(".who .wide-only")) == ["ed"]
+    for name in ["Wei Wang (Bonn)", "WEI WANG (Bonn)"] {
+      tab.type("Your name", name)
+      tab.click("Save name")
+      expect tab.texts(css(".who .wide-only")) == [name]
+    }
+  })
+}
+
+test "an invitation holds its name until it's withdrawn, and can be sent again" with scenarios {
+  play(() => {
+    (admin, (ed, _)) = (signed_in("admin"), invited("ed", :editor))
+    for _ in 0..2 {
+      since = checkpoint()
+      admin.send(Server.people.invite("Wei Wang", "wei@example.com", :member))
+      _ = mailed_code("wei", since)
+    }
+
+    expect rename(ed, "Wei Wang") fails e and e.message == name_is_taken
+    expect admin.send(Server.people.invite("Ed", "wei@example.com", :member)) fails e
+      and e.message == name_is_taken
+    admin.send(Server.people.withdraw(id_of(admin, "wei")))
+    rename(ed, "Wei Wang")
   })
 }
