@@ -1,12 +1,13 @@
 // These try each place where a name is entered.
 import calls { Edit }
+import tasks
 import server/scenarios { TestClient }
 import ./account { signed_in }
 import ./criteria { Wording }
-import ./helpers { add_quantity, enter, named, paper }
+import ./helpers { add_quantity, enter, named, paper, rename }
 import ./main { play }
 import ./quantities { Details }
-import ./people
+import ./people { invited, name_is_taken }
 
 // Text that's copied from a paper or a web page may have any of these.
 table Unseen       | text: Str {
@@ -67,5 +68,44 @@ test "nothing and nobody gets a name that can't be seen" (unseen: Unseen, gap: G
       and e.message.contains("can be seen")
     expect admin.send(Server.people.invite(user_name, "ann@example.com", :member)) fails e
       and e.message.contains("can be seen")
+  })
+}
+
+// Returns whether the name was given.
+fn give_name(admin: TestClient, to: Str, name: Str, is_invitation: Bool) -> Bool {
+  user_name = account.UserName.of(name) else panic("not a name")
+  {
+    if is_invitation {
+      admin.send(Server.people.invite(user_name, "new-{to}@example.com", :member))
+    } else {
+      rename(signed_in(to), name)
+    }
+  } catch e {
+    expect e.message == name_is_taken
+    return false
+  }
+
+  true
+}
+
+test "of two people who ask at once for names that read alike, just one gets theirs" (
+  unseen: [Unseen; 2],
+  gap: Gap,
+  is_composed: Bool,
+  is_shouted: Bool,
+) with scenarios {
+  set_time_limit(120s)
+  accented = if is_composed { "é" } else { "e\u{301}" }
+  typed = "{unseen[0].text}Ren{accented}e{gap.text}{unseen[1].text}Roy"
+  lookalike = if is_shouted { unicode.upper(typed) } else { typed }
+  play(() => {
+    (admin, _, _) = (signed_in("admin"), invited("ann"), invited("bo"))
+    for number, (invites_one, invites_other) in [(false, false), (false, true), (true, true)] {
+      (has_one, has_other) = tasks.all(
+        () => give_name(admin, "ann", "Renée Roy {number}", invites_one),
+        () => give_name(admin, "bo", "{lookalike} {number}", invites_other),
+      )
+      expect has_one != has_other
+    }
   })
 }
