@@ -9,7 +9,6 @@
 7. **Should grades outlast a change of a criterion's meaning?** They do. Renaming a criterion carries its grades over, even from a form that was already open. The alternative is to have reviewers confirm, as in question 2, even after a typo.
 8. **Should an editor be able to delete the criterion that a result is waiting on?** They can while nobody has graded anything on it, even if that brings their own result into the average. The history shows it.
 9. **Can updates split or merge?** If B and C both replace A, they're averaged together, though they may share A's data. And a result can only replace one other, so a paper that combines two is averaged with the second. Allowing a list would mend that.
-10. **Should two members be allowed the same name?** They are, and anyone can change theirs. So a member can take a colleague's name, and grade under it. Accounts are never confused, but a reader can't tell the two apart for as long as both keep the name.
 11. **Should the LaTeX table work with plain pdfLaTeX?** Letters such as the χ in χQCD, and <, > and |, are written as they are. That needs a Unicode engine and font, or mending by hand.
 
 ## Rules that always hold
@@ -25,6 +24,8 @@ Each role may also do all that the ones above it may.
 | A reviewer | Grade results, and change or withdraw their own grades |
 | An editor | Add, correct and delete quantities, criteria and results. See email addresses, and invite members |
 | An admin | Give roles, disable accounts and withdraw invitations |
+
+No rename or invitation gives someone the name of another account, whatever its case, even if that one is only invited or is disabled. Namesakes that are already saved keep their name, and may change its case. An admin who's added at start-up is always called Admin, even if another is.
 
 ### Grading
 

@@ -34,7 +34,7 @@ Those proofs stop at which numbers are handed to `average.of`, and don't cover i
 - A result or a criterion that has grades is never deleted, and none moves to another quantity.
 - Each change to any of those or to a grade adds a line to that quantity's history under its maker's account and their name at the time. No saved line is ever altered. What the line says, and how it's shown, are only tested.
 
-**Checked on every change, and tested:** a result only replaces an earlier one of its quantity, every author is a member, every row that another refers to exists, and only editors and admins set someone else's name. The first of those checks is proved to be enough for a report to place every replacement. A report that couldn't would fail, and not ignore it.
+**Checked on every change, and tested:** a result only replaces an earlier one of its quantity, every author is a member, every row that another refers to exists, only editors and admins set someone else's name, and nobody is given another account's name, apart from an admin who's added at start-up. The first of those checks is proved to be enough for a report to place every replacement. A report that couldn't would fail, and not ignore it.
 
 **Only tested:**
 - The arithmetic, the shares of the weight, χ², the wording of the other reasons, the quoted objections, the names of the authors and criteria, the unit, and the order of the results. src/model.tests compares whole reports with a plain model, on two generated quantities with up to three criteria each and up to three authors to a result.

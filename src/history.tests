@@ -5,7 +5,7 @@ import ./account { signed_in }
 import ./criteria { Wording }
 import ./helpers { add_quantity, correct, enter, entry, grade, named, new_clerk, paper, rename }
 import ./main { play }
-import ./people { invited }
+import ./people { id_of, invited, second_admin }
 import ./quantities
 import ./results
 
@@ -70,52 +70,50 @@ test "the history shows an editor entering their result again without a coauthor
 test "whether a deleted result was the editor's own goes by their account, and not their name"
     with scenarios, test_tabs {
   play(() => {
-    ((ed, ed_id), (ann, ann_id)) = (invited("ed", :editor), invited("ann"))
+    ((ed, ed_id), other) = (second_admin(), signed_in("admin"))
     mass = add_quantity(ed)
-    first = enter(ed, mass, paper("A", 2020, by: [ann_id]))
+    first = enter(ed, mass, paper("A", 2020, by: [id_of(ed, "admin")]))
     second = enter(ed, mass, paper("B", 2022, by: [ed_id], replaces: first))
-    _ = ed.send(Server.account.rename(Edit.of("ed", "ann")))
     for id in [second, first] { ed.send(Server.results.delete(Seen.of(entry(ed, id)))) }
-    _ = ed.send(Server.account.rename(Edit.of("ann", "ed")))
+    rename(ed, "ed")
 
-    expect last_lines(ann, mass, 2) == [
-      "ann (now ed) deleted their own result B (10 ± 1, by ann, to replace A)",
-      "ann (now ed) deleted the result A (10 ± 1, by ann)",
+    expect last_lines(other, mass, 2) == [
+      "Admin (now ed) deleted their own result B (10 ± 1, by Admin, to replace A)",
+      "Admin (now ed) deleted the result A (10 ± 1, by Admin)",
     ]
   })
 }
 
-test "a member can't pin their changes on another by taking that one's name"
+test "a member can't pin their changes on another by taking that one's old name"
     with scenarios, test_tabs {
   play(() => {
     ((ed, _), (ann, ann_id)) = (invited("ed", :editor), invited("ann"))
     mass = add_quantity(ed)
     _ = enter(ed, mass, paper("A", 2020, by: [ann_id]))
-    _ = ed.send(Server.account.rename(Edit.of("ed", "ann")))
+    rename(ann, "Ann Okafor")
+    rename(ed, "ann")
     expect last_lines(ann, mass, 1) == ["ed (now ann) entered A as 10 ± 1, by ann"]
   })
 }
 
 test "the history shows an author being swapped for a namesake" with scenarios, test_tabs {
   play(() => {
-    (admin, (_, li_id), (other, other_id)) = (signed_in("admin"), invited("li"), invited("mo"))
-    _ = other.send(Server.account.rename(Edit.of("mo", "li")))
-    mass = add_quantity(admin)
-    id = enter(admin, mass, paper("A", 2020, by: [li_id]))
-    correct(admin, id, it => { it.author_ids = [other_id] })
-    expect last_lines(other, mass, 1) == ["Admin edited A: authors from “li” to “li (a namesake)”"]
+    ((_, other_id), (ed, _)) = (second_admin(), invited("ed", :editor))
+    mass = add_quantity(ed)
+    id = enter(ed, mass, paper("A", 2020, by: [id_of(ed, "admin")]))
+    correct(ed, id, it => { it.author_ids = [other_id] })
+    expect last_lines(ed, mass, 1) == ["ed edited A: authors from “Admin” to “Admin (a namesake)”"]
   })
 }
 
 test "naming one more author doesn't hide a swap for a namesake" with scenarios, test_tabs {
   play(() => {
-    ((ed, _), (_, bo_id)) = (invited("ed", :editor), invited("bo"))
-    ((_, li_id), (other, other_id)) = (invited("li"), invited("mo"))
-    rename(other, "li")
+    ((_, other_id), (ed, _), (_, bo_id)) = (second_admin(), invited("ed", :editor), invited("bo"))
     mass = add_quantity(ed)
-    id = enter(ed, mass, paper("A", 2020, by: [li_id]))
+    id = enter(ed, mass, paper("A", 2020, by: [id_of(ed, "admin")]))
     correct(ed, id, it => { it.author_ids = [other_id, bo_id] })
-    expect last_lines(ed, mass, 1) == ["ed edited A: authors from “li” to “li (a namesake), bo”"]
+    expect last_lines(ed, mass, 1)
+      == ["ed edited A: authors from “Admin” to “Admin (a namesake), bo”"]
   })
 }
 

@@ -6,9 +6,10 @@
 // - C is 30 ± 1. Rita graded it green and sam red, and then ed named sam as an author.
 import server/scenarios { TestClient, anonymous, checkpoint, kill, start }
 import ./account { mailed_code, signed_in }
-import ./helpers { grade, set_unit }
+import ./helpers { grade, rename, set_unit }
 import ./main { play_on }
 import ./one_editor { average }
+import ./people { name_is_taken }
 import ./reports
 import ./reset
 import ./state { Unit }
@@ -72,5 +73,21 @@ test "saved grades were given for the unit that their quantity had" with scenari
 
     set_unit(ed, mass, "MeV")
     expect average(ed, mass) == "15.00 ± 0.71 MeV"
+  })
+}
+
+test "saved namesakes keep their name and go on working, but nobody joins them" with scenarios {
+  play(() => {
+    (rita, sam) = (returning("rita"), returning("sam"))
+    expect [rita, sam].map(it => Text(it.send(Server.account.me()).name))
+      == ["Wei Wang", "Wei Wang"]
+    for name in ["Wei Wang", "Wei WANG"] { rename(sam, name) }
+    mass = mass_id(sam)
+    grade(sam, sam.send(Server.reports.of_quantity(mass)).results[1].id, [:red])
+    expect average(rita, mass) == "10.0 ± 1.0 MeV"
+
+    expect rename(returning("ed"), "Wei Wang") fails e and e.message == name_is_taken
+    rename(sam, "Sam")
+    expect rename(sam, "Wei Wang") fails e and e.message == name_is_taken
   })
 }

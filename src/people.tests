@@ -1,5 +1,5 @@
 import test_tabs { css, open_tab }
-import server/scenarios { TestClient, anonymous, checkpoint, wait }
+import server/scenarios { TestClient, anonymous, checkpoint, kill, start, wait }
 import ./account { mailed_code, signed_in }
 import ./helpers { rename }
 import ./main { play }
@@ -15,7 +15,16 @@ pub fn invited(name: Str, role: Role = :member) -> (TestClient, Text) {
   (signed_in(name), id_of(admin, name))
 }
 
-fn id_of(staff: TestClient, name: Str) -> Text {
+// Restarts the server with a new ADMIN_EMAIL. That's the only way to get a namesake, as both admins
+// are called Admin.
+pub fn second_admin() -> (TestClient, Text) {
+  kill()
+  start(["ADMIN_EMAIL=second@example.com"])
+  second = signed_in("second")
+  (copy second, id_of(second, "second"))
+}
+
+pub fn id_of(staff: TestClient, name: Str) -> Text {
   everyone = staff.send(Server.people.list())
   copy (everyone.first_where(it => it.email == "{name}@example.com") else panic("not listed")).id
 }
@@ -123,5 +132,12 @@ test "an invitation holds its name until it's withdrawn, and can be sent again" 
       and e.message == name_is_taken
     admin.send(Server.people.withdraw(id_of(admin, "wei")))
     rename(ed, "Wei Wang")
+  })
+}
+
+test "an admin is added at start-up, though their name is taken" with scenarios {
+  play(() => {
+    (second, _) = second_admin()
+    expect second.send(Server.people.list()).map(it => it.name) == ["Admin", "Admin"]
   })
 }

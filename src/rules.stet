@@ -16,6 +16,13 @@ pub State is saved_state.Stored {
     only_own_name = names.all_changes(before.names, (member_id, _, _) => member_id == tx.user_id)
     tx.guard_rule("only editors can set someone else's name", only_own_name or is_editor)
 
+    // With a message, this is the refusal too, so no mutation tests for it.
+    tx.guard_rule(
+      "nobody is given another's name",
+      makes_no_namesake(before, after, tx.user_id),
+      message: "Another account has that name. Add an initial or an institute, to tell the two apart.",
+    )
+
     is_record_unchanged = quantities.all_changes(before.quantities, (_, _, _) => false)
       and criteria.all_changes(before.criteria, (_, _, _) => false)
       and results.all_changes(before.results, (_, _, _) => false)
@@ -117,6 +124,16 @@ pub spec fn State.replaces_in_order(self) -> Bool {
 }
 
 pub proof fn starts_in_order() { claim State {}.replaces_in_order() }
+
+// Namesakes that are already saved may keep their name. Only an admin who's added at start-up makes
+// their own account, and that has to work whoever else is called Admin.
+fn makes_no_namesake(before: State, after: State, user_id: Str) -> Bool {
+  after.names.all_changes(before.names, (id, old_name, new_name) => {
+    key = spelling.key(new_name else return true)
+    is_exempt = if old_name is some(was) { spelling.key(was) == key } else { id == user_id }
+    is_exempt or after.names.all().values().count(it => spelling.key(it) == key) == 1
+  })
+}
 
 // Taking a name off a result lets that person grade it. Putting one on sets their greens and ambers
 // aside, and stops them changing a red. So someone who edits their own result frees nobody, and

@@ -9,6 +9,7 @@ import server/saved_state
 import server/store
 import ../share/measurement { Measurement }
 import ./roles { Role }
+import ./spelling
 import ./standing { Grade }
 
 // A form shows the message that follows each `where`.

@@ -84,6 +84,16 @@ test "only editors can set someone else's name" {
   expect is_allowed("bo", Role.editor.rank, current => current.names.put("ann", "Anne"))
 }
 
+test "nobody is given another's name, apart from an admin who's added at start-up" {
+  expect not is_allowed("ann", db => db.names.put("ann", "RITA"))
+  expect not is_allowed("ed", editor, db => db.names.put("bo", "Rita"))
+  expect not is_allowed("ed", editor, db => {
+    for id in ["bo", "cy"] { db.names.put(id, "Li") }
+  })
+
+  expect is_allowed("bo", Role.admin.rank, db => db.names.put("bo", "Rita"))
+}
+
 test "only editors change the record" {
   role = each(Role.member, Role.reviewer, Role.editor)
   expect is_allowed("ed", role.rank, db => db.quantities.remove("width")) == (role is :editor)
