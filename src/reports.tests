@@ -5,6 +5,7 @@ import ./criteria { Wording }
 import ./helpers { add_quantity, correct, enter, grade, measured, new_clerk, paper }
 import ./main { play }
 import ./people { invited }
+import ./quantities
 
 // Returns a quantity with a result of every kind. Only Bern and Cairo are averaged. Their weights
 // are 1 and 1/4, which gives 12 ± 0.89, with a χ² of 20.
@@ -140,6 +141,30 @@ test "the table is exported as CSV and as LaTeX" with scenarios, test_tabs {
       `Essen & -- & \textcolor{green!60!black}{$\bigstar$} & $36 \pm 4$ & Awaiting grades \\`,
     ]
     expect latex.lines()[10] == `Average &  &  & $12.00 \pm 0.89$ &  \\`
+  })
+}
+
+test "the LaTeX table spells out Greek, and the CSV and the screen don't"
+    with scenarios, test_tabs {
+  play(() => {
+    ed = signed_in("admin")
+    id = ed.send(Server.quantities.add(quantities.Details { name: "Rate", unit: "µb" }, false))
+    _ = ed.send(Server.criteria.add(id, Wording { name: "MπL > 4" }))
+    _ = enter(ed, id, paper("χQCD 20", 2020))
+    tab = ed.open_tab("/quantities/{id}?tab=grades")
+    tab.click("Copy as LaTeX")
+    latex = tab.copied() else ""
+    expect latex.lines()[2] == `Result & M$\pi$L $>$ 4 & Value ($\mu$b) & Status \\`
+    expect latex.lines()[4] == `$\chi$QCD 20 & -- & $10 \pm 1$ & Awaiting grades \\`
+    expect latex.bytes.all(it => it < 128)
+
+    tab.click("Download CSV")
+    sheet = tab.downloads()[0].text()
+    expect sheet.lines()[0].contains(",MπL > 4,")
+      and sheet.lines()[1].starts_with("χQCD 20,10,1,µb,")
+    expect tab.is_visible("χQCD 20") and tab.has_text(css("thead"), "MπL > 4")
+    tab.click("χQCD 20")
+    expect tab.is_visible("10 ± 1 µb")
   })
 }
 
