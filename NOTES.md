@@ -9,7 +9,6 @@
 7. **Should grades outlast a change of a criterion's meaning?** They do. Renaming a criterion carries its grades over, even from a form that was already open. The alternative is to have reviewers confirm, as in question 2, even after a typo.
 8. **Should an editor be able to delete the criterion that a result is waiting on?** They can while nobody has graded anything on it, even if that brings their own result into the average. The history shows it.
 9. **Can updates split or merge?** If B and C both replace A, they're averaged together, though they may share A's data. And a result can only replace one other, so a paper that combines two is averaged with the second. Allowing a list would mend that.
-11. **Should the LaTeX table work with plain pdfLaTeX?** Letters such as the χ in χQCD, and <, > and |, are written as they are. That needs a Unicode engine and font, or mending by hand.
 
 ## Rules that always hold
 

@@ -2,6 +2,8 @@
 
 A web app for a physics working group that reviews published calculations. Editors enter each result, and reviewers grade it green, amber or red on each quality criterion. The app averages the results that qualify, and charts the rest with the reason that each is left out. It also lists what each reviewer has left to grade, keeps a history of how each average moved, and exports its tables as CSV or LaTeX.
 
+The LaTeX table is for plain pdfLaTeX, with amssymb and xcolor for the grades. In labels, criteria and units, it spells out the Greek alphabet (with ϵ, ϑ, ϖ, ϱ and ϕ), µ, <, > and |, and escapes LaTeX's own special characters. Any other character is written as it was typed, so one such as ħ, ≥ or an accented Greek letter may need mending by hand.
+
 NOTES.md has the rules, who may do what, and the open questions.
 
 ## Starting it

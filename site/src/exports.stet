@@ -92,9 +92,75 @@ fn escaped(text: Str) -> Text {
       '&' | '%' | '$' | '#' | '_' | '{' | '}' => safe.add("\\{letter}")
       // At the start of a row, the \\ before it would take one of these as an option.
       '[' | '*' => safe.add("\{{letter}}")
-      else => safe.push_char(letter)
+      // Outside math, its default font has other signs in their places.
+      '<' | '>' | '|' => safe.add("${letter}$")
+      else => if greek(letter) is some(command) {
+        safe.add(command)
+      } else {
+        safe.push_char(letter)
+      }
     }
   }
 
   safe
+}
+
+// Plain pdfLaTeX only has Greek in math, and not the capitals that look like Latin ones. The micro
+// sign is a separate character from μ.
+table greek(letter: Char) -> Str? {
+  'α'             => `$\alpha$`
+  'β'             => `$\beta$`
+  'γ'             => `$\gamma$`
+  'δ'             => `$\delta$`
+  'ε'             => `$\varepsilon$`
+  'ζ'             => `$\zeta$`
+  'η'             => `$\eta$`
+  'θ'             => `$\theta$`
+  'ι'             => `$\iota$`
+  'κ'             => `$\kappa$`
+  'λ'             => `$\lambda$`
+  'μ' or '\u{b5}' => `$\mu$`
+  'ν'             => `$\nu$`
+  'ξ'             => `$\xi$`
+  'ο'             => `$o$`
+  'π'             => `$\pi$`
+  'ρ'             => `$\rho$`
+  'ς'             => `$\varsigma$`
+  'σ'             => `$\sigma$`
+  'τ'             => `$\tau$`
+  'υ'             => `$\upsilon$`
+  'φ'             => `$\varphi$`
+  'χ'             => `$\chi$`
+  'ψ'             => `$\psi$`
+  'ω'             => `$\omega$`
+  'ϵ'             => `$\epsilon$`
+  'ϑ'             => `$\vartheta$`
+  'ϖ'             => `$\varpi$`
+  'ϱ'             => `$\varrho$`
+  'ϕ'             => `$\phi$`
+  'Α'             => `A`
+  'Β'             => `B`
+  'Γ'             => `$\Gamma$`
+  'Δ'             => `$\Delta$`
+  'Ε'             => `E`
+  'Ζ'             => `Z`
+  'Η'             => `H`
+  'Θ'             => `$\Theta$`
+  'Ι'             => `I`
+  'Κ'             => `K`
+  'Λ'             => `$\Lambda$`
+  'Μ'             => `M`
+  'Ν'             => `N`
+  'Ξ'             => `$\Xi$`
+  'Ο'             => `O`
+  'Π'             => `$\Pi$`
+  'Ρ'             => `P`
+  'Σ'             => `$\Sigma$`
+  'Τ'             => `T`
+  'Υ'             => `$\Upsilon$`
+  'Φ'             => `$\Phi$`
+  'Χ'             => `X`
+  'Ψ'             => `$\Psi$`
+  'Ω'             => `$\Omega$`
+  else            => none
 }
