@@ -93,6 +93,12 @@ fn Review.only_withdraws_from(self, previous: Review) -> Bool {
 }
 
 fn remove_cleared(edit db: State, result_id: Str, reviewer_id: Str, answers: [Answer]) {
+  claim identical(db, State { ..old db, gradings: db.gradings })
+  claim every other: state.GradingKey {
+    identical(db.gradings.row(other), (old db).gradings.row(other))
+      or (other.0 == result_id and other.1 == reviewer_id and db.gradings.row(other) is none)
+  }
+
   for answer in answers {
     if answer.grade is none {
       db.gradings.remove((result_id, reviewer_id, answer.criterion_id))

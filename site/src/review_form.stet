@@ -1,5 +1,5 @@
 // The form in which a reviewer grades a result.
-import calls { Edit, Seen }
+import calls { Edit }
 import editing { Draft }
 import widgets/dialog
 import widgets/toasts
@@ -111,6 +111,8 @@ view AnswerFields(wording: Wording, edit answer: Draft<Answer>) {
 
 // The grades that someone gave before they changed the numbers, which they can now only withdraw.
 pub view Withdrawals(sheet: Sheet) {
+  live decision = calls.deciding_on(sheet.subject)
+
   for i, answer in sheet.review.answers {
     grade = answer.grade else continue
     name = sheet.criteria[i].wording.name
@@ -123,14 +125,14 @@ pub view Withdrawals(sheet: Sheet) {
         on.click={
           var review = copy sheet.review
           review.answers[i] = Answer { ..answer, grade: none, reason: "" }
-          (seen, change) = (Seen.of(sheet.subject), Edit.of(sheet.review, review))
+          change = Edit.of(sheet.review, review)
           if await dialog.confirm(
             "Withdraw your {grade.name} on {name}?",
             detail: "You won't be able to grade this result again.",
             accept: "Withdraw",
             is_destructive: true,
           ) {
-            _ = await Server.reviews.save(seen, change)
+            _ = await Server.reviews.save(@decision.seen, change)
           }
         }
       >
