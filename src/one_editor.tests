@@ -235,6 +235,26 @@ test "a form that was open as the unit changed is stopped once, and says what ch
   })
 }
 
+test "a form tells of a new unit, even after it has stopped for a new criterion"
+    with scenarios, test_tabs {
+  play(() => {
+    Group { ed, sam, mass, a, .. } = new_group()
+    tab = sam.open_tab("/results/{a}")
+    tab.click("Amber for Spacing")
+    _ = ed.send(Server.criteria.add(mass, Wording { name: "Volume" }))
+    set_unit(ed, mass, "GeV")
+    wait(5s)
+    var is_told = false
+    for _ in 0..3 {
+      if tab.is_visible("Keep mine") { tab.click("Keep mine") }
+      tab.click("Save grades")
+      if tab.has_text(css("form"), "from “MeV” to “GeV”") { is_told = true }
+    }
+
+    expect is_told and tab.texts(css(".worst")) == ["Amber", "Ungraded"]
+  })
+}
+
 test "an editor is warned just when a change of unit would suspend grades"
     with scenarios, test_tabs {
   play(() => {

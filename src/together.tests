@@ -4,7 +4,7 @@ import tasks
 import test_tabs { open_tab }
 import server/scenarios { anonymous, kill, power_loss, start }
 import ./account { signed_in }
-import ./helpers { add_quantity, correct, enter, grade, hand_in, new_clerk, paper }
+import ./helpers { add_quantity, correct, enter, grade, hand_in, new_clerk, paper, set_unit }
 import ./history
 import ./main { play }
 import ./people { invited }
@@ -53,6 +53,25 @@ test "grades that race with a new author or new numbers never count" with scenar
           expect e.message.contains(
             if names_author { "You coauthored" } else { "numbers have changed" }
           )
+        },
+      ),
+    )
+    expect admin.send(Server.reports.of_quantity(mass)).results[0].grades == [none, none]
+  })
+}
+
+test "grades that race with a change of unit never count in the new one" with scenarios {
+  set_time_limit(120s)
+  play(() => {
+    (admin, (rita, _)) = (signed_in("admin"), invited("rita", :reviewer))
+    mass = add_quantity(admin)
+    sheet = rita.send(Server.reviews.mine(enter(admin, mass, paper("A", 2020))))
+    _ = simulate(
+      only: [],
+      () => tasks.all(
+        () => set_unit(admin, mass, "GeV"),
+        () => hand_in(rita, sheet, [:green, :green]) catch e {
+          expect e.message.contains("The unit has changed")
         },
       ),
     )

@@ -15,7 +15,7 @@ import ./marks { GradeLabel }
 pub view ReviewForm(sheet: Sheet, to_confirm: Opinion?) {
   live decision = calls.deciding_on(sheet.subject)
   var draft = Draft.of(sheet.review)
-  var known = sheet.subject  // as it was when the form opened, or at the last press
+  var known = sheet.subject  // as of when the form opened, was saved or told of a new unit
 
   // A draft keeps an edited answer after its criterion is deleted, which the server would refuse.
   task drop_stale_answers {
@@ -30,14 +30,15 @@ pub view ReviewForm(sheet: Sheet, to_confirm: Opinion?) {
     edits={edit @draft}
     key={sheet.subject.result_id}
     on.submit={
-      (was, now) = (replace(edit @known, sheet.subject), sheet.subject)
       await Server.reviews.save(@decision.seen, form) catch e {
         // The page stops a press after a change that it has drawn, but doesn't say what that was.
-        if e.code != "changed_elsewhere" or was.unit == now.unit { fail e }
+        if e.code != "changed_elsewhere" or @known.unit == sheet.subject.unit { fail e }
+        (was, now) = (replace(edit @known, sheet.subject), sheet.subject)
         fail calls.invalid(
           units.change_notice(was.unit, now.unit, was.measurement != now.measurement)
         )
       }
+      @known = sheet.subject
       toasts.show("Your grades have been saved.", kind: :success)
     }
   >
@@ -47,7 +48,8 @@ pub view ReviewForm(sheet: Sheet, to_confirm: Opinion?) {
         if given.has_same_unit {
           "The numbers have been corrected since you graded them."
         } else {
-          "The unit has changed since you graded this as {given.measurement.written()} {given.unit}."
+          graded = "{given.measurement.written()} {given.unit}"
+          "The unit has changed since you graded this as {graded.trim()}."
         }
         " Save your grades again to confirm them."
       </p>
