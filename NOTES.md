@@ -2,13 +2,8 @@
 
 ## Open questions
 
-1. **Does replacing carry down a chain?** Say C replaces B, B replaces A, B has a red grade and C qualifies. We take C to replace A too, so A drops out. Otherwise one group's data would be counted twice.
-2. **What becomes of grades when a result's numbers are corrected?** Green and amber grades stop counting until their reviewers confirm them, and red ones still count. So a correction can't bring unreviewed numbers into the average, but mending a typo takes a result out for a while.
-3. **Should the uncertainty grow when the results disagree?** The recommended one doesn't. If χ² per degree of freedom is over 1, the page also shows it stretched by the square root of that. Results are taken to be uncorrelated.
-5. **Should reviewers be anonymous to authors?** They aren't. Every member sees who gave each grade.
-7. **Should grades outlast a change of a criterion's meaning?** They do. Renaming a criterion carries its grades over, even from a form that was already open. The alternative is to have reviewers confirm, as in question 2, even after a typo.
-8. **Should an editor be able to delete the criterion that a result is waiting on?** They can while nobody has graded anything on it, even if that brings their own result into the average. The history shows it.
-9. **Can updates split or merge?** If B and C both replace A, they're averaged together, though they may share A's data. And a result can only replace one other, so a paper that combines two is averaged with the second. Allowing a list would mend that.
+1. **Should an editor's own earlier green come back if she changes the numbers back?** It does. Say she grades 10 ± 1 green, someone corrects that to 20, and she changes it back to 10. She can give no new grade, but that green was given for these numbers, before she touched them, so it counts.
+2. **Should names that look alike across alphabets be refused?** They aren't. A name with a Cyrillic а in place of a Latin a is another name, as it is for labels.
 
 ## Rules that always hold
 
@@ -35,23 +30,27 @@ No rename or invitation gives someone the name of another account, whatever its 
 - A red keeps its result out of the average until its own reviewer changes or withdraws it, even if they're named as an author or have left.
 - An editor whom a result names, before or after their edit, can't take anyone's name off it, or add someone else who has graded it. An editor who isn't an author has to make either change.
 - Nobody gives, changes or removes a grade in someone else's name.
-- A grade is saved with the numbers and the unit that its result has at the time. One that was saved before units were recorded is for the unit that its quantity had when they began to be.
+- A grade is saved with the numbers and the unit that its result has at the time. One from a release that saved no unit is for the unit that its quantity had at the upgrade.
 - A green or an amber counts only for the value, uncertainty and unit that it was given for. A change to any of those suspends it until its reviewer confirms it, or the change is undone. Changing a unit bars nobody from grading.
-- A result or a criterion that has grades can't be deleted, and none ever moves to another quantity.
+- A result or a criterion that has grades can't be deleted, and none ever moves to another quantity. A criterion that has none can be, even if that brings a waiting result into the average.
+- Rewording a criterion keeps its grades.
+- Reviewers are named. Every member sees who gave each grade.
 
 ### The average
 
 - A result's grade on a criterion is the worst that counts.
 - A result with a red or an ungraded criterion never enters the average. Any other *qualifies*, provided that its quantity has criteria.
 - A result that qualifies is in the average, unless a result that replaces it qualifies too.
-- A result is never averaged together with one that replaces it.
-- A smaller uncertainty has more weight: each result is weighted by 1/σ².
+- Replacing carries down a chain. If C replaces B and B replaces A, then A drops out when C qualifies, even if B doesn't.
+- A result is never averaged together with one that replaces it. Two updates of one result are both averaged.
+- A smaller uncertainty has more weight: each result is weighted by 1/σ², and they're taken to be uncorrelated.
+- The recommended uncertainty isn't stretched. If χ² per degree of freedom is over 1, the page also shows it multiplied by the square root of that.
 
 ### The record
 
 - Only editors change quantities, criteria and results.
 - Every author of a result is a member.
-- A result only replaces one of the same quantity that was published on an earlier day. So replacements never go in a circle.
+- A result replaces one other at most, which is of the same quantity and was published on an earlier day. So replacements never go in a circle.
 - Every change to a quantity, its criteria, its results or their grades is in its history, which nobody can rewrite.
 - A line keeps the name that its maker had at the time, and also shows their name today if that's different. The oldest lines, which were saved without a name, only show today's.
 - The history has the numbers and authors of each result that's entered or deleted, and says when an editor deletes their own or a reviewer withdraws a grade.
@@ -62,6 +61,7 @@ No rename or invitation gives someone the name of another account, whatever its 
 - Any change to a unit's text is a change of unit, even of its case or its spaces. No number is converted.
 - A reviewer may grade only some of the criteria, and one grade on each is enough.
 - A result may have no authors among the members.
+- If a new release changes which grades count, the history shows the new average on that quantity's next line.
 - The history says so if an author is swapped for a namesake.
 - A publication date can't be in the future.
 - The CSV and the LaTeX table have all of a quantity's results, however the table on the screen is filtered.

@@ -10,7 +10,7 @@ NOTES.md has the rules, who may do what, and the open questions.
 
     ADMIN_EMAIL=you@example.com ADMIN_PASSWORD=… stet run --watch
 
-Open http://127.0.0.1:8081, sign in as that admin, and invite the group from People. Nobody can join uninvited. `stet run` prints each invitation in place of mailing it. It needs Node 22.15 or later, as the tests do.
+Open http://127.0.0.1:8081, sign in as that admin, and invite the group from People. Nobody can join uninvited, and it takes two people to get an average, since whoever enters a result can't grade it. `stet run` prints each invitation in place of mailing it. It needs Node 22.15 or later, as the tests do.
 
 ## What's proved, and what's only tested
 
@@ -29,7 +29,7 @@ Those proofs stop at which numbers are handed to `average.of`, and don't cover i
 
 **Proved for every change that the server can make** (src/rules.stet):
 - Nobody gives or changes a grade on a result that names them as an author.
-- A result lists whoever entered it or changed its value or uncertainty, and nobody on that list gives or confirms a grade on it. The list only has what was done since it was introduced.
+- A result lists whoever entered it or changed its value or uncertainty, and nobody on that list gives or confirms a grade on it. That shares the code that reads a typed number. The list leaves out what was done under a release that didn't keep it.
 - Only a reviewer, an editor or an admin grades, and nobody changes or removes another's grade. A grade is saved with the numbers and the unit that its result has at the time, and no edit changes which unit an older one is for.
 - Only editors and admins change quantities, criteria and results.
 - An editor whom a result names, before or after their edit, can't take anyone's name off it, or add someone else who has graded it. That doesn't cover deleting it and entering it again (see what's taken on trust).
@@ -39,8 +39,9 @@ Those proofs stop at which numbers are handed to `average.of`, and don't cover i
 **Checked on every change, and tested:** a result only replaces an earlier one of its quantity, every author is a member, every row that another refers to exists, only editors and admins set someone else's name, and nobody is given another account's name, apart from an admin who's added at start-up. The first of those checks is proved to be enough for a report to place every replacement. A report that couldn't would fail, and not ignore it.
 
 **Only tested:**
-- The arithmetic, the shares of the weight, χ², the wording of the other reasons, the quoted objections, the names of the authors and criteria, the unit, and the order of the results. src/model.tests compares whole reports with a plain model, on two generated quantities with up to three criteria each and up to three authors to a result.
-- That valid changes are accepted, and saved as they were sent, and that a repeated or invisible name is refused.
+- The arithmetic, the shares of the weight, χ², the wording of the other reasons, the quoted objections, the names of the authors and criteria, the unit that's shown, how many grades a change of unit would suspend, and the order of the results. src/model.tests compares whole reports with a plain model, on two generated quantities with up to three criteria each and up to three authors to a result.
+- That valid changes are accepted, and saved as they were sent, and that a repeated or invisible name is refused. src/sequences.tests compares drawn orders of corrections, changes of unit, grades and withdrawals with a plain model.
+- That data from before grades had units opens with its grades and namesakes. src/golden is such a data folder.
 - Reading and rounding numbers, a result's own screen, the reviewers' lists, the chart and all else on the page, and the exports. The LaTeX is compared as text, and hasn't been typeset.
 - That visitors see nothing, only editors and admins see email addresses, and only admins give roles and disable accounts.
 - What happens with stale screens, simultaneous calls, lost replies and restarts.
@@ -48,6 +49,7 @@ Those proofs stop at which numbers are handed to `average.of`, and don't cover i
 **Taken on trust:** that Stet's store gives back the rows that were saved, that admins give each person one account, and that editors are honest. The proofs go by the authors, replacements and criteria that editors have entered. So the history shows each of these, but nothing stops an editor from:
 - Leaving a coauthor's name off a new result, or deleting an ungraded one and entering it again without that name, so that the coauthor can grade it.
 - Setting aside a green or an amber on a result that doesn't name them, by naming its reviewer as an author.
+- Taking a result out of the average, by changing its numbers or its unit, adding a criterion, or saying that one which qualifies replaces it.
 - Changing what a criterion means while the grades stay, or deleting a criterion that nobody has graded on yet.
 
 ## Finding your way

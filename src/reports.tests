@@ -1,3 +1,4 @@
+import calls { Edit, Seen }
 import test_tabs { BrowserTab, css }
 import server/scenarios { TestClient, wait }
 import ./account { signed_in }
@@ -202,6 +203,23 @@ test "a reviewer's greens don't count while they're named as an author" with sce
     correct(ed, id, it => it.author_ids.push(rita_id))
     expect verdicts(ed, mass) == ["Ungraded on every criterion"]
     correct(ed, id, it => it.author_ids.clear())
+    expect verdicts(ed, mass) == ["100.0% of the weight"]
+  })
+}
+
+test "rewording a criterion keeps its grades, and deleting an ungraded one frees the results"
+    with scenarios {
+  play(() => {
+    (ed, (rita, _)) = (signed_in("admin"), invited("rita", :reviewer))
+    mass = add_quantity(ed)
+    grade(rita, enter(ed, mass, paper("A", 2020)), [:green, none])
+    asked = ed.send(Server.reports.of_quantity(mass)).criteria
+    _ = ed.send(Server.criteria.update(asked[0].id, Edit.of(asked[0].wording, Wording {
+      name: "Cutoff",
+    })))
+
+    expect verdicts(ed, mass) == ["Ungraded on Volume"]
+    ed.send(Server.criteria.delete(Seen.of(asked[1])))
     expect verdicts(ed, mass) == ["100.0% of the weight"]
   })
 }
