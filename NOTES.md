@@ -2,8 +2,8 @@
 
 ## Open questions
 
-1. **Should an editor's own earlier green come back if she changes the numbers back?** It does. Say she grades 10 ± 1 green, someone corrects that to 20, and she changes it back to 10. She can give no new grade, but that green was given for these numbers, before she touched them, so it counts.
-2. **Should names that look alike across alphabets be refused?** They aren't. A name with a Cyrillic а in place of a Latin a is another name, as it is for labels.
+1. **Is it a correction if two unshared parts trade sizes?** It isn't. Going from "stat" 0.6 and "sys" 0.8 to "stat" 0.8 and "sys" 0.6 is the same as renaming both, so grades go on counting. The history shows it.
+2. **Has an average moved if none of the digits that are shown has?** It hasn't, as before. The history marks 11.00 ± 0.91 becoming 11.00 ± 0.86, but not 0.906 becoming 0.908.
 
 ## Rules that always hold
 
@@ -14,24 +14,34 @@ Each role may also do all that the ones above it may.
 | Who | May |
 |-|-|
 | A visitor | Sign in, or reset a password. They see none of the group's work, and can't join uninvited |
-| A member | See every quantity, result, grade and average, and their history. Be named as an author |
+| A member | See every quantity, source, result, grade and average, and their history. Be named as an author |
 | A reviewer | Grade results, and change or withdraw their own grades |
-| An editor | Add, correct and delete quantities, criteria and results. See email addresses, and invite members |
+| An editor | Add, correct and delete quantities, criteria, sources and results. See email addresses, and invite members |
 | An admin | Give roles, disable accounts and withdraw invitations |
 
 No rename or invitation gives someone the name of another account, whatever its case, even if that one is only invited or is disabled. Namesakes that are already saved keep their name, and may change its case. An admin who's added at start-up is always called Admin, even if another is.
 
+### Parts and sources
+
+- A result's uncertainty is one total, or one to ten parts. A total alone counts as one part with no source.
+- A part has a name, a size, and at most one source, which is one of its own quantity's. Within a result, no name or source comes twice.
+- The total is the sizes added in quadrature.
+- A source can't be deleted while any result uses it, even one that's left out, and never moves to another quantity. Deleting a quantity deletes its sources.
+
 ### Grading
 
-- Nobody gives or confirms a grade on a result that they coauthored, entered or have ever changed the value or uncertainty of, whatever their role.
+- A result's *numbers* are its value, and its parts' sizes and sources. Changing one, or adding or removing a part, corrects them even if the total stays the same.
+- Nobody gives or confirms a grade on a result that they coauthored, entered or have ever changed the numbers of, whatever their role.
 - Someone who has changed a result's numbers may still withdraw a grade that they gave earlier, which doesn't confirm their others.
-- Other corrections bar nobody, and nor does retyping 10 as 10.0. Entries and corrections from before this rule bar nobody either, and their grades stand.
+- Renaming or reordering parts, renaming a source, rewriting a total as one unshared part, and retyping 10 as 10.0 aren't corrections of numbers. They suspend no grade and stop no review form.
+- Only a correction of numbers bars an editor. Entries and corrections from before that rule bar nobody, and their grades stand.
 - If someone is named as an author after grading, then for as long as they're named, their greens and ambers don't count, and they can't change or withdraw any grade.
 - A red keeps its result out of the average until its own reviewer changes or withdraws it, even if they're named as an author or have left.
 - An editor whom a result names, before or after their edit, can't take anyone's name off it, or add someone else who has graded it. An editor who isn't an author has to make either change.
 - Nobody gives, changes or removes a grade in someone else's name.
 - A grade is saved with the numbers and the unit that its result has at the time. One from a release that saved no unit is for the unit that its quantity had at the upgrade.
-- A green or an amber counts only for the value, uncertainty and unit that it was given for. A change to any of those suspends it until its reviewer confirms it, or the change is undone. Changing a unit bars nobody from grading.
+- A green or an amber counts only for the value, sizes, sources and unit that it was given for. A change to any of those suspends it until its reviewer confirms it, or the change is undone, and stops a review form that was opened before. Changing a unit bars nobody from grading.
+- An editor's own earlier green or amber counts again if the numbers are changed back, even by that editor.
 - A result or a criterion that has grades can't be deleted, and none ever moves to another quantity. A criterion that has none can be, even if that brings a waiting result into the average.
 - Rewording a criterion keeps its grades.
 - Reviewers are named. Every member sees who gave each grade.
@@ -43,15 +53,20 @@ No rename or invitation gives someone the name of another account, whatever its 
 - A result that qualifies is in the average, unless a result that replaces it qualifies too.
 - Replacing carries down a chain. If C replaces B and B replaces A, then A drops out when C qualifies, even if B doesn't.
 - A result is never averaged together with one that replaces it. Two updates of one result are both averaged.
-- A smaller uncertainty has more weight: each result is weighted by 1/σ², and they're taken to be uncorrelated.
+- A smaller uncertainty has more weight: each result is weighted by 1/σ², where σ is its unrounded total. The value and χ² come from those weights alone.
+- Parts with the same source are fully correlated, and all others are independent. With each weight as a fraction of the whole, a source contributes the sum of weight × size over its parts, and the parts with no source together contribute each weight × size, added in quadrature.
+- The recommended uncertainty is those contributions added in quadrature, even if that exceeds the best result's own.
+- For the same averaged results, sharing never moves the value or shrinks the uncertainty.
+- A result that's left out has no effect on the average or its budget, whatever it shares.
 - The recommended uncertainty isn't stretched. If χ² per degree of freedom is over 1, the page also shows it multiplied by the square root of that.
 
 ### The record
 
-- Only editors change quantities, criteria and results.
+- Only editors change quantities, criteria, sources and results.
 - Every author of a result is a member.
 - A result replaces one other at most, which is of the same quantity and was published on an earlier day. So replacements never go in a circle.
-- Every change to a quantity, its criteria, its results or their grades is in its history, which nobody can rewrite.
+- Every change to a quantity, its criteria, its sources, its results or their grades is in its history, which nobody can rewrite.
+- A change to a result's parts is there with their sizes and sources before and after. An average has moved even if only its uncertainty has.
 - A line keeps the name that its maker had at the time, and also shows their name today if that's different. The oldest lines, which were saved without a name, only show today's.
 - The history has the numbers and authors of each result that's entered or deleted, and says when an editor deletes their own or a reviewer withdraws a grade.
 
@@ -64,9 +79,12 @@ No rename or invitation gives someone the name of another account, whatever its 
 - If a new release changes which grades count, the history shows the new average on that quantity's next line.
 - The history says so if an author is swapped for a namesake.
 - A publication date can't be in the future.
-- The CSV and the LaTeX table have all of a quantity's results, however the table on the screen is filtered.
-- Two results of a quantity can't share a label, nor two of its criteria a name, whatever their case. Two quantities can't share a name either, but there case counts.
-- Names and labels are compared as they read, so invisible characters and kinds of space make no difference. One that can't be seen at all is refused.
-- A result's numbers are shown as they were typed. An average's uncertainty is shown to two significant digits, or as a whole number if it has more, and its value to match.
-- A value is within ±1e60. An uncertainty is from 1e-60 to 1e60, and at least 1e-14 of its value.
+- The CSV and the LaTeX table have all of a quantity's results, however the table on the screen is filtered. Both end with the average, and with its χ² per degree of freedom and its stretched uncertainty when the page has them.
+- The CSV rounds nothing, and its last column has each result's parts and their sources. The LaTeX table gives each part after its own ±, and rounds the average as the page does.
+- If an averaged result uses a source, the quantity's page has a budget: each contribution above zero, largest first, and what the uncertainty would be with nothing shared.
+- A source that's added under the name of a deleted one is another source, so it doesn't bring back a grade that was given for the first.
+- Two results of a quantity can't share a label, nor two of its criteria or two of its sources a name, whatever their case. Two quantities can't share a name either, but there case counts.
+- Names and labels are compared as they read, so invisible characters and kinds of space make no difference. One that can't be seen at all is refused. A lookalike from another alphabet, such as a Cyrillic а for a Latin a, makes another name, for accounts too.
+- A result's numbers are shown as they were typed. An average's uncertainty is shown to two significant digits, or as a whole number if it has more, and its value to match. A total of several parts and a budget's figures are rounded like that uncertainty.
+- A value is within ±1e60. A part's size is from 1e-60 to 1e60. So is a total, which is also at least 1e-14 of its value.
 - An invitation can't be withdrawn while its person is named as an author. Only an admin can send one again.
