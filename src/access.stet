@@ -1,7 +1,7 @@
 // Who may do what. Every member may read all of the group's work, so this is about changing it.
 import calls
 import ./roles { Role }
-import ./state { Criterion, Quantity, Result, State }
+import ./state { Criterion, Quantity, Result, Source, State }
 
 pub fn is_reviewer(rank: Int) -> Bool { rank >= Role.reviewer.rank }
 pub fn is_editor(rank: Int) -> Bool { rank >= Role.editor.rank }
@@ -61,6 +61,10 @@ pub fn quantity(db: State, id: Str) -> Quantity {
 
 pub fn criterion(db: State, id: Str) -> Criterion {
   db.criteria.get(id) else fail calls.not_found("That criterion has been deleted.")
+}
+
+pub fn source(db: State, id: Str) -> Source {
+  db.sources.get(id) else fail calls.not_found("That source has been deleted.")
 }
 
 pub fn result(db: State, id: Str) -> Result {

@@ -2,7 +2,7 @@ import server/access_test { Customer }
 import server/scenarios { anonymous }
 import server/two_worlds
 import ./account { signed_in }
-import ./helpers { add_quantity, enter, grade, paper }
+import ./helpers { add_quantity, add_source, enter, grade, paper }
 import ./main { play }
 import ./people { invited }
 
@@ -48,6 +48,7 @@ fn set_up_users(name: Str) -> Customer {
 
   // The test can't make up a valid result or review by itself.
   quantity_id = add_quantity(admin, "Mass of {name}")
+  _ = add_source(admin, quantity_id, "Scale of {name}")
   first = enter(admin, quantity_id, paper("First by {name}", 2020))
   update = paper("Update by {name}", 2022, by: [member_id, leaver_id], replaces: first)
   _ = enter(admin, quantity_id, update)

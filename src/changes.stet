@@ -4,6 +4,7 @@ import ./criteria { Criterion, Wording }
 import ./quantities
 import ./results
 import ./reviews { Answer }
+import ./sources { Source }
 import ./spelling
 import ./state { State }
 
@@ -12,6 +13,11 @@ type Part = (Text, Text)
 
 pub fn to_quantity(was: quantities.Details, now: quantities.Details) -> Text {
   differences(was.name, quantity_parts(was), quantity_parts(now))
+}
+
+pub fn deleted_quantity(name: Str, listed: [Source]) -> Text {
+  if listed.is_empty() { return "deleted the quantity {name}" }
+  "deleted the quantity {name}, with its sources {listed.map(it => it.name).join(", ")}"
 }
 
 pub fn to_criterion(was: Wording, now: Wording) -> Text {

@@ -9,6 +9,7 @@ import ./people { invited }
 import ./quantities
 import ./results { Details, Entry }
 import ./reviews { Sheet }
+import ./sources
 import ./standing { Grade }
 import ./state { Name, Unit }
 
@@ -48,6 +49,10 @@ pub fn add_quantity(editor: TestClient, name: Str = "Mass") -> Text {
   _ = editor.send(Server.criteria.add(id, Wording { name: "Spacing" }))
   _ = editor.send(Server.criteria.add(id, Wording { name: "Volume" }))
   id
+}
+
+pub fn add_source(editor: TestClient, quantity_id: Str, name: Str) -> Text {
+  editor.send(Server.sources.add(quantity_id, named(name)))
 }
 
 pub fn set_unit(editor: TestClient, quantity_id: Str, unit: Unit) {

@@ -5,6 +5,7 @@ import ./access
 import ./changes
 import ./criteria
 import ./history
+import ./sources
 import ./spelling
 import ./state { State }
 
@@ -52,7 +53,8 @@ export mutation delete(edit db: State, edit tx: Tx, seen: Seen<Quantity>) {
   }
 
   // This comes first, while the quantity still has a name.
-  history.record(edit db, edit tx, id, "deleted the quantity {seen.value.details.name}")
+  what = changes.deleted_quantity(seen.value.details.name, sources.of_quantity(db, id))
+  history.record(edit db, edit tx, id, what)
   for key in db.criteria.all_with_key(it => it.quantity, id).keys() {
     invariant identical(db.gradings, old db.gradings)
     invariant every other: Text {
@@ -65,6 +67,7 @@ export mutation delete(edit db: State, edit tx: Tx, seen: Seen<Quantity>) {
     criteria.remove(edit db, key)
   }
 
+  sources.remove_all(edit db, id)
   db.quantities.remove(id)
 }
 

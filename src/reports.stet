@@ -13,6 +13,7 @@ import ./promises
 import ./proofs/judging
 import ./quantities { Quantity }
 import ./results { Details, Entry }
+import ./sources { Source }
 import ./standing { Candidate, Grade, Standing }
 import ./state { State }
 
@@ -37,6 +38,7 @@ pub data Rated {
 pub data Report {
   quantity: Quantity,
   criteria: List<Criterion>,
+  sources: List<Source>,
   results: List<Rated>,
   average: Average?,
   grades_at_stake: Int,  // the greens and ambers that count, which a change of unit would suspend
@@ -128,7 +130,14 @@ pub fn report(db: State, quantity_id: Str) -> Report {
   prove names_averaged_updates(db, rated)
   proof reversed_twice(rated)
   grades_at_stake = judged.sum(counted_greens_and_ambers)
-  Report { quantity, criteria: asked, results: rated.reversed(), average: mean, grades_at_stake }
+  Report {
+    quantity,
+    criteria: asked,
+    sources: sources.of_quantity(db, quantity_id),
+    results: rated.reversed(),
+    average: mean,
+    grades_at_stake,
+  }
 }
 
 table status_of(found: Standing) -> Status {

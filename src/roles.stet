@@ -4,7 +4,7 @@
 pub table Role | rank: Int | title: Str | duties: Str {
   member       | 0         | "Member"   | "Reads everything, and can be named as an author."
   reviewer     | 1         | "Reviewer" | "Also grades the results that they didn't coauthor."
-  editor       | 2         | "Editor"   | "Also enters quantities, criteria and results, and invites members."
+  editor       | 2         | "Editor"   | "Also enters quantities, criteria, sources and results, and invites members."
   admin        | 5         | "Admin"    | "Also gives roles and disables accounts, even another admin's."
 }
 

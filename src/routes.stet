@@ -13,6 +13,7 @@ import ./reset
 import ./result_reports
 import ./results
 import ./reviews
+import ./sources
 import ./state { database }
 
 // To keep one user from filling the server, add `calls_per_tenant` (`stet doc OVERLOAD`).
@@ -35,6 +36,7 @@ pub fn add(edit router: backend.Router) {
   result_reports.add_routes(edit router)
   results.add_routes(edit router)
   reviews.add_routes(edit router)
+  sources.add_routes(edit router)
   backend.add_sign_out(edit router, database)
   router.background(() => account_mail.send_codes(database))
   router.background(() => account_mail.send_links(database))

@@ -10,7 +10,7 @@ pub State is saved_state.Stored {
   // nothing is saved. To add a rule, copy one of these, and test it in state.tests.
   fn rules(before: State, after: State, edit tx: saved_state.Tx) {
     // A new table won't compile until it's listed here. Give it a rule, or write `name: _`.
-    State { names, quantities, criteria, results, gradings, events } = after
+    State { names, quantities, criteria, sources, results, gradings, events } = after
     is_editor = tx.role >= Role.editor.rank
 
     only_own_name = names.all_changes(before.names, (member_id, _, _) => member_id == tx.user_id)
@@ -25,6 +25,7 @@ pub State is saved_state.Stored {
 
     is_record_unchanged = quantities.all_changes(before.quantities, (_, _, _) => false)
       and criteria.all_changes(before.criteria, (_, _, _) => false)
+      and sources.all_changes(before.sources, (_, _, _) => false)
       and results.all_changes(before.results, (_, _, _) => false)
     kept_editors = tx.keeps_rule("only editors change the record", is_editor or is_record_unchanged)
     proved require kept_editors
@@ -194,15 +195,22 @@ fn moves_nothing(before: State, after: State) -> Bool {
     was is none or now is none or was?.quantity_id == now?.quantity_id
   })
 
-  results_stay and after.criteria.all_changes(before.criteria, (_, was, now) => {
+  sources_stay = after.sources.all_changes(before.sources, (_, was, now) => {
+    was is none or now is none or was?.quantity_id == now?.quantity_id
+  })
+
+  results_stay and sources_stay and after.criteria.all_changes(before.criteria, (_, was, now) => {
     was is none or now is none or was?.quantity_id == now?.quantity_id
   })
 }
 
 fn is_recorded(before: State, after: State) -> Bool {
-  State { quantities, criteria, results, gradings, .. } = after
+  State { quantities, criteria, sources, results, gradings, .. } = after
   quantities.all_changes(before.quantities, (id, _, _) => has_new_line(before, after, id))
     and criteria.all_changes(before.criteria, (_, was, now) => {
+      has_new_line(before, after, if now is none { was?.quantity_id } else { now?.quantity_id })
+    })
+    and sources.all_changes(before.sources, (_, was, now) => {
       has_new_line(before, after, if now is none { was?.quantity_id } else { now?.quantity_id })
     })
     and results.all_changes(before.results, (_, was, now) => {
@@ -220,12 +228,14 @@ fn has_new_line(before: State, after: State, quantity_id: Text?) -> Bool {
 }
 
 fn has_quantities(before: State, after: State) -> Bool {
-  State { quantities, criteria, results, .. } = after
+  State { quantities, criteria, sources, results, .. } = after
   criteria.all_new_values(before.criteria, it => it.quantity_id, id => quantities.has(id))
+    and sources.all_new_values(before.sources, it => it.quantity_id, id => quantities.has(id))
     and results.all_new_values(before.results, it => it.quantity_id, id => quantities.has(id))
     and quantities.all_changes(before.quantities, (id, _, _) => {
       quantities.has(id)
         or (criteria.count_by(it => it.quantity, id) == 0
+          and sources.count_by(it => it.quantity, id) == 0
           and results.count_by(it => it.quantity, id) == 0)
     })
 }

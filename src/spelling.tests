@@ -4,7 +4,7 @@ import tasks
 import server/scenarios { TestClient }
 import ./account { signed_in }
 import ./criteria { Wording }
-import ./helpers { add_quantity, enter, named, paper, rename }
+import ./helpers { add_quantity, add_source, enter, named, paper, rename }
 import ./main { play }
 import ./quantities { Details }
 import ./people { invited, name_is_taken }
@@ -25,12 +25,13 @@ table Gap  | text: Str {
   thin     | "\u{2009}"
 }
 
-type Thing = quantity | criterion | result
+type Thing = quantity | criterion | source | result
 
 fn add_one(editor: TestClient, quantity_id: Str, thing: Thing, name: Str) {
   _ = match thing {
     :quantity => editor.send(Server.quantities.add(Details { name: named(name) }, false))
     :criterion => editor.send(Server.criteria.add(quantity_id, Wording { name: named(name) }))
+    :source => add_source(editor, quantity_id, name)
     :result => enter(editor, quantity_id, paper(name, 2020))
   }
 }

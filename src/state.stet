@@ -45,6 +45,15 @@ pub CriterionIndexes is store.Indexes<Text, Criterion> {
   fn add_keys(edit self, _id: Text, criterion: Criterion) { @quantity.add(criterion.quantity_id) }
 }
 
+// A source of uncertainty that a quantity's results may share.
+pub data Source { quantity_id: Text, name: Name }
+
+pub data SourceIndexes { quantity: store.Index<Text> }
+
+pub SourceIndexes is store.Indexes<Text, Source> {
+  fn add_keys(edit self, _id: Text, source: Source) { @quantity.add(source.quantity_id) }
+}
+
 // One published calculation of a quantity. `replaces` is the id of an earlier one.
 pub data Result {
   quantity_id: Text,
@@ -124,6 +133,7 @@ pub type State {
   pub names: store.Table<Text, UserName> = store.Table(),
   pub quantities: store.Table<Text, Quantity> = store.Table(),
   pub criteria: store.Table<Text, Criterion, store.InMemory, CriterionIndexes> = store.Table(),
+  pub sources: store.Table<Text, Source, store.InMemory, SourceIndexes> = store.Table(),
   pub results: store.Table<Text, Result, store.InMemory, ResultIndexes> = store.Table(),
   pub gradings: store.Table<GradingKey, Grading, store.InMemory, GradingIndexes> = store.Table(),
   pub events: store.Table<Text, Event, store.InMemory, EventIndexes> = store.Table(),

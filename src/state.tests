@@ -40,6 +40,7 @@ fn starting_state() -> State {
     red: "",
   })
 
+  db.sources.insert("scale", Source { quantity_id: "mass", name: "Scale" })
   db.results.insert("old", by_ann(2020))
   db.results.insert("new", by_ann(2022, replaces: "old"))
   db.gradings.insert(("new", "rita", "volume"), red)
@@ -101,6 +102,7 @@ test "only editors change the record" {
     _ = db.criteria.update("volume", it => { it.red = "Small" })
   }) == (role is :editor)
 
+  expect is_allowed("ed", role.rank, db => db.sources.remove("scale")) == (role is :editor)
   expect is_allowed("ed", role.rank, db => db.results.put("third", entered_by("ed")))
     == (role is :editor)
 }
@@ -133,6 +135,21 @@ test "everything belongs to a quantity" {
   })
 
   expect is_added == (quantity_id == "width")
+}
+
+test "a source belongs to a quantity, and stays with it" {
+  quantity_id = each("width", "gone")
+  added = Source { quantity_id, name: "Ensembles" }
+  expect is_allowed_alone("ed", editor, db => {
+    db.sources.put("ensembles", added)
+    add_line(edit db, "latest", "ed", quantity_id: quantity_id)
+  }) == (quantity_id == "width")
+
+  expect not is_allowed("ed", editor, db => db.sources.put("scale", added))
+  expect not is_allowed("ed", editor, db => {
+    db.sources.put("ensembles", added)
+    db.quantities.remove("width")
+  })
 }
 
 test "every author is a member" {
@@ -267,12 +284,13 @@ test "every change is in the history" {
 }
 
 test "a line in another quantity's history doesn't record a change" {
-  (quantity_id, changed) = (each("mass", "width"), each(0..4))
+  (quantity_id, changed) = (each("mass", "width"), each(0..5))
   is_recorded_there = is_allowed_alone("rita", editor, db => {
     match changed {
       0 => _ = db.quantities.update("mass", it => { it.description = "Bare" })
       1 => _ = db.criteria.update("volume", it => { it.red = "Small" })
       2 => db.results.put("third", entered_by("rita"))
+      3 => db.sources.remove("scale")
       else => db.gradings.remove(("new", "rita", "volume"))
     }
 

@@ -71,7 +71,7 @@ pub view DeleteQuantityButton(quantity: Quantity) {
   <button
     class="ghost"
     on.click={
-      question = "Delete {quantity.details.name} and its criteria?"
+      question = "Delete {quantity.details.name}, with its criteria and sources?"
       if await dialog.confirm(question, accept: "Delete", is_destructive: true) {
         await Server.quantities.delete(@decision.seen)
         router.push("/")

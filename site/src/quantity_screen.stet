@@ -9,11 +9,13 @@ import ./history_list { HistoryList }
 import ./layout { Shell }
 import ./quantity_forms { DeleteQuantityButton, EditQuantityDialog }
 import ./results_table { ResultsTable }
+import ./sources_panel { SourcesPanel }
 
 table Tab  | title: Str {
   chart    | "Chart"
   grades   | "Grades"
   criteria | "Criteria"
+  sources  | "Sources"
   history  | "History"
 }
 
@@ -39,6 +41,7 @@ view QuantityScreen(id: Text, edit tab: Tab = :chart) at "/quantities/{id}" in S
         :chart => <Chart report={@report}/>
         :grades => <ResultsTable report={@report}/>
         :criteria => <CriteriaPanel report={@report} may_edit={@me.is_editor}/>
+        :sources => <SourcesPanel report={@report} may_edit={@me.is_editor}/>
         :history => <HistoryList quantity_id={id}/>
       }
     </tabs.Panel>

@@ -1,0 +1,1 @@
+.sources li { overflow-wrap: anywhere }
