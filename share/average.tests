@@ -57,10 +57,15 @@ test "an uncertainty is written to two digits, and its value to match" {
   expect written(2.5e9, 3e7) == "(2.500 ± 0.030)e9"
 }
 
+test "an uncertainty by itself is written to two digits too" {
+  expect [0.7616, 0.9999, 0.0996, 130.2, 5.54e-10, 3e7].map(estimate.written_alone)
+    == ["0.76", "1.0", "0.10", "130", "5.5e-10", "3.0e7"]
+}
+
 test "only numbers can be entered, and an uncertainty is above zero" {
   expect Value.of(each("", "abc", "1,5", "nan", "inf", "1e99", "155.7(3)")) is none
   expect Uncertainty.of(each("0", "-0.3", "1e-99")) is none
-  expect not measurement.is_resolved("1", "1e-15")
+  expect not measurement.is_resolved("1", 1e-15)
 
   pasted = Measurement { value: "−0.750 ", uncertainty: "0.010" }
   expect pasted.written() == "-0.750 ± 0.010"

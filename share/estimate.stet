@@ -23,6 +23,12 @@ pub fn Estimate.written(self) -> Text {
   if power == 0 { "{value} ± {uncertainty}" } else { "({value} ± {uncertainty})e{power}" }
 }
 
+// An uncertainty that has no value beside it, rounded in the same way.
+pub fn written_alone(size: F64) -> Text {
+  Rounded { uncertainty, power, .. } = Estimate { value: 0.0, uncertainty: size }.rounded()
+  if power == 0 { uncertainty } else { "{uncertainty}e{power}" }
+}
+
 // The power of ten to take out of a positive number, which is 0 unless it's very large or small.
 pub fn power_for(number: F64) -> Int {
   if -4 <= magnitude(number) <= 5 { 0 } else { magnitude(number) }

@@ -1,15 +1,26 @@
 // A result's numbers. They're kept as they were published, since 0.750 says more than 0.75.
 import unicode
 import ./estimate { Estimate }
+import ./names { Name }
 
 pub type Value = Text where is_between(it, -1e60, 1e60), "Enter a number, such as 155.7 or -7.1e-8."
 
 pub type Uncertainty = Text
   where is_between(it, 1e-60, 1e60), "Enter an uncertainty above zero, such as 0.3."
 
-// The limits keep every weight and χ² finite, and the uncertainty within an F64's digits.
-pub data Measurement { value: Value, uncertainty: Uncertainty }
-  where is_resolved(value, uncertainty),
+// One part of an uncertainty. Its id only tells it from the result's other parts in a form.
+pub data Part { key id: u32, name: Name, size: Uncertainty, source_id: Text? = none }
+
+pub const max_parts = 10
+
+// It has either one total in `uncertainty`, or else parts. The limits keep every weight and χ²
+// finite, and the total within an F64's digits.
+pub data Measurement { value: Value, uncertainty: Uncertainty?, parts: List<Part> = [] }
+  where (uncertainty is none) != parts.is_empty(),
+    "Give the uncertainty either as one total or in parts.",
+    parts.size <= max_parts, "An uncertainty can have ten parts at most.",
+    1e-60 <= total_of(uncertainty, parts) <= 1e60, "The parts' total has to be from 1e-60 to 1e60.",
+    is_resolved(value, total_of(uncertainty, parts)),
     "That's more than 14 digits of precision, which is too many to average."
 
 pub fn Measurement.estimate(self) -> Estimate {
@@ -18,11 +29,27 @@ pub fn Measurement.estimate(self) -> Estimate {
 
   Estimate {
     value: number(@value) else panic("a Value is a number"),
-    uncertainty: number(@uncertainty) else panic("an Uncertainty is a number"),
+    uncertainty: total_of(@uncertainty, @parts),
   }
 }
 
-pub fn Measurement.written(self) -> Text { "{plain(@value)} ± {plain(@uncertainty)}" }
+// The sizes are added up from the smallest, so that the parts' order can't change the last digit.
+pub fn total_of(whole: Uncertainty?, parts: [Part]) -> F64 {
+  if whole is some(size) { return size_of(size) }
+  parts.map(it => size_of(it.size)).sorted().sum(size => size * size).sqrt()
+}
+
+fn size_of(size: Uncertainty) -> F64 { number(size) else panic("an Uncertainty is a number") }
+
+// The sizes as they were typed, of which a total alone is the only one.
+pub fn Measurement.sizes(self) -> List<Text> {
+  if @uncertainty is some(whole) { [plain(whole)] } else { @parts.map(it => plain(it.size)) }
+}
+
+pub fn Measurement.written(self) -> Text {
+  total = if @sizes() is [only] { only } else { estimate.written_alone(@estimate().uncertainty) }
+  "{plain(@value)} ± {total}"
+}
 
 // A number that's copied from a paper often has a real minus sign, or a space at its end.
 pub fn plain(text: Str) -> Text { unicode.trim(text).replace("−", "-") }
@@ -33,8 +60,6 @@ pub fn is_between(text: Str, least: F64, most: F64) -> Bool {
   text.size <= 40 and number(text) is some(found) and least <= found <= most
 }
 
-pub fn is_resolved(value: Str, uncertainty: Str) -> Bool {
-  number(value) is some(center)
-    and number(uncertainty) is some(width)
-    and width >= center.abs() * 1e-14
+pub fn is_resolved(value: Str, total: F64) -> Bool {
+  number(value) is some(center) and total >= center.abs() * 1e-14
 }

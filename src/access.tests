@@ -1,10 +1,12 @@
+import calls { Edit, Seen }
 import server/access_test { Customer }
 import server/scenarios { anonymous }
 import server/two_worlds
 import ./account { signed_in }
-import ./helpers { add_quantity, add_source, enter, grade, paper }
+import ./helpers { add_quantity, add_source, enter, entry, grade, in_parts, paper }
 import ./main { play }
 import ./people { invited }
+import ./results { Details }
 
 // The whole group shares its work, so this tests roles. It finds each export by itself.
 test "each route refuses the roles that may not use it" with scenarios {
@@ -25,6 +27,19 @@ test "only editors can tell what a member's email address is" with scenarios {
       () => admin.post_call(Server.people.invite("Ann", "ann@example.com", :member)),
       () => admin.post_call(Server.people.invite("Ann", "amy@example.com", :member)),
     )
+
+    // The test can't make up a valid result by itself.
+    mass = add_quantity(admin)
+    saved = entry(admin, enter(admin, mass, paper("A", 2020)))
+    for outsider in [copy bo, copy rita] {
+      _ = outsider.post_call(Server.results.add(mass, paper("B", 2021)))
+      _ = outsider.post_call(
+        Server.results.update(saved.id, Edit.of(saved.details, paper("B", 2021)))
+      )
+      _ = outsider.post_call(Server.results.delete(Seen.of(saved)))
+    }
+
+    grade(rita, saved.id, [:green, none])
   })
 }
 
@@ -48,8 +63,12 @@ fn set_up_users(name: Str) -> Customer {
 
   // The test can't make up a valid result or review by itself.
   quantity_id = add_quantity(admin, "Mass of {name}")
-  _ = add_source(admin, quantity_id, "Scale of {name}")
-  first = enter(admin, quantity_id, paper("First by {name}", 2020))
+  _ = add_source(admin, quantity_id, "Unused by {name}")
+  scale = add_source(admin, quantity_id, "Scale of {name}")
+  measurement = in_parts("10", [("stat", "0.6", none), ("sys", "0.8", scale)])
+  first = enter(admin, quantity_id, Details { ..paper("First by {name}", 2020), measurement })
+  mistake = entry(admin, enter(admin, quantity_id, paper("Mistake by {name}", 2020)))
+  admin.send(Server.results.delete(Seen.of(mistake)))
   update = paper("Update by {name}", 2022, by: [member_id, leaver_id], replaces: first)
   _ = enter(admin, quantity_id, update)
   grade(admin, enter(editor, quantity_id, paper("Second by {name}", 2021)), [:green, none])

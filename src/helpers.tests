@@ -2,7 +2,7 @@
 import calls { Edit, Seen }
 import time
 import server/scenarios { TestClient }
-import ../share/measurement { Measurement, Uncertainty, Value }
+import ../share/measurement { Measurement, Part, Uncertainty, Value }
 import ./account { UserName }
 import ./criteria { Wording }
 import ./people { invited }
@@ -22,6 +22,20 @@ pub fn measured(text: Str) -> Measurement {
   Measurement {
     value: Value.of(value) else panic("not a value"),
     uncertainty: Uncertainty.of(uncertainty else "") else panic("not an uncertainty"),
+  }
+}
+
+// The parts' names, sizes and sources.
+pub fn in_parts(value: Str, parts: [(Str, Str, Text?)]) -> Measurement {
+  Measurement {
+    value: Value.of(value) else panic("not a value"),
+    uncertainty: none,
+    parts: List.filled_by(parts.size, at => Part {
+      id: u32(at),
+      name: named(parts[at].0),
+      size: Uncertainty.of(parts[at].1) else panic("not an uncertainty"),
+      source_id: parts[at].2,
+    }),
   }
 }
 

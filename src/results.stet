@@ -2,7 +2,7 @@
 import calls { Edit, Seen }
 import time
 import server/backend { Tx, User }
-import ../share/measurement { Measurement }
+import ../share/measurement { Measurement, Part }
 import ./access
 import ./changes
 import ./history
@@ -172,8 +172,34 @@ fn checked(db: State, id: Str, quantity_id: Str, details: Details, now: Moment) 
   }
 
   if Set.of(author_ids).size < author_ids.size { fail calls.invalid("Name each author only once.") }
+  check_parts(db, quantity_id, measurement.parts)
   check_order(id, details, others)
   Result { quantity_id, label, reference, published, measurement, author_ids, replaces }
+}
+
+fn check_parts(db: State, quantity_id: Str, parts: [Part]) {
+  for at, part in parts {
+    earlier = parts[..at]
+    spelling.check_visible(part.name)
+    if earlier.any(it => spelling.key(it.name) == spelling.key(part.name)) {
+      fail calls.invalid("This result already has a part named {part.name}.")
+    }
+
+    // The form never sends this, and couldn't show it.
+    if earlier.any(it => it.id == part.id) { fail calls.invalid("Give each part its own id.") }
+
+    source_id = part.source_id else continue
+    source = db.sources.get(source_id) else fail calls.invalid(
+      "The source of {part.name} has been deleted. Choose another, or none."
+    )
+    if source.quantity_id != quantity_id {
+      fail calls.invalid("The source of {part.name} isn't one of this quantity's.")
+    }
+
+    if earlier.any(it => it.source_id == source_id) {
+      fail calls.invalid("Only one of a result's parts can be from {source.name}.")
+    }
+  }
 }
 
 // A result has to come after the one that it replaces, and before any that replace it.

@@ -104,6 +104,7 @@ pub State is saved_state.Stored {
   fn invariants(before: State, after: State, edit checks: saved_state.Checks) {
     checks.guard_rule("everything belongs to a quantity", has_quantities(before, after))
     checks.guard_rule("every author is a member", has_authors(before, after))
+    checks.guard_rule("a part's source is one of its quantity's", has_sources(before, after))
     checks.guard_rule("a result only replaces an earlier one", has_predecessors(before, after))
     checks.guard_rule("a grade's result and criterion exist", has_graded_rows(before, after))
 
@@ -246,6 +247,21 @@ fn has_authors(before: State, after: State) -> Bool {
     and names.all_changes(
       before.names,
       (id, _, _) => names.has(id) or results.count_by(it => it.author, id) == 0,
+    )
+}
+
+fn has_sources(before: State, after: State) -> Bool {
+  State { sources, results, .. } = after
+  are_listed = results.all_changes(before.results, (_, _, new_row) => {
+    row = new_row else return true
+    ids = row.measurement.parts.filter_map(it => it.source_id)
+    ids.all(id => sources.get(id)?.quantity_id == row.quantity_id)
+  })
+
+  are_listed
+    and sources.all_changes(
+      before.sources,
+      (id, _, _) => sources.has(id) or results.count_by(it => it.source, id) == 0,
     )
 }
 

@@ -40,6 +40,10 @@ export mutation delete(edit db: State, edit tx: Tx, seen: Seen<Source>) {
   id = seen.value.id
   saved = access.source(db, id)
   seen.check_unchanged(Source { id, name: saved.name })
+  if db.results.count_by(it => it.source, id) > 0 {
+    fail calls.invalid("A result uses this source, so it can't be deleted.")
+  }
+
   db.sources.remove(id)
   history.record(edit db, edit tx, saved.quantity_id, "deleted the source {saved.name}")
 }

@@ -4,7 +4,7 @@ import tasks
 import server/scenarios { TestClient }
 import ./account { signed_in }
 import ./criteria { Wording }
-import ./helpers { add_quantity, add_source, enter, named, paper, rename }
+import ./helpers { add_quantity, add_source, enter, in_parts, named, paper, rename }
 import ./main { play }
 import ./quantities { Details }
 import ./people { invited, name_is_taken }
@@ -69,6 +69,19 @@ test "nothing and nobody gets a name that can't be seen" (unseen: Unseen, gap: G
       and e.message.contains("can be seen")
     expect admin.send(Server.people.invite(user_name, "ann@example.com", :member)) fails e
       and e.message.contains("can be seen")
+  })
+}
+
+test "parts are named by the same rules" (unseen: Unseen, gap: Gap) with scenarios {
+  names = ["Finite{gap.text}{unseen.text}SIZE", "\u{ad}{unseen.text}{gap.text}\u{ad}"]
+  play(() => {
+    ed = signed_in("admin")
+    mass = add_quantity(ed)
+    for i, refusal in ["already", "can be seen"] {
+      var details = paper("A", 2020)
+      details.measurement = in_parts("10", [("finite size", "1", none), (names[i], "1", none)])
+      expect enter(ed, mass, details) fails e and e.message.contains(refusal)
+    }
   })
 }
 

@@ -3,11 +3,11 @@
 part rules
 
 import time
-import unicode
 import server/members
 import server/saved_state
 import server/store
 import ../share/measurement { Measurement }
+import ../share/names
 import ./roles { Role }
 import ./spelling
 import ./standing { Grade }
@@ -16,10 +16,7 @@ import ./standing { Grade }
 pub type UserName = Text
   where not it.is_blank() and it.char_count() <= 100, "Enter a name of up to 100 characters."
 
-pub type Name = Text
-  where not unicode.trim(it).is_empty() and it.char_count() <= 80,
-    "Enter a name of up to 80 characters."
-
+pub type Name = names.Name
 pub type Unit = Text where it.char_count() <= 20, "Keep the unit to 20 characters."
 pub type Reference = Text where it.char_count() <= 200, "Keep the reference to 200 characters."
 pub type Remark = Text where it.char_count() <= 1_000, "Keep this to 1,000 characters."
@@ -73,6 +70,7 @@ pub data ResultIndexes {
   quantity: store.Index<Text>,
   author: store.Index<Text>,
   replaces: store.Index<Text>,
+  source: store.Index<Text>,
 }
 
 pub ResultIndexes is store.Indexes<Text, Result> {
@@ -89,9 +87,17 @@ pub ResultIndexes is store.Indexes<Text, Result> {
       @replaces.has(id) == ((old @replaces).has(id) or row.replaces == id)
     }
 
+    claim every id: Text {
+      @source.has(id)
+        == ((old @source).has(id) or row.measurement.parts.any(it => it.source_id == id))
+    }
+
     @quantity.add(row.quantity_id)
     for id in row.author_ids { @author.add(id) }
     if row.replaces is some(id) { @replaces.add(id) }
+    for part in row.measurement.parts {
+      if part.source_id is some(id) { @source.add(id) }
+    }
   }
 }
 

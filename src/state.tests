@@ -1,7 +1,7 @@
 // These tests break each rule in `State.rules` on purpose. The mutations never do, so nothing else
 // would notice if a rule were weakened or removed. The same works for a rule that you add.
 
-import ./helpers { day, measured }
+import ./helpers { day, in_parts, measured }
 
 const editor = Role.editor.rank
 const ten = Measurement { value: "10", uncertainty: "1" }
@@ -150,6 +150,27 @@ test "a source belongs to a quantity, and stays with it" {
     db.sources.put("ensembles", added)
     db.quantities.remove("width")
   })
+}
+
+test "a part's source is one of its quantity's" {
+  source_id = each("scale", "theirs", "gone")
+  sharing = Result { ..entered_by("ed"), measurement: in_parts("10", [("stat", "1", source_id)]) }
+  expect is_allowed("ed", editor, db => {
+    db.sources.put("theirs", Source { quantity_id: "width", name: "Scale" })
+    db.results.put("third", sharing)
+  }) == (source_id == "scale")
+}
+
+test "a source that a result uses isn't deleted" {
+  source_id: Text? = each(some("scale"), none)
+  measurement = in_parts("10", [("stat", "1", source_id)])
+  var before = starting_state(), tx = saved_state.fake_tx("ed", Moment.epoch(), editor)
+  before.results.put("old", Result { ..by_ann(2020), measurement })
+  var after = copy before
+  after.sources.remove("scale")
+  add_line(edit after, "latest", "ed")
+  saved_state.run_rules(before, after, edit tx)
+  expect (tx.broken_rule is none) == (source_id is none)
 }
 
 test "every author is a member" {

@@ -19,8 +19,8 @@ pub fn as_csv(report: Report) -> Text {
 
   for rated in report.results {
     details = rated.details
-    Measurement { value, uncertainty } = details.measurement
-    var cells: List<Text> = [details.label, plain(value), plain(uncertainty), unit]
+    measured = details.measurement
+    var cells: List<Text> = [details.label, plain(measured.value), unrounded_total(measured), unit]
     cells += ["{details.published}", details.reference, rated.authors.join("; ")]
     for grade in rated.grades { cells.push(grade_title(grade)) }
     cells += [rated.status.title, rated.reason]
@@ -29,6 +29,10 @@ pub fn as_csv(report: Report) -> Text {
 
   // Without this mark, Excel doesn't read the file as UTF-8.
   "\u{feff}{sheet.take_text()}"
+}
+
+fn unrounded_total(measured: Measurement) -> Text {
+  if measured.sizes() is [only] { only } else { "{measured.estimate().uncertainty}" }
 }
 
 // ## LaTeX
@@ -44,8 +48,8 @@ pub fn as_latex(report: Report) -> Text {
   ]
 
   for rated in report.results {
-    Measurement { value, uncertainty } = rated.details.measurement
-    numbers = "${math(plain(value))} \\pm {math(plain(uncertainty))}$"
+    measured = rated.details.measurement
+    numbers = "${math(plain(measured.value))} \\pm {measured.sizes().map(math).join(` \pm `)}$"
     symbols = rated.grades.map(grade => Text(symbol(grade)))
     lines.push(row(escaped(rated.details.label), symbols, numbers, rated.status.title))
   }

@@ -1,0 +1,147 @@
+// Uncertainties that come in parts.
+import calls { Seen }
+import server/scenarios { TestClient }
+import ../share/measurement { Measurement }
+import ./account { signed_in }
+import ./criteria { Wording }
+import ./helpers { add_quantity, add_source, correct, enter, entry, grade, in_parts, paper }
+import ./history
+import ./main { play }
+import ./people { invited }
+import ./quantities
+import ./reports { Report }
+import ./results { Details }
+import ./sources { Source }
+
+// The mass is in MeV, with one criterion and two sources. Ed is an editor, and Rita a reviewer.
+pub data Group {
+  admin: TestClient,
+  ed: TestClient,
+  rita: TestClient,
+  mass: Text,
+  ensembles: Text,
+  scale: Text,
+}
+
+pub fn new_group() -> Group {
+  (admin, (ed, _), (rita, _)) =
+    (signed_in("admin"), invited("ed", :editor), invited("rita", :reviewer))
+  mass = admin.send(Server.quantities.add(quantities.Details { name: "Mass", unit: "MeV" }, false))
+  _ = admin.send(Server.criteria.add(mass, Wording { name: "Spacing" }))
+  (ensembles, scale) = (add_source(admin, mass, "Ensembles"), add_source(admin, mass, "Scale"))
+  Group { admin, ed, rita, mass, ensembles, scale }
+}
+
+pub fn Group.usual(self, value: Str) -> Measurement {
+  in_parts(value, [("sys", "0.6", none), ("stat", "0.8", @ensembles)])
+}
+
+pub fn Group.enter(self, label: Str, measurement: Measurement) -> Text {
+  enter(@admin, @mass, Details { ..paper(label, 2020), measurement })
+}
+
+pub fn Group.enter_green(self, label: Str, measurement: Measurement) -> Text {
+  id = @enter(label, measurement)
+  grade(@rita, id, [:green])
+  id
+}
+
+pub fn Group.report(self) -> Report { @rita.send(Server.reports.of_quantity(@mass)) }
+
+test "parts are saved as they were typed, and weighted by their unrounded total" with scenarios {
+  play(() => {
+    group = new_group()
+    typed = in_parts("155.7", [("stat", "0.30", none), ("µ scale", "0.7", group.scale)])
+    expect entry(group.ed, group.enter_green("A", typed)).details.measurement == typed
+    _ = group.enter_green("B", helpers.measured("155.7 ± 0.76"))
+    expect group.report().results.map(it => it.reason)
+      == ["50.1% of the weight", "49.9% of the weight"]
+  })
+}
+
+// ## Refusals
+
+test "a repeated name or source is refused, and so is a source that isn't the quantity's"
+    with scenarios {
+  play(() => {
+    group = new_group()
+    Group { ed, mass, ensembles, scale, .. } = copy group
+    (a, theirs) =
+      (group.enter("A", group.usual("10")), add_source(ed, add_quantity(ed, "Width"), "Scale"))
+    ed.send(Server.sources.delete(Seen.of(Source { id: scale, name: "Scale" })))
+    var twins = group.usual("12")
+    twins.parts[1].id = twins.parts[0].id
+    cases = [
+      (
+        in_parts("12", [("stat", "1", none), ("Stat", "2", none)]),
+        "This result already has a part named Stat.",
+      ),
+      (
+        in_parts("12", [("stat", "1", ensembles), ("sys", "2", ensembles)]),
+        "Only one of a result's parts can be from Ensembles.",
+      ),
+      (in_parts("12", [("stat", "1", theirs)]), "The source of stat isn't one of this quantity's."),
+      (
+        in_parts("12", [("stat", "1", scale)]),
+        "The source of stat has been deleted. Choose another, or none.",
+      ),
+      (twins, "Give each part its own id."),
+    ]
+
+    (report, lines) = (group.report(), ed.send(Server.history.list(mass, "")))
+    for (measurement, refusal) in cases {
+      expect group.enter("B", measurement) fails e and e.message == refusal
+      expect correct(ed, a, it => { it.measurement = measurement }) fails e and e.message == refusal
+    }
+
+    expect group.report() == report and ed.send(Server.history.list(mass, "")) == lines
+  })
+}
+
+// The page's types can't hold a bad size, so this writes the call out.
+fn post_sizes(group: Group, sizes: [Str], total: Str = "null", name: Str = "part") -> Text {
+  parts = List.filled_by(sizes.size, at => {
+    "\{\"id\":{at},\"name\":\"{name.repeat(at + 1)}\",\"size\":\"{sizes[at]}\"}"
+  })
+
+  body = """
+    \{"quantity_id":"{group.mass}","details":\{"label":"A","published":"2020-06-15","author_ids":[],
+    "measurement":\{"value":"10","uncertainty":{total},"parts":[{parts.join(",")}]}}}
+    """
+  group.admin.post("/_calls/results/add", body).body
+}
+
+test "sizes and totals outside the limits are refused" with scenarios {
+  play(() => {
+    group = new_group()
+    for size in ["0", "-1", "abc", "9e-61", "2e60"] {
+      expect post_sizes(group, [size]).contains("Enter an uncertainty above zero")
+    }
+
+    expect post_sizes(group, ["1"; 11]).contains("ten parts at most")
+    expect post_sizes(group, ["1"], name: "").contains("Enter a name")
+    expect post_sizes(group, ["9e59", "9e59"]).contains("total has to be from 1e-60 to 1e60")
+    expect post_sizes(group, ["1e-20", "1e-20"]).contains("more than 14 digits")
+    expect post_sizes(group, []).contains("either as one total or in parts")
+    expect post_sizes(group, ["1"], total: `"1"`).contains("either as one total or in parts")
+    expect group.report().results.is_empty()
+
+    // Only the total has to be within 14 digits of the value.
+    _ = post_sizes(group, ["1e-60", "1", "1", "1", "1", "1", "1", "1", "1", "1"])
+    expect group.report().results.map(it => it.details.measurement.written()) == ["10 ± 3.0"]
+  })
+}
+
+test "a source can't be deleted while a result uses it, even a red one" with scenarios {
+  play(() => {
+    group = new_group()
+    a = group.enter("A", group.usual("10"))
+    grade(group.rita, a, [:red])
+    deleting = Server.sources.delete(Seen.of(Source { id: group.ensembles, name: "Ensembles" }))
+    expect group.ed.send(deleting) fails e
+      and e.message == "A result uses this source, so it can't be deleted."
+    correct(group.ed, a, it => { it.measurement.parts[1].source_id = none })
+    group.ed.send(deleting)
+    expect group.report().sources.map(it => it.name) == ["Scale"]
+  })
+}
