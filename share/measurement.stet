@@ -41,6 +41,21 @@ pub fn total_of(whole: Uncertainty?, parts: [Part]) -> F64 {
 
 fn size_of(size: Uncertainty) -> F64 { number(size) else panic("an Uncertainty is a number") }
 
+// What a grade is given for, and all that an average goes by. The parts' names, their order and how
+// a number is spelled make no difference to it.
+pub data Numbers { estimate: Estimate, terms: List<Term> }
+pub data Term { size: F64, source_id: Text? }
+
+pub fn Measurement.numbers(self) -> Numbers {
+  terms: List<Term> = if @uncertainty is some(whole) {
+    [Term { size: size_of(whole), source_id: none }]
+  } else {
+    @parts.map(it => Term { size: size_of(it.size), source_id: it.source_id })
+  }
+
+  Numbers { estimate: @estimate(), terms: terms.sorted_by(it => (it.size, it.source_id else "")) }
+}
+
 // The sizes as they were typed, of which a total alone is the only one.
 pub fn Measurement.sizes(self) -> List<Text> {
   if @uncertainty is some(whole) { [plain(whole)] } else { @parts.map(it => plain(it.size)) }

@@ -25,3 +25,12 @@ test "the parts' order doesn't change their total" (digits: [u32; 10]) {
 
 expect split("0", ["1e-60"]).estimate().uncertainty == 1e-60
 expect split("0", ["1e60"]).estimate().uncertainty == 1e60
+
+test "parts of one size are told apart by their sources, in whatever order they come" {
+  var one = split("10", ["1", "1", "1"]), other = split("10", ["1", "1", "1"])
+  (one.parts[0].source_id, one.parts[1].source_id) = ("a", "b")
+  (other.parts[2].source_id, other.parts[0].source_id) = ("a", "b")
+  expect one.numbers() == other.numbers()
+  other.parts[1].source_id = "c"
+  expect one.numbers() != other.numbers()
+}

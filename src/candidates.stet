@@ -52,7 +52,7 @@ pub spec fn are_marks_of(db: State, quantity: Quantity, entry: Entry, marks: [Ma
     db.gradings.row((entry.id, found.reviewer_id, found.criterion_id)) is some(given)
       and found.grade == given.grade
       and found.has_same_numbers
-        == (given.measurement.estimate() == entry.details.measurement.estimate())
+        == (given.measurement.numbers() == entry.details.measurement.numbers())
       and found.has_same_unit == promises.is_in_present_unit(given, quantity)
   }
 
@@ -79,7 +79,7 @@ fn marks_of(db: State, quantity: Quantity, entry: Entry) -> List<Mark> {
 
   prove every i, (_, given) in rows {
     marks[i].has_same_numbers
-        == (given.measurement.estimate() == entry.details.measurement.estimate())
+        == (given.measurement.numbers() == entry.details.measurement.numbers())
       and marks[i].has_same_unit == promises.is_in_present_unit(given, quantity)
   }
 
@@ -96,7 +96,7 @@ pub fn mark(key: GradingKey, given: Grading, quantity: Quantity, graded: Details
     criterion_id,
     reviewer_id,
     grade: given.grade,
-    has_same_numbers: given.measurement.estimate() == graded.measurement.estimate(),
+    has_same_numbers: given.measurement.numbers() == graded.measurement.numbers(),
     has_same_unit: quantity.unit_of(given) == quantity.unit,
   }
 }

@@ -42,7 +42,7 @@ spec fn has_reviewed(db: State, id: Text, reviewer_id: Text, criterion_id: Text)
   db.results.row(id) is some(saved)
     and not saved.author_ids.has(reviewer_id)
     and db.gradings.row((id, reviewer_id, criterion_id)) is some(given)
-    and given.measurement.estimate() == saved.measurement.estimate()
+    and given.measurement.numbers() == saved.measurement.numbers()
     and db.quantities.row(saved.quantity_id) is some(quantity)
     and (given.unit else quantity.first_unit else quantity.unit) == quantity.unit
 }

@@ -1,6 +1,7 @@
 // Uncertainties that come in parts.
-import calls { Seen }
-import server/scenarios { TestClient }
+import calls { Edit, Seen }
+import test_tabs { css }
+import server/scenarios { TestClient, wait }
 import ../share/measurement { Measurement }
 import ./account { signed_in }
 import ./criteria { Wording }
@@ -143,5 +144,42 @@ test "a source can't be deleted while a result uses it, even a red one" with sce
     correct(group.ed, a, it => { it.measurement.parts[1].source_id = none })
     group.ed.send(deleting)
     expect group.report().sources.map(it => it.name) == ["Scale"]
+  })
+}
+
+// ## Grades
+
+test "an open review form is stopped by a new source, and not by new names or a new order"
+    with scenarios, test_tabs {
+  (is_noticed, is_correction) = (each(true, false), each(true, false))
+  play(() => {
+    group = new_group()
+    b = group.enter("B", group.usual("12"))
+    tab = group.rita.open_tab("/results/{b}")
+    tab.click("Green for Spacing")
+    if not is_noticed { tab.set_network(:offline) }
+    _ = group.ed.send(Server.sources.rename(group.ensembles, Edit.of("Ensembles", "MILC")))
+    source_id = if is_correction { copy group.scale } else { copy group.ensembles }
+    correct(group.ed, b, it => {
+      it.measurement = in_parts("12", [("noise", "0.80", source_id), ("fit", "0.6", none)])
+    })
+
+    wait(5s)
+    tab.set_network(:ok)
+    tab.click("Save grades")
+    expect tab.texts(css(".worst")) == [if is_correction { "Ungraded" } else { "Green" }]
+    expect tab.has_text(css("body"), "changed") == is_correction
+  })
+}
+
+test "a source that takes a deleted one's name doesn't bring back its grades" with scenarios {
+  play(() => {
+    group = new_group()
+    a = group.enter_green("A", group.usual("10"))
+    correct(group.ed, a, it => { it.measurement.parts[1].source_id = none })
+    group.ed.send(Server.sources.delete(Seen.of(Source { id: group.ensembles, name: "Ensembles" })))
+    namesake = add_source(group.ed, group.mass, "Ensembles")
+    correct(group.ed, a, it => { it.measurement.parts[1].source_id = namesake })
+    expect group.report().average is none
   })
 }

@@ -16,7 +16,7 @@ pub spec fn gives(
     and given.grade == grade
     and (grade is :red
       or (not saved.author_ids.has(reviewer_id)
-        and given.measurement.estimate() == saved.measurement.estimate()
+        and given.measurement.numbers() == saved.measurement.numbers()
         and db.quantities.row(saved.quantity_id) is some(quantity)
         and is_in_present_unit(given, quantity)))
 }

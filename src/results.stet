@@ -104,10 +104,10 @@ export mutation update(edit db: State, edit tx: Tx, id: Text, change: Edit<Detai
   details
 }
 
-// Retyping 10 as 10.0 doesn't change the numbers.
+// Retyping 10 as 10.0 doesn't change the numbers, and nor does renaming or moving a part.
 fn typists_after(saved: Result, editor_id: Str, details: Details) -> List<Text> {
   var ids = copy saved.typist_ids
-  has_new_numbers = details.measurement.estimate() != saved.measurement.estimate()
+  has_new_numbers = details.measurement.numbers() != saved.measurement.numbers()
   if has_new_numbers and not ids.has(editor_id) { ids.push(editor_id) }
   ids
 }

@@ -1,7 +1,7 @@
 // A reviewer's own grades for a result.
 import calls { Edit, Seen }
 import server/backend { Tx, User }
-import ../share/measurement { Measurement }
+import ../share/measurement { Measurement, Numbers }
 import ../share/units
 import ./access
 import ./changes
@@ -11,7 +11,7 @@ import ./standing { Grade }
 import ./state { Grading, Remark, Result, State, Unit }
 
 // What a reviewer is shown. Their grades aren't saved if that has changed meanwhile.
-pub data Subject { key result_id: Text, measurement: Measurement, unit: Unit }
+pub data Subject { key result_id: Text, numbers: Numbers, unit: Unit }
 
 // A review has an answer for each criterion, in order. One with no grade leaves that ungraded.
 pub data Answer { key criterion_id: Text, grade: Grade?, reason: Remark }
@@ -31,7 +31,7 @@ export query mine(user: User, db: State, result_id: Text) -> Sheet {
   unit = access.quantity(db, saved.quantity_id).unit
   asked = criteria.of_quantity(db, saved.quantity_id)
   Sheet {
-    subject: Subject { result_id, measurement: saved.measurement, unit },
+    subject: Subject { result_id, numbers: saved.measurement.numbers(), unit },
     criteria: asked,
     review: review_by(db, user.id, result_id, asked),
     refusal: access.grading_refusal(user.id, user.role, saved),
@@ -53,7 +53,7 @@ export mutation save(
   }
 
   quantity = access.quantity(db, saved.quantity_id)
-  subject = Subject { result_id, measurement: saved.measurement, unit: quantity.unit }
+  subject = Subject { result_id, numbers: saved.measurement.numbers(), unit: quantity.unit }
   seen.check_unchanged(subject, message: change_notice(seen.value, subject))
   asked = criteria.of_quantity(db, saved.quantity_id)
   previous = review_by(db, tx.user_id, result_id, asked)
@@ -63,7 +63,8 @@ export mutation save(
 
   is_saved_already = review.answers.all(answer => {
     given = db.gradings.get((result_id, tx.user_id, answer.criterion_id))
-    given.map(it => Grading { ..it, unit: quantity.unit_of(it) }) == answer.grading(subject)
+    given.map(it => Grading { ..it, unit: quantity.unit_of(it) })
+      == answer.grading(saved.measurement, quantity.unit)
   })
 
   if refusal is not none {
@@ -72,7 +73,7 @@ export mutation save(
     what = changes.withdrawal(saved.label, previous.answers, review.answers, asked)
     history.record(edit db, edit tx, saved.quantity_id, what)
   } else if not is_saved_already {
-    store_answers(edit db, subject, tx.user_id, review.answers)
+    store_answers(edit db, subject, saved.measurement, tx.user_id, review.answers)
     what = changes.review(saved.label, previous.answers, review.answers, asked)
     history.record(edit db, edit tx, saved.quantity_id, what)
   }
@@ -85,7 +86,7 @@ fn change_notice(was: Subject, now: Subject) -> Text {
     return "This result's numbers have changed. Check your grades, and save again."
   }
 
-  units.change_notice(was.unit, now.unit, was.measurement != now.measurement)
+  units.change_notice(was.unit, now.unit, was.numbers != now.numbers)
 }
 
 fn Review.only_withdraws_from(self, previous: Review) -> Bool {
@@ -106,7 +107,13 @@ fn remove_cleared(edit db: State, result_id: Str, reviewer_id: Str, answers: [An
   }
 }
 
-fn store_answers(edit db: State, subject: Subject, reviewer_id: Str, answers: [Answer]) {
+fn store_answers(
+  edit db: State,
+  subject: Subject,
+  measurement: Measurement,
+  reviewer_id: Str,
+  answers: [Answer],
+) {
   claim identical(db, State { ..old db, gradings: db.gradings })
   claim every other: state.GradingKey {
     if other.0 != subject.result_id {
@@ -116,7 +123,7 @@ fn store_answers(edit db: State, subject: Subject, reviewer_id: Str, answers: [A
 
   for answer in answers {
     key = (subject.result_id, Text(reviewer_id), answer.criterion_id)
-    if answer.grading(subject) is some(given) {
+    if answer.grading(measurement, subject.unit) is some(given) {
       db.gradings.put(key, given)
     } else {
       db.gradings.remove(key)
@@ -124,13 +131,8 @@ fn store_answers(edit db: State, subject: Subject, reviewer_id: Str, answers: [A
   }
 }
 
-fn Answer.grading(self, subject: Subject) -> Grading? {
-  Grading {
-    grade: try @grade,
-    reason: @reason,
-    measurement: subject.measurement,
-    unit: subject.unit,
-  }
+fn Answer.grading(self, measurement: Measurement, unit: Unit) -> Grading? {
+  Grading { grade: try @grade, reason: @reason, measurement, unit }
 }
 
 fn review_by(db: State, reviewer_id: Str, result_id: Str, asked: [Criterion]) -> Review {

@@ -157,7 +157,7 @@ fn lists_typists(before: State, after: State, user_id: Str) -> Bool {
   after.results.all_changes(before.results, (_, old_row, new_row) => {
     now = new_row else return true
     was = old_row else return now.typist_ids == [user_id]
-    if was.measurement.estimate() == now.measurement.estimate() or was.typist_ids.has(user_id) {
+    if was.measurement.numbers() == now.measurement.numbers() or was.typist_ids.has(user_id) {
       now.typist_ids == was.typist_ids
     } else {
       now.typist_ids == was.typist_ids + [Text(user_id)]

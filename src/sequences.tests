@@ -3,8 +3,9 @@
 import calls { Edit, Seen }
 import server/backend { Tx }
 import server/saved_state
+import ../share/measurement { Measurement }
 import ./criteria { Wording }
-import ./helpers { measured, named, paper }
+import ./helpers { in_parts, measured, named, paper }
 import ./quantities
 import ./reports
 import ./results { Details }
@@ -17,11 +18,37 @@ import ./state { State }
 
 type Editor = ann | bo | cy
 
-table Numbers | text: Str    | meaning: Int {
-  ten         | "10 ± 1"     | 0
-  respelled   | "10.0 ± 1.0" | 0
-  twenty      | "20 ± 1"     | 1
-  wider       | "10 ± 2"     | 2
+// Two of these are the same numbers just if they have the same meaning.
+table Numbers     | meaning: Int {
+  ten             | 0
+  respelled       | 0
+  one_part        | 0
+  twenty          | 1
+  wider           | 2
+  one_shared_part | 3
+  split           | 4
+  reordered       | 4
+  shared          | 5
+  renamed         | 5
+  swapped         | 6
+  other_source    | 7
+  one_part_more   | 8
+}
+
+table typed(numbers: Numbers) -> Measurement {
+  :ten             => measured("10 ± 1")
+  :respelled       => measured("10.0 ± 1.0")
+  :one_part        => in_parts("10", [("all", "1", none)])
+  :twenty          => measured("20 ± 1")
+  :wider           => measured("10 ± 2")
+  :one_shared_part => in_parts("10", [("all", "1", "scale")])
+  :split           => in_parts("10", [("sys", "0.6", none), ("stat", "0.8", none)])
+  :reordered       => in_parts("10", [("stat", "0.8", none), ("sys", "0.6", none)])
+  :shared          => in_parts("10", [("sys", "0.6", none), ("stat", "0.8", "scale")])
+  :renamed         => in_parts("10", [("noise", "0.80", "scale"), ("fit", "6e-1", none)])
+  :swapped         => in_parts("10", [("sys", "0.8", none), ("stat", "0.6", "scale")])
+  :other_source    => in_parts("10", [("sys", "0.6", none), ("stat", "0.8", "gauge")])
+  :one_part_more   => in_parts("10", [("all", "1", none), ("tiny", "1e-20", none)])
 }
 
 table Unit | text: state.Unit {
@@ -119,8 +146,12 @@ fn entered_by(editor: Editor) -> App {
       _ = criteria.add(edit db, edit tx, mass, Wording { name: named(name) })
     }
 
-    id = results.add(edit db, edit tx, mass, paper("A", 2020, Numbers.ten.text))
+    id = results.add(edit db, edit tx, mass, paper("A", 2020, "10 ± 1"))
   })
+
+  for it in ["scale", "gauge"] {
+    app.db.sources.put(it, state.Source { quantity_id: mass, name: named(it) })
+  }
 
   App { ..app, mass, id }
 }
@@ -140,8 +171,8 @@ fn App.set_unit(edit self, by: Editor, unit: Unit) {
 
 fn App.review(edit self, by: Editor, was: [Grade?], now: [Grade?]) -> Bool {
   report = @report()
-  measurement = report.results[0].details.measurement
-  seen = Seen.of(Subject { result_id: @id, measurement, unit: report.quantity.details.unit })
+  numbers = report.results[0].details.measurement.numbers()
+  seen = Seen.of(Subject { result_id: @id, numbers, unit: report.quantity.details.unit })
   change = Edit.of(review_of(report, was), review_of(report, now))
   @change(by.name, (db, tx) => { _ = reviews.save(edit db, edit tx, seen, change) })
 }
@@ -169,7 +200,7 @@ test "whatever editors do to a result, just the right grades are accepted and co
   for number, step in steps {
     match step {
       :correct(by, numbers) => {
-        app.correct(by.name, it => { it.measurement = measured(numbers.text) })
+        app.correct(by.name, it => { it.measurement = typed(numbers) })
         if numbers.meaning != model.numbers.meaning { model.barred.push(by) }
         model.numbers = numbers
       }
@@ -197,4 +228,17 @@ test "whatever editors do to a result, just the right grades are accepted and co
 fn review_in_both(edit app: App, edit model: Model, by: Editor, grades: [Grade?; 2]) {
   is_accepted = app.review(by, model.grades_by(by), grades)
   expect is_accepted == model.review(by, grades)
+}
+
+// The drawn orders seldom try any one pair.
+test "a correction suspends a green and bars its editor just if the numbers mean something else" {
+  (was, now) = (each(Numbers.all), each(Numbers.all))
+  var app = entered_by(:ann)
+  app.correct("ann", it => { it.measurement = typed(was) })
+  expect app.review(:bo, [none, none], [:green, :amber])
+  app.correct("cy", it => { it.measurement = typed(now) })
+
+  is_same = was.meaning == now.meaning
+  expect app.report().results[0].grades == if is_same { [:green, :amber] } else { [none, none] }
+  expect app.review(:cy, [none, none], [:green, :green]) == is_same
 }

@@ -61,7 +61,7 @@ pub data Result {
   author_ids: List<Text>,
   replaces: Text?,
 
-  // Whoever entered it, or has ever changed its value or uncertainty. What was done under an
+  // Whoever entered it, or has ever changed its numbers. What was done under an
   // earlier release isn't known.
   typist_ids: List<Text> = [],
 }

@@ -1,5 +1,5 @@
 // What happens between people: calls at the same time, strangers, and restarts.
-import calls { Edit }
+import calls { Edit, Seen }
 import tasks
 import test_tabs { open_tab }
 import server/scenarios { anonymous, kill, power_loss, start }
@@ -7,10 +7,12 @@ import ./account { signed_in }
 import ./helpers { add_quantity, correct, enter, grade, hand_in, new_clerk, paper, set_unit }
 import ./history
 import ./main { play }
+import ./parts { new_group }
 import ./people { invited }
 import ./reports { reviewed_quantity }
 import ./results
 import ./reviews
+import ./sources { Source }
 
 test "a red grade wins when two reviewers grade at once" with scenarios {
   set_time_limit(120s)
@@ -76,6 +78,46 @@ test "grades that race with a change of unit never count in the new one" with sc
       ),
     )
     expect admin.send(Server.reports.of_quantity(mass)).results[0].grades == [none, none]
+  })
+}
+
+test "a green that races with a change of source never counts" with scenarios {
+  set_time_limit(120s)
+  play(() => {
+    group = new_group()
+    a = group.enter("A", group.usual("10"))
+    sheet = group.rita.send(Server.reviews.mine(a))
+    _ = simulate(
+      only: [],
+      () => tasks.all(
+        () => correct(group.ed, a, it => { it.measurement.parts[1].source_id = group.scale }),
+        () => hand_in(group.rita, sheet, [:green]) catch e {
+          expect e.message.contains("numbers have changed")
+        },
+      ),
+    )
+    expect group.report().results[0].grades == [none]
+  })
+}
+
+test "if a source is used and deleted at once, just one of those happens" with scenarios {
+  set_time_limit(120s)
+  play(() => {
+    group = new_group()
+    deleting = Server.sources.delete(Seen.of(Source { id: group.ensembles, name: "Ensembles" }))
+    _ = simulate(
+      only: [],
+      () => tasks.all(
+        () => group.ed.send(deleting) catch e { expect e.message.contains("A result uses") },
+        () => {
+          _ = group.enter("A", group.usual("10"))
+        } catch e {
+          expect e.message.contains("has been deleted")
+        },
+      ),
+    )
+    report = group.report()
+    expect (report.results.size, report.sources.size) is (1, 2) | (0, 1)
   })
 }
 

@@ -34,9 +34,7 @@ pub view ReviewForm(sheet: Sheet, to_confirm: Opinion?) {
         // The page stops a press after a change that it has drawn, but doesn't say what that was.
         if e.code != "changed_elsewhere" or @known.unit == sheet.subject.unit { fail e }
         (was, now) = (replace(edit @known, sheet.subject), sheet.subject)
-        fail calls.invalid(
-          units.change_notice(was.unit, now.unit, was.measurement != now.measurement)
-        )
+        fail calls.invalid(units.change_notice(was.unit, now.unit, was.numbers != now.numbers))
       }
       @known = sheet.subject
       toasts.show("Your grades have been saved.", kind: :success)
