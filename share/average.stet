@@ -1,29 +1,79 @@
-// The weighted average of results that are taken to be independent.
+// The weighted average of some results. The weights go by their totals, and what they share only
+// widens the uncertainty.
 import ./estimate { Estimate }
+import ./measurement { Numbers, Term }
 
-// `misfit` is χ² per degree of freedom, which a single result doesn't have.
-pub data Average { estimate: Estimate, count: Int, misfit: F64? }
+pub data Average {
+  estimate: Estimate,
+  count: Int,
+  misfit: F64?,         // χ² per degree of freedom, which a single result doesn't have
+  if_independent: F64,  // what the uncertainty would be with nothing shared
 
-pub fn of(results: [Estimate]) -> Average? {
+  // What each source adds to the uncertainty, and what the parts with none add together. The
+  // largest comes first. It's empty if no source is used.
+  budget: List<Term>,
+}
+
+pub fn of(results: [Numbers]) -> Average? {
   claim (result is none) == results.is_empty()
   claim if result is some(average) { average.count == results.size }
 
+  plain = try of_independent(results.map(it => it.estimate))
+  var tally = Tally {}
+  for numbers in results {
+    fraction = plain.share_of(numbers.estimate)
+    for term in numbers.terms { tally.add(term.source_id, fraction * term.size) }
+  }
+
+  // This equals the budget added in quadrature. But worked out this way, rounding can't take it
+  // below the independent uncertainty, or move that if nothing is shared.
+  widening = (1.0 + tally.covariance / plain.if_independent.powi(2)).sqrt()
+  estimate = Estimate { ..plain.estimate, uncertainty: plain.if_independent * widening }
+  Average { ..plain, estimate, budget: tally.budget() }
+}
+
+fn of_independent(results: [Estimate]) -> Average? {
   // Adding up distances from one result loses fewer digits than adding up the values would.
   origin = (try results.min_by(it => it.uncertainty)).value
   total = results.sum(weight)
   value = origin + results.sum(it => weight(it) * (it.value - origin)) / total
   chi_squared = results.sum(it => weight(it) * (it.value - value).powi(2))
+  uncertainty = 1.0 / total.sqrt()
   Average {
-    estimate: Estimate { value, uncertainty: 1.0 / total.sqrt() },
+    estimate: Estimate { value, uncertainty },
     count: results.size,
     misfit: if results.size > 1 { chi_squared / F64(results.size - 1) } else { none },
+    if_independent: uncertainty,
+    budget: [],
   }
 }
 
 fn weight(estimate: Estimate) -> F64 { 1.0 / estimate.uncertainty.powi(2) }
 
+// The weighted parts so far. `covariance` is what each pair with one source adds to the variance.
+type Tally { by_source: Map<Text, F64> = Map(), unshared: F64 = 0.0, covariance: F64 = 0.0 }
+
+fn Tally.add(edit self, source_id: Text?, amount: F64) {
+  if source_id is some(id) {
+    earlier = @by_source.get(id) else 0.0
+    @covariance += 2.0 * earlier * amount
+    @by_source[id] = earlier + amount
+  } else {
+    @unshared = @unshared.hypot(amount)  // Its square could be too small for an F64.
+  }
+}
+
+fn Tally.budget(self) -> List<Term> {
+  if @by_source.is_empty() { return [] }
+  var lines = @by_source.map((id, size) => Term { size, source_id: id })
+  if @unshared > 0.0 { lines.push(Term { size: @unshared, source_id: none }) }
+  lines.sorted_by(it => -it.size)
+}
+
 // The fraction of the total weight that one of the averaged results has.
-pub fn Average.share_of(self, part: Estimate) -> F64 { weight(part) / weight(@estimate) }
+pub fn Average.share_of(self, one: Estimate) -> F64 {
+  weight(one) / (1.0 / @if_independent.powi(2))
+}
 
 // If the results scatter more than their uncertainties explain, this is the average with its own
 // stretched to match, as the Particle Data Group does.

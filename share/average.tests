@@ -1,7 +1,14 @@
 import ./measurement { Measurement, Uncertainty, Value }
 
 fn average_of(pairs: [(F64, F64)]) -> Average {
-  of(pairs.map(((value, uncertainty)) => Estimate { value, uncertainty })) else panic("no results")
+  of(pairs.map(((value, size)) => with_terms(value, [(size, none)]))) else panic("no results")
+}
+
+fn with_terms(value: F64, terms: [(F64, Text?)]) -> Numbers {
+  Numbers {
+    estimate: Estimate { value, uncertainty: terms.sum(it => it.0 * it.0).sqrt() },
+    terms: terms.map(((size, source_id)) => Term { size, source_id }),
+  }
 }
 
 fn written(value: F64, uncertainty: F64) -> Text { Estimate { value, uncertainty }.written() }
@@ -16,8 +23,13 @@ test "half the uncertainty has four times the weight" {
 }
 
 test "one result is its own average" {
-  expect average_of([(-3.5, 0.25)])
-    == Average { estimate: Estimate { value: -3.5, uncertainty: 0.25 }, count: 1, misfit: none }
+  expect average_of([(-3.5, 0.25)]) == Average {
+    estimate: Estimate { value: -3.5, uncertainty: 0.25 },
+    count: 1,
+    misfit: none,
+    if_independent: 0.25,
+    budget: [],
+  }
 }
 
 test "results that agree aren't stretched" {
@@ -70,4 +82,89 @@ test "only numbers can be entered, and an uncertainty is above zero" {
   pasted = Measurement { value: "−0.750 ", uncertainty: "0.010" }
   expect pasted.written() == "-0.750 ± 0.010"
   expect pasted.estimate() == Estimate { value: -0.75, uncertainty: 0.01 }
+}
+
+// ## Shared sources
+
+fn usual(value: F64, source_id: Text? = "ensembles") -> Numbers {
+  with_terms(value, [(0.6, none), (0.8, source_id)])
+}
+
+fn mean_of(results: [Numbers]) -> Average { of(results) else panic("no results") }
+
+fn lines_of(average: Average) -> List<Text> {
+  average.budget.map(it => "{it.size.to_fixed(2)} {it.source_id else "unshared"}")
+}
+
+test "a shared part doesn't average down" {
+  average = mean_of([usual(10.0), usual(12.0)])
+  expect average.estimate.value == 11.0 and average.estimate.uncertainty.to_fixed(6) == "0.905539"
+  expect lines_of(average) == ["0.80 ensembles", "0.42 unshared"]
+  expect average.if_independent.to_fixed(2) == "0.71" and average.misfit == 2.0
+  expect average.stretched()?.uncertainty.to_fixed(6) == "1.280625"
+  expect average.share_of(usual(10.0).estimate).is_near(0.5, 1e-12)
+}
+
+test "parts with no source, or with different ones, are independent" {
+  (one, other): (Text?, Text?) = each((none, none), (some("ensembles"), some("scale")))
+  average = mean_of([usual(10.0, source_id: one), usual(12.0, source_id: other)])
+  expect average.estimate.written() == "11.00 ± 0.71"
+  expect average.budget.is_empty() == (one is none)
+}
+
+test "each source adds up by itself" {
+  b = with_terms(12.0, [(1.2, "ensembles"), (1.6, "scale")])
+  average = mean_of([usual(10.0), b, with_terms(13.0, [(1.2, none), (1.6, "scale")])])
+  expect average.estimate.value.to_fixed(6) == "10.833333"
+  expect average.estimate.uncertainty.to_fixed(6) == "1.011050"
+  expect lines_of(average) == ["0.73 ensembles", "0.53 scale", "0.45 unshared"]
+  expect average.if_independent.to_fixed(2) == "0.82"
+}
+
+test "an average of fully shared results can be less precise than the best of them" {
+  (size, expected) = each((1.0, "11.0 ± 1.0"), (2.0, "10.4 ± 1.2"))
+  average =
+    mean_of([with_terms(10.0, [(1.0, "ensembles")]), with_terms(12.0, [(size, "ensembles")])])
+  expect average.estimate.written() == expected
+  expect average.budget.map(it => it.source_id) == [some("ensembles")]
+}
+
+test "600 results can't get below what they share" {
+  average = mean_of(List.filled(600, usual(10.0)))
+  expect average.estimate.written() == "10.00 ± 0.80"
+  expect average.estimate.uncertainty.to_fixed(6) == "0.800375"
+}
+
+test "the faintest contribution is still in the budget" {
+  average = mean_of([with_terms(0.0, [(1e-60, "scale")]), with_terms(0.0, [(1e60, none)])])
+  expect average.budget.map(it => estimate.written_alone(it.size)) == ["1.0e-60", "1.0e-180"]
+}
+
+// A result's parts have a place for each of three sources, and one for no source.
+data Drawn { value: i16, power: i8, unshared: u8, shared: [u8?; 3] }
+
+fn Drawn.numbers(self, is_shared: Bool, is_extreme: Bool) -> Numbers {
+  scale = estimate.ten_to(if is_extreme { Int(@power) % 58 } else { 0 })
+  var terms: List<(F64, Text?)> = [((F64(@unshared) + 1.0) / 7.0 * scale, none)]
+  for i, slot in @shared {
+    size = slot else continue
+    terms.push(((F64(size) + 1.0) / 7.0 * scale, if is_shared { some("source {i}") } else { none }))
+  }
+
+  with_terms(F64(@value) * scale, terms)
+}
+
+test "sharing never moves the value or shrinks the uncertainty, even by a last digit" (
+  first: Drawn,
+  rest: List<Drawn>,
+  is_extreme: Bool,
+) {
+  shared = mean_of((rest + [first]).map(it => it.numbers(true, is_extreme)))
+  apart = mean_of((rest + [first]).map(it => it.numbers(false, is_extreme)))
+  expect shared.estimate.value == apart.estimate.value and shared.misfit == apart.misfit
+  expect shared.estimate.uncertainty >= apart.estimate.uncertainty
+  expect shared.if_independent == apart.estimate.uncertainty
+
+  in_quadrature = shared.budget.sum(it => (it.size / shared.estimate.uncertainty).powi(2))
+  expect shared.budget.is_empty() or in_quadrature.is_near(1.0, 1e-12)
 }

@@ -1,7 +1,8 @@
 // Compares all of a report with a slow, plain reading of the rules, on generated rows. The model
 // works from the generated papers and not from those rows, and shares no logic with the server.
 import ../share/average { Average }
-import ./helpers { day, measured, named }
+import ../share/measurement { Measurement }
+import ./helpers { day, in_parts, measured, named }
 import ./reports { Status }
 import ./standing { Grade }
 import ./state { Criterion, Grading, Quantity, Remark, Result, State, Unit }
@@ -11,6 +12,7 @@ import ./state { Criterion, Grading, Quantity, Remark, Result, State, Unit }
 type Member = ann | bo | cy | di
 type Aspect = spacing | volume | pions
 type Topic = mass | width
+type Origin = gauge | scale | matching
 
 // A topic's criteria are its first few aspects.
 type AspectCount = Int where 0 <= it <= 3
@@ -23,15 +25,18 @@ type Saw =
   | these_respelled
   | another_value
   | another_uncertainty
+  | other_parts
   | another_unit
   | before_units
 
 // Most results wouldn't qualify on votes alone, so an outsider grades most of them all green.
+// `width` is the part with no source, and `shared` may have a part from each Origin.
 data Paper {
   topic: Topic,
   year: u8,
   value: i8,
   width: u8,
+  shared: [u8?; 3],
   authors: [Member?; 3],
   replaces: u8,
   vouching: u8,
@@ -66,7 +71,13 @@ fn Paper.is_in_another_unit(self, vote: Vote) -> Bool {
 }
 
 fn Paper.is_vouched(self) -> Bool { @vouching % 4 != 1 }
-fn Paper.uncertainty(self) -> Int { Int(@width) + 1 }
+fn Paper.unshared(self) -> Int { Int(@width) + 1 }
+
+fn Paper.size_from(self, origin: Origin) -> Int {
+  @shared[Int(origin)].map(it => Int(it) + 1) else 0
+}
+
+fn Paper.origins(self) -> List<Origin> { Origin.all.filter(it => @size_from(it) > 0) }
 fn Paper.coauthors(self) -> List<Member> { Member.all.filter(it => @authors.has(some(it))) }
 
 // A reviewer's second vote on an aspect takes the place of their first.
@@ -86,7 +97,8 @@ fn Vote.remark(self) -> Text { "{@by.name} on {@on.name}" }
 fn Paper.approvals(self, aspect: Aspect) -> List<Grade> {
   votes = @votes_on(aspect).filter(it => it.grade is not :red and not @coauthors().has(it.by))
   current = votes.filter(
-    it => it.saw is not :another_value | :another_uncertainty and not @is_in_another_unit(it)
+    it => it.saw is not :another_value | :another_uncertainty | :other_parts
+      and not @is_in_another_unit(it)
   )
   var grades = current.map(it => it.grade)
   if @is_vouched() { grades.push(:green) }
@@ -151,7 +163,12 @@ fn World.objections(self, at: Int) -> List<Text> {
   votes.filter(it => it.grade is :red).map(it => it.remark())
 }
 
-fn weight(paper: Paper) -> F64 { 1.0 / F64(paper.uncertainty() * paper.uncertainty()) }
+fn shared_variance(one: Paper, other: Paper) -> F64 {
+  F64(Origin.all.sum(it => one.size_from(it) * other.size_from(it)))
+}
+
+fn variance(paper: Paper) -> F64 { F64(paper.unshared().pow(2)) + shared_variance(paper, paper) }
+fn weight(paper: Paper) -> F64 { 1.0 / variance(paper) }
 
 // ## The same, as saved rows
 
@@ -185,7 +202,7 @@ fn World.saved(self) -> State {
       label: named("Paper {at}"),
       reference: "",
       published: day(1700 + Int(paper.year)),
-      measurement: measured(paper.numbers(:these_numbers)),
+      measurement: paper.numbers(:these_numbers),
       author_ids: paper.coauthors().map(it => "id of {it.name}"),
       replaces: @predecessor(at).map(id_of),
     })
@@ -198,13 +215,26 @@ fn World.saved(self) -> State {
 
 fn criterion_id(topic: Topic, aspect: Aspect) -> Text { "{Int(aspect)} of {topic.name}" }
 
-fn Paper.numbers(self, saw: Saw) -> Text {
-  match saw {
-    :these_numbers | :another_unit | :before_units => "{@value} ± {@uncertainty()}"
-    :these_respelled => "{@value}.0 ± {@uncertainty()}.00"
-    :another_value => "999 ± {@uncertainty()}"
-    :another_uncertainty => "{@value} ± 999"
+fn source_id(topic: Topic, origin: Origin) -> Text { "{origin.name} of {topic.name}" }
+
+// Respelling also renames and reverses the parts. `other_parts` has the same total.
+fn Paper.numbers(self, saw: Saw) -> Measurement {
+  zeros = if saw is :these_respelled { ".00" } else { "" }
+  value = if saw is :another_value { Text("999") } else { "{@value}{zeros}" }
+  own = if saw is :another_uncertainty { Text("999") } else { "{@unshared()}{zeros}" }
+  if @origins().is_empty() and saw is not :these_respelled | :other_parts {
+    return measured("{value} ± {own}")
   }
+
+  var parts: List<(Text, Text, Text?)> = [
+    ("own{zeros}", own, if saw is :other_parts { "gone" } else { none }),
+  ]
+  for origin in @origins() {
+    parts.push(("{origin.name}{zeros}", "{@size_from(origin)}{zeros}", source_id(@topic, origin)))
+  }
+
+  if saw is :these_respelled { parts.reverse() }
+  in_parts(value, parts.map(it => (it.0[..], it.1[..], it.2)))
 }
 
 fn save_grades(edit db: State, id: Str, paper: Paper, aspect: Aspect) {
@@ -213,7 +243,7 @@ fn save_grades(edit db: State, id: Str, paper: Paper, aspect: Aspect) {
     db.gradings.put((id, "id of {vote.by.name}", on), Grading {
       grade: vote.grade,
       reason: Remark.of(vote.remark()) else panic("it's short"),
-      measurement: measured(paper.numbers(vote.saw)),
+      measurement: paper.numbers(vote.saw),
       unit: match vote.saw {
         :another_unit => "MeV"
         :before_units => none
@@ -223,7 +253,7 @@ fn save_grades(edit db: State, id: Str, paper: Paper, aspect: Aspect) {
   }
 
   if not paper.is_vouched() { return }
-  measurement = measured(paper.numbers(:these_numbers))
+  measurement = paper.numbers(:these_numbers)
   db.gradings.put((id, "an outsider", on), Grading {
     grade: :green,
     reason: "",
@@ -249,7 +279,7 @@ test "a report matches a plain reading of the rules" (world: World) {
     averaged = places.filter(at => world.status(at) is :averaged).map(at => world.papers[at])
     for i, at in places {
       (rated, paper) = (report.results[i], world.papers[at])
-      expect rated.details.measurement.written() == paper.numbers(:these_numbers)
+      expect rated.details.measurement == paper.numbers(:these_numbers)
       expect rated.authors == paper.coauthors().map(it => Text(it.name))
       expect rated.grades == world.grades(at)
       expect rated.status == world.status(at)
@@ -262,7 +292,10 @@ test "a report matches a plain reading of the rules" (world: World) {
     }
 
     expect (report.average is none) == averaged.is_empty()
-    if report.average is some(found) { expect_average(found, averaged) }
+    if report.average is some(found) {
+      expect_average(found, averaged)
+      expect_budget(found, averaged)
+    }
   }
 }
 
@@ -281,7 +314,18 @@ fn expect_average(found: Average, papers: [Paper]) {
   total = papers.sum(weight)
   expect found.count == papers.size
   expect (found.estimate.value - papers.sum(it => weight(it) * F64(it.value)) / total).abs() < 1e-9
-  expect (found.estimate.uncertainty - 1.0 / total.sqrt()).abs() < 1e-9
+  expect (found.if_independent - 1.0 / total.sqrt()).abs() < 1e-9
+
+  // This goes through the whole covariance matrix, where the server keeps a sum for each source.
+  var spread = 0.0
+  for i, one in papers {
+    for j, other in papers {
+      covariance = if i == j { variance(one) } else { shared_variance(one, other) }
+      spread += weight(one) * weight(other) * covariance
+    }
+  }
+
+  expect (found.estimate.uncertainty - spread.sqrt() / total).abs() < 1e-9
 
   // This works χ² out from each pair's difference, where the server measures from the mean.
   var chi_squared = 0.0
@@ -296,4 +340,24 @@ fn expect_average(found: Average, papers: [Paper]) {
   if found.misfit is some(misfit) {
     expect (misfit - chi_squared / F64(papers.size - 1)).abs() < 1e-9
   }
+}
+
+fn expect_budget(found: Average, papers: [Paper]) {
+  total = papers.sum(weight)
+  var wanted = List<(Text?, F64)>()
+  for origin in Origin.all {
+    size = papers.sum(it => weight(it) / total * F64(it.size_from(origin)))
+    if size > 0.0 { wanted.push((source_id(papers[0].topic, origin), size)) }
+  }
+
+  if not wanted.is_empty() {
+    wanted.push((none, papers.sum(it => (weight(it) / total * F64(it.unshared())).powi(2)).sqrt()))
+  }
+
+  expect found.budget.size == wanted.size
+  for (id, size) in wanted {
+    expect found.budget.any(it => it.source_id == id and (it.size - size).abs() < 1e-9)
+  }
+
+  for i in 1..found.budget.size { expect found.budget[i - 1].size >= found.budget[i].size }
 }

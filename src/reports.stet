@@ -4,7 +4,7 @@ part harms
 
 import server/backend { User }
 import ../share/average { Average }
-import ../share/estimate { Estimate }
+import ../share/measurement { Numbers }
 import ./access
 import ./account
 import ./candidates
@@ -169,14 +169,14 @@ fn objections_to(db: State, entry: Entry) -> List<Text> {
   reasons
 }
 
-fn numbers_to_average(entries: [Entry], standings: [Standing]) -> List<Estimate> {
+fn numbers_to_average(entries: [Entry], standings: [Standing]) -> List<Numbers> {
   require standings.size == entries.size
 
   claim every rated: List<Rated> {
     if are_marked_by(entries, standings, rated) { identical(result[..], marked_numbers(rated)) }
   }
 
-  var included = List<Estimate>()
+  var included = List<Numbers>()
   for at, entry in entries {
     invariant every rated: List<Rated> {
       if are_marked_by(entries, standings, rated) {
@@ -184,7 +184,7 @@ fn numbers_to_average(entries: [Entry], standings: [Standing]) -> List<Estimate>
       }
     }
 
-    if standings[at] is :averaged { included.push(entry.details.measurement.estimate()) }
+    if standings[at] is :averaged { included.push(entry.details.measurement.numbers()) }
   }
 
   included
@@ -248,8 +248,8 @@ spec fn names_update(db: State, shown: Rated, update: Rated) -> Bool {
 }
 
 // The numbers of the results that are shown as in the average, each once.
-spec fn marked_numbers(rated: [Rated]) -> [Estimate] {
-  rated.filter(it => it.status is :averaged).map(it => it.details.measurement.estimate())
+spec fn marked_numbers(rated: [Rated]) -> [Numbers] {
+  rated.filter(it => it.status is :averaged).map(it => it.details.measurement.numbers())
 }
 
 spec fn are_marked_by(entries: [Entry], standings: [Standing], rated: [Rated]) -> Bool {
