@@ -66,6 +66,16 @@ pub fn Measurement.written(self) -> Text {
   "{plain(@value)} ± {total}"
 }
 
+// As in "sys: 0.6; stat: 0.8 from Ensembles". It's empty for a total alone.
+pub fn Measurement.written_parts(self, source_name: fn(Str) -> Text) -> Text {
+  words = @parts.map(part => {
+    origin = if part.source_id is some(id) { " from {source_name(id)}" } else { Text("") }
+    "{part.name}: {plain(part.size)}{origin}"
+  })
+
+  words.join("; ")
+}
+
 // A number that's copied from a paper often has a real minus sign, or a space at its end.
 pub fn plain(text: Str) -> Text { unicode.trim(text).replace("−", "-") }
 

@@ -58,6 +58,7 @@ pub fn deleted_result(db: State, editor_id: Str, details: results.Details) -> Te
 
 fn described(db: State, details: results.Details) -> Text {
   var text = details.measurement.written()
+  if not details.measurement.parts.is_empty() { text.add(" ({uncertainty_parts(db, details)})") }
   if details.author_ids.is_empty() {
     text.add(", with no authors in the group")
   } else {
@@ -115,9 +116,16 @@ fn result_parts(db: State, details: results.Details, author_names: Str) -> List<
     ("reference", details.reference),
     ("date", "{details.published}"),
     ("numbers", details.measurement.written()),
+    ("parts", uncertainty_parts(db, details)),
     ("authors", author_names),
     ("what it replaces", replaced(db, details)),
   ]
+}
+
+fn uncertainty_parts(db: State, details: results.Details) -> Text {
+  details.measurement.written_parts(
+    id => db.sources.get(id)?.name else panic("a source that's used can't be deleted")
+  )
 }
 
 fn authors(db: State, details: results.Details) -> Text {

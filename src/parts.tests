@@ -5,13 +5,16 @@ import server/scenarios { TestClient, wait }
 import ../share/measurement { Measurement }
 import ./account { signed_in }
 import ./criteria { Wording }
-import ./helpers { add_quantity, add_source, correct, enter, entry, grade, in_parts, paper }
+import ./helpers {
+  add_quantity, add_source, correct, enter, entry, grade, hand_in, in_parts, paper,
+}
 import ./history
 import ./main { play }
 import ./people { invited }
 import ./quantities
 import ./reports { Report }
 import ./results { Details }
+import ./reviews
 import ./sources { Source }
 
 // The mass is in MeV, with one criterion and two sources. Ed is an editor, and Rita a reviewer.
@@ -48,6 +51,13 @@ pub fn Group.enter_green(self, label: Str, measurement: Measurement) -> Text {
 }
 
 pub fn Group.report(self) -> Report { @rita.send(Server.reports.of_quantity(@mass)) }
+
+pub fn Group.average(self) -> Text? { (try @report().average).estimate.written() }
+
+// A is 10 and B is 12, with the usual parts, and both are green. Returns their ids.
+pub fn Group.enter_pair(self) -> (Text, Text) {
+  (@enter_green("A", @usual("10")), @enter_green("B", @usual("12")))
+}
 
 test "parts are saved as they were typed, and weighted by their unrounded total" with scenarios {
   play(() => {
@@ -149,6 +159,49 @@ test "a source can't be deleted while a result uses it, even a red one" with sce
 
 // ## Grades
 
+test "only a change of a size or a source suspends a green, and the history has each change"
+    with scenarios {
+  play(() => {
+    group = new_group()
+    (Group { ed, rita, mass, ensembles, .. }, (_, b)) = (copy group, group.enter_pair())
+    _ = ed.send(Server.sources.rename(ensembles, Edit.of("Ensembles", "MILC")))
+    correct(ed, b, it => {
+      it.measurement = in_parts("12", [("noise", "0.80", ensembles), ("fit", "0.6", none)])
+    })
+
+    expect group.average() == "11.00 ± 0.91" and ed.send(Server.reviews.mine(b)).refusal is none
+
+    sheet = rita.send(Server.reviews.mine(b))
+    correct(ed, b, it => { it.measurement.parts[0].source_id = none })
+    expect group.average() == "10.0 ± 1.0" and group.report().results[0].status is :ungraded
+    expect grade(ed, b, [:green]) fails e and e.message.contains("changed its numbers")
+    expect hand_in(rita, sheet, [:green]) fails e and e.message.contains("numbers have changed")
+
+    correct(ed, b, it => { it.measurement.parts[0].source_id = ensembles })
+    expect group.average() == "11.00 ± 0.91"
+    correct(ed, b, it => {
+      it.measurement = in_parts("12", [("noise", "0.6", ensembles), ("fit", "0.8", none)])
+    })
+
+    expect group.average() == "10.0 ± 1.0"
+    grade(rita, b, [:green])
+    expect group.average() == "11.00 ± 0.86"
+
+    lines = ed.send(Server.history.list(mass, "")).lines[..8].reversed()
+    expect lines.map(it => it.what) == [
+      "entered B as 12 ± 1.0 (sys: 0.6; stat: 0.8 from Ensembles), with no authors in the group",
+      "graded B green on Spacing",
+      "renamed the source Ensembles to MILC",
+      "edited B: parts from “sys: 0.6; stat: 0.8 from MILC” to “noise: 0.80 from MILC; fit: 0.6”",
+      "edited B: parts from “noise: 0.80 from MILC; fit: 0.6” to “noise: 0.80; fit: 0.6”",
+      "edited B: parts from “noise: 0.80; fit: 0.6” to “noise: 0.80 from MILC; fit: 0.6”",
+      "edited B: parts from “noise: 0.80 from MILC; fit: 0.6” to “noise: 0.6 from MILC; fit: 0.8”",
+      "graded B green on Spacing",
+    ]
+    expect lines.map(it => it.has_moved) == [false, true, false, false, true, true, true, true]
+  })
+}
+
 test "an open review form is stopped by a new source, and not by new names or a new order"
     with scenarios, test_tabs {
   (is_noticed, is_correction) = (each(true, false), each(true, false))
@@ -181,5 +234,36 @@ test "a source that takes a deleted one's name doesn't bring back its grades" wi
     namesake = add_source(group.ed, group.mass, "Ensembles")
     correct(group.ed, a, it => { it.measurement.parts[1].source_id = namesake })
     expect group.report().average is none
+  })
+}
+
+// ## The history
+
+test "an average has moved if only its uncertainty has" with scenarios {
+  play(() => {
+    group = new_group()
+    for label in ["A", "B"] { _ = group.enter_green(label, group.usual("10")) }
+    lines = group.ed.send(Server.history.list(group.mass, "")).lines.filter(it => it.has_moved)
+    expect lines.map(it => it.average) == [some("10.00 ± 0.91 MeV"), some("10.0 ± 1.0 MeV")]
+  })
+}
+
+test "the history has the parts of a result that's split, joined up or deleted" with scenarios {
+  play(() => {
+    group = new_group()
+    a = group.enter("A", helpers.measured("10 ± 2"))
+    for measurement in [group.usual("10"), helpers.measured("10 ± 1.0"), group.usual("10")] {
+      correct(group.ed, a, it => { it.measurement = measurement })
+    }
+
+    group.ed.send(Server.results.delete(Seen.of(entry(group.ed, a))))
+    parts = "sys: 0.6; stat: 0.8 from Ensembles"
+    lines = group.ed.send(Server.history.list(group.mass, "")).lines[..4].reversed()
+    expect lines.map(it => it.what) == [
+      "edited A: numbers from “10 ± 2” to “10 ± 1.0”; parts from none to “{parts}”",
+      "edited A: parts from “{parts}” to none",
+      "edited A: parts from none to “{parts}”",
+      "deleted the result A (10 ± 1.0 ({parts}), with no authors in the group)",
+    ]
   })
 }
