@@ -85,7 +85,7 @@ pub fn report(db: State, quantity_id: Str) -> Report {
     identical(result.average, average.of(marked_numbers(result.results.reversed())))
   }
 
-  results.Listing { quantity, entries } = results.listing(db, quantity_id)
+  results.Listing { quantity, sources: shared, entries } = results.listing(db, quantity_id)
   asked = criteria.of_quantity(db, quantity_id)
   criterion_ids = asked.map(it => it.id)
   judged = candidates.of(db, access.quantity(db, quantity_id), entries)
@@ -133,7 +133,7 @@ pub fn report(db: State, quantity_id: Str) -> Report {
   Report {
     quantity,
     criteria: asked,
-    sources: sources.of_quantity(db, quantity_id),
+    sources: shared,
     results: rated.reversed(),
     average: mean,
     grades_at_stake,

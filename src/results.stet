@@ -7,6 +7,7 @@ import ./access
 import ./changes
 import ./history
 import ./quantities { Quantity }
+import ./sources { Source }
 import ./spelling
 import ./state { Result, State }
 
@@ -21,8 +22,8 @@ pub data Details {
 
 pub data Entry { key id: Text, details: Details }
 
-// A quantity's results, with the oldest first.
-pub data Listing { quantity: Quantity, entries: List<Entry> }
+// A quantity's sources, and its results with the oldest first.
+pub data Listing { quantity: Quantity, sources: List<Source>, entries: List<Entry> }
 
 pub fn shown(id: Str, saved: Result) -> Entry {
   Result { label, reference, published, measurement, author_ids, replaces, .. } = saved
@@ -63,7 +64,8 @@ pub fn listing(db: State, quantity_id: Str) -> Listing {
   claim if succeeds { are_oldest_first(result.entries) }
 
   quantity = quantities.shown(quantity_id, access.quantity(db, quantity_id))
-  Listing { quantity, entries: entries_of(db, quantity_id).sorted_by(it => it.details.published) }
+  entries = entries_of(db, quantity_id).sorted_by(it => it.details.published)
+  Listing { quantity, sources: sources.of_quantity(db, quantity_id), entries }
 }
 
 fn entries_of(db: State, quantity_id: Str) -> List<Entry> {

@@ -8,6 +8,7 @@ import widgets/dialog
 import ../../src/people { Person }
 import ../../src/results { Details, Entry, Listing }
 import ./layout { BackLink, Field, FormButtons, Shell }
+import ./parts_fields { PartsFields }
 
 view NewResultScreen(id: Text) at "/quantities/{id}/new-result" in Shell {
   live listing = await Server.results.list(id)
@@ -47,7 +48,7 @@ view EditResultScreen(id: Text) at "/results/{id}/edit" in Shell {
       <BackLink href="/results/{id}" label={@entry.details.label}/>
       <h1>"Edit the result"</h1>
       <p>
-        "If you change its value or uncertainty, reviewers have to confirm their green and amber grades before those count again, and you won't be able to grade it yourself."
+        "If you change its value, its uncertainty or a part's source, reviewers have to confirm their green and amber grades before those count again, and you won't be able to grade it yourself."
       </p>
     </hgroup>
     <form
@@ -84,13 +85,18 @@ view ResultFields(
   />
   <div class="columns pair">
     <Field label="Value{@in_unit}" value={edit @details.measurement.value} required/>
-    <Field
-      label="Total uncertainty{@in_unit}"
-      value={edit @details.measurement.uncertainty}
-      required
-      placeholder="One standard deviation"
-    />
+
+    // A draft can have both, if someone else splits the total while it's being typed.
+    if @details.measurement.parts.is_empty() or @details.measurement.uncertainty.is_on() {
+      <Field
+        label="Total uncertainty{@in_unit}"
+        value={edit @details.measurement.uncertainty}
+        required
+        placeholder="One standard deviation"
+      />
+    }
   </div>
+  <PartsFields measured={edit @details.measurement} sources={listing.sources} in_unit={@in_unit}/>
   <AuthorPicker author_ids={edit @details.author_ids} members={members}/>
   <div class="hinted">
     <label>
