@@ -7,6 +7,7 @@ import ./candidates
 import ./criteria { Criterion }
 import ./quantities { Quantity }
 import ./reports { Rated }
+import ./sources { Source }
 import ./standing { Bearing, Grade }
 import ./state { State }
 
@@ -26,6 +27,7 @@ pub data Opinion {
 pub data ResultReport {
   quantity: Quantity,
   criteria: List<Criterion>,
+  sources: List<Source>,
   rated: Rated,
   opinions: List<Opinion>,
   replaces: Rated?,
@@ -38,6 +40,7 @@ export query get(_user: User, db: State, id: Text) -> ResultReport {
   ResultReport {
     quantity: report.quantity,
     criteria: report.criteria,
+    sources: report.sources,
     rated,
     opinions: opinions_of(db, access.quantity(db, report.quantity.id), rated),
     replaces: report.results.first_where(it => it.id == rated.details.replaces),

@@ -31,6 +31,7 @@ figcaption { margin-top: .75rem }
 }
 .name a { color: inherit; font-weight: 500; text-decoration: none }
 .name a:hover { text-decoration: underline }
+.uses { flex-basis: 100%; color: var(--muted-foreground) }
 .marks { display: flex; flex-wrap: wrap; gap: .125rem }
 .numbers {
   grid-area: numbers;

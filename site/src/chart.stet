@@ -4,6 +4,7 @@ import ../../src/reports { Rated, Report }
 import ../../src/standing { Grade }
 import ./axis { Axis }
 import ./marks { GradeLabel, GradeMark }
+import ./sharing
 
 pub view Chart(report: Report) {
   var is_zoomed = false
@@ -54,6 +55,8 @@ view Group(title: Str, is_averaged: Bool, report: Report, scale: Axis) {
 }
 
 view ResultLine(rated: Rated, report: Report, scale: Axis) {
+  live used = sharing.source_names(report.sources, rated.details.measurement)
+
   <div class="line result is-{rated.status.name}">
     <div class="name">
       <a href="/results/{rated.id}">{rated.details.label}</a>
@@ -62,6 +65,7 @@ view ResultLine(rated: Rated, report: Report, scale: Axis) {
           <GradeMark criterion={criterion.wording.name} grade={rated.grades[i]}/>
         }
       </span>
+      if not @used.is_empty() { <small class="uses">"Uses {@used.join(", ")}"</small> }
     </div>
     <Plot scale={scale} band={report.average?.estimate}>
       <ErrorBar scale={scale} estimate={rated.details.measurement.estimate()}/>

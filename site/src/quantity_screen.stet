@@ -1,14 +1,18 @@
 // One quantity, with its average and all that goes into it.
 import icons { Icon }
 import widgets/tabs
+import ../../share/average { Average }
+import ../../share/estimate { written_alone }
 import ../../src/account
 import ../../src/reports { Report }
+import ../../src/sources { Source }
 import ./chart { Chart }
 import ./criteria_panel { CriteriaPanel }
 import ./history_list { HistoryList }
 import ./layout { Shell }
 import ./quantity_forms { DeleteQuantityButton, EditQuantityDialog }
 import ./results_table { ResultsTable }
+import ./sharing
 import ./sources_panel { SourcesPanel }
 
 table Tab  | title: Str {
@@ -27,6 +31,9 @@ view QuantityScreen(id: Text, edit tab: Tab = :chart) at "/quantities/{id}" in S
   <main class="flow">
     <Heading report={@report} may_edit={@me.is_editor}/>
     <AverageFigures report={@report}/>
+    if @report.average is some(average) and not average.budget.is_empty() {
+      <Budget average={average} sources={@report.sources}/>
+    }
     <tabs.Tabs
       id="views"
       aria-label="Views"
@@ -102,4 +109,18 @@ view AverageFigures(report: Report) {
       </div>
     }
   </dl>
+}
+
+view Budget(average: Average, sources: [Source]) {
+  <div class="card row budget" role="group" aria-label="Uncertainty budget">
+    <h2>"Uncertainty budget"</h2>
+    <ul class="row">
+      for i, line in average.budget key i {
+        <li><b>{written_alone(line.size)}</b>" {sharing.origin(sources, line.source_id)}"</li>
+      }
+    </ul>
+    <p class="muted end">
+      "With nothing shared, it would be {written_alone(average.if_independent)}."
+    </p>
+  </div>
 }

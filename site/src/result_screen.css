@@ -1,14 +1,14 @@
 .columns { --column-width: 22rem; --gap: 2rem 3rem }
 
-.facts {
+.facts, .parts {
   display: flex;
   flex-wrap: wrap;
   gap: .75rem 2.5rem;
   padding-block: .875rem;
   overflow-wrap: anywhere;
 }
-.facts dt { font-size: .8125rem; color: var(--muted-foreground) }
-.facts dd { margin: 0 }
+.facts dt, .parts dt { font-size: .8125rem; color: var(--muted-foreground) }
+.facts dd, .parts dd { margin: 0 }
 
 .refusal { align-self: start }
 .verdict { display: grid; gap: .375rem; padding-top: .875rem; border-top: 1px solid var(--border) }

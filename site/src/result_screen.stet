@@ -1,15 +1,18 @@
 // One result: where it stands, and how each reviewer has graded it.
 import locale
+import ../../share/measurement { plain }
 import ../../src/account
 import ../../src/reports { Rated }
 import ../../src/result_reports { Opinion, ResultReport }
 import ../../src/results { Entry }
 import ../../src/reviews
+import ../../src/sources { Source }
 import ./layout { BackLink, Shell }
 import ./marks { GradeLabel, GradeMark, StatusBadge }
 import ./references
 import ./result_forms { DeleteResultButton }
 import ./review_form { ReviewForm, Withdrawals }
+import ./sharing
 
 view ResultScreen(id: Text) at "/results/{id}" in Shell {
   live report = await Server.result_reports.get(id)
@@ -55,6 +58,7 @@ view ResultScreen(id: Text) at "/results/{id}" in Shell {
         <dd>{@rated.reason}</dd>
       </div>
     </dl>
+    if not @rated.details.measurement.parts.is_empty() { <Parts report={@report}/> }
     <Facts report={@report}/>
     <div class="columns">
       <Grades report={@report}/>
@@ -70,6 +74,20 @@ view ResultScreen(id: Text) at "/results/{id}" in Shell {
       }
     </div>
   </main>
+}
+
+view Parts(report: ResultReport) {
+  <dl class="card parts" aria-label="Parts of the uncertainty">
+    for part in report.rated.details.measurement.parts {
+      <div>
+        <dt>{part.name}</dt>
+        <dd>
+          "± {plain(part.size)} "
+          <span class="muted">{sharing.origin(report.sources, part.source_id)}</span>
+        </dd>
+      </div>
+    }
+  </dl>
 }
 
 view Facts(report: ResultReport) {
@@ -124,14 +142,22 @@ view Grades(report: ResultReport) {
         for opinion in report.opinions
             if opinion.criterion_id == criterion.id
             key opinion.reviewer_id {
-          <OpinionRow criterion={criterion.wording.name} opinion={opinion}/>
+          <OpinionRow
+            criterion={criterion.wording.name}
+            opinion={opinion}
+            sources={report.sources}
+          />
         }
       </div>
     }
   </section>
 }
 
-view OpinionRow(criterion: Str, opinion: Opinion) {
+view OpinionRow(criterion: Str, opinion: Opinion, sources: [Source]) {
+  // The total may be the same as today's.
+  live parts = sharing.written_parts(sources, opinion.measurement)
+  live in_parts = if @parts.is_empty() { Text("") } else { " ({@parts})" }
+
   <div class="opinion" class.set-aside={opinion.bearing is not :counts}>
     <GradeMark criterion={criterion} grade={opinion.grade}/>
     <p>
@@ -143,10 +169,10 @@ view OpinionRow(criterion: Str, opinion: Opinion) {
           "Not counted, since they're now named as an author."
         </small>
         :outdated if not opinion.has_same_unit => <small class="warning">
-          "Given for {opinion.measurement.written()} {opinion.unit} before the unit changed, and not counted until it's confirmed."
+          "Given for {opinion.measurement.written()} {opinion.unit}{@in_parts} before the unit changed, and not counted until it's confirmed."
         </small>
         :outdated => <small class="warning">
-          "Given for {opinion.measurement.written()}, and not counted until it's confirmed."
+          "Given for {opinion.measurement.written()}{@in_parts}, and not counted until it's confirmed."
         </small>
       }
     </p>

@@ -1,9 +1,9 @@
-// A quantity's shared sources of uncertainty.
+// A quantity's shared sources of uncertainty, with the results that use each.
 import calls
 import editing { Draft }
 import icons { Icon }
 import widgets/dialog
-import ../../src/reports { Report }
+import ../../src/reports { Rated, Report }
 import ../../src/sources { Source }
 import ./layout { Field, FormButtons }
 
@@ -13,12 +13,18 @@ pub view SourcesPanel(report: Report, may_edit: Bool) {
   <div class="stack">
     <p class="muted">
       "Parts of an uncertainty that have the same source are taken to be fully correlated."
+      if may_edit { " A source can't be deleted while a result uses it." }
     </p>
     if report.sources.is_empty() {
       <p class="empty">"There are no sources yet, so the results are taken to be independent."</p>
     } else {
       <ul class="list sources">
-        for source in report.sources { <SourceRow source={source} may_edit={may_edit}/> }
+        for source in report.sources {
+          users = report.results.filter(
+            rated => rated.details.measurement.parts.any(it => it.source_id == source.id)
+          )
+          <SourceRow source={source} users={users} may_edit={may_edit}/>
+        }
       </ul>
     }
     if may_edit {
@@ -32,16 +38,27 @@ pub view SourcesPanel(report: Report, may_edit: Bool) {
   }
 }
 
-view SourceRow(source: Source, may_edit: Bool) {
+view SourceRow(source: Source, users: [Rated], may_edit: Bool) {
   live decision = calls.deciding_on(source)
   var is_renaming = false
 
   <li>
-    <div><b>{source.name}</b></div>
+    <div>
+      <b>{source.name}</b>
+      <small>
+        if users.is_empty() { "No result uses it" } else { "Used by " }
+        for i, rated in users {
+          if i > 0 { ", " }
+          <a href="/results/{rated.id}">{rated.details.label}</a>
+        }
+      </small>
+    </div>
     if may_edit {
       <button class="ghost small" aria-label="Rename {source.name}" on.click={@is_renaming = true}>
         "Rename"
       </button>
+    }
+    if may_edit and users.is_empty() {
       <button
         class="ghost small"
         aria-label="Delete {source.name}"

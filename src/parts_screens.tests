@@ -1,0 +1,156 @@
+// What the screens show of parts, sources and the budget.
+import calls { Seen }
+import test_tabs { BrowserTab, css }
+import server/scenarios { kill, start, wait }
+import ./helpers { correct, grade, in_parts, measured, set_unit }
+import ./main { play }
+import ./parts { new_group }
+import ./people { invited }
+import ./sources { Source }
+
+// The average, and then its budget.
+fn figures(tab: BrowserTab) -> List<Text> {
+  wait(5s)
+  tab.texts(css(".recommended .figure, .budget li, .budget p"))
+}
+
+const usual_figures: List<Text> = [
+  "11.00 ± 0.91 MeV",
+  "0.80 from Ensembles",
+  "0.42 unshared",
+  "With nothing shared, it would be 0.71.",
+]
+
+test "the shared uncertainty is wherever the average is, also after a restart"
+    with scenarios, test_tabs {
+  play(() => {
+    (group, (mo, _)) = (new_group(), invited("mo"))
+    _ = group.enter_pair()
+    for _ in 0..2 {
+      tab = mo.open_tab("/quantities/{group.mass}")
+      expect figures(tab) == usual_figures
+      expect tab.texts(css(".average dd"))[4..] == ["2.00", "Allowing for the scatter: 11.0 ± 1.3"]
+      expect tab.texts(css(".mean .numbers")) == ["11.00 ± 0.91"]
+      expect tab.texts(css(".numbers span")) == ["12 ± 1.0", "10 ± 1.0"]
+      expect tab.texts(css(".reason")) == ["50.0% of the weight", "50.0% of the weight"]
+
+      // The axis is 40/9 wide, so this is 2 × 0.9055 of it.
+      expect tab.attribute(css(".mean .band"), "width") == "40.74%"
+      tab.click("Grades")
+      expect tab.texts(css("td:nth-child(3)")).sorted() == ["10 ± 1.0", "12 ± 1.0"]
+      tab.visit("/")
+      expect tab.texts(css(".quantity .figure")) == ["11.00 ± 0.91 MeV"]
+      expect tab.texts(css(".history li:first-child .badge")) == ["Average became 11.00 ± 0.91 MeV"]
+      tab.close()
+      kill()
+      start([])
+    }
+  })
+}
+
+test "the budget has the largest first, and the chart and the list say who uses each source"
+    with scenarios, test_tabs {
+  play(() => {
+    group = new_group()
+    (ensembles, scale) = (copy group.ensembles, copy group.scale)
+    _ = group.enter_green("A", group.usual("10"))
+    _ = group.enter_green("B", in_parts("12", [("stat", "1.2", ensembles), ("a", "1.6", scale)]))
+    _ = group.enter_green("C", in_parts("13", [("stat", "1.2", none), ("a", "1.6", scale)]))
+    _ = group.enter("D", measured("11 ± 1"))
+    tab = group.rita.open_tab("/quantities/{group.mass}")
+    expect figures(tab) == [
+      "10.8 ± 1.0 MeV",
+      "0.73 from Ensembles",
+      "0.53 from Scale",
+      "0.45 unshared",
+      "With nothing shared, it would be 0.82.",
+    ]
+    expect tab.texts(css(".reason"))[..3]
+      == ["16.7% of the weight", "16.7% of the weight", "66.7% of the weight"]
+    expect tab.texts(css(".name a, .uses"))
+      == ["C", "Uses Scale", "B", "Uses Ensembles, Scale", "A", "Uses Ensembles", "D"]
+    tab.click("Sources")
+    expect tab.texts(css(".sources b, .sources small"))
+      == ["Ensembles", "Used by B, A", "Scale", "Used by C, B"]
+  })
+}
+
+test "a result that's left out doesn't touch the average or its budget" with scenarios, test_tabs {
+  play(() => {
+    group = new_group()
+    (_, b) = group.enter_pair()
+    tab = group.ed.open_tab("/quantities/{group.mass}?tab=sources")
+    expect tab.is_visible("No result uses it") and tab.is_visible("Delete Scale")
+    c = group.enter("C", in_parts("30", [
+      ("stat", "0.1", group.ensembles),
+      ("a", "0.1", group.scale),
+    ]))
+    expect figures(tab) == usual_figures
+    grade(group.rita, c, [:red])
+    expect figures(tab) == usual_figures
+    expect tab.is_visible("Used by C") and not tab.is_visible("Delete Scale")
+
+    d = helpers.enter(group.admin, group.mass, helpers.paper("D", 2022, "12 ± 1", replaces: b))
+    expect figures(tab) == usual_figures
+    grade(group.rita, d, [:green])
+    expect figures(tab) == [
+      "11.00 ± 0.71 MeV",
+      "0.58 unshared",
+      "0.40 from Ensembles",
+      "With nothing shared, it would be 0.71.",
+    ]
+  })
+}
+
+test "the budget has no line for nothing, and there's none if no averaged result has a source"
+    with scenarios, test_tabs {
+  play(() => {
+    group = new_group()
+    tab = group.rita.open_tab("/quantities/{group.mass}")
+    ids = [("A", "10"), ("B", "12")].map(((label, value)) => {
+      group.enter_green(label, in_parts(value, [("all", "1", group.ensembles)]))
+    })
+
+    expect figures(tab)
+      == ["11.0 ± 1.0 MeV", "1.0 from Ensembles", "With nothing shared, it would be 0.71."]
+    for id in ids { grade(group.rita, id, [:red]) }
+    _ = group.enter_green("C", in_parts("10", [("sys", "0.6", none), ("stat", "0.8", none)]))
+    expect figures(tab) == ["10.0 ± 1.0 MeV"] and tab.count(css(".budget")) == 0
+  })
+}
+
+test "a result's screen has its parts as typed, and the chart has its total"
+    with scenarios, test_tabs {
+  play(() => {
+    group = new_group()
+    _ = group.enter_green("A", in_parts("155.7", [
+      ("stat", "0.30", none),
+      ("µ scale", "0.7", group.scale),
+    ]))
+    tab = group.rita.open_tab("/quantities/{group.mass}")
+    expect tab.texts(css(".mean .numbers, .numbers span")) == ["155.70 ± 0.76", "155.7 ± 0.76"]
+    expect tab.attribute(css(".result .bar"), "x1") == tab.attribute(css(".mean .bar"), "x1")
+    tab.click("A")
+    expect tab.texts(css(".parts dt, .parts dd"))
+      == ["stat", "± 0.30 unshared", "µ scale", "± 0.7 from Scale"]
+  })
+}
+
+test "a suspended grade says which parts it was given for" with scenarios, test_tabs {
+  play(() => {
+    group = new_group()
+    a = group.enter_green("A", group.usual("10"))
+    correct(group.ed, a, it => { it.measurement.parts[1].source_id = none })
+    tab = group.rita.open_tab("/results/{a}")
+    expect tab.texts(css(".opinion small")) == [
+      "Given for 10 ± 1.0 (sys: 0.6; stat: 0.8 from Ensembles), and not counted until it's confirmed.",
+    ]
+
+    group.ed.send(Server.sources.delete(Seen.of(Source { id: group.ensembles, name: "Ensembles" })))
+    set_unit(group.ed, group.mass, "GeV")
+    wait(5s)
+    expect tab.texts(css(".opinion small")) == [
+      "Given for 10 ± 1.0 MeV (sys: 0.6; stat: 0.8 from a deleted source) before the unit changed, and not counted until it's confirmed.",
+    ]
+  })
+}
