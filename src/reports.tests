@@ -72,8 +72,11 @@ test "the chart draws each result in its place, and says why it's left out"
       "Replaced by Cairo",
     ]
     expect tab.texts(css(".objection")) == ["“Too coarse.”"]
-    expect tab.texts(css(".ticks text")) == ["0", "10", "20", "30", "40"]
-    expect place(tab, ".ticks text:nth-of-type(2)", "x") == 27.5
+    for axis in [".ticks:first-child", ".ticks:not(:first-child)"] {
+      expect tab.texts(css("{axis} text, {axis} small")) == ["0", "10", "20", "30", "40", "MeV"]
+      expect place(tab, "{axis} text:nth-of-type(2)", "x") == 27.5
+    }
+
     expect tab.texts(css(".numbers span"))
       == ["20 ± 2", "10.0 ± 1.0", "36 ± 4", "30 ± 0.5", "5 ± 5"]
     expect tab.attribute(css(".is-red .grade:has(.red)"), "aria-label") == "Volume: Red"

@@ -28,10 +28,11 @@ figcaption { margin-top: .75rem }
   align-items: center;
   justify-content: space-between;
   gap: .125rem .75rem;
+  padding-block: .25rem;
 }
 .name a { color: inherit; font-weight: 500; text-decoration: none }
 .name a:hover { text-decoration: underline }
-.uses { flex-basis: 100%; color: var(--muted-foreground) }
+.uses { flex-basis: 100%; line-height: 1rem; color: var(--muted-foreground) }
 .marks { display: flex; flex-wrap: wrap; gap: .125rem }
 .numbers {
   grid-area: numbers;
@@ -65,6 +66,7 @@ svg { overflow: visible }
 .leftward { scale: -1 1 }
 
 .ticks .plot { height: 2rem; border-top: 1px solid var(--input) }
+.ticks.top .plot { border-top: 0; border-bottom: 1px solid var(--input) }
 text { fill: var(--muted-foreground); font-size: .8125rem; text-anchor: middle }
 
 @media screen and (width < 48rem) {
@@ -74,5 +76,6 @@ text { fill: var(--muted-foreground); font-size: .8125rem; text-anchor: middle }
   .result { padding-block: .25rem .5rem; border-top: 1px solid var(--border) }
   .ticks .numbers { padding: 0 }
   .group, .ticks { display: block }
+  .ticks.top { display: flex; flex-direction: column-reverse; align-items: stretch }
   .group .plot { display: none }
 }

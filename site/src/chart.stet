@@ -17,6 +17,7 @@ pub view Chart(report: Report) {
 
   if @scale is some(scale) {
     <figure class="chart" aria-label="The results and their average">
+      <Ticks scale={scale} unit={report.quantity.details.unit} is_top={true}/>
       if @average is some(average) {
         <div class="line mean">
           <strong>"Recommended average"</strong>
@@ -26,7 +27,7 @@ pub view Chart(report: Report) {
       }
       <Group title="In the average" is_averaged={true} report={report} scale={scale}/>
       <Group title="Left out" is_averaged={false} report={report} scale={scale}/>
-      <Ticks scale={scale} unit={report.quantity.details.unit}/>
+      <Ticks scale={scale} unit={report.quantity.details.unit} is_top={false}/>
       <figcaption class="row">
         <Legend report={report}/>
         if @average is not none {
@@ -120,8 +121,8 @@ view ErrorBar(scale: Axis, estimate: Estimate) {
   }
 }
 
-view Ticks(scale: Axis, unit: Str) {
-  <div class="line ticks">
+view Ticks(scale: Axis, unit: Str, is_top: Bool) {
+  <div class="line ticks" class.top={is_top}>
     <div class="plot">
       <svg aria-hidden="true">
         for i, tick in scale.ticks() key i { <text x="{tick.place}%" y="20">{tick.label}</text> }
