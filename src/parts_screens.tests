@@ -4,7 +4,7 @@ import test_tabs { BrowserTab, css }
 import server/scenarios { kill, start, wait }
 import ./helpers { correct, grade, in_parts, measured, set_unit }
 import ./main { play }
-import ./parts { new_group }
+import ./parts { Group, new_group }
 import ./people { invited }
 import ./sources { Source }
 
@@ -152,5 +152,77 @@ test "a suspended grade says which parts it was given for" with scenarios, test_
     expect tab.texts(css(".opinion small")) == [
       "Given for 10 ± 1.0 MeV (sys: 0.6; stat: 0.8 from a deleted source) before the unit changed, and not counted until it's confirmed.",
     ]
+  })
+}
+
+// ## Exports
+
+// The CSV's lines after its titles, and the LaTeX table's from its first result on.
+fn exported(group: Group) -> (List<Text>, List<Text>) {
+  tab = group.rita.open_tab("/quantities/{group.mass}?tab=grades")
+  tab.click("Download CSV")
+  tab.click("Copy as LaTeX")
+  (sheet, latex) = (tab.downloads().last()?.text() else "", tab.copied() else "")
+  (sheet.lines()[1..].map(it => Text(it)), latex.lines()[4..].map(it => Text(it)))
+}
+
+test "the exports have the parts, and end with the average if there is one"
+    with scenarios, test_tabs {
+  play(() => {
+    group = new_group()
+    a = group.enter("A", in_parts("155.7", [
+      ("stat", "0.3", none),
+      ("µ scale", "0.7", group.scale),
+    ]))
+    (ungraded_sheet, ungraded_latex) = exported(group)
+    expect ungraded_sheet.size == 1 and ungraded_latex[1..] == [`\hline`, `\end{tabular}`]
+
+    grade(group.rita, a, [:green])
+    (sheet, latex) = exported(group)
+    expect sheet == [
+      `"A","155.7","0.7615773105863908","MeV","2020-06-15","","","Green","In the average","100.0% of the weight","stat: 0.3; µ scale: 0.7 from Scale"`,
+      "Average,155.7,0.7615773105863908,MeV,,,,,,,",
+    ]
+    expect latex == [
+      `A & \textcolor{green!60!black}{$\bigstar$} & $155.7 \pm 0.3 \pm 0.7$ & In the average \\`,
+      `\hline`,
+      `Average &  & $155.70 \pm 0.76$ &  \\`,
+      `\end{tabular}`,
+    ]
+  })
+}
+
+test "the exports have χ² and the stretched uncertainty just when the page does"
+    with scenarios, test_tabs {
+  play(() => {
+    group = new_group()
+    (_, b) = group.enter_pair()
+    (sheet, latex) = exported(group)
+    expect sheet.size == 5 and sheet[2].starts_with("Average,11,0.9055385")
+    expect sheet[3] == "χ² per degree of freedom,2,,,,,,,,,"
+    expect sheet[4].starts_with("With stretched uncertainty,11,1.2806248")
+    expect latex[3..] == [
+      `Average &  & $11.00 \pm 0.91$ &  \\`,
+      `$\chi^2$ per degree of freedom &  & $2.00$ &  \\`,
+      `With stretched uncertainty &  & $11.0 \pm 1.3$ &  \\`,
+      `\end{tabular}`,
+    ]
+
+    correct(group.ed, b, it => { it.measurement.value = "11" })
+    grade(group.rita, b, [:green])
+    (agreeing_sheet, agreeing_latex) = exported(group)
+    expect agreeing_sheet[3..] == ["χ² per degree of freedom,0.5,,,,,,,,,"]
+    expect agreeing_latex[4..]
+      == [`$\chi^2$ per degree of freedom &  & $0.50$ &  \\`, `\end{tabular}`]
+  })
+}
+
+test "a part's name can't break the CSV, and its size can have a power" with scenarios, test_tabs {
+  play(() => {
+    group = new_group()
+    _ = group.enter("A", in_parts("−7.1e-8", [("=a, \"b\"", "3e-10", none), ("c", "4e-10", none)]))
+    (sheet, latex) = exported(group)
+    expect sheet[0].ends_with(`,"'=a, ""b"": 3e-10; c: 4e-10"`)
+    expect latex[0].contains(`$-7.1 \times 10^{-8} \pm 3 \times 10^{-10} \pm 4 \times 10^{-10}$`)
   })
 }

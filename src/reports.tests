@@ -126,14 +126,17 @@ test "the table is exported as CSV and as LaTeX" with scenarios, test_tabs {
     tab.click("Download CSV")
     sheet = tab.downloads()[0].text()
     expect sheet.lines()[0].ends_with(
-      "Result,Value,Uncertainty,Unit,Published,Reference,Authors,Spacing,Volume,Status,Reason"
+      "Result,Value,Uncertainty,Unit,Published,Reference,Authors,Spacing,Volume,Status,Reason,Parts"
     )
     expect sheet.lines()[1..] == [
-      "Essen,36,4,MeV,2024-06-15,,,Ungraded,Green,Awaiting grades,Ungraded on Spacing",
-      "Delhi,30,0.5,MeV,2022-06-15,,,Green,Red,Graded red,Red on Volume",
-      "Cairo,20,2,MeV,2020-06-15,,,Amber,Green,In the average,20.0% of the weight",
-      "Bern,10.0,1.0,MeV,2018-06-15,,ann,Green,Green,In the average,80.0% of the weight",
-      "Aachen,5,5,MeV,2015-06-15,,,Green,Green,Replaced,Replaced by Cairo",
+      "Essen,36,4,MeV,2024-06-15,,,Ungraded,Green,Awaiting grades,Ungraded on Spacing,",
+      "Delhi,30,0.5,MeV,2022-06-15,,,Green,Red,Graded red,Red on Volume,",
+      "Cairo,20,2,MeV,2020-06-15,,,Amber,Green,In the average,20.0% of the weight,",
+      "Bern,10.0,1.0,MeV,2018-06-15,,ann,Green,Green,In the average,80.0% of the weight,",
+      "Aachen,5,5,MeV,2015-06-15,,,Green,Green,Replaced,Replaced by Cairo,",
+      "Average,12,0.8944271909999159,MeV,,,,,,,,",
+      "χ² per degree of freedom,20,,,,,,,,,,",
+      "With stretched uncertainty,12,4,MeV,,,,,,,,",
     ]
 
     tab.click("Copy as LaTeX")

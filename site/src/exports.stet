@@ -1,10 +1,13 @@
 // A quantity's results, as a spreadsheet or as a table for a paper.
 import csv
-import ../../share/estimate { Rounded }
+import ../../share/estimate { Estimate, Rounded }
 import ../../share/measurement { Measurement, plain }
 import ../../src/reports { Report }
 import ../../src/standing { Grade }
 import ./marks { grade_title }
+import ./sharing
+
+const stretched_title = "With stretched uncertainty"
 
 pub fn as_csv(report: Report) -> Text {
   unit = report.quantity.details.unit
@@ -14,7 +17,7 @@ pub fn as_csv(report: Report) -> Text {
   }
 
   for criterion in report.criteria { sheet.write_cell(criterion.wording.name) }
-  for title in ["Status", "Reason"] { sheet.write_cell(title) }
+  for title in ["Status", "Reason", "Parts"] { sheet.write_cell(title) }
   sheet.end_row()
 
   for rated in report.results {
@@ -23,12 +26,30 @@ pub fn as_csv(report: Report) -> Text {
     var cells: List<Text> = [details.label, plain(measured.value), unrounded_total(measured), unit]
     cells += ["{details.published}", details.reference, rated.authors.join("; ")]
     for grade in rated.grades { cells.push(grade_title(grade)) }
-    cells += [rated.status.title, rated.reason]
+    cells += [rated.status.title, rated.reason, sharing.written_parts(report.sources, measured)]
     sheet.write_row(cells)
+  }
+
+  // The other cells are blank: three before the grades, and three after.
+  blanks = List.filled(report.criteria.size + 6, Text(""))
+  if report.average is some(average) {
+    sheet.write_row(estimate_cells("Average", average.estimate, unit) + blanks)
+    if average.misfit is some(misfit) {
+      cells: List<Text> = ["χ² per degree of freedom", "{misfit}", "", ""]
+      sheet.write_row(cells + blanks)
+    }
+
+    if average.stretched() is some(wider) {
+      sheet.write_row(estimate_cells(stretched_title, wider, unit) + blanks)
+    }
   }
 
   // Without this mark, Excel doesn't read the file as UTF-8.
   "\u{feff}{sheet.take_text()}"
+}
+
+fn estimate_cells(title: Str, found: Estimate, unit: Str) -> List<Text> {
+  [title, "{found.value}", "{found.uncertainty}", unit]
 }
 
 fn unrounded_total(measured: Measurement) -> Text {
@@ -58,6 +79,13 @@ pub fn as_latex(report: Report) -> Text {
   if report.average is some(average) {
     blanks = report.criteria.map(_ => Text(""))
     lines.push(row("Average", blanks, "${rounded_math(average.estimate.rounded())}$", ""))
+    if average.misfit is some(misfit) {
+      lines.push(row(`$\chi^2$ per degree of freedom`, blanks, "${misfit.to_fixed(2)}$", ""))
+    }
+
+    if average.stretched() is some(wider) {
+      lines.push(row(stretched_title, blanks, "${rounded_math(wider.rounded())}$", ""))
+    }
   }
 
   lines.push(`\end{tabular}`)
