@@ -6,12 +6,14 @@
 // - C is 30 ± 1. Rita graded it green and sam red, and then ed named sam as an author.
 import server/scenarios { TestClient, anonymous, checkpoint, kill, start }
 import ./account { mailed_code, signed_in }
-import ./helpers { grade, rename, set_unit }
+import ./helpers { correct, grade, in_parts, rename, set_unit }
+import ./history
 import ./main { play_on }
 import ./one_editor { average }
 import ./people { name_is_taken }
 import ./reports
 import ./reset
+import ./reviews
 import ./state { Unit }
 
 const journal: [u8] = embed "golden/state.0"
@@ -89,5 +91,49 @@ test "saved namesakes keep their name and go on working, but nobody joins them" 
     expect rename(returning("ed"), "Wei Wang") fails e and e.message == name_is_taken
     rename(sam, "Sam")
     expect rename(sam, "Wei Wang") fails e and e.message == name_is_taken
+  })
+}
+
+// ## From before parts
+
+// golden/before_parts/ is from the release that had saved/0003. It has the admin, ed and rita. The
+// admin entered A as 10 ± 1 and B as 20 ± 1, and rita graded both green.
+const later_spare: [u8] = embed "golden/before_parts/state.0"
+const later_journal: [u8] = embed "golden/before_parts/state.1"
+const later_end: [u8] = embed "golden/before_parts/state.end"
+
+fn play_before_parts(scene: fn()) {
+  play_on(
+    [("data/state.0", later_spare), ("data/state.1", later_journal), ("data/state.end", later_end)],
+    scene,
+  )
+}
+
+test "a saved total counts as one unshared part" with scenarios {
+  play_before_parts(() => {
+    (ed, rita) = (returning("ed"), returning("rita"))
+    mass = mass_id(ed)
+    report = ed.send(Server.reports.of_quantity(mass))
+    a = copy report.results[1].id
+
+    // That release gave just this figure.
+    expect report.average?.estimate.uncertainty == 0.7071067811865475
+    expect average(ed, mass) == "15.00 ± 0.71 MeV" and report.average?.budget.is_empty() == true
+
+    correct(ed, a, it => { it.measurement = in_parts("10", [("all", "1", none)]) })
+    expect ed.send(Server.reports.of_quantity(mass)).average == report.average
+    expect ed.send(Server.reviews.mine(a)).refusal is none
+    expect not ed.send(Server.history.list(mass, "")).lines[0].has_moved
+
+    correct(ed, a, it => {
+      it.measurement = in_parts("10", [("sys", "0.6", none), ("stat", "0.8", none)])
+    })
+
+    expect average(ed, mass) == "20.0 ± 1.0 MeV"
+    grade(rita, a, [:green])
+    expect average(ed, mass) == "15.00 ± 0.71 MeV"
+    kill()
+    start([])
+    expect average(ed, mass) == "15.00 ± 0.71 MeV"
   })
 }

@@ -9,7 +9,7 @@ import time
 import uuid
 from datetime import date, timedelta
 
-# One quantity has 300 results, and 30 more have 20 each.
+# One quantity has 300 results, and 30 more have 20 each. A last one's 600 share a source.
 SIZES = [300] + [20] * 30
 PASSWORD = "a-long-password"
 
@@ -86,6 +86,25 @@ def grade(server, result, color):
     server.call("reviews/save", seen=sheet["subject"], change=change)
 
 
+def add_sharing(server, size):
+    """Each result is 10, with 0.6 unshared and 0.8 from one source. Returns all the ids."""
+    quantity = server.call("quantities/add", details={"name": "Shared"}, has_usual_criteria=True)
+    source = server.call("sources/add", quantity_id=quantity, name="Ensembles")
+    parts = [
+        {"id": 0, "name": "sys", "size": "0.6"},
+        {"id": 1, "name": "stat", "size": "0.8", "source_id": source},
+    ]
+    details = {
+        "published": "2020-06-15",
+        "measurement": {"value": "10", "parts": parts},
+        "author_ids": [],
+    }
+    return quantity, [
+        server.call("results/add", quantity_id=quantity, details=dict(details, label=f"Paper {n}"))
+        for n in range(size)
+    ]
+
+
 def check_average(summary, size):
     """Only the ninth result of each chain is averaged."""
     averaged = [numbers(n) for n in range(8, size, 10)]
@@ -100,6 +119,7 @@ def check_average(summary, size):
 with Server("editor@example.com") as server:
     server.sign_in()
     entered = [add_quantity(server, f"Quantity {n}", size) for n, size in enumerate(SIZES)]
+    shared, sharing = add_sharing(server, 600)
 
 # The last result of each chain is graded red.
 with Server("reviewer@example.com") as server:
@@ -107,12 +127,20 @@ with Server("reviewer@example.com") as server:
     for results in entered:
         for n, result in enumerate(results):
             grade(server, result, "red" if n % 10 == 9 else "green")
+    for result in sharing:
+        grade(server, result, "green")
 
 with Server("editor@example.com") as server:
     server.sign_in()
     started = time.monotonic()
     summaries = server.call("reports/overview")
-    print(f"The overview of {sum(SIZES)} results took {time.monotonic() - started:.3f} s.")
-    assert len(summaries) == len(SIZES)
+    print(f"The overview of {sum(SIZES) + len(sharing)} results took {time.monotonic() - started:.3f} s.")
+    assert len(summaries) == len(SIZES) + 1
     for summary, size in zip(summaries, SIZES):
         check_average(summary, size)
+
+    started = time.monotonic()
+    found = server.call("reports/of_quantity", id=shared)["average"]
+    print(f"The report of {len(sharing)} sharing results took {time.monotonic() - started:.3f} s.")
+    assert found["count"] == 600 and found["estimate"]["value"] == 10, found
+    assert round(found["estimate"]["uncertainty"], 6) == 0.800375, found

@@ -1,0 +1,2 @@
+
+3118285589 14615 22 2 5042
