@@ -18,6 +18,17 @@ pub fn of(results: [Numbers]) -> Average? {
   claim (result is none) == results.is_empty()
   claim if result is some(average) { average.count == results.size }
 
+  // Sharing never moves the value or χ², which come from the values and totals alone.
+  claim if result is some(average) {
+    of_independent(results.map(it => it.estimate)) is some(apart)
+      and identical(average.estimate.value, apart.estimate.value)
+      and identical(average.misfit, apart.misfit)
+      and identical(average.if_independent, apart.estimate.uncertainty)
+  }
+
+  // Nor does it shrink the uncertainty.
+  claim if result is some(average) { not (average.estimate.uncertainty < average.if_independent) }
+
   plain = try of_independent(results.map(it => it.estimate))
   var tally = Tally {}
   for numbers in results {
@@ -25,14 +36,18 @@ pub fn of(results: [Numbers]) -> Average? {
     for term in numbers.terms { tally.add(term.source_id, fraction * term.size) }
   }
 
-  // This equals the budget added in quadrature. But worked out this way, rounding can't take it
-  // below the independent uncertainty, or move that if nothing is shared.
-  widening = (1.0 + tally.covariance / plain.if_independent.powi(2)).sqrt()
-  estimate = Estimate { ..plain.estimate, uncertainty: plain.if_independent * widening }
+  uncertainty = widened(plain.if_independent, tally.covariance / plain.if_independent.powi(2))
+  estimate = Estimate { ..plain.estimate, uncertainty }
   Average { ..plain, estimate, budget: tally.budget() }
 }
 
 fn of_independent(results: [Estimate]) -> Average? {
+  claim (result is none) == results.is_empty()
+  claim if result is some(average) {
+    average.count == results.size
+      and identical(average.if_independent, average.estimate.uncertainty)
+  }
+
   // Adding up distances from one result loses fewer digits than adding up the values would.
   origin = (try results.min_by(it => it.uncertainty)).value
   total = results.sum(weight)
@@ -46,6 +61,16 @@ fn of_independent(results: [Estimate]) -> Average? {
     if_independent: uncertainty,
     budget: [],
   }
+}
+
+// `excess` is the covariance as a multiple of the independent variance. The answer equals the
+// budget added in quadrature. But worked out this way, rounding can't shrink it, or move it if
+// nothing is shared.
+fn widened(independent: F64, excess: F64) -> F64 {
+  require independent >= 0.0 and excess >= 0.0
+  claim not (result < independent)
+
+  independent * (1.0 + excess).sqrt()
 }
 
 fn weight(estimate: Estimate) -> F64 { 1.0 / estimate.uncertainty.powi(2) }

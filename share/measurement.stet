@@ -47,6 +47,14 @@ pub data Numbers { estimate: Estimate, terms: List<Term> }
 pub data Term { size: F64, source_id: Text? }
 
 pub fn Measurement.numbers(self) -> Numbers {
+  // No size or source is lost, so no change to one goes unnoticed.
+  claim identical(result.estimate, @estimate())
+  claim every size: F64 {
+    every source_id: Text? {
+      result.count_of(size, source_id) == @count_of(size, source_id)
+    }
+  }
+
   terms: List<Term> = if @uncertainty is some(whole) {
     [Term { size: size_of(whole), source_id: none }]
   } else {
@@ -54,6 +62,19 @@ pub fn Measurement.numbers(self) -> Numbers {
   }
 
   Numbers { estimate: @estimate(), terms: terms.sorted_by(it => (it.size, it.source_id else "")) }
+}
+
+spec fn Numbers.count_of(self, size: F64, source_id: Text?) -> Int {
+  @terms.count(it => it.size == size and it.source_id == source_id)
+}
+
+// How many of its parts have this size and this source, going straight by what was typed.
+pub spec fn Measurement.count_of(self, size: F64, source_id: Text?) -> Int {
+  if @uncertainty is some(whole) {
+    return if size_of(whole) == size and source_id is none { 1 } else { 0 }
+  }
+
+  @parts.count(it => size_of(it.size) == size and it.source_id == source_id)
 }
 
 // The sizes as they were typed, of which a total alone is the only one.

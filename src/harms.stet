@@ -21,8 +21,8 @@ pub proof fn never_averaged_over_a_red(
   }
 }
 
-// Nor on the word of its own authors, or of someone who saw other numbers or another unit, or of
-// nobody at all.
+// Nor on the word of its own authors, or of someone who saw another value, other sizes, other
+// sources or another unit, or of nobody at all.
 pub proof fn never_averaged_unreviewed(db: State, quantity_id: Text, id: Text, criterion_id: Text) {
   require db.criteria.row(criterion_id)?.quantity_id == quantity_id
 
@@ -36,15 +36,51 @@ pub proof fn never_averaged_unreviewed(db: State, quantity_id: Text, id: Text, c
     promises.has_grade(db, id, criterion_id, :green)
       or promises.has_grade(db, id, criterion_id, :amber)
   }
+
+  prove every reviewer_id: Text {
+    if approves(db, id, reviewer_id, criterion_id) {
+      has_reviewed(db, id, reviewer_id, criterion_id)
+    }
+  } by {
+    approval_is_review(db, id, reviewer_id, criterion_id)
+  }
+}
+
+spec fn approves(db: State, id: Text, reviewer_id: Text, criterion_id: Text) -> Bool {
+  promises.gives(db, id, reviewer_id, criterion_id, :green)
+    or promises.gives(db, id, reviewer_id, criterion_id, :amber)
+}
+
+proof fn approval_is_review(db: State, id: Text, reviewer_id: Text, criterion_id: Text) {
+  require approves(db, id, reviewer_id, criterion_id)
+  claim has_reviewed(db, id, reviewer_id, criterion_id)
+
+  if db.results.row(id) is some(saved)
+      and db.gradings.row((id, reviewer_id, criterion_id)) is some(given) {
+    same_numbers_have_same_parts(given.measurement, saved.measurement)
+  }
+}
+
+proof fn same_numbers_have_same_parts(seen: Measurement, saved: Measurement) {
+  require seen.numbers() == saved.numbers()
+  claim have_same_parts(seen, saved)
 }
 
 spec fn has_reviewed(db: State, id: Text, reviewer_id: Text, criterion_id: Text) -> Bool {
   db.results.row(id) is some(saved)
     and not saved.author_ids.has(reviewer_id)
     and db.gradings.row((id, reviewer_id, criterion_id)) is some(given)
-    and given.measurement.numbers() == saved.measurement.numbers()
+    and have_same_parts(given.measurement, saved.measurement)
     and db.quantities.row(saved.quantity_id) is some(quantity)
     and (given.unit else quantity.first_unit else quantity.unit) == quantity.unit
+}
+
+spec fn have_same_parts(seen: Measurement, saved: Measurement) -> Bool {
+  seen.estimate() == saved.estimate() and every size: F64 {
+    every source_id: Text? {
+      seen.count_of(size, source_id) == saved.count_of(size, source_id)
+    }
+  }
 }
 
 // A calculation isn't counted twice, once as itself and once as its update.

@@ -4,7 +4,7 @@ part harms
 
 import server/backend { User }
 import ../share/average { Average }
-import ../share/measurement { Numbers }
+import ../share/measurement { Measurement, Numbers }
 import ./access
 import ./account
 import ./candidates
@@ -122,6 +122,12 @@ pub fn report(db: State, quantity_id: Str) -> Report {
   })
 
   prove are_marked_by(entries, standings, rated)
+  prove every shown in rated {
+    shown.grades.size == asked.size and every i, criterion in asked {
+      shown.grades[i] == promises.worst(db, shown.id, criterion.id)
+    }
+  }
+
   prove every shown in rated { shown.status == promised_status(db, shown.id) }
   prove every at, found in standings {
     if found is :replaced(by) { names_update(db, rated[at], rated[by]) }
@@ -129,6 +135,7 @@ pub fn report(db: State, quantity_id: Str) -> Report {
 
   prove names_averaged_updates(db, rated)
   proof reversed_twice(rated)
+  proof reversing_keeps_all(db, quantity_id, entries, rated)
   grades_at_stake = judged.sum(counted_greens_and_ambers)
   Report {
     quantity,
@@ -213,6 +220,16 @@ spec fn Report.lists_just(self, db: State, quantity_id: Str) -> Bool {
   @quantity.id == quantity_id
     and results.are_all_of(db, quantity_id, entries)
     and criteria.are_all_of(db, quantity_id, @criteria.map(it => it.id))
+}
+
+proof fn reversing_keeps_all(db: State, quantity_id: Str, entries: [Entry], rated: [Rated]) {
+  require results.are_all_of(db, quantity_id, entries) and rated.size == entries.size
+  require every at, shown in rated {
+    shown.id == entries[at].id and identical(shown.details, entries[at].details)
+  }
+
+  claim results.are_all_of(db, quantity_id, rated.reversed()
+    .map(it => Entry { id: it.id, details: it.details }))
 }
 
 spec fn Report.has_promised_grades(self, db: State) -> Bool {

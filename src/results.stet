@@ -100,16 +100,16 @@ export mutation update(edit db: State, edit tx: Tx, id: Text, change: Edit<Detai
   if details == previous { return details }
   access.check_authors(db, tx.user_id, id, details.author_ids)
   row = checked(db, id, saved.quantity_id, details, tx.now)
-  db.results.put(id, Result { ..row, typist_ids: typists_after(saved, tx.user_id, details) })
+  db.results.put(id, Result { ..row, typist_ids: typists_after(saved, tx.user_id, row) })
   what = changes.to_result(db, previous, details)
   history.record(edit db, edit tx, saved.quantity_id, what)
   details
 }
 
 // Retyping 10 as 10.0 doesn't change the numbers, and nor does renaming or moving a part.
-fn typists_after(saved: Result, editor_id: Str, details: Details) -> List<Text> {
+fn typists_after(saved: Result, editor_id: Str, now: Result) -> List<Text> {
   var ids = copy saved.typist_ids
-  has_new_numbers = details.measurement.numbers() != saved.measurement.numbers()
+  has_new_numbers = saved.measurement.numbers() != now.measurement.numbers()
   if has_new_numbers and not ids.has(editor_id) { ids.push(editor_id) }
   ids
 }

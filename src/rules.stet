@@ -108,7 +108,13 @@ pub State is saved_state.Stored {
     checks.guard_rule("a result only replaces an earlier one", has_predecessors(before, after))
     checks.guard_rule("a grade's result and criterion exist", has_graded_rows(before, after))
 
-    // The guard only looks at the rows that changed, and this shows that those are enough.
+    // The guard only looks at the rows that changed, and these show that those are enough.
+    proved require every id: Text {
+      if checks.have_passed() and after.results.row(id) is some(later) {
+        before.results.row(id) == later or after.has_predecessor(later)
+      }
+    }
+
     proved require if before.replaces_in_order() and checks.have_passed() {
       after.replaces_in_order()
     }
@@ -253,9 +259,7 @@ fn has_authors(before: State, after: State) -> Bool {
 fn has_sources(before: State, after: State) -> Bool {
   State { sources, results, .. } = after
   are_listed = results.all_changes(before.results, (_, _, new_row) => {
-    row = new_row else return true
-    ids = row.measurement.parts.filter_map(it => it.source_id)
-    ids.all(id => sources.get(id)?.quantity_id == row.quantity_id)
+    if new_row is some(row) { after.has_sources_of(row) } else { true }
   })
 
   are_listed
@@ -263,6 +267,17 @@ fn has_sources(before: State, after: State) -> Bool {
       before.sources,
       (id, _, _) => sources.has(id) or results.count_by(it => it.source, id) == 0,
     )
+}
+
+fn State.has_sources_of(self, row: Result) -> Bool {
+  claim result == every part in row.measurement.parts {
+    if part.source_id is some(id) { @sources.row(id)?.quantity_id == row.quantity_id }
+  }
+
+  row.measurement.parts.all(part => {
+    id = part.source_id else return true
+    @sources.get(id)?.quantity_id == row.quantity_id
+  })
 }
 
 fn has_predecessors(before: State, after: State) -> Bool {

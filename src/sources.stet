@@ -10,6 +10,8 @@ pub data Source { key id: Text, name: Name }
 
 // They come in the order that they were added.
 pub fn of_quantity(db: State, quantity_id: Str) -> List<Source> {
+  claim every source in result { db.sources.row(source.id)?.quantity_id == quantity_id }
+
   rows = db.sources.all_with_key(it => it.quantity, quantity_id).to_list()
   rows.map(((id, saved)) => Source { id, name: saved.name })
 }
@@ -50,6 +52,12 @@ export mutation delete(edit db: State, edit tx: Tx, seen: Seen<Source>) {
 
 // For a quantity that's being deleted, and so has no results.
 pub fn remove_all(edit db: State, quantity_id: Str) {
+  claim identical(db, State { ..old db, sources: db.sources })
+  claim every id: Text {
+    identical(db.sources.row(id), (old db).sources.row(id))
+      or (db.sources.row(id) is none and (old db).sources.row(id)?.quantity_id == quantity_id)
+  }
+
   for id in db.sources.all_with_key(it => it.quantity, quantity_id).keys() { db.sources.remove(id) }
 }
 
