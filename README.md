@@ -19,7 +19,7 @@ Open http://127.0.0.1:8081, sign in as that admin, and invite the group from Peo
 ## What's proved, and what's only tested
 
     stet prove --thorough
-    stet test --thorough --scripts    # one script needs Python 3
+    stet test --thorough --scripts    # needs Python 3 and Chromium
 
 **Proved of the report that members are sent,** from the saved rows to the reply (src/reports.stet, with its rules in src/promises.stet and src/harms.stet):
 - It has each of the quantity's saved results once, with all of its criteria and nothing of another quantity's.

@@ -4,7 +4,7 @@ import tasks
 import test_tabs { open_tab }
 import server/scenarios { anonymous, kill, power_loss, start }
 import ./account { signed_in }
-import ./helpers { add_quantity, correct, enter, grade, hand_in, new_clerk, paper, set_unit }
+import ./helpers { add_quantity, correct, enter, entry, grade, hand_in, new_clerk, paper, set_unit }
 import ./history
 import ./main { play }
 import ./parts { new_group }
@@ -86,11 +86,14 @@ test "a green that races with a change of source never counts" with scenarios {
   play(() => {
     group = new_group()
     a = group.enter("A", group.usual("10"))
-    sheet = group.rita.send(Server.reviews.mine(a))
+    (sheet, saved) = (group.rita.send(Server.reviews.mine(a)), entry(group.ed, a).details)
+    var corrected = copy saved
+    corrected.measurement.parts[1].source_id = group.scale
+    correcting = Server.results.update(a, Edit.of(saved, corrected))
     _ = simulate(
       only: [],
       () => tasks.all(
-        () => correct(group.ed, a, it => { it.measurement.parts[1].source_id = group.scale }),
+        () => group.ed.send(correcting),
         () => hand_in(group.rita, sheet, [:green]) catch e {
           expect e.message.contains("numbers have changed")
         },
