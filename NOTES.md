@@ -2,8 +2,8 @@
 
 ## Open questions
 
-1. **Is it a correction if two unshared parts trade sizes?** It isn't. Going from "stat" 0.6 and "sys" 0.8 to "stat" 0.8 and "sys" 0.6 is the same as renaming both, so grades go on counting. The history shows it.
-2. **Has an average moved if none of the digits that are shown has?** It hasn't, as before. The history marks 11.00 ± 0.91 becoming 11.00 ± 0.86, but not 0.906 becoming 0.908.
+1. **What should a merge do if a result has a part from each of the two sources?** It's refused, and names those results for an editor to correct first. Moving the part would give the result one source twice, which a rule forbids. The two parts would also be fully correlated, so their total in quadrature would be too small, and a merge may not change a total.
+2. **Should grades carry over a merge?** They don't, since a grade is for its result's sources. A merge corrects the numbers of each result that it moves, as editing them one by one would. So it suspends their greens and ambers, which takes them out of the average until those are confirmed, and bars the editor from grading them. The page warns of both.
 
 ## Rules that always hold
 
@@ -16,7 +16,7 @@ Each role may also do all that the ones above it may.
 | A visitor | Sign in, or reset a password. They see none of the group's work, and can't join uninvited |
 | A member | See every quantity, source, result, grade and average, and their history. Be named as an author |
 | A reviewer | Grade results, and change or withdraw their own grades |
-| An editor | Add, correct and delete quantities, criteria, sources and results. See email addresses, and invite members |
+| An editor | Add, correct and delete quantities, criteria, sources and results, and merge sources. See email addresses, and invite members |
 | An admin | Give roles, disable accounts and withdraw invitations |
 
 No rename or invitation gives someone the name of another account, whatever its case, even if that one is only invited or is disabled. Namesakes that are already saved keep their name, and may change its case. An admin who's added at start-up is always called Admin, even if another is.
@@ -27,13 +27,18 @@ No rename or invitation gives someone the name of another account, whatever its 
 - A part has a name, a size, and at most one source, which is one of its own quantity's. Within a result, no name or source comes twice.
 - The total is the sizes added in quadrature.
 - A source can't be deleted while any result uses it, even one that's left out, and never moves to another quantity. Deleting a quantity deletes its sources.
+- Merging a spare source into another of its quantity gives each of the spare one's parts to the kept one, with the same name, size and place, even in a result that's left out. The spare one is gone and its name is free. The kept one has the same name and place in the list.
+- A merge changes no result's value or total uncertainty.
+- A merge happens whole or not at all, and leaves no result with a source that's gone.
+- A merge is refused, with a reason, if the two are the same source, belong to different quantities or are both used by one result, or if either has gone.
 
 ### Grading
 
-- A result's *numbers* are its value, and its parts' sizes and sources. Changing one, or adding or removing a part, corrects them even if the total stays the same.
+- A result's *numbers* are its value, and its parts' sizes and sources. Changing one, or adding or removing a part, corrects them even if the total stays the same. A merge corrects the numbers of each result that it moves.
 - Nobody gives or confirms a grade on a result that they coauthored, entered or have ever changed the numbers of, whatever their role.
 - Someone who has changed a result's numbers may still withdraw a grade that they gave earlier, which doesn't confirm their others.
 - Renaming or reordering parts, renaming a source, rewriting a total as one unshared part, and retyping 10 as 10.0 aren't corrections of numbers. They suspend no grade and stop no review form.
+- Nor is it a correction if two unshared parts trade sizes, which is the same as renaming both. The history shows it.
 - Only a correction of numbers bars an editor. Entries and corrections from before that rule bar nobody, and their grades stand.
 - If someone is named as an author after grading, then for as long as they're named, their greens and ambers don't count, and they can't change or withdraw any grade.
 - A red keeps its result out of the average until its own reviewer changes or withdraws it, even if they're named as an author or have left.
@@ -66,7 +71,9 @@ No rename or invitation gives someone the name of another account, whatever its 
 - Every author of a result is a member.
 - A result replaces one other at most, which is of the same quantity and was published on an earlier day. So replacements never go in a circle.
 - Every change to a quantity, its criteria, its sources, its results or their grades is in its history, which nobody can rewrite.
-- A change to a result's parts is there with their sizes and sources before and after. An average has moved even if only its uncertainty has.
+- A change to a result's parts is there with their sizes and sources before and after.
+- A merge is one line, which names both sources, and each result that was moved with the name and size of the part that was.
+- An average has moved just if a digit that's shown has, even if that's only in its uncertainty. So 11.00 ± 0.91 becoming 11.00 ± 0.86 is a move, and 0.906 becoming 0.908 isn't.
 - A line keeps the name that its maker had at the time, and also shows their name today if that's different. The oldest lines, which were saved without a name, only show today's.
 - The history has the numbers and authors of each result that's entered or deleted, and says when an editor deletes their own or a reviewer withdraws a grade.
 
@@ -82,7 +89,9 @@ No rename or invitation gives someone the name of another account, whatever its 
 - The CSV and the LaTeX table have all of a quantity's results, however the table on the screen is filtered. Both end with the average, and with its χ² per degree of freedom and its stretched uncertainty when the page has them.
 - The CSV rounds nothing, and its last column has each result's parts and their sources. The LaTeX table gives each part after its own ±, and rounds the average as the page does.
 - If an averaged result uses a source, the quantity's page has a budget: each contribution above zero, largest first, and what the uncertainty would be with nothing shared.
-- A source that's added under the name of a deleted one is another source, so it doesn't bring back a grade that was given for the first.
+- If the average is written with no power of ten, so is each of the budget's figures, unless it's under a thousandth of the average's uncertainty. Both are compared unrounded. Any other figure has a power if it's under 0.0001, or is a million or more.
+- The page offers a merge when a quantity has two or more sources. It names the results that use the spare one, and asks first. If the spare one is renamed meanwhile, or other results use it, the editor is asked again.
+- A source that's added under the name of a deleted or merged one is another source, so it doesn't bring back a grade that was given for the first. Such a grade is shown as given for "a deleted source".
 - Two results of a quantity can't share a label, nor two of its criteria or two of its sources a name, whatever their case. Two quantities can't share a name either, but there case counts.
 - Names and labels are compared as they read, so invisible characters and kinds of space make no difference. One that can't be seen at all is refused. A lookalike from another alphabet, such as a Cyrillic а for a Latin a, makes another name, for accounts too.
 - A result's numbers are shown as they were typed. An average's uncertainty is shown to two significant digits, or as a whole number if it has more, and its value to match. A total of several parts and a budget's figures are rounded like that uncertainty.
