@@ -202,6 +202,21 @@ test "only a change of a size or a source suspends a green, and the history has 
   })
 }
 
+test "two unshared parts that trade sizes keep their grades, and the history shows it"
+    with scenarios {
+  play(() => {
+    group = new_group()
+    a = group.enter_green("A", in_parts("10", [("stat", "0.6", none), ("sys", "0.8", none)]))
+    correct(group.ed, a, it => {
+      it.measurement = in_parts("10", [("stat", "0.8", none), ("sys", "0.6", none)])
+    })
+
+    expect group.average() == "10.0 ± 1.0" and group.ed.send(Server.reviews.mine(a)).refusal is none
+    expect group.ed.send(Server.history.list(group.mass, "")).lines[0].what
+      == "edited A: parts from “stat: 0.6; sys: 0.8” to “stat: 0.8; sys: 0.6”"
+  })
+}
+
 test "an open review form is stopped by a new source, and not by new names or a new order"
     with scenarios, test_tabs {
   (is_noticed, is_correction) = (each(true, false), each(true, false))
@@ -245,6 +260,21 @@ test "an average has moved if only its uncertainty has" with scenarios {
     for label in ["A", "B"] { _ = group.enter_green(label, group.usual("10")) }
     lines = group.ed.send(Server.history.list(group.mass, "")).lines.filter(it => it.has_moved)
     expect lines.map(it => it.average) == [some("10.00 ± 0.91 MeV"), some("10.0 ± 1.0 MeV")]
+  })
+}
+
+test "an average hasn't moved if none of the digits that are shown has" with scenarios {
+  play(() => {
+    group = new_group()
+    _ = group.enter_pair()
+    _ = group.enter_green("C", helpers.measured("11 ± 20"))
+    expect group.report().average?.estimate.uncertainty.to_fixed(4) == "0.9048"  // from 0.9055
+    expect group.ed.send(Server.history.list(group.mass, "")).lines[0].has_moved
+
+    _ = group.enter_green("D", helpers.measured("11 ± 20"))
+    expect group.report().average?.estimate.uncertainty.to_fixed(4) == "0.9040"
+    line = copy group.ed.send(Server.history.list(group.mass, "")).lines[0]
+    expect line.average == "11.00 ± 0.90 MeV" and not line.has_moved
   })
 }
 
