@@ -74,6 +74,32 @@ test "an uncertainty by itself is written to two digits too" {
     == ["0.76", "1.0", "0.10", "130", "5.5e-10", "3.0e7"]
 }
 
+fn in_budget(value: F64, uncertainty: F64, sizes: [F64]) -> List<Text> {
+  sizes.map(it => Estimate { value, uncertainty }.written_in_budget(it))
+}
+
+test "a budget's figure has no power of ten if the average has none, unless it's tiny" {
+  expect in_budget(1.1935, 0.0015, [0.00059, 9.96e-5, 8.4e-5, 1e-5, 1.5e-6, 1.49e-6])
+    == ["0.00059", "0.00010", "0.000084", "0.000010", "0.0000015", "1.5e-6"]
+  expect in_budget(1.0, 5e-14, [5e-14, 3e-16]) == ["0.000000000000050", "0.00000000000000030"]
+  expect in_budget(4180.0, 130.2, [130.2, 0.0005, 5e-5]) == ["130", "0.00050", "5.0e-5"]
+  expect in_budget(0.0, 999_999.99, [1e6]) == ["1000000"]
+}
+
+test "if the average has a power of ten, each of its budget's figures is written by itself" {
+  expect in_budget(7.1e-8, 5e-9, [4e-9, 3e-9]) == ["4.0e-9", "3.0e-9"]
+  expect in_budget(2.5e9, 3e7, [3e7, 4e5]) == ["3.0e7", "400000"]
+}
+
+test "a budget's figure is rounded alike with or without its power, even at a tie" {
+  power = each(-16, -11, -8, -7, -6, -3)
+  for digits in 100..1000 {
+    size = F64.from_decimal(digits, power)
+    plain = Estimate { value: 1.0, uncertainty: size }.written_in_budget(size)
+    expect not plain.has('e') and plain.to_float() == estimate.written_alone(size).to_float()
+  }
+}
+
 test "only numbers can be entered, and an uncertainty is above zero" {
   expect Value.of(each("", "abc", "1,5", "nan", "inf", "1e99", "155.7(3)")) is none
   expect Uncertainty.of(each("0", "-0.3", "1e-99")) is none

@@ -29,6 +29,17 @@ pub fn written_alone(size: F64) -> Text {
   if power == 0 { uncertainty } else { "{uncertainty}e{power}" }
 }
 
+// One of the figures in this estimate's budget. Beside 0.00059, 8.4e-5 would look the larger.
+pub fn Estimate.written_in_budget(self, size: F64) -> Text {
+  if @rounded().power != 0 or size < @uncertainty / 1000.0 { return written_alone(size) }
+
+  // Rounding the size again could break a tie the other way, so this only moves the point.
+  Rounded { uncertainty: digits, power, .. } = Estimate { value: 0.0, uncertainty: size }.rounded()
+  shown = "{digits}e{power}".to_float() else panic("a rounded size is a number")
+  places = digits.cut('.').1?.size else 0
+  fixed(shown, max(places - power, 0))
+}
+
 // The power of ten to take out of a positive number, which is 0 unless it's very large or small.
 pub fn power_for(number: F64) -> Int {
   if -4 <= magnitude(number) <= 5 { 0 } else { magnitude(number) }

@@ -119,6 +119,63 @@ test "the budget has no line for nothing, and there's none if no averaged result
   })
 }
 
+test "the budget only has a power of ten for a tiny figure, or if the average has one"
+    with scenarios, test_tabs {
+  (value, unshared, shared, expected) = each(
+    (
+      "1.1935",
+      "0.0015",
+      "0.000084",
+      [
+        "1.1935 ± 0.0015 MeV",
+        "0.0015 unshared",
+        "0.000084 from Ensembles",
+        "With nothing shared, it would be 0.0015.",
+      ],
+    ),
+    (
+      "1.1935",
+      "0.0015",
+      "0.0000012",
+      [
+        "1.1935 ± 0.0015 MeV",
+        "0.0015 unshared",
+        "1.2e-6 from Ensembles",
+        "With nothing shared, it would be 0.0015.",
+      ],
+    ),
+    (
+      "1.1935",
+      "3e-5",
+      "4e-5",
+      [
+        "1.193500 ± 0.000050 MeV",
+        "0.000040 from Ensembles",
+        "0.000030 unshared",
+        "With nothing shared, it would be 0.000050.",
+      ],
+    ),
+    (
+      "7.1e-8",
+      "3e-9",
+      "4e-9",
+      [
+        "(7.10 ± 0.50)e-8 MeV",
+        "4.0e-9 from Ensembles",
+        "3.0e-9 unshared",
+        "With nothing shared, it would be 5.0e-9.",
+      ],
+    ),
+  )
+
+  play(() => {
+    group = new_group()
+    typed = in_parts(value, [("sys", unshared, none), ("stat", shared, group.ensembles)])
+    _ = group.enter_green("A", typed)
+    expect figures(group.rita.open_tab("/quantities/{group.mass}")) == expected.map(it => Text(it))
+  })
+}
+
 test "a result's screen has its parts as typed, and the chart has its total"
     with scenarios, test_tabs {
   play(() => {

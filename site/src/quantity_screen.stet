@@ -2,7 +2,6 @@
 import icons { Icon }
 import widgets/tabs
 import ../../share/average { Average }
-import ../../share/estimate { written_alone }
 import ../../src/account
 import ../../src/reports { Report }
 import ../../src/sources { Source }
@@ -116,11 +115,14 @@ view Budget(average: Average, sources: [Source]) {
     <h2>"Uncertainty budget"</h2>
     <ul class="row">
       for i, line in average.budget key i {
-        <li><b>{written_alone(line.size)}</b>" {sharing.origin(sources, line.source_id)}"</li>
+        <li>
+          <b>{average.estimate.written_in_budget(line.size)}</b>
+          " {sharing.origin(sources, line.source_id)}"
+        </li>
       }
     </ul>
     <p class="muted end">
-      "With nothing shared, it would be {written_alone(average.if_independent)}."
+      "With nothing shared, it would be {average.estimate.written_in_budget(average.if_independent)}."
     </p>
   </div>
 }
