@@ -77,6 +77,15 @@ pub spec fn Measurement.count_of(self, size: F64, source_id: Text?) -> Int {
   @parts.count(it => size_of(it.size) == size and it.source_id == source_id)
 }
 
+pub fn Measurement.has_source(self, id: Str) -> Bool { @parts.any(it => it.source_id == id) }
+
+// The same measurement, with whatever came from one source coming from another.
+pub fn Measurement.moved(self, from_id: Text, to_id: Text) -> Measurement {
+  parts =
+    @parts.map(it => if it.source_id == from_id { Part { ..it, source_id: to_id } } else { it })
+  Measurement { ..self, parts }
+}
+
 // The sizes as they were typed, of which a total alone is the only one.
 pub fn Measurement.sizes(self) -> List<Text> {
   if @uncertainty is some(whole) { [plain(whole)] } else { @parts.map(it => plain(it.size)) }

@@ -1,4 +1,5 @@
 // Puts a change into words, for the history.
+import ../share/measurement { plain }
 import ./account
 import ./criteria { Criterion, Wording }
 import ./quantities
@@ -6,7 +7,7 @@ import ./results
 import ./reviews { Answer }
 import ./sources { Source }
 import ./spelling
-import ./state { State }
+import ./state { Result, State }
 
 // The name of a field, and its value in words.
 type Part = (Text, Text)
@@ -18,6 +19,21 @@ pub fn to_quantity(was: quantities.Details, now: quantities.Details) -> Text {
 pub fn deleted_quantity(name: Str, listed: [Source]) -> Text {
   if listed.is_empty() { return "deleted the quantity {name}" }
   "deleted the quantity {name}, with its sources {listed.map(it => it.name).join(", ")}"
+}
+
+// `moved` has the results as they were before the merge.
+pub fn merged_source(spare_id: Str, spare: Str, kept: Str, moved: [Result]) -> Text {
+  if moved.is_empty() {
+    return "merged the source {spare}, which no result used, into {kept}"
+  }
+
+  listed = moved.map(row => {
+    part = row.measurement.parts.first_where(it => it.source_id == spare_id)
+      else panic("a result that's moved had a part from the spare source")
+    "{row.label} ({part.name}: {plain(part.size)})"
+  })
+
+  "merged the source {spare} into {kept}, which moved {listed.join(", ")}"
 }
 
 pub fn to_criterion(was: Wording, now: Wording) -> Text {

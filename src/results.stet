@@ -106,6 +106,15 @@ export mutation update(edit db: State, edit tx: Tx, id: Text, change: Edit<Detai
   details
 }
 
+// For a merge. A part's source is one of its result's numbers, so this is a correction of each.
+pub fn move_parts(edit db: State, editor_id: Str, from_id: Text, to_id: Text) {
+  for id in db.results.all_with_key(it => it.source, from_id).keys() {
+    saved = db.results.get(id) else panic("an index only has saved rows")
+    row = Result { ..saved, measurement: saved.measurement.moved(from_id, to_id) }
+    db.results.put(id, Result { ..row, typist_ids: typists_after(saved, editor_id, row) })
+  }
+}
+
 // Retyping 10 as 10.0 doesn't change the numbers, and nor does renaming or moving a part.
 fn typists_after(saved: Result, editor_id: Str, now: Result) -> List<Text> {
   var ids = copy saved.typist_ids

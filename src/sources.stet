@@ -2,7 +2,9 @@
 import calls { Edit, Seen }
 import server/backend { Tx }
 import ./access
+import ./changes
 import ./history
+import ./results
 import ./spelling
 import ./state { Name, State }
 
@@ -48,6 +50,39 @@ export mutation delete(edit db: State, edit tx: Tx, seen: Seen<Source>) {
 
   db.sources.remove(id)
   history.record(edit db, edit tx, saved.quantity_id, "deleted the source {saved.name}")
+}
+
+// What an editor is shown of a source before they merge it into another. The ids are sorted.
+pub data Spare { key id: Text, name: Name, result_ids: List<Text> }
+
+export mutation merge(edit db: State, edit tx: Tx, seen: Seen<Spare>, kept_id: Text) {
+  access.check_editor(tx.role)
+  id = seen.value.id
+  if id == kept_id { fail calls.invalid("A source can't be merged into itself.") }
+  spare = db.sources.get(id)
+    else fail calls.not_found("{seen.value.name} has already been merged or deleted.")
+  kept = db.sources.get(kept_id)
+    else fail calls.not_found("The source to keep has been merged or deleted. Choose another.")
+  if spare.quantity_id != kept.quantity_id {
+    fail calls.invalid("Those sources belong to different quantities.")
+  }
+
+  users = db.results.all_with_key(it => it.source, id).to_list()
+  seen.check_unchanged(Spare { id, name: spare.name, result_ids: users.map(it => it.0).sorted() })
+
+  // Two parts from one source would be fully correlated, so they wouldn't add in quadrature.
+  with_both = users.filter(((_, row)) => row.measurement.has_source(kept_id))
+  if not with_both.is_empty() {
+    labels = with_both.map(((_, row)) => row.label).join(", ")
+    fail calls.invalid(
+      "Only one of a result's parts can be from {kept.name}. First correct each result that uses both sources: {labels}."
+    )
+  }
+
+  results.move_parts(edit db, tx.user_id, id, kept_id)
+  db.sources.remove(id)
+  what = changes.merged_source(id, spare.name, kept.name, users.map(it => it.1))
+  history.record(edit db, edit tx, spare.quantity_id, what)
 }
 
 // For a quantity that's being deleted, and so has no results.
