@@ -4,11 +4,12 @@ import editing { Draft }
 import icons { Icon }
 import widgets/dialog
 import ../../src/reports { Rated, Report }
-import ../../src/sources { Source }
+import ../../src/sources { Source, Spare }
 import ./layout { Field, FormButtons }
 
 pub view SourcesPanel(report: Report, may_edit: Bool) {
   var is_adding = false
+  var merging: Source? = none  // This isn't in its row, which goes if someone else merges it first.
 
   <div class="stack">
     <p class="muted">
@@ -20,10 +21,13 @@ pub view SourcesPanel(report: Report, may_edit: Bool) {
     } else {
       <ul class="list sources">
         for source in report.sources {
-          users = report.results.filter(
-            rated => rated.details.measurement.parts.any(it => it.source_id == source.id)
-          )
-          <SourceRow source={source} users={users} may_edit={may_edit}/>
+          <SourceRow
+            source={source}
+            users={users_of(report, source.id)}
+            may_edit={may_edit}
+            may_merge={may_edit and report.sources.size > 1}
+            on.merge={@merging = source}
+          />
         }
       </ul>
     }
@@ -36,9 +40,23 @@ pub view SourcesPanel(report: Report, may_edit: Bool) {
   if @is_adding {
     <NewSourceDialog quantity_id={report.quantity.id} on.close={@is_adding = false}/>
   }
+  if @merging is some(chosen) {
+    <dialog.Dialog aria-label="Merge sources" on.close={@merging = none}>
+      if report.sources.first_where(it => it.id == chosen.id) is some(spare) {
+        <MergeForm report={report} spare={spare} on.close={@merging = none}/>
+      } else {
+        <p role="alert">"{chosen.name} has already been merged or deleted."</p>
+        <footer><button on.click={@merging = none}>"Close"</button></footer>
+      }
+    </dialog.Dialog>
+  }
 }
 
-view SourceRow(source: Source, users: [Rated], may_edit: Bool) {
+fn users_of(report: Report, source_id: Str) -> List<Rated> {
+  report.results.filter(it => it.details.measurement.has_source(source_id))
+}
+
+view SourceRow(source: Source, users: [Rated], may_edit: Bool, may_merge: Bool, on.merge) {
   live decision = calls.deciding_on(source)
   var is_renaming = false
 
@@ -56,6 +74,11 @@ view SourceRow(source: Source, users: [Rated], may_edit: Bool) {
     if may_edit {
       <button class="ghost small" aria-label="Rename {source.name}" on.click={@is_renaming = true}>
         "Rename"
+      </button>
+    }
+    if may_merge {
+      <button class="ghost small" aria-label="Merge {source.name}" on.click={on.merge()}>
+        "Merge"
       </button>
     }
     if may_edit and users.is_empty() {
@@ -110,4 +133,49 @@ view RenameSourceDialog(source: Source, on.close) {
       <FormButtons accept="Save" on.cancel={on.close()}/>
     </form>
   </dialog.Dialog>
+}
+
+view MergeForm(report: Report, spare: Source, on.close) {
+  var kept_id = ""
+  live users = users_of(report, spare.id)
+  live result_ids = @users.map(it => it.id).sorted()
+  live decision =
+    calls.deciding_on(Spare { id: spare.id, name: spare.name, result_ids: @result_ids })
+
+  <form
+    class="merge"
+    on.submit={
+      await Server.sources.merge(@decision.seen, @kept_id)
+      await on.close()
+    }
+  >
+    <h2>"Merge {spare.name} into another source?"</h2>
+    <label>
+      "Source to keep"
+      <select value={edit @kept_id} required>
+        <option value="">"Choose a source"</option>
+        for other in report.sources if other.id != spare.id {
+          <option value={other.id}>{other.name}</option>
+        }
+
+        // This leaves the choice to the editor, and the server refuses the merge until then.
+        if @kept_id != "" and not report.sources.any(it => it.id == @kept_id) {
+          <option value={@kept_id}>"A deleted source"</option>
+        }
+      </select>
+    </label>
+    if @users.is_empty() {
+      <p class="moved">"No result uses {spare.name}."</p>
+    } else {
+      <p class="moved">
+        "This moves {@users.size.with_noun("result", "results")} to the source that you keep: "
+        "{@users.map(it => it.details.label).join(", ")}."
+      </p>
+      <p class="alert warning">
+        "A result that's moved is out of the average until its green or amber grades are confirmed, and you won't be able to grade it yourself."
+      </p>
+    }
+    <p class="muted">"{spare.name} will be gone, and this can't be undone."</p>
+    <FormButtons accept="Merge" on.cancel={on.close()}/>
+  </form>
 }

@@ -1,0 +1,194 @@
+// Merging a source from the list of sources.
+import calls { Seen }
+import test_tabs { BrowserTab, css }
+import server/scenarios { kill, start, wait }
+import ./helpers { correct, entry, grade, in_parts }
+import ./main { play }
+import ./merges { Twice, like_b, lines, listed_twice, seen_as, source_names }
+import ./parts { Group }
+import ./people { invited }
+import ./sources { Source }
+
+fn open_sources(group: Group) -> BrowserTab {
+  group.ed.open_tab("/quantities/{group.mass}?tab=sources")
+}
+
+fn choose(tab: BrowserTab, spare: Str, kept: Str) {
+  tab.click("Merge {spare}")
+  tab.type("Source to keep", kept)
+}
+
+fn listed(tab: BrowserTab) -> List<Text> { tab.texts(css(".sources b, .sources small")) }
+
+test "an editor is asked first, and then every screen knows only the kept source"
+    with scenarios, test_tabs {
+  play(() => {
+    Twice { group, b, .. } = listed_twice()
+    tab = open_sources(group)
+    before = (group.report(), lines(group))
+    choose(tab, "HISQ", "MILC")
+    expect tab.texts(css("dialog option")) == ["Choose a source", "MILC", "Scale"]
+    expect tab.texts(css(".moved")) == ["This moves 1 result to the source that you keep: B."]
+    expect tab.has_text(css("dialog .warning"), "you won't be able to grade it yourself")
+    tab.click("Cancel")
+    expect (group.report(), lines(group)) == before and tab.count(css("dialog[open]")) == 0
+
+    choose(tab, "HISQ", "MILC")
+    tab.click("Merge")
+    expect listed(tab) == ["MILC", "Used by B, A", "Scale", "No result uses it"]
+    expect tab.count(css("dialog[open]")) == 0
+    tab.click("B")
+    expect tab.texts(css(".standing .figure"))[0] == "12 ± 1.0 MeV"
+    expect tab.texts(css(".parts dt, .parts dd"))
+      == ["sys", "± 0.6 unshared", "stat", "± 0.80 from MILC"]
+    tab.close()
+
+    grade(group.rita, b, [:green])
+    for _ in 0..2 {
+      chart = group.rita.open_tab("/quantities/{group.mass}")
+      expect chart.texts(css(".recommended .figure, .budget li"))
+        == ["11.00 ± 0.91 MeV", "0.80 from MILC", "0.42 unshared"]
+      expect chart.texts(css(".name a, .uses")) == ["B", "Uses MILC", "A", "Uses MILC"]
+      expect not chart.screen().contains("HISQ")
+      chart.click("Grades")
+      chart.click("Download CSV")
+      sheet = chart.downloads().last()?.text() else ""
+      expect sheet.lines()
+        .any(it => it.starts_with(`"B"`) and it.ends_with(`stat: 0.80 from MILC"`))
+      expect not sheet.contains("HISQ")
+      chart.close()
+      kill()
+      start([])
+    }
+  })
+}
+
+test "no merge is offered for a lone source, and a merged one's name is free"
+    with scenarios, test_tabs {
+  play(() => {
+    Twice { group, .. } = listed_twice()
+    tab = open_sources(group)
+    choose(tab, "Scale", "MILC")
+    expect tab.texts(css(".moved, dialog .warning")) == ["No result uses Scale."]
+    tab.click("Merge")
+    expect listed(tab) == ["MILC", "Used by A", "HISQ", "Used by B"]
+    expect tab.texts(css(".recommended .figure")) == ["10.0 ± 1.0 MeV"]
+
+    choose(tab, "HISQ", "MILC")
+    tab.click("Merge")
+    expect tab.texts(css(".sources button")) == ["Rename"]
+
+    tab.click("Add a source")
+    tab.type("Name", "HISQ")
+    tab.click("Add")
+    expect listed(tab) == ["MILC", "Used by B, A", "HISQ", "No result uses it"]
+    tab.click("History")
+    expect tab.texts(css(".what"))[..3].reversed() == [
+      "ed merged the source Scale, which no result used, into MILC",
+      "ed merged the source HISQ into MILC, which moved B (stat: 0.80)",
+      "ed added the source HISQ",
+    ]
+  })
+}
+
+test "neither a reviewer nor a member is offered a merge" with scenarios, test_tabs {
+  play(() => {
+    Twice { group, .. } = listed_twice()
+    for outsider in [copy group.rita, invited("mo").0] {
+      tab = outsider.open_tab("/quantities/{group.mass}?tab=sources")
+      expect tab.count(css(".sources b")) == 3 and tab.count(css(".sources button")) == 0
+    }
+  })
+}
+
+test "nothing is merged until a source is chosen" with scenarios, test_tabs {
+  play(() => {
+    Twice { group, .. } = listed_twice()
+    tab = open_sources(group)
+    tab.click("Merge HISQ")
+    tab.click("Merge")
+    expect source_names(group) == ["MILC", "Scale", "HISQ"] and tab.is_visible("Source to keep")
+  })
+}
+
+// ## Changes under an open dialog
+
+// Either the page draws the change, or else Merge is pressed and the change overtakes it.
+fn meanwhile<E>(tab: BrowserTab, is_noticed: Bool, change: fn() fails E) {
+  if not is_noticed {
+    tab.set_network(:late_request(3s))
+    tab.click("Merge")
+    tab.set_network(:ok)
+  }
+
+  change()
+  wait(5s)
+}
+
+test "the page says so if the source to keep has gone, and doesn't pick another"
+    with scenarios, test_tabs {
+  is_noticed = each(true, false)
+  play(() => {
+    Twice { group, scale, .. } = listed_twice()
+    tab = open_sources(group)
+    choose(tab, "HISQ", "Scale")
+    deleting = Server.sources.delete(Seen.of(Source { id: scale, name: "Scale" }))
+    meanwhile(tab, is_noticed, () => group.admin.send(deleting))
+    if is_noticed { tab.click("Merge") }
+    expect tab.is_visible("The source to keep has been merged or deleted. Choose another.")
+    expect source_names(group) == ["MILC", "HISQ"]
+  })
+}
+
+test "the page says so if another editor has merged the spare source" with scenarios, test_tabs {
+  is_noticed = each(true, false)
+  play(() => {
+    Twice { group, milc, hisq, b, .. } = listed_twice()
+    tab = open_sources(group)
+    choose(tab, "HISQ", "Scale")
+    merging = Server.sources.merge(seen_as(hisq, "HISQ", [b]), milc)
+    meanwhile(tab, is_noticed, () => group.admin.send(merging))
+    expect tab.has_text(css("dialog[open]"), "HISQ has already been merged or deleted.")
+    expect entry(group.ed, b).details.measurement == like_b(milc)
+  })
+}
+
+test "an editor is asked again if another result has taken up the spare source"
+    with scenarios, test_tabs {
+  is_noticed = each(true, false)
+  play(() => {
+    Twice { group, hisq, .. } = listed_twice()
+    tab = open_sources(group)
+    choose(tab, "HISQ", "MILC")
+    meanwhile(tab, is_noticed, () => { _ = group.enter("C", like_b(hisq)) })
+    if is_noticed { tab.click("Merge") }
+    expect tab.texts(css(".moved")) == ["This moves 2 results to the source that you keep: C, B."]
+    expect source_names(group).has("HISQ") and tab.has_text(css("dialog[open]"), "changed")
+    tab.click("Merge")
+    expect listed(tab) == ["MILC", "Used by C, B, A", "Scale", "No result uses it"]
+  })
+}
+
+test "the page names a result that uses both sources" with scenarios, test_tabs {
+  play(() => {
+    Twice { group, milc, hisq, b, .. } = listed_twice()
+    correct(group.ed, b, it => { it.measurement.parts[0].source_id = milc })
+    tab = open_sources(group)
+    choose(tab, "HISQ", "MILC")
+    tab.click("Merge")
+    expect tab.has_text(css("dialog[open]"), "First correct each result that uses both sources: B.")
+  })
+}
+
+test "a merge whose reply is lost is made once" with scenarios, test_tabs {
+  play(() => {
+    Twice { group, .. } = listed_twice()
+    (tab, earlier) = (open_sources(group), lines(group))
+    choose(tab, "HISQ", "MILC")
+    tab.set_network(:lost_reply(1))
+    tab.click("Merge")
+    wait(1m)
+    expect lines(group)[1..] == earlier and tab.count(css("dialog[open]")) == 0
+    expect listed(tab) == ["MILC", "Used by B, A", "Scale", "No result uses it"]
+  })
+}
