@@ -180,6 +180,22 @@ test "the page names a result that uses both sources" with scenarios, test_tabs 
   })
 }
 
+test "a result's form that was open during a merge doesn't bring the spare source back"
+    with scenarios, test_tabs {
+  play(() => {
+    Twice { group, milc, hisq, b, .. } = listed_twice()
+    tab = group.admin.open_tab("/results/{b}/edit")
+    tab.type("Reference", "Erratum")
+    group.ed.send(Server.sources.merge(seen_as(hisq, "HISQ", [b]), milc))
+    wait(5s)
+    tab.click("Save result")
+    expect tab.has_text(css("form"), "changed") and entry(group.ed, b).details.reference == ""
+    tab.click("Save result")
+    saved = entry(group.ed, b).details
+    expect saved.measurement == like_b(milc) and saved.reference == "Erratum"
+  })
+}
+
 test "a merge whose reply is lost is made once" with scenarios, test_tabs {
   play(() => {
     Twice { group, .. } = listed_twice()

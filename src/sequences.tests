@@ -11,6 +11,7 @@ import ./reports
 import ./results { Details }
 import ./reviews { Answer, Review, Subject }
 import ./roles { Role }
+import ./sources { Spare }
 import ./standing { Grade }
 import ./state { State }
 
@@ -57,10 +58,12 @@ table Unit | text: state.Unit {
   pure     | ""
 }
 
-// `toggle_author` has someone else put that editor's name on the result, or take it off.
+// `toggle_author` has someone else put that editor's name on the result, or take it off. `merge`
+// merges the gauge into the scale.
 type Step =
   | correct(Editor, Numbers)
   | relabel(Editor)
+  | merge(Editor)
   | set_unit(Editor, Unit)
   | toggle_author(Editor)
   | review(Editor, [Grade?; 2])
@@ -169,6 +172,13 @@ fn App.set_unit(edit self, by: Editor, unit: Unit) {
   expect @change(by.name, (db, tx) => { _ = quantities.update(edit db, edit tx, mass, change) })
 }
 
+// The gauge is then put back, for later steps to use.
+fn App.merge(edit self, by: Editor, is_used: Bool) {
+  seen = Seen.of(Spare { id: "gauge", name: "gauge", result_ids: if is_used { [@id] } else { [] } })
+  expect @change(by.name, (db, tx) => sources.merge(edit db, edit tx, seen, "scale"))
+  @db.sources.insert("gauge", state.Source { quantity_id: @mass, name: "gauge" })
+}
+
 fn App.review(edit self, by: Editor, was: [Grade?], now: [Grade?]) -> Bool {
   report = @report()
   numbers = report.results[0].details.measurement.numbers()
@@ -205,6 +215,13 @@ test "whatever editors do to a result, just the right grades are accepted and co
         model.numbers = numbers
       }
       :relabel(by) => app.correct(by.name, it => { it.label = named("A{number}") })
+      :merge(by) => {
+        app.merge(by, model.numbers is :other_source)
+        if model.numbers is :other_source {
+          model.barred.push(by)
+          model.numbers = :shared
+        }
+      }
       :set_unit(by, unit) => {
         app.set_unit(by, unit)
         model.unit = unit
@@ -241,4 +258,17 @@ test "a correction suspends a green and bars its editor just if the numbers mean
   is_same = was.meaning == now.meaning
   expect app.report().results[0].grades == if is_same { [:green, :amber] } else { [none, none] }
   expect app.review(:cy, [none, none], [:green, :green]) == is_same
+}
+
+test "a green counts after a merge just if it was given for the numbers that the merge leaves" {
+  graded = each(Numbers.all)
+  var app = entered_by(:ann)
+  app.correct("ann", it => { it.measurement = typed(graded) })
+  expect app.review(:bo, [none, none], [:green, :amber])
+  app.correct("ann", it => { it.measurement = typed(:other_source) })
+  app.merge(:cy, true)
+
+  is_same = graded.meaning == Numbers.shared.meaning
+  expect app.report().results[0].grades == if is_same { [:green, :amber] } else { [none, none] }
+  expect not app.review(:cy, [none, none], [:green, :green])
 }

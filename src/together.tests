@@ -7,6 +7,7 @@ import ./account { signed_in }
 import ./helpers { add_quantity, correct, enter, entry, grade, hand_in, new_clerk, paper, set_unit }
 import ./history
 import ./main { play }
+import ./merges { Twice, like_b, lines, listed_twice, seen_as, source_names }
 import ./parts { new_group }
 import ./people { invited }
 import ./reports { reviewed_quantity }
@@ -121,6 +122,71 @@ test "if a source is used and deleted at once, just one of those happens" with s
     )
     report = group.report()
     expect (report.results.size, report.sources.size) is (1, 2) | (0, 1)
+  })
+}
+
+test "if two sources are merged into each other at once, one of them is left" with scenarios {
+  set_time_limit(120s)
+  play(() => {
+    Twice { group, milc, hisq, a, b, .. } = listed_twice()
+    one_way = Server.sources.merge(seen_as(hisq, "HISQ", [b]), milc)
+    other_way = Server.sources.merge(seen_as(milc, "MILC", [a]), hisq)
+    _ = simulate(
+      only: [],
+      () => tasks.all(
+        () => group.ed.send(one_way) catch e { expect e.message.contains("merged or deleted") },
+        () => group.admin.send(other_way) catch e {
+          expect e.message.contains("merged or deleted")
+        },
+      ),
+    )
+    report = group.report()
+    left = report.sources.filter(it => it.name != "Scale")
+    expect left.size == 1 and lines(group).count(it => it.what.starts_with("merged")) == 1
+    expect report.results.all(it => it.details.measurement.parts[1].source_id == left[0].id)
+  })
+}
+
+test "if a source is used and merged away at once, just one of those happens" with scenarios {
+  set_time_limit(120s)
+  play(() => {
+    Twice { group, milc, hisq, b, .. } = listed_twice()
+    merging = Server.sources.merge(seen_as(hisq, "HISQ", [b]), milc)
+    _ = simulate(
+      only: [],
+      () => tasks.all(
+        () => group.ed.send(merging) catch e { expect e.message.contains("changed since") },
+        () => {
+          _ = group.enter("C", like_b(hisq))
+        } catch e {
+          expect e.message.contains("has been deleted")
+        },
+      ),
+    )
+    report = group.report()
+    expect (report.results.size, report.sources.size) is (3, 3) | (2, 2)
+  })
+}
+
+test "whatever fails, a merge is saved whole or not at all" with scenarios {
+  set_time_limit(120s)
+  play(() => {
+    Twice { group, milc, hisq, b, .. } = listed_twice()
+    ids = [b, group.enter("C", like_b(hisq))]
+    merging = Server.sources.merge(seen_as(hisq, "HISQ", ids), milc)
+    is_acknowledged = simulate(() => {
+      group.ed.send(merging) catch _ { return false }
+      true
+    })
+
+    is_merged = not source_names(group).has("HISQ")
+    expect is_merged or not is_acknowledged
+    for id in ids {
+      expect entry(group.ed, id).details.measurement
+        == like_b(if is_merged { copy milc } else { copy hisq })
+    }
+
+    expect lines(group)[0].what.starts_with("merged") == is_merged
   })
 }
 

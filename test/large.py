@@ -9,7 +9,8 @@ import time
 import uuid
 from datetime import date, timedelta
 
-# One quantity has 300 results, and 30 more have 20 each. A last one's 600 share a source.
+# One quantity has 300 results, and 30 more have 20 each. Another's 600 share a source, and at
+# the end, a last one's 600 are moved by a merge.
 SIZES = [300] + [20] * 30
 PASSWORD = "a-long-password"
 
@@ -86,9 +87,9 @@ def grade(server, result, color):
     server.call("reviews/save", seen=sheet["subject"], change=change)
 
 
-def add_sharing(server, size):
+def add_sharing(server, name, size):
     """Each result is 10, with 0.6 unshared and 0.8 from one source. Returns all the ids."""
-    quantity = server.call("quantities/add", details={"name": "Shared"}, has_usual_criteria=True)
+    quantity = server.call("quantities/add", details={"name": name}, has_usual_criteria=True)
     source = server.call("sources/add", quantity_id=quantity, name="Ensembles")
     parts = [
         {"id": 0, "name": "sys", "size": "0.6"},
@@ -99,7 +100,7 @@ def add_sharing(server, size):
         "measurement": {"value": "10", "parts": parts},
         "author_ids": [],
     }
-    return quantity, [
+    return quantity, source, [
         server.call("results/add", quantity_id=quantity, details=dict(details, label=f"Paper {n}"))
         for n in range(size)
     ]
@@ -119,7 +120,7 @@ def check_average(summary, size):
 with Server("editor@example.com") as server:
     server.sign_in()
     entered = [add_quantity(server, f"Quantity {n}", size) for n, size in enumerate(SIZES)]
-    shared, sharing = add_sharing(server, 600)
+    shared, _, sharing = add_sharing(server, "Shared", 600)
 
 # The last result of each chain is graded red.
 with Server("reviewer@example.com") as server:
@@ -144,3 +145,23 @@ with Server("editor@example.com") as server:
     print(f"The report of {len(sharing)} sharing results took {time.monotonic() - started:.3f} s.")
     assert found["count"] == 600 and found["estimate"]["value"] == 10, found
     assert round(found["estimate"]["uncertainty"], 6) == 0.800375, found
+
+    twice, spare, moved = add_sharing(server, "Listed twice", 600)
+    kept = server.call("sources/add", quantity_id=twice, name="MILC")
+    seen = {"id": spare, "name": "Ensembles", "result_ids": sorted(moved)}
+    started = time.monotonic()
+    server.call("sources/merge", seen=seen, kept_id=kept)
+    took = time.monotonic() - started
+    print(f"A merge of {len(moved)} results took {took:.3f} s.")
+    assert took < 5
+
+with Server("editor@example.com") as server:
+    server.sign_in()
+    report = server.call("reports/of_quantity", id=twice)
+    assert report["sources"] == [{"id": kept, "name": "MILC"}], report["sources"]
+    used = [result["details"]["measurement"]["parts"][1]["source_id"] for result in report["results"]]
+    assert used == [kept] * 600
+    latest, earlier = server.call("history/list", quantity_id=twice, cursor="")["lines"][:2]
+    labels = ", ".join(f"Paper {n} (stat: 0.8)" for n in range(600))
+    assert latest["what"] == f"merged the source Ensembles into MILC, which moved {labels}"
+    assert earlier["what"] == "added the source MILC", earlier
