@@ -81,6 +81,8 @@ pub fn Measurement.has_source(self, id: Str) -> Bool { @parts.any(it => it.sourc
 
 // The same measurement, with whatever came from one source coming from another.
 pub fn Measurement.moved(self, from_id: Text, to_id: Text) -> Measurement {
+  claim identical(result.estimate(), @estimate())
+
   parts =
     @parts.map(it => if it.source_id == from_id { Part { ..it, source_id: to_id } } else { it })
   Measurement { ..self, parts }

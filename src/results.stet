@@ -6,6 +6,7 @@ import ../share/measurement { Measurement, Part }
 import ./access
 import ./changes
 import ./history
+import ./merge_promises
 import ./quantities { Quantity }
 import ./sources { Source }
 import ./spelling
@@ -106,13 +107,64 @@ export mutation update(edit db: State, edit tx: Tx, id: Text, change: Edit<Detai
   details
 }
 
-// For a merge. A part's source is one of its result's numbers, so this is a correction of each.
-pub fn move_parts(edit db: State, editor_id: Str, from_id: Text, to_id: Text) {
-  for id in db.results.all_with_key(it => it.source, from_id).keys() {
-    saved = db.results.get(id) else panic("an index only has saved rows")
-    row = Result { ..saved, measurement: saved.measurement.moved(from_id, to_id) }
-    db.results.put(id, Result { ..row, typist_ids: typists_after(saved, editor_id, row) })
+// For a merge, which gives all of one source's parts to another.
+pub fn move_parts(edit db: State, editor_id: Str, quantity_id: Str, from_id: Text, to_id: Text) {
+  claim identical(db, State { ..old db, results: db.results })
+  claim every id: Text {
+    if (old db).results.row(id) is some(was) and was.measurement.has_source(from_id) {
+      was.quantity_id == quantity_id
+        and db.results.row(id) is some(now)
+        and is_moved_by(editor_id, was, now, from_id, to_id)
+    } else {
+      identical(db.results.row(id), (old db).results.row(id))
+    }
   }
+
+  ids = db.results.all_with_key(it => it.source, from_id).keys()
+  prove every id: Text {
+    ids.has(id) == (db.results.row(id) is some(was) and was.measurement.has_source(from_id))
+  }
+
+  for done, id in ids {
+    invariant identical(db, State { ..old db, results: db.results })
+    invariant every other: Text {
+      if not ids[..done].has(other) {
+        identical(db.results.row(other), (old db).results.row(other))
+      }
+    }
+
+    invariant every earlier in ids[..done] {
+      (old db).results.row(earlier) is some(was)
+        and was.quantity_id == quantity_id
+        and db.results.row(earlier) is some(now)
+        and is_moved_by(editor_id, was, now, from_id, to_id)
+    }
+
+    saved = db.results.get(id) else panic("an index only has saved rows")
+    if saved.quantity_id != quantity_id { panic("a part's source is one of its quantity's") }
+    db.results.put(id, moved(saved, editor_id, from_id, to_id))
+  }
+}
+
+// A part's source is one of its result's numbers, so moving it is a correction.
+fn moved(saved: Result, editor_id: Str, from_id: Text, to_id: Text) -> Result {
+  claim is_moved_by(editor_id, saved, result, from_id, to_id)
+
+  row = Result { ..saved, measurement: saved.measurement.moved(from_id, to_id) }
+  Result { ..row, typist_ids: typists_after(saved, editor_id, row) }
+}
+
+spec fn is_moved_by(editor_id: Str, was: Result, now: Result, from_id: Text, to_id: Text) -> Bool {
+  is_listed =
+    was.measurement.numbers() == now.measurement.numbers() or was.typist_ids.has(editor_id)
+  identical(now, Result { ..was, measurement: now.measurement, typist_ids: now.typist_ids })
+    and merge_promises.is_moved(was.measurement, now.measurement, from_id, to_id)
+    and identical(now.measurement.estimate(), was.measurement.estimate())
+    and if is_listed {
+      now.typist_ids == was.typist_ids
+    } else {
+      now.typist_ids == was.typist_ids + [Text(editor_id)]
+    }
 }
 
 // Retyping 10 as 10.0 doesn't change the numbers, and nor does renaming or moving a part.

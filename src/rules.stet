@@ -110,7 +110,9 @@ pub State is saved_state.Stored {
 
     // The guard only looks at the rows that changed, and these show that those are enough.
     proved require every id: Text {
-      if checks.have_passed() and after.results.row(id) is some(later) {
+      if before.replaces_in_order()
+          and checks.have_passed()
+          and after.results.row(id) is some(later) {
         before.results.row(id) == later or after.has_predecessor(later)
       }
     }

@@ -4,6 +4,7 @@ import server/backend { Tx }
 import ./access
 import ./changes
 import ./history
+import ./merge_promises
 import ./results
 import ./spelling
 import ./state { Name, State }
@@ -56,6 +57,16 @@ export mutation delete(edit db: State, edit tx: Tx, seen: Seen<Source>) {
 pub data Spare { key id: Text, name: Name, result_ids: List<Text> }
 
 export mutation merge(edit db: State, edit tx: Tx, seen: Seen<Spare>, kept_id: Text) {
+  claim if succeeds { merge_promises.is_merged(old db, db, seen.value.id, kept_id) }
+  claim if succeeds { merge_promises.keeps_totals(old db, db) }
+  claim if succeeds and merge_promises.has_every_source(old db) {
+    merge_promises.has_every_source(db)
+  }
+
+  claim if succeeds and merge_promises.has_no_source_twice(old db) {
+    merge_promises.has_no_source_twice(db)
+  }
+
   access.check_editor(tx.role)
   id = seen.value.id
   if id == kept_id { fail calls.invalid("A source can't be merged into itself.") }
@@ -79,7 +90,15 @@ export mutation merge(edit db: State, edit tx: Tx, seen: Seen<Spare>, kept_id: T
     )
   }
 
-  results.move_parts(edit db, tx.user_id, id, kept_id)
+  // So no result is about to get the kept source twice.
+  prove every result_id: Text {
+    if db.results.row(result_id) is some(row) and row.measurement.has_source(id) {
+      users.any(it => it.0 == result_id and identical(it.1, row))
+        and not row.measurement.has_source(kept_id)
+    }
+  }
+
+  results.move_parts(edit db, tx.user_id, spare.quantity_id, id, kept_id)
   db.sources.remove(id)
   what = changes.merged_source(id, spare.name, kept.name, users.map(it => it.1))
   history.record(edit db, edit tx, spare.quantity_id, what)
