@@ -84,13 +84,14 @@ No rename or invitation gives someone the name of another account, whatever its 
 - A reviewer may grade only some of the criteria, and one grade on each is enough.
 - A result may have no authors among the members.
 - If a new release changes which grades count, the history shows the new average on that quantity's next line.
+- A very long line of the history, such as a merge of hundreds of results, scrolls in its place.
 - The history says so if an author is swapped for a namesake.
 - A publication date can't be in the future.
 - The CSV and the LaTeX table have all of a quantity's results, however the table on the screen is filtered. Both end with the average, and with its χ² per degree of freedom and its stretched uncertainty when the page has them.
 - The CSV rounds nothing, and its last column has each result's parts and their sources. The LaTeX table gives each part after its own ±, and rounds the average as the page does.
 - If an averaged result uses a source, the quantity's page has a budget: each contribution above zero, largest first, and what the uncertainty would be with nothing shared.
 - If the average is written with no power of ten, so is each of the budget's figures, unless it's under a thousandth of the average's uncertainty. Both are compared unrounded. Any other figure has a power if it's under 0.0001, or is a million or more.
-- The page offers a merge when a quantity has two or more sources. It names the results that use the spare one, and asks first. If the spare one is renamed meanwhile, or other results use it, the editor is asked again.
+- The page offers a merge when a quantity has two or more sources. It names the results that use the spare one, and asks first. If the spare one is renamed meanwhile, or the results that use it change, the editor is asked again.
 - A source that's added under the name of a deleted or merged one is another source, so it doesn't bring back a grade that was given for the first. Such a grade is shown as given for "a deleted source".
 - Two results of a quantity can't share a label, nor two of its criteria or two of its sources a name, whatever their case. Two quantities can't share a name either, but there case counts.
 - Names and labels are compared as they read, so invisible characters and kinds of space make no difference. One that can't be seen at all is refused. A lookalike from another alphabet, such as a Cyrillic а for a Latin a, makes another name, for accounts too.

@@ -6,6 +6,8 @@ An uncertainty can be entered as one total or in up to ten parts. A part may com
 - **Sharing is full or none.** Parts with the same source are taken to be fully correlated, and all others to be independent. There's no partial or negative correlation.
 - **χ² ignores sharing,** as the weights and the value do. Results that share a source should agree better than their totals suggest, so χ² can understate a disagreement between them.
 
+If one source was listed under two names, an editor can merge one into the other from the list of sources. That corrects each result that it moves, so their greens and ambers have to be confirmed. It's refused while a result has a part from both, and it can't be undone.
+
 The LaTeX table is for plain pdfLaTeX, with amssymb and xcolor for the grades. In labels, criteria and units, it spells out the Greek alphabet (with ϵ, ϑ, ϖ, ϱ and ϕ), µ, <, > and |, and escapes LaTeX's own special characters. Any other character is written as it was typed, so one such as ħ, ≥ or an accented Greek letter may need mending by hand.
 
 NOTES.md has the rules, who may do what, and the open questions.
@@ -42,11 +44,18 @@ Those proofs share the code that reads a result's typed numbers. Of that, they p
 - A result or a criterion that has grades is never deleted. No result, criterion or source moves to another quantity.
 - Each change to any of those or to a grade adds a line to that quantity's history under its maker's account and their name at the time. No saved line is ever altered. What the line says, and how it's shown, are only tested.
 
+**Proved of a merge that's accepted** (src/sources.stet, with its rules in src/merge_promises.stet):
+- The spare source is gone, and each of its parts comes from the kept one, with the same name, size and place. No other source or part changes, and no saved grade does.
+- No result's value or total uncertainty changes.
+- It leaves no result with a source that's gone, or with one source twice, if none had that before.
+
+That a merge is saved whole or not at all rests on its being one change to Stet's store, and is tested with crashes and disk faults. Which merges are refused, and why, is only tested.
+
 **Checked on every change, and tested:** a result only replaces an earlier one of its quantity, every author is a member, a part's source is one of its quantity's, a source isn't deleted while a result uses it, every other row that a row refers to exists (apart from the sources that a grade was given for), only editors and admins set someone else's name, and nobody is given another account's name, apart from an admin who's added at start-up. The first of those checks is proved to be enough for a report to place every replacement. A report that couldn't would fail, and not ignore it.
 
 **Only tested:**
 - The rest of the arithmetic: the totals, the value, the uncertainty, the budget, the shares of the weight and χ². Also the wording of the other reasons, the quoted objections, the names of the authors, criteria and sources, the unit that's shown, how many grades a change of unit would suspend, and the order of the results. src/model.tests compares whole reports with a plain model, on two generated quantities with up to three criteria each, and up to three authors and four parts to a result. It works the uncertainty out from the whole covariance matrix.
-- That valid changes are accepted, and saved as they were sent, and that a repeated or invisible name is refused, as is a source that comes twice in a result. src/sequences.tests compares drawn orders of corrections, changes of unit, grades and withdrawals with a plain model.
+- That valid changes are accepted, and saved as they were sent, and that a repeated or invisible name is refused, as is a source that comes twice in a result. src/sequences.tests compares drawn orders of corrections, merges, changes of unit, grades and withdrawals with a plain model.
 - That data from before grades had units opens with its grades and namesakes. src/golden is such a data folder, and src/golden/before_parts is one from before parts.
 - Reading and rounding numbers, a result's own screen, the reviewers' lists, the chart and all else on the page, and the exports. The LaTeX is compared as text, and hasn't been typeset.
 - That visitors see nothing, only editors and admins see email addresses, and only admins give roles and disable accounts.
@@ -55,8 +64,9 @@ Those proofs share the code that reads a result's typed numbers. Of that, they p
 **Taken on trust:** that Stet's store gives back the rows that were saved, that admins give each person one account, and that editors are honest. The proofs go by the authors, replacements and criteria that editors have entered. So the history shows each of these, but nothing stops an editor from:
 - Leaving a coauthor's name off a new result, or deleting an ungraded one and entering it again without that name, so that the coauthor can grade it.
 - Setting aside a green or an amber on a result that doesn't name them, by naming its reviewer as an author.
-- Taking a result out of the average, by changing its numbers or its unit, adding a criterion, or saying that one which qualifies replaces it.
+- Taking a result out of the average, by changing its numbers or its unit, merging one of its sources into another, adding a criterion, or saying that one which qualifies replaces it.
 - Leaving a shared source off a new result's part, which only its reviewers can catch.
+- Merging two sources that are really different. Only the reviewers of the results that are moved are asked to confirm it.
 - Changing what a criterion or a source means while the grades stay, or deleting a criterion that nobody has graded on yet.
 
 ## Finding your way
