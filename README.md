@@ -23,40 +23,50 @@ Open http://127.0.0.1:8081, sign in as that admin, and invite the group from Peo
     stet prove --thorough
     stet test --thorough --scripts    # needs Python 3 and Chromium
 
-**Proved of the report that members are sent,** from the saved rows to the reply (src/reports.stet, with its rules in src/promises.stet and src/harms.stet):
-- It has each of the quantity's saved results once, with all of its criteria and nothing of another quantity's.
-- The grade that's shown on a criterion is the worst saved one that counts. A red always counts. A green or an amber doesn't if it's an author's, or was given for another value, other sizes or sources, or another unit.
-- A result is marked as in the average exactly when it qualifies and nothing that replaces it does, directly or down a chain. One that's marked as red, ungraded or replaced really is.
-- The average and its budget are worked out from just the numbers of the marked results, each once. So a result that's left out has no effect on either, whatever it shares. One that's shown with a red or an ungraded criterion never enters the average, and none is averaged with its own update.
-- "Replaced by X" names a result that replaces this one and is in the average. There's an average whenever any result qualifies.
+The proofs are about what the server saves and sends. They don't cover the page, so they don't show that a form sends what its user meant, or that a reply is drawn correctly. Nor do they cover a call that panics. A result's *numbers* are its value and its parts' sizes and sources. Reading those from what was typed is only tested, apart from two things that are proved: the value and the total are within the limits, and no part's size or source is lost.
+
+**Proved of each quantity's report** (src/reports.stet, with its rules in src/promises.stet and src/harms.stet):
+- It has each of the quantity's results once, and all of its criteria. It has no result or criterion of another quantity.
+- A result's grade on a criterion is the worst one that counts. A red always counts. A green or an amber counts unless it's an author's, or was saved with other numbers or another unit.
+- A result *qualifies* if its quantity has criteria, and it's green or amber on them all. It's marked as in the average exactly when it qualifies and nothing that replaces it does, directly or down a chain. So none is averaged together with its own update.
+- A result that's marked as red, ungraded or replaced really is. "Replaced by X" names a result that replaces it and is in the average.
+- The average and its budget are worked out from just the numbers of the results that are marked as in it, each once. One that's left out has no effect on either, whatever it shares.
+- There's an average whenever any result qualifies.
 - Each average in the overview is the one in that quantity's report.
 
-Of the arithmetic (share/average.stet), only two things are proved. Sharing never moves the value or χ², since they come from the values and totals alone. And it never takes the uncertainty below what those alone give, though that rests on a check, made on every call, that the covariance isn't negative.
-
-Those proofs share the code that reads a result's typed numbers. Of that, they prove that the value and the total are within the limits, and that no part's size or source is lost. That renaming, reordering or respelling parts leaves the numbers the same is only tested. They say nothing of a call that panics, or of how the page draws a reply.
+**Proved of the arithmetic** (share/average.stet): sharing a source never moves the average's value or χ². That sharing never shrinks the uncertainty is checked on every call. That the figures themselves are right is only tested.
 
 **Proved for every change that the server can make** (src/rules.stet):
+- Only reviewers, editors and admins grade, and nobody changes or removes another's grade.
 - Nobody gives or changes a grade on a result that names them as an author.
-- A result lists whoever entered it or changed its value, its sizes or their sources, and nobody on that list gives or confirms a grade on it. That shares the code that reads typed numbers. The list leaves out what was done under a release that didn't keep it.
-- Only a reviewer, an editor or an admin grades, and nobody changes or removes another's grade. A grade is saved with the numbers and the unit that its result has at the time, and no edit changes which unit an older one is for.
+- Nobody gives or confirms a grade on a result that they entered or changed the numbers of, unless they did that under a release that kept no record of it.
+- A grade is saved with the numbers and the unit that its result has at the time. That they're the ones that its reviewer saw is only tested. Changing the unit never changes which one an earlier grade is for.
 - Only editors and admins change quantities, criteria, sources and results.
-- An editor whom a result names, before or after their edit, can't take anyone's name off it, or add someone else who has graded it. That doesn't cover deleting it and entering it again (see what's taken on trust).
+- An editor who's an author of a result, before or after their edit, can't take anyone's name off it, or add someone else who has graded it.
 - A result or a criterion that has grades is never deleted. No result, criterion or source moves to another quantity.
-- Each change to any of those or to a grade adds a line to that quantity's history under its maker's account and their name at the time. No saved line is ever altered. What the line says, and how it's shown, are only tested.
+- Each change to a quantity, or to its criteria, sources, results or grades, adds a line to its history, under its maker's account and their name at the time. No saved line is ever altered. What the line says is only tested.
 
 **Proved of a merge that's accepted** (src/sources.stet, with its rules in src/merge_promises.stet):
-- The spare source is gone, and each of its parts comes from the kept one, with the same name, size and place. No other source or part changes, and no saved grade does.
+- The spare source is gone, and each of its parts now comes from the kept one, with the same name, size and place. No other source or part changes.
 - No result's value or total uncertainty changes.
+- No grade is removed or rewritten. So a green or an amber that was given for the spare source stops counting until it's confirmed, which can change the average.
 - It leaves no result with a source that's gone, or with one source twice, if none had that before.
 
 That a merge is saved whole or not at all rests on its being one change to Stet's store, and is tested with crashes and disk faults. Which merges are refused, and why, is only tested.
 
-**Checked on every change, and tested:** a result only replaces an earlier one of its quantity, every author is a member, a part's source is one of its quantity's, a source isn't deleted while a result uses it, every other row that a row refers to exists (apart from the sources that a grade was given for), only editors and admins set someone else's name, and nobody is given another account's name, apart from an admin who's added at start-up. The first of those checks is proved to be enough for a report to place every replacement. A report that couldn't would fail, and not ignore it.
+**Checked on every change, and tested:**
+- A result only replaces an earlier one of its quantity. That check is proved to be enough for a report to find every result that's replaced.
+- Every author is a member.
+- A part's source is one of its quantity's, and isn't deleted while a result uses it.
+- No criterion, source or result is left without its quantity, and no grade without its result and criterion.
+- Only editors and admins set someone else's name.
+- Nobody is given another account's name, apart from an admin who's added at start-up. A name that only looks the same can pass this check.
 
 **Only tested:**
-- The rest of the arithmetic: the totals, the value, the uncertainty, the budget, the shares of the weight and χ². Also the wording of the other reasons, the quoted objections, the names of the authors, criteria and sources, the unit that's shown, how many grades a change of unit would suspend, and the order of the results. src/model.tests compares whole reports with a plain model, on two generated quantities with up to three criteria each, and up to three authors and four parts to a result. It works the uncertainty out from the whole covariance matrix.
+- The rest of the arithmetic: the totals, the value, the uncertainty, the budget, the shares of the weight and χ². Also the rest of a report: its list of sources, the wording of the other reasons, the quoted objections, the names of the authors and criteria, the unit that's shown, how many grades a change of unit would suspend, and the order of the results. src/model.tests compares whole reports with a plain model, on two generated quantities with up to three criteria each, and up to three authors and four parts to a result. It works the uncertainty out from the whole covariance matrix.
 - That valid changes are accepted, and saved as they were sent, and that a repeated or invisible name is refused, as is a source that comes twice in a result. src/sequences.tests compares drawn orders of corrections, merges, changes of unit, grades and withdrawals with a plain model.
 - That data from before grades had units opens with its grades and namesakes. src/golden is such a data folder, and src/golden/before_parts is one from before parts.
+- That renaming or reordering parts, or retyping 10 as 10.0, suspends no grade.
 - Reading and rounding numbers, a result's own screen, the reviewers' lists, the chart and all else on the page, and the exports. The LaTeX is compared as text, and hasn't been typeset.
 - That visitors see nothing, only editors and admins see email addresses, and only admins give roles and disable accounts.
 - What happens with stale screens, simultaneous calls, lost replies and restarts.
@@ -65,6 +75,8 @@ That a merge is saved whole or not at all rests on its being one change to Stet'
 - Leaving a coauthor's name off a new result, or deleting an ungraded one and entering it again without that name, so that the coauthor can grade it.
 - Setting aside a green or an amber on a result that doesn't name them, by naming its reviewer as an author.
 - Taking a result out of the average, by changing its numbers or its unit, merging one of its sources into another, adding a criterion, or saying that one which qualifies replaces it.
+- Bringing a replaced result back into the average, even their own, by clearing its update's "Replaces".
+- Changing a quantity's unit, and then grading its results in the new unit themselves.
 - Leaving a shared source off a new result's part, which only its reviewers can catch.
 - Merging two sources that are really different. Only the reviewers of the results that are moved are asked to confirm it.
 - Changing what a criterion or a source means while the grades stay, or deleting a criterion that nobody has graded on yet.
