@@ -2,8 +2,7 @@
 
 ## Open questions
 
-1. **What should a merge do if a result has a part from each of the two sources?** It's refused, and names those results for an editor to correct first. Moving the part would give the result one source twice, which a rule forbids. The two parts would also be fully correlated, so their total in quadrature would be too small, and a merge may not change a total.
-2. **Should grades carry over a merge?** They don't, since a grade is for its result's sources. A merge corrects the numbers of each result that it moves, as editing them one by one would. So it suspends their greens and ambers, which takes them out of the average until those are confirmed, and bars the editor from grading them. The page warns of both.
+None.
 
 ## Rules that always hold
 
@@ -30,7 +29,9 @@ No rename or invitation gives someone the name of another account, whatever its 
 - Merging a spare source into another of its quantity gives each of the spare one's parts to the kept one, with the same name, size and place, even in a result that's left out. The spare one is gone and its name is free. The kept one has the same name and place in the list.
 - A merge changes no result's value or total uncertainty.
 - A merge happens whole or not at all, and leaves no result with a source that's gone.
-- A merge is refused, with a reason, if the two are the same source, belong to different quantities or are both used by one result, or if either has gone.
+- A merge is refused, with a reason, if the two are the same source or belong to different quantities, or if either has gone.
+- A merge is refused while any result has a part from each of the two sources, and names those results for an editor to correct first.
+- Grades don't carry over a merge. It suspends the greens and ambers of each result that it moves until they're confirmed, and bars its editor from grading those results. The page warns of both.
 
 ### Grading
 
