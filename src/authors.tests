@@ -1,0 +1,88 @@
+// Naming a result's authors in its form.
+import test_tabs { BrowserTab, css }
+import server/scenarios { wait }
+import ./account { UserName }
+import ./helpers { grade }
+import ./main { play }
+import ./team { Team, new_team }
+import ./people
+import ./reports
+
+const field = "Authors in the group"
+const not_chosen = "Choose a member from the list, or clear this text."
+
+// The others haven't accepted their invitations, but can be named all the same.
+fn with_colleagues() -> Team {
+  team = new_team()
+  colleagues: List<(UserName, Text)> = [
+    ("Marita", "marita@example.com"),
+    ("Ed", "ed@example.com"),
+    ("Zoë Müller", "zoe@example.com"),
+    ("Ann Lee", "ann@mit.edu"),
+  ]
+
+  for (name, email) in colleagues {
+    team.admin.send(Server.people.invite(name, email, :reviewer))
+  }
+
+  team
+}
+
+// Eve fills in a form for a result called B, which is either new or else A with a new label.
+fn begin_b(team: Team, is_new: Bool = true) -> BrowserTab {
+  tab = team.eve.open_tab(
+    if is_new { "/quantities/{team.mass}/new-result" } else { "/results/{team.a}/edit" }
+  )
+  tab.type("Label", "B")
+  tab.type("Published", "2024-02-29")
+  tab.type("Value (MeV)", "12")
+  tab.type("Total uncertainty (MeV)", "2")
+  tab
+}
+
+fn saved_b(team: Team) -> reports.Rated? {
+  results = team.admin.send(Server.reports.of_quantity(team.mass)).results
+  results.first_where(it => it.details.label == "B")
+}
+
+fn complaints(tab: BrowserTab) -> List<Text> { tab.texts(css(".hinted .field-error")) }
+
+test "a result isn't saved while an author is typed but not chosen" with scenarios, test_tabs {
+  set_time_limit(120s)
+  (is_new, leaves_field) = (each(true, false), each(false, true))
+  play(() => {
+    team = with_colleagues()
+    (tab, lines) = (begin_b(team, is_new), team.history_size())
+    tab.type(field, "Rita")
+    if leaves_field { tab.press("tab") }
+    tab.click("Save result")
+    expect saved_b(team) is none and team.history_size() == lines
+    expect complaints(tab) == [not_chosen]
+    fields: [Str] = ["Label", "Published", "Value (MeV)", "Total uncertainty (MeV)", field]
+    expect fields.map(it => tab.value(it)) == ["B", "2024-02-29", "12", "2", "Rita"]
+
+    tab.click(field)
+    tab.click(css("[role=option]", text: "Rita rita@example.com"))
+    expect complaints(tab).is_empty()
+    tab.click("Save result")
+    b = saved_b(team) else panic("not saved")
+    expect b.authors == ["Rita"]
+    expect grade(team.rita, b.id, [:green]) fails e and e.message.contains("You coauthored")
+  })
+}
+
+test "Enter on a name that matches nobody saves nothing, until that's cleared"
+    with scenarios, test_tabs {
+  left = each("", " ")
+  play(() => {
+    team = with_colleagues()
+    tab = begin_b(team)
+    tab.type(field, "Z. Müller")
+    tab.press("enter")
+    expect saved_b(team) is none and complaints(tab) == [not_chosen]
+
+    tab.type(field, left)
+    tab.click("Save result")
+    expect saved_b(team)?.authors == []
+  })
+}

@@ -1,0 +1,32 @@
+// The people that the scenes about forms share. Each has their name as it's written.
+import test_tabs { BrowserTab }
+import server/scenarios { TestClient }
+import ./account { signed_in }
+import ./criteria { Wording }
+import ./helpers { enter, named, paper, rename }
+import ./people { invited }
+import ./quantities
+import ./roles { Role }
+import ./history
+
+// Eve is an editor, and Rita a reviewer. The mass is in MeV, and the admin has entered A as 10 ± 1.
+pub data Team { admin: TestClient, eve: TestClient, rita: TestClient, mass: Text, a: Text }
+
+pub fn new_team(criteria: [Str] = ["Spacing"]) -> Team {
+  (admin, eve, rita) = (signed_in("admin"), join("Eve", :editor), join("Rita", :reviewer))
+  mass = admin.send(Server.quantities.add(quantities.Details { name: "Mass", unit: "MeV" }, false))
+  for name in criteria {
+    _ = admin.send(Server.criteria.add(mass, Wording { name: named(name) }))
+  }
+
+  a = enter(admin, mass, paper("A", 2020))
+  Team { admin, eve, rita, mass, a }
+}
+
+fn join(name: Str, role: Role) -> TestClient {
+  (member, _) = invited(name.lower_ascii(), role)
+  rename(member, name)
+  member
+}
+
+pub fn Team.history_size(self) -> Int { @admin.send(Server.history.list(@mass, "")).lines.size }
