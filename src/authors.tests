@@ -33,17 +33,23 @@ fn begin_b(team: Team, is_new: Bool = true) -> BrowserTab {
   tab = team.eve.open_tab(
     if is_new { "/quantities/{team.mass}/new-result" } else { "/results/{team.a}/edit" }
   )
+  fill_in_b(tab)
+  tab
+}
+
+fn fill_in_b(tab: BrowserTab) {
   tab.type("Label", "B")
   tab.type("Published", "2024-02-29")
   tab.type("Value (MeV)", "12")
   tab.type("Total uncertainty (MeV)", "2")
-  tab
 }
 
 fn saved_b(team: Team) -> reports.Rated? {
   results = team.admin.send(Server.reports.of_quantity(team.mass)).results
   results.first_where(it => it.details.label == "B")
 }
+
+fn chosen(tab: BrowserTab) -> List<Text> { tab.texts(css(".chip")).map(it => it.replace(" ×", "")) }
 
 fn complaints(tab: BrowserTab) -> List<Text> { tab.texts(css(".hinted .field-error")) }
 
@@ -84,5 +90,56 @@ test "Enter on a name that matches nobody saves nothing, until that's cleared"
     tab.type(field, left)
     tab.click("Save result")
     expect saved_b(team)?.authors == []
+  })
+}
+
+// ## Any way through the field
+
+table Words | text: Str {
+  nothing   | ""
+  spaces    | "  "
+  whole     | "Rita"
+  part      | "mar"
+  address   | "mit.edu"
+  stranger  | " Z. Müller"
+}
+
+type Key = enter | tab | escape | arrowdown | backspace
+type Step = write(Words) | paste(Words) | press(Key) | press_save | enter_in_label | reload
+type Steps = List<Step> where it.size <= 6
+
+test "a form only saves with the authors' field blank, and then saves the authors that it shows" (
+  is_new: Bool,
+  first: Words,
+  steps: Steps,
+) with scenarios, test_tabs {
+  set_time_limit(120s)
+  play(() => {
+    team = with_colleagues()
+    tab = begin_b(team, is_new)
+    for step in [Step.write(first)] + steps + [Step.press_save] {
+      (is_blank, shown) = (tab.value(field).is_blank(), chosen(tab))
+      match step {
+        :write(words) => tab.type(field, words.text)
+        :paste(words) => tab.paste(field, words.text)
+        :press(key) => tab.press_in(field, key.name)
+        :press_save => tab.press_in("Save result", "space")
+        :enter_in_label => tab.press_in("Label", "enter")
+        :reload => {
+          tab.reload()
+          fill_in_b(tab)
+        }
+      }
+
+      wait(1s)
+      if saved_b(team) is some(b) {
+        expect is_blank and b.authors.sorted() == shown.sorted()
+        return
+      }
+
+      if step is :press_save | :enter_in_label {
+        expect not is_blank and complaints(tab) == [not_chosen]
+      }
+    }
   })
 }

@@ -1,5 +1,4 @@
 // The people that the scenes about forms share. Each has their name as it's written.
-import test_tabs { BrowserTab }
 import server/scenarios { TestClient }
 import ./account { signed_in }
 import ./criteria { Wording }
