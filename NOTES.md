@@ -70,6 +70,7 @@ No rename or invitation gives someone the name of another account, whatever its 
 
 - Only editors change quantities, criteria, sources and results.
 - Every author of a result is a member.
+- A result is never saved while an author's name is typed but not chosen. While that field has any text but spaces, the form stays filled in, and says there to choose a member or clear the text.
 - A result replaces one other at most, which is of the same quantity and was published on an earlier day. So replacements never go in a circle.
 - Every change to a quantity, its criteria, its sources, its results or their grades is in its history, which nobody can rewrite.
 - A change to a result's parts is there with their sizes and sources before and after.

@@ -3,6 +3,7 @@ import calls
 import editing { Draft }
 import router
 import text_search
+import unicode
 import widgets/combobox { Option }
 import widgets/dialog
 import ../../src/people { Person }
@@ -114,6 +115,9 @@ view ResultFields(
 
 view AuthorPicker(edit author_ids: Draft<List<Text>>, members: [Person]) {
   var search = ""
+
+  // The text looks like an author but isn't in the draft, so it stops the form.
+  live is_typing = not unicode.trim(@search).is_empty()
   live chosen = (@author_ids.value() else []).map(id => {
     Option { value: id, label: members.first_where(it => it.id == id)?.name else "Former member" }
   })
@@ -126,6 +130,8 @@ view AuthorPicker(edit author_ids: Draft<List<Text>>, members: [Person]) {
     <label for="authors">"Authors in the group"</label>
     <combobox.MultiSelect
       id="authors"
+      form-part={edit @author_ids}
+      form-problem={if @is_typing { "Choose a member from the list, or clear this text." }}
       chosen={@chosen}
       options={@options}
       on.search={@search = value}
