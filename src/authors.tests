@@ -51,6 +51,8 @@ fn saved_b(team: Team) -> reports.Rated? {
 
 fn chosen(tab: BrowserTab) -> List<Text> { tab.texts(css(".chip")).map(it => it.replace(" ×", "")) }
 
+fn offered(tab: BrowserTab) -> List<Text> { tab.texts(css("[role=option]")) }
+
 fn complaints(tab: BrowserTab) -> List<Text> { tab.texts(css(".hinted .field-error")) }
 
 test "a result isn't saved while an author is typed but not chosen" with scenarios, test_tabs {
@@ -90,6 +92,30 @@ test "Enter on a name that matches nobody saves nothing, until that's cleared"
     tab.type(field, left)
     tab.click("Save result")
     expect saved_b(team)?.authors == []
+  })
+}
+
+test "a whole name and Enter chooses that member, and nobody else" with scenarios, test_tabs {
+  play(() => {
+    team = with_colleagues()
+    tab = begin_b(team)
+    for name in ["Ed", "rita"] {
+      tab.type(field, name)
+      tab.press("enter")
+    }
+
+    expect chosen(tab) == ["Ed", "Rita"]
+    tab.type(field, "Rita")
+    tab.press("enter")
+    expect chosen(tab) == ["Ed", "Rita"] and saved_b(team) is none
+
+    tab.type(field, "mit.edu")
+    expect offered(tab) == ["Ann Lee ann@mit.edu"]
+    tab.type(field, "Zoë")
+    expect offered(tab) == ["Zoë Müller zoe@example.com"]
+    tab.press("enter")
+    tab.click("Save result")
+    expect saved_b(team)?.authors.sorted() == ["Ed", "Rita", "Zoë Müller"]
   })
 }
 
