@@ -1,5 +1,6 @@
 // Naming a result's authors in its form.
 import test_tabs { BrowserTab, css }
+import unicode
 import server/scenarios { wait }
 import ./account { UserName }
 import ./helpers { grade }
@@ -167,5 +168,63 @@ test "a form only saves with the authors' field blank, and then saves the author
         expect not is_blank and complaints(tab) == [not_chosen]
       }
     }
+  })
+}
+
+// ## Any whole name
+
+// Each of these is also part of a name or an address that sorts before it, or differs from another
+// only by an accent, or has a spelling that a plain search misses.
+const overlapping: List<UserName> = [
+  "Al",
+  "Adalbert",
+  "Com",
+  "Lee",
+  "Zoe",
+  "Zoë",
+  "Chloe Zoë",
+  "Strauß",
+  "Wei\u{a0}Wang",
+  "Re\u{301}mi Ro\u{ad}y",
+]
+
+type Spelling = exact | lower | upper | padded | retyped
+
+fn spelled(name: Str, how: Spelling) -> Text {
+  match how {
+    :exact => Text(name)
+    :lower => unicode.lower(name)
+    :upper => unicode.upper(name)
+    :padded => " {name} "
+    :retyped => unicode.nfc(name.replace("\u{a0}", " ").replace("\u{ad}", ""))
+  }
+}
+
+test "any member's whole name lists them first, and Enter chooses them or else nobody"
+    with scenarios, test_tabs {
+  set_time_limit(120s)
+  how = each(Spelling.all)
+  play(() => {
+    team = with_colleagues()
+    for i, name in overlapping {
+      team.admin.send(Server.people.invite(name, "{i}@example.com", :member))
+    }
+
+    (tab, everyone) = (begin_b(team), team.admin.send(Server.people.list()))
+    for i, person in everyone {
+      tab.type(field, spelled(person.name, how))
+      expect offered(tab).first() is some(top) and top.ends_with(" {person.email}")
+      tab.press("enter")
+      before = chosen(tab)
+      expect before.size == i + 1
+
+      tab.type(field, spelled(person.name, how))
+      tab.press("enter")
+      expect chosen(tab) == before and saved_b(team) is none
+    }
+
+    tab.type(field, "")
+    tab.click("Save result")
+    expect saved_b(team)?.details.author_ids.sorted() == everyone.map(it => it.id).sorted()
   })
 }
