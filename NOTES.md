@@ -85,6 +85,7 @@ No rename or invitation gives someone the name of another account, whatever its 
 - Any change to a unit's text is a change of unit, even of its case or its spaces. No number is converted.
 - A reviewer may grade only some of the criteria, and one grade on each is enough.
 - A result may have no authors among the members.
+- Authors are found by any part of a name or an address. A member whose whole name is typed, whatever its case, is listed first, and Enter chooses them. If they're already chosen, the list begins by saying so, and Enter only clears the text. That's so even if they have a namesake, who comes next.
 - If a new release changes which grades count, the history shows the new average on that quantity's next line.
 - A very long line of the history, such as a merge of hundreds of results, scrolls in its place.
 - The history says so if an author is swapped for a namesake.

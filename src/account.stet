@@ -1,9 +1,9 @@
 // Signing in, and a member's own account. Nobody joins uninvited (see people.stet).
 import calls { Edit }
 import server/backend { Password, Session, Tx, User }
+import ../share/spelling
 import ./access
 import ./roles { Role }
-import ./spelling
 import ./state { database, State }
 
 pub type UserName = state.UserName

@@ -107,6 +107,7 @@ test "a whole name and Enter chooses that member, and nobody else" with scenario
 
     expect chosen(tab) == ["Ed", "Rita"]
     tab.type(field, "Rita")
+    expect offered(tab) == ["Rita is already chosen", "Marita marita@example.com"]
     tab.press("enter")
     expect chosen(tab) == ["Ed", "Rita"] and saved_b(team) is none
 

@@ -1,12 +1,12 @@
 // Puts a change into words, for the history.
 import ../share/measurement { plain }
+import ../share/spelling
 import ./account
 import ./criteria { Criterion, Wording }
 import ./quantities
 import ./results
 import ./reviews { Answer }
 import ./sources { Source }
-import ./spelling
 import ./state { Result, State }
 
 // The name of a field, and its value in words.

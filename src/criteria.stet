@@ -1,10 +1,10 @@
 // The quality criteria of each quantity.
 import calls { Edit, Seen }
 import server/backend { Tx }
+import ../share/spelling
 import ./access
 import ./changes
 import ./history
-import ./spelling
 import ./state { Name, Remark, State }
 
 pub data Wording { name: Name, green: Remark = "", amber: Remark = "", red: Remark = "" }

@@ -1,12 +1,12 @@
 // The physical quantities that the group reviews.
 import calls { Edit, Seen }
 import server/backend { Tx }
+import ../share/spelling
 import ./access
 import ./changes
 import ./criteria
 import ./history
 import ./sources
-import ./spelling
 import ./state { State }
 
 pub data Details { name: state.Name, unit: state.Unit = "", description: state.Remark = "" }

@@ -3,13 +3,13 @@ import calls { Edit, Seen }
 import time
 import server/backend { Tx, User }
 import ../share/measurement { Measurement, Part }
+import ../share/spelling
 import ./access
 import ./changes
 import ./history
 import ./merge_promises
 import ./quantities { Quantity }
 import ./sources { Source }
-import ./spelling
 import ./state { Result, State }
 
 pub data Details {

@@ -1,12 +1,12 @@
 // The sources of uncertainty that a quantity's results may share, such as a set of ensembles.
 import calls { Edit, Seen }
 import server/backend { Tx }
+import ../share/spelling
 import ./access
 import ./changes
 import ./history
 import ./merge_promises
 import ./results
-import ./spelling
 import ./state { Name, State }
 
 pub data Source { key id: Text, name: Name }

@@ -1,6 +1,7 @@
 // These try each place where a name is entered.
 import calls { Edit }
 import tasks
+import unicode
 import server/scenarios { TestClient }
 import ./account { signed_in }
 import ./criteria { Wording }

@@ -8,8 +8,8 @@ import server/saved_state
 import server/store
 import ../share/measurement { Measurement }
 import ../share/names
+import ../share/spelling
 import ./roles { Role }
-import ./spelling
 import ./standing { Grade }
 
 // A form shows the message that follows each `where`.

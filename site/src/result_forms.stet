@@ -6,6 +6,7 @@ import text_search
 import unicode
 import widgets/combobox { Option }
 import widgets/dialog
+import ../../share/spelling
 import ../../src/people { Person }
 import ../../src/results { Details, Entry, Listing }
 import ./layout { BackLink, Field, FormButtons, Shell }
@@ -122,9 +123,7 @@ view AuthorPicker(edit author_ids: Draft<List<Text>>, members: [Person]) {
     Option { value: id, label: members.first_where(it => it.id == id)?.name else "Former member" }
   })
 
-  live matching = members.filter(it => text_search.contains("{it.name} {it.email}", @search))
-  live options =
-    @matching.map(it => Option { value: it.id, label: it.name }).sorted_by(it => it.label[..])
+  live options = options_for(members, @chosen, @search)
 
   <div class="hinted">
     <label for="authors">"Authors in the group"</label>
@@ -135,7 +134,7 @@ view AuthorPicker(edit author_ids: Draft<List<Text>>, members: [Person]) {
       chosen={@chosen}
       options={@options}
       on.search={@search = value}
-      on.change={@author_ids.set(value.map(it => it.value))}
+      on.change={@author_ids.set(value.map(it => it.value).filter(id => id != nobody))}
     >
       // The address tells apart two members who have the same name.
       view row(option) {
@@ -149,6 +148,26 @@ view AuthorPicker(edit author_ids: Draft<List<Text>>, members: [Person]) {
       "Name every member who coauthored it. They won't be able to grade it."
     </small>
   </div>
+}
+
+// The value of an option that adds no author.
+const nobody = ""
+
+// Enter takes the first option, so that's whoever has the whole name that was typed. The list
+// leaves them out if they're chosen already, so an option that only says so takes their place.
+fn options_for(members: [Person], chosen: [Option], search: Str) -> List<Option> {
+  typed = spelling.key(search)
+  named = members.filter(it => spelling.key(it.name) == typed).map(it => it.id)
+  var options = members
+    .filter(it => named.has(it.id) or text_search.contains("{it.name} {it.email}", search))
+    .map(it => Option { value: it.id, label: it.name })
+    .sorted_by(it => (not named.has(it.value), it.label[..]))
+
+  if chosen.first_where(it => named.has(it.value)) is some(author) {
+    options.insert(0, Option { value: nobody, label: "{author.label} is already chosen" })
+  }
+
+  options
 }
 
 pub view DeleteResultButton(entry: Entry, quantity_id: Str) {
