@@ -7,6 +7,7 @@ import ./people { invited }
 import ./quantities
 import ./roles { Role }
 import ./history
+import ./reports
 
 // Eve is an editor, and Rita a reviewer. The mass is in MeV, and the admin has entered A as 10 ± 1.
 pub data Team { admin: TestClient, eve: TestClient, rita: TestClient, mass: Text, a: Text }
@@ -29,3 +30,8 @@ fn join(name: Str, role: Role) -> TestClient {
 }
 
 pub fn Team.history_size(self) -> Int { @admin.send(Server.history.list(@mass, "")).lines.size }
+
+pub fn Team.average(self) -> Text? {
+  report = @admin.send(Server.reports.of_quantity(@mass))
+  "{(try report.average).estimate.written()} {report.quantity.details.unit}"
+}
