@@ -1,9 +1,10 @@
 // The people that the scenes about forms share. Each has their name as it's written.
-import server/scenarios { TestClient }
-import ./account { signed_in }
+import test_tabs { BrowserTab }
+import server/scenarios { TestClient, becomes_true, wait }
+import ./account { sign_in_by_form, signed_in }
 import ./criteria { Wording }
 import ./helpers { enter, named, paper, rename }
-import ./people { invited }
+import ./people { id_of, invited }
 import ./quantities
 import ./roles { Role }
 import ./history
@@ -34,4 +35,15 @@ pub fn Team.history_size(self) -> Int { @admin.send(Server.history.list(@mass, "
 pub fn Team.average(self) -> Text? {
   report = @admin.send(Server.reports.of_quantity(@mass))
   "{(try report.average).estimate.written()} {report.quantity.details.unit}"
+}
+
+pub fn Team.end_session(self, tab: BrowserTab, name: Str) {
+  id = id_of(@admin, name)
+  for is_disabled in [true, false] { @admin.send(Server.people.set_disabled(id, is_disabled)) }
+  expect becomes_true(1m, () => tab.is_visible("Your session has ended."))
+}
+
+pub fn sign_in_again(tab: BrowserTab, name: Str) {
+  sign_in_by_form(tab, name, "a-password")
+  wait(5s)
 }

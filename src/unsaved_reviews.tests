@@ -1,10 +1,12 @@
 // A review that has been chosen but not saved, when its page is left or its session ends.
 import test_tabs { BrowserTab, css }
 import server/scenarios { wait }
+import ./account { signed_in }
 import ./helpers { grade }
 import ./main { play }
 import ./standing { Grade }
-import ./team { Team, new_team }
+import ./team { Team, new_team, sign_in_again }
+import ./reviews
 
 const four: List<Text> = ["Spacing", "Volume", "Pion mass", "Matching"]
 
@@ -18,15 +20,31 @@ fn answers(tab: BrowserTab) -> List<(Grade?, Text)> {
   })
 }
 
-type Absence = back | reload
+type Absence = back | reload | link | new_tab | sign_in | sign_in_afresh
 
-fn leave_and_return(tab: BrowserTab, absence: Absence) {
+// Rita is away from her form while `meanwhile` runs, and then has it in `tab` again.
+fn be_away(team: Team, edit tab: BrowserTab, absence: Absence, meanwhile: fn()) {
   match absence {
-    :back => {
-      tab.click("Mass")
-      tab.back()
+    :back | :link => tab.click("Mass")
+    :reload => tab.set_network(:offline)
+    :new_tab => tab.close()
+    :sign_in | :sign_in_afresh => team.end_session(tab, "rita")
+  }
+
+  meanwhile()
+  match absence {
+    :back => tab.back()
+    :link => tab.click("A")
+    :reload => {
+      tab.set_network(:ok)
+      tab.reload()
     }
-    :reload => tab.reload()
+    :new_tab => tab = open_a(team)
+    :sign_in => sign_in_again(tab, "rita")
+    :sign_in_afresh => {
+      tab.click("Continue as a visitor")
+      sign_in_again(tab, "rita")
+    }
   }
 
   wait(5s)
@@ -37,11 +55,11 @@ test "both of two changed grades come back, with any reason" with scenarios, tes
   play(() => {
     team = new_team(["Spacing", "Volume"])
     grade(team.rita, team.a, [:green, :green])
-    tab = open_a(team)
+    var tab = open_a(team)
     tab.click("Amber for Spacing")
     tab.click("Red for Volume")
     if reason != "" { tab.type("Reason for Volume", reason) }
-    leave_and_return(tab, absence)
+    be_away(team, edit tab, absence, () => {})
     expect answers(tab) == [(:amber, ""), (:red, reason)]
 
     tab.click("Save grades")
@@ -57,11 +75,56 @@ test "all four greens of a first review come back" with scenarios, test_tabs {
   absence = each(Absence.back, Absence.reload)
   play(() => {
     team = new_team(four.map(it => it[..]))
-    tab = open_a(team)
+    var tab = open_a(team)
     for name in four { tab.click("Green for {name}") }
-    leave_and_return(tab, absence)
+    be_away(team, edit tab, absence, () => {})
     expect answers(tab).map(it => it.0) == [:green, :green, :green, :green]
     tab.click("Save grades")
     expect team.average() == "10.0 ± 1.0 MeV"
+  })
+}
+
+type Place = Int where 0 <= it < 4
+type Step = choose(Place, Grade) | explain(Place) | clear(Place) | away(Absence)
+type Steps = List<Step> where it.size <= 10
+
+test "a review comes back just as it was left, and is saved as it's shown" (
+  saved: [Grade?; 4],
+  steps: Steps,
+  last: Absence,
+) with scenarios, test_tabs {
+  set_time_limit(120s)
+  play(() => {
+    team = new_team(four.map(it => it[..]))
+    grade(team.rita, team.a, saved)
+    var tab = open_a(team)
+    var meant = answers(tab)
+    for number, step in steps + [Step.away(last)] {
+      match step {
+        :choose(at, given) => {
+          tab.click("{given.title} for {four[at]}")
+          meant[at].0 = given
+        }
+        :explain(at) => if meant[at].0 is not none {
+          meant[at].1 = "Reason {number}"
+          tab.type("Reason for {four[at]}", meant[at].1)
+        }
+        :clear(at) => if meant[at].0 is not none {
+          tab.click("Clear {four[at]}")
+          meant[at] = (none, "")
+        }
+        :away(absence) => be_away(team, edit tab, absence, () => {})
+      }
+
+      expect answers(tab) == meant
+    }
+
+    tab.click("Save grades")
+    if meant.find_where(((given, reason)) => given is some(:red) and reason == "") is some(at) {
+      expect tab.is_visible("Say why {four[at]} is red.")
+    } else {
+      review = signed_in("rita").send(Server.reviews.mine(team.a)).review
+      expect review.answers.map(it => (it.grade, Text(it.reason))) == meant
+    }
   })
 }
