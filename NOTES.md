@@ -44,6 +44,7 @@ No rename or invitation gives someone the name of another account, whatever its 
 - If someone is named as an author after grading, then for as long as they're named, their greens and ambers don't count, and they can't change or withdraw any grade.
 - A red keeps its result out of the average until its own reviewer changes or withdraws it, even if they're named as an author or have left.
 - An editor whom a result names, before or after their edit, can't take anyone's name off it, or add someone else who has graded it. An editor who isn't an author has to make either change.
+- Part of an unsaved review is never put back as if it were the whole.
 - Nobody gives, changes or removes a grade in someone else's name.
 - A grade is saved with the numbers and the unit that its result has at the time. One from a release that saved no unit is for the unit that its quantity had at the upgrade.
 - A green or an amber counts only for the value, sizes, sources and unit that it was given for. A change to any of those suspends it until its reviewer confirms it, or the change is undone, and stops a review form that was opened before. Changing a unit bars nobody from grading.
@@ -82,6 +83,7 @@ No rename or invitation gives someone the name of another account, whatever its 
 ## Other rules that a user would notice
 
 - A red grade needs a reason.
+- A reviewer's unsaved grades and reasons all come back after a link, Back, a reload, a closed tab or a sign-in, and the form says that they aren't saved. They stay on that device, for that account, until they're saved or discarded, or for six months.
 - Any change to a unit's text is a change of unit, even of its case or its spaces. No number is converted.
 - A reviewer may grade only some of the criteria, and one grade on each is enough.
 - A result may have no authors among the members.

@@ -2,8 +2,9 @@
 import test_tabs { BrowserTab, css }
 import server/scenarios { wait }
 import ./account { signed_in }
-import ./helpers { grade }
+import ./helpers { correct, grade }
 import ./main { play }
+import ./people { id_of }
 import ./standing { Grade }
 import ./team { Team, new_team, sign_in_again }
 import ./reviews
@@ -81,6 +82,31 @@ test "all four greens of a first review come back" with scenarios, test_tabs {
     expect answers(tab).map(it => it.0) == [:green, :green, :green, :green]
     tab.click("Save grades")
     expect team.average() == "10.0 ± 1.0 MeV"
+  })
+}
+
+test "an unsaved review can be discarded, and is only listed if its form has gone"
+    with scenarios, test_tabs {
+  play(() => {
+    team = new_team()
+    var tab = open_a(team)
+    tab.click("Green for Spacing")
+    be_away(team, edit tab, :reload, () => {})
+    expect tab.has_text(css("form"), "hasn't been saved")
+    tab.click("Discard")
+    be_away(team, edit tab, :reload, () => {})
+    expect answers(tab) == [(none, "")] and not tab.is_visible("Discard")
+
+    tab.click("Red for Spacing")
+    tab.type("Reason for Spacing", "Too coarse")
+    rita_id = id_of(team.admin, "rita")
+    be_away(
+      team,
+      edit tab,
+      :back,
+      () => correct(team.eve, team.a, it => it.author_ids.push(rita_id)),
+    )
+    expect not tab.is_visible("Save grades") and tab.screen().contains("Too coarse")
   })
 }
 

@@ -1,4 +1,5 @@
 // One result: where it stands, and how each reviewer has graded it.
+import drafts
 import locale
 import ../../share/measurement { plain }
 import ../../src/account
@@ -73,6 +74,7 @@ view ResultScreen(id: Text) at "/results/{id}" in Shell {
         <ReviewForm sheet={@sheet} to_confirm={@to_confirm}/>
       }
     </div>
+    <drafts.UnsavedDrafts/>
   </main>
 }
 

@@ -1,5 +1,6 @@
 // The form in which a reviewer grades a result.
 import calls { Edit }
+import drafts
 import editing { Draft }
 import widgets/dialog
 import widgets/toasts
@@ -56,6 +57,9 @@ pub view ReviewForm(sheet: Sheet, to_confirm: Opinion?) {
       criterion = criterion_of(sheet, answer) else continue
       <AnswerFields wording={criterion.wording} answer={edit @draft.answers[i]}/>
     }
+
+    // The typing that a page keeps by itself would only bring back some of the choices.
+    <drafts.Autosave name="review"/>
     <footer><button class="primary">"Save grades"</button></footer>
   </form>
 }
