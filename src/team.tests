@@ -1,14 +1,17 @@
 // The people that the scenes about forms share. Each has their name as it's written.
 import test_tabs { BrowserTab }
 import server/scenarios { TestClient, becomes_true, wait }
+import ../share/measurement { Measurement }
 import ./account { sign_in_by_form, signed_in }
 import ./criteria { Wording }
-import ./helpers { enter, named, paper, rename }
+import ./helpers { enter, grade, named, paper, rename }
+import ./history
 import ./people { id_of, invited }
 import ./quantities
-import ./roles { Role }
-import ./history
 import ./reports
+import ./results { Details }
+import ./roles { Role }
+import ./standing { Grade }
 
 // Eve is an editor, and Rita a reviewer. The mass is in MeV, and the admin has entered A as 10 ± 1.
 pub data Team { admin: TestClient, eve: TestClient, rita: TestClient, mass: Text, a: Text }
@@ -28,6 +31,12 @@ fn join(name: Str, role: Role) -> TestClient {
   (member, _) = invited(name.lower_ascii(), role)
   rename(member, name)
   member
+}
+
+pub fn Team.add_source(self, name: Str) -> Text { helpers.add_source(@admin, @mass, name) }
+
+pub fn Team.enter_graded(self, label: Str, measurement: Measurement, given: Grade) {
+  grade(@rita, enter(@admin, @mass, Details { ..paper(label, 2020), measurement }), [given])
 }
 
 pub fn Team.history_size(self) -> Int { @admin.send(Server.history.list(@mass, "")).lines.size }

@@ -2,7 +2,7 @@
 import test_tabs { BrowserTab, css }
 import server/scenarios { wait }
 import ./account { signed_in }
-import ./helpers { correct, grade }
+import ./helpers { correct, grade, measured, set_unit }
 import ./main { play }
 import ./people { id_of }
 import ./standing { Grade }
@@ -152,5 +152,45 @@ test "a review comes back just as it was left, and is saved as it's shown" (
       review = signed_in("rita").send(Server.reviews.mine(team.a)).review
       expect review.answers.map(it => (it.grade, Text(it.reason))) == meant
     }
+  })
+}
+
+// ## Changes while the reviewer is away
+
+table Change | stops: Bool | average: Str {
+  nothing    | false       | "10.0 ± 1.0 MeV"
+  label      | false       | "10.0 ± 1.0 MeV"
+  value      | true        | "99.0 ± 1.0 MeV"
+  unit       | true        | "10.0 ± 1.0 GeV"
+}
+
+fn make(team: Team, change: Change) {
+  match change {
+    :nothing => {}
+    :label => correct(team.eve, team.a, it => { it.label = "ALPHA" })
+    :value => correct(team.eve, team.a, it => { it.measurement = measured("99 ± 1") })
+    :unit => set_unit(team.eve, team.mass, "GeV")
+  }
+}
+
+fn is_told(tab: BrowserTab) -> Bool {
+  tab.texts(css(".form-error")).any(it => it.contains("changed"))
+}
+
+test "a green that comes back after a change is stopped once" with scenarios, test_tabs {
+  (absence, change) = (each(Absence.reload, Absence.sign_in), each(Change.all))
+  play(() => {
+    team = new_team()
+    var tab = open_a(team)
+    tab.click("Green for Spacing")
+    be_away(team, edit tab, absence, () => make(team, change))
+    expect tab.is_checked("Green for Spacing")
+    tab.click("Save grades")
+    if change.stops {
+      expect team.average() is none and is_told(tab)
+      tab.click("Save grades")
+    }
+
+    expect team.average() == change.average and not is_told(tab)
   })
 }
