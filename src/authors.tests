@@ -61,11 +61,11 @@ test "a result isn't saved while an author is typed but not chosen" with scenari
   (is_new, leaves_field) = (each(true, false), each(false, true))
   play(() => {
     team = with_colleagues()
-    (tab, lines) = (begin_b(team, is_new), team.history_size())
+    (tab, line) = (begin_b(team, is_new), team.last_line())
     tab.type(field, "Rita")
     if leaves_field { tab.press("tab") }
     tab.click("Save result")
-    expect saved_b(team) is none and team.history_size() == lines
+    expect saved_b(team) is none and team.last_line() == line
     expect complaints(tab) == [not_chosen]
     fields: [Str] = ["Label", "Published", "Value (MeV)", "Total uncertainty (MeV)", field]
     expect fields.map(it => tab.value(it)) == ["B", "2024-02-29", "12", "2", "Rita"]

@@ -39,7 +39,8 @@ pub fn Team.enter_graded(self, label: Str, measurement: Measurement, given: Grad
   grade(@rita, enter(@admin, @mass, Details { ..paper(label, 2020), measurement }), [given])
 }
 
-pub fn Team.history_size(self) -> Int { @admin.send(Server.history.list(@mass, "")).lines.size }
+// The id of the history's newest line, which changes whenever anything is saved.
+pub fn Team.last_line(self) -> Text { @admin.send(Server.history.list(none, "")).lines[0].id }
 
 pub fn Team.average(self) -> Text? {
   report = @admin.send(Server.reports.of_quantity(@mass))

@@ -194,3 +194,67 @@ test "a green that comes back after a change is stopped once" with scenarios, te
     expect team.average() == change.average and not is_told(tab)
   })
 }
+
+// There are only two values and two units, so a change often undoes an earlier one.
+data Version { is_99: Bool = false, is_gev: Bool = false }
+
+fn publish(team: Team, version: Version) {
+  numbers = measured(if version.is_99 { "99 ± 1" } else { "10 ± 1" })
+  correct(team.eve, team.a, it => { it.measurement = numbers })
+  set_unit(team.eve, team.mass, if version.is_gev { "GeV" } else { "MeV" })
+}
+
+type Event = choose(Bool, Bool) | change(Version) | away(Absence, Version) | press
+type Events = List<Event> where it.size <= 8
+
+test "a press is stopped once if anything has changed since a grade was chosen, and not if nothing has" (
+  events: Events,
+) with scenarios, test_tabs {
+  set_time_limit(120s)
+  play(() => {
+    team = new_team(["Spacing", "Volume"])
+    var tab = open_a(team), now = Version {}
+    var saved: List<Grade?> = [none, none], meant: List<Grade?> = [none, none]
+
+    // What each grade was chosen for, and what the form was opened for, since the last press.
+    var chosen_for = [now, now], opened_for = now, has_changed = false
+    for event in [Event.choose(true, true)] + events + [Event.press] {
+      match event {
+        :choose(is_first, is_green) => {
+          (at, given) = (if is_first { 0 } else { 1 }, if is_green { Grade.green } else { :amber })
+          tab.click("{given.title} for {four[at]}")
+          if meant[at] != given { (meant[at], chosen_for[at]) = (given, now) }
+        }
+        :change(version) | :away(_, version) => {
+          if event is :away(absence, _) {
+            be_away(team, edit tab, absence, () => publish(team, version))
+            if absence is not :sign_in { opened_for = version }
+          } else {
+            publish(team, version)
+            wait(5s)
+          }
+
+          (has_changed, now) = (has_changed or version != now, version)
+        }
+        :press => {
+          line = team.last_line()
+          tab.click("Save grades")
+          wait(1s)
+          if opened_for != now
+              or [0, 1].any(at => meant[at] != saved[at] and chosen_for[at] != now) {
+            expect is_told(tab)
+          }
+
+          if is_told(tab) { expect has_changed and team.last_line() == line } else { saved = meant }
+
+          expect saved_grades(team) == saved
+          (chosen_for, opened_for, has_changed) = ([now, now], now, false)
+        }
+      }
+    }
+  })
+}
+
+fn saved_grades(team: Team) -> List<Grade?> {
+  signed_in("rita").send(Server.reviews.mine(team.a)).review.answers.map(it => it.grade)
+}
