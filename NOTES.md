@@ -44,6 +44,7 @@ No rename or invitation gives someone the name of another account, whatever its 
 - If someone is named as an author after grading, then for as long as they're named, their greens and ambers don't count, and they can't change or withdraw any grade.
 - A red keeps its result out of the average until its own reviewer changes or withdraws it, even if they're named as an author or have left.
 - An editor whom a result names, before or after their edit, can't take anyone's name off it, or add someone else who has graded it. An editor who isn't an author has to make either change.
+- No review or merge is saved for something that has changed since it was chosen, until the person has been told. The first press saves nothing and says so, and the second saves. That holds across a sign-in, and for any choices that come back to a form.
 - Part of an unsaved review is never put back as if it were the whole.
 - Nobody gives, changes or removes a grade in someone else's name.
 - A grade is saved with the numbers and the unit that its result has at the time. One from a release that saved no unit is for the unit that its quantity had at the upgrade.

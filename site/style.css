@@ -46,3 +46,6 @@ td .who { padding-block: .25rem }
 .is-red { --status-color: var(--destructive) }
 
 .figure { font-family: var(--font-heading); font-variant-numeric: lining-nums tabular-nums }
+
+/* Stet draws the buttons of an unsaved review side by side, with no gap. */
+.draft button + button { margin-inline-start: .5rem }

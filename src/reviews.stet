@@ -2,20 +2,24 @@
 import calls { Edit, Seen }
 import server/backend { Tx, User }
 import ../share/measurement { Measurement, Numbers }
-import ../share/units
 import ./access
 import ./changes
 import ./criteria { Criterion }
 import ./history
 import ./standing { Grade }
 import ./state { Grading, Remark, Result, State, Unit }
+import ./units
 
 // What a reviewer is shown. Their grades aren't saved if that has changed meanwhile.
 pub data Subject { key result_id: Text, numbers: Numbers, unit: Unit }
 
 // A review has an answer for each criterion, in order. One with no grade leaves that ungraded.
 pub data Answer { key criterion_id: Text, grade: Grade?, reason: Remark }
-pub data Review { answers: List<Answer> }
+
+// `chosen_for` has each version of the result that unsaved answers were chosen for, so that it
+// comes back with them in a form's draft. They aren't saved if any is out of date.
+pub data Review { answers: List<Answer>, chosen_for: List<Version> = [] }
+pub data Version { numbers: Numbers, unit: Unit }
 
 // `refusal` is why this member may not grade the result, if they may not.
 pub data Sheet {
@@ -58,6 +62,7 @@ export mutation save(
   asked = criteria.of_quantity(db, saved.quantity_id)
   previous = review_by(db, tx.user_id, result_id, asked)
   review = change.over(previous)
+  check_chosen_for(review, Version { numbers: subject.numbers, unit: subject.unit })
   if refusal is some(why) and not review.only_withdraws_from(previous) { fail calls.forbidden(why) }
   check_answers(review.answers, asked)
 
@@ -89,8 +94,25 @@ fn change_notice(was: Subject, now: Subject) -> Text {
   units.change_notice(was.unit, now.unit, was.numbers != now.numbers)
 }
 
+fn check_chosen_for(review: Review, now: Version) {
+  claim succeeds == every was in review.chosen_for { was == now }
+
+  if review.chosen_for.first_where(it => it.unit != now.unit) is some(was) {
+    fail stop(units.change_notice(was.unit, now.unit, was.numbers != now.numbers))
+  }
+
+  if review.chosen_for.any(it => it != now) {
+    fail stop(
+      "That wasn't saved, because this has changed since you opened it. Please check it and try again."
+    )
+  }
+}
+
+// The page knows a change by the code that `check_unchanged` gives.
+fn stop(notice: Str) -> calls.CallError { calls.invalid(notice).with_code("changed_elsewhere") }
+
 fn Review.only_withdraws_from(self, previous: Review) -> Bool {
-  self != previous and @answers.all(it => it.grade is none or previous.answers.has(it))
+  @answers != previous.answers and @answers.all(it => it.grade is none or previous.answers.has(it))
 }
 
 fn remove_cleared(edit db: State, result_id: Str, reviewer_id: Str, answers: [Answer]) {

@@ -1,13 +1,15 @@
 // A review that has been chosen but not saved, when its page is left or its session ends.
+import calls { Seen }
 import test_tabs { BrowserTab, css }
 import server/scenarios { wait }
 import ./account { signed_in }
-import ./helpers { correct, grade, measured, set_unit }
+import ./helpers { correct, grade, in_parts, measured, set_unit }
 import ./main { play }
 import ./people { id_of }
 import ./standing { Grade }
 import ./team { Team, new_team, sign_in_again }
 import ./reviews
+import ./criteria
 
 const four: List<Text> = ["Spacing", "Volume", "Pion mass", "Matching"]
 
@@ -195,16 +197,128 @@ test "a green that comes back after a change is stopped once" with scenarios, te
   })
 }
 
-// There are only two values and two units, so a change often undoes an earlier one.
-data Version { is_99: Bool = false, is_gev: Bool = false }
+test "a double press doesn't get past the stop" with scenarios, test_tabs {
+  (absence, is_by_key) = (each(Absence.reload, Absence.sign_in), each(false, true))
+  play(() => {
+    team = new_team()
+    var tab = open_a(team)
+    tab.click("Green for Spacing")
+    be_away(team, edit tab, absence, () => make(team, :value))
+    if is_by_key {
+      tab.focus("Reason for Spacing")
+      for _ in 0..2 { tab.press("enter") }
+    } else {
+      tab.double_click("Save grades")
+    }
 
-fn publish(team: Team, version: Version) {
-  numbers = measured(if version.is_99 { "99 ± 1" } else { "10 ± 1" })
-  correct(team.eve, team.a, it => { it.measurement = numbers })
-  set_unit(team.eve, team.mass, if version.is_gev { "GeV" } else { "MeV" })
+    wait(1s)
+    expect team.average() is none and is_told(tab)
+  })
 }
 
-type Event = choose(Bool, Bool) | change(Version) | away(Absence, Version) | press
+test "a change that overtakes a press stops just that press" with scenarios, test_tabs {
+  change = each(Change.value, Change.unit)
+  play(() => {
+    team = new_team()
+    tab = open_a(team)
+    tab.click("Green for Spacing")
+    tab.set_network(:late_request(3s))
+    tab.click("Save grades")
+    tab.set_network(:ok)
+    make(team, change)
+    wait(5s)
+    expect team.average() is none and is_told(tab)
+    tab.click("Save grades")
+    expect team.average() == change.average
+  })
+}
+
+test "a form with nothing new in it doesn't confirm a grade across a sign-in"
+    with scenarios, test_tabs {
+  change = each(Change.value, Change.unit)
+  play(() => {
+    team = new_team()
+    grade(team.rita, team.a, [:green])
+    var tab = open_a(team)
+    be_away(team, edit tab, :sign_in, () => make(team, change))
+    tab.click("Save grades")
+    expect team.average() is none and is_told(tab)
+    tab.click("Save grades")
+    expect team.average() == change.average
+  })
+}
+
+test "if the criteria change too, the choices that still apply come back"
+    with scenarios, test_tabs {
+  absence = each(Absence.back, Absence.reload, Absence.sign_in)
+  play(() => {
+    team = new_team(["Spacing", "Volume", "Pion mass"])
+    var tab = open_a(team)
+    for choice in ["Amber for Spacing", "Green for Volume", "Green for Pion mass"] {
+      tab.click(choice)
+    }
+
+    volume = copy team.admin.send(Server.reviews.mine(team.a)).criteria[1]
+    be_away(team, edit tab, absence, () => {
+      team.admin.send(Server.criteria.delete(Seen.of(volume)))
+      make(team, :value)
+    })
+
+    expect answers(tab) == [(:amber, ""), (:green, "")]
+    tab.click("Save grades")
+    expect team.average() is none and is_told(tab)
+    for _ in 0..2 { tab.click("Save grades") }
+    expect saved_grades(team) == [:amber, :green]
+  })
+}
+
+test "a green that's taken over from another tab is stopped too" with scenarios, test_tabs {
+  play(() => {
+    team = new_team()
+    open_a(team).click("Green for Spacing")
+    make(team, :value)
+    tab = open_a(team)
+    wait(5s)
+    tab.click("Continue here")
+    wait(5s)
+    expect tab.is_checked("Green for Spacing")
+    tab.click("Save grades")
+    expect team.average() is none and is_told(tab)
+    tab.click("Save grades")
+    expect team.average() == "99.0 ± 1.0 MeV"
+  })
+}
+
+test "numbers of any size come back as they were, so they stop nothing" with scenarios, test_tabs {
+  play(() => {
+    team = new_team()
+    milc = team.add_source("MILC")
+    var tab = open_a(team)
+    for i, (value, size) in [
+      ("-0.0", "1e-60"), ("0.1234567890123456789", "0.7"), ("1e60", "3e59"),
+    ] {
+      numbers = in_parts(value, [("stat", size, milc), ("sys", size, none)])
+      correct(team.eve, team.a, it => { it.measurement = numbers })
+      set_unit(team.eve, team.mass, if i == 0 { "" } else { " MeV\n" })
+      tab.reload()
+      tab.click(if i == 1 { "Amber for Spacing" } else { "Green for Spacing" })
+      be_away(team, edit tab, :reload, () => {})
+      tab.click("Save grades")
+      expect team.average() is not none and not is_told(tab)
+    }
+  })
+}
+
+// There are only two values and two units, so a change often undoes an earlier one.
+data Edition { is_99: Bool = false, is_gev: Bool = false }
+
+fn publish(team: Team, edition: Edition) {
+  numbers = measured(if edition.is_99 { "99 ± 1" } else { "10 ± 1" })
+  correct(team.eve, team.a, it => { it.measurement = numbers })
+  set_unit(team.eve, team.mass, if edition.is_gev { "GeV" } else { "MeV" })
+}
+
+type Event = choose(Bool, Bool) | change(Edition) | away(Absence, Edition) | press
 type Events = List<Event> where it.size <= 8
 
 test "a press is stopped once if anything has changed since a grade was chosen, and not if nothing has" (
@@ -213,7 +327,7 @@ test "a press is stopped once if anything has changed since a grade was chosen, 
   set_time_limit(120s)
   play(() => {
     team = new_team(["Spacing", "Volume"])
-    var tab = open_a(team), now = Version {}
+    var tab = open_a(team), now = Edition {}
     var saved: List<Grade?> = [none, none], meant: List<Grade?> = [none, none]
 
     // What each grade was chosen for, and what the form was opened for, since the last press.
@@ -225,16 +339,16 @@ test "a press is stopped once if anything has changed since a grade was chosen, 
           tab.click("{given.title} for {four[at]}")
           if meant[at] != given { (meant[at], chosen_for[at]) = (given, now) }
         }
-        :change(version) | :away(_, version) => {
+        :change(edition) | :away(_, edition) => {
           if event is :away(absence, _) {
-            be_away(team, edit tab, absence, () => publish(team, version))
-            if absence is not :sign_in { opened_for = version }
+            be_away(team, edit tab, absence, () => publish(team, edition))
+            if absence is not :sign_in { opened_for = edition }
           } else {
-            publish(team, version)
+            publish(team, edition)
             wait(5s)
           }
 
-          (has_changed, now) = (has_changed or version != now, version)
+          (has_changed, now) = (has_changed or edition != now, edition)
         }
         :press => {
           line = team.last_line()

@@ -1,22 +1,36 @@
 // The form in which a reviewer grades a result.
-import calls { Edit }
+import calls { Edit, Seen }
 import drafts
 import editing { Draft }
 import widgets/dialog
 import widgets/toasts
-import ../../share/units
 import ../../src/criteria { Criterion, Wording }
 import ../../src/result_reports { Opinion }
-import ../../src/reviews { Answer, Sheet }
+import ../../src/reviews { Answer, Sheet, Version }
 import ../../src/standing { Grade }
 import ./criteria_panel { guidance }
 import ./marks { GradeLabel }
+import ./watching
 
 // `to_confirm` is one of this reviewer's grades that a change has suspended, if there are any.
 pub view ReviewForm(sheet: Sheet, to_confirm: Opinion?) {
-  live decision = calls.deciding_on(sheet.subject)
+  live versions =
+    watching.versions_of(Version { numbers: sheet.subject.numbers, unit: sheet.subject.unit })
   var draft = Draft.of(sheet.review)
-  var known = sheet.subject  // as of when the form opened, was saved or told of a new unit
+
+  fn add_version(version: Version) {
+    known = @draft.chosen_for.value() else panic("no field edits it")
+    if not known.has(version) { @draft.chosen_for.set(known + [version]) }
+  }
+
+  // The draft outlasts this view, so it has to say what its choices were made for.
+  fn note_choice() {
+    if @draft.answers.value() == sheet.review.answers {
+      @draft.chosen_for.set([])
+    } else {
+      add_version(@versions.latest)
+    }
+  }
 
   // A draft keeps an edited answer after its criterion is deleted, which the server would refuse.
   task drop_stale_answers {
@@ -31,13 +45,18 @@ pub view ReviewForm(sheet: Sheet, to_confirm: Opinion?) {
     edits={edit @draft}
     key={sheet.subject.result_id}
     on.submit={
-      await Server.reviews.save(@decision.seen, form) catch e {
-        // The page stops a press after a change that it has drawn, but doesn't say what that was.
-        if e.code != "changed_elsewhere" or @known.unit == sheet.subject.unit { fail e }
-        (was, now) = (replace(edit @known, sheet.subject), sheet.subject)
-        fail calls.invalid(units.change_notice(was.unit, now.unit, was.numbers != now.numbers))
+      for version in copy @versions.earlier { add_version(version) }
+
+      // allow(unchecked-edit): the draft has what was shown before any refresh.
+      await Server.reviews.save(Seen.of(sheet.subject), form) catch e {
+        if watching.is_stop(e) {
+          await @versions.forget_earlier()
+          @draft.chosen_for.set([])
+          note_choice()
+        }
+
+        fail e
       }
-      @known = sheet.subject
       toasts.show("Your grades have been saved.", kind: :success)
     }
   >
@@ -55,7 +74,11 @@ pub view ReviewForm(sheet: Sheet, to_confirm: Opinion?) {
     }
     for i, answer in @draft.answers {
       criterion = criterion_of(sheet, answer) else continue
-      <AnswerFields wording={criterion.wording} answer={edit @draft.answers[i]}/>
+      <AnswerFields
+        wording={criterion.wording}
+        answer={edit @draft.answers[i]}
+        on.choose={note_choice()}
+      />
     }
 
     // The typing that a page keeps by itself would only bring back some of the choices.
@@ -68,7 +91,7 @@ fn criterion_of(sheet: Sheet, answer: Draft<Answer>) -> Criterion? {
   sheet.criteria.first_where(it => it.id == answer.criterion_id.value())
 }
 
-view AnswerFields(wording: Wording, edit answer: Draft<Answer>) {
+view AnswerFields(wording: Wording, edit answer: Draft<Answer>, on.choose) {
   live chosen = Grade.from_name(@answer.grade.text())
 
   <div class="answer" role="group" aria-label={wording.name}>
@@ -82,6 +105,7 @@ view AnswerFields(wording: Wording, edit answer: Draft<Answer>) {
           on.click={
             @answer.grade.set(none)
             @answer.reason.set("")
+            on.choose()
           }
         >
           "Clear"
@@ -97,6 +121,7 @@ view AnswerFields(wording: Wording, edit answer: Draft<Answer>) {
             aria-label="{grade.title} for {wording.name}"
             value={grade.name}
             checked={edit @answer.grade}
+            on.change={on.choose()}
           />
           <GradeLabel grade={grade}/>
           <small>{guidance(wording, grade)}</small>
@@ -107,6 +132,7 @@ view AnswerFields(wording: Wording, edit answer: Draft<Answer>) {
       <input
         aria-label="Reason for {wording.name}"
         value={edit @answer.reason}
+        on.input={on.choose()}
         placeholder={if grade is :red { "Say why it's red" } else { "A reason, if you like" }}
       />
     }

@@ -1,11 +1,12 @@
 // A quantity's shared sources of uncertainty, with the results that use each.
-import calls
+import calls { Seen }
 import editing { Draft }
 import icons { Icon }
 import widgets/dialog
 import ../../src/reports { Rated, Report }
 import ../../src/sources { Source, Spare }
 import ./layout { Field, FormButtons }
+import ./watching
 
 pub view SourcesPanel(report: Report, may_edit: Bool) {
   var is_adding = false
@@ -139,13 +140,19 @@ view MergeForm(report: Report, spare: Source, on.close) {
   var kept_id = ""
   live users = users_of(report, spare.id)
   live result_ids = @users.map(it => it.id).sorted()
-  live decision =
-    calls.deciding_on(Spare { id: spare.id, name: spare.name, result_ids: @result_ids })
+  live shown = Spare { id: spare.id, name: spare.name, result_ids: @result_ids }
+  live versions = watching.versions_of(@shown)
 
   <form
     class="merge"
     on.submit={
-      await Server.sources.merge(@decision.seen, @kept_id)
+      was = @versions.earlier.first_where(it => it != @shown) else @shown
+
+      // allow(unchecked-edit): `versions` has what was shown before any refresh.
+      await Server.sources.merge(Seen.of(was), @kept_id) catch e {
+        if watching.is_stop(e) { await @versions.forget_earlier() }
+        fail e
+      }
       await on.close()
     }
   >

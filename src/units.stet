@@ -1,4 +1,4 @@
-// What a reviewer is told if the unit changes under their form. The page or the server may notice.
+// What a reviewer is told if the unit changes under their form.
 
 pub fn change_notice(was: Str, now: Str, has_new_numbers: Bool) -> Text {
   also = if has_new_numbers { ", and this result's numbers have changed too" } else { "" }
