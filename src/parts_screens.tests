@@ -2,11 +2,13 @@
 import calls { Seen }
 import test_tabs { BrowserTab, css }
 import server/scenarios { kill, start, wait }
+import ../share/measurement { Measurement }
 import ./helpers { correct, grade, in_parts, measured, set_unit }
 import ./main { play }
 import ./parts { Group, new_group }
 import ./people { invited }
 import ./sources { Source }
+import ./team { Team, new_team }
 
 // The average, and then its budget.
 fn figures(tab: BrowserTab) -> List<Text> {
@@ -281,5 +283,46 @@ test "a part's name can't break the CSV, and its size can have a power" with sce
     (sheet, latex) = exported(group)
     expect sheet[0].ends_with(`,"'=a, ""b"": 3e-10; c: 4e-10"`)
     expect latex[0].contains(`$-7.1 \times 10^{-8} \pm 3 \times 10^{-10} \pm 4 \times 10^{-10}$`)
+  })
+}
+
+// ## What's said of χ²
+
+const ignores_sharing = "χ² ignores shared sources"
+
+// The average, and then χ² and what's said under it.
+fn scatter(team: Team) -> List<Text> {
+  team.rita.open_tab("/quantities/{team.mass}")
+    .texts(css(".recommended .figure, .average > :nth-child(3) dd"))
+}
+
+fn mostly_from(source_id: Text?, value: Str) -> Measurement {
+  in_parts(value, [("stat", "1", source_id), ("sys", "0.1", none)])
+}
+
+test "results that share a source are never said to agree" with scenarios, test_tabs {
+  (value, expected): (Str, List<Text>) = each(
+    ("11", ["10.5 ± 1.0 MeV", "0.50", ignores_sharing]),
+    ("13", ["11.5 ± 1.0 MeV", "4.46", "Allowing for the scatter: 11.5 ± 2.1", ignores_sharing]),
+  )
+
+  play(() => {
+    team = new_team()
+    milc = team.add_source("MILC")
+    team.enter_graded("B", mostly_from(milc, "10"), :green)
+    team.enter_graded("C", mostly_from(milc, value), :green)
+    expect scatter(team) == expected
+  })
+}
+
+test "results still agree if only one that's averaged uses a source" with scenarios, test_tabs {
+  play(() => {
+    team = new_team()
+    milc = team.add_source("MILC")
+    team.enter_graded("B", mostly_from(milc, "10"), :green)
+    team.enter_graded("C", mostly_from(none, "11"), :green)
+    expect scatter(team) == ["10.50 ± 0.71 MeV", "0.50", "The results agree"]
+    team.enter_graded("D", mostly_from(milc, "12"), :red)
+    expect scatter(team) == ["10.50 ± 0.71 MeV", "0.50", "The results agree"]
   })
 }
