@@ -8,6 +8,7 @@ import ./main { play }
 import ./parts { Group, new_group }
 import ./people { invited }
 import ./sources { Source }
+import ./standing { Grade }
 import ./team { Team, new_team }
 
 // The average, and then its budget.
@@ -324,5 +325,35 @@ test "results still agree if only one that's averaged uses a source" with scenar
     expect scatter(team) == ["10.50 ± 0.71 MeV", "0.50", "The results agree"]
     team.enter_graded("D", mostly_from(milc, "12"), :red)
     expect scatter(team) == ["10.50 ± 0.71 MeV", "0.50", "The results agree"]
+  })
+}
+
+// A far value is always well outside the scatter, and a tiny part moves no figure even if shared.
+data Published { is_far: Bool, is_tiny: Bool, uses: [Bool; 2], grade: Grade }
+
+test "the page says that χ² ignores sharing just if two averaged results use one source" (
+  papers: [Published; 4],
+) with scenarios, test_tabs {
+  play(() => {
+    team = new_team()
+    ids = [team.add_source("MILC"), team.add_source("HISQ")]
+    for n, one in papers {
+      size = if one.is_tiny { "1e-60" } else { "0.5" }
+      measurement = in_parts(if one.is_far { "20" } else { "10" }, [
+        ("sys", "1", none),
+        ("stat", size, if one.uses[0] { some(ids[0]) } else { none }),
+        ("scale", size, if one.uses[1] { some(ids[1]) } else { none }),
+      ])
+      team.enter_graded("Paper {n}", measurement, one.grade)
+    }
+
+    averaged = papers.filter(it => it.grade is not :red)
+    is_shared = [0, 1].any(at => averaged.count(it => it.uses[at]) >= 2)
+    is_scattered = averaged.any(it => it.is_far) and averaged.any(it => not it.is_far)
+    said = scatter(team)
+    expect said.has(ignores_sharing) == is_shared
+    expect said.has("The results agree")
+      == (averaged.size > 1 and not is_shared and not is_scattered)
+    expect said.any(it => it.starts_with("Allowing for the scatter")) == is_scattered
   })
 }
