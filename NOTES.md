@@ -67,6 +67,7 @@ No rename or invitation gives someone the name of another account, whatever its 
 - For the same averaged results, sharing never moves the value or shrinks the uncertainty.
 - A result that's left out has no effect on the average or its budget, whatever it shares.
 - The recommended uncertainty isn't stretched. If χ² per degree of freedom is over 1, the page also shows it multiplied by the square root of that.
+- If two or more averaged results use the same source, the page says "χ² ignores shared sources" under that figure, and never that the results agree.
 
 ### The record
 

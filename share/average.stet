@@ -9,6 +9,9 @@ pub data Average {
   misfit: F64?,         // χ² per degree of freedom, which a single result doesn't have
   if_independent: F64,  // what the uncertainty would be with nothing shared
 
+  // Whether two of the results use one source. χ² ignores that, and so can't show that they agree.
+  has_shared_source: Bool = false,
+
   // What each source adds to the uncertainty, and what the parts with none add together. The
   // largest comes first. It's empty if no source is used.
   budget: List<Term>,
@@ -29,6 +32,8 @@ pub fn of(results: [Numbers]) -> Average? {
   // Nor does it shrink the uncertainty.
   claim if result is some(average) { not (average.estimate.uncertainty < average.if_independent) }
 
+  claim if result is some(average) { average.has_shared_source == any_two_share(results) }
+
   plain = try of_independent(results.map(it => it.estimate))
   var tally = Tally {}
   for numbers in results {
@@ -38,7 +43,47 @@ pub fn of(results: [Numbers]) -> Average? {
 
   uncertainty = widened(plain.if_independent, tally.covariance / plain.if_independent.powi(2))
   estimate = Estimate { ..plain.estimate, uncertainty }
-  Average { ..plain, estimate, budget: tally.budget() }
+  Average {
+    ..plain,
+    estimate,
+    has_shared_source: has_shared_source(results),
+    budget: tally.budget(),
+  }
+}
+
+spec fn any_two_share(results: [Numbers]) -> Bool {
+  any later in 0..results.size {
+    any earlier in 0..later { share_a_source(results[earlier], results[later]) }
+  }
+}
+
+spec fn share_a_source(one: Numbers, other: Numbers) -> Bool {
+  any term in one.terms {
+    term.source_id is not none and any theirs in other.terms { theirs.source_id == term.source_id }
+  }
+}
+
+// This doesn't go by the covariance, which can be too small for an F64.
+fn has_shared_source(results: [Numbers]) -> Bool {
+  claim result == any_two_share(results)
+
+  var used = Set<Text>()
+  for at, numbers in results {
+    invariant every later in 0..at {
+      every earlier in 0..later { not share_a_source(results[earlier], results[later]) }
+    }
+
+    invariant every id: Text {
+      used.has(id) == any earlier in 0..at { results[earlier].terms.any(it => it.source_id == id) }
+    }
+
+    if numbers.terms.any(it => it.source_id is some(id) and used.has(id)) { return true }
+    for term in numbers.terms {
+      if term.source_id is some(id) { used.add(id) }
+    }
+  }
+
+  false
 }
 
 fn of_independent(results: [Estimate]) -> Average? {

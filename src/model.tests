@@ -336,6 +336,8 @@ fn expect_average(found: Average, papers: [Paper]) {
     }
   }
 
+  expect found.has_shared_source
+    == Origin.all.any(origin => papers.count(it => it.size_from(origin) > 0) > 1)
   expect (found.misfit is none) == (papers.size == 1)
   if found.misfit is some(misfit) {
     expect (misfit - chi_squared / F64(papers.size - 1)).abs() < 1e-9

@@ -32,7 +32,8 @@ test "the shared uncertainty is wherever the average is, also after a restart"
     for _ in 0..2 {
       tab = mo.open_tab("/quantities/{group.mass}")
       expect figures(tab) == usual_figures
-      expect tab.texts(css(".average dd"))[4..] == ["2.00", "Allowing for the scatter: 11.0 ± 1.3"]
+      expect tab.texts(css(".average dd"))[4..]
+        == ["2.00", "Allowing for the scatter: 11.0 ± 1.3", ignores_sharing]
       expect tab.texts(css(".mean .numbers")) == ["11.00 ± 0.91"]
       expect tab.texts(css(".numbers span")) == ["12 ± 1.0", "10 ± 1.0"]
       expect tab.texts(css(".reason")) == ["50.0% of the weight", "50.0% of the weight"]

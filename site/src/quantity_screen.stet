@@ -102,9 +102,10 @@ view AverageFigures(report: Report) {
         <dd class="figure">{misfit.to_fixed(2)}</dd>
         if average.stretched() is some(wider) {
           <dd class="warning">"Allowing for the scatter: {wider.written()}"</dd>
-        } else {
+        } else if not average.has_shared_source {
           <dd>"The results agree"</dd>
         }
+        if average.has_shared_source { <dd>"χ² ignores shared sources"</dd> }
       </div>
     }
   </dl>
