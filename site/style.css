@@ -49,3 +49,6 @@ td .who { padding-block: .25rem }
 
 /* Stet draws the buttons of an unsaved review side by side, with no gap. */
 .draft button + button { margin-inline-start: .5rem }
+
+/* A picker's message is inside its box, where it would squeeze the text that it's about. */
+.hinted .field-error { flex-basis: 100%; padding-inline: .4rem }
