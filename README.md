@@ -4,13 +4,15 @@ A web app for a physics working group that reviews published calculations. Edito
 
 An uncertainty can be entered as one total or in up to ten parts. A part may come from one of its quantity's shared sources, such as a set of ensembles. The average's uncertainty allows for what its results share, and a budget shows where it comes from. That has two limits:
 - **Sharing is full or none.** Parts with the same source are taken to be fully correlated, and all others to be independent. There's no partial or negative correlation.
-- **χ² ignores sharing,** as the weights and the value do. Results that share a source should agree better than their totals suggest, so χ² can understate a disagreement between them.
+- **χ² ignores sharing,** as the weights and the value do. Results that share a source should agree better than their totals suggest, so χ² can understate a disagreement between them. The page then says so, and never that they agree.
 
 If one source was listed under two names, an editor can merge one into the other from the list of sources. That corrects each result that it moves, so their greens and ambers have to be confirmed. It's refused while a result has a part from both, and it can't be undone.
 
+A reviewer's unsaved grades and reasons are kept in their browser, even after they sign out, and come back whole. If its storage fills up during a review, the page warns them to stay, and a reload would only bring back what had been stored by then.
+
 The LaTeX table is for plain pdfLaTeX, with amssymb and xcolor for the grades. In labels, criteria and units, it spells out the Greek alphabet (with ϵ, ϑ, ϖ, ϱ and ϕ), µ, <, > and |, and escapes LaTeX's own special characters. Any other character is written as it was typed, so one such as ħ, ≥ or an accented Greek letter may need mending by hand.
 
-NOTES.md has the rules, who may do what, and the open questions.
+NOTES.md has the rules, and who may do what.
 
 ## Starting it
 
@@ -34,7 +36,7 @@ The proofs are about what the server saves and sends. They don't cover the page,
 - There's an average whenever any result qualifies.
 - Each average in the overview is the one in that quantity's report.
 
-**Proved of the arithmetic** (share/average.stet): sharing a source never moves the average's value or χ². That sharing never shrinks the uncertainty is checked on every call. That the figures themselves are right is only tested.
+**Proved of the arithmetic** (share/average.stet): sharing a source never moves the average's value or χ². An average is marked as having a shared source exactly when two of its results use the same one. What the page then says is only tested. That sharing never shrinks the uncertainty is checked on every call. That the figures themselves are right is only tested.
 
 **Proved for every change that the server can make** (src/rules.stet):
 - Only reviewers, editors and admins grade, and nobody changes or removes another's grade.
@@ -69,6 +71,7 @@ That a merge is saved whole or not at all rests on its being one change to Stet'
 - That renaming or reordering parts, or retyping 10 as 10.0, suspends no grade.
 - Reading and rounding numbers, a result's own screen, the reviewers' lists, the chart and all else on the page, and the exports. The LaTeX is compared as text, and hasn't been typeset.
 - That visitors see nothing, only editors and admins see email addresses, and only admins give roles and disable accounts.
+- That a form saves what its user meant. src/authors.tests draws ways through the authors' field, and tries whole names in several spellings. src/unsaved_reviews.tests draws orders of choices, corrections, reloads, links, closed tabs and sign-ins, and src/decisions.tests changes what each dialog asks about. Most of those scenes use a simulated browser, unless you add `--browser` to run them in Chromium.
 - What happens with stale screens, simultaneous calls, lost replies and restarts.
 
 **Taken on trust:** that Stet's store gives back the rows that were saved, that admins give each person one account, and that editors are honest. The proofs go by the authors, replacements and criteria that editors have entered. So the history shows each of these, but nothing stops an editor from:
@@ -84,9 +87,9 @@ That a merge is saved whole or not at all rests on its being one change to Stet'
 ## Finding your way
 
 - src/ is the server. Start with state.stet, rules.stet and access.stet, and then promises.stet, standing.stet and reports.stet. src/proofs/ only has lemmas.
-- share/ has the numbers and their average, and site/ is the page.
+- share/ has the numbers, their average and how names are compared, and site/ is the page.
 - Every member may read every saved row, so no table is `Private`.
-- The page uses Stet's look, data table, combobox, dialogs, menus, sortable list, tabs, toasts, tooltips and icons. Stet has no chart part, so the chart is drawn here. It doesn't use extra/zoomable, which would enlarge the labels too, where only the axis should change. Shortcuts are left out, since there are few commands. The sources, a result's parts and the budget are short lists with nothing to sort or filter, so they aren't data tables.
+- The page uses Stet's look, data table, combobox, dialogs, drafts, menus, sortable list, tabs, toasts, tooltips and icons. Stet has no chart part, so the chart is drawn here. It doesn't use extra/zoomable, which would enlarge the labels too, where only the axis should change. Shortcuts are left out, since there are few commands. The sources, a result's parts and the budget are short lists with nothing to sort or filter, so they aren't data tables.
 
 ## Putting it online
 Stet's pages are experimental, and `stet doc KNOWN.pages` lists their known bugs.
