@@ -85,7 +85,7 @@ No rename or invitation gives someone the name of another account, whatever its 
 ## Other rules that a user would notice
 
 - A red grade needs a reason.
-- A reviewer's unsaved grades and reasons all come back after a link, Back, a reload, a closed tab or a sign-in, and the form says that they aren't saved. They stay on that device, for that account, until they're saved or discarded, or for six months.
+- A reviewer's unsaved grades and reasons all come back after a link, Back, a reload, a closed tab or a sign-in, and the form says that they aren't saved. They stay on that device, for that account, until they're saved or discarded, or for six months. If a criterion that they graded has been deleted meanwhile, either all the others come back, or none does and the form lists them as not put back.
 - Any change to a unit's text is a change of unit, even of its case or its spaces. No number is converted.
 - A reviewer may grade only some of the criteria, and one grade on each is enough.
 - A result may have no authors among the members.

@@ -48,6 +48,8 @@ pub fn Team.average(self) -> Text? {
 }
 
 pub fn Team.end_session(self, tab: BrowserTab, name: Str) {
+  // A page that nobody has touched would just reload as a visitor's.
+  tab.press("tab")
   id = id_of(@admin, name)
   for is_disabled in [true, false] { @admin.send(Server.people.set_disabled(id, is_disabled)) }
   expect becomes_true(1m, () => tab.is_visible("Your session has ended."))

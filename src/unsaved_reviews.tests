@@ -248,9 +248,10 @@ test "a form with nothing new in it doesn't confirm a grade across a sign-in"
   })
 }
 
-test "if the criteria change too, the choices that still apply come back"
+// Which of the two happens depends on whether the form is drawn before the page hears of it.
+test "if a criterion has gone too, all the other choices come back, or none and it says so"
     with scenarios, test_tabs {
-  absence = each(Absence.back, Absence.reload, Absence.sign_in)
+  absence = each(Absence.all)
   play(() => {
     team = new_team(["Spacing", "Volume", "Pion mass"])
     var tab = open_a(team)
@@ -263,6 +264,14 @@ test "if the criteria change too, the choices that still apply come back"
       team.admin.send(Server.criteria.delete(Seen.of(volume)))
       make(team, :value)
     })
+
+    if tab.has_text(css("form"), "These couldn't be put back") {
+      expect answers(tab) == [(none, ""), (none, "")]
+      expect tab.texts(css(".draft")) == [
+        "These couldn't be put back: Amber for Spacing Green for Volume Green for Pion mass Discard",
+      ]
+      return
+    }
 
     expect answers(tab) == [(:amber, ""), (:green, "")]
     tab.click("Save grades")
@@ -352,8 +361,8 @@ test "a press is stopped once if anything has changed since a grade was chosen, 
         }
         :press => {
           line = team.last_line()
-          tab.click("Save grades")
-          wait(1s)
+          tab.press_in("Save grades", "enter")
+          wait(10s)  // Toasts would otherwise pile up over the form.
           if opened_for != now
               or [0, 1].any(at => meant[at] != saved[at] and chosen_for[at] != now) {
             expect is_told(tab)
