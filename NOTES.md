@@ -98,7 +98,7 @@ No rename or invitation gives someone the name of another account, whatever its 
 - The CSV rounds nothing, and its last column has each result's parts and their sources. The LaTeX table gives each part after its own ±, and rounds the average as the page does.
 - If an averaged result uses a source, the quantity's page has a budget: each contribution above zero, largest first, and what the uncertainty would be with nothing shared.
 - If the average is written with no power of ten, so is each of the budget's figures, unless it's under a thousandth of the average's uncertainty. Both are compared unrounded. Any other figure has a power if it's under 0.0001, or is a million or more.
-- The page offers a merge when a quantity has two or more sources. It names the results that use the spare one, and asks first. If the spare one is renamed meanwhile, or the results that use it change, the editor is asked again.
+- The page offers a merge when a quantity has two or more sources. It names the results that use the spare one, and asks first. If the spare one is renamed meanwhile, or the results that use it change, the editor is asked again. A new name for the kept one only shows in the dialog.
 - A source that's added under the name of a deleted or merged one is another source, so it doesn't bring back a grade that was given for the first. Such a grade is shown as given for "a deleted source".
 - Two results of a quantity can't share a label, nor two of its criteria or two of its sources a name, whatever their case. Two quantities can't share a name either, but there case counts.
 - Names and labels are compared as they read, so invisible characters and kinds of space make no difference. One that can't be seen at all is refused. A lookalike from another alphabet, such as a Cyrillic а for a Latin a, makes another name, for accounts too.

@@ -71,7 +71,7 @@ That a merge is saved whole or not at all rests on its being one change to Stet'
 - That renaming or reordering parts, or retyping 10 as 10.0, suspends no grade.
 - Reading and rounding numbers, a result's own screen, the reviewers' lists, the chart and all else on the page, and the exports. The LaTeX is compared as text, and hasn't been typeset.
 - That visitors see nothing, only editors and admins see email addresses, and only admins give roles and disable accounts.
-- That a form saves what its user meant. src/authors.tests draws ways through the authors' field, and tries whole names in several spellings. src/unsaved_reviews.tests draws orders of choices, corrections, reloads, links, closed tabs and sign-ins, and src/decisions.tests changes what each dialog asks about. Most of those scenes use a simulated browser, unless you add `--browser` to run them in Chromium.
+- That a typed author is never dropped, that an unsaved review comes back whole, and that a review or a merge is stopped once after a change. src/authors.tests draws ways through the authors' field, and tries whole names in several spellings. src/unsaved_reviews.tests draws orders of choices, corrections, reloads, links, closed tabs and sign-ins, and src/decisions.tests changes what each dialog asks about. Some of those scenes use a simulated browser, unless you add `--browser` to run them in Chromium.
 - What happens with stale screens, simultaneous calls, lost replies and restarts.
 
 **Taken on trust:** that Stet's store gives back the rows that were saved, that admins give each person one account, and that editors are honest. The proofs go by the authors, replacements and criteria that editors have entered. So the history shows each of these, but nothing stops an editor from:
