@@ -2,10 +2,11 @@ import calls { Edit, Seen }
 import server/access_test { Customer }
 import server/scenarios { anonymous }
 import server/two_worlds
-import ./account { signed_in }
-import ./helpers { add_quantity, add_source, enter, entry, grade, in_parts, paper }
+import ./helpers {
+  add_quantity, add_source, enter, entry, grade, in_parts, invited, paper, signed_in,
+}
 import ./main { play }
-import ./people { invited }
+import ./people
 import ./results { Details }
 
 // The whole group shares its work, so this tests roles. It finds each export by itself.

@@ -5,9 +5,9 @@ import server/scenarios { wait }
 import ./account { UserName }
 import ./helpers { grade }
 import ./main { play }
-import ./team { Team, new_team }
 import ./people
 import ./reports
+import ./team { Team, new_team }
 
 const field = "Authors in the group"
 const not_chosen = "Choose a member from the list, or clear this text."

@@ -1,10 +1,9 @@
 // A line lists what's there afterward, so it could easily leave out what a change took away.
 import server/scenarios
-import ./account { signed_in }
-import ./helpers { add_quantity, enter, grade, new_clerk, paper }
+import ./helpers { add_quantity, enter, grade, new_clerk, paper, signed_in }
+import ./history
 import ./main { play }
 import ./standing { Grade }
-import ./history
 
 // A scene is only drawn a few times, so this one tries every pair of reviews itself.
 test "a review's line speaks of each criterion whose grade has changed" with scenarios {

@@ -1,7 +1,7 @@
 import test_tabs { css }
 import server/scenarios
+import ./helpers { invited }
 import ./main { play }
-import ./people { invited }
 import ./quantities { Details }
 
 test "an editor adds a criterion only once, rewords it and deletes it" with scenarios, test_tabs {

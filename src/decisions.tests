@@ -6,8 +6,8 @@ import ./criteria { Wording }
 import ./helpers { correct, grade, measured }
 import ./main { play }
 import ./quantities { Details }
-import ./team { Team, new_team, sign_in_again }
 import ./sources
+import ./team { Team, new_team, sign_in_again }
 
 type Decision =
   | withdraw

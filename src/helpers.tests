@@ -1,17 +1,82 @@
-// Shortcuts that set a scene up, by sending the calls that the page would.
+// Shortcuts that set a scene up, by sending the calls that the page would. team.tests builds the
+// usual cast from them.
 import calls { Edit, Seen }
+import test_tabs { BrowserTab }
 import time
-import server/scenarios { TestClient }
+import server/scenarios {
+  Checkpoint, TestClient, anonymous, as_user, becomes_true, checkpoint, kill, last_as_reply, start,
+}
 import ../share/measurement { Measurement, Part, Uncertainty, Value }
 import ./account { UserName }
 import ./criteria { Wording }
-import ./people { invited }
+import ./people
 import ./quantities
+import ./reports
+import ./reset
 import ./results { Details, Entry }
 import ./reviews { Sheet }
+import ./roles { Role }
 import ./sources
 import ./standing { Grade }
 import ./state { Name, Unit }
+
+// ## People
+
+// The settings in `play` add an admin, who is `signed_in("admin")`.
+pub fn signed_in(name: Str) -> TestClient {
+  signing_in = Server.account.sign_in("{name}@example.com", "a-password")
+  as_user(name).with_login(anonymous().post_call(signing_in))
+}
+
+pub fn sign_in_by_form(tab: BrowserTab, name: Str, password: Str) {
+  tab.type("Email", "{name}@example.com")
+  tab.type("Password", password)
+  tab.click("Sign in")
+}
+
+// Returns the code in the newest mail to them, which starts with that or with a link that ends in
+// it.
+pub fn mailed_code(name: Str, since: Checkpoint) -> Text {
+  to_them: Text = "MAIL {name.lower_ascii()}@example.com"
+  expect becomes_true(20s, () => not since.outgoing_calls(to_them).is_empty())
+  line = copy last_as_reply(since.outgoing_calls(to_them)).body.lines()[0]
+  Text(line.cut('#').1 else line)
+}
+
+// Returns someone whom the admin has invited, and their account's id.
+pub fn invited(name: Str, role: Role = :member) -> (TestClient, Text) {
+  (admin, since) = (signed_in("admin"), checkpoint())
+  admin.send(Server.people.invite(name, "{name}@example.com", role))
+  anonymous().send(Server.reset.set_password(mailed_code(name, since), "a-password"))
+  (signed_in(name), id_of(admin, name))
+}
+
+// Restarts the server with a new ADMIN_EMAIL. That's the only way to get a namesake, as both admins
+// are called Admin.
+pub fn second_admin() -> (TestClient, Text) {
+  kill()
+  start(["ADMIN_EMAIL=second@example.com"])
+  second = signed_in("second")
+  (copy second, id_of(second, "second"))
+}
+
+pub fn id_of(staff: TestClient, name: Str) -> Text {
+  everyone = staff.send(Server.people.list())
+  copy (everyone.first_where(it => it.email == "{name}@example.com") else panic("not listed")).id
+}
+
+// Invites an editor to enter a scene's results, which leaves everyone else free to grade them.
+pub fn new_clerk() -> TestClient { invited("clerk", :editor).0 }
+
+pub fn rename(member: TestClient, name: Str) {
+  new_name = UserName.of(name) else panic("not a name")
+  _ = member.send(Server.account.rename(Edit.of(member.send(Server.account.me()).name, new_name)))
+}
+
+pub const name_is_taken =
+  "Another account has that name. Add an initial or an institute, to tell the two apart."
+
+// ## Values
 
 pub fn day(year: Int) -> time.Date { time.Date.parse("{year}-06-15") else panic("not a year") }
 
@@ -55,6 +120,8 @@ pub fn paper(
   }
 }
 
+// ## The group's work
+
 // The quantity is in MeV, and its criteria are Spacing and Volume.
 pub fn add_quantity(editor: TestClient, name: Str = "Mass") -> Text {
   id = editor.send(
@@ -77,14 +144,6 @@ pub fn set_unit(editor: TestClient, quantity_id: Str, unit: Unit) {
 
 pub fn enter(editor: TestClient, quantity_id: Str, details: Details) -> Text {
   editor.send(Server.results.add(quantity_id, details))
-}
-
-// Invites an editor to enter a scene's results, which leaves everyone else free to grade them.
-pub fn new_clerk() -> TestClient { invited("clerk", :editor).0 }
-
-pub fn rename(member: TestClient, name: Str) {
-  new_name = UserName.of(name) else panic("not a name")
-  _ = member.send(Server.account.rename(Edit.of(member.send(Server.account.me()).name, new_name)))
 }
 
 pub fn entry(member: TestClient, id: Str) -> Entry { member.send(Server.results.get(id)).0 }
@@ -110,4 +169,9 @@ pub fn hand_in(reviewer: TestClient, sheet: Sheet, grades: [Grade?]) {
   }
 
   _ = reviewer.send(Server.reviews.save(Seen.of(sheet.subject), Edit.of(sheet.review, review)))
+}
+
+pub fn average_of(member: TestClient, quantity_id: Str) -> Text? {
+  report = member.send(Server.reports.of_quantity(quantity_id))
+  "{(try report.average).estimate.written()} {report.quantity.details.unit}"
 }

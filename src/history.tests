@@ -1,11 +1,12 @@
 import calls { Edit, Seen }
 import test_tabs { css }
 import server/scenarios { TestClient }
-import ./account { signed_in }
 import ./criteria { Wording }
-import ./helpers { add_quantity, correct, enter, entry, grade, named, new_clerk, paper, rename }
+import ./helpers {
+  add_quantity, correct, enter, entry, grade, id_of, invited, named, new_clerk, paper, rename,
+  second_admin, signed_in,
+}
 import ./main { play }
-import ./people { id_of, invited, second_admin }
 import ./quantities
 import ./results
 

@@ -2,14 +2,13 @@
 import calls { Seen }
 import test_tabs { BrowserTab, css }
 import server/scenarios { kill, start, wait }
-import ./helpers { correct, entry, grade, in_parts }
+import ./helpers { correct, entry, grade, in_parts, invited }
 import ./main { play }
 import ./merges { Twice, like_b, lines, listed_twice, seen_as, source_names }
 import ./parts { Group }
-import ./people { invited }
+import ./results
 import ./sources { Source }
 import ./team { new_team, sign_in_again }
-import ./results
 
 fn open_sources(group: Group) -> BrowserTab {
   group.ed.open_tab("/quantities/{group.mass}?tab=sources")

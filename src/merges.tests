@@ -2,11 +2,12 @@
 import calls { Edit, Seen }
 import server/scenarios { TestClient, kill, start }
 import ../share/measurement { Measurement }
-import ./helpers { add_quantity, add_source, correct, entry, grade, hand_in, in_parts, named }
+import ./helpers {
+  add_quantity, add_source, correct, entry, grade, hand_in, in_parts, invited, named,
+}
 import ./history { Line }
 import ./main { play }
 import ./parts { Group, new_group }
-import ./people { invited }
 import ./queue
 import ./results
 import ./reviews

@@ -5,12 +5,12 @@
 // - B is 20 ± 1. Ed entered it, and graded it green.
 // - C is 30 ± 1. Rita graded it green and sam red, and then ed named sam as an author.
 import server/scenarios { TestClient, anonymous, checkpoint, kill, start }
-import ./account { mailed_code, signed_in }
-import ./helpers { correct, grade, in_parts, rename, set_unit }
+import ./account
+import ./helpers {
+  average_of, correct, grade, in_parts, mailed_code, name_is_taken, rename, set_unit, signed_in,
+}
 import ./history
 import ./main { play_on }
-import ./one_editor { average }
-import ./people { name_is_taken }
 import ./reports
 import ./reset
 import ./reviews
@@ -45,7 +45,7 @@ test "a saved red counts, though its reviewer had been named as an author" with 
     mass = mass_id(ed)
     c = copy ed.send(Server.reports.of_quantity(mass)).results[0]
     expect c.details.label == "C" and c.status is :red and c.objections == ["Too coarse."]
-    expect average(ed, mass) == "15.00 ± 0.71 MeV"
+    expect average_of(ed, mass) == "15.00 ± 0.71 MeV"
   })
 }
 
@@ -56,7 +56,7 @@ test "an editor can still change the grade that they gave their own saved entry"
     grade(ed, ed.send(Server.reports.of_quantity(mass)).results[1].id, [:amber])
     b = copy ed.send(Server.reports.of_quantity(mass)).results[1]
     expect b.details.label == "B" and b.grades == [:amber]
-    expect average(ed, mass) == "15.00 ± 0.71 MeV"
+    expect average_of(ed, mass) == "15.00 ± 0.71 MeV"
   })
 }
 
@@ -67,14 +67,14 @@ test "saved grades were given for the unit that their quantity had" with scenari
     units: List<Unit> = ["GeV", "keV"]
     for unit in units {
       set_unit(ed, mass, unit)
-      expect average(ed, mass) is none
+      expect average_of(ed, mass) is none
       kill()
       start([])
-      expect average(ed, mass) is none
+      expect average_of(ed, mass) is none
     }
 
     set_unit(ed, mass, "MeV")
-    expect average(ed, mass) == "15.00 ± 0.71 MeV"
+    expect average_of(ed, mass) == "15.00 ± 0.71 MeV"
   })
 }
 
@@ -86,7 +86,7 @@ test "saved namesakes keep their name and go on working, but nobody joins them" 
     for name in ["Wei Wang", "Wei WANG"] { rename(sam, name) }
     mass = mass_id(sam)
     grade(sam, sam.send(Server.reports.of_quantity(mass)).results[1].id, [:red])
-    expect average(rita, mass) == "10.0 ± 1.0 MeV"
+    expect average_of(rita, mass) == "10.0 ± 1.0 MeV"
 
     expect rename(returning("ed"), "Wei Wang") fails e and e.message == name_is_taken
     rename(sam, "Sam")
@@ -118,7 +118,7 @@ test "a saved total counts as one unshared part" with scenarios {
 
     // That release gave just this figure.
     expect report.average?.estimate.uncertainty == 0.7071067811865475
-    expect average(ed, mass) == "15.00 ± 0.71 MeV" and report.average?.budget.is_empty() == true
+    expect average_of(ed, mass) == "15.00 ± 0.71 MeV" and report.average?.budget.is_empty() == true
 
     correct(ed, a, it => { it.measurement = in_parts("10", [("all", "1", none)]) })
     expect ed.send(Server.reports.of_quantity(mass)).average == report.average
@@ -129,11 +129,11 @@ test "a saved total counts as one unshared part" with scenarios {
       it.measurement = in_parts("10", [("sys", "0.6", none), ("stat", "0.8", none)])
     })
 
-    expect average(ed, mass) == "20.0 ± 1.0 MeV"
+    expect average_of(ed, mass) == "20.0 ± 1.0 MeV"
     grade(rita, a, [:green])
-    expect average(ed, mass) == "15.00 ± 0.71 MeV"
+    expect average_of(ed, mass) == "15.00 ± 0.71 MeV"
     kill()
     start([])
-    expect average(ed, mass) == "15.00 ± 0.71 MeV"
+    expect average_of(ed, mass) == "15.00 ± 0.71 MeV"
   })
 }

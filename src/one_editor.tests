@@ -1,12 +1,13 @@
 // The ways in which one editor might try to move an average alone.
 import test_tabs { css }
 import server/scenarios { TestClient, kill, start, wait }
-import ./account { signed_in }
 import ./criteria { Wording }
-import ./helpers { add_quantity, correct, enter, grade, hand_in, measured, paper, set_unit }
+import ./helpers {
+  add_quantity, average_of, correct, enter, grade, hand_in, invited, measured, paper, set_unit,
+  signed_in,
+}
 import ./history
 import ./main { play }
-import ./people { invited }
 import ./quantities
 import ./queue
 import ./reports
@@ -35,11 +36,6 @@ fn new_group() -> Group {
   Group { admin, ed, rita, sam, sam_id, mass, a }
 }
 
-pub fn average(member: TestClient, quantity_id: Str) -> Text? {
-  report = member.send(Server.reports.of_quantity(quantity_id))
-  "{(try report.average).estimate.written()} {report.quantity.details.unit}"
-}
-
 // ## Naming a reviewer as an author
 
 test "a red goes on counting when its reviewer is named as an author" with scenarios, test_tabs {
@@ -49,7 +45,7 @@ test "a red goes on counting when its reviewer is named as an author" with scena
     grade(rita, b, [:green])
     grade(sam, b, [:red])
     correct(ed, b, it => it.author_ids.push(sam_id))
-    expect average(ed, mass) == "10.0 ± 1.0 MeV"
+    expect average_of(ed, mass) == "10.0 ± 1.0 MeV"
 
     tab = ed.open_tab("/quantities/{mass}")
     expect tab.texts(css(".is-red .reason, .objection")) == ["Red on Spacing", "“Too coarse.”"]
@@ -60,7 +56,7 @@ test "a red goes on counting when its reviewer is named as an author" with scena
     expect grade(sam, b, [none]) fails e and e.message.contains("You coauthored")
     correct(ed, b, it => it.author_ids.clear())
     grade(sam, b, [none])
-    expect average(ed, mass) == "15.00 ± 0.71 MeV"
+    expect average_of(ed, mass) == "15.00 ± 0.71 MeV"
   })
 }
 
@@ -90,7 +86,7 @@ test "nobody grades a result that they entered" with scenarios, test_tabs {
 
     expect grade(admin, a, [:green]) fails e and e.message == own_numbers
     grade(rita, b, [:green])
-    expect average(ed, mass) == "15.00 ± 0.71 MeV"
+    expect average_of(ed, mass) == "15.00 ± 0.71 MeV"
   })
 }
 
@@ -106,11 +102,11 @@ test "nobody grades a result whose numbers they have ever changed" with scenario
         expect grade(ed, a, [given]) fails e and e.message == own_numbers
       }
 
-      expect work_of(ed).is_empty() and average(ed, mass) is none
+      expect work_of(ed).is_empty() and average_of(ed, mass) is none
     }
 
     grade(rita, a, [:green])
-    expect average(ed, mass) == "21.0 ± 1.0 MeV"
+    expect average_of(ed, mass) == "21.0 ± 1.0 MeV"
   })
 }
 
@@ -169,7 +165,7 @@ test "a change of unit suspends a green until it's confirmed or the unit is chan
     grade(sam, enter(admin, mass, paper("B", 2021, "20 ± 1")), [:red])
     sheet = rita.send(Server.reviews.mine(a))
     set_unit(ed, mass, "GeV")
-    expect average(ed, mass) is none
+    expect average_of(ed, mass) is none
     expect rita.send(Server.queue.mine()).waiting.map(it => it.result_id) == [a]
     expect ed.send(Server.reports.of_quantity(mass)).results[0].status is :red
     expect hand_in(rita, sheet, [:green]) fails e
@@ -177,10 +173,10 @@ test "a change of unit suspends a green until it's confirmed or the unit is chan
         == "The unit has changed from “MeV” to “GeV”. Check your grades, and save again."
 
     set_unit(ed, mass, "MeV")
-    expect average(ed, mass) == "10.0 ± 1.0 MeV"
+    expect average_of(ed, mass) == "10.0 ± 1.0 MeV"
     set_unit(ed, mass, "GeV")
     grade(rita, a, [:green])
-    expect average(ed, mass) == "10.0 ± 1.0 GeV"
+    expect average_of(ed, mass) == "10.0 ± 1.0 GeV"
     grade(ed, a, [:amber])
   })
 }
@@ -203,7 +199,7 @@ test "each reason says that the unit changed" with scenarios, test_tabs {
       "The unit has changed since you graded this as 10 ± 1 MeV. Save your grades again to confirm them.",
     ]
     tab.click("Save grades")
-    expect average(ed, mass) == "0.0100 ± 0.0010 GeV" and tab.count(css("form .alert")) == 0
+    expect average_of(ed, mass) == "0.0100 ± 0.0010 GeV" and tab.count(css("form .alert")) == 0
   })
 }
 
@@ -229,9 +225,9 @@ test "a form that was open as the unit changed is stopped once, and says what ch
     also = if has_new_numbers { ", and this result's numbers have changed too" } else { "" }
     expect tab.texts(css(".form-error"))
       == ["The unit has changed from “MeV” to “GeV”{also}. Check your grades, and save again."]
-    expect average(ed, mass) is none
+    expect average_of(ed, mass) is none
     tab.click("Save grades")
-    expect average(ed, mass) == if has_new_numbers { "11.0 ± 1.0 GeV" } else { "10.0 ± 1.0 GeV" }
+    expect average_of(ed, mass) == if has_new_numbers { "11.0 ± 1.0 GeV" } else { "10.0 ± 1.0 GeV" }
   })
 }
 
@@ -269,12 +265,12 @@ test "an editor is warned just when a change of unit would suspend grades"
     tab.type("Unit", "GeV")
     expect tab.has_text(warning, "Changing the unit suspends 2 green or amber grades.")
     tab.click("Save")
-    expect average(ed, mass) is none
+    expect average_of(ed, mass) is none
 
     tab.click("Edit quantity")
     tab.type("Unit", "MeV")
     expect not tab.is_visible(warning)
     tab.click("Save")
-    expect average(ed, mass) == "10.0 ± 1.0 MeV"
+    expect average_of(ed, mass) == "10.0 ± 1.0 MeV"
   })
 }

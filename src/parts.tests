@@ -3,14 +3,13 @@ import calls { Edit, Seen }
 import test_tabs { css }
 import server/scenarios { TestClient, wait }
 import ../share/measurement { Measurement }
-import ./account { signed_in }
 import ./criteria { Wording }
 import ./helpers {
-  add_quantity, add_source, correct, enter, entry, grade, hand_in, in_parts, paper,
+  add_quantity, add_source, correct, enter, entry, grade, hand_in, in_parts, invited, paper,
+  signed_in,
 }
 import ./history
 import ./main { play }
-import ./people { invited }
 import ./quantities
 import ./reports { Report }
 import ./results { Details }

@@ -3,10 +3,9 @@ import calls { Seen }
 import test_tabs { BrowserTab, css }
 import server/scenarios { kill, start, wait }
 import ../share/measurement { Measurement }
-import ./helpers { correct, grade, in_parts, measured, set_unit }
+import ./helpers { correct, grade, in_parts, invited, measured, set_unit }
 import ./main { play }
 import ./parts { Group, new_group }
-import ./people { invited }
 import ./sources { Source }
 import ./standing { Grade }
 import ./team { Team, new_team }

@@ -1,33 +1,9 @@
 import test_tabs { css, open_tab }
 import server/scenarios { TestClient, anonymous, checkpoint, kill, start, wait }
-import ./account { mailed_code, signed_in }
-import ./helpers { rename }
+import ./helpers { id_of, invited, mailed_code, name_is_taken, rename, second_admin, signed_in }
 import ./main { play }
 import ./people
 import ./reset
-import ./roles { Role }
-
-// Returns someone whom the admin has invited, and their account's id.
-pub fn invited(name: Str, role: Role = :member) -> (TestClient, Text) {
-  (admin, since) = (signed_in("admin"), checkpoint())
-  admin.send(Server.people.invite(name, "{name}@example.com", role))
-  anonymous().send(Server.reset.set_password(mailed_code(name, since), "a-password"))
-  (signed_in(name), id_of(admin, name))
-}
-
-// Restarts the server with a new ADMIN_EMAIL. That's the only way to get a namesake, as both admins
-// are called Admin.
-pub fn second_admin() -> (TestClient, Text) {
-  kill()
-  start(["ADMIN_EMAIL=second@example.com"])
-  second = signed_in("second")
-  (copy second, id_of(second, "second"))
-}
-
-pub fn id_of(staff: TestClient, name: Str) -> Text {
-  everyone = staff.send(Server.people.list())
-  copy (everyone.first_where(it => it.email == "{name}@example.com") else panic("not listed")).id
-}
 
 test "an admin invites an editor, demotes them, and disables them" with scenarios, test_tabs {
   play(() => {
@@ -87,9 +63,6 @@ test "an admin can disable another, even the first, but not themselves" with sce
 }
 
 // ## Names
-
-pub const name_is_taken =
-  "Another account has that name. Add an initial or an institute, to tell the two apart."
 
 test "nobody is given the name of another account, even a disabled one" with scenarios, test_tabs {
   play(() => {

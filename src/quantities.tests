@@ -1,8 +1,7 @@
 import test_tabs { css }
 import server/scenarios
-import ./account { signed_in }
+import ./helpers { invited, signed_in }
 import ./main { play }
-import ./people { invited }
 
 test "a member sees the quantities, but can't add one" with scenarios, test_tabs {
   play(() => {

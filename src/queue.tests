@@ -1,9 +1,7 @@
 import test_tabs { css }
 import server/scenarios { wait }
-import ./account { signed_in }
-import ./helpers { correct, measured }
+import ./helpers { correct, invited, measured, signed_in }
 import ./main { play }
-import ./people { invited }
 import ./reports { reviewed_quantity }
 
 test "a reviewer's list shrinks as they grade, and grows with a correction"

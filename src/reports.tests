@@ -1,11 +1,11 @@
 import calls { Edit, Seen }
 import test_tabs { BrowserTab, css }
 import server/scenarios { TestClient, wait }
-import ./account { signed_in }
 import ./criteria { Wording }
-import ./helpers { add_quantity, correct, enter, grade, measured, new_clerk, paper }
+import ./helpers {
+  add_quantity, correct, enter, grade, invited, measured, new_clerk, paper, signed_in,
+}
 import ./main { play }
-import ./people { invited }
 import ./quantities
 
 // Returns a quantity with a result of every kind. Only Bern and Cairo are averaged. Their weights

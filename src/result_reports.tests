@@ -1,9 +1,7 @@
 import test_tabs { css }
 import server/scenarios
-import ./account { signed_in }
-import ./helpers { add_quantity, correct, enter, grade, new_clerk, paper }
+import ./helpers { add_quantity, correct, enter, grade, invited, new_clerk, paper, signed_in }
 import ./main { play }
-import ./people { invited }
 import ./reports { reviewed_quantity }
 
 test "a result shows who graded it and why, and its line of updates" with scenarios, test_tabs {

@@ -1,9 +1,8 @@
 import test_tabs { BrowserTab, css }
 import server/scenarios { wait }
-import ./account { signed_in }
-import ./helpers { add_quantity, correct, day, enter, entry, paper }
+import ./helpers { add_quantity, correct, day, enter, entry, invited, paper, signed_in }
 import ./main { play }
-import ./people { invited }
+import ./people
 
 test "a result needs a new label, a date that has come, and members for authors" with scenarios {
   play(() => {

@@ -1,12 +1,13 @@
 import test_tabs { BrowserTab, css }
 import server/scenarios { TestClient, wait }
-import ./account { signed_in }
 import ./criteria { Wording }
-import ./helpers { add_quantity, correct, enter, entry, grade, hand_in, measured, new_clerk, paper }
+import ./helpers {
+  add_quantity, correct, enter, entry, grade, hand_in, invited, measured, new_clerk, paper,
+  signed_in,
+}
 import ./main { play }
-import ./people { invited }
-import ./results
 import ./reports
+import ./results
 
 fn grades_by(reviewer: TestClient, id: Str) -> List<Grade?> {
   reviewer.send(Server.reviews.mine(id)).review.answers.map(it => it.grade)

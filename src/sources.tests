@@ -1,9 +1,7 @@
 import test_tabs { css }
 import server/scenarios
-import ./account { signed_in }
-import ./helpers { add_quantity, add_source }
+import ./helpers { add_quantity, add_source, invited, signed_in }
 import ./main { play }
-import ./people { invited }
 import ./quantities
 import ./reports
 

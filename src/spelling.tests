@@ -3,12 +3,15 @@ import calls { Edit }
 import tasks
 import unicode
 import server/scenarios { TestClient }
-import ./account { signed_in }
+import ./account
 import ./criteria { Wording }
-import ./helpers { add_quantity, add_source, enter, in_parts, named, paper, rename }
+import ./helpers {
+  add_quantity, add_source, enter, in_parts, invited, name_is_taken, named, paper, rename,
+  signed_in,
+}
 import ./main { play }
+import ./people
 import ./quantities { Details }
-import ./people { invited, name_is_taken }
 
 // Text that's copied from a paper or a web page may have any of these.
 table Unseen       | text: Str {

@@ -2,11 +2,10 @@
 import test_tabs { BrowserTab }
 import server/scenarios { TestClient, becomes_true, wait }
 import ../share/measurement { Measurement }
-import ./account { sign_in_by_form, signed_in }
 import ./criteria { Wording }
-import ./helpers { enter, grade, named, paper, rename }
+import ./helpers { enter, grade, id_of, invited, named, paper, rename, sign_in_by_form, signed_in }
 import ./history
-import ./people { id_of, invited }
+import ./people
 import ./quantities
 import ./reports
 import ./results { Details }

@@ -2,14 +2,12 @@
 import calls { Seen }
 import test_tabs { BrowserTab, css }
 import server/scenarios { wait }
-import ./account { signed_in }
-import ./helpers { correct, grade, in_parts, measured, set_unit }
+import ./criteria
+import ./helpers { correct, grade, id_of, in_parts, measured, set_unit, signed_in }
 import ./main { play }
-import ./people { id_of }
+import ./reviews
 import ./standing { Grade }
 import ./team { Team, new_team, sign_in_again }
-import ./reviews
-import ./criteria
 
 const four: List<Text> = ["Spacing", "Volume", "Pion mass", "Matching"]
 
