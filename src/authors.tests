@@ -7,14 +7,14 @@ import ./helpers { grade }
 import ./main { play }
 import ./people
 import ./reports
-import ./team { Team, new_team }
+import ./team { Team, team_with_a }
 
 const field = "Authors in the group"
 const not_chosen = "Choose a member from the list, or clear this text."
 
 // The others haven't accepted their invitations, but can be named all the same.
 fn with_colleagues() -> Team {
-  team = new_team()
+  (team, _) = team_with_a()
   colleagues: List<(UserName, Text)> = [
     ("Marita", "marita@example.com"),
     ("Ed", "ed@example.com"),
@@ -31,8 +31,9 @@ fn with_colleagues() -> Team {
 
 // Eve fills in a form for a result called B, which is either new or else A with a new label.
 fn begin_b(team: Team, is_new: Bool = true) -> BrowserTab {
+  a = copy team.report().results[0].id
   tab = team.eve.open_tab(
-    if is_new { "/quantities/{team.mass}/new-result" } else { "/results/{team.a}/edit" }
+    if is_new { "/quantities/{team.mass}/new-result" } else { "/results/{a}/edit" }
   )
   fill_in_b(tab)
   tab
@@ -46,8 +47,7 @@ fn fill_in_b(tab: BrowserTab) {
 }
 
 fn saved_b(team: Team) -> reports.Rated? {
-  results = team.admin.send(Server.reports.of_quantity(team.mass)).results
-  results.first_where(it => it.details.label == "B")
+  team.report().results.first_where(it => it.details.label == "B")
 }
 
 fn chosen(tab: BrowserTab) -> List<Text> { tab.texts(css(".chip")).map(it => it.replace(" ×", "")) }

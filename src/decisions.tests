@@ -3,11 +3,11 @@ import calls { Edit }
 import test_tabs { BrowserTab, css }
 import server/scenarios { wait }
 import ./criteria { Wording }
-import ./helpers { correct, grade, measured }
+import ./helpers { correct, grade, measured, sign_in_again }
 import ./main { play }
 import ./quantities { Details }
 import ./sources
-import ./team { Team, new_team, sign_in_again }
+import ./team { Team, team_with_a }
 
 type Decision =
   | withdraw
@@ -18,15 +18,15 @@ type Decision =
   | delete_quantity
 
 // Returns Eve's tab, and the id of what she's deciding on.
-fn prepare(team: Team, decision: Decision) -> (BrowserTab, Text) {
+fn prepare(team: Team, a: Text, decision: Decision) -> (BrowserTab, Text) {
   match decision {
     :withdraw | :delete_result => {
       if decision is :withdraw {
-        grade(team.eve, team.a, [:green])
-        correct(team.eve, team.a, it => { it.measurement = measured("11 ± 1") })
+        grade(team.eve, a, [:green])
+        correct(team.eve, a, it => { it.measurement = measured("11 ± 1") })
       }
 
-      (team.eve.open_tab("/results/{team.a}"), team.a)
+      (team.eve.open_tab("/results/{a}"), a)
     }
     :merge | :delete_source => {
       (_, id) = (team.add_source("MILC"), team.add_source("Spare"))
@@ -80,8 +80,8 @@ test "no dialog acts on something that has changed since it asked, until it has 
     with scenarios, test_tabs {
   (decision, is_changed, is_signed_out) = (each(Decision.all), each(true, false), each(false, true))
   play(() => {
-    team = new_team()
-    (tab, id) = prepare(team, decision)
+    (team, a) = team_with_a()
+    (tab, id) = prepare(team, a, decision)
     open_dialog(tab, decision, "Spare")
     if is_signed_out { team.end_session(tab, "eve") }
     if is_changed { change(team, decision, id) }

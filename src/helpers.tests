@@ -5,6 +5,7 @@ import test_tabs { BrowserTab }
 import time
 import server/scenarios {
   Checkpoint, TestClient, anonymous, as_user, becomes_true, checkpoint, kill, last_as_reply, start,
+  wait,
 }
 import ../share/measurement { Measurement, Part, Uncertainty, Value }
 import ./account { UserName }
@@ -34,21 +35,27 @@ pub fn sign_in_by_form(tab: BrowserTab, name: Str, password: Str) {
   tab.click("Sign in")
 }
 
+pub fn sign_in_again(tab: BrowserTab, name: Str) {
+  sign_in_by_form(tab, name, "a-password")
+  wait(5s)
+}
+
 // Returns the code in the newest mail to them, which starts with that or with a link that ends in
 // it.
 pub fn mailed_code(name: Str, since: Checkpoint) -> Text {
-  to_them: Text = "MAIL {name.lower_ascii()}@example.com"
+  to_them: Text = "MAIL {name}@example.com"
   expect becomes_true(20s, () => not since.outgoing_calls(to_them).is_empty())
   line = copy last_as_reply(since.outgoing_calls(to_them)).body.lines()[0]
   Text(line.cut('#').1 else line)
 }
 
-// Returns someone whom the admin has invited, and their account's id.
+// Returns someone whom the admin has invited, and their account's id. Their address is in lower
+// case, so Eve signs in again as "eve".
 pub fn invited(name: Str, role: Role = :member) -> (TestClient, Text) {
-  (admin, since) = (signed_in("admin"), checkpoint())
-  admin.send(Server.people.invite(name, "{name}@example.com", role))
-  anonymous().send(Server.reset.set_password(mailed_code(name, since), "a-password"))
-  (signed_in(name), id_of(admin, name))
+  (admin, since, login) = (signed_in("admin"), checkpoint(), name.lower_ascii())
+  admin.send(Server.people.invite(name, "{login}@example.com", role))
+  anonymous().send(Server.reset.set_password(mailed_code(login, since), "a-password"))
+  (signed_in(login), id_of(admin, login))
 }
 
 // Restarts the server with a new ADMIN_EMAIL. That's the only way to get a namesake, as both admins
@@ -122,13 +129,19 @@ pub fn paper(
 
 // ## The group's work
 
-// The quantity is in MeV, and its criteria are Spacing and Volume.
-pub fn add_quantity(editor: TestClient, name: Str = "Mass") -> Text {
+// The quantity is in MeV.
+pub fn add_quantity(
+  editor: TestClient,
+  name: Str = "Mass",
+  criteria: [Str] = ["Spacing", "Volume"],
+) -> Text {
   id = editor.send(
     Server.quantities.add(quantities.Details { name: named(name), unit: "MeV" }, false)
   )
-  _ = editor.send(Server.criteria.add(id, Wording { name: "Spacing" }))
-  _ = editor.send(Server.criteria.add(id, Wording { name: "Volume" }))
+  for criterion in criteria {
+    _ = editor.send(Server.criteria.add(id, Wording { name: named(criterion) }))
+  }
+
   id
 }
 
@@ -169,6 +182,10 @@ pub fn hand_in(reviewer: TestClient, sheet: Sheet, grades: [Grade?]) {
   }
 
   _ = reviewer.send(Server.reviews.save(Seen.of(sheet.subject), Edit.of(sheet.review, review)))
+}
+
+pub fn grades_by(reviewer: TestClient, id: Str) -> List<Grade?> {
+  reviewer.send(Server.reviews.mine(id)).review.answers.map(it => it.grade)
 }
 
 pub fn average_of(member: TestClient, quantity_id: Str) -> Text? {

@@ -2,13 +2,12 @@
 import calls { Seen }
 import test_tabs { BrowserTab, css }
 import server/scenarios { kill, start, wait }
-import ./helpers { correct, entry, grade, in_parts, invited }
+import ./helpers { correct, entry, grade, in_parts, invited, sign_in_again }
 import ./main { play }
 import ./merges { Twice, like_b, lines, listed_twice, seen_as, source_names }
 import ./parts { Group }
-import ./results
 import ./sources { Source }
-import ./team { new_team, sign_in_again }
+import ./team { new_team }
 
 fn open_sources(group: Group) -> BrowserTab {
   group.ed.open_tab("/quantities/{group.mass}?tab=sources")
@@ -174,15 +173,14 @@ test "an editor is asked again if that happened while their session had ended"
     with scenarios, test_tabs {
   play(() => {
     team = new_team()
-    team.admin.send(Server.results.delete(Seen.of(entry(team.admin, team.a))))
     (_, hisq) = (team.add_source("MILC"), team.add_source("HISQ"))
-    team.enter_graded("B", in_parts("10", [("stat", "1", hisq)]), :green)
+    _ = team.enter_graded("B", in_parts("10", [("stat", "1", hisq)]), :green)
     tab = team.eve.open_tab("/quantities/{team.mass}?tab=sources")
     choose(tab, "HISQ", "MILC")
     expect tab.texts(css(".moved")) == ["This moves 1 result to the source that you keep: B."]
 
     team.end_session(tab, "eve")
-    team.enter_graded("C", in_parts("12", [("stat", "1", hisq)]), :green)
+    _ = team.enter_graded("C", in_parts("12", [("stat", "1", hisq)]), :green)
     sign_in_again(tab, "eve")
     tab.click("Merge")
     expect team.average() == "11.0 ± 1.0 MeV" and tab.has_text(css("dialog[open]"), "changed")

@@ -2,9 +2,7 @@
 import calls { Edit, Seen }
 import server/scenarios { TestClient, kill, start }
 import ../share/measurement { Measurement }
-import ./helpers {
-  add_quantity, add_source, correct, entry, grade, hand_in, in_parts, invited, named,
-}
+import ./helpers { add_quantity, add_source, correct, entry, grade, hand_in, in_parts, invited, named }
 import ./history { Line }
 import ./main { play }
 import ./parts { Group, new_group }

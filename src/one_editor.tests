@@ -3,60 +3,40 @@ import test_tabs { css }
 import server/scenarios { TestClient, kill, start, wait }
 import ./criteria { Wording }
 import ./helpers {
-  add_quantity, average_of, correct, enter, grade, hand_in, invited, measured, paper, set_unit,
-  signed_in,
+  add_quantity, correct, enter, grade, hand_in, invited, measured, paper, set_unit, signed_in,
 }
 import ./history
 import ./main { play }
-import ./quantities
 import ./queue
 import ./reports
 import ./reviews
 import ./standing { Grade }
-
-data Group {
-  admin: TestClient,
-  ed: TestClient,
-  rita: TestClient,
-  sam: TestClient,
-  sam_id: Text,
-  mass: Text,
-  a: Text,
-}
-
-// The mass is in MeV, with one criterion. The admin has entered A as 10 ± 1, and Rita has graded it
-// green. Ed is an editor, and Sam is another reviewer.
-fn new_group() -> Group {
-  (admin, (ed, _)) = (signed_in("admin"), invited("ed", :editor))
-  ((rita, _), (sam, sam_id)) = (invited("rita", :reviewer), invited("sam", :reviewer))
-  mass = admin.send(Server.quantities.add(quantities.Details { name: "Mass", unit: "MeV" }, false))
-  _ = admin.send(Server.criteria.add(mass, Wording { name: "Spacing" }))
-  a = enter(admin, mass, paper("A", 2020, "10 ± 1"))
-  grade(rita, a, [:green])
-  Group { admin, ed, rita, sam, sam_id, mass, a }
-}
+import ./team { Team, team_with_a }
 
 // ## Naming a reviewer as an author
 
 test "a red goes on counting when its reviewer is named as an author" with scenarios, test_tabs {
   play(() => {
-    Group { admin, ed, rita, sam, sam_id, mass, .. } = new_group()
+    (team, a) = team_with_a()
+    (sam, sam_id) = invited("Sam", :reviewer)
+    Team { admin, eve, rita, mass } = team
+    grade(rita, a, [:green])
     b = enter(admin, mass, paper("B", 2021, "20 ± 1"))
     grade(rita, b, [:green])
     grade(sam, b, [:red])
-    correct(ed, b, it => it.author_ids.push(sam_id))
-    expect average_of(ed, mass) == "10.0 ± 1.0 MeV"
+    correct(eve, b, it => it.author_ids.push(sam_id))
+    expect team.average() == "10.0 ± 1.0 MeV"
 
-    tab = ed.open_tab("/quantities/{mass}")
+    tab = eve.open_tab("/quantities/{mass}")
     expect tab.texts(css(".is-red .reason, .objection")) == ["Red on Spacing", "“Too coarse.”"]
     tab.click("B")
-    expect tab.texts(css(".opinion p")) == ["rita", "sam · Too coarse."]
+    expect tab.texts(css(".opinion p")) == ["Rita", "Sam · Too coarse."]
     expect tab.count(css(".set-aside")) == 0
 
     expect grade(sam, b, [none]) fails e and e.message.contains("You coauthored")
-    correct(ed, b, it => it.author_ids.clear())
+    correct(eve, b, it => it.author_ids.clear())
     grade(sam, b, [none])
-    expect average_of(ed, mass) == "15.00 ± 0.71 MeV"
+    expect team.average() == "15.00 ± 0.71 MeV"
   })
 }
 
@@ -71,42 +51,46 @@ fn work_of(member: TestClient) -> List<Text> {
 
 test "nobody grades a result that they entered" with scenarios, test_tabs {
   play(() => {
-    Group { admin, ed, rita, mass, a, .. } = new_group()
-    b = enter(ed, mass, paper("B", 2021, "20 ± 1"))
-    expect grade(ed, b, [:green]) fails e and e.message == own_numbers
-    tab = ed.open_tab("/results/{b}")
+    (team, a) = team_with_a()
+    Team { admin, eve, rita, mass } = team
+    grade(rita, a, [:green])
+    b = enter(eve, mass, paper("B", 2021, "20 ± 1"))
+    expect grade(eve, b, [:green]) fails e and e.message == own_numbers
+    tab = eve.open_tab("/results/{b}")
     expect tab.is_visible(own_numbers) and not tab.is_visible("Save grades")
 
     kill()
     start([])
-    expect work_of(ed) == ["A"]
+    expect work_of(eve) == ["A"]
     for given in Grade.all {
-      expect grade(ed, b, [given]) fails e and e.message == own_numbers
+      expect grade(eve, b, [given]) fails e and e.message == own_numbers
     }
 
     expect grade(admin, a, [:green]) fails e and e.message == own_numbers
     grade(rita, b, [:green])
-    expect average_of(ed, mass) == "15.00 ± 0.71 MeV"
+    expect team.average() == "15.00 ± 0.71 MeV"
   })
 }
 
 test "nobody grades a result whose numbers they have ever changed" with scenarios {
   play(() => {
-    Group { admin, ed, rita, mass, a, .. } = new_group()
-    correct(ed, a, it => { it = paper("ALPHA", 2020, "10.0 ± 1") })
-    grade(ed, a, [:green])
+    (team, a) = team_with_a()
+    Team { admin, eve, rita, mass } = team
+    grade(rita, a, [:green])
+    correct(eve, a, it => { it = paper("ALPHA", 2020, "10.0 ± 1") })
+    grade(eve, a, [:green])
 
-    for (editor, numbers) in [(copy ed, "20 ± 1"), (admin, "21 ± 1")] {
+    for (editor, numbers) in [(copy eve, "20 ± 1"), (admin, "21 ± 1")] {
       correct(editor, a, it => { it.measurement = measured(numbers) })
       for given in Grade.all {
-        expect grade(ed, a, [given]) fails e and e.message == own_numbers
+        expect grade(eve, a, [given]) fails e and e.message == own_numbers
       }
 
-      expect work_of(ed).is_empty() and average_of(ed, mass) is none
+      expect work_of(eve).is_empty() and team.average() is none
     }
 
     grade(rita, a, [:green])
-    expect average_of(ed, mass) == "21.0 ± 1.0 MeV"
+    expect team.average() == "21.0 ± 1.0 MeV"
   })
 }
 
@@ -161,36 +145,41 @@ test "an editor who has changed the numbers withdraws their grades one at a time
 test "a change of unit suspends a green until it's confirmed or the unit is changed back"
     with scenarios {
   play(() => {
-    Group { admin, ed, rita, sam, mass, a, .. } = new_group()
+    (team, a) = team_with_a()
+    (sam, _) = invited("Sam", :reviewer)
+    Team { admin, eve, rita, mass } = team
+    grade(rita, a, [:green])
     grade(sam, enter(admin, mass, paper("B", 2021, "20 ± 1")), [:red])
     sheet = rita.send(Server.reviews.mine(a))
-    set_unit(ed, mass, "GeV")
-    expect average_of(ed, mass) is none
+    set_unit(eve, mass, "GeV")
+    expect team.average() is none
     expect rita.send(Server.queue.mine()).waiting.map(it => it.result_id) == [a]
-    expect ed.send(Server.reports.of_quantity(mass)).results[0].status is :red
+    expect eve.send(Server.reports.of_quantity(mass)).results[0].status is :red
     expect hand_in(rita, sheet, [:green]) fails e
       and e.message
         == "The unit has changed from “MeV” to “GeV”. Check your grades, and save again."
 
-    set_unit(ed, mass, "MeV")
-    expect average_of(ed, mass) == "10.0 ± 1.0 MeV"
-    set_unit(ed, mass, "GeV")
+    set_unit(eve, mass, "MeV")
+    expect team.average() == "10.0 ± 1.0 MeV"
+    set_unit(eve, mass, "GeV")
     grade(rita, a, [:green])
-    expect average_of(ed, mass) == "10.0 ± 1.0 GeV"
-    grade(ed, a, [:amber])
+    expect team.average() == "10.0 ± 1.0 GeV"
+    grade(eve, a, [:amber])
   })
 }
 
 test "each reason says that the unit changed" with scenarios, test_tabs {
   play(() => {
-    Group { ed, rita, mass, a, .. } = new_group()
-    set_unit(ed, mass, "GeV")
+    (team, a) = team_with_a()
+    Team { eve, rita, mass, .. } = team
+    grade(rita, a, [:green])
+    set_unit(eve, mass, "GeV")
     tab = rita.open_tab("/quantities/{mass}")
     expect tab.texts(css(".reason")) == ["Ungraded on Spacing (the unit changed after grading)"]
     tab.visit("/to-grade")
     expect tab.texts(css(".waiting a, .waiting .warning")) == ["A", "Unit changed"]
 
-    correct(ed, a, it => { it.measurement = measured("0.010 ± 0.001") })
+    correct(eve, a, it => { it.measurement = measured("0.010 ± 0.001") })
     wait(5s)
     expect tab.texts(css(".waiting .warning")) == ["Numbers corrected", "Unit changed"]
     tab.click("A")
@@ -199,7 +188,7 @@ test "each reason says that the unit changed" with scenarios, test_tabs {
       "The unit has changed since you graded this as 10 ± 1 MeV. Save your grades again to confirm them.",
     ]
     tab.click("Save grades")
-    expect average_of(ed, mass) == "0.0100 ± 0.0010 GeV" and tab.count(css("form .alert")) == 0
+    expect team.average() == "0.0100 ± 0.0010 GeV" and tab.count(css("form .alert")) == 0
   })
 }
 
@@ -209,13 +198,16 @@ test "a form that was open as the unit changed is stopped once, and says what ch
   (is_noticed, has_new_numbers, has_graded) =
     (each(true, false), each(true, false), each(true, false))
   play(() => {
-    Group { ed, rita, sam, mass, a, .. } = new_group()
+    (team, a) = team_with_a()
+    (sam, _) = invited("Sam", :reviewer)
+    Team { eve, rita, mass, .. } = team
+    grade(rita, a, [:green])
     tab = (if has_graded { rita } else { sam }).open_tab("/results/{a}")
     if not has_graded { tab.click("Amber for Spacing") }
     if not is_noticed { tab.set_network(:offline) }
-    set_unit(ed, mass, "GeV")
+    set_unit(eve, mass, "GeV")
     if has_new_numbers {
-      correct(ed, a, it => { it.measurement = measured("11 ± 1") })
+      correct(eve, a, it => { it.measurement = measured("11 ± 1") })
     }
 
     wait(5s)
@@ -225,20 +217,23 @@ test "a form that was open as the unit changed is stopped once, and says what ch
     also = if has_new_numbers { ", and this result's numbers have changed too" } else { "" }
     expect tab.texts(css(".form-error"))
       == ["The unit has changed from “MeV” to “GeV”{also}. Check your grades, and save again."]
-    expect average_of(ed, mass) is none
+    expect team.average() is none
     tab.click("Save grades")
-    expect average_of(ed, mass) == if has_new_numbers { "11.0 ± 1.0 GeV" } else { "10.0 ± 1.0 GeV" }
+    expect team.average() == if has_new_numbers { "11.0 ± 1.0 GeV" } else { "10.0 ± 1.0 GeV" }
   })
 }
 
 test "a form tells of a new unit, even after it has stopped for a new criterion"
     with scenarios, test_tabs {
   play(() => {
-    Group { ed, sam, mass, a, .. } = new_group()
+    (team, a) = team_with_a()
+    (sam, _) = invited("Sam", :reviewer)
+    Team { eve, rita, mass, .. } = team
+    grade(rita, a, [:green])
     tab = sam.open_tab("/results/{a}")
     tab.click("Amber for Spacing")
-    _ = ed.send(Server.criteria.add(mass, Wording { name: "Volume" }))
-    set_unit(ed, mass, "GeV")
+    _ = eve.send(Server.criteria.add(mass, Wording { name: "Volume" }))
+    set_unit(eve, mass, "GeV")
     wait(5s)
     var is_told = false
     for _ in 0..3 {
@@ -254,23 +249,26 @@ test "a form tells of a new unit, even after it has stopped for a new criterion"
 test "an editor is warned just when a change of unit would suspend grades"
     with scenarios, test_tabs {
   play(() => {
-    Group { admin, ed, rita, sam, mass, .. } = new_group()
+    (team, a) = team_with_a()
+    (sam, _) = invited("Sam", :reviewer)
+    Team { admin, eve, rita, mass } = team
+    grade(rita, a, [:green])
     b = enter(admin, mass, paper("B", 2021, "20 ± 1"))
     grade(rita, b, [:amber])
     grade(sam, b, [:red])
-    (tab, warning) = (ed.open_tab("/quantities/{mass}"), css("dialog .alert"))
+    (tab, warning) = (eve.open_tab("/quantities/{mass}"), css("dialog .alert"))
     tab.click("Edit quantity")
     tab.type("Name", "Charm mass")
     expect not tab.is_visible(warning)
     tab.type("Unit", "GeV")
     expect tab.has_text(warning, "Changing the unit suspends 2 green or amber grades.")
     tab.click("Save")
-    expect average_of(ed, mass) is none
+    expect team.average() is none
 
     tab.click("Edit quantity")
     tab.type("Unit", "MeV")
     expect not tab.is_visible(warning)
     tab.click("Save")
-    expect average_of(ed, mass) == "10.0 ± 1.0 MeV"
+    expect team.average() == "10.0 ± 1.0 MeV"
   })
 }

@@ -4,10 +4,7 @@ import test_tabs { css }
 import server/scenarios { TestClient, wait }
 import ../share/measurement { Measurement }
 import ./criteria { Wording }
-import ./helpers {
-  add_quantity, add_source, correct, enter, entry, grade, hand_in, in_parts, invited, paper,
-  signed_in,
-}
+import ./helpers { add_quantity, add_source, correct, enter, entry, grade, hand_in, in_parts, invited, paper, signed_in }
 import ./history
 import ./main { play }
 import ./quantities

@@ -8,7 +8,7 @@ import ./main { play }
 import ./parts { Group, new_group }
 import ./sources { Source }
 import ./standing { Grade }
-import ./team { Team, new_team }
+import ./team { Team, team_with_a }
 
 // The average, and then its budget.
 fn figures(tab: BrowserTab) -> List<Text> {
@@ -308,22 +308,22 @@ test "results that share a source are never said to agree" with scenarios, test_
   )
 
   play(() => {
-    team = new_team()
+    (team, _) = team_with_a()
     milc = team.add_source("MILC")
-    team.enter_graded("B", mostly_from(milc, "10"), :green)
-    team.enter_graded("C", mostly_from(milc, value), :green)
+    _ = team.enter_graded("B", mostly_from(milc, "10"), :green)
+    _ = team.enter_graded("C", mostly_from(milc, value), :green)
     expect scatter(team) == expected
   })
 }
 
 test "results still agree if only one that's averaged uses a source" with scenarios, test_tabs {
   play(() => {
-    team = new_team()
+    (team, _) = team_with_a()
     milc = team.add_source("MILC")
-    team.enter_graded("B", mostly_from(milc, "10"), :green)
-    team.enter_graded("C", mostly_from(none, "11"), :green)
+    _ = team.enter_graded("B", mostly_from(milc, "10"), :green)
+    _ = team.enter_graded("C", mostly_from(none, "11"), :green)
     expect scatter(team) == ["10.50 ± 0.71 MeV", "0.50", "The results agree"]
-    team.enter_graded("D", mostly_from(milc, "12"), :red)
+    _ = team.enter_graded("D", mostly_from(milc, "12"), :red)
     expect scatter(team) == ["10.50 ± 0.71 MeV", "0.50", "The results agree"]
   })
 }
@@ -335,7 +335,7 @@ test "the page says that χ² ignores sharing just if two averaged results use o
   papers: [Published; 4],
 ) with scenarios, test_tabs {
   play(() => {
-    team = new_team()
+    (team, _) = team_with_a()
     ids = [team.add_source("MILC"), team.add_source("HISQ")]
     for n, one in papers {
       size = if one.is_tiny { "1e-60" } else { "0.5" }
@@ -344,7 +344,7 @@ test "the page says that χ² ignores sharing just if two averaged results use o
         ("stat", size, if one.uses[0] { some(ids[0]) } else { none }),
         ("scale", size, if one.uses[1] { some(ids[1]) } else { none }),
       ])
-      team.enter_graded("Paper {n}", measurement, one.grade)
+      _ = team.enter_graded("Paper {n}", measurement, one.grade)
     }
 
     averaged = papers.filter(it => it.grade is not :red)

@@ -2,9 +2,7 @@ import calls { Edit, Seen }
 import test_tabs { BrowserTab, css }
 import server/scenarios { TestClient, wait }
 import ./criteria { Wording }
-import ./helpers {
-  add_quantity, correct, enter, grade, invited, measured, new_clerk, paper, signed_in,
-}
+import ./helpers { add_quantity, correct, enter, grade, invited, measured, new_clerk, paper, signed_in }
 import ./main { play }
 import ./quantities
 

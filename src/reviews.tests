@@ -2,16 +2,12 @@ import test_tabs { BrowserTab, css }
 import server/scenarios { TestClient, wait }
 import ./criteria { Wording }
 import ./helpers {
-  add_quantity, correct, enter, entry, grade, hand_in, invited, measured, new_clerk, paper,
-  signed_in,
+  add_quantity, correct, enter, entry, grade, grades_by, hand_in, invited, measured, new_clerk,
+  paper, signed_in,
 }
 import ./main { play }
 import ./reports
 import ./results
-
-fn grades_by(reviewer: TestClient, id: Str) -> List<Grade?> {
-  reviewer.send(Server.reviews.mine(id)).review.answers.map(it => it.grade)
-}
 
 test "a reviewer gives, changes and withdraws only their own grades" with scenarios {
   play(() => {

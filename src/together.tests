@@ -3,9 +3,7 @@ import calls { Edit, Seen }
 import tasks
 import test_tabs { open_tab }
 import server/scenarios { anonymous, kill, power_loss, start }
-import ./helpers {
-  add_quantity, enter, entry, grade, hand_in, invited, new_clerk, paper, set_unit, signed_in,
-}
+import ./helpers { add_quantity, enter, entry, grade, hand_in, invited, new_clerk, paper, set_unit, signed_in }
 import ./history
 import ./main { play }
 import ./merges { Twice, like_b, lines, listed_twice, seen_as, source_names }

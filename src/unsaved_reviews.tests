@@ -3,15 +3,17 @@ import calls { Seen }
 import test_tabs { BrowserTab, css }
 import server/scenarios { wait }
 import ./criteria
-import ./helpers { correct, grade, id_of, in_parts, measured, set_unit, signed_in }
+import ./helpers {
+  correct, grade, grades_by, id_of, in_parts, measured, set_unit, sign_in_again, signed_in,
+}
 import ./main { play }
 import ./reviews
 import ./standing { Grade }
-import ./team { Team, new_team, sign_in_again }
+import ./team { Team, team_with_a }
 
 const four: List<Text> = ["Spacing", "Volume", "Pion mass", "Matching"]
 
-fn open_a(team: Team) -> BrowserTab { team.rita.open_tab("/results/{team.a}") }
+fn open_review(team: Team, id: Str) -> BrowserTab { team.rita.open_tab("/results/{id}") }
 
 // The grade and the reason that the form has for each criterion.
 fn answers(tab: BrowserTab) -> List<(Grade?, Text)> {
@@ -25,6 +27,7 @@ type Absence = back | reload | link | new_tab | sign_in | sign_in_afresh
 
 // Rita is away from her form while `meanwhile` runs, and then has it in `tab` again.
 fn be_away(team: Team, edit tab: BrowserTab, absence: Absence, meanwhile: fn()) {
+  address = tab.address()
   match absence {
     :back | :link => tab.click("Mass")
     :reload => tab.set_network(:offline)
@@ -40,7 +43,7 @@ fn be_away(team: Team, edit tab: BrowserTab, absence: Absence, meanwhile: fn()) 
       tab.set_network(:ok)
       tab.reload()
     }
-    :new_tab => tab = open_a(team)
+    :new_tab => tab = team.rita.open_tab(address)
     :sign_in => sign_in_again(tab, "rita")
     :sign_in_afresh => {
       tab.click("Continue as a visitor")
@@ -54,9 +57,9 @@ fn be_away(team: Team, edit tab: BrowserTab, absence: Absence, meanwhile: fn()) 
 test "both of two changed grades come back, with any reason" with scenarios, test_tabs {
   (absence, reason) = (each(Absence.back, Absence.reload), each("", "Too small"))
   play(() => {
-    team = new_team(["Spacing", "Volume"])
-    grade(team.rita, team.a, [:green, :green])
-    var tab = open_a(team)
+    (team, a) = team_with_a(["Spacing", "Volume"])
+    grade(team.rita, a, [:green, :green])
+    var tab = open_review(team, a)
     tab.click("Amber for Spacing")
     tab.click("Red for Volume")
     if reason != "" { tab.type("Reason for Volume", reason) }
@@ -75,8 +78,8 @@ test "both of two changed grades come back, with any reason" with scenarios, tes
 test "all four greens of a first review come back" with scenarios, test_tabs {
   absence = each(Absence.back, Absence.reload)
   play(() => {
-    team = new_team(four.map(it => it[..]))
-    var tab = open_a(team)
+    (team, a) = team_with_a(four.map(it => it[..]))
+    var tab = open_review(team, a)
     for name in four { tab.click("Green for {name}") }
     be_away(team, edit tab, absence, () => {})
     expect answers(tab).map(it => it.0) == [:green, :green, :green, :green]
@@ -88,8 +91,8 @@ test "all four greens of a first review come back" with scenarios, test_tabs {
 test "an unsaved review can be discarded, and is only listed if its form has gone"
     with scenarios, test_tabs {
   play(() => {
-    team = new_team()
-    var tab = open_a(team)
+    (team, a) = team_with_a()
+    var tab = open_review(team, a)
     tab.click("Green for Spacing")
     be_away(team, edit tab, :reload, () => {})
     expect tab.has_text(css("form"), "hasn't been saved")
@@ -100,12 +103,7 @@ test "an unsaved review can be discarded, and is only listed if its form has gon
     tab.click("Red for Spacing")
     tab.type("Reason for Spacing", "Too coarse")
     rita_id = id_of(team.admin, "rita")
-    be_away(
-      team,
-      edit tab,
-      :back,
-      () => correct(team.eve, team.a, it => it.author_ids.push(rita_id)),
-    )
+    be_away(team, edit tab, :back, () => correct(team.eve, a, it => it.author_ids.push(rita_id)))
     expect not tab.is_visible("Save grades") and tab.screen().contains("Too coarse")
   })
 }
@@ -121,9 +119,9 @@ test "a review comes back just as it was left, and is saved as it's shown" (
 ) with scenarios, test_tabs {
   set_time_limit(120s)
   play(() => {
-    team = new_team(four.map(it => it[..]))
-    grade(team.rita, team.a, saved)
-    var tab = open_a(team)
+    (team, a) = team_with_a(four.map(it => it[..]))
+    grade(team.rita, a, saved)
+    var tab = open_review(team, a)
     var meant = answers(tab)
     for number, step in steps + [Step.away(last)] {
       match step {
@@ -149,7 +147,7 @@ test "a review comes back just as it was left, and is saved as it's shown" (
     if meant.find_where(((given, reason)) => given is some(:red) and reason == "") is some(at) {
       expect tab.is_visible("Say why {four[at]} is red.")
     } else {
-      review = signed_in("rita").send(Server.reviews.mine(team.a)).review
+      review = signed_in("rita").send(Server.reviews.mine(a)).review
       expect review.answers.map(it => (it.grade, Text(it.reason))) == meant
     }
   })
@@ -164,11 +162,11 @@ table Change | stops: Bool | average: Str {
   unit       | true        | "10.0 ± 1.0 GeV"
 }
 
-fn make(team: Team, change: Change) {
+fn make(team: Team, a: Str, change: Change) {
   match change {
     :nothing => {}
-    :label => correct(team.eve, team.a, it => { it.label = "ALPHA" })
-    :value => correct(team.eve, team.a, it => { it.measurement = measured("99 ± 1") })
+    :label => correct(team.eve, a, it => { it.label = "ALPHA" })
+    :value => correct(team.eve, a, it => { it.measurement = measured("99 ± 1") })
     :unit => set_unit(team.eve, team.mass, "GeV")
   }
 }
@@ -180,10 +178,10 @@ fn is_told(tab: BrowserTab) -> Bool {
 test "a green that comes back after a change is stopped once" with scenarios, test_tabs {
   (absence, change) = (each(Absence.reload, Absence.sign_in), each(Change.all))
   play(() => {
-    team = new_team()
-    var tab = open_a(team)
+    (team, a) = team_with_a()
+    var tab = open_review(team, a)
     tab.click("Green for Spacing")
-    be_away(team, edit tab, absence, () => make(team, change))
+    be_away(team, edit tab, absence, () => make(team, a, change))
     expect tab.is_checked("Green for Spacing")
     tab.click("Save grades")
     if change.stops {
@@ -198,10 +196,10 @@ test "a green that comes back after a change is stopped once" with scenarios, te
 test "a double press doesn't get past the stop" with scenarios, test_tabs {
   (absence, is_by_key) = (each(Absence.reload, Absence.sign_in), each(false, true))
   play(() => {
-    team = new_team()
-    var tab = open_a(team)
+    (team, a) = team_with_a()
+    var tab = open_review(team, a)
     tab.click("Green for Spacing")
-    be_away(team, edit tab, absence, () => make(team, :value))
+    be_away(team, edit tab, absence, () => make(team, a, :value))
     if is_by_key {
       tab.focus("Reason for Spacing")
       for _ in 0..2 { tab.press("enter") }
@@ -217,13 +215,13 @@ test "a double press doesn't get past the stop" with scenarios, test_tabs {
 test "a change that overtakes a press stops just that press" with scenarios, test_tabs {
   change = each(Change.value, Change.unit)
   play(() => {
-    team = new_team()
-    tab = open_a(team)
+    (team, a) = team_with_a()
+    tab = open_review(team, a)
     tab.click("Green for Spacing")
     tab.set_network(:late_request(3s))
     tab.click("Save grades")
     tab.set_network(:ok)
-    make(team, change)
+    make(team, a, change)
     wait(5s)
     expect team.average() is none and is_told(tab)
     tab.click("Save grades")
@@ -235,10 +233,10 @@ test "a form with nothing new in it doesn't confirm a grade across a sign-in"
     with scenarios, test_tabs {
   change = each(Change.value, Change.unit)
   play(() => {
-    team = new_team()
-    grade(team.rita, team.a, [:green])
-    var tab = open_a(team)
-    be_away(team, edit tab, :sign_in, () => make(team, change))
+    (team, a) = team_with_a()
+    grade(team.rita, a, [:green])
+    var tab = open_review(team, a)
+    be_away(team, edit tab, :sign_in, () => make(team, a, change))
     tab.click("Save grades")
     expect team.average() is none and is_told(tab)
     tab.click("Save grades")
@@ -251,16 +249,16 @@ test "if a criterion has gone too, all the other choices come back, or none and 
     with scenarios, test_tabs {
   absence = each(Absence.all)
   play(() => {
-    team = new_team(["Spacing", "Volume", "Pion mass"])
-    var tab = open_a(team)
+    (team, a) = team_with_a(["Spacing", "Volume", "Pion mass"])
+    var tab = open_review(team, a)
     for choice in ["Amber for Spacing", "Green for Volume", "Green for Pion mass"] {
       tab.click(choice)
     }
 
-    volume = copy team.admin.send(Server.reviews.mine(team.a)).criteria[1]
+    volume = copy team.admin.send(Server.reviews.mine(a)).criteria[1]
     be_away(team, edit tab, absence, () => {
       team.admin.send(Server.criteria.delete(Seen.of(volume)))
-      make(team, :value)
+      make(team, a, :value)
     })
 
     if tab.has_text(css("form"), "These couldn't be put back") {
@@ -275,16 +273,16 @@ test "if a criterion has gone too, all the other choices come back, or none and 
     tab.click("Save grades")
     expect team.average() is none and is_told(tab)
     for _ in 0..2 { tab.click("Save grades") }
-    expect saved_grades(team) == [:amber, :green]
+    expect grades_by(signed_in("rita"), a) == [:amber, :green]
   })
 }
 
 test "a green that's taken over from another tab is stopped too" with scenarios, test_tabs {
   play(() => {
-    team = new_team()
-    open_a(team).click("Green for Spacing")
-    make(team, :value)
-    tab = open_a(team)
+    (team, a) = team_with_a()
+    open_review(team, a).click("Green for Spacing")
+    make(team, a, :value)
+    tab = open_review(team, a)
     wait(5s)
     tab.click("Continue here")
     wait(5s)
@@ -298,14 +296,14 @@ test "a green that's taken over from another tab is stopped too" with scenarios,
 
 test "numbers of any size come back as they were, so they stop nothing" with scenarios, test_tabs {
   play(() => {
-    team = new_team()
+    (team, a) = team_with_a()
     milc = team.add_source("MILC")
-    var tab = open_a(team)
+    var tab = open_review(team, a)
     for i, (value, size) in [
       ("-0.0", "1e-60"), ("0.1234567890123456789", "0.7"), ("1e60", "3e59"),
     ] {
       numbers = in_parts(value, [("stat", size, milc), ("sys", size, none)])
-      correct(team.eve, team.a, it => { it.measurement = numbers })
+      correct(team.eve, a, it => { it.measurement = numbers })
       set_unit(team.eve, team.mass, if i == 0 { "" } else { " MeV\n" })
       tab.reload()
       tab.click(if i == 1 { "Amber for Spacing" } else { "Green for Spacing" })
@@ -319,9 +317,9 @@ test "numbers of any size come back as they were, so they stop nothing" with sce
 // There are only two values and two units, so a change often undoes an earlier one.
 data Edition { is_99: Bool = false, is_gev: Bool = false }
 
-fn publish(team: Team, edition: Edition) {
+fn publish(team: Team, a: Str, edition: Edition) {
   numbers = measured(if edition.is_99 { "99 ± 1" } else { "10 ± 1" })
-  correct(team.eve, team.a, it => { it.measurement = numbers })
+  correct(team.eve, a, it => { it.measurement = numbers })
   set_unit(team.eve, team.mass, if edition.is_gev { "GeV" } else { "MeV" })
 }
 
@@ -333,8 +331,8 @@ test "a press is stopped once if anything has changed since a grade was chosen, 
 ) with scenarios, test_tabs {
   set_time_limit(120s)
   play(() => {
-    team = new_team(["Spacing", "Volume"])
-    var tab = open_a(team), now = Edition {}
+    (team, a) = team_with_a(["Spacing", "Volume"])
+    var tab = open_review(team, a), now = Edition {}
     var saved: List<Grade?> = [none, none], meant: List<Grade?> = [none, none]
 
     // What each grade was chosen for, and what the form was opened for, since the last press.
@@ -348,10 +346,10 @@ test "a press is stopped once if anything has changed since a grade was chosen, 
         }
         :change(edition) | :away(_, edition) => {
           if event is :away(absence, _) {
-            be_away(team, edit tab, absence, () => publish(team, edition))
+            be_away(team, edit tab, absence, () => publish(team, a, edition))
             if absence is not :sign_in { opened_for = edition }
           } else {
-            publish(team, edition)
+            publish(team, a, edition)
             wait(5s)
           }
 
@@ -368,14 +366,10 @@ test "a press is stopped once if anything has changed since a grade was chosen, 
 
           if is_told(tab) { expect has_changed and team.last_line() == line } else { saved = meant }
 
-          expect saved_grades(team) == saved
+          expect grades_by(signed_in("rita"), a) == saved
           (chosen_for, opened_for, has_changed) = ([now, now], now, false)
         }
       }
     }
   })
-}
-
-fn saved_grades(team: Team) -> List<Grade?> {
-  signed_in("rita").send(Server.reviews.mine(team.a)).review.answers.map(it => it.grade)
 }
