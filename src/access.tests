@@ -2,7 +2,9 @@ import calls { Edit, Seen }
 import server/access_test { Customer }
 import server/scenarios { anonymous }
 import server/two_worlds
-import ./helpers { add_quantity, add_source, enter, entry, grade, in_parts, invited, paper, signed_in }
+import ./helpers {
+  add_quantity, add_source, enter, entry, grade, in_parts, invited, paper, signed_in,
+}
 import ./main { play }
 import ./people
 import ./results { Details }

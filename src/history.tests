@@ -2,7 +2,10 @@ import calls { Edit, Seen }
 import test_tabs { css }
 import server/scenarios { TestClient }
 import ./criteria { Wording }
-import ./helpers { add_quantity, correct, enter, entry, grade, id_of, invited, named, new_clerk, paper, rename, second_admin, signed_in }
+import ./helpers {
+  add_quantity, correct, enter, entry, grade, id_of, invited, named, new_clerk, paper, rename,
+  second_admin, signed_in,
+}
 import ./main { play }
 import ./quantities
 import ./results

@@ -4,13 +4,11 @@ import test_tabs { BrowserTab, css }
 import server/scenarios { kill, start, wait }
 import ./helpers { correct, entry, grade, in_parts, invited, sign_in_again }
 import ./main { play }
-import ./merges { Twice, like_b, lines, listed_twice, seen_as, source_names }
-import ./parts { Group }
 import ./sources { Source }
-import ./team { new_team }
+import ./team { Team, Twice, like_b, listed_twice, new_team, seen_as }
 
-fn open_sources(group: Group) -> BrowserTab {
-  group.ed.open_tab("/quantities/{group.mass}?tab=sources")
+fn open_sources(team: Team) -> BrowserTab {
+  team.eve.open_tab("/quantities/{team.mass}?tab=sources")
 }
 
 fn choose(tab: BrowserTab, spare: Str, kept: Str) {
@@ -23,15 +21,15 @@ fn listed(tab: BrowserTab) -> List<Text> { tab.texts(css(".sources b, .sources s
 test "an editor is asked first, and then every screen knows only the kept source"
     with scenarios, test_tabs {
   play(() => {
-    Twice { group, b, .. } = listed_twice()
-    tab = open_sources(group)
-    before = (group.report(), lines(group))
+    Twice { team, b, .. } = listed_twice()
+    tab = open_sources(team)
+    before = (team.report(), team.lines())
     choose(tab, "HISQ", "MILC")
     expect tab.texts(css("dialog option")) == ["Choose a source", "MILC", "Scale"]
     expect tab.texts(css(".moved")) == ["This moves 1 result to the source that you keep: B."]
     expect tab.has_text(css("dialog .warning"), "you won't be able to grade it yourself")
     tab.click("Cancel")
-    expect (group.report(), lines(group)) == before and tab.count(css("dialog[open]")) == 0
+    expect (team.report(), team.lines()) == before and tab.count(css("dialog[open]")) == 0
 
     choose(tab, "HISQ", "MILC")
     tab.click("Merge")
@@ -43,9 +41,9 @@ test "an editor is asked first, and then every screen knows only the kept source
       == ["sys", "± 0.6 unshared", "stat", "± 0.80 from MILC"]
     tab.close()
 
-    grade(group.rita, b, [:green])
+    grade(team.rita, b, [:green])
     for _ in 0..2 {
-      chart = group.rita.open_tab("/quantities/{group.mass}")
+      chart = team.rita.open_tab("/quantities/{team.mass}")
       expect chart.texts(css(".recommended .figure, .budget li"))
         == ["11.00 ± 0.91 MeV", "0.80 from MILC", "0.42 unshared"]
       expect chart.texts(css(".name a, .uses")) == ["B", "Uses MILC", "A", "Uses MILC"]
@@ -66,8 +64,8 @@ test "an editor is asked first, and then every screen knows only the kept source
 test "no merge is offered for a lone source, and a merged one's name is free"
     with scenarios, test_tabs {
   play(() => {
-    Twice { group, .. } = listed_twice()
-    tab = open_sources(group)
+    Twice { team, .. } = listed_twice()
+    tab = open_sources(team)
     choose(tab, "Scale", "MILC")
     expect tab.texts(css(".moved, dialog .warning")) == ["No result uses Scale."]
     tab.click("Merge")
@@ -84,18 +82,18 @@ test "no merge is offered for a lone source, and a merged one's name is free"
     expect listed(tab) == ["MILC", "Used by B, A", "HISQ", "No result uses it"]
     tab.click("History")
     expect tab.texts(css(".what"))[..3].reversed() == [
-      "ed merged the source Scale, which no result used, into MILC",
-      "ed merged the source HISQ into MILC, which moved B (stat: 0.80)",
-      "ed added the source HISQ",
+      "Eve merged the source Scale, which no result used, into MILC",
+      "Eve merged the source HISQ into MILC, which moved B (stat: 0.80)",
+      "Eve added the source HISQ",
     ]
   })
 }
 
 test "neither a reviewer nor a member is offered a merge" with scenarios, test_tabs {
   play(() => {
-    Twice { group, .. } = listed_twice()
-    for outsider in [copy group.rita, invited("mo").0] {
-      tab = outsider.open_tab("/quantities/{group.mass}?tab=sources")
+    Twice { team, .. } = listed_twice()
+    for outsider in [copy team.rita, invited("mo").0] {
+      tab = outsider.open_tab("/quantities/{team.mass}?tab=sources")
       expect tab.count(css(".sources b")) == 3 and tab.count(css(".sources button")) == 0
     }
   })
@@ -103,11 +101,11 @@ test "neither a reviewer nor a member is offered a merge" with scenarios, test_t
 
 test "nothing is merged until a source is chosen" with scenarios, test_tabs {
   play(() => {
-    Twice { group, .. } = listed_twice()
-    tab = open_sources(group)
+    Twice { team, .. } = listed_twice()
+    tab = open_sources(team)
     tab.click("Merge HISQ")
     tab.click("Merge")
-    expect source_names(group) == ["MILC", "Scale", "HISQ"] and tab.is_visible("Source to keep")
+    expect team.source_names() == ["MILC", "Scale", "HISQ"] and tab.is_visible("Source to keep")
   })
 }
 
@@ -129,27 +127,27 @@ test "the page says so if the source to keep has gone, and doesn't pick another"
     with scenarios, test_tabs {
   is_noticed = each(true, false)
   play(() => {
-    Twice { group, scale, .. } = listed_twice()
-    tab = open_sources(group)
+    Twice { team, scale, .. } = listed_twice()
+    tab = open_sources(team)
     choose(tab, "HISQ", "Scale")
     deleting = Server.sources.delete(Seen.of(Source { id: scale, name: "Scale" }))
-    meanwhile(tab, is_noticed, () => group.admin.send(deleting))
+    meanwhile(tab, is_noticed, () => team.admin.send(deleting))
     if is_noticed { tab.click("Merge") }
     expect tab.is_visible("The source to keep has been merged or deleted. Choose another.")
-    expect source_names(group) == ["MILC", "HISQ"]
+    expect team.source_names() == ["MILC", "HISQ"]
   })
 }
 
 test "the page says so if another editor has merged the spare source" with scenarios, test_tabs {
   is_noticed = each(true, false)
   play(() => {
-    Twice { group, milc, hisq, b, .. } = listed_twice()
-    tab = open_sources(group)
+    Twice { team, milc, hisq, b, .. } = listed_twice()
+    tab = open_sources(team)
     choose(tab, "HISQ", "Scale")
     merging = Server.sources.merge(seen_as(hisq, "HISQ", [b]), milc)
-    meanwhile(tab, is_noticed, () => group.admin.send(merging))
+    meanwhile(tab, is_noticed, () => team.admin.send(merging))
     expect tab.has_text(css("dialog[open]"), "HISQ has already been merged or deleted.")
-    expect entry(group.ed, b).details.measurement == like_b(milc)
+    expect entry(team.eve, b).details.measurement == like_b(milc)
   })
 }
 
@@ -157,13 +155,13 @@ test "an editor is asked again if another result has taken up the spare source"
     with scenarios, test_tabs {
   is_noticed = each(true, false)
   play(() => {
-    Twice { group, hisq, .. } = listed_twice()
-    tab = open_sources(group)
+    Twice { team, hisq, .. } = listed_twice()
+    tab = open_sources(team)
     choose(tab, "HISQ", "MILC")
-    meanwhile(tab, is_noticed, () => { _ = group.enter("C", like_b(hisq)) })
+    meanwhile(tab, is_noticed, () => { _ = team.enter("C", like_b(hisq)) })
     if is_noticed { tab.click("Merge") }
     expect tab.texts(css(".moved")) == ["This moves 2 results to the source that you keep: C, B."]
-    expect source_names(group).has("HISQ") and tab.has_text(css("dialog[open]"), "changed")
+    expect team.source_names().has("HISQ") and tab.has_text(css("dialog[open]"), "changed")
     tab.click("Merge")
     expect listed(tab) == ["MILC", "Used by C, B, A", "Scale", "No result uses it"]
   })
@@ -174,13 +172,13 @@ test "an editor is asked again if that happened while their session had ended"
   play(() => {
     team = new_team()
     (_, hisq) = (team.add_source("MILC"), team.add_source("HISQ"))
-    _ = team.enter_graded("B", in_parts("10", [("stat", "1", hisq)]), :green)
+    _ = team.enter_graded(:green, "B", in_parts("10", [("stat", "1", hisq)]))
     tab = team.eve.open_tab("/quantities/{team.mass}?tab=sources")
     choose(tab, "HISQ", "MILC")
     expect tab.texts(css(".moved")) == ["This moves 1 result to the source that you keep: B."]
 
     team.end_session(tab, "eve")
-    _ = team.enter_graded("C", in_parts("12", [("stat", "1", hisq)]), :green)
+    _ = team.enter_graded(:green, "C", in_parts("12", [("stat", "1", hisq)]))
     sign_in_again(tab, "eve")
     tab.click("Merge")
     expect team.average() == "11.0 ± 1.0 MeV" and tab.has_text(css("dialog[open]"), "changed")
@@ -192,9 +190,9 @@ test "an editor is asked again if that happened while their session had ended"
 
 test "the page names a result that uses both sources" with scenarios, test_tabs {
   play(() => {
-    Twice { group, milc, hisq, b, .. } = listed_twice()
-    correct(group.ed, b, it => { it.measurement.parts[0].source_id = milc })
-    tab = open_sources(group)
+    Twice { team, milc, hisq, b, .. } = listed_twice()
+    correct(team.eve, b, it => { it.measurement.parts[0].source_id = milc })
+    tab = open_sources(team)
     choose(tab, "HISQ", "MILC")
     tab.click("Merge")
     expect tab.has_text(css("dialog[open]"), "First correct each result that uses both sources: B.")
@@ -204,28 +202,28 @@ test "the page names a result that uses both sources" with scenarios, test_tabs 
 test "a result's form that was open during a merge doesn't bring the spare source back"
     with scenarios, test_tabs {
   play(() => {
-    Twice { group, milc, hisq, b, .. } = listed_twice()
-    tab = group.admin.open_tab("/results/{b}/edit")
+    Twice { team, milc, hisq, b, .. } = listed_twice()
+    tab = team.admin.open_tab("/results/{b}/edit")
     tab.type("Reference", "Erratum")
-    group.ed.send(Server.sources.merge(seen_as(hisq, "HISQ", [b]), milc))
+    team.eve.send(Server.sources.merge(seen_as(hisq, "HISQ", [b]), milc))
     wait(5s)
     tab.click("Save result")
-    expect tab.has_text(css("form"), "changed") and entry(group.ed, b).details.reference == ""
+    expect tab.has_text(css("form"), "changed") and entry(team.eve, b).details.reference == ""
     tab.click("Save result")
-    saved = entry(group.ed, b).details
+    saved = entry(team.eve, b).details
     expect saved.measurement == like_b(milc) and saved.reference == "Erratum"
   })
 }
 
 test "a merge whose reply is lost is made once" with scenarios, test_tabs {
   play(() => {
-    Twice { group, .. } = listed_twice()
-    (tab, earlier) = (open_sources(group), lines(group))
+    Twice { team, .. } = listed_twice()
+    (tab, earlier) = (open_sources(team), team.lines())
     choose(tab, "HISQ", "MILC")
     tab.set_network(:lost_reply(1))
     tab.click("Merge")
     wait(1m)
-    expect lines(group)[1..] == earlier and tab.count(css("dialog[open]")) == 0
+    expect team.lines()[1..] == earlier and tab.count(css("dialog[open]")) == 0
     expect listed(tab) == ["MILC", "Used by B, A", "Scale", "No result uses it"]
   })
 }

@@ -6,7 +6,9 @@
 // - C is 30 ± 1. Rita graded it green and sam red, and then ed named sam as an author.
 import server/scenarios { TestClient, anonymous, checkpoint, kill, start }
 import ./account
-import ./helpers { average_of, correct, grade, in_parts, mailed_code, name_is_taken, rename, set_unit, signed_in }
+import ./helpers {
+  average_of, correct, grade, in_parts, mailed_code, name_is_taken, rename, set_unit, signed_in,
+}
 import ./history
 import ./main { play_on }
 import ./reports

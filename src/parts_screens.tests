@@ -3,12 +3,11 @@ import calls { Seen }
 import test_tabs { BrowserTab, css }
 import server/scenarios { kill, start, wait }
 import ../share/measurement { Measurement }
-import ./helpers { correct, grade, in_parts, invited, measured, set_unit }
+import ./helpers { correct, enter, grade, in_parts, invited, measured, paper, set_unit }
 import ./main { play }
-import ./parts { Group, new_group }
 import ./sources { Source }
 import ./standing { Grade }
-import ./team { Team, team_with_a }
+import ./team { Team, new_team, team_with_a, team_with_sources, usual_parts }
 
 // The average, and then its budget.
 fn figures(tab: BrowserTab) -> List<Text> {
@@ -26,10 +25,11 @@ const usual_figures: List<Text> = [
 test "the shared uncertainty is wherever the average is, also after a restart"
     with scenarios, test_tabs {
   play(() => {
-    (group, (mo, _)) = (new_group(), invited("mo"))
-    _ = group.enter_pair()
+    (team, ensembles, _) = team_with_sources()
+    (mo, _) = invited("mo")
+    _ = team.enter_pair(ensembles)
     for _ in 0..2 {
-      tab = mo.open_tab("/quantities/{group.mass}")
+      tab = mo.open_tab("/quantities/{team.mass}")
       expect figures(tab) == usual_figures
       expect tab.texts(css(".average dd"))[4..]
         == ["2.00", "Allowing for the scatter: 11.0 ± 1.3", ignores_sharing]
@@ -54,13 +54,15 @@ test "the shared uncertainty is wherever the average is, also after a restart"
 test "the budget has the largest first, and the chart and the list say who uses each source"
     with scenarios, test_tabs {
   play(() => {
-    group = new_group()
-    (ensembles, scale) = (copy group.ensembles, copy group.scale)
-    _ = group.enter_green("A", group.usual("10"))
-    _ = group.enter_green("B", in_parts("12", [("stat", "1.2", ensembles), ("a", "1.6", scale)]))
-    _ = group.enter_green("C", in_parts("13", [("stat", "1.2", none), ("a", "1.6", scale)]))
-    _ = group.enter("D", measured("11 ± 1"))
-    tab = group.rita.open_tab("/quantities/{group.mass}")
+    (team, ensembles, scale) = team_with_sources()
+    _ = team.enter_graded(:green, "A", usual_parts("10", ensembles))
+    _ = team.enter_graded(:green, "B", in_parts("12", [
+      ("stat", "1.2", ensembles),
+      ("a", "1.6", scale),
+    ]))
+    _ = team.enter_graded(:green, "C", in_parts("13", [("stat", "1.2", none), ("a", "1.6", scale)]))
+    _ = team.enter("D", measured("11 ± 1"))
+    tab = team.rita.open_tab("/quantities/{team.mass}")
     expect figures(tab) == [
       "10.8 ± 1.0 MeV",
       "0.73 from Ensembles",
@@ -80,22 +82,19 @@ test "the budget has the largest first, and the chart and the list say who uses 
 
 test "a result that's left out doesn't touch the average or its budget" with scenarios, test_tabs {
   play(() => {
-    group = new_group()
-    (_, b) = group.enter_pair()
-    tab = group.ed.open_tab("/quantities/{group.mass}?tab=sources")
+    (team, ensembles, scale) = team_with_sources()
+    (_, b) = team.enter_pair(ensembles)
+    tab = team.eve.open_tab("/quantities/{team.mass}?tab=sources")
     expect tab.is_visible("No result uses it") and tab.is_visible("Delete Scale")
-    c = group.enter("C", in_parts("30", [
-      ("stat", "0.1", group.ensembles),
-      ("a", "0.1", group.scale),
-    ]))
+    c = team.enter("C", in_parts("30", [("stat", "0.1", ensembles), ("a", "0.1", scale)]))
     expect figures(tab) == usual_figures
-    grade(group.rita, c, [:red])
+    grade(team.rita, c, [:red])
     expect figures(tab) == usual_figures
     expect tab.is_visible("Used by C") and not tab.is_visible("Delete Scale")
 
-    d = helpers.enter(group.admin, group.mass, helpers.paper("D", 2022, "12 ± 1", replaces: b))
+    d = enter(team.admin, team.mass, paper("D", 2022, "12 ± 1", replaces: b))
     expect figures(tab) == usual_figures
-    grade(group.rita, d, [:green])
+    grade(team.rita, d, [:green])
     expect figures(tab) == [
       "11.00 ± 0.71 MeV",
       "0.58 unshared",
@@ -108,16 +107,18 @@ test "a result that's left out doesn't touch the average or its budget" with sce
 test "the budget has no line for nothing, and there's none if no averaged result has a source"
     with scenarios, test_tabs {
   play(() => {
-    group = new_group()
-    tab = group.rita.open_tab("/quantities/{group.mass}")
+    (team, ensembles, _) = team_with_sources()
+    tab = team.rita.open_tab("/quantities/{team.mass}")
     ids = [("A", "10"), ("B", "12")].map(((label, value)) => {
-      group.enter_green(label, in_parts(value, [("all", "1", group.ensembles)]))
+      team.enter_graded(:green, label, in_parts(value, [("all", "1", ensembles)]))
     })
 
     expect figures(tab)
       == ["11.0 ± 1.0 MeV", "1.0 from Ensembles", "With nothing shared, it would be 0.71."]
-    for id in ids { grade(group.rita, id, [:red]) }
-    _ = group.enter_green("C", in_parts("10", [("sys", "0.6", none), ("stat", "0.8", none)]))
+    for id in ids { grade(team.rita, id, [:red]) }
+    _ = team.enter_graded(:green, "C", in_parts("10", [
+      ("sys", "0.6", none), ("stat", "0.8", none),
+    ]))
     expect figures(tab) == ["10.0 ± 1.0 MeV"] and tab.count(css(".budget")) == 0
   })
 }
@@ -172,22 +173,22 @@ test "the budget only has a power of ten for a tiny figure, or if the average ha
   )
 
   play(() => {
-    group = new_group()
-    typed = in_parts(value, [("sys", unshared, none), ("stat", shared, group.ensembles)])
-    _ = group.enter_green("A", typed)
-    expect figures(group.rita.open_tab("/quantities/{group.mass}")) == expected.map(it => Text(it))
+    (team, ensembles, _) = team_with_sources()
+    typed = in_parts(value, [("sys", unshared, none), ("stat", shared, ensembles)])
+    _ = team.enter_graded(:green, "A", typed)
+    expect figures(team.rita.open_tab("/quantities/{team.mass}")) == expected.map(it => Text(it))
   })
 }
 
 test "a result's screen has its parts as typed, and the chart has its total"
     with scenarios, test_tabs {
   play(() => {
-    group = new_group()
-    _ = group.enter_green("A", in_parts("155.7", [
+    (team, _, scale) = team_with_sources()
+    _ = team.enter_graded(:green, "A", in_parts("155.7", [
       ("stat", "0.30", none),
-      ("µ scale", "0.7", group.scale),
+      ("µ scale", "0.7", scale),
     ]))
-    tab = group.rita.open_tab("/quantities/{group.mass}")
+    tab = team.rita.open_tab("/quantities/{team.mass}")
     expect tab.texts(css(".mean .numbers, .numbers span")) == ["155.70 ± 0.76", "155.7 ± 0.76"]
     expect tab.attribute(css(".result .bar"), "x1") == tab.attribute(css(".mean .bar"), "x1")
     tab.click("A")
@@ -198,16 +199,16 @@ test "a result's screen has its parts as typed, and the chart has its total"
 
 test "a suspended grade says which parts it was given for" with scenarios, test_tabs {
   play(() => {
-    group = new_group()
-    a = group.enter_green("A", group.usual("10"))
-    correct(group.ed, a, it => { it.measurement.parts[1].source_id = none })
-    tab = group.rita.open_tab("/results/{a}")
+    (team, ensembles, _) = team_with_sources()
+    a = team.enter_graded(:green, "A", usual_parts("10", ensembles))
+    correct(team.eve, a, it => { it.measurement.parts[1].source_id = none })
+    tab = team.rita.open_tab("/results/{a}")
     expect tab.texts(css(".opinion small")) == [
       "Given for 10 ± 1.0 (sys: 0.6; stat: 0.8 from Ensembles), and not counted until it's confirmed.",
     ]
 
-    group.ed.send(Server.sources.delete(Seen.of(Source { id: group.ensembles, name: "Ensembles" })))
-    set_unit(group.ed, group.mass, "GeV")
+    team.eve.send(Server.sources.delete(Seen.of(Source { id: ensembles, name: "Ensembles" })))
+    set_unit(team.eve, team.mass, "GeV")
     wait(5s)
     expect tab.texts(css(".opinion small")) == [
       "Given for 10 ± 1.0 MeV (sys: 0.6; stat: 0.8 from a deleted source) before the unit changed, and not counted until it's confirmed.",
@@ -218,8 +219,8 @@ test "a suspended grade says which parts it was given for" with scenarios, test_
 // ## Exports
 
 // The CSV's lines after its titles, and the LaTeX table's from its first result on.
-fn exported(group: Group) -> (List<Text>, List<Text>) {
-  tab = group.rita.open_tab("/quantities/{group.mass}?tab=grades")
+fn exported(team: Team) -> (List<Text>, List<Text>) {
+  tab = team.rita.open_tab("/quantities/{team.mass}?tab=grades")
   tab.click("Download CSV")
   tab.click("Copy as LaTeX")
   (sheet, latex) = (tab.downloads().last()?.text() else "", tab.copied() else "")
@@ -229,16 +230,13 @@ fn exported(group: Group) -> (List<Text>, List<Text>) {
 test "the exports have the parts, and end with the average if there is one"
     with scenarios, test_tabs {
   play(() => {
-    group = new_group()
-    a = group.enter("A", in_parts("155.7", [
-      ("stat", "0.3", none),
-      ("µ scale", "0.7", group.scale),
-    ]))
-    (ungraded_sheet, ungraded_latex) = exported(group)
+    (team, _, scale) = team_with_sources()
+    a = team.enter("A", in_parts("155.7", [("stat", "0.3", none), ("µ scale", "0.7", scale)]))
+    (ungraded_sheet, ungraded_latex) = exported(team)
     expect ungraded_sheet.size == 1 and ungraded_latex[1..] == [`\hline`, `\end{tabular}`]
 
-    grade(group.rita, a, [:green])
-    (sheet, latex) = exported(group)
+    grade(team.rita, a, [:green])
+    (sheet, latex) = exported(team)
     expect sheet == [
       `"A","155.7","0.7615773105863908","MeV","2020-06-15","","","Green","In the average","100.0% of the weight","stat: 0.3; µ scale: 0.7 from Scale"`,
       "Average,155.7,0.7615773105863908,MeV,,,,,,,",
@@ -255,9 +253,9 @@ test "the exports have the parts, and end with the average if there is one"
 test "the exports have χ² and the stretched uncertainty just when the page does"
     with scenarios, test_tabs {
   play(() => {
-    group = new_group()
-    (_, b) = group.enter_pair()
-    (sheet, latex) = exported(group)
+    (team, ensembles, _) = team_with_sources()
+    (_, b) = team.enter_pair(ensembles)
+    (sheet, latex) = exported(team)
     expect sheet.size == 5 and sheet[2].starts_with("Average,11,0.9055385")
     expect sheet[3] == "χ² per degree of freedom,2,,,,,,,,,"
     expect sheet[4].starts_with("With stretched uncertainty,11,1.2806248")
@@ -268,9 +266,9 @@ test "the exports have χ² and the stretched uncertainty just when the page doe
       `\end{tabular}`,
     ]
 
-    correct(group.ed, b, it => { it.measurement.value = "11" })
-    grade(group.rita, b, [:green])
-    (agreeing_sheet, agreeing_latex) = exported(group)
+    correct(team.eve, b, it => { it.measurement.value = "11" })
+    grade(team.rita, b, [:green])
+    (agreeing_sheet, agreeing_latex) = exported(team)
     expect agreeing_sheet[3..] == ["χ² per degree of freedom,0.5,,,,,,,,,"]
     expect agreeing_latex[4..]
       == [`$\chi^2$ per degree of freedom &  & $0.50$ &  \\`, `\end{tabular}`]
@@ -279,9 +277,9 @@ test "the exports have χ² and the stretched uncertainty just when the page doe
 
 test "a part's name can't break the CSV, and its size can have a power" with scenarios, test_tabs {
   play(() => {
-    group = new_group()
-    _ = group.enter("A", in_parts("−7.1e-8", [("=a, \"b\"", "3e-10", none), ("c", "4e-10", none)]))
-    (sheet, latex) = exported(group)
+    team = new_team()
+    _ = team.enter("A", in_parts("−7.1e-8", [("=a, \"b\"", "3e-10", none), ("c", "4e-10", none)]))
+    (sheet, latex) = exported(team)
     expect sheet[0].ends_with(`,"'=a, ""b"": 3e-10; c: 4e-10"`)
     expect latex[0].contains(`$-7.1 \times 10^{-8} \pm 3 \times 10^{-10} \pm 4 \times 10^{-10}$`)
   })
@@ -310,8 +308,8 @@ test "results that share a source are never said to agree" with scenarios, test_
   play(() => {
     (team, _) = team_with_a()
     milc = team.add_source("MILC")
-    _ = team.enter_graded("B", mostly_from(milc, "10"), :green)
-    _ = team.enter_graded("C", mostly_from(milc, value), :green)
+    _ = team.enter_graded(:green, "B", mostly_from(milc, "10"))
+    _ = team.enter_graded(:green, "C", mostly_from(milc, value))
     expect scatter(team) == expected
   })
 }
@@ -320,10 +318,10 @@ test "results still agree if only one that's averaged uses a source" with scenar
   play(() => {
     (team, _) = team_with_a()
     milc = team.add_source("MILC")
-    _ = team.enter_graded("B", mostly_from(milc, "10"), :green)
-    _ = team.enter_graded("C", mostly_from(none, "11"), :green)
+    _ = team.enter_graded(:green, "B", mostly_from(milc, "10"))
+    _ = team.enter_graded(:green, "C", mostly_from(none, "11"))
     expect scatter(team) == ["10.50 ± 0.71 MeV", "0.50", "The results agree"]
-    _ = team.enter_graded("D", mostly_from(milc, "12"), :red)
+    _ = team.enter_graded(:red, "D", mostly_from(milc, "12"))
     expect scatter(team) == ["10.50 ± 0.71 MeV", "0.50", "The results agree"]
   })
 }
@@ -344,7 +342,7 @@ test "the page says that χ² ignores sharing just if two averaged results use o
         ("stat", size, if one.uses[0] { some(ids[0]) } else { none }),
         ("scale", size, if one.uses[1] { some(ids[1]) } else { none }),
       ])
-      _ = team.enter_graded("Paper {n}", measurement, one.grade)
+      _ = team.enter_graded(one.grade, "Paper {n}", measurement)
     }
 
     averaged = papers.filter(it => it.grade is not :red)

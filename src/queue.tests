@@ -2,7 +2,8 @@ import test_tabs { css }
 import server/scenarios { wait }
 import ./helpers { correct, invited, measured, signed_in }
 import ./main { play }
-import ./reports { reviewed_quantity }
+import ./reports
+import ./team { reviewed_quantity }
 
 test "a reviewer's list shrinks as they grade, and grows with a correction"
     with scenarios, test_tabs {

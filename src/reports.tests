@@ -2,27 +2,10 @@ import calls { Edit, Seen }
 import test_tabs { BrowserTab, css }
 import server/scenarios { TestClient, wait }
 import ./criteria { Wording }
-import ./helpers { add_quantity, correct, enter, grade, invited, measured, new_clerk, paper, signed_in }
+import ./helpers { add_quantity, correct, enter, grade, invited, measured, paper, signed_in }
 import ./main { play }
 import ./quantities
-
-// Returns a quantity with a result of every kind. Only Bern and Cairo are averaged. Their weights
-// are 1 and 1/4, which gives 12 ± 0.89, with a χ² of 20.
-pub fn reviewed_quantity() -> Text {
-  (admin, ed) = (signed_in("admin"), new_clerk())
-  ((rita, _), (_, ann_id)) = (invited("rita", :reviewer), invited("ann", :reviewer))
-  mass = add_quantity(ed)
-  aachen = enter(ed, mass, paper("Aachen", 2015, "5 ± 5"))
-  cairo = enter(ed, mass, paper("Cairo", 2020, "20 ± 2", replaces: aachen))
-  bern = enter(ed, mass, paper("Bern", 2018, "10.0 ± 1.0", by: [ann_id]))
-  delhi = enter(ed, mass, paper("Delhi", 2022, "30 ± 0.5", replaces: bern))
-  essen = enter(ed, mass, paper("Essen", 2024, "36 ± 4", replaces: cairo))
-  for id in [aachen, bern, cairo, delhi] { grade(admin, id, [:green, :green]) }
-  grade(rita, cairo, [:amber, :green])
-  grade(rita, delhi, [none, :red])
-  grade(rita, essen, [none, :green])
-  mass
-}
+import ./team { reviewed_quantity }
 
 fn verdicts(member: TestClient, quantity_id: Str) -> List<Text> {
   member.send(Server.reports.of_quantity(quantity_id)).results.map(it => it.reason)

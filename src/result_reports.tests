@@ -2,7 +2,7 @@ import test_tabs { css }
 import server/scenarios
 import ./helpers { add_quantity, correct, enter, grade, invited, new_clerk, paper, signed_in }
 import ./main { play }
-import ./reports { reviewed_quantity }
+import ./team { reviewed_quantity }
 
 test "a result shows who graded it and why, and its line of updates" with scenarios, test_tabs {
   play(() => {

@@ -5,7 +5,10 @@ import unicode
 import server/scenarios { TestClient }
 import ./account
 import ./criteria { Wording }
-import ./helpers { add_quantity, add_source, enter, in_parts, invited, name_is_taken, named, paper, rename, signed_in }
+import ./helpers {
+  add_quantity, add_source, enter, in_parts, invited, name_is_taken, named, paper, rename,
+  signed_in,
+}
 import ./main { play }
 import ./people
 import ./quantities { Details }

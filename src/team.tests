@@ -1,14 +1,17 @@
 // The cast that the scenes share, and the situations that scenes in several files start from.
+import calls { Seen }
 import test_tabs { BrowserTab }
 import server/scenarios { TestClient, becomes_true, wait }
 import ../share/measurement { Measurement }
-import ./criteria { Wording }
-import ./helpers { add_quantity, average_of, enter, grade, id_of, invited, measured, paper, signed_in }
-import ./history
+import ./helpers {
+  add_quantity, average_of, enter, grade, id_of, in_parts, invited, measured, named, new_clerk,
+  paper, signed_in,
+}
+import ./history { Line }
 import ./people
 import ./reports { Report }
 import ./results { Details }
-import ./roles { Role }
+import ./sources { Spare }
 import ./standing { Grade }
 
 // Eve is an editor, and Rita a reviewer. The mass is in MeV. The admin enters its results, which
@@ -29,7 +32,7 @@ pub fn Team.enter(self, label: Str, measurement: Measurement) -> Text {
 }
 
 // Rita gives the grade.
-pub fn Team.enter_graded(self, label: Str, measurement: Measurement, given: Grade) -> Text {
+pub fn Team.enter_graded(self, given: Grade, label: Str, measurement: Measurement) -> Text {
   id = @enter(label, measurement)
   grade(@rita, id, [given])
   id
@@ -38,6 +41,11 @@ pub fn Team.enter_graded(self, label: Str, measurement: Measurement, given: Grad
 pub fn Team.report(self) -> Report { @admin.send(Server.reports.of_quantity(@mass)) }
 
 pub fn Team.average(self) -> Text? { average_of(@admin, @mass) }
+
+pub fn Team.source_names(self) -> List<Text> { @report().sources.map(it => Text(it.name)) }
+
+// The newest lines of the mass's history.
+pub fn Team.lines(self) -> List<Line> { @admin.send(Server.history.list(@mass, "")).lines }
 
 // The id of the history's newest line, which changes whenever anything is saved.
 pub fn Team.last_line(self) -> Text { @admin.send(Server.history.list(none, "")).lines[0].id }
@@ -57,4 +65,66 @@ pub fn team_with_a(criteria: [Str] = ["Spacing"]) -> (Team, Text) {
   team = new_team(criteria)
   a = team.enter("A", measured("10 ± 1"))
   (team, a)
+}
+
+// ## Shared sources
+
+// Also returns the ids of two sources, which are called Ensembles and Scale.
+pub fn team_with_sources() -> (Team, Text, Text) {
+  team = new_team()
+  (ensembles, scale) = (team.add_source("Ensembles"), team.add_source("Scale"))
+  (team, ensembles, scale)
+}
+
+// The total is 1.
+pub fn usual_parts(value: Str, source_id: Text) -> Measurement {
+  in_parts(value, [("sys", "0.6", none), ("stat", "0.8", source_id)])
+}
+
+// A is 10 and B is 12, with the usual parts, and both are green. Returns their ids.
+pub fn Team.enter_pair(self, source_id: Text) -> (Text, Text) {
+  a = @enter_graded(:green, "A", usual_parts("10", source_id))
+  (a, @enter_graded(:green, "B", usual_parts("12", source_id)))
+}
+
+// ## A source that's listed twice
+
+// The sources are MILC, Scale and HISQ. A is 10 and green, with a part from MILC. B is 12 and
+// ungraded, with a part from HISQ.
+pub data Twice { team: Team, milc: Text, scale: Text, hisq: Text, a: Text, b: Text }
+
+pub fn listed_twice() -> Twice {
+  team = new_team()
+  (milc, scale, hisq) = (team.add_source("MILC"), team.add_source("Scale"), team.add_source("HISQ"))
+  a = team.enter_graded(:green, "A", usual_parts("10", milc))
+  b = team.enter("B", like_b(hisq))
+  Twice { team, milc, scale, hisq, a, b }
+}
+
+pub fn like_b(source_id: Text) -> Measurement {
+  in_parts("12", [("sys", "0.6", none), ("stat", "0.80", source_id)])
+}
+
+pub fn seen_as(id: Text, name: Str, result_ids: [Text]) -> Seen<Spare> {
+  Seen.of(Spare { id, name: named(name), result_ids: result_ids.sorted() })
+}
+
+// ## A result of every kind
+
+// Returns a quantity with a result of every kind. Only Bern and Cairo are averaged. Their weights
+// are 1 and 1/4, which gives 12 ± 0.89, with a χ² of 20.
+pub fn reviewed_quantity() -> Text {
+  (admin, ed) = (signed_in("admin"), new_clerk())
+  ((rita, _), (_, ann_id)) = (invited("rita", :reviewer), invited("ann", :reviewer))
+  mass = add_quantity(ed)
+  aachen = enter(ed, mass, paper("Aachen", 2015, "5 ± 5"))
+  cairo = enter(ed, mass, paper("Cairo", 2020, "20 ± 2", replaces: aachen))
+  bern = enter(ed, mass, paper("Bern", 2018, "10.0 ± 1.0", by: [ann_id]))
+  delhi = enter(ed, mass, paper("Delhi", 2022, "30 ± 0.5", replaces: bern))
+  essen = enter(ed, mass, paper("Essen", 2024, "36 ± 4", replaces: cairo))
+  for id in [aachen, bern, cairo, delhi] { grade(admin, id, [:green, :green]) }
+  grade(rita, cairo, [:amber, :green])
+  grade(rita, delhi, [none, :red])
+  grade(rita, essen, [none, :green])
+  mass
 }

@@ -3,16 +3,19 @@ import calls { Edit, Seen }
 import tasks
 import test_tabs { open_tab }
 import server/scenarios { anonymous, kill, power_loss, start }
-import ./helpers { add_quantity, enter, entry, grade, hand_in, invited, new_clerk, paper, set_unit, signed_in }
+import ./helpers {
+  add_quantity, enter, entry, grade, hand_in, invited, new_clerk, paper, set_unit, signed_in,
+}
 import ./history
 import ./main { play }
-import ./merges { Twice, like_b, lines, listed_twice, seen_as, source_names }
-import ./parts { new_group }
 import ./people
-import ./reports { reviewed_quantity }
+import ./reports
 import ./results
 import ./reviews
 import ./sources { Source }
+import ./team {
+  Twice, like_b, listed_twice, reviewed_quantity, seen_as, team_with_sources, usual_parts,
+}
 
 test "a red grade wins when two reviewers grade at once" with scenarios {
   set_time_limit(120s)
@@ -84,42 +87,42 @@ test "grades that race with a change of unit never count in the new one" with sc
 test "a green that races with a change of source never counts" with scenarios {
   set_time_limit(120s)
   play(() => {
-    group = new_group()
-    a = group.enter("A", group.usual("10"))
-    (sheet, saved) = (group.rita.send(Server.reviews.mine(a)), entry(group.ed, a).details)
+    (team, ensembles, scale) = team_with_sources()
+    a = team.enter("A", usual_parts("10", ensembles))
+    (sheet, saved) = (team.rita.send(Server.reviews.mine(a)), entry(team.eve, a).details)
     var corrected = copy saved
-    corrected.measurement.parts[1].source_id = group.scale
+    corrected.measurement.parts[1].source_id = scale
     correcting = Server.results.update(a, Edit.of(saved, corrected))
     _ = simulate(
       only: [],
       () => tasks.all(
-        () => group.ed.send(correcting),
-        () => hand_in(group.rita, sheet, [:green]) catch e {
+        () => team.eve.send(correcting),
+        () => hand_in(team.rita, sheet, [:green]) catch e {
           expect e.message.contains("numbers have changed")
         },
       ),
     )
-    expect group.report().results[0].grades == [none]
+    expect team.report().results[0].grades == [none]
   })
 }
 
 test "if a source is used and deleted at once, just one of those happens" with scenarios {
   set_time_limit(120s)
   play(() => {
-    group = new_group()
-    deleting = Server.sources.delete(Seen.of(Source { id: group.ensembles, name: "Ensembles" }))
+    (team, ensembles, _) = team_with_sources()
+    deleting = Server.sources.delete(Seen.of(Source { id: ensembles, name: "Ensembles" }))
     _ = simulate(
       only: [],
       () => tasks.all(
-        () => group.ed.send(deleting) catch e { expect e.message.contains("A result uses") },
+        () => team.eve.send(deleting) catch e { expect e.message.contains("A result uses") },
         () => {
-          _ = group.enter("A", group.usual("10"))
+          _ = team.enter("A", usual_parts("10", ensembles))
         } catch e {
           expect e.message.contains("has been deleted")
         },
       ),
     )
-    report = group.report()
+    report = team.report()
     expect (report.results.size, report.sources.size) is (1, 2) | (0, 1)
   })
 }
@@ -127,21 +130,19 @@ test "if a source is used and deleted at once, just one of those happens" with s
 test "if two sources are merged into each other at once, one of them is left" with scenarios {
   set_time_limit(120s)
   play(() => {
-    Twice { group, milc, hisq, a, b, .. } = listed_twice()
+    Twice { team, milc, hisq, a, b, .. } = listed_twice()
     one_way = Server.sources.merge(seen_as(hisq, "HISQ", [b]), milc)
     other_way = Server.sources.merge(seen_as(milc, "MILC", [a]), hisq)
     _ = simulate(
       only: [],
       () => tasks.all(
-        () => group.ed.send(one_way) catch e { expect e.message.contains("merged or deleted") },
-        () => group.admin.send(other_way) catch e {
-          expect e.message.contains("merged or deleted")
-        },
+        () => team.eve.send(one_way) catch e { expect e.message.contains("merged or deleted") },
+        () => team.admin.send(other_way) catch e { expect e.message.contains("merged or deleted") },
       ),
     )
-    report = group.report()
+    report = team.report()
     left = report.sources.filter(it => it.name != "Scale")
-    expect left.size == 1 and lines(group).count(it => it.what.starts_with("merged")) == 1
+    expect left.size == 1 and team.lines().count(it => it.what.starts_with("merged")) == 1
     expect report.results.all(it => it.details.measurement.parts[1].source_id == left[0].id)
   })
 }
@@ -149,20 +150,20 @@ test "if two sources are merged into each other at once, one of them is left" wi
 test "if a source is used and merged away at once, just one of those happens" with scenarios {
   set_time_limit(120s)
   play(() => {
-    Twice { group, milc, hisq, b, .. } = listed_twice()
+    Twice { team, milc, hisq, b, .. } = listed_twice()
     merging = Server.sources.merge(seen_as(hisq, "HISQ", [b]), milc)
     _ = simulate(
       only: [],
       () => tasks.all(
-        () => group.ed.send(merging) catch e { expect e.message.contains("changed since") },
+        () => team.eve.send(merging) catch e { expect e.message.contains("changed since") },
         () => {
-          _ = group.enter("C", like_b(hisq))
+          _ = team.enter("C", like_b(hisq))
         } catch e {
           expect e.message.contains("has been deleted")
         },
       ),
     )
-    report = group.report()
+    report = team.report()
     expect (report.results.size, report.sources.size) is (3, 3) | (2, 2)
   })
 }
@@ -170,22 +171,22 @@ test "if a source is used and merged away at once, just one of those happens" wi
 test "whatever fails, a merge is saved whole or not at all" with scenarios {
   set_time_limit(120s)
   play(() => {
-    Twice { group, milc, hisq, b, .. } = listed_twice()
-    ids = [b, group.enter("C", like_b(hisq))]
+    Twice { team, milc, hisq, b, .. } = listed_twice()
+    ids = [b, team.enter("C", like_b(hisq))]
     merging = Server.sources.merge(seen_as(hisq, "HISQ", ids), milc)
     is_acknowledged = simulate(() => {
-      group.ed.send(merging) catch _ { return false }
+      team.eve.send(merging) catch _ { return false }
       true
     })
 
-    is_merged = not source_names(group).has("HISQ")
+    is_merged = not team.source_names().has("HISQ")
     expect is_merged or not is_acknowledged
     for id in ids {
-      expect entry(group.ed, id).details.measurement
+      expect entry(team.eve, id).details.measurement
         == like_b(if is_merged { copy milc } else { copy hisq })
     }
 
-    expect lines(group)[0].what.starts_with("merged") == is_merged
+    expect team.lines()[0].what.starts_with("merged") == is_merged
   })
 }
 
