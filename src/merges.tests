@@ -1,5 +1,5 @@
 // Merging a source that was listed twice.
-import calls { Edit, Seen }
+import calls { Seen }
 import server/scenarios { TestClient, kill, start }
 import ./helpers { add_quantity, add_source, correct, entry, grade, hand_in, in_parts, invited }
 import ./main { play }

@@ -1,7 +1,6 @@
 // The ways in which one editor might try to move an average alone.
 import test_tabs { css }
 import server/scenarios { TestClient, kill, start, wait }
-import ./criteria { Wording }
 import ./helpers {
   add_quantity, correct, enter, grade, hand_in, invited, measured, paper, set_unit, signed_in,
 }
@@ -189,60 +188,6 @@ test "each reason says that the unit changed" with scenarios, test_tabs {
     ]
     tab.click("Save grades")
     expect team.average() == "0.0100 ± 0.0010 GeV" and tab.count(css("form .alert")) == 0
-  })
-}
-
-test "a form that was open as the unit changed is stopped once, and says what changed"
-    with scenarios, test_tabs {
-  set_time_limit(120s)
-  (is_noticed, has_new_numbers, has_graded) =
-    (each(true, false), each(true, false), each(true, false))
-  play(() => {
-    (team, a) = team_with_a()
-    (sam, _) = invited("Sam", :reviewer)
-    Team { eve, rita, mass, .. } = team
-    grade(rita, a, [:green])
-    tab = (if has_graded { rita } else { sam }).open_tab("/results/{a}")
-    if not has_graded { tab.click("Amber for Spacing") }
-    if not is_noticed { tab.set_network(:offline) }
-    set_unit(eve, mass, "GeV")
-    if has_new_numbers {
-      correct(eve, a, it => { it.measurement = measured("11 ± 1") })
-    }
-
-    wait(5s)
-    tab.set_network(:ok)
-
-    tab.click("Save grades")
-    also = if has_new_numbers { ", and this result's numbers have changed too" } else { "" }
-    expect tab.texts(css(".form-error"))
-      == ["The unit has changed from “MeV” to “GeV”{also}. Check your grades, and save again."]
-    expect team.average() is none
-    tab.click("Save grades")
-    expect team.average() == if has_new_numbers { "11.0 ± 1.0 GeV" } else { "10.0 ± 1.0 GeV" }
-  })
-}
-
-test "a form tells of a new unit, even after it has stopped for a new criterion"
-    with scenarios, test_tabs {
-  play(() => {
-    (team, a) = team_with_a()
-    (sam, _) = invited("Sam", :reviewer)
-    Team { eve, rita, mass, .. } = team
-    grade(rita, a, [:green])
-    tab = sam.open_tab("/results/{a}")
-    tab.click("Amber for Spacing")
-    _ = eve.send(Server.criteria.add(mass, Wording { name: "Volume" }))
-    set_unit(eve, mass, "GeV")
-    wait(5s)
-    var is_told = false
-    for _ in 0..3 {
-      if tab.is_visible("Keep mine") { tab.click("Keep mine") }
-      tab.click("Save grades")
-      if tab.has_text(css("form"), "from “MeV” to “GeV”") { is_told = true }
-    }
-
-    expect is_told and tab.texts(css(".worst")) == ["Amber", "Ungraded"]
   })
 }
 

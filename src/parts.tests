@@ -1,11 +1,10 @@
 // Uncertainties that come in parts.
 import calls { Edit, Seen }
-import test_tabs { css }
-import server/scenarios { TestClient, wait }
+import server/scenarios
 import ./helpers { add_quantity, add_source, correct, entry, grade, hand_in, in_parts, measured }
 import ./history
 import ./main { play }
-import ./results { Details }
+import ./results
 import ./reviews
 import ./sources { Source }
 import ./team { Team, new_team, team_with_sources, usual_parts }
@@ -170,29 +169,6 @@ test "two unshared parts that trade sizes keep their grades, and the history sho
       and team.eve.send(Server.reviews.mine(a)).refusal is none
     expect team.lines()[0].what
       == "edited A: parts from “stat: 0.6; sys: 0.8” to “stat: 0.8; sys: 0.6”"
-  })
-}
-
-test "an open review form is stopped by a new source, and not by new names or a new order"
-    with scenarios, test_tabs {
-  (is_noticed, is_correction) = (each(true, false), each(true, false))
-  play(() => {
-    (team, ensembles, scale) = team_with_sources()
-    b = team.enter("B", usual_parts("12", ensembles))
-    tab = team.rita.open_tab("/results/{b}")
-    tab.click("Green for Spacing")
-    if not is_noticed { tab.set_network(:offline) }
-    _ = team.eve.send(Server.sources.rename(ensembles, Edit.of("Ensembles", "MILC")))
-    source_id = if is_correction { scale } else { ensembles }
-    correct(team.eve, b, it => {
-      it.measurement = in_parts("12", [("noise", "0.80", source_id), ("fit", "0.6", none)])
-    })
-
-    wait(5s)
-    tab.set_network(:ok)
-    tab.click("Save grades")
-    expect tab.texts(css(".worst")) == [if is_correction { "Ungraded" } else { "Green" }]
-    expect tab.has_text(css("body"), "changed") == is_correction
   })
 }
 

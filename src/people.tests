@@ -1,5 +1,5 @@
 import test_tabs { css, open_tab }
-import server/scenarios { TestClient, anonymous, checkpoint, kill, start, wait }
+import server/scenarios { anonymous, checkpoint, wait }
 import ./helpers { id_of, invited, mailed_code, name_is_taken, rename, second_admin, signed_in }
 import ./main { play }
 import ./people

@@ -1,9 +1,8 @@
-import test_tabs { BrowserTab, css }
-import server/scenarios { TestClient, wait }
-import ./criteria { Wording }
+import test_tabs { css }
+import server/scenarios
+import ./criteria
 import ./helpers {
-  add_quantity, correct, enter, entry, grade, grades_by, hand_in, invited, measured, new_clerk,
-  paper, signed_in,
+  add_quantity, correct, enter, entry, grade, grades_by, invited, new_clerk, paper, signed_in,
 }
 import ./main { play }
 import ./reports
@@ -32,26 +31,6 @@ test "neither a coauthor of any rank nor a plain member can grade" with scenario
     }
 
     expect grade(mo, id, [:green]) fails e and e.message == "Only a reviewer can grade a result."
-  })
-}
-
-test "a sheet that's out of date isn't saved" with scenarios {
-  play(() => {
-    (admin, (rita, rita_id)) = (signed_in("admin"), invited("rita", :reviewer))
-    id = enter(admin, add_quantity(admin), paper("A", 2020))
-
-    var sheet = rita.send(Server.reviews.mine(id))
-    correct(admin, id, it => { it.measurement = measured("10 ± 0.1") })
-    expect hand_in(rita, sheet, [:green]) fails e and e.message.contains("numbers have changed")
-
-    sheet = rita.send(Server.reviews.mine(id))
-    grade(rita, id, [:red])
-    expect hand_in(rita, sheet, [:green]) fails e and e.message.contains("changed")
-
-    sheet = rita.send(Server.reviews.mine(id))
-    correct(admin, id, it => it.author_ids.push(rita_id))
-    expect hand_in(rita, sheet, [:green]) fails e and e.message.contains("You coauthored")
-    expect grades_by(rita, id) == [:red, none]
   })
 }
 
@@ -183,93 +162,4 @@ test "a coauthor is told why they have no form, and a member has none" with scen
       expect not tab.is_visible("Save grades") and not tab.is_visible("Edit result")
     }
   })
-}
-
-test "a reviewer is stopped once if the numbers change as they look" with scenarios, test_tabs {
-  play(() => {
-    (admin, (rita, _)) = (signed_in("admin"), invited("rita", :reviewer))
-    id = enter(admin, add_quantity(admin), paper("A", 2020))
-    grade(rita, id, [:green, :green])
-    tab = rita.open_tab("/results/{id}")
-    correct(admin, id, it => { it.measurement = measured("11 ± 1") })
-    wait(5s)
-    expect tab.count(css(".set-aside")) == 2 and tab.has_text(css("form"), "have been corrected")
-
-    tab.click("Save grades")
-    expect tab.has_text(css("body"), "has changed") and tab.is_visible("Awaiting grades")
-    tab.click("Save grades")
-    expect tab.is_visible("In the average") and tab.count(css(".set-aside")) == 0
-  })
-}
-
-test "a criterion that's added during a review doesn't lose the reviewer's choices"
-    with scenarios, test_tabs {
-  play(() => {
-    (admin, (rita, _)) = (signed_in("admin"), invited("rita", :reviewer))
-    mass = add_quantity(admin)
-    id = enter(admin, mass, paper("A", 2020))
-    tab = rita.open_tab("/results/{id}")
-    tab.click("Amber for Spacing")
-    _ = admin.send(Server.criteria.add(mass, Wording { name: "Pion mass" }))
-    wait(5s)
-    tab.click("Green for Pion mass")
-    tab.click("Save grades")
-    expect grades_by(rita, id) == [none, none, none]
-    tab.click("Keep mine")
-    tab.click("Save grades")
-    expect grades_by(rita, id) == [:amber, none, :green]
-  })
-}
-
-test "a review can be saved after a criterion that it grades is deleted" with scenarios, test_tabs {
-  play(() => {
-    (admin, (rita, _)) = (signed_in("admin"), invited("rita", :reviewer))
-    id = enter(admin, add_quantity(admin), paper("A", 2020))
-    tab = rita.open_tab("/results/{id}")
-    tab.click("Green for Spacing")
-    tab.click("Amber for Volume")
-    admin.send(Server.criteria.delete(Seen.of(admin.send(Server.reviews.mine(id)).criteria[1])))
-    wait(5s)
-    save_insisting(tab)
-    expect grades_by(rita, id) == [:green]
-  })
-}
-
-test "however the criteria change under a form, the choices that still apply are saved"
-    with scenarios, test_tabs {
-  set_time_limit(120s)
-  (deleted, adds_one, is_noticed) =
-    (each(none, some(0), some(1)), each(false, true), each(false, true))
-  play(() => {
-    (admin, (rita, _)) = (signed_in("admin"), invited("rita", :reviewer))
-    mass = add_quantity(admin)
-    id = enter(admin, mass, paper("A", 2020))
-    tab = rita.open_tab("/results/{id}")
-    tab.click("Green for Spacing")
-    tab.click("Amber for Volume")
-    if not is_noticed { tab.set_network(:offline) }
-
-    var chosen: List<Grade?> = [:green, :amber]
-    if deleted is some(at) {
-      admin.send(Server.criteria.delete(Seen.of(admin.send(Server.reviews.mine(id)).criteria[at])))
-      _ = chosen.remove(at)
-    }
-
-    if adds_one {
-      _ = admin.send(Server.criteria.add(mass, Wording { name: "Pion mass" }))
-      chosen.push(none)
-    }
-
-    wait(5s)
-    tab.set_network(:ok)
-    save_insisting(tab)
-    expect grades_by(rita, id) == chosen
-  })
-}
-
-// The first press is stopped by someone else's change, and the form may then ask whose to keep.
-fn save_insisting(tab: BrowserTab) {
-  tab.click("Save grades")
-  if tab.is_visible("Keep mine") { tab.click("Keep mine") }
-  tab.click("Save grades")
 }

@@ -1,11 +1,11 @@
 // The cast that the scenes share, and the situations that scenes in several files start from.
 import calls { Seen }
-import test_tabs { BrowserTab }
+import test_tabs { BrowserTab, css }
 import server/scenarios { TestClient, becomes_true, wait }
 import ../share/measurement { Measurement }
 import ./helpers {
   add_quantity, average_of, enter, grade, id_of, in_parts, invited, measured, named, new_clerk,
-  paper, signed_in,
+  paper, sign_in_again, signed_in,
 }
 import ./history { Line }
 import ./people
@@ -65,6 +65,49 @@ pub fn team_with_a(criteria: [Str] = ["Spacing"]) -> (Team, Text) {
   team = new_team(criteria)
   a = team.enter("A", measured("10 ± 1"))
   (team, a)
+}
+
+// ## Rita's review form
+
+pub fn Team.open_review(self, id: Str) -> BrowserTab { @rita.open_tab("/results/{id}") }
+
+// The grade and the reason that the form has for each criterion.
+pub fn answers(tab: BrowserTab) -> List<(Grade?, Text)> {
+  tab.texts(css(".answer h3")).map(name => {
+    chosen = Grade.all.first_where(it => tab.is_checked("{it.title} for {name}"))
+    (chosen, if chosen is none { Text("") } else { tab.value("Reason for {name}") })
+  })
+}
+
+pub type Absence = back | reload | link | new_tab | sign_in | sign_in_afresh
+
+// Rita is away from her form while `meanwhile` runs, and then has it in `tab` again.
+pub fn Team.be_away(self, edit tab: BrowserTab, absence: Absence, meanwhile: fn()) {
+  address = tab.address()
+  match absence {
+    :back | :link => tab.click("Mass")
+    :reload => tab.set_network(:offline)
+    :new_tab => tab.close()
+    :sign_in | :sign_in_afresh => @end_session(tab, "rita")
+  }
+
+  meanwhile()
+  match absence {
+    :back => tab.back()
+    :link => tab.click("A")
+    :reload => {
+      tab.set_network(:ok)
+      tab.reload()
+    }
+    :new_tab => tab = @rita.open_tab(address)
+    :sign_in => sign_in_again(tab, "rita")
+    :sign_in_afresh => {
+      tab.click("Continue as a visitor")
+      sign_in_again(tab, "rita")
+    }
+  }
+
+  wait(5s)
 }
 
 // ## Shared sources
