@@ -188,6 +188,11 @@ pub fn grades_by(reviewer: TestClient, id: Str) -> List<Grade?> {
   reviewer.send(Server.reviews.mine(id)).review.answers.map(it => it.grade)
 }
 
+// Why each result is left out, or how much it counts, with the newest first.
+pub fn verdicts(member: TestClient, quantity_id: Str) -> List<Text> {
+  member.send(Server.reports.of_quantity(quantity_id)).results.map(it => it.reason)
+}
+
 pub fn average_of(member: TestClient, quantity_id: Str) -> Text? {
   report = member.send(Server.reports.of_quantity(quantity_id))
   "{(try report.average).estimate.written()} {report.quantity.details.unit}"

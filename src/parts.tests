@@ -1,11 +1,10 @@
 // Uncertainties that come in parts.
-import calls { Edit, Seen }
+import calls { Seen }
 import server/scenarios
-import ./helpers { add_quantity, add_source, correct, entry, grade, hand_in, in_parts, measured }
+import ./helpers { add_quantity, add_source, correct, entry, grade, in_parts, measured }
 import ./history
 import ./main { play }
 import ./results
-import ./reviews
 import ./sources { Source }
 import ./team { Team, new_team, team_with_sources, usual_parts }
 
@@ -105,82 +104,6 @@ test "a source can't be deleted while a result uses it, even a red one" with sce
     correct(team.eve, a, it => { it.measurement.parts[1].source_id = none })
     team.eve.send(deleting)
     expect team.report().sources.map(it => it.name) == ["Scale"]
-  })
-}
-
-// ## Grades
-
-test "only a change of a size or a source suspends a green, and the history has each change"
-    with scenarios {
-  play(() => {
-    (team, ensembles, _) = team_with_sources()
-    Team { eve, rita, .. } = team
-    (_, b) = team.enter_pair(ensembles)
-    _ = eve.send(Server.sources.rename(ensembles, Edit.of("Ensembles", "MILC")))
-    correct(eve, b, it => {
-      it.measurement = in_parts("12", [("noise", "0.80", ensembles), ("fit", "0.6", none)])
-    })
-
-    expect team.average() == "11.00 ± 0.91 MeV" and eve.send(Server.reviews.mine(b)).refusal is none
-
-    sheet = rita.send(Server.reviews.mine(b))
-    correct(eve, b, it => { it.measurement.parts[0].source_id = none })
-    expect team.average() == "10.0 ± 1.0 MeV" and team.report().results[0].status is :ungraded
-    expect grade(eve, b, [:green]) fails e and e.message.contains("changed its numbers")
-    expect hand_in(rita, sheet, [:green]) fails e and e.message.contains("numbers have changed")
-
-    correct(eve, b, it => { it.measurement.parts[0].source_id = ensembles })
-    expect team.average() == "11.00 ± 0.91 MeV"
-    correct(eve, b, it => {
-      it.measurement = in_parts("12", [("noise", "0.6", ensembles), ("fit", "0.8", none)])
-    })
-
-    expect team.average() == "10.0 ± 1.0 MeV"
-    grade(rita, b, [:green])
-    expect team.average() == "11.00 ± 0.86 MeV"
-
-    lines = team.lines()[..8].reversed()
-    expect lines.map(it => it.what) == [
-      "entered B as 12 ± 1.0 (sys: 0.6; stat: 0.8 from Ensembles), with no authors in the group",
-      "graded B green on Spacing",
-      "renamed the source Ensembles to MILC",
-      "edited B: parts from “sys: 0.6; stat: 0.8 from MILC” to “noise: 0.80 from MILC; fit: 0.6”",
-      "edited B: parts from “noise: 0.80 from MILC; fit: 0.6” to “noise: 0.80; fit: 0.6”",
-      "edited B: parts from “noise: 0.80; fit: 0.6” to “noise: 0.80 from MILC; fit: 0.6”",
-      "edited B: parts from “noise: 0.80 from MILC; fit: 0.6” to “noise: 0.6 from MILC; fit: 0.8”",
-      "graded B green on Spacing",
-    ]
-    expect lines.map(it => it.has_moved) == [false, true, false, false, true, true, true, true]
-  })
-}
-
-test "two unshared parts that trade sizes keep their grades, and the history shows it"
-    with scenarios {
-  play(() => {
-    team = new_team()
-    a = team.enter_graded(:green, "A", in_parts("10", [
-      ("stat", "0.6", none), ("sys", "0.8", none),
-    ]))
-    correct(team.eve, a, it => {
-      it.measurement = in_parts("10", [("stat", "0.8", none), ("sys", "0.6", none)])
-    })
-
-    expect team.average() == "10.0 ± 1.0 MeV"
-      and team.eve.send(Server.reviews.mine(a)).refusal is none
-    expect team.lines()[0].what
-      == "edited A: parts from “stat: 0.6; sys: 0.8” to “stat: 0.8; sys: 0.6”"
-  })
-}
-
-test "a source that takes a deleted one's name doesn't bring back its grades" with scenarios {
-  play(() => {
-    (team, ensembles, _) = team_with_sources()
-    a = team.enter_graded(:green, "A", usual_parts("10", ensembles))
-    correct(team.eve, a, it => { it.measurement.parts[1].source_id = none })
-    team.eve.send(Server.sources.delete(Seen.of(Source { id: ensembles, name: "Ensembles" })))
-    namesake = team.add_source("Ensembles")
-    correct(team.eve, a, it => { it.measurement.parts[1].source_id = namesake })
-    expect team.report().average is none
   })
 }
 

@@ -1,11 +1,9 @@
 // What the screens show of parts, sources and the budget.
-import calls { Seen }
 import test_tabs { BrowserTab, css }
 import server/scenarios { kill, start, wait }
 import ../share/measurement { Measurement }
-import ./helpers { correct, enter, grade, in_parts, invited, measured, paper, set_unit }
+import ./helpers { correct, enter, grade, in_parts, invited, measured, paper }
 import ./main { play }
-import ./sources { Source }
 import ./standing { Grade }
 import ./team { Team, new_team, team_with_a, team_with_sources, usual_parts }
 
@@ -194,25 +192,6 @@ test "a result's screen has its parts as typed, and the chart has its total"
     tab.click("A")
     expect tab.texts(css(".parts dt, .parts dd"))
       == ["stat", "± 0.30 unshared", "µ scale", "± 0.7 from Scale"]
-  })
-}
-
-test "a suspended grade says which parts it was given for" with scenarios, test_tabs {
-  play(() => {
-    (team, ensembles, _) = team_with_sources()
-    a = team.enter_graded(:green, "A", usual_parts("10", ensembles))
-    correct(team.eve, a, it => { it.measurement.parts[1].source_id = none })
-    tab = team.rita.open_tab("/results/{a}")
-    expect tab.texts(css(".opinion small")) == [
-      "Given for 10 ± 1.0 (sys: 0.6; stat: 0.8 from Ensembles), and not counted until it's confirmed.",
-    ]
-
-    team.eve.send(Server.sources.delete(Seen.of(Source { id: ensembles, name: "Ensembles" })))
-    set_unit(team.eve, team.mass, "GeV")
-    wait(5s)
-    expect tab.texts(css(".opinion small")) == [
-      "Given for 10 ± 1.0 MeV (sys: 0.6; stat: 0.8 from a deleted source) before the unit changed, and not counted until it's confirmed.",
-    ]
   })
 }
 

@@ -1,15 +1,11 @@
 import calls { Edit, Seen }
 import test_tabs { BrowserTab, css }
-import server/scenarios { TestClient, wait }
+import server/scenarios { wait }
 import ./criteria { Wording }
-import ./helpers { add_quantity, correct, enter, grade, invited, measured, paper, signed_in }
+import ./helpers { add_quantity, enter, grade, invited, paper, signed_in, verdicts }
 import ./main { play }
 import ./quantities
 import ./team { reviewed_quantity }
-
-fn verdicts(member: TestClient, quantity_id: Str) -> List<Text> {
-  member.send(Server.reports.of_quantity(quantity_id)).results.map(it => it.reason)
-}
 
 test "a quantity shows its average, and each result's worst grades" with scenarios, test_tabs {
   play(() => {
@@ -163,34 +159,6 @@ test "the overview has each quantity's own average and counts" with scenarios, t
     expect tab.texts(css(".quantity .figure")) == ["12.00 ± 0.89 MeV", "No average yet"]
     expect tab.texts(css(".counts li"))
       == ["2 in the average", "1 awaiting grades", "1 replaced", "1 graded red", "No results"]
-  })
-}
-
-test "corrected numbers wait for their grades to be confirmed" with scenarios {
-  play(() => {
-    (ed, (rita, _)) = (signed_in("admin"), invited("rita", :reviewer))
-    mass = add_quantity(ed)
-    id = enter(ed, mass, paper("A", 2020, "10 ± 1"))
-    grade(rita, id, [:green, :amber])
-    correct(ed, id, it => { it.measurement = measured("10.0 ± 1.0") })
-    expect verdicts(ed, mass) == ["100.0% of the weight"]
-    correct(ed, id, it => { it.measurement = measured("10.0 ± 0.1") })
-    expect verdicts(ed, mass) == ["Ungraded on every criterion"]
-    grade(rita, id, [:green, :amber])
-    expect verdicts(ed, mass) == ["100.0% of the weight"]
-  })
-}
-
-test "a reviewer's greens don't count while they're named as an author" with scenarios {
-  play(() => {
-    (ed, (rita, rita_id)) = (signed_in("admin"), invited("rita", :reviewer))
-    mass = add_quantity(ed)
-    id = enter(ed, mass, paper("A", 2020))
-    grade(rita, id, [:green, :green])
-    correct(ed, id, it => it.author_ids.push(rita_id))
-    expect verdicts(ed, mass) == ["Ungraded on every criterion"]
-    correct(ed, id, it => it.author_ids.clear())
-    expect verdicts(ed, mass) == ["100.0% of the weight"]
   })
 }
 

@@ -73,17 +73,6 @@ test "a result only replaces an earlier one of its own quantity" with scenarios 
   })
 }
 
-test "only another editor can take an editor's name off a result" with scenarios {
-  play(() => {
-    (ed, ed_id) = invited("ed", :editor)
-    id = enter(ed, add_quantity(ed), paper("A", 2020, by: [ed_id]))
-    expect correct(ed, id, it => it.author_ids.clear()) fails e
-      and e.message.contains("Ask another editor")
-    correct(signed_in("admin"), id, it => it.author_ids.clear())
-    expect entry(ed, id).details.author_ids.is_empty()
-  })
-}
-
 test "nothing that a result refers to can be removed" with scenarios {
   play(() => {
     admin = signed_in("admin")

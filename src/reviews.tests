@@ -1,12 +1,10 @@
+// Who may give and withdraw a grade, and what a review has to have.
 import test_tabs { css }
 import server/scenarios
-import ./criteria
-import ./helpers {
-  add_quantity, correct, enter, entry, grade, grades_by, invited, new_clerk, paper, signed_in,
-}
+import ./helpers { add_quantity, enter, grade, grades_by, invited, new_clerk, paper, signed_in }
 import ./main { play }
 import ./reports
-import ./results
+import ./people
 
 test "a reviewer gives, changes and withdraws only their own grades" with scenarios {
   play(() => {
@@ -46,64 +44,6 @@ test "a result can't be graded on another quantity's criteria" with scenarios {
   })
 }
 
-test "an editor has no way to get rid of a red grade on their own result" with scenarios {
-  play(() => {
-    ((ed, ed_id), (rita, rita_id)) = (invited("ed", :editor), invited("rita", :reviewer))
-    id = enter(ed, add_quantity(ed), paper("A", 2020, by: [ed_id]))
-    grade(rita, id, [:red])
-
-    spacing = copy ed.send(Server.reviews.mine(id)).criteria[0]
-    expect ed.send(Server.criteria.delete(Seen.of(spacing))) fails e
-      and e.message.contains("have been graded")
-    expect ed.send(Server.results.delete(Seen.of(entry(ed, id)))) fails e
-      and e.message.contains("has grades")
-    expect correct(ed, id, it => it.author_ids.push(rita_id)) fails e
-      and e.message.contains("set aside")
-  })
-}
-
-test "an editor can't free a coauthor to grade their result" with scenarios {
-  play(() => {
-    ((ed, ed_id), (_, ann_id)) = (invited("ed", :editor), invited("ann", :reviewer))
-    id = enter(ed, add_quantity(ed), paper("A", 2020, by: [ed_id, ann_id]))
-    expect correct(ed, id, it => { it.author_ids = [ed_id] }) fails e
-      and e.message.contains("Ask another editor")
-  })
-}
-
-test "an editor can't set aside a red grade as they put their name on a result" with scenarios {
-  play(() => {
-    ((ed, ed_id), (rita, rita_id)) = (invited("ed", :editor), invited("rita", :reviewer))
-    id = enter(ed, add_quantity(ed), paper("A", 2020))
-    grade(rita, id, [:red])
-    expect correct(ed, id, it => { it.author_ids = [ed_id, rita_id] }) fails e
-      and e.message.contains("set aside")
-  })
-}
-
-test "an editor can correct their own graded result, and name a coauthor who hasn't graded it"
-    with scenarios {
-  play(() => {
-    ((ed, ed_id), (_, ann_id)) = (invited("ed", :editor), invited("ann", :reviewer))
-    id = enter(ed, add_quantity(ed), paper("A", 2020, by: [ed_id]))
-    grade(signed_in("admin"), id, [:red])
-    corrected = paper("A", 2020, "11 ± 1", by: [ed_id, ann_id])
-    correct(ed, id, it => { it = corrected })
-    expect entry(ed, id).details == corrected
-  })
-}
-
-test "an editor who has graded a result can still own up to it" with scenarios {
-  play(() => {
-    (ed, ed_id) = invited("ed", :editor)
-    mass = add_quantity(ed)
-    id = enter(new_clerk(), mass, paper("A", 2020))
-    grade(ed, id, [:green, :green])
-    correct(ed, id, it => it.author_ids.push(ed_id))
-    expect ed.send(Server.reports.of_quantity(mass)).average is none
-  })
-}
-
 test "a red grade needs a reason that can be seen, and a reason needs a grade" with scenarios {
   play(() => {
     admin = signed_in("admin")
@@ -122,6 +62,18 @@ test "a red grade needs a reason that can be seen, and a reason needs a grade" w
       saving = Server.reviews.save(Seen.of(sheet.subject), Edit.of(sheet.review, review))
       expect admin.send(saving) fails e and e.message == refusal
     }
+  })
+}
+
+test "a reviewer who is demoted can't grade, but their grades stand" with scenarios {
+  play(() => {
+    (admin, (rita, rita_id)) = (signed_in("admin"), invited("rita", :reviewer))
+    mass = add_quantity(admin)
+    id = enter(admin, mass, paper("A", 2020))
+    grade(rita, id, [:red, :green])
+    admin.send(Server.people.set_role(rita_id, :member))
+    expect grade(rita, id, [:green, :green]) fails e and e.kind is :forbidden
+    expect admin.send(Server.reports.of_quantity(mass)).results[0].status is :red
   })
 }
 

@@ -8,7 +8,6 @@ import ./helpers {
 }
 import ./history
 import ./main { play }
-import ./people
 import ./reports
 import ./results
 import ./reviews
@@ -221,17 +220,5 @@ test "a stranger with a link is sent none of the group's work" with scenarios, t
     expect tab.is_visible("Sign in") and not tab.received_text().contains("Cairo")
     expect anonymous().send(Server.reports.of_quantity(mass)) fails e and e.kind is :signed_out
     expect enter(anonymous(), mass, paper("A", 2020)) fails e and e.kind is :signed_out
-  })
-}
-
-test "a reviewer who is demoted can't grade, but their grades stand" with scenarios {
-  play(() => {
-    (admin, (rita, rita_id)) = (signed_in("admin"), invited("rita", :reviewer))
-    mass = add_quantity(admin)
-    id = enter(admin, mass, paper("A", 2020))
-    grade(rita, id, [:red, :green])
-    admin.send(Server.people.set_role(rita_id, :member))
-    expect grade(rita, id, [:green, :green]) fails e and e.kind is :forbidden
-    expect admin.send(Server.reports.of_quantity(mass)).results[0].status is :red
   })
 }
