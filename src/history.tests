@@ -3,12 +3,13 @@ import test_tabs { css }
 import server/scenarios { TestClient }
 import ./criteria { Wording }
 import ./helpers {
-  add_quantity, correct, enter, entry, grade, id_of, invited, named, new_clerk, paper, rename,
-  second_admin, signed_in,
+  add_quantity, correct, enter, entry, grade, id_of, invited, measured, named, new_clerk, paper,
+  rename, second_admin, signed_in,
 }
 import ./main { play }
 import ./quantities
 import ./results
+import ./team { team_with_sources, usual_parts }
 
 test "a quantity's history says who changed what, and how the average moved"
     with scenarios, test_tabs {
@@ -170,6 +171,27 @@ test "the history spells out each field that's edited, and outlasts what's delet
   })
 }
 
+test "the history has the parts of a result that's split, joined up or deleted" with scenarios {
+  play(() => {
+    (team, ensembles, _) = team_with_sources()
+    a = team.enter("A", measured("10 ± 2"))
+    split = usual_parts("10", ensembles)
+    for measurement in [copy split, measured("10 ± 1.0"), split] {
+      correct(team.eve, a, it => { it.measurement = measurement })
+    }
+
+    team.eve.send(Server.results.delete(Seen.of(entry(team.eve, a))))
+    parts = "sys: 0.6; stat: 0.8 from Ensembles"
+    lines = team.lines()[..4].reversed()
+    expect lines.map(it => it.what) == [
+      "edited A: numbers from “10 ± 2” to “10 ± 1.0”; parts from none to “{parts}”",
+      "edited A: parts from “{parts}” to none",
+      "edited A: parts from none to “{parts}”",
+      "deleted the result A (10 ± 1.0 ({parts}), with no authors in the group)",
+    ]
+  })
+}
+
 // A change to one of the things that a line speaks of.
 type Afterthought = member | author | quantity | criterion | result | grades
 
@@ -226,6 +248,33 @@ test "a line is marked just when it moves its own quantity's average" with scena
     moves = ed.send(Server.history.list(none, "")).lines.filter(it => it.has_moved).reversed()
     expect moves.map(it => "{it.quantity}: {it.average else "none"}")
       == ["Mass: 10.0 ± 1.0 MeV", "Width: 3.0 ± 1.0 MeV", "Mass: 12.00 ± 0.89 MeV"]
+  })
+}
+
+test "an average has moved if only its uncertainty has" with scenarios {
+  play(() => {
+    (team, ensembles, _) = team_with_sources()
+    for label in ["A", "B"] {
+      _ = team.enter_graded(:green, label, usual_parts("10", ensembles))
+    }
+
+    lines = team.lines().filter(it => it.has_moved)
+    expect lines.map(it => it.average) == [some("10.00 ± 0.91 MeV"), some("10.0 ± 1.0 MeV")]
+  })
+}
+
+test "an average hasn't moved if none of the digits that are shown has" with scenarios {
+  play(() => {
+    (team, ensembles, _) = team_with_sources()
+    _ = team.enter_pair(ensembles)
+    _ = team.enter_graded(:green, "C", measured("11 ± 20"))
+    expect team.report().average?.estimate.uncertainty.to_fixed(4) == "0.9048"  // from 0.9055
+    expect team.lines()[0].has_moved
+
+    _ = team.enter_graded(:green, "D", measured("11 ± 20"))
+    expect team.report().average?.estimate.uncertainty.to_fixed(4) == "0.9040"
+    line = copy team.lines()[0]
+    expect line.average == "11.00 ± 0.90 MeV" and not line.has_moved
   })
 }
 

@@ -1,10 +1,10 @@
-// Uncertainties that come in parts.
+// Uncertainties that come in parts. parts_form.tests enters them through the page.
 import calls { Seen }
+import test_tabs { css }
 import server/scenarios
-import ./helpers { add_quantity, add_source, correct, entry, grade, in_parts, measured }
+import ./helpers { add_quantity, add_source, correct, entry, in_parts, measured }
 import ./history
 import ./main { play }
-import ./results
 import ./sources { Source }
 import ./team { Team, new_team, team_with_sources, usual_parts }
 
@@ -16,6 +16,23 @@ test "parts are saved as they were typed, and weighted by their unrounded total"
     _ = team.enter_graded(:green, "B", measured("155.7 ± 0.76"))
     expect team.report().results.map(it => it.reason)
       == ["50.1% of the weight", "49.9% of the weight"]
+  })
+}
+
+test "a result's screen has its parts as typed, and the chart has its total"
+    with scenarios, test_tabs {
+  play(() => {
+    (team, _, scale) = team_with_sources()
+    _ = team.enter_graded(:green, "A", in_parts("155.7", [
+      ("stat", "0.30", none),
+      ("µ scale", "0.7", scale),
+    ]))
+    tab = team.rita.open_tab("/quantities/{team.mass}")
+    expect tab.texts(css(".mean .numbers, .numbers span")) == ["155.70 ± 0.76", "155.7 ± 0.76"]
+    expect tab.attribute(css(".result .bar"), "x1") == tab.attribute(css(".mean .bar"), "x1")
+    tab.click("A")
+    expect tab.texts(css(".parts dt, .parts dd"))
+      == ["stat", "± 0.30 unshared", "µ scale", "± 0.7 from Scale"]
   })
 }
 
@@ -90,69 +107,5 @@ test "sizes and totals outside the limits are refused" with scenarios {
     // Only the total has to be within 14 digits of the value.
     _ = post_sizes(team, ["1e-60", "1", "1", "1", "1", "1", "1", "1", "1", "1"])
     expect team.report().results.map(it => it.details.measurement.written()) == ["10 ± 3.0"]
-  })
-}
-
-test "a source can't be deleted while a result uses it, even a red one" with scenarios {
-  play(() => {
-    (team, ensembles, _) = team_with_sources()
-    a = team.enter("A", usual_parts("10", ensembles))
-    grade(team.rita, a, [:red])
-    deleting = Server.sources.delete(Seen.of(Source { id: ensembles, name: "Ensembles" }))
-    expect team.eve.send(deleting) fails e
-      and e.message == "A result uses this source, so it can't be deleted."
-    correct(team.eve, a, it => { it.measurement.parts[1].source_id = none })
-    team.eve.send(deleting)
-    expect team.report().sources.map(it => it.name) == ["Scale"]
-  })
-}
-
-// ## The history
-
-test "an average has moved if only its uncertainty has" with scenarios {
-  play(() => {
-    (team, ensembles, _) = team_with_sources()
-    for label in ["A", "B"] {
-      _ = team.enter_graded(:green, label, usual_parts("10", ensembles))
-    }
-
-    lines = team.lines().filter(it => it.has_moved)
-    expect lines.map(it => it.average) == [some("10.00 ± 0.91 MeV"), some("10.0 ± 1.0 MeV")]
-  })
-}
-
-test "an average hasn't moved if none of the digits that are shown has" with scenarios {
-  play(() => {
-    (team, ensembles, _) = team_with_sources()
-    _ = team.enter_pair(ensembles)
-    _ = team.enter_graded(:green, "C", measured("11 ± 20"))
-    expect team.report().average?.estimate.uncertainty.to_fixed(4) == "0.9048"  // from 0.9055
-    expect team.lines()[0].has_moved
-
-    _ = team.enter_graded(:green, "D", measured("11 ± 20"))
-    expect team.report().average?.estimate.uncertainty.to_fixed(4) == "0.9040"
-    line = copy team.lines()[0]
-    expect line.average == "11.00 ± 0.90 MeV" and not line.has_moved
-  })
-}
-
-test "the history has the parts of a result that's split, joined up or deleted" with scenarios {
-  play(() => {
-    (team, ensembles, _) = team_with_sources()
-    a = team.enter("A", measured("10 ± 2"))
-    split = usual_parts("10", ensembles)
-    for measurement in [copy split, measured("10 ± 1.0"), split] {
-      correct(team.eve, a, it => { it.measurement = measurement })
-    }
-
-    team.eve.send(Server.results.delete(Seen.of(entry(team.eve, a))))
-    parts = "sys: 0.6; stat: 0.8 from Ensembles"
-    lines = team.lines()[..4].reversed()
-    expect lines.map(it => it.what) == [
-      "edited A: numbers from “10 ± 2” to “10 ± 1.0”; parts from none to “{parts}”",
-      "edited A: parts from “{parts}” to none",
-      "edited A: parts from none to “{parts}”",
-      "deleted the result A (10 ± 1.0 ({parts}), with no authors in the group)",
-    ]
   })
 }

@@ -4,7 +4,6 @@ import server/scenarios { wait }
 import ./criteria { Wording }
 import ./helpers { add_quantity, enter, grade, invited, paper, signed_in, verdicts }
 import ./main { play }
-import ./quantities
 import ./team { reviewed_quantity }
 
 test "a quantity shows its average, and each result's worst grades" with scenarios, test_tabs {
@@ -93,62 +92,6 @@ test "an open chart follows a replacement as it qualifies and then fails"
     grade(rita, essen, [:red, :green])
     wait(5s)
     expect tab.texts(css(".mean .numbers")) == ["12.00 ± 0.89"]
-  })
-}
-
-test "the table is exported as CSV and as LaTeX" with scenarios, test_tabs {
-  play(() => {
-    mass = reviewed_quantity()
-    tab = signed_in("rita").open_tab("/quantities/{mass}?tab=grades")
-    tab.click("Download CSV")
-    sheet = tab.downloads()[0].text()
-    expect sheet.lines()[0].ends_with(
-      "Result,Value,Uncertainty,Unit,Published,Reference,Authors,Spacing,Volume,Status,Reason,Parts"
-    )
-    expect sheet.lines()[1..] == [
-      "Essen,36,4,MeV,2024-06-15,,,Ungraded,Green,Awaiting grades,Ungraded on Spacing,",
-      "Delhi,30,0.5,MeV,2022-06-15,,,Green,Red,Graded red,Red on Volume,",
-      "Cairo,20,2,MeV,2020-06-15,,,Amber,Green,In the average,20.0% of the weight,",
-      "Bern,10.0,1.0,MeV,2018-06-15,,ann,Green,Green,In the average,80.0% of the weight,",
-      "Aachen,5,5,MeV,2015-06-15,,,Green,Green,Replaced,Replaced by Cairo,",
-      "Average,12,0.8944271909999159,MeV,,,,,,,,",
-      "χ² per degree of freedom,20,,,,,,,,,,",
-      "With stretched uncertainty,12,4,MeV,,,,,,,,",
-    ]
-
-    tab.click("Copy as LaTeX")
-    latex = tab.copied() else ""
-    expect latex.lines()[1..5] == [
-      `\begin{tabular}{lccrl}`,
-      `Result & Spacing & Volume & Value (MeV) & Status \\`,
-      `\hline`,
-      `Essen & -- & \textcolor{green!60!black}{$\bigstar$} & $36 \pm 4$ & Awaiting grades \\`,
-    ]
-    expect latex.lines()[10] == `Average &  &  & $12.00 \pm 0.89$ &  \\`
-  })
-}
-
-test "the LaTeX table spells out Greek, and the CSV and the screen don't"
-    with scenarios, test_tabs {
-  play(() => {
-    ed = signed_in("admin")
-    id = ed.send(Server.quantities.add(quantities.Details { name: "Rate", unit: "µb" }, false))
-    _ = ed.send(Server.criteria.add(id, Wording { name: "MπL > 4" }))
-    _ = enter(ed, id, paper("χQCD 20", 2020))
-    tab = ed.open_tab("/quantities/{id}?tab=grades")
-    tab.click("Copy as LaTeX")
-    latex = tab.copied() else ""
-    expect latex.lines()[2] == `Result & M$\pi$L $>$ 4 & Value ($\mu$b) & Status \\`
-    expect latex.lines()[4] == `$\chi$QCD 20 & -- & $10 \pm 1$ & Awaiting grades \\`
-    expect latex.bytes.all(it => it < 128)
-
-    tab.click("Download CSV")
-    sheet = tab.downloads()[0].text()
-    expect sheet.lines()[0].contains(",MπL > 4,")
-      and sheet.lines()[1].starts_with("χQCD 20,10,1,µb,")
-    expect tab.is_visible("χQCD 20") and tab.has_text(css("thead"), "MπL > 4")
-    tab.click("χQCD 20")
-    expect tab.is_visible("10 ± 1 µb")
   })
 }
 

@@ -3,8 +3,8 @@ import test_tabs { css }
 import server/scenarios
 import ./helpers { add_quantity, enter, grade, grades_by, invited, new_clerk, paper, signed_in }
 import ./main { play }
-import ./reports
 import ./people
+import ./reports
 
 test "a reviewer gives, changes and withdraws only their own grades" with scenarios {
   play(() => {

@@ -1,9 +1,10 @@
 import test_tabs { css }
 import server/scenarios
-import ./helpers { add_quantity, add_source, invited, signed_in }
+import ./helpers { add_quantity, add_source, correct, grade, invited, signed_in }
 import ./main { play }
 import ./quantities
 import ./reports
+import ./team { team_with_sources, usual_parts }
 
 test "an editor adds a source only once, renames it and deletes it" with scenarios, test_tabs {
   play(() => {
@@ -56,6 +57,20 @@ test "a reviewer sees the sources, but can't change them" with scenarios, test_t
     tab = rita.open_tab("/quantities/{mass}?tab=sources")
     expect tab.texts(css(".sources b")) == ["Scale"]
     expect tab.count(css(".sources button")) == 0 and not tab.is_visible("Add a source")
+  })
+}
+
+test "a source can't be deleted while a result uses it, even a red one" with scenarios {
+  play(() => {
+    (team, ensembles, _) = team_with_sources()
+    a = team.enter("A", usual_parts("10", ensembles))
+    grade(team.rita, a, [:red])
+    deleting = Server.sources.delete(Seen.of(Source { id: ensembles, name: "Ensembles" }))
+    expect team.eve.send(deleting) fails e
+      and e.message == "A result uses this source, so it can't be deleted."
+    correct(team.eve, a, it => { it.measurement.parts[1].source_id = none })
+    team.eve.send(deleting)
+    expect team.report().sources.map(it => it.name) == ["Scale"]
   })
 }
 
