@@ -3,7 +3,7 @@ import test_tabs { BrowserTab, css }
 import unicode
 import server/scenarios { wait }
 import ./account { UserName }
-import ./helpers { grade }
+import ./helpers { grade, id_of, second_admin }
 import ./main { play }
 import ./people
 import ./reports
@@ -118,6 +118,29 @@ test "a whole name and Enter chooses that member, and nobody else" with scenario
     tab.press("enter")
     tab.click("Save result")
     expect saved_b(team)?.authors.sorted() == ["Ed", "Rita", "Zoë Müller"]
+  })
+}
+
+test "two namesakes are both listed, and can both be chosen" with scenarios, test_tabs {
+  play(() => {
+    (_, second_id) = second_admin()
+    (team, _) = team_with_a()
+    tab = begin_b(team)
+    tab.type(field, "Admin")
+    expect offered(tab) == ["Admin admin@example.com", "Admin second@example.com"]
+    tab.press("enter")
+    expect chosen(tab) == ["Admin"]
+
+    tab.type(field, "Admin")
+    expect offered(tab) == ["Admin is already chosen", "Admin second@example.com"]
+    tab.press("enter")
+    expect chosen(tab) == ["Admin"] and tab.value(field) == "" and saved_b(team) is none
+
+    tab.type(field, "Admin")
+    for key in ["arrowdown", "enter"] { tab.press(key) }
+    expect chosen(tab) == ["Admin", "Admin"]
+    tab.click("Save result")
+    expect saved_b(team)?.details.author_ids == [id_of(team.admin, "admin"), second_id]
   })
 }
 

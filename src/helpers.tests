@@ -197,3 +197,12 @@ pub fn average_of(member: TestClient, quantity_id: Str) -> Text? {
   report = member.send(Server.reports.of_quantity(quantity_id))
   "{(try report.average).estimate.written()} {report.quantity.details.unit}"
 }
+
+// ## The page
+
+// The press takes three seconds to reach the server, so that a change can overtake it.
+pub fn press_slowly(tab: BrowserTab, button: Str) {
+  tab.set_network(:late_request(3s))
+  tab.click(button)
+  tab.set_network(:ok)
+}

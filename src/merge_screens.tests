@@ -1,11 +1,13 @@
 // Merging a source from the list of sources.
-import calls { Seen }
+import calls { Edit, Seen }
 import test_tabs { BrowserTab, css }
 import server/scenarios { kill, start, wait }
-import ./helpers { correct, entry, grade, in_parts, invited, sign_in_again }
+import ./helpers {
+  correct, enter, entry, grade, in_parts, invited, paper, press_slowly, sign_in_again, verdicts,
+}
 import ./main { play }
 import ./sources { Source }
-import ./team { Team, Twice, like_b, listed_twice, new_team, seen_as }
+import ./team { Team, Twice, like_b, listed_twice, new_team, seen_as, team_with_a }
 
 fn open_sources(team: Team) -> BrowserTab {
   team.eve.open_tab("/quantities/{team.mass}?tab=sources")
@@ -113,12 +115,7 @@ test "nothing is merged until a source is chosen" with scenarios, test_tabs {
 
 // Either the page draws the change, or else Merge is pressed and the change overtakes it.
 fn meanwhile<E>(tab: BrowserTab, is_noticed: Bool, change: fn() fails E) {
-  if not is_noticed {
-    tab.set_network(:late_request(3s))
-    tab.click("Merge")
-    tab.set_network(:ok)
-  }
-
+  if not is_noticed { press_slowly(tab, "Merge") }
   change()
   wait(5s)
 }
@@ -185,6 +182,31 @@ test "an editor is asked again if that happened while their session had ended"
     expect tab.texts(css(".moved")) == ["This moves 2 results to the source that you keep: C, B."]
     tab.click("Merge")
     expect listed(tab) == ["MILC", "Used by C, B"]
+  })
+}
+
+test "a new name for the source to keep asks nothing again, and a merge can undo a replacement"
+    with scenarios, test_tabs {
+  play(() => {
+    (team, a) = team_with_a()
+    (milc, hisq) = (team.add_source("MILC"), team.add_source("HISQ"))
+    var update = paper("B", 2021, replaces: a)
+    update.measurement = in_parts("20", [("stat", "1", hisq)])
+    b = enter(team.admin, team.mass, update)
+    for id in [a, copy b] { grade(team.rita, id, [:green]) }
+    expect team.average() == "20.0 ± 1.0 MeV"
+
+    tab = open_sources(team)
+    choose(tab, "HISQ", "MILC")
+    _ = team.admin.send(Server.sources.rename(milc, Edit.of("MILC", "Gauge")))
+    wait(5s)
+    expect tab.texts(css("dialog option")) == ["Choose a source", "Gauge"]
+    tab.click("Merge")
+    expect team.lines()[0].what == "merged the source HISQ into Gauge, which moved B (stat: 1)"
+    expect verdicts(team.eve, team.mass) == ["Ungraded on Spacing", "100.0% of the weight"]
+    expect team.average() == "10.0 ± 1.0 MeV"
+    grade(team.rita, b, [:green])
+    expect team.average() == "20.0 ± 1.0 MeV"
   })
 }
 

@@ -1,10 +1,14 @@
 // Who may give and withdraw a grade, and what a review has to have.
 import test_tabs { css }
 import server/scenarios
-import ./helpers { add_quantity, enter, grade, grades_by, invited, new_clerk, paper, signed_in }
+import ./helpers {
+  add_quantity, enter, grade, grades_by, id_of, invited, measured, new_clerk, paper, signed_in,
+  verdicts,
+}
 import ./main { play }
 import ./people
 import ./reports
+import ./team { team_with_a }
 
 test "a reviewer gives, changes and withdraws only their own grades" with scenarios {
   play(() => {
@@ -74,6 +78,24 @@ test "a reviewer who is demoted can't grade, but their grades stand" with scenar
     admin.send(Server.people.set_role(rita_id, :member))
     expect grade(rita, id, [:green, :green]) fails e and e.kind is :forbidden
     expect admin.send(Server.reports.of_quantity(mass)).results[0].status is :red
+  })
+}
+
+test "grades stand when their reviewers' accounts are disabled" with scenarios {
+  play(() => {
+    (team, a) = team_with_a()
+    grade(team.rita, a, [:green])
+    b = team.enter_graded(:green, "B", measured("20 ± 1"))
+    grade(invited("Sam", :reviewer).0, b, [:red])
+    for name in ["rita", "sam"] {
+      team.admin.send(Server.people.set_disabled(id_of(team.admin, name), true))
+    }
+
+    for is_green_by_eve in [false, true] {
+      if is_green_by_eve { grade(team.eve, b, [:green]) }
+      expect team.average() == "10.0 ± 1.0 MeV"
+      expect verdicts(team.eve, team.mass) == ["Red on Spacing", "100.0% of the weight"]
+    }
   })
 }
 

@@ -6,7 +6,7 @@ import server/scenarios { wait }
 import ./criteria { Wording }
 import ./helpers {
   add_quantity, correct, enter, grade, grades_by, hand_in, in_parts, invited, measured, paper,
-  set_unit, signed_in,
+  press_slowly, set_unit, signed_in,
 }
 import ./main { play }
 import ./reviews
@@ -150,15 +150,38 @@ test "a form tells of a new unit, even after it has stopped for a new criterion"
   })
 }
 
+test "the notice of new numbers says whether they came before the press or overtook it"
+    with scenarios, test_tabs {
+  (is_overtaken, notice) = each(
+    (
+      false,
+      "That wasn't saved, because this has changed since you opened it. Please check it and try again.",
+    ),
+    (true, "This result's numbers have changed. Check your grades, and save again."),
+  )
+
+  play(() => {
+    (team, a) = team_with_a()
+    tab = team.open_review(a)
+    tab.click("Green for Spacing")
+    if is_overtaken { press_slowly(tab, "Save grades") }
+    make(team, a, :value)
+    wait(5s)
+    if not is_overtaken { tab.click("Save grades") }
+    expect tab.is_visible("99 ± 1 MeV") and tab.texts(css(".form-error")) == [notice]
+    expect grades_by(team.rita, a) == [none]
+    tab.click("Save grades")
+    expect team.average() == "99.0 ± 1.0 MeV"
+  })
+}
+
 test "a change that overtakes a press stops just that press" with scenarios, test_tabs {
   change = each(Change.value, Change.unit)
   play(() => {
     (team, a) = team_with_a()
     tab = team.open_review(a)
     tab.click("Green for Spacing")
-    tab.set_network(:late_request(3s))
-    tab.click("Save grades")
-    tab.set_network(:ok)
+    press_slowly(tab, "Save grades")
     make(team, a, change)
     wait(5s)
     expect team.average() is none and is_told(tab)
@@ -259,6 +282,34 @@ test "a green that comes back after a change is stopped once" with scenarios, te
 
     expect team.average() == change.average and not is_told(tab)
   })
+}
+
+test "a change that's undone only stops a press if the open form showed it"
+    with scenarios, test_tabs {
+  is_shown = each(true, false)
+  play(() => {
+    (team, a) = team_with_a()
+    var tab = team.open_review(a)
+    tab.click("Green for Spacing")
+    if is_shown {
+      change_and_undo(team, a)
+      tab.click("Save grades")
+      expect team.average() is none and is_told(tab)
+    } else {
+      team.be_away(edit tab, :link, () => change_and_undo(team, a))
+    }
+
+    expect tab.is_checked("Green for Spacing")
+    tab.click("Save grades")
+    expect team.average() == "10.0 ± 1.0 MeV" and not is_told(tab)
+  })
+}
+
+fn change_and_undo(team: Team, a: Str) {
+  for numbers in ["99 ± 1", "10 ± 1"] {
+    correct(team.eve, a, it => { it.measurement = measured(numbers) })
+    wait(5s)
+  }
 }
 
 test "a double press doesn't get past the stop" with scenarios, test_tabs {

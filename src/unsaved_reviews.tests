@@ -1,8 +1,8 @@
 // A review that has been chosen but not saved, when its page is left or its session ends.
 // stops.tests has what happens if its result changes meanwhile.
-import test_tabs { css }
+import test_tabs { BrowserTab, css }
 import server/scenarios
-import ./helpers { correct, grade, id_of, signed_in }
+import ./helpers { correct, grade, grades_by, id_of, invited, measured, sign_in_again, signed_in }
 import ./main { play }
 import ./reviews
 import ./standing { Grade }
@@ -61,6 +61,47 @@ test "an unsaved review can be discarded, and is only listed if its form has gon
     rita_id = id_of(team.admin, "rita")
     team.be_away(edit tab, :back, () => correct(team.eve, a, it => it.author_ids.push(rita_id)))
     expect not tab.is_visible("Save grades") and tab.screen().contains("Too coarse")
+  })
+}
+
+test "an unsaved review only comes back for its own result and its own reviewer"
+    with scenarios, test_tabs {
+  play(() => {
+    (team, a) = team_with_a(["Spacing", "Volume"])
+    (b, _) = (team.enter("B", measured("20 ± 1")), invited("Sam", :reviewer))
+    tab = team.open_review(a)
+    tab.click("Green for Spacing")
+    tab.click("Red for Volume")
+    tab.type("Reason for Volume", "Too small")
+    tab.visit("/results/{b}")
+    expect answers(tab) == [(none, ""), (none, "")]
+
+    take_over(tab, "sam")
+    tab.visit("/results/{a}")
+    expect answers(tab) == [(none, ""), (none, "")] and not tab.screen().contains("Too small")
+
+    take_over(tab, "rita")
+    tab.visit("/results/{a}")
+    expect answers(tab) == [(:green, ""), (:red, "Too small")]
+  })
+}
+
+fn take_over(tab: BrowserTab, name: Str) {
+  tab.click("Sign out")
+  sign_in_again(tab, name)
+}
+
+test "an unsaved green isn't put back over a red that was saved from another device"
+    with scenarios, test_tabs {
+  play(() => {
+    (team, a) = team_with_a()
+    var tab = team.open_review(a)
+    tab.click("Green for Spacing")
+    team.be_away(edit tab, :link, () => grade(signed_in("rita"), a, [:red]))
+    expect answers(tab) == [(:red, "Too coarse.")]
+    expect tab.texts(css(".draft")) == ["These couldn't be put back: Green for Spacing Discard"]
+    tab.click("Save grades")
+    expect grades_by(team.rita, a) == [:red] and team.report().results[0].status is :red
   })
 }
 
