@@ -198,6 +198,29 @@ test "withdrawing one grade from numbers that one has changed doesn't confirm an
   })
 }
 
+test "an editor who may only withdraw is told of a change first, and of a bad reason last"
+    with scenarios {
+  play(() => {
+    (team, a) = team_with_a()
+    grade(team.eve, a, [:green])
+    stale = team.eve.send(Server.reviews.mine(a))
+    correct(team.eve, a, it => { it.measurement = measured("20 ± 1") })
+    expect hand_in(team.eve, stale, [:amber]) fails e and e.message.contains("numbers have changed")
+
+    sheet = team.eve.send(Server.reviews.mine(a))
+    for (given, reason, refusal) in [
+      (some(Grade.red), "", own_numbers),
+      (none, "Too coarse.", "Choose a grade for Spacing, or clear its reason."),
+    ] {
+      var review = copy sheet.review
+      review.answers[0].grade = given
+      review.answers[0].reason = reason
+      saving = Server.reviews.save(Seen.of(sheet.subject), Edit.of(sheet.review, review))
+      expect team.eve.send(saving) fails e and e.message == refusal
+    }
+  })
+}
+
 test "an editor who has changed the numbers withdraws their grades one at a time"
     with scenarios, test_tabs {
   play(() => {

@@ -4,10 +4,12 @@
 // - A is 10 ± 1. The admin entered it, and rita graded it green.
 // - B is 20 ± 1. Ed entered it, and graded it green.
 // - C is 30 ± 1. Rita graded it green and sam red, and then ed named sam as an author.
-import server/scenarios { TestClient, anonymous, checkpoint, kill, start }
+import test_tabs { css }
+import server/scenarios { TestClient, anonymous, checkpoint, kill, start, wait }
 import ./account
 import ./helpers {
-  average_of, correct, grade, in_parts, mailed_code, name_is_taken, rename, set_unit, signed_in,
+  average_of, correct, grade, grades_by, in_parts, mailed_code, measured, name_is_taken, rename,
+  set_unit, signed_in,
 }
 import ./history
 import ./main { play_on }
@@ -15,6 +17,7 @@ import ./reports
 import ./reset
 import ./reviews
 import ./state { Unit }
+import ./team { answers }
 
 const journal: [u8] = embed "golden/state.0"
 const spare: [u8] = embed "golden/state.1"
@@ -135,5 +138,37 @@ test "a saved total counts as one unshared part" with scenarios {
     kill()
     start([])
     expect average_of(ed, mass) == "15.00 ± 0.71 MeV"
+  })
+}
+
+// ## What a browser has kept
+
+// A page stored this after rita chose Amber for the A above, and typed a reason. It has the names
+// of `reviews.Review`'s fields, and even the module that `Answer` is in, so those mustn't change.
+const unsaved_review: [u8] = embed "golden/before_parts/unsaved_review.json"
+
+test "a review that an earlier page left unsaved comes back, with what it was chosen for"
+    with scenarios, test_tabs {
+  is_corrected = each(false, true)
+  play_before_parts(() => {
+    (ed, rita) = (returning("ed"), returning("rita"))
+    a = copy ed.send(Server.reports.of_quantity(mass_id(ed))).results[1].id
+    if is_corrected {
+      correct(ed, a, it => { it.measurement = measured("99 ± 1") })
+    }
+
+    tab = rita.open_tab("/")
+    tab.store(:unsent, "stet-draft/f049641c-98d5-4aa6-afca-3a6b0086928c", unsaved_review.utf8())
+    tab.visit("/results/{a}")
+    wait(5s)
+    expect answers(tab) == [(:amber, "Two spacings")]
+
+    if is_corrected {
+      tab.click("Save grades")
+      expect tab.has_text(css(".form-error"), "changed") and grades_by(rita, a) == [:green]
+    }
+
+    tab.click("Save grades")
+    expect grades_by(rita, a) == [:amber]
   })
 }

@@ -312,6 +312,25 @@ fn change_and_undo(team: Team, a: Str) {
   }
 }
 
+test "a change that the form showed still stops it after a failed press and a reload"
+    with scenarios, test_tabs {
+  play(() => {
+    (team, a) = team_with_a()
+    var tab = team.open_review(a)
+    make(team, a, :value)
+    wait(5s)
+    tab.click("Green for Spacing")
+    tab.set_network(:offline)
+    tab.click("Save grades")
+    wait(1m)
+    team.be_away(edit tab, :reload, () => {})
+    tab.click("Save grades")
+    expect team.average() is none and is_told(tab)
+    tab.click("Save grades")
+    expect team.average() == "99.0 ± 1.0 MeV"
+  })
+}
+
 test "a double press doesn't get past the stop" with scenarios, test_tabs {
   (absence, is_by_key) = (each(Absence.reload, Absence.sign_in), each(false, true))
   play(() => {
