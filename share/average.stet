@@ -37,7 +37,7 @@ pub fn of(results: [Numbers]) -> Average? {
   plain = try of_independent(results.map(it => it.estimate))
   var tally = Tally {}
   for numbers in results {
-    fraction = plain.share_of(numbers.estimate)
+    fraction = plain.weight_fraction(numbers.estimate)
     for term in numbers.terms { tally.add(term.source_id, fraction * term.size) }
   }
 
@@ -141,7 +141,7 @@ fn Tally.budget(self) -> List<Term> {
 }
 
 // The fraction of the total weight that one of the averaged results has.
-pub fn Average.share_of(self, one: Estimate) -> F64 {
+pub fn Average.weight_fraction(self, one: Estimate) -> F64 {
   weight(one) / (1.0 / @if_independent.powi(2))
 }
 

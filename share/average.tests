@@ -19,7 +19,7 @@ test "half the uncertainty has four times the weight" {
   expect average.estimate.written() == "12.00 ± 0.89"
   expect average.misfit == 20.0
   expect average.stretched()?.written() == "12.0 ± 4.0"
-  expect average.share_of(Estimate { value: 10.0, uncertainty: 1.0 }).is_near(0.8, 1e-12)
+  expect average.weight_fraction(Estimate { value: 10.0, uncertainty: 1.0 }).is_near(0.8, 1e-12)
 }
 
 test "one result is its own average" {
@@ -128,7 +128,7 @@ test "a shared part doesn't average down" {
   expect lines_of(average) == ["0.80 ensembles", "0.42 unshared"]
   expect average.if_independent.to_fixed(2) == "0.71" and average.misfit == 2.0
   expect average.stretched()?.uncertainty.to_fixed(6) == "1.280625"
-  expect average.share_of(usual(10.0).estimate).is_near(0.5, 1e-12)
+  expect average.weight_fraction(usual(10.0).estimate).is_near(0.5, 1e-12)
 }
 
 test "parts with no source, or with different ones, are independent" {

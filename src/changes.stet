@@ -10,10 +10,10 @@ import ./sources { Source }
 import ./state { Result, State }
 
 // The name of a field, and its value in words.
-type Part = (Text, Text)
+type Field = (Text, Text)
 
 pub fn to_quantity(was: quantities.Details, now: quantities.Details) -> Text {
-  differences(was.name, quantity_parts(was), quantity_parts(now))
+  differences(was.name, quantity_fields(was), quantity_fields(now))
 }
 
 pub fn deleted_quantity(name: Str, listed: [Source]) -> Text {
@@ -37,12 +37,12 @@ pub fn merged_source(spare_id: Str, spare: Str, kept: Str, moved: [Result]) -> T
 }
 
 pub fn to_criterion(was: Wording, now: Wording) -> Text {
-  differences("the criterion {was.name}", criterion_parts(was), criterion_parts(now))
+  differences("the criterion {was.name}", criterion_fields(was), criterion_fields(now))
 }
 
 pub fn to_result(db: State, was: results.Details, now: results.Details) -> Text {
   (old_authors, new_authors) = (authors(db, was), authors_after(db, was.author_ids, now.author_ids))
-  differences(was.label, result_parts(db, was, old_authors), result_parts(db, now, new_authors))
+  differences(was.label, result_fields(db, was, old_authors), result_fields(db, now, new_authors))
 }
 
 // Two members may share a name, and swapping them lets the first one grade the result.
@@ -118,15 +118,15 @@ fn taken_back(was: [Answer], now: [Answer], asked: [Criterion]) -> List<Text> {
   withdrawn
 }
 
-fn quantity_parts(details: quantities.Details) -> List<Part> {
+fn quantity_fields(details: quantities.Details) -> List<Field> {
   [("name", details.name), ("unit", details.unit), ("description", details.description)]
 }
 
-fn criterion_parts(wording: Wording) -> List<Part> {
+fn criterion_fields(wording: Wording) -> List<Field> {
   [("name", wording.name), ("green", wording.green), ("amber", wording.amber), ("red", wording.red)]
 }
 
-fn result_parts(db: State, details: results.Details, author_names: Str) -> List<Part> {
+fn result_fields(db: State, details: results.Details, author_names: Str) -> List<Field> {
   [
     ("label", details.label),
     ("reference", details.reference),
@@ -153,7 +153,7 @@ fn replaced(db: State, details: results.Details) -> Text {
   db.results.get(id)?.label else panic("a replaced result can't be deleted")
 }
 
-fn differences(subject: Str, was: [Part], now: [Part]) -> Text {
+fn differences(subject: Str, was: [Field], now: [Field]) -> Text {
   var changed = List<Text>()
   for i, (name, value) in now {
     if value != was[i].1 {

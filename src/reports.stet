@@ -199,7 +199,7 @@ fn numbers_to_average(entries: [Entry], standings: [Standing]) -> List<Numbers> 
 
 fn weight_in(mean: Average?, entry: Entry) -> Text {
   whole = mean else panic("there's an average if any result is in it")
-  percent = 100.0 * whole.share_of(entry.details.measurement.estimate())
+  percent = 100.0 * whole.weight_fraction(entry.details.measurement.estimate())
   if percent < 0.1 { "Under 0.1% of the weight" } else { "{percent.to_fixed(1)}% of the weight" }
 }
 
