@@ -107,12 +107,7 @@ pub fn remove(edit db: State, id: Str) {
 
 fn checked(db: State, id: Str, quantity_id: Str, wording: Wording) -> state.Criterion {
   Wording { name, green, amber, red } = wording
-  spelling.check_visible(name)
-  for other in of_quantity(db, quantity_id) {
-    if other.id != id and spelling.key(other.wording.name) == spelling.key(name) {
-      fail calls.invalid("This quantity already has a criterion with that name.")
-    }
-  }
-
+  others = of_quantity(db, quantity_id).filter(it => it.id != id).map(it => it.wording.name)
+  spelling.check_distinct(name, others, "This quantity already has a criterion with that name.")
   state.Criterion { quantity_id, name, green, amber, red }
 }

@@ -221,11 +221,8 @@ fn checked(db: State, id: Str, quantity_id: Str, details: Details, now: Moment) 
 
   Details { label, reference, published, measurement, author_ids, replaces } = details
   others = listing(db, quantity_id).entries.filter(it => it.id != id)
-  spelling.check_visible(label)
-  if others.any(it => spelling.key(it.details.label) == spelling.key(label)) {
-    fail calls.invalid("This quantity already has a result with that label.")
-  }
-
+  labels = others.map(it => it.details.label)
+  spelling.check_distinct(label, labels, "This quantity already has a result with that label.")
   if published > time.date(now + earliest_zone) {
     fail calls.invalid("The publication date can't be in the future.")
   }
@@ -243,10 +240,8 @@ fn checked(db: State, id: Str, quantity_id: Str, details: Details, now: Moment) 
 fn check_parts(db: State, quantity_id: Str, parts: [Part]) {
   for at, part in parts {
     earlier = parts[..at]
-    spelling.check_visible(part.name)
-    if earlier.any(it => spelling.key(it.name) == spelling.key(part.name)) {
-      fail calls.invalid("This result already has a part named {part.name}.")
-    }
+    names = earlier.map(it => it.name)
+    spelling.check_distinct(part.name, names, "This result already has a part named {part.name}.")
 
     // The form never sends this, and couldn't show it.
     if earlier.any(it => it.id == part.id) { fail calls.invalid("Give each part its own id.") }

@@ -116,10 +116,6 @@ pub fn remove_all(edit db: State, quantity_id: Str) {
 }
 
 fn check_name(db: State, id: Str, quantity_id: Str, name: Str) {
-  spelling.check_visible(name)
-  for other in of_quantity(db, quantity_id) {
-    if other.id != id and spelling.key(other.name) == spelling.key(name) {
-      fail calls.invalid("This quantity already has a source with that name.")
-    }
-  }
+  others = of_quantity(db, quantity_id).filter(it => it.id != id).map(it => it.name)
+  spelling.check_distinct(name, others, "This quantity already has a source with that name.")
 }
