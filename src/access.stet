@@ -36,6 +36,16 @@ pub fn may_withdraw(user_id: Str, rank: Int, graded: Result) -> Bool {
   is_reviewer(rank) and not graded.author_ids.has(user_id)
 }
 
+// What someone may do with their own review of a result.
+pub type Reviewing = grade | only_withdraw(refusal: Text)
+
+// Fails if they may do neither.
+pub fn reviewing(user_id: Str, rank: Int, graded: Result) -> Reviewing {
+  refusal = grading_refusal(user_id, rank, graded) else return :grade
+  if not may_withdraw(user_id, rank, graded) { fail calls.forbidden(refusal) }
+  :only_withdraw(refusal)
+}
+
 // An editor who coauthored a result can't change its authors in its favor, even in the edit that
 // first names them.
 pub fn check_authors(db: State, editor_id: Str, result_id: Str, new_ids: [Text]) {

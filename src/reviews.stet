@@ -31,16 +31,28 @@ pub data Sheet {
 }
 
 export query mine(user: User, db: State, result_id: Text) -> Sheet {
-  saved = access.result(db, result_id)
+  sheet_for(db, user.id, user.role, result_id, access.result(db, result_id))
+}
+
+fn sheet_for(db: State, user_id: Str, rank: Int, result_id: Str, saved: Result) -> Sheet {
   unit = access.quantity(db, saved.quantity_id).unit
   asked = criteria.of_quantity(db, saved.quantity_id)
   Sheet {
     subject: Subject { result_id, numbers: saved.measurement.numbers(), unit },
     criteria: asked,
-    review: review_by(db, user.id, result_id, asked),
-    refusal: access.grading_refusal(user.id, user.role, saved),
-    may_withdraw: access.may_withdraw(user.id, user.role, saved),
+    review: review_by(db, user_id, result_id, asked),
+    refusal: access.grading_refusal(user_id, rank, saved),
+    may_withdraw: access.may_withdraw(user_id, rank, saved),
   }
+}
+
+fn review_by(db: State, reviewer_id: Str, result_id: Str, asked: [Criterion]) -> Review {
+  answers = asked.map(criterion => {
+    given = db.gradings.get((result_id, reviewer_id, criterion.id))
+    Answer { criterion_id: criterion.id, grade: given?.grade, reason: given?.reason else "" }
+  })
+
+  Review { answers }
 }
 
 export mutation save(
@@ -51,39 +63,21 @@ export mutation save(
 ) -> Review {
   result_id = seen.value.result_id
   saved = access.result(db, result_id)
-  refusal = access.grading_refusal(tx.user_id, tx.role, saved)
-  if refusal is some(why) and not access.may_withdraw(tx.user_id, tx.role, saved) {
-    fail calls.forbidden(why)
+  allowed = access.reviewing(tx.user_id, tx.role, saved)
+  sheet = sheet_for(db, tx.user_id, tx.role, result_id, saved)
+  seen.check_unchanged(sheet.subject, message: change_notice(seen.value, sheet.subject))
+  review = change.over(sheet.review)
+  check_chosen_for(review, Version { numbers: sheet.subject.numbers, unit: sheet.subject.unit })
+
+  match allowed {
+    :grade => give_grades(edit db, edit tx, saved, sheet, review.answers)
+    :only_withdraw(refusal) => {
+      if not review.only_withdraws_from(sheet.review) { fail calls.forbidden(refusal) }
+      withdraw_grades(edit db, edit tx, saved, sheet, review.answers)
+    }
   }
 
-  quantity = access.quantity(db, saved.quantity_id)
-  subject = Subject { result_id, numbers: saved.measurement.numbers(), unit: quantity.unit }
-  seen.check_unchanged(subject, message: change_notice(seen.value, subject))
-  asked = criteria.of_quantity(db, saved.quantity_id)
-  previous = review_by(db, tx.user_id, result_id, asked)
-  review = change.over(previous)
-  check_chosen_for(review, Version { numbers: subject.numbers, unit: subject.unit })
-  if refusal is some(why) and not review.only_withdraws_from(previous) { fail calls.forbidden(why) }
-  check_answers(review.answers, asked)
-
-  is_saved_already = review.answers.all(answer => {
-    given = db.gradings.get((result_id, tx.user_id, answer.criterion_id))
-    given.map(it => Grading { ..it, unit: quantity.unit_of(it) })
-      == answer.grading(saved.measurement, quantity.unit)
-  })
-
-  if refusal is not none {
-    // The grades that stay aren't saved again, since that would confirm them.
-    remove_cleared(edit db, result_id, tx.user_id, review.answers)
-    what = changes.withdrawal(saved.label, previous.answers, review.answers, asked)
-    history.record(edit db, edit tx, saved.quantity_id, what)
-  } else if not is_saved_already {
-    store_answers(edit db, subject, saved.measurement, tx.user_id, review.answers)
-    what = changes.review(saved.label, previous.answers, review.answers, asked)
-    history.record(edit db, edit tx, saved.quantity_id, what)
-  }
-
-  review_by(db, tx.user_id, result_id, asked)
+  review_by(db, tx.user_id, result_id, sheet.criteria)
 }
 
 fn change_notice(was: Subject, now: Subject) -> Text {
@@ -111,22 +105,47 @@ fn check_chosen_for(review: Review, now: Version) {
 // The page knows a change by the code that `check_unchanged` gives.
 fn stop(notice: Str) -> calls.CallError { calls.invalid(notice).with_code("changed_elsewhere") }
 
-fn Review.only_withdraws_from(self, previous: Review) -> Bool {
-  @answers != previous.answers and @answers.all(it => it.grade is none or previous.answers.has(it))
-}
-
-fn remove_cleared(edit db: State, result_id: Str, reviewer_id: Str, answers: [Answer]) {
-  claim identical(db, State { ..old db, gradings: db.gradings })
-  claim every other: state.GradingKey {
-    identical(db.gradings.row(other), (old db).gradings.row(other))
-      or (other.0 == result_id and other.1 == reviewer_id and db.gradings.row(other) is none)
-  }
-
-  for answer in answers {
-    if answer.grade is none {
-      db.gradings.remove((result_id, reviewer_id, answer.criterion_id))
+fn check_answers(answers: [Answer], asked: [Criterion]) {
+  // A Grading requires this, so an answer that slipped through would panic.
+  claim if succeeds {
+    every answer in answers {
+      answer.grade is not some(:red) or not answer.reason.is_blank()
     }
   }
+
+  if answers.map(it => it.criterion_id) != asked.map(it => it.id) {
+    fail calls.invalid("Those aren't this result's criteria.")
+  }
+
+  for i, answer in answers {
+    name = asked[i].wording.name
+    has_reason = not answer.reason.is_blank()
+    if answer.grade is some(:red) and not has_reason {
+      fail calls.invalid("Say why {name} is red.")
+    }
+
+    if answer.grade is none and has_reason {
+      fail calls.invalid("Choose a grade for {name}, or clear its reason.")
+    }
+  }
+}
+
+// ## Grading
+
+// Every answer is saved for the present numbers and unit, which confirms any that was suspended.
+fn give_grades(edit db: State, edit tx: Tx, graded: Result, sheet: Sheet, answers: [Answer]) {
+  check_answers(answers, sheet.criteria)
+  quantity = access.quantity(db, graded.quantity_id)
+  is_saved_already = answers.all(answer => {
+    given = db.gradings.get((sheet.subject.result_id, tx.user_id, answer.criterion_id))
+    given.map(it => Grading { ..it, unit: quantity.unit_of(it) })
+      == answer.grading(graded.measurement, quantity.unit)
+  })
+
+  if is_saved_already { return }
+  store_answers(edit db, sheet.subject, graded.measurement, tx.user_id, answers)
+  what = changes.review(graded.label, sheet.review.answers, answers, sheet.criteria)
+  history.record(edit db, edit tx, graded.quantity_id, what)
 }
 
 fn store_answers(
@@ -157,36 +176,30 @@ fn Answer.grading(self, measurement: Measurement, unit: Unit) -> Grading? {
   Grading { grade: try @grade, reason: @reason, measurement, unit }
 }
 
-fn review_by(db: State, reviewer_id: Str, result_id: Str, asked: [Criterion]) -> Review {
-  answers = asked.map(criterion => {
-    given = db.gradings.get((result_id, reviewer_id, criterion.id))
-    Answer { criterion_id: criterion.id, grade: given?.grade, reason: given?.reason else "" }
-  })
+// ## Only withdrawing
 
-  Review { answers }
+// The grades that stay aren't saved again, since that would confirm them.
+fn withdraw_grades(edit db: State, edit tx: Tx, graded: Result, sheet: Sheet, answers: [Answer]) {
+  check_answers(answers, sheet.criteria)
+  remove_cleared(edit db, sheet.subject.result_id, tx.user_id, answers)
+  what = changes.withdrawal(graded.label, sheet.review.answers, answers, sheet.criteria)
+  history.record(edit db, edit tx, graded.quantity_id, what)
 }
 
-fn check_answers(answers: [Answer], asked: [Criterion]) {
-  // A Grading requires this, so an answer that slipped through would panic.
-  claim if succeeds {
-    every answer in answers {
-      answer.grade is not some(:red) or not answer.reason.is_blank()
-    }
+fn Review.only_withdraws_from(self, previous: Review) -> Bool {
+  @answers != previous.answers and @answers.all(it => it.grade is none or previous.answers.has(it))
+}
+
+fn remove_cleared(edit db: State, result_id: Str, reviewer_id: Str, answers: [Answer]) {
+  claim identical(db, State { ..old db, gradings: db.gradings })
+  claim every other: state.GradingKey {
+    identical(db.gradings.row(other), (old db).gradings.row(other))
+      or (other.0 == result_id and other.1 == reviewer_id and db.gradings.row(other) is none)
   }
 
-  if answers.map(it => it.criterion_id) != asked.map(it => it.id) {
-    fail calls.invalid("Those aren't this result's criteria.")
-  }
-
-  for i, answer in answers {
-    name = asked[i].wording.name
-    has_reason = not answer.reason.is_blank()
-    if answer.grade is some(:red) and not has_reason {
-      fail calls.invalid("Say why {name} is red.")
-    }
-
-    if answer.grade is none and has_reason {
-      fail calls.invalid("Choose a grade for {name}, or clear its reason.")
+  for answer in answers {
+    if answer.grade is none {
+      db.gradings.remove((result_id, reviewer_id, answer.criterion_id))
     }
   }
 }
