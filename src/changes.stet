@@ -164,6 +164,6 @@ fn differences(subject: Str, was: [Field], now: [Field]) -> Text {
   if changed.is_empty() { "edited {subject}" } else { "edited {subject}: {changed.join("; ")}" }
 }
 
-fn quoted(value: Str) -> Text {
+pub fn quoted(value: Str) -> Text {
   if value.is_empty() { "none" } else { "“{value}”" }
 }

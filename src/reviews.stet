@@ -1,25 +1,22 @@
 // A reviewer's own grades for a result.
 import calls { Edit, Seen }
+import format { Flat }
 import server/backend { Tx, User }
-import ../share/measurement { Measurement, Numbers }
+import ../share/measurement { Measurement }
 import ./access
 import ./changes
 import ./criteria { Criterion }
 import ./history
 import ./standing { Grade }
 import ./state { Grading, Remark, Result, State, Unit }
-import ./units
-
-// What a reviewer is shown. Their grades aren't saved if that has changed meanwhile.
-pub data Subject { key result_id: Text, numbers: Numbers, unit: Unit }
+import ./stops { Subject, Version }
 
 // A review has an answer for each criterion, in order. One with no grade leaves that ungraded.
 pub data Answer { key criterion_id: Text, grade: Grade?, reason: Remark }
 
-// `chosen_for` has each version of the result that unsaved answers were chosen for, so that it
-// comes back with them in a form's draft. They aren't saved if any is out of date.
+// `chosen_for` has each version of the result that unsaved answers were chosen for (stops.stet).
+// Browsers keep unsaved reviews under these names, so renaming a field or `Answer` would lose them.
 pub data Review { answers: List<Answer>, chosen_for: List<Version> = [] }
-pub data Version { numbers: Numbers, unit: Unit }
 
 // `refusal` is why this member may not grade the result, if they may not.
 pub data Sheet {
@@ -36,9 +33,10 @@ export query mine(user: User, db: State, result_id: Text) -> Sheet {
 
 fn sheet_for(db: State, user_id: Str, rank: Int, result_id: Str, saved: Result) -> Sheet {
   unit = access.quantity(db, saved.quantity_id).unit
+  version = Version { numbers: saved.measurement.numbers(), unit }
   asked = criteria.of_quantity(db, saved.quantity_id)
   Sheet {
-    subject: Subject { result_id, numbers: saved.measurement.numbers(), unit },
+    subject: Subject { result_id, version: Flat(version) },
     criteria: asked,
     review: review_by(db, user_id, result_id, asked),
     refusal: access.grading_refusal(user_id, rank, saved),
@@ -65,10 +63,7 @@ export mutation save(
   saved = access.result(db, result_id)
   allowed = access.reviewing(tx.user_id, tx.role, saved)
   sheet = sheet_for(db, tx.user_id, tx.role, result_id, saved)
-  seen.check_unchanged(sheet.subject, message: change_notice(seen.value, sheet.subject))
-  review = change.over(sheet.review)
-  check_chosen_for(review, Version { numbers: sheet.subject.numbers, unit: sheet.subject.unit })
-
+  review = stops.review_unless_changed(seen, change, sheet.subject, sheet.review)
   match allowed {
     :grade => give_grades(edit db, edit tx, saved, sheet, review.answers)
     :only_withdraw(refusal) => {
@@ -79,31 +74,6 @@ export mutation save(
 
   review_by(db, tx.user_id, result_id, sheet.criteria)
 }
-
-fn change_notice(was: Subject, now: Subject) -> Text {
-  if was.unit == now.unit {
-    return "This result's numbers have changed. Check your grades, and save again."
-  }
-
-  units.change_notice(was.unit, now.unit, was.numbers != now.numbers)
-}
-
-fn check_chosen_for(review: Review, now: Version) {
-  claim succeeds == every was in review.chosen_for { was == now }
-
-  if review.chosen_for.first_where(it => it.unit != now.unit) is some(was) {
-    fail stop(units.change_notice(was.unit, now.unit, was.numbers != now.numbers))
-  }
-
-  if review.chosen_for.any(it => it != now) {
-    fail stop(
-      "That wasn't saved, because this has changed since you opened it. Please check it and try again."
-    )
-  }
-}
-
-// The page knows a change by the code that `check_unchanged` gives.
-fn stop(notice: Str) -> calls.CallError { calls.invalid(notice).with_code("changed_elsewhere") }
 
 fn check_answers(answers: [Answer], asked: [Criterion]) {
   // A Grading requires this, so an answer that slipped through would panic.
@@ -164,7 +134,7 @@ fn store_answers(
 
   for answer in answers {
     key = (subject.result_id, Text(reviewer_id), answer.criterion_id)
-    if answer.grading(measurement, subject.unit) is some(given) {
+    if answer.grading(measurement, subject.version.value.unit) is some(given) {
       db.gradings.put(key, given)
     } else {
       db.gradings.remove(key)

@@ -1,6 +1,7 @@
 // Three editors correct and grade one result in a drawn order, and a plain model says what each
 // step should do. These call the mutations with no server, so that many orders can be tried.
 import calls { Edit, Seen }
+import format { Flat }
 import server/backend { Tx }
 import server/saved_state
 import ../share/measurement { Measurement }
@@ -9,11 +10,12 @@ import ./helpers { in_parts, measured, named, paper }
 import ./quantities
 import ./reports
 import ./results { Details }
-import ./reviews { Answer, Review, Subject }
+import ./reviews { Answer, Review }
 import ./roles { Role }
 import ./sources { Spare }
 import ./standing { Grade }
 import ./state { State }
+import ./stops { Subject, Version }
 
 // ## What's drawn
 
@@ -182,7 +184,8 @@ fn App.merge(edit self, by: Editor, is_used: Bool) {
 fn App.review(edit self, by: Editor, was: [Grade?], now: [Grade?]) -> Bool {
   report = @report()
   numbers = report.results[0].details.measurement.numbers()
-  seen = Seen.of(Subject { result_id: @id, numbers, unit: report.quantity.details.unit })
+  version = Version { numbers, unit: report.quantity.details.unit }
+  seen = Seen.of(Subject { result_id: @id, version: Flat(version) })
   change = Edit.of(review_of(report, was), review_of(report, now))
   @change(by.name, (db, tx) => { _ = reviews.save(edit db, edit tx, seen, change) })
 }

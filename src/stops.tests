@@ -1,5 +1,5 @@
-// A review is stopped once if what it was chosen for has changed. merge_screens.tests has the same
-// rule for a merge, and decisions.tests tries it on every dialog.
+// These stop a review. merge_screens.tests has the same rule for a merge, and decisions.tests tries
+// it on every dialog.
 import calls { Edit, Seen }
 import test_tabs { BrowserTab, css }
 import server/scenarios { wait }

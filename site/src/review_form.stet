@@ -6,7 +6,7 @@ import widgets/dialog
 import widgets/toasts
 import ../../src/criteria { Criterion, Wording }
 import ../../src/result_reports { Opinion }
-import ../../src/reviews { Answer, Sheet, Version }
+import ../../src/reviews { Answer, Sheet }
 import ../../src/standing { Grade }
 import ./criteria_panel { guidance }
 import ./marks { GradeLabel }
@@ -14,23 +14,8 @@ import ./watching
 
 // `to_confirm` is one of this reviewer's grades that a change has suspended, if there are any.
 pub view ReviewForm(sheet: Sheet, to_confirm: Opinion?) {
-  live versions =
-    watching.versions_of(Version { numbers: sheet.subject.numbers, unit: sheet.subject.unit })
   var draft = Draft.of(sheet.review)
-
-  fn add_version(version: Version) {
-    known = @draft.chosen_for.value() else panic("no field edits it")
-    if not known.has(version) { @draft.chosen_for.set(known + [version]) }
-  }
-
-  // The draft outlasts this view, so it has to say what its choices were made for.
-  fn note_choice() {
-    if @draft.answers.value() == sheet.review.answers {
-      @draft.chosen_for.set([])
-    } else {
-      add_version(@versions.latest)
-    }
-  }
+  live versions = watching.versions_of(sheet.subject.version.value)
 
   // A draft keeps an edited answer after its criterion is deleted, which the server would refuse.
   task drop_stale_answers {
@@ -45,14 +30,12 @@ pub view ReviewForm(sheet: Sheet, to_confirm: Opinion?) {
     edits={edit @draft}
     key={sheet.subject.result_id}
     on.submit={
-      for version in copy @versions.earlier { add_version(version) }
+      watching.note_press(edit @draft, @versions)
 
-      // allow(unchecked-edit): the draft has what was shown before any refresh.
+      // allow(unchecked-edit): the draft now has what was shown before any refresh.
       await Server.reviews.save(Seen.of(sheet.subject), form) catch e {
-        if watching.is_stop(e) {
-          await @versions.forget_earlier()
-          @draft.chosen_for.set([])
-          note_choice()
+        if await @versions.note_failure(e) {
+          watching.note_stop(edit @draft, sheet.review, @versions)
         }
 
         fail e
@@ -77,7 +60,7 @@ pub view ReviewForm(sheet: Sheet, to_confirm: Opinion?) {
       <AnswerFields
         wording={criterion.wording}
         answer={edit @draft.answers[i]}
-        on.choose={note_choice()}
+        on.choose={watching.note_choice(edit @draft, sheet.review, @versions)}
       />
     }
 

@@ -1,5 +1,5 @@
 // A quantity's shared sources of uncertainty, with the results that use each.
-import calls { Seen }
+import calls
 import editing { Draft }
 import icons { Icon }
 import widgets/dialog
@@ -146,11 +146,8 @@ view MergeForm(report: Report, spare: Source, on.close) {
   <form
     class="merge"
     on.submit={
-      was = @versions.earlier.first_where(it => it != @shown) else @shown
-
-      // allow(unchecked-edit): `versions` has what was shown before any refresh.
-      await Server.sources.merge(Seen.of(was), @kept_id) catch e {
-        if watching.is_stop(e) { await @versions.forget_earlier() }
+      await Server.sources.merge(@versions.seen, @kept_id) catch e {
+        _ = await @versions.note_failure(e)
         fail e
       }
       await on.close()
