@@ -12,6 +12,7 @@ import ./criteria { Criterion }
 import ./promises
 import ./proofs/judging
 import ./quantities { Quantity }
+import ./reasons
 import ./results { Details, Entry }
 import ./sources { Source }
 import ./standing { Candidate, Grade, Standing }
@@ -87,27 +88,78 @@ pub fn report(db: State, quantity_id: Str) -> Report {
 
   results.Listing { quantity, sources: shared, entries } = results.listing(db, quantity_id)
   asked = criteria.of_quantity(db, quantity_id)
+  (judged, standings) = judge(db, quantity_id, asked, entries)
+  mean = average.of(numbers_to_average(entries, standings))
+  rated = rate(db, asked, entries, judged, standings, mean)
+
+  // Putting the newest first loses no result, and can be undone to check the average.
+  proof reversing_keeps_all(db, quantity_id, entries, rated)
+  proof reversed_twice(rated)
+  Report {
+    quantity,
+    criteria: asked,
+    sources: shared,
+    results: rated.reversed(),
+    average: mean,
+    grades_at_stake: judged.sum(counted_greens_and_ambers),
+  }
+}
+
+// Reads each entry's grades, and decides where it stands.
+fn judge(
+  db: State,
+  quantity_id: Str,
+  asked: [Criterion],
+  entries: [Entry],
+) -> (List<Candidate>, List<Standing>) {
+  proved require results.are_all_of(db, quantity_id, entries)
+  proved require criteria.are_all_of(db, quantity_id, asked.map(it => it.id))
+  claim succeeds == (db.quantities.row(quantity_id) is not none)
+  claim if succeeds { are_as_promised(db, asked, entries, result.0, result.1) }
+
   criterion_ids = asked.map(it => it.id)
   judged = candidates.of(db, access.quantity(db, quantity_id), entries)
   standings = List.filled_by(entries.size, at => standing.of(judged, criterion_ids, at))
+
+  // standing.stet only knows the list. This carries its verdicts over to the saved rows.
   prove every at in 0..entries.size {
     judging.is_as_promised(db, criterion_ids, entries, judged, at, standings[at])
   } by {
     judging.keeps_promises(db, quantity_id, criterion_ids, entries, judged, at)
   }
 
-  mean = average.of(numbers_to_average(entries, standings))
+  (judged, standings)
+}
+
+// Gives each entry the grades, the status and the words that the page shows.
+fn rate(
+  db: State,
+  asked: [Criterion],
+  entries: [Entry],
+  judged: [Candidate],
+  standings: [Standing],
+  mean: Average?,
+) -> List<Rated> {
+  proved require are_as_promised(db, asked, entries, judged, standings)
+  claim are_marked_by(entries, standings, result)
+  claim every at, shown in result { shown.id == entries[at].id }
+  claim every shown in result {
+    shown.grades.size == asked.size and every i, criterion in asked {
+      shown.grades[i] == promises.worst(db, shown.id, criterion.id)
+    }
+  }
+
+  claim every shown in result { shown.status == promised_status(db, shown.id) }
+  claim names_averaged_updates(db, result)
+
   rated = List.filled_by(entries.size, at => {
     entry = entries[at]
-    grades = criterion_ids.map(id => judged[at].worst(id))
-    reason: Text = match standings[at] {
-      :averaged => weight_in(mean, entry)
-      :replaced(by) => "Replaced by {entries[by].details.label}"
-      :red => "Red on {names_graded(:red, grades, asked)}"
-      :ungraded if asked.is_empty() => "No criteria to grade it on"
-      :ungraded if is_held_up_by_unit(judged[at]) =>
-        "Ungraded on {names_graded(none, grades, asked)} (the unit changed after grading)"
-      :ungraded => "Ungraded on {names_graded(none, grades, asked)}"
+    grades = asked.map(it => judged[at].worst(it.id))
+    reason = match standings[at] {
+      :averaged => reasons.averaged(entry, mean)
+      :replaced(by) => reasons.replaced(entries[by])
+      :red => reasons.red(grades, asked)
+      :ungraded => reasons.ungraded(grades, asked, judged[at])
     }
 
     Rated {
@@ -121,30 +173,12 @@ pub fn report(db: State, quantity_id: Str) -> Report {
     }
   })
 
-  prove are_marked_by(entries, standings, rated)
-  prove every shown in rated {
-    shown.grades.size == asked.size and every i, criterion in asked {
-      shown.grades[i] == promises.worst(db, shown.id, criterion.id)
-    }
-  }
-
-  prove every shown in rated { shown.status == promised_status(db, shown.id) }
+  // The update that a replaced result names is the one that its standing points to.
   prove every at, found in standings {
     if found is :replaced(by) { names_update(db, rated[at], rated[by]) }
   }
 
-  prove names_averaged_updates(db, rated)
-  proof reversed_twice(rated)
-  proof reversing_keeps_all(db, quantity_id, entries, rated)
-  grades_at_stake = judged.sum(counted_greens_and_ambers)
-  Report {
-    quantity,
-    criteria: asked,
-    sources: shared,
-    results: rated.reversed(),
-    average: mean,
-    grades_at_stake,
-  }
+  rated
 }
 
 table status_of(found: Standing) -> Status {
@@ -154,26 +188,18 @@ table status_of(found: Standing) -> Status {
   :ungraded    => :ungraded
 }
 
-fn is_held_up_by_unit(judged: Candidate) -> Bool {
-  judged.marks.any(mark => {
-    not mark.has_same_unit
-      and mark.bearing(judged.author_ids) is :outdated
-      and judged.worst(mark.criterion_id) is none
-  })
-}
-
 fn counted_greens_and_ambers(judged: Candidate) -> Int {
   judged.marks.count(it => it.grade is not :red and it.bearing(judged.author_ids) is :counts)
 }
 
 fn objections_to(db: State, entry: Entry) -> List<Text> {
-  var reasons = List<Text>()
+  var objections = List<Text>()
   for row in db.gradings.all().under(entry.id) {
     given = row.value()
-    if given.grade is :red { reasons.push(given.reason) }
+    if given.grade is :red { objections.push(given.reason) }
   }
 
-  reasons
+  objections
 }
 
 fn numbers_to_average(entries: [Entry], standings: [Standing]) -> List<Numbers> {
@@ -195,21 +221,6 @@ fn numbers_to_average(entries: [Entry], standings: [Standing]) -> List<Numbers> 
   }
 
   included
-}
-
-fn weight_in(mean: Average?, entry: Entry) -> Text {
-  whole = mean else panic("there's an average if any result is in it")
-  percent = 100.0 * whole.weight_fraction(entry.details.measurement.estimate())
-  if percent < 0.1 { "Under 0.1% of the weight" } else { "{percent.to_fixed(1)}% of the weight" }
-}
-
-fn names_graded(wanted: Grade?, grades: [Grade?], asked: [Criterion]) -> Text {
-  var names = List<Text>()
-  for i, criterion in asked {
-    if grades[i] == wanted { names.push(criterion.wording.name) }
-  }
-
-  if names.size > 1 and names.size == asked.size { "every criterion" } else { names.join(", ") }
 }
 
 // ## What the claims mean
@@ -272,5 +283,18 @@ spec fn marked_numbers(rated: [Rated]) -> [Numbers] {
 spec fn are_marked_by(entries: [Entry], standings: [Standing], rated: [Rated]) -> Bool {
   entries.size == rated.size and standings.size == rated.size and every at, shown in rated {
     identical(shown.details, entries[at].details) and shown.status == status_of(standings[at])
+  }
+}
+
+// Each entry has a candidate and a standing in its place, which say what promises.stet does.
+spec fn are_as_promised(
+  db: State,
+  asked: [Criterion],
+  entries: [Entry],
+  judged: [Candidate],
+  standings: [Standing],
+) -> Bool {
+  judged.size == entries.size and standings.size == entries.size and every at in 0..entries.size {
+    judging.is_as_promised(db, asked.map(it => it.id), entries, judged, at, standings[at])
   }
 }
