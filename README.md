@@ -1,29 +1,93 @@
 # Results Fit to Average
 
-A web app for a physics working group that reviews published calculations. Editors enter each result, and reviewers grade it green, amber or red on each quality criterion. The app averages the results that qualify, and charts the rest with the reason that each is left out. It also lists what each reviewer has left to grade, keeps a history of how each average moved, and exports its tables as CSV or LaTeX.
+This is a web app for a physics working group that turns published calculations of a quantity into one recommended average. Editors enter each result, and reviewers grade it green, amber or red on each quality criterion. The app averages the results that qualify, with more weight for smaller uncertainties, and charts the rest with the reason that each is left out.
 
-An uncertainty can be entered as one total or in up to ten parts. A part may come from one of its quantity's shared sources, such as a set of ensembles. The average's uncertainty allows for what its results share, and a budget shows where it comes from. That has two limits:
-- **Sharing is full or none.** Parts with the same source are taken to be fully correlated, and all others to be independent. There's no partial or negative correlation.
-- **χ² ignores sharing,** as the weights and the value do. Results that share a source should agree better than their totals suggest, so χ² can understate a disagreement between them. The page then says so, and never that they agree.
+Members can't grade a result that they coauthored or entered. A result with a red or an ungraded criterion stays out of the average, and an earlier result drops out once its update qualifies. NOTES.md has all the rules, and who may do what.
 
-If one source was listed under two names, an editor can merge one into the other from the list of sources. That corrects each result that it moves, so their greens and ambers have to be confirmed. It's refused while a result has a part from both, and it can't be undone.
+## A first average
 
-A reviewer's unsaved grades and reasons are kept in their browser, even after they sign out, and come back whole. If its storage fills up during a review, the page warns them to stay, and a reload would only bring back what had been stored by then.
+You need Stet, and Node 22.15 or later. It takes two accounts to get an average, since whoever enters a result can't grade it.
 
-The LaTeX table is for plain pdfLaTeX, with amssymb and xcolor for the grades. In labels, criteria and units, it spells out the Greek alphabet (with ϵ, ϑ, ϖ, ϱ and ϕ), µ, <, > and |, and escapes LaTeX's own special characters. Any other character is written as it was typed, so one such as ħ, ≥ or an accented Greek letter may need mending by hand.
+1. Start the server from this folder, and wait until it prints `ready 8080`. It saves its data in data/.
 
-NOTES.md has the rules, and who may do what.
+       ADMIN_EMAIL=admin@example.com ADMIN_PASSWORD=only-for-trying-it stet run
 
-## Starting it
+2. Open http://127.0.0.1:8080, and sign in with that address and password.
+3. Go to **People**, and press **Invite someone**. Enter `Rita` and `rita@example.com`, choose the role Reviewer, and press **Invite**. No mail is set up yet, so the server prints her link, which begins `http://127.0.0.1:8080/reset#`.
+4. Go to **Averages**, and press **Add a quantity**. Enter the name `Kaon decay constant` and the unit `MeV`, leave the usual lattice criteria ticked, and press **Add**.
+5. Press **Enter a result**, fill in the first row below, and press **Save result**. Follow the link back to the quantity, and do the same for the second. The average is still "None yet", since neither is graded.
 
-    ADMIN_EMAIL=you@example.com ADMIN_PASSWORD=… stet run --watch
+   | Label | Published | Value (MeV) | Total uncertainty (MeV) |
+   |-|-|-|-|
+   | ALPHA 20 | June 15, 2020 | 155.0 | 1.0 |
+   | ETM 22 | June 15, 2022 | 156.0 | 2.0 |
 
-Open http://127.0.0.1:8081, sign in as that admin, and invite the group from People. Nobody can join uninvited, and it takes two people to get an average, since whoever enters a result can't grade it. `stet run` prints each invitation in place of mailing it. It needs Node 22.15 or later, as the tests do.
+6. Open Rita's link in a private window. Set the password `ritas-own-password`, press **Sign in with it**, and sign in as `rita@example.com`.
+7. Go to **To grade**, and open ALPHA 20. Choose Green on all four criteria, and press **Save grades**. Do the same for ETM 22.
+8. Follow the link back to the quantity. The recommended average is **155.20 ± 0.89 MeV**, and χ² per degree of freedom is 0.20. ALPHA 20 has 80.0% of the weight, and ETM 22 has 20.0%.
+
+If Rita now grades ETM 22 red on Finite volume, and gives a reason, the average becomes 155.0 ± 1.0 MeV. The chart then shows ETM 22 as left out, with her reason.
+
+## What else it does
+
+- An uncertainty can be entered in up to ten parts, and a part may come from one of its quantity's shared sources, such as a set of ensembles. The average's uncertainty allows for what its results share, and a budget shows where it comes from.
+- If one source was listed under two names, an editor can merge one into the other on the Sources tab. The greens and ambers of each result that's moved then have to be confirmed.
+- A reviewer's unsaved grades and reasons are kept in their browser, even after they sign out.
+- The History tab says who changed what, and how the average moved.
+- The Grades tab exports its table as CSV or LaTeX. The LaTeX is for plain pdfLaTeX, with amssymb and xcolor. In labels, criteria and units, it spells out the Greek alphabet (with ϵ, ϑ, ϖ, ϱ and ϕ), µ, <, > and |, and escapes LaTeX's own special characters.
+
+## Known limits
+
+### Open bugs
+
+- A few invisible characters get past the checks on names, so U+202E and U+202C around `atir`, or the blank U+2800 after `rita`, make a new name that reads as "rita", and U+2800 alone is accepted too.
+- A red is accepted with a reason that can't be seen, if that's only a soft hyphen (U+00AD) or a left-to-right mark (U+200E).
+- Correcting a date can change the last digit of an average that's an exact tie, so 49.6 ± 1.5 and 50.3 ± 1.5 give 49.9 or 50.0, depending on which was published first.
+- The search on the Grades tab doesn't find a value that's typed with its final decimal zero, so search for `1.193` to find 1.1930.
+
+### The average
+
+- Parts with the same source are taken to be fully correlated and all others to be independent, so there's no partial or negative correlation.
+- χ² ignores sharing, as the weights and the value do, so it can understate a disagreement between results that share a source.
+- Two updates of one result are averaged as independent, unless they're given a shared source.
+- A paper that's entered under two labels is averaged twice, with no warning, even if the reference is the same.
+- Grades stay when a result's label, reference or date changes, or a quantity's name or description, or what a criterion or a source means, even if that makes it something else.
+- An author of a result may grade its update red, which keeps their own result in the average.
+
+### Accounts
+
+- A lookalike letter from another alphabet, such as a Cyrillic а for a Latin a, makes another name, so a member can appear to have a colleague's.
+- Grades outlast their reviewer's account, so nobody can remove the red of someone who has been disabled or can't be reached.
+- The app takes each account for another person, so an author who's invited again at a corrected address can grade their own results until an editor names the new account on them.
+- If an admin invites a pending address again, that replaces its name and its role without asking, even as an author, and adds no line to the history.
+- Any admin can demote or disable any other.
+
+### Editors are trusted
+
+The history shows each change that an editor makes, but nothing stops these.
+- An editor can leave a coauthor's name off a new result, or delete an ungraded one and enter it again without that name, so that the coauthor can grade it.
+- An editor can set aside a green or an amber on a result that doesn't name them, by naming its reviewer as an author.
+- An editor can take a result out of the average, by changing its numbers or its unit, merging one of its sources into another, adding a criterion, or saying that one which qualifies replaces it.
+- An editor can bring a result into the average, even their own, by clearing its update's "Replaces" or deleting a criterion that nobody has graded on yet.
+- An editor can change a quantity's unit, and then grade its results in the new unit themselves.
+- An editor can leave a shared source off a new result's part, which only its reviewers can catch.
+- An editor can merge two sources that are really different, and only the reviewers of the results that are moved are asked to confirm it.
+
+### Forms and exports
+
+- A merge can't be undone.
+- A merge that suspends an update's grades puts the result that it replaced back in the average, and the dialog doesn't say so.
+- A merge that restores the source that a green was given for can put its result straight in the average, though the dialog says that it will be out.
+- A change of unit doesn't stop a result's form as it does a review's, so a value that was typed in MeV can be saved in GeV.
+- If the browser's storage fills up during a review, the page warns the reviewer to stay, and a reload only brings back what had been stored by then.
+- The LaTeX table leaves any character that isn't listed above as it was typed, so one such as ħ, ≥ or an accented Greek letter may need mending by hand.
 
 ## What's proved, and what's only tested
 
     stet prove --thorough
     stet test --thorough --scripts    # needs Python 3 and Chromium
+
+In short, it's proved that just the right results enter an average, and that nobody grades a result that names them as an author, or changes another's grade. The average's figures, and everything on the page, are only tested.
 
 The proofs are about what the server saves and sends. They don't cover the page, so they don't show that a form sends what its user meant, or that a reply is drawn correctly. Nor do they cover a call that panics. A result's *numbers* are its value and its parts' sizes and sources. Reading those from what was typed is only tested, apart from two things that are proved: the value and the total are within the limits, and no part's size or source is lost.
 
@@ -62,39 +126,33 @@ That a merge is saved whole or not at all rests on its being one change to Stet'
 - A part's source is one of its quantity's, and isn't deleted while a result uses it.
 - No criterion, source or result is left without its quantity, and no grade without its result and criterion.
 - Only editors and admins set someone else's name.
-- Nobody is given another account's name, apart from an admin who's added at start-up. A name that only looks the same can pass this check.
+- Nobody is given another account's name, apart from an admin who's added at start-up. The known limits say which names can pass this check.
 
 **Only tested:**
-- The rest of the arithmetic: the totals, the value, the uncertainty, the budget, the shares of the weight and χ². Also the rest of a report: its list of sources, the wording of the other reasons, the quoted objections, the names of the authors and criteria, the unit that's shown, how many grades a change of unit would suspend, and the order of the results. src/model.tests compares whole reports with a plain model, on two generated quantities with up to three criteria each, and up to three authors and four parts to a result. It works the uncertainty out from the whole covariance matrix.
-- That valid changes are accepted, and saved as they were sent, and that a repeated or invisible name is refused, as is a source that comes twice in a result. src/sequences.tests compares drawn orders of corrections, merges, changes of unit, grades and withdrawals with a plain model.
-- That data from before grades had units opens with its grades and namesakes. src/golden is such a data folder, and src/golden/before_parts is one from before parts.
-- That renaming or reordering parts, or retyping 10 as 10.0, suspends no grade.
-- Reading and rounding numbers, a result's own screen, the reviewers' lists, the chart and all else on the page, and the exports. The LaTeX is compared as text, and hasn't been typeset.
-- That visitors see nothing, only editors and admins see email addresses, and only admins give roles and disable accounts.
-- That a typed author is never dropped, that an unsaved review comes back whole, and that a review or a merge is stopped once after a change. src/authors.tests draws ways through the authors' field, and tries whole names in several spellings. src/unsaved_reviews.tests draws orders of choices, corrections, reloads, links, closed tabs and sign-ins, and src/decisions.tests changes what each dialog asks about. Some of those scenes use a simulated browser, unless you add `--browser` to run them in Chromium.
-- What happens with stale screens, simultaneous calls, lost replies and restarts.
+- The rest of the arithmetic is only tested: the totals, the value, the uncertainty, the budget, the fractions of the weight and χ². So is the rest of a report: its list of sources, the wording of the other reasons, the quoted objections, the names of the authors and criteria, the unit that's shown, how many grades a change of unit would suspend, and the order of the results. src/model.tests compares whole reports with a plain model, on two generated quantities with up to three criteria each, and up to three authors and four parts to a result. It works the uncertainty out from the whole covariance matrix.
+- Tests check that valid changes are accepted and saved as they were sent, and that a repeated or invisible name is refused, as is a source that comes twice in a result. src/sequences.tests compares drawn orders of corrections, merges, changes of unit, grades and withdrawals with a plain model.
+- Tests check that renaming or reordering parts, or retyping 10 as 10.0, suspends no grade.
+- Tests open the old data in src/golden: a data folder from before grades had units, one from before parts, and a review that a browser had left unsaved.
+- Tests cover reading and rounding numbers, a result's own screen, the reviewers' lists, the chart and all else on the page, and the exports. The LaTeX is compared as text, and hasn't been typeset.
+- Tests check that visitors see nothing, only editors and admins see email addresses, and only admins give roles and disable accounts.
+- Tests check that a typed author is never dropped, that an unsaved review comes back whole, and that a review or a merge is stopped once after a change. They draw ways through the authors' field, and orders of choices, corrections, reloads, links, closed tabs and sign-ins. Some of those scenes use a simulated browser, unless you add `--browser` to run them in Chromium.
+- Tests try stale screens, simultaneous calls, lost replies and restarts.
 
-**Taken on trust:** that Stet's store gives back the rows that were saved, that admins give each person one account, and that editors are honest. The proofs go by the authors, replacements and criteria that editors have entered. So the history shows each of these, but nothing stops an editor from:
-- Leaving a coauthor's name off a new result, or deleting an ungraded one and entering it again without that name, so that the coauthor can grade it.
-- Setting aside a green or an amber on a result that doesn't name them, by naming its reviewer as an author.
-- Taking a result out of the average, by changing its numbers or its unit, merging one of its sources into another, adding a criterion, or saying that one which qualifies replaces it.
-- Bringing a replaced result back into the average, even their own, by clearing its update's "Replaces".
-- Changing a quantity's unit, and then grading its results in the new unit themselves.
-- Leaving a shared source off a new result's part, which only its reviewers can catch.
-- Merging two sources that are really different. Only the reviewers of the results that are moved are asked to confirm it.
-- Changing what a criterion or a source means while the grades stay, or deleting a criterion that nobody has graded on yet.
+**Taken on trust:** The proofs assume that Stet's store gives back the rows that were saved, and that admins give each person one account. They go by the authors, replacements and criteria that editors have entered, so they also rely on honest editors.
 
 ## Finding your way
 
-- src/ is the server. Start with state.stet, rules.stet and access.stet, and then promises.stet, standing.stet and reports.stet. src/proofs/ only has lemmas.
+- src/ is the server. Start with state.stet, rules.stet and access.stet, and then promises.stet, standing.stet and reports.stet. stops.stet explains how a form is stopped after a change, and src/proofs/ only has lemmas.
 - share/ has the numbers, their average and how names are compared, and site/ is the page.
+- Each .tests file in src/ has one subject, and AGENTS.md says which has each rule.
 - Every member may read every saved row, so no table is `Private`.
 - The page uses Stet's look, data table, combobox, dialogs, drafts, menus, sortable list, tabs, toasts, tooltips and icons. Stet has no chart part, so the chart is drawn here. It doesn't use extra/zoomable, which would enlarge the labels too, where only the axis should change. Shortcuts are left out, since there are few commands. The sources, a result's parts and the budget are short lists with nothing to sort or filter, so they aren't data tables.
 
 ## Putting it online
-Stet's pages are experimental, and `stet doc KNOWN.pages` lists their known bugs.
 
-For a hosting service, run `stet release --verify --target x86_64-linux-gnu` and then `stet deploy docker`, which adds a Dockerfile and out/backup. Ship everything in out/, and give it these settings. `stet doc DEPLOY BACKUPS` has the rest.
+Stet's pages are experimental.
+
+For a hosting service, run `stet release --verify --target x86_64-linux-gnu` and then `stet deploy docker`, which adds a Dockerfile and out/backup. Ship everything in out/, and give it these settings. `stet help deploy all` lists the other kinds of host, and a full copy of Stet has the rest in `stet doc DEPLOY BACKUPS`.
 - HOST=0.0.0.0 serves other machines, and PORT is 8080 by default. HOSTS lists the names that people call it by, separated by commas, such as notes.example.com or a router's nas.lan or nas.fritz.box. The server refuses any other, apart from an address or a local name such as localhost.
 - STET_BEHIND_PROXY=https says that a proxy in front of it handles TLS. With no proxy, as on a local network, set it to `none`. Passwords and cookies then travel unencrypted.
 - DATA is the folder that it saves in, which has to be on a disk that lasts. After the first start, set DATA_THERE=1, so that it won't start empty if that disk is missing. Back it up with `out/backup --from FOLDER --to NEW_FOLDER`, and never with cp.
