@@ -23,8 +23,7 @@ import ./state { Unit }
 // All that a review depends on.
 pub data Version { numbers: Numbers, unit: Unit }
 
-// A result, in the version that's on a reviewer's screen. It's sent flat, which is how the tabs
-// that stay open across a deploy expect it.
+// A result, in the version that's on a reviewer's screen. `Flat` only keeps its JSON unnested.
 pub data Subject { key result_id: Text, version: Flat<Version> }
 
 // Returns the review to save in place of `saved`, or else stops the press. There are two checks of
